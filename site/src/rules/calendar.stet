@@ -1,0 +1,184 @@
+// The four-week calendar. The planner only proposes days, and this file decides, so that no fault
+// in the planner and nothing in saved data can break its rules. promises.stet states them.
+import ./cycle { Day, Frequency }
+import ./shop { Shop }
+import ./work_week { WorkWeek }
+
+// One day's work. Each stop is a shop's position in the calendar's list.
+pub data Round { stops: List<Size> = [], minutes: Int = 0 }
+
+// The time that a day's stops take: every call, and one drive to each neighborhood.
+pub spec fn time_taken(stops: [Size], shops: [Shop], work: WorkWeek) -> Int {
+  require every at in stops { at < shops.size }
+
+  last = stops.last() else return 0
+  earlier = stops[..stops.size - 1]
+  is_there_already = earlier.any(at => shops[at].neighborhood == shops[last].neighborhood)
+  drive = if is_there_already { 0 } else { work.drive_minutes }
+  time_taken(earlier, shops, work) + drive + shops[last].call_minutes
+}
+
+pub fn is_due(frequency: Frequency, first: Day, day: Day) -> Bool {
+  match frequency {
+    :weekly => day % 7 == first
+    :fortnightly => day % 14 == first
+    :monthly => day == first
+    :unranked => false
+  }
+}
+
+pub type Calendar {
+  pub readonly shops: List<Shop>,
+  pub readonly work: WorkWeek,
+  // The day of each shop's first visit, or none if it has no visits.
+  pub readonly first_days: List<Day?>,
+  pub readonly rounds: List<Round>,
+}
+  claim @first_days.size == @shops.size and @rounds.size == cycle.days
+  claim every at in 0..@shops.size {
+    if @first_days[at] is some(first) { @work.can_start(@shops[at], first) }
+  }
+  claim every day in 0..cycle.days {
+    every at in 0..@shops.size {
+      @rounds[day].stops.count(stop => stop == at)
+        == if @first_days[at] is some(first) and is_due(@shops[at].frequency, first, day) {
+          1
+        } else {
+          0
+        }
+    }
+  }
+  claim every round in @rounds {
+    every at in round.stops { at < @shops.size }
+  }
+  claim every round in @rounds { round.minutes == time_taken(round.stops, @shops, @work) }
+  claim every round in @rounds { round.minutes <= @work.day_minutes }
+
+// Gives each shop the day that's proposed for it if that keeps the rules, and then gives each of
+// the others the first day that does.
+pub fn Calendar.new(shops: [Shop], work: WorkWeek) -> Calendar {
+  claim result.shops == shops and result.work == work
+
+  // A shop is only left out if there's no room for it anywhere.
+  claim every at in 0..shops.size { result.is_settled(at) }
+
+  var calendar = Calendar {
+    shops,
+    work,
+    first_days: List.filled(shops.size, none),
+    rounds: List.filled(cycle.days, Round {}),
+  }
+
+  for at, shop in shops {
+    invariant every later in at..shops.size { calendar.first_days[later] is none }
+
+    if shop.first_day is some(first) and calendar.has_room(shop, first) { calendar.book(at, first) }
+  }
+
+  for at in 0..shops.size {
+    invariant every earlier in 0..at { calendar.is_settled(earlier) }
+
+    calendar.book_anywhere(at)
+  }
+
+  calendar
+}
+
+// The shop has its visits, or there's no room for them.
+spec fn Calendar.is_settled(self, at: Int) -> Bool {
+  @first_days[at] is not none or every first: Day { not @has_room(@shops[at], first) }
+}
+
+// How long a day would be if it had this shop too.
+fn Calendar.minutes_with(self, day: Day, shop: Shop) -> Int {
+  round = @rounds[day]
+  is_near = round.stops.any(at => @shops[at].neighborhood == shop.neighborhood)
+  round.minutes + shop.call_minutes + if is_near { 0 } else { @work.drive_minutes }
+}
+
+pub fn Calendar.has_room(self, shop: Shop, first: Day) -> Bool {
+  claim result
+    == (@work.can_start(shop, first) and every day: Day {
+      if is_due(shop.frequency, first, day) { @minutes_with(day, shop) <= @work.day_minutes }
+    })
+
+  if not @work.can_start(shop, first) { return false }
+  for day in 0..cycle.days {
+    if is_due(shop.frequency, first, day) and @minutes_with(day, shop) > @work.day_minutes {
+      return false
+    }
+  }
+
+  true
+}
+
+fn Calendar.book_anywhere(edit self, at: Size) {
+  require at < @shops.size
+  claim @shops == old @shops and @work == old @work and @is_settled(at)
+  claim every other in 0..@shops.size {
+    if (old self).is_settled(other) { @is_settled(other) }
+  }
+
+  if @first_days[at] is not none { return }
+  for first in 0..cycle.days {
+    if @has_room(@shops[at], first) { return @book(at, first) }
+  }
+}
+
+// Books all of a shop's visits.
+fn Calendar.book(edit self, at: Size, first: Day) {
+  proved require at < @shops.size and @first_days[at] is none and @has_room(@shops[at], first)
+  claim @shops == old @shops and @work == old @work and @first_days[at] == first
+  claim every other in 0..@shops.size {
+    other == at or @first_days[other] == old @first_days[other]
+  }
+
+  claim every day: Day {
+    every shop in @shops {
+      @minutes_with(day, shop) >= (old self).minutes_with(day, shop)
+    }
+  }
+
+  shop = @shops[at]
+  @rounds = List.filled_by(cycle.days, day => {
+    round = @rounds[day]
+    if is_due(shop.frequency, first, day) {
+      Round { stops: round.stops + [at], minutes: @minutes_with(day, shop) }
+    } else {
+      round
+    }
+  })
+
+  @first_days[at] = first
+}
+
+// The shops that are in a column, but that there was no room for.
+pub fn Calendar.left_out(self) -> List<Shop> {
+  claim every at, shop in @shops {
+    if shop.frequency != :unranked and @first_days[at] is none { result.has(shop) }
+  }
+
+  var found = List<Shop>()
+  for at, shop in @shops {
+    if shop.frequency != :unranked and @first_days[at] is none { found.push(shop) }
+  }
+
+  found
+}
+
+// The units that a shop loses in a cycle, with the visits that it really gets.
+pub fn Calendar.lost_units_at(self, at: Size) -> Int {
+  require at < @shops.size
+
+  shop = @shops[at]
+  if @first_days[at] is none { shop.demand() } else { shop.lost_units(shop.frequency) }
+}
+
+pub fn Calendar.lost_units(self) -> Int {
+  var total = 0
+  for at in 0..@shops.size { total += @lost_units_at(at) }
+
+  total
+}
+
+pub fn Calendar.minutes(self) -> Int { @rounds.sum(round => round.minutes) }

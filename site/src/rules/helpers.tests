@@ -1,0 +1,74 @@
+import ./calendar { Calendar }
+import ./cycle { Day, Frequency, Weekday }
+import ./shop { CallMinutes, Shop }
+import ./work_week { DayMinutes, WorkWeek }
+
+// A shop that sells 10 units a week from a shelf of 10, so it needs weekly visits.
+pub fn shop_in(
+  neighborhood: Str,
+  id: Int,
+  frequency: Frequency,
+  minutes: CallMinutes = 15,
+) -> Shop {
+  Shop {
+    id,
+    name: "Shop {id}",
+    neighborhood,
+    weekly_sales: 10,
+    shelf: 10,
+    call_minutes: minutes,
+    frequency,
+  }
+}
+
+pub fn mondays_only(day_minutes: DayMinutes) -> WorkWeek {
+  WorkWeek { days: [:monday], day_minutes }
+}
+
+pub fn visit_days(calendar: Calendar, at: Size) -> List<Int> {
+  var found = List<Int>()
+  for day, round in calendar.rounds {
+    if round.stops.has(at) { found.push(day) }
+  }
+
+  found
+}
+
+// Generated shops come from few neighborhoods and share short days, so that they compete.
+type Small = Int where 0 <= it <= 40
+type Area = north | south | east
+
+pub data ShopSketch {
+  area: Area,
+  sales: Small,
+  shelf: Small,
+  minutes: Small,
+  closed: List<Weekday>,
+  frequency: Frequency,
+  is_locked: Bool,
+  first_day: Day?,
+}
+
+pub data WeekSketch { days_off: List<Weekday>, minutes: u8, drive: Small }
+
+pub fn shops_from(sketches: [ShopSketch]) -> List<Shop> {
+  List.filled_by(sketches.size, at => {
+    sketch = sketches[at]
+    Shop {
+      ..shop_in(sketch.area.name, at, sketch.frequency, minutes: sketch.minutes + 1),
+      weekly_sales: sketch.sales,
+      shelf: sketch.shelf,
+      closed: sketch.closed,
+      is_locked: sketch.is_locked,
+      first_day: sketch.first_day,
+    }
+  })
+}
+
+pub fn work_from(sketch: WeekSketch) -> WorkWeek {
+  WorkWeek {
+    days: Weekday.all.filter(day => not sketch.days_off.has(day)),
+    day_minutes: Int(sketch.minutes) + 1,
+    drive_minutes: sketch.drive,
+  }
+}

@@ -1,0 +1,52 @@
+// What the page promises of every calendar, in terms of the stops that it lists for each day.
+import ./calendar { Calendar, time_taken }
+import ./cycle { Day, weekday_of }
+
+spec fn stops_on(calendar: Calendar, at: Int, day: Int) -> Int {
+  calendar.rounds[day].stops.count(stop => stop == at)
+}
+
+spec fn visits_in_week(calendar: Calendar, at: Int, week: Int) -> Int {
+  require 0 <= week < 4
+
+  [0, 1, 2, 3, 4, 5, 6].sum(weekday => stops_on(calendar, at, week * 7 + weekday))
+}
+
+spec fn visits(calendar: Calendar, at: Int) -> Int {
+  [0, 1, 2, 3].sum(week => visits_in_week(calendar, at, week))
+}
+
+pub proof fn gets_its_visits_or_is_listed(calendar: Calendar, at: Size) {
+  require at < calendar.shops.size
+
+  spec shop = calendar.shops[at]
+  spec wanted = match shop.frequency {
+    :weekly => 4
+    :fortnightly => 2
+    :monthly => 1
+    :unranked => 0
+  }
+
+  claim visits(calendar, at) == wanted
+    or visits(calendar, at) == 0 and calendar.left_out().has(shop)
+}
+
+// The calendar repeats, so this covers the gap from one cycle into the next too.
+pub proof fn visits_are_evenly_spaced(calendar: Calendar, at: Size, day: Day) {
+  require at < calendar.shops.size and stops_on(calendar, at, day) > 0
+
+  spec gap = 28 / calendar.shops[at].frequency.visits
+  claim stops_on(calendar, at, (day + gap) % 28) == 1
+  claim every later in 1..gap { stops_on(calendar, at, (day + later) % 28) == 0 }
+}
+
+pub proof fn never_calls_on_a_closed_day_or_a_day_off(calendar: Calendar, at: Size, day: Day) {
+  require at < calendar.shops.size and stops_on(calendar, at, day) > 0
+  claim not calendar.shops[at].closed.has(weekday_of(day))
+  claim calendar.work.days.has(weekday_of(day))
+}
+
+pub proof fn no_day_exceeds_the_working_hours(calendar: Calendar, day: Day) {
+  claim time_taken(calendar.rounds[day].stops, calendar.shops, calendar.work)
+    <= calendar.work.day_minutes
+}

@@ -1,0 +1,41 @@
+// When the salesperson works, and so which days a shop's visits can fall on.
+import json { Json }
+import ./cycle { Day, Frequency, Weekday, weekday_of }
+import ./shop { Shop }
+
+pub type DayMinutes = Int where 1 <= it <= 24 * 60
+pub type DriveMinutes = Int where 0 <= it <= 240, "must be a whole number from 0 to 240"
+
+pub data WorkWeek {
+  days: List<Weekday> = [:monday, :tuesday, :wednesday, :thursday, :friday],
+  day_minutes: DayMinutes = 8 * 60,
+  // Each neighborhood on a day's round costs this much driving, however many shops it has.
+  drive_minutes: DriveMinutes = 20,
+}
+
+pub WorkWeek is Json
+
+// The minutes that there are in a whole cycle.
+pub fn WorkWeek.capacity(self) -> Int { @cycle_days().size * @day_minutes }
+
+pub fn WorkWeek.cycle_days(self) -> List<Day> {
+  var found = List<Day>()
+  for day in 0..cycle.days {
+    if @days.has(weekday_of(day)) { found.push(day) }
+  }
+
+  found
+}
+
+// Whether a shop's visits can begin on this day, if there's time for them. They're whole weeks
+// apart, so the rest fall on the same weekday.
+pub fn WorkWeek.can_start(self, shop: Shop, first: Day) -> Bool {
+  shop.frequency != :unranked
+    and first < shop.frequency.gap()
+    and @days.has(weekday_of(first))
+    and not shop.closed.has(weekday_of(first))
+}
+
+pub fn WorkWeek.first_days(self, shop: Shop) -> List<Day> {
+  @cycle_days().filter(day => @can_start(shop, day))
+}
