@@ -1,0 +1,148 @@
+// A draft of the calendar, in which it's cheap to try a shop on a day and take it off again. A day
+// may run over here, since only a Calendar is ever shown.
+import ./calendar { Calendar, is_due }
+import ./cycle { Day, Frequency }
+import ./shop { Name, Shop }
+import ./work_week { WorkWeek }
+
+// A day's cost is the square of its minutes, so even days are cheapest. Minutes past the average
+// count this many times more.
+const long_day_weight = 16
+
+// One more drive to a neighborhood costs as much as running this many minutes past the average.
+const drive_weight = 40
+
+// All of a shop's visits.
+pub data Slot { frequency: Frequency, first: Day }
+
+pub fn Slot.has(self, day: Day) -> Bool { is_due(@frequency, @first, day) }
+
+// `neighborhood` numbers the shops' neighborhoods from 0.
+pub data Job { neighborhood: Size, minutes: Int }
+
+pub type Workload {
+  pub readonly jobs: List<Job>,
+  pub readonly neighborhood_count: Size,
+  pub readonly slots: List<Slot?>,
+  pub readonly minutes: List<Int>,
+  // The number of stops in each neighborhood on each day.
+  stops: List<Int>,
+  drives: Int = 0,
+  day_minutes: Int,
+  drive_minutes: Int,
+  average_minutes: Int,
+}
+
+pub fn Workload.empty(shops: [Shop], work: WorkWeek) -> Workload {
+  var numbers = Map<Name, Size>(), jobs = List<Job>()
+  for shop in shops {
+    next = numbers.size
+    jobs.push(Job {
+      neighborhood: numbers.get_or_insert(shop.neighborhood, next),
+      minutes: shop.call_minutes,
+    })
+  }
+
+  Workload {
+    jobs,
+    neighborhood_count: numbers.size,
+    slots: List.filled(shops.size, none),
+    minutes: List.filled(cycle.days, 0),
+    stops: List.filled(numbers.size * cycle.days, 0),
+    day_minutes: work.day_minutes,
+    drive_minutes: work.drive_minutes,
+    // A light week isn't worth evening out at the price of splitting neighbors.
+    average_minutes: max(least_average(shops, work), work.day_minutes / 2),
+  }
+}
+
+pub fn Workload.of(calendar: Calendar) -> Workload {
+  var load = Workload.empty(calendar.shops, calendar.work)
+  for at, shop in calendar.shops {
+    if calendar.first_days[at] is some(first) {
+      load.set(at, Slot { frequency: shop.frequency, first })
+    }
+  }
+
+  load
+}
+
+// The average day, if every neighborhood were driven to as seldom as its shops allow.
+fn least_average(shops: [Shop], work: WorkWeek) -> Int {
+  var drives = Map<Name, Int>()
+  for shop in shops {
+    edit count = drives.get_or_insert(shop.neighborhood, 0)
+    count = max(count, shop.frequency.visits)
+  }
+
+  calls = shops.sum(shop => shop.call_minutes * shop.frequency.visits)
+  (calls + drives.values().sum() * work.drive_minutes) / max(1, work.cycle_days().size)
+}
+
+// Moves a shop to a slot, or off the calendar, whether or not there's room.
+pub fn Workload.set(edit self, at: Size, slot: Slot?) {
+  if @slots[at] is some(was) { @count_visits(@jobs[at], was, -1) }
+  if slot is some(now) { @count_visits(@jobs[at], now, 1) }
+  @slots[at] = slot
+}
+
+fn Workload.count_visits(edit self, job: Job, slot: Slot, change: Int) {
+  for day in slot.first..cycle.days by slot.frequency.gap() {
+    cell = job.neighborhood * cycle.days + day
+    drives = min(@stops[cell] + change, 1) - min(@stops[cell], 1)
+    @stops[cell] += change
+    @drives += drives
+    @minutes[day] += change * job.minutes + drives * @drive_minutes
+  }
+}
+
+// What it would cost to put a shop that has no slot in this one, or none if it wouldn't fit.
+pub fn Workload.added_cost(self, at: Size, slot: Slot) -> Int? {
+  job = @jobs[at]
+  var cost = 0
+  for day in slot.first..cycle.days by slot.frequency.gap() {
+    drives = if @stops[job.neighborhood * cycle.days + day] == 0 { 1 } else { 0 }
+    longer = @minutes[day] + job.minutes + drives * @drive_minutes
+    if longer > @day_minutes { return none }
+    cost += @day_cost(longer) - @day_cost(@minutes[day]) + drives * overrun_cost(drive_weight)
+  }
+
+  cost
+}
+
+// It's lower when the days are more even, and when neighbors share their days.
+pub fn Workload.cost(self) -> Int {
+  @minutes.sum(minutes => @day_cost(minutes)) + @drives * overrun_cost(drive_weight)
+}
+
+fn Workload.day_cost(self, minutes: Int) -> Int {
+  minutes * minutes + overrun_cost(max(0, minutes - @average_minutes))
+}
+
+// The cost of a day that runs this many minutes past the average.
+pub fn overrun_cost(minutes: Int) -> Int { long_day_weight * minutes * minutes }
+
+// The minutes by which days exceed the working hours, added up.
+pub fn Workload.overtime(self) -> Int { @minutes.sum(minutes => max(0, minutes - @day_minutes)) }
+
+pub fn Workload.is_on_overlong_day(self, at: Size) -> Bool {
+  slot = @slots[at] else return false
+  for day in slot.first..cycle.days by slot.frequency.gap() {
+    if @minutes[day] > @day_minutes { return true }
+  }
+
+  false
+}
+
+// The slots that a shop could have in a column, if there's time for it.
+pub fn slots_for(shop: Shop, frequency: Frequency, work: WorkWeek) -> List<Slot> {
+  work.first_days(Shop { ..shop, frequency }).map(first => Slot { frequency, first })
+}
+
+// The shops, with the columns and days that they have in this draft.
+pub fn Workload.proposal(self, shops: [Shop]) -> List<Shop> {
+  List.filled_by(shops.size, at => match @slots[at] {
+    some(slot) => Shop { ..shops[at], frequency: slot.frequency, first_day: slot.first }
+    none => Shop { ..shops[at], first_day: none }
+  })
+}
