@@ -10,7 +10,7 @@ import ./work_week { WorkWeek }
 const long_day_weight = 16
 
 // One more drive to a neighborhood costs as much as running this many minutes past the average.
-const drive_weight = 40
+const drive_weight = 25
 
 // All of a shop's visits.
 pub data Slot { frequency: Frequency, first: Day }

@@ -1,0 +1,152 @@
+// Chooses each shop's days. It first tries to save as many sales as it can, and then to even out
+// the days and keep neighbors together. It's a search, so it may not find the very best plan.
+import random { Rng }
+import ./calendar { Calendar }
+import ./shop { Shop }
+import ./work_week { WorkWeek }
+import ./workload { Slot, Workload, overrun_cost, slots_for }
+
+// Shops get used to their day, so after a small change one only moves to relieve a day that runs
+// about this many minutes past the average.
+const minutes_worth_a_move = 30
+
+// These keep a search to a fraction of a second, however many shops there are.
+const max_placements = 40_000
+const max_shops_to_make_room_for = 8
+
+// Lower is better, and the first field counts first.
+data Score { worth_left_out: Int, cost: Int }
+Score is Ordered
+
+data Offer { slot: Slot, cost: Int }
+
+type Planner {
+  load: Workload,
+  // The slots that each shop could have.
+  options: List<List<Slot>>,
+  // The units that each shop's visits save. There's one more, so that every shop is worth fitting.
+  worths: List<Int>,
+  // The shops that have any options, with those that save the most for each minute first.
+  by_merit: List<Size>,
+}
+
+// Finds days for the shops that have none, and leaves nearly all the others as they are. No shop
+// that fits on its own day is left out for another.
+pub fn repair(shops: [Shop], work: WorkWeek) -> Calendar {
+  var planner = Planner(shops, work)
+  planner.fill()
+  waiting = planner.waiting()
+  for at in waiting[..min(waiting.size, max_shops_to_make_room_for)] { planner.make_room(at) }
+  planner.even_out(copy planner.by_merit, overrun_cost(minutes_worth_a_move))
+  planner.fill()
+  Calendar(planner.load.proposal(shops), work)
+}
+
+// Searches for a better plan than the shops have, however many of them that moves.
+pub fn replan(shops: [Shop], work: WorkWeek) -> Calendar {
+  var planner = Planner(shops, work), rng = random.new(1), placements = 0
+  planner.fill()
+  for _ in 0..planner.by_merit.size * 10 {
+    placements += planner.reshuffle(edit rng)
+    if placements > max_placements { break }
+  }
+
+  planner.even_out(copy planner.by_merit, 0)
+  planner.fill()
+  Calendar(planner.load.proposal(shops), work)
+}
+
+// Begins with each shop on its proposed day, where that's allowed and fits.
+fn Planner.new(shops: [Shop], work: WorkWeek) -> Planner {
+  options = shops.map(shop => slots_for(shop, shop.frequency, work))
+  worths = shops.map(shop => shop.demand() - shop.lost_units(shop.frequency) + 1)
+  var load = Workload.empty(shops, work), by_merit = List<Size>()
+  for at, shop in shops {
+    if not options[at].is_empty() { by_merit.push(at) }
+    usual = options[at].first_where(slot => slot.first == shop.first_day) else continue
+    if load.added_cost(at, usual) is not none { load.set(at, usual) }
+  }
+
+  by_merit.sort_by(at => -worths[at] * 1000 / (shops[at].call_minutes * shops[at].frequency.visits))
+  Planner { load, options, worths, by_merit }
+}
+
+fn Planner.waiting(self) -> List<Size> { @by_merit.filter(at => @load.slots[at] is none) }
+
+fn Planner.score(self) -> Score {
+  Score { worth_left_out: @waiting().sum(at => @worths[at]), cost: @load.cost() }
+}
+
+// The cheapest slot that has room for a shop that has none.
+fn Planner.cheapest(self, at: Size) -> Offer? {
+  var best: Offer? = none
+  for slot in @options[at] {
+    cost = @load.added_cost(at, slot) else continue
+    if best is some(offer) and offer.cost <= cost { continue }
+    best = Offer { slot, cost }
+  }
+
+  best
+}
+
+fn Planner.place(edit self, at: Size) {
+  if @cheapest(at) is some(offer) { @load.set(at, offer.slot) }
+}
+
+fn Planner.fill(edit self) {
+  for at in @waiting() { @place(at) }
+}
+
+// Moves each of these shops to its cheapest slot, if that saves more than `least_gain`.
+fn Planner.even_out(edit self, shops: [Size], least_gain: Int) {
+  for at in shops {
+    usual = copy (@load.slots[at] else continue)
+    @load.set(at, none)
+    usual_cost = @load.added_cost(at, usual) else panic("it was just there")
+    best = @cheapest(at) else panic("its own slot has room")
+    @load.set(at, if usual_cost - best.cost > least_gain { best.slot } else { usual })
+  }
+}
+
+// Fits a shop in by moving others to days that have room, or else changes nothing.
+fn Planner.make_room(edit self, at: Size) {
+  before = copy @load
+  for slot in copy @options[at] {
+    @load.set(at, slot)
+    for other in copy @by_merit {
+      if other == at or not @load.is_on_overlong_day(other) { continue }
+      usual = copy @load.slots[other]
+      @load.set(other, none)
+      @load.set(other, @cheapest(other)?.slot else usual)
+    }
+
+    if @load.overtime() == 0 { return }
+    @load = before
+  }
+}
+
+// Takes a few neighborhoods off the calendar and puts them back in another order, which is kept
+// unless it's worse. Returns the number of shops that it placed.
+fn Planner.reshuffle(edit self, edit rng: Rng) -> Size {
+  chosen = List.filled_by(rng.between(2, 3), _ => rng.below(@load.neighborhood_count))
+  var shops = @by_merit.filter(at => chosen.has(@load.jobs[at].neighborhood))
+  before = @score()
+  usual = shops.map(at => (at, @load.slots[at]))
+  for at in shops { @load.set(at, none) }
+
+  // When time is short, the best shops should go first. Otherwise the weekly ones should, since
+  // the others can then join them in any week.
+  if before.worth_left_out == 0 or rng.chance(0.5) {
+    rng.shuffle(edit shops)
+    shops.sort_by(at => -@options[at][0].frequency.visits)
+    shops.sort_by(at => chosen.find(@load.jobs[at].neighborhood) else panic("it was chosen"))
+  }
+
+  for at in shops { @place(at) }
+  @even_out(shops, 0)
+  if @score() > before {
+    for (at, slot) in usual { @load.set(at, slot) }
+  }
+
+  shops.size
+}

@@ -1,0 +1,94 @@
+import ./helpers { ShopSketch, WeekSketch, mondays_only, shop_in, shops_from, work_from }
+import ./sample
+
+fn day_lengths(calendar: Calendar) -> List<Int> {
+  calendar.work.cycle_days().map(day => calendar.rounds[day].minutes)
+}
+
+fn spread(calendar: Calendar) -> Int {
+  lengths = day_lengths(calendar).sorted()
+  lengths[lengths.size - 1] - lengths[0]
+}
+
+fn drives(calendar: Calendar) -> Int {
+  calendar.rounds.sum(round => Set.of(round.stops.map(at => calendar.shops[at].neighborhood)).size)
+}
+
+fn left_out_ids(calendar: Calendar) -> List<Int> { calendar.left_out().map(shop => shop.id) }
+
+test "the sample's days are within an hour of each other, with little driving" {
+  calendar = replan(sample.shops(), WorkWeek {})
+  expect calendar.left_out().is_empty()
+  expect spread(calendar) <= 60
+
+  // Each of the 12 neighborhoods has a weekly shop, so no plan has fewer than 48 drives.
+  expect drives(calendar) <= 56
+}
+
+test "a few neighbors share a day, and another neighborhood gets its own" {
+  shops = List.filled_by(8, id => shop_in(if id % 2 == 0 { "Harbor" } else { "Hill" }, id, :weekly))
+  calendar = replan(shops, WorkWeek {})
+  expect drives(calendar) == 8
+  expect day_lengths(calendar).max() == 80
+}
+
+test "monthly shops are shared out among the weeks" {
+  shops = List.filled_by(12, id => shop_in("Harbor", id, :monthly, minutes: 60))
+  expect day_lengths(replan(shops, mondays_only(300))) == [200, 200, 200, 200]
+}
+
+test "when time is short, the shop that's left out is the one that sells least" {
+  shops = [
+    Shop { ..shop_in("Harbor", 0, :weekly), weekly_sales: 2, first_day: 0 },
+    Shop { ..shop_in("Harbor", 1, :weekly), first_day: 0 },
+    shop_in("Harbor", 2, :weekly),
+  ]
+  expect left_out_ids(replan(shops, mondays_only(50))) == [0]
+  expect left_out_ids(repair(shops, mondays_only(50))) == [2]
+}
+
+test "a repair moves a shop to make room for one that's closed on the other day" {
+  shops = [
+    Shop { ..shop_in("Harbor", 0, :weekly, minutes: 40), first_day: 0 },
+    Shop { ..shop_in("Harbor", 1, :weekly, minutes: 40), closed: [:tuesday] },
+  ]
+  calendar = repair(shops, WorkWeek { days: [:monday, :tuesday], day_minutes: 60 })
+  expect calendar.first_days == [some(1), some(0)]
+}
+
+test "a repair leaves the others on their days when one shop joins" {
+  planned = replan(sample.shops(), WorkWeek {})
+  repaired = repair(planned.shops + [shop_in("Harbor", 999, :monthly)], WorkWeek {})
+  expect repaired.first_days[..200] == planned.first_days
+  expect repaired.first_days[200] is not none
+}
+
+test "a repair evens out a day that has become much too long" {
+  shops =
+    List.filled_by(20, id => Shop { ..shop_in("Harbor", id, :weekly, minutes: 20), first_day: 0 })
+  expect spread(repair(shops, WorkWeek { days: [:monday, :tuesday] })) <= 80
+}
+
+test "the calendar takes just the days that the planner proposes" (
+  sketches: List<ShopSketch>,
+  week: WeekSketch,
+) {
+  (shops, work) = (shops_from(sketches), work_from(week))
+  for calendar in [repair(shops, work), replan(shops, work)] {
+    expect calendar.first_days == calendar.shops.map(shop => shop.first_day)
+
+    // Nothing else about a shop changes, not even its column.
+    expect calendar.shops.map(shop => Shop { ..shop, first_day: none })
+      == shops.map(shop => Shop { ..shop, first_day: none })
+  }
+}
+
+test "a repair drops no shop, and a new plan loses no more sales" (
+  sketches: List<ShopSketch>,
+  week: WeekSketch,
+) {
+  before = Calendar(shops_from(sketches), work_from(week))
+  shops = Workload.of(before).proposal(before.shops)
+  expect left_out_ids(repair(shops, before.work)).all(id => left_out_ids(before).has(id))
+  expect replan(shops, before.work).lost_units() <= before.lost_units()
+}
