@@ -2,9 +2,9 @@
 import json { Json }
 import ./cycle { Day, Frequency, Weekday }
 
-pub type Name = Text where not it.is_blank(), "can't be blank"
-pub type Units = Int where 0 <= it <= 100_000, "must be a whole number from 0 to 100,000"
-pub type CallMinutes = Int where 1 <= it <= 480, "must be a whole number from 1 to 480"
+pub type Name = Text where it.size > 0
+pub type Units = Int where 0 <= it <= 100_000
+pub type CallMinutes = Int where 1 <= it <= 480
 
 pub data Shop {
   key id: Int,

@@ -1,0 +1,77 @@
+import ./helpers { ShopSketch, WeekSketch, mondays_only, shop_in, shops_from, work_from }
+import ./planner
+import ./sample
+import ./shop { Shop }
+import ./work_week { WorkWeek }
+
+// It needs weekly visits, and loses 20 units with fortnightly ones.
+fn hungry(id: Int) -> Shop { shop_in("Harbor", id, :fortnightly) }
+
+// Fortnightly visits would do.
+fn overserved(id: Int) -> Shop { Shop { ..shop_in("Harbor", id, :weekly), shelf: 20 } }
+
+fn summary(found: Suggestion) -> Text {
+  moves = found.moves.map(move => "{move.shop.id} {move.to.name}").join(", ")
+  "{found.kind.name}: {moves}; {found.saved_units} units, {found.extra_minutes} min"
+}
+
+fn suggestions(shops: [Shop], work: WorkWeek) -> List<Text> {
+  suggest(Calendar(shops, work)).map(summary)
+}
+
+test "a demotion pays for a promotion, on days that are full" {
+  shops = [hungry(0), overserved(1), Shop { ..hungry(2), shelf: 20 }]
+  expect suggestions(shops, mondays_only(50)) == ["trade: 0 weekly, 1 fortnightly; 20 units, 0 min"]
+}
+
+test "a demotion that loses sales is only suggested if the promotion saves more" {
+  rest = [hungry(0), Shop { ..hungry(2), is_locked: true, first_day: 7 }]
+  expect suggestions(rest + [Shop { ..overserved(1), shelf: 11 }], mondays_only(50))
+    == ["trade: 0 weekly, 1 fortnightly; 2 units, 0 min"]
+  expect suggestions(rest + [Shop { ..overserved(1), shelf: 10 }], mondays_only(50)).is_empty()
+}
+
+test "with nobody to demote, a promotion uses spare time, and counts the extra drives" {
+  expect suggestions([hungry(0)], mondays_only(50)) == ["spare_time: 0 weekly; 20 units, 70 min"]
+}
+
+test "with nobody to promote, a needless visit is dropped" {
+  expect suggestions([overserved(0)], mondays_only(50))
+    == ["time_saver: 0 fortnightly; 0 units, -70 min"]
+}
+
+test "locked and unranked shops are left alone" {
+  shops = [
+    Shop { ..hungry(0), is_locked: true },
+    Shop { ..overserved(1), is_locked: true },
+    shop_in("Harbor", 2, :unranked),
+  ]
+  expect suggestions(shops, WorkWeek {}).is_empty()
+  expect suggestions([], WorkWeek {}).is_empty()
+}
+
+test "a shop that was left out is offered the column that it would fit in" {
+  shops = [Shop { ..hungry(0), is_locked: true }, shop_in("Harbor", 1, :weekly)]
+  expect suggestions(shops, mondays_only(35)) == ["spare_time: 1 fortnightly; 20 units, 70 min"]
+}
+
+test "the sample's hours can be used much better" {
+  calendar = planner.replan(sample.shops(), WorkWeek {})
+  expect suggest(calendar).map(it => it.kind) == List.filled(6, :trade)
+  all = trade_all(calendar) else panic("there are trades")
+  expect all.kind == :trade and all.saved_units * 2 > calendar.lost_units()
+}
+
+test "a suggestion's moves add up to its saving, and hold once saved" (
+  sketches: List<ShopSketch>,
+  week: WeekSketch,
+) {
+  calendar = planner.repair(shops_from(sketches), work_from(week))
+  var found = suggest(calendar)
+  if trade_all(calendar) is some(all) { found.push(all) }
+  for it in found {
+    expect it.moves.sum(move => move.lost_before - move.lost_after) == it.saved_units
+    expect it.moves.all(move => move.to != :unranked and move.shop.frequency != :unranked)
+    expect Calendar(it.after.shops, it.after.work).rounds == it.after.rounds
+  }
+}
