@@ -1,0 +1,76 @@
+import ./helpers { shop_in }
+
+fn date(text: Str) -> time.Date { time.Date.parse(text) else panic("that's a date") }
+
+// Their ids are 1, 2 and so on, and the last one is at the top.
+fn with_shops(shops: [Shop]) -> Territory {
+  var territory = Territory { settings: Settings { week_one: date("2027-03-03") } }
+  for shop in shops { territory.save_shop(Shop { ..shop, id: 0 }) }
+
+  territory
+}
+
+fn three_shops() -> Territory {
+  with_shops([
+    shop_in("Harbor", 1, :weekly), shop_in("Hill", 2, :monthly), shop_in("Harbor", 3, :unranked),
+  ])
+}
+
+fn ids(territory: Territory) -> List<Int> { territory.shops.map(shop => shop.id) }
+
+test "a new shop gets its own id and a day, and joins its neighborhood however that's typed" {
+  var territory = with_shops([shop_in("Old Town", 1, :weekly), shop_in("old TOWN", 2, :weekly)])
+  expect territory.neighborhoods() == ["Old Town"]
+  expect territory.shops.map(shop => shop.first_day) == [some(0), some(0)]
+  expect territory.namesake(shop_in("OLD town", 2, :monthly))?.id == 2
+  expect territory.namesake(shop_in("Hill", 2, :monthly)) is none
+
+  territory.remove_shop(2)
+  territory.save_shop(shop_in("Hill", 0, :weekly))
+  expect ids(territory) == [3, 1]
+}
+
+test "a move puts a shop above another, or at the bottom" {
+  var territory = three_shops()
+  territory.move_shop(3, :weekly, before: 1)
+  expect ids(territory) == [2, 3, 1]
+  expect territory.shops[1].frequency == :weekly and territory.shops[1].first_day == 0
+
+  territory.move_shop(2, :unranked, before: none)
+  expect ids(territory) == [3, 1, 2] and territory.shops[2].first_day is none
+  expect territory.neighborhoods() == ["Harbor", "Hill"]
+}
+
+test "a shop whose call grows too long is the one that's left out" {
+  var territory = with_shops([shop_in("Harbor", 1, :weekly), shop_in("Harbor", 2, :weekly)])
+  territory.set_settings(Settings {
+    ..territory.settings,
+    work: WorkWeek { days: [:monday], day_minutes: 50 },
+  })
+
+  territory.save_shop(shop_in("Harbor", 2, :weekly, minutes: 16))
+  expect territory.calendar().left_out().map(shop => shop.id) == [2]
+}
+
+test "ranking the rest leaves ranked shops where they are" {
+  var territory = three_shops()
+  territory.rank_the_rest()
+  expect territory.shops.map(shop => shop.frequency) == [:weekly, :monthly, :weekly]
+  territory.sort_by_loss()
+  expect ids(territory) == [2, 3, 1]
+}
+
+test "saved text reads back, unless it's damaged" {
+  var territory = three_shops()
+  expect Territory.read(json.encode(territory)) == territory
+  territory.shops[0].id = 1
+  expect Territory.read(json.encode(territory)) is none
+}
+
+test "the cycle repeats before and after week 1" {
+  settings = three_shops().settings
+  days =
+    ["2027-03-01", "2027-03-28", "2027-03-29", "2027-02-28"].map(day => settings.day_of(date(day)))
+  expect days == [0, 27, 0, 27]
+  expect settings.date_of(8, date("2027-04-20")) == date("2027-04-06")
+}
