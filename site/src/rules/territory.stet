@@ -6,6 +6,7 @@ import unicode
 import ./calendar { Calendar }
 import ./cycle { Day, Frequency }
 import ./planner
+import ./sample
 import ./shop { Name, Shop }
 import ./work_week { WorkWeek }
 
@@ -29,6 +30,19 @@ pub data Territory {
 }
 
 pub Territory is Json
+
+pub fn Territory.sample(week_one: time.Date) -> Territory {
+  shops = sample.shops()
+  var territory = Territory {
+    shops,
+    settings: Settings { week_one },
+    next_id: shops.size + 1,
+    is_sample: true,
+  }
+
+  territory.replan()
+  territory
+}
 
 // Returns none for saved text that's damaged.
 pub fn Territory.read(text: Str) -> Territory? {
@@ -91,7 +105,7 @@ fn Territory.as_new(edit self, shop: Shop) -> Shop {
 // "old town" joins "Old Town", or the two would be planned as different places.
 fn Territory.spelling_of(self, shop: Shop) -> Name {
   key = unicode.name_key(shop.neighborhood)
-  neighbor =
+  neighbor: read Shop? =
     @shops.first_where(other => other.id != shop.id and unicode.name_key(other.neighborhood) == key)
   neighbor?.neighborhood else shop.neighborhood
 }

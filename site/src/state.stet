@@ -1,0 +1,55 @@
+// The territory as it's saved in this browser, and what follows from it. Views change it only
+// through `change`, so every change can be undone.
+import locale
+import storage
+import time
+import extra/undo { History }
+import ./rules/territory { Settings, Territory }
+
+pub var today = local_today()
+var opened_on = local_today()
+var history = History<Territory>.new(max_steps: 100)
+
+// Undo would erase another tab's work, so the history ends at such a change.
+live store = storage.slot(
+  "territory",
+  Territory { settings: Settings { week_one: @opened_on } },
+  from_text: Territory.read,
+  on.outside_change: @history.clear(),
+)
+
+// The sample stands in until something is saved.
+pub live territory = @store.found else Territory.sample(@opened_on)
+pub live settings = @territory.settings
+pub live calendar = @territory.calendar()
+pub live neighborhoods = @territory.neighborhoods()
+pub live can_undo = @history.can_undo()
+pub live can_redo = @history.can_redo()
+pub live is_unreadable = @store.is_unreadable
+
+fn local_today() -> time.Date { locale.local_date(Clock.now()) else time.date(Clock.now()) }
+
+task follow_the_date {
+  loop {
+    await sleep(10m)
+    @today = local_today()
+  }
+}
+
+pub fn change(make_change: fn(edit Territory)) {
+  var changed = copy @territory
+  make_change(edit changed)
+  if changed == @territory { return }
+  @history.record(@territory)
+  @store.set(changed)
+}
+
+pub fn undo() {
+  var earlier = copy @territory
+  if @history.undo(edit earlier) { @store.set(earlier) }
+}
+
+pub fn redo() {
+  var later = copy @territory
+  if @history.redo(edit later) { @store.set(later) }
+}

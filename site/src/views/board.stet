@@ -1,0 +1,118 @@
+// The board, with a column for each frequency and a card for each shop.
+import icons { Icon }
+import text_search
+import extra/sortable
+import ../rules/calendar { Calendar }
+import ../rules/cycle { Day, Frequency }
+import ../rules/shop { Shop }
+import ../state
+import ./parts { Place, ShelfChart }
+import ./words
+
+data Card { shop: Shop, first_day: Day?, lost_units: Int }
+
+fn cards_in(calendar: Calendar, frequency: Frequency) -> List<Card> {
+  var cards = List<Card>()
+  for at, shop in calendar.shops {
+    if shop.frequency != frequency { continue }
+    cards.push(Card {
+      shop,
+      first_day: calendar.first_days[at],
+      lost_units: calendar.lost_units_at(at),
+    })
+  }
+
+  cards
+}
+
+fn Card.matches(self, search: Str) -> Bool {
+  search.is_blank() or text_search.contains("{@shop.name} {@shop.neighborhood}", search.trim())
+}
+
+fn drop_card(move: sortable.Move<Int>) {
+  state.change(it => it.move_shop(move.id, Frequency.all[move.to.list], move.before))
+}
+
+pub view Board() {
+  var search = ""
+  live columns = Frequency.all.map(frequency => cards_in(state.calendar, frequency))
+  live shown = @columns.map(cards => cards.filter(card => card.matches(@search)))
+  live board =
+    sortable.board(@shown, card => card.shop.id, card => card.shop.name, on.move: drop_card(value))
+
+  <section class="board" aria-label="Board">
+    <div class="toolbar">
+      <input
+        type="search"
+        aria-label="Find a shop or neighborhood"
+        placeholder="Find a shop or neighborhood"
+        value={edit @search}
+      />
+      <button class="ghost" on.click={state.change(it => it.sort_by_loss())}>
+        <Icon name={icons.arrow_down_wide_narrow}/>"Biggest losses first"
+      </button>
+      <p class="key wide-only">
+        <span class="stock">"Stock over four weeks"</span><span class="bare">"Empty shelf"</span>
+      </p>
+    </div>
+    <div class="lanes">
+      for at, frequency in Frequency.all key frequency {
+        <section class="lane lane-{frequency.name}">
+          <ColumnHeader frequency={frequency} cards={@columns[at]}/>
+          <sortable.Column board={@board} index={at} label={frequency.label}>
+            view row(card) { <ShopCard card={card}/> }
+          </sortable.Column>
+          if @shown[at].is_empty() {
+            <p class="lane-empty">
+              if @columns[at].is_empty() { "Drag shops here." } else { "No shop here matches." }
+            </p>
+          }
+        </section>
+      }
+    </div>
+  </section>
+}
+
+view ColumnHeader(frequency: Frequency, cards: [Card]) {
+  lost = cards.sum(card => card.lost_units)
+
+  <header>
+    <h2>{frequency.label} " " <span class="count">"{cards.size}"</span></h2>
+    <p>
+      <span>
+        if frequency == :unranked {
+          "No visits"
+        } else {
+          {frequency.visits.with_noun("visit", "visits")} " each"
+        }
+      </span>
+      <span class.loss={lost > 0}>"{words.money(lost, state.settings)} lost"</span>
+    </p>
+    if frequency == :unranked and cards.any(card => not card.shop.is_locked) {
+      <button class="small" on.click={state.change(it => it.rank_the_rest())}>
+        <Icon name={icons.sparkles}/>"Rank them for me"
+      </button>
+    }
+  </header>
+}
+
+view ShopCard(card: Card) {
+  shop = card.shop
+  is_left_out = shop.frequency != :unranked and card.first_day is none
+
+  <article class="shop-card" class.left-out={is_left_out} data-shop={shop.id}>
+    <strong class="shop-name">{shop.name}</strong>
+    if card.lost_units > 0 {
+      <span class="loss">"−{words.money(card.lost_units, state.settings)}"</span>
+    }
+    <p>
+      <Place name={shop.neighborhood}/>
+      if card.first_day is some(first) {
+        <span class="when">{words.rhythm(shop.frequency, first)}</span>
+      } else if is_left_out {
+        <span class="when">"Doesn't fit"</span>
+      }
+    </p>
+    <ShelfChart shop={shop} frequency={if is_left_out { :unranked } else { shop.frequency }}/>
+  </article>
+}

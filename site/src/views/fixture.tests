@@ -1,0 +1,86 @@
+import json
+import test_tabs { BrowserTab, css, open_blank_tab }
+import time
+import ../rules/shop { Shop }
+import ../rules/territory { Settings, Territory }
+import ../rules/work_week { WorkWeek }
+
+// Four shops, whose figures are easy to work out by hand. A unit sells for $5, a drive takes 20
+// minutes, and the salesperson works two hours on Mondays and Tuesdays.
+//
+//   Alba   Mondays of weeks 1 and 3   wants 120 units, gets 80, and loses $200
+//   Bruno  every Monday               wants 40, and would get them from fortnightly visits
+//   Cleo   Tuesday of week 2          wants 24, gets 15, and loses $45
+//   Dara   isn't ranked               wants 32, and loses $160
+pub fn four_shops() -> Territory {
+  Territory {
+    shops: [
+      Shop {
+        id: 1,
+        name: "Alba",
+        neighborhood: "Harbor",
+        weekly_sales: 30,
+        shelf: 40,
+        call_minutes: 20,
+        frequency: :fortnightly,
+        first_day: 0,
+      },
+      Shop {
+        id: 2,
+        name: "Bruno",
+        neighborhood: "Harbor",
+        weekly_sales: 10,
+        shelf: 25,
+        call_minutes: 20,
+        frequency: :weekly,
+        first_day: 0,
+      },
+      Shop {
+        id: 3,
+        name: "Cleo",
+        neighborhood: "Hill",
+        weekly_sales: 6,
+        shelf: 15,
+        call_minutes: 30,
+        closed: [:monday],
+        frequency: :monthly,
+        first_day: 8,
+      },
+      Shop {
+        id: 4,
+        name: "Dara",
+        neighborhood: "Hill",
+        weekly_sales: 8,
+        shelf: 20,
+        call_minutes: 10,
+      },
+    ],
+    settings: Settings {
+      work: WorkWeek { days: [:monday, :tuesday], day_minutes: 120 },
+      unit_price: 5,
+      // This is the day on which a test's clock starts.
+      week_one: time.Date.parse("2027-03-01") else panic("that's a date"),
+    },
+    next_id: 5,
+  }
+}
+
+pub fn open_with(territory: Territory) -> BrowserTab {
+  tab = open_blank_tab()
+  tab.store(:local, "territory", json.encode(territory))
+  tab.visit("/")
+  tab
+}
+
+// The names in each column, from "Not ranked" to "Monthly".
+pub fn columns(tab: BrowserTab) -> List<Text> {
+  ["unranked", "weekly", "fortnightly", "monthly"].map(
+    name => tab.texts(css(".lane-{name} .shop-name")).join(" ")
+  )
+}
+
+pub fn card(id: Int, part: Str = "") -> Text { css("[data-shop='{id}'] {part}") }
+
+pub fn drag_to(tab: BrowserTab, id: Int, column: Str) {
+  tab.drag(card(id), css(".lane-{column} ul"))
+}

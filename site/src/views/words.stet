@@ -1,0 +1,31 @@
+// How times, money and days are written on the page.
+import ../rules/cycle { Day, Frequency, week_of, weekday_of }
+import ../rules/territory { Settings }
+
+pub fn duration(minutes: Int) -> Text {
+  (hours, rest) = (minutes / 60, minutes % 60)
+  if hours == 0 { return "{rest} min" }
+  if rest == 0 { "{hours.with_commas()} h" } else { "{hours.with_commas()} h {rest.zero_pad(2)}" }
+}
+
+// What these units sell for. Cents are left off if the price has none.
+pub fn money(units: Int, settings: Settings) -> Text {
+  price = settings.unit_price.units
+  cents = units * price
+  whole = "{settings.currency}{(cents / 100).with_commas()}"
+  if price % 100 == 0 { whole } else { "{whole}.{(cents % 100).zero_pad(2)}" }
+}
+
+// The days of a shop's visits.
+pub fn rhythm(frequency: Frequency, first: Day) -> Text {
+  (weekday, week) = (weekday_of(first).short, week_of(first))
+  match frequency {
+    :weekly => "Every {weekday}"
+    :fortnightly => "{weekday}, wk {week} & {week + 2}"
+    :monthly => "{weekday}, wk {week}"
+    :unranked => "No visits"
+  }
+}
+
+expect [0, 59, 60, 425].map(duration) == ["0 min", "59 min", "1 h", "7 h 05"]
+expect rhythm(:fortnightly, 9) == "Wed, wk 2 & 4"
