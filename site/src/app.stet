@@ -1,9 +1,11 @@
 // The page's frame: its header, and the screen that's chosen.
 import icons { Icon }
 import widgets/shortcuts { Command }
+import widgets/toasts { ToastList }
 import widgets/tooltips { Tooltips }
 import ./state
 import ./views/board { Board }
+import ./views/shop_form { ShopDialog }
 
 type Shortcut = undo | redo
 
@@ -24,11 +26,18 @@ view Page() {
   >
     <header class="top">
       <h1><Icon name={icons.store}/>"Shop Rounds"</h1>
-      <div class="actions"><UndoButtons/></div>
+      <div class="actions">
+        <UndoButtons/>
+        <button class="primary" on.click={shop_form.add_shop()}>
+          <Icon name={icons.plus}/>"Add shop"
+        </button>
+      </div>
     </header>
     <main>
       <Board/>
     </main>
+    <ShopDialog/>
+    <ToastList/>
     <Tooltips/>
   </div>
 }

@@ -20,7 +20,8 @@
 .lane-empty { position: absolute; inset: 7.5rem 12px auto; text-align: center; color: var(--muted-foreground); pointer-events: none }
 
 .shop-card { flex: 1; min-width: 0; display: grid; grid-template-columns: minmax(0, 1fr) auto; gap: 2px 6px; font-size: 13px }
-.shop-name { font-weight: 600; overflow: hidden; text-overflow: ellipsis; white-space: nowrap }
+.title { display: flex; align-items: center; gap: 4px; min-width: 0 }
+.title :global(svg) { flex: none; width: 12px; height: 12px; color: var(--muted-foreground) }
 .shop-card p { grid-column: 1 / -1; display: flex; justify-content: space-between; gap: 6px; margin: 0; font-size: 11.5px; white-space: nowrap; color: var(--muted-foreground) }
 .shop-card :global(.place) { overflow: hidden; text-overflow: ellipsis }
 .shop-card :global(.shelf-chart) { grid-column: 1 / -1; margin-top: 2px }

@@ -7,6 +7,7 @@ import ../rules/cycle { Day, Frequency }
 import ../rules/shop { Shop }
 import ../state
 import ./parts { Place, ShelfChart }
+import ./shop_form { ShopLink }
 import ./words
 
 data Card { shop: Shop, first_day: Day?, lost_units: Int }
@@ -101,7 +102,14 @@ view ShopCard(card: Card) {
   is_left_out = shop.frequency != :unranked and card.first_day is none
 
   <article class="shop-card" class.left-out={is_left_out} data-shop={shop.id}>
-    <strong class="shop-name">{shop.name}</strong>
+    <div class="title">
+      <ShopLink shop={shop}/>
+      if shop.is_locked {
+        <span role="img" aria-label="Never suggested" data-tip="Never suggested">
+          <Icon name={icons.lock}/>
+        </span>
+      }
+    </div>
     if card.lost_units > 0 {
       <span class="loss">"−{words.money(card.lost_units, state.settings)}"</span>
     }

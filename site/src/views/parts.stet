@@ -1,5 +1,5 @@
 // Small pieces that several screens draw.
-import ../rules/cycle { Frequency }
+import ../rules/cycle { Frequency, Weekday }
 import ../rules/shop { Shop }
 import ../state
 
@@ -34,4 +34,27 @@ pub view ShelfChart(shop: Shop, frequency: Frequency) {
       }
     }
   </svg>
+}
+
+pub view DayPicker(legend: Str, edit days: List<Weekday>) {
+  fn tick(day: Weekday, is_on: Bool) {
+    @days = Weekday.all.filter(other => if other == day { is_on } else { @days.has(other) })
+  }
+
+  <fieldset>
+    <legend>{legend}</legend>
+    <div class="day-picker">
+      for day in Weekday.all key day {
+        <label>
+          <input
+            type="checkbox"
+            aria-label={day.label}
+            checked={@days.has(day)}
+            on.change={tick(day, checked)}
+          />
+          {day.short}
+        </label>
+      }
+    </div>
+  </fieldset>
 }

@@ -1,0 +1,78 @@
+// A shop as someone has typed it, in the form or in a spreadsheet.
+import unicode
+import ./cycle { Frequency, Weekday }
+import ./shop { CallMinutes, Name, Shop, Units }
+
+const max_name_length = 80
+
+pub type Field = name | neighborhood | weekly_sales | shelf | call_minutes
+
+pub data Entry {
+  name: Text = "",
+  neighborhood: Text = "",
+  weekly_sales: Text = "",
+  shelf: Text = "",
+  call_minutes: Text = "15",
+  closed: List<Weekday> = [],
+  frequency: Frequency = :unranked,
+  is_locked: Bool = false,
+}
+
+pub fn Entry.of(shop: Shop) -> Entry {
+  Entry {
+    name: shop.name,
+    neighborhood: shop.neighborhood,
+    weekly_sales: "{shop.weekly_sales}",
+    shelf: "{shop.shelf}",
+    call_minutes: "{shop.call_minutes}",
+    closed: shop.closed,
+    frequency: shop.frequency,
+    is_locked: shop.is_locked,
+  }
+}
+
+// Returns none if any field has a problem.
+pub fn Entry.to_shop(self, id: Int) -> Shop? {
+  Shop {
+    id,
+    name: try read_name(@name),
+    neighborhood: try read_name(@neighborhood),
+    weekly_sales: try read_units(@weekly_sales),
+    shelf: try read_units(@shelf),
+    call_minutes: try read_minutes(@call_minutes),
+    closed: Weekday.all.filter(day => @closed.has(day)),
+    frequency: @frequency,
+    is_locked: @is_locked,
+  }
+}
+
+pub fn Entry.problem(self, field: Field) -> Text? {
+  match field {
+    :name if read_name(@name) is none =>
+      "Give the shop a name, of up to {max_name_length} characters."
+    :neighborhood if read_name(@neighborhood) is none =>
+      "Name its neighborhood, in up to {max_name_length} characters."
+    :weekly_sales if read_units(@weekly_sales) is none =>
+      "Sales must be a whole number from 0 to 100,000."
+    :shelf if read_units(@shelf) is none => "Shelf space must be a whole number from 0 to 100,000."
+    :call_minutes if read_minutes(@call_minutes) is none =>
+      "A visit must take a whole number of minutes from 1 to 480."
+    else => none
+  }
+}
+
+fn read_name(typed: Str) -> Name? {
+  name = unicode.trim(typed)
+  if name.char_count() > max_name_length { none } else { Name.of(name) }
+}
+
+fn read_units(typed: Str) -> Units? { Units.of(try read_number(typed)) }
+
+fn read_minutes(typed: Str) -> CallMinutes? { CallMinutes.of(try read_number(typed)) }
+
+// A comma is only taken to mark thousands, so that "1,5" isn't read as 15.
+fn read_number(typed: Str) -> Int? {
+  text = unicode.trim(typed)
+  number = try text.replace(",", "").to_int()
+  if text.has(',') and text != number.with_commas() { none } else { number }
+}
