@@ -6,6 +6,7 @@ import widgets/tooltips { Tooltips }
 import ./state
 import ./views/board { Board }
 import ./views/shop_form { ShopDialog }
+import ./views/summary { LeftOut, Summary }
 
 type Shortcut = undo | redo
 
@@ -34,6 +35,8 @@ view Page() {
       </div>
     </header>
     <main>
+      <Summary/>
+      <LeftOut/>
       <Board/>
     </main>
     <ShopDialog/>

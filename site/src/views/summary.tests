@@ -1,0 +1,49 @@
+import test_tabs { css }
+import ./fixture { card, four_shops, open_with }
+
+with test_tabs
+
+test "the summary adds up losses, hours and visits" {
+  tab = open_with(four_shops())
+  expect tab.texts(css(".summary dd")) == [
+    "$405",
+    "of $1,080 in four weeks",
+    "4 h 10",
+    "of 16 h available",
+    "1 h",
+    "the shortest is 0 min",
+    "3 of 4",
+    "7 visits in all",
+  ]
+  expect tab.count(css("section.left-out")) == 0
+}
+
+test "shops that didn't fit are named, with the reason, and lose all their sales" {
+  var territory = four_shops()
+  territory.settings.work.day_minutes = 45
+  territory.settings.work.days = [:monday]
+  territory.shops[3] = Shop { ..territory.shops[3], frequency: :monthly, call_minutes: 26 }
+  tab = open_with(territory)
+  expect tab.texts(css("section.left-out li")) == [
+    "Bruno no room for weekly visits",
+    "Cleo closed on every working day",
+    "Dara takes longer than a day",
+  ]
+  expect tab.is_visible("3 shops didn't fit")
+  expect tab.texts(card(2, ".when")) == ["Doesn't fit"] and tab.texts(card(2, ".loss")) == ["−$200"]
+  expect tab.texts(css(".summary .loss")) == ["$680"]
+  tab.click("Try to fit them in")
+  expect tab.is_visible("The planner found nothing better.")
+}
+
+test "replanning moves other shops to fit one in" {
+  var territory = four_shops()
+  territory.settings.work.day_minutes = 60
+  territory.shops[0].closed = [:tuesday]
+  territory.shops[1].first_day = 1
+  tab = open_with(territory)
+  expect tab.texts(css("section.left-out .shop-name")) == ["Cleo"]
+  tab.click("Try to fit them in")
+  expect tab.count(css("section.left-out")) == 0
+  expect tab.is_visible("Changed the days of 2 shops. Every ranked shop fits.")
+}
