@@ -27,6 +27,10 @@ body { background: var(--paper) }
 .actions { display: flex; align-items: center; gap: 4px; margin-inline-start: auto }
 .toolbar { display: flex; flex-wrap: wrap; align-items: center; gap: 8px }
 
+.beside { flex: 1; min-height: 0; display: flex; gap: 16px }
+
+@media (max-width: 1099px) { .beside { flex-direction: column } }
+
 /* A wide window holds the whole page, and its parts scroll by themselves. */
 @media screen and (min-width: 1100px) and (min-height: 600px) {
   .app { height: 100dvh }

@@ -6,6 +6,7 @@ import widgets/tooltips { Tooltips }
 import ./state
 import ./views/board { Board }
 import ./views/shop_form { ShopDialog }
+import ./views/suggestions { Suggestions }
 import ./views/summary { LeftOut, Summary }
 
 type Shortcut = undo | redo
@@ -37,7 +38,7 @@ view Page() {
     <main>
       <Summary/>
       <LeftOut/>
-      <Board/>
+      <div class="beside"><Board/><Suggestions/></div>
     </main>
     <ShopDialog/>
     <ToastList/>

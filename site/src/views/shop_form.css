@@ -8,6 +8,8 @@ h2 { overflow-wrap: anywhere }
 
 .frequencies { width: 100%; display: grid; grid-template-columns: repeat(4, 1fr); gap: 8px }
 .frequency { display: grid; grid-template-columns: auto 1fr; align-items: center; gap: 8px 6px; padding: 10px; border: 1px solid var(--rule); border-radius: var(--radius); cursor: pointer }
+.frequency input { grid-area: 1 / 1 }
+.frequency strong { grid-area: 1 / 2 }
 .frequency:has(:checked) { border-color: var(--primary); box-shadow: 0 0 0 1px var(--primary) }
 .frequency :global(.shelf-chart) { grid-column: 1 / -1; height: 26px }
 .outcome { grid-column: 1 / -1; font-size: 13px }

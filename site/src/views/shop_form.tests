@@ -14,7 +14,7 @@ test "the form compares the columns, and a new shop is planned around its closed
   tab = open_with(four_shops())
   tab.click("Add shop")
   fill(tab, " Edda ", "harbor", "12", "20")
-  expect tab.texts(css(".outcome")) == ["$240 lost", "$0 lost", "$40 lost", "$140 lost"]
+  expect tab.texts(css(".frequency .outcome")) == ["$240 lost", "$0 lost", "$40 lost", "$140 lost"]
   expect tab.is_visible("A full shelf lasts 11 days. Weekly visits keep it stocked.")
   tab.click("Monday")
   tab.click(role(:radio, "Weekly"))
@@ -56,14 +56,14 @@ test "adding another keeps the neighborhood, and a second press adds nothing" {
 
 test "a shop is changed from its card, and a deletion can be undone" {
   tab = open_with(four_shops())
-  tab.click("Cleo")
+  tab.click(card(3, ".shop-name"))
   expect tab.is_checked("Monday") and tab.is_checked(role(:radio, "Monthly"))
   tab.type("Units the shelf holds", "5")
   expect tab.has_text(css(".advice"), "lasts 5 days, so even weekly visits lose sales")
   tab.click("Save")
   expect tab.texts(card(3, ".loss")) == ["−$95"] and tab.texts(card(3, ".when")) == ["Tue, wk 2"]
 
-  tab.click("Cleo")
+  tab.click(card(3, ".shop-name"))
   tab.click("Delete")
   expect columns(tab) == ["Dara", "Bruno", "Alba", ""]
   tab.click("Undo")

@@ -1,0 +1,52 @@
+import test_tabs { css }
+import ./fixture { columns, four_shops, open_with }
+
+with test_tabs
+
+test "a suggestion says what it saves, and applying it saves just that" {
+  tab = open_with(four_shops())
+  expect tab.texts(css(".suggestion .outcome"))
+    == ["Saves $200 in the same hours", "Saves $45 using 50 min of spare time"]
+  expect tab.texts(css(".moves .shop-name")) == ["Alba", "Bruno", "Cleo"]
+  expect tab.texts(css(".moves small"))
+    == ["Fortnightly → Weekly", "Weekly → Fortnightly", "Monthly → Fortnightly"]
+  expect tab.texts(css(".moves .change")) == ["+$200", "no loss", "+$45"]
+
+  tab.click("Apply: Alba, Bruno")
+  expect columns(tab) == ["Dara", "Alba", "Bruno", "Cleo"]
+  expect tab.texts(css(".summary dt + dd"))[..2] == ["$205", "4 h 10"]
+  tab.click("Apply: Cleo")
+  expect tab.texts(css(".summary dt + dd"))[..2] == ["$160", "5 h"]
+  expect tab.count(css(".nothing")) == 1
+}
+
+test "a double click applies one suggestion, and not the one that takes its place" {
+  tab = open_with(four_shops())
+  tab.double_click("Apply: Alba, Bruno")
+  expect columns(tab) == ["Dara", "Alba", "Bruno", "Cleo"]
+}
+
+test "a shop that's locked from its suggestion isn't suggested again" {
+  tab = open_with(four_shops())
+  tab.click(css(".moves .shop-name", text: "Bruno"))
+  tab.click("Never suggest moving this shop")
+  tab.click("Save")
+  expect tab.texts(css(".suggestion .outcome"))[0] == "Saves $200 using 40 min of spare time"
+  expect tab.texts(css(".moves .shop-name")) == ["Alba", "Cleo"]
+}
+
+test "all the trades are shown first, and are one step to undo" {
+  tab = open_with(four_shops())
+  tab.click("See all trades")
+  expect tab.is_visible("Saves $200 every four weeks, in the same hours")
+  expect tab.texts(css(".sides h3, .sides .shop-name"))
+    == ["Visit 1 more often", "Alba", "Visit 1 less often", "Bruno"]
+  tab.click("Cancel")
+  expect tab.is_disabled("Undo")
+
+  tab.click("See all trades")
+  tab.click("Apply them all")
+  expect columns(tab) == ["Dara", "Alba", "Bruno", "Cleo"]
+  tab.click("Undo")
+  expect columns(tab) == ["Dara", "Bruno", "Alba", "Cleo"]
+}
