@@ -12,6 +12,7 @@
   --rule: light-dark(#ddd6c6, #3d3a33);
   --loss: light-dark(#b3361c, #ff9a80);
   --bare: light-dark(#e0573a, #f07a5c);
+  --highlight: light-dark(#fbe9a6, #5c4d16);
   --stock: light-dark(#a9d3bf, #3f7a62);
 }
 
@@ -27,6 +28,10 @@ body { background: var(--paper) }
 .actions { display: flex; align-items: center; gap: 4px; margin-inline-start: auto }
 .toolbar { display: flex; flex-wrap: wrap; align-items: center; gap: 8px }
 
+.search { width: 16rem }
+.top [role=tablist] { align-self: stretch; margin: -8px 0 -9px; border: 0; box-shadow: none }
+.top [role=tab] { height: auto }
+.screen { flex: 1; min-height: 0; display: flex; flex-direction: column; margin: 0; padding: 0 }
 .beside { flex: 1; min-height: 0; display: flex; gap: 16px }
 
 @media (max-width: 1099px) { .beside { flex-direction: column } }
@@ -49,3 +54,13 @@ body { background: var(--paper) }
 .shop-name { display: inline; min-width: 0; max-width: 100%; font-weight: 600; text-align: start; overflow: hidden; text-overflow: ellipsis; white-space: nowrap; cursor: pointer }
 .shop-name:hover { text-decoration: underline }
 .day-picker { display: flex; flex-wrap: wrap; gap: 6px 16px }
+
+/* Paper */
+
+.print-only { display: none }
+
+@media print {
+  body { background: none }
+  .print-only { display: grid }
+  .screen-only, .actions, .top [role=tablist] { display: none }
+}

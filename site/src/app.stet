@@ -1,6 +1,7 @@
 // The page's frame: its header, and the screen that's chosen.
 import icons { Icon }
 import widgets/shortcuts { Command }
+import widgets/tabs
 import widgets/toasts { ToastList }
 import widgets/tooltips { Tooltips }
 import ./state
@@ -8,6 +9,12 @@ import ./views/board { Board }
 import ./views/shop_form { ShopDialog }
 import ./views/suggestions { Suggestions }
 import ./views/summary { LeftOut, Summary }
+import ./views/weeks { Weeks }
+
+table Screen | label: Str {
+  board      | "Board"
+  calendar   | "Calendar"
+}
 
 type Shortcut = undo | redo
 
@@ -17,6 +24,7 @@ const commands: List<Command<Shortcut>> = [
 ]
 
 view Page() {
+  var screen = Screen.board
   var listener = shortcuts.Listener()
 
   <div
@@ -28,6 +36,15 @@ view Page() {
   >
     <header class="top">
       <h1><Icon name={icons.store}/>"Shop Rounds"</h1>
+      <tabs.Tabs
+        id="screens"
+        aria-label="Screens"
+        items={Screen.all}
+        selected={@screen}
+        on.select={@screen = value}
+      >
+        view label(screen) { {screen.label} }
+      </tabs.Tabs>
       <div class="actions">
         <UndoButtons/>
         <button class="primary" on.click={shop_form.add_shop()}>
@@ -38,7 +55,12 @@ view Page() {
     <main>
       <Summary/>
       <LeftOut/>
-      <div class="beside"><Board/><Suggestions/></div>
+      <tabs.Panel id="screens" class="screen">
+        match @screen {
+          :board => <div class="beside"><Board/><Suggestions/></div>
+          :calendar => <Weeks/>
+        }
+      </tabs.Panel>
     </main>
     <ShopDialog/>
     <ToastList/>

@@ -12,9 +12,11 @@ import ./work_week { WorkWeek }
 
 pub type Money = Decimal(2)
 pub type Price = Money where 0.01 <= it <= 1_000_000
+pub type ClockMinute = Int where 0 <= it < 24 * 60
 
 pub data Settings {
   work: WorkWeek = WorkWeek {},
+  start_minute: ClockMinute = 8 * 60,
   unit_price: Price = 6,
   currency: Text = "$",
   // Any date in a week 1. The cycle repeats before and after it.

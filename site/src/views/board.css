@@ -1,5 +1,4 @@
 .board { flex: 1; min-width: 0; min-height: 0; display: flex; flex-direction: column; gap: 10px }
-.toolbar input { width: 16rem }
 
 .key { display: flex; gap: 14px; margin: 0 0 0 auto; font-size: 12px; color: var(--muted-foreground) }
 .key span::before { content: ""; display: inline-block; width: 18px; margin-inline-end: 5px }

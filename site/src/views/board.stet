@@ -1,12 +1,11 @@
 // The board, with a column for each frequency and a card for each shop.
 import icons { Icon }
-import text_search
 import extra/sortable
 import ../rules/calendar { Calendar }
 import ../rules/cycle { Day, Frequency }
 import ../rules/shop { Shop }
 import ../state
-import ./parts { Place, ShelfChart }
+import ./parts { Place, SearchField, ShelfChart }
 import ./shop_form { ShopLink }
 import ./words
 
@@ -26,9 +25,7 @@ fn cards_in(calendar: Calendar, frequency: Frequency) -> List<Card> {
   cards
 }
 
-fn Card.matches(self, search: Str) -> Bool {
-  search.is_blank() or text_search.contains("{@shop.name} {@shop.neighborhood}", search.trim())
-}
+fn Card.matches(self, search: Str) -> Bool { search.is_blank() or words.is_found(@shop, search) }
 
 fn drop_card(move: sortable.Move<Int>) {
   state.change(it => it.move_shop(move.id, Frequency.all[move.to.list], move.before))
@@ -43,12 +40,7 @@ pub view Board() {
 
   <section class="board" aria-label="Board">
     <div class="toolbar">
-      <input
-        type="search"
-        aria-label="Find a shop or neighborhood"
-        placeholder="Find a shop or neighborhood"
-        value={edit @search}
-      />
+      <SearchField text={edit @search}/>
       <button class="ghost" on.click={state.change(it => it.sort_by_loss())}>
         <Icon name={icons.arrow_down_wide_narrow}/>"Biggest losses first"
       </button>

@@ -58,3 +58,9 @@ pub view DayPicker(legend: Str, edit days: List<Weekday>) {
     </div>
   </fieldset>
 }
+
+pub view SearchField(edit text: Text) {
+  label = "Find a shop or neighborhood"
+
+  <input class="search" type="search" aria-label={label} placeholder={label} value={edit @text}/>
+}

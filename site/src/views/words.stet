@@ -1,4 +1,6 @@
-// How times, money and days are written on the page.
+// How times, money and days are written on the page, and how a search finds a shop.
+import text_search
+import ../rules/shop { Shop }
 import ../rules/cycle { Day, Frequency, week_of, weekday_of }
 import ../rules/territory { Settings }
 
@@ -6,6 +8,13 @@ pub fn duration(minutes: Int) -> Text {
   (hours, rest) = (minutes / 60, minutes % 60)
   if hours == 0 { return "{rest} min" }
   if rest == 0 { "{hours.with_commas()} h" } else { "{hours.with_commas()} h {rest.zero_pad(2)}" }
+}
+
+pub fn clock(minute: Int) -> Text { "{minute / 60 % 24}:{(minute % 60).zero_pad(2)}" }
+
+// A blank search finds nothing.
+pub fn is_found(shop: Shop, search: Str) -> Bool {
+  not search.is_blank() and text_search.contains("{shop.name} {shop.neighborhood}", search.trim())
 }
 
 // What these units sell for. Cents are left off if the price has none.

@@ -1,0 +1,47 @@
+// One day's calls, with their times.
+import locale
+import ../rules/cycle { Day, week_of, weekday_of }
+import ../rules/itinerary { legs_of }
+import ../state
+import ./parts { tint_of }
+import ./shop_form { ShopLink }
+import ./words
+
+pub fn date_text(day: Day) -> Text {
+  locale.date(state.settings.date_of(day, state.today) else return "", :month_and_day)
+}
+
+pub fn day_title(day: Day) -> Text { "{weekday_of(day).label}, week {week_of(day)}" }
+
+pub view RunSheet(day: Day, search: Str = "") {
+  round = state.calendar.rounds[day]
+  start = state.settings.start_minute
+
+  <article class="run-sheet">
+    <h2>{day_title(day)} " " <small>{date_text(day)}</small></h2>
+    <p class="muted">
+      if round.stops.is_empty() {
+        "There are no visits on this day."
+      } else {
+        "{round.stops.size.with_noun("visit", "visits")}, {words.clock(start)} to {words.clock(start + round.minutes)}"
+      }
+    </p>
+    for leg in legs_of(state.calendar, day) {
+      <section class="tinted" style.--n="{tint_of(leg.neighborhood)}">
+        <h3>
+          {leg.neighborhood} " "
+          <small>"{words.duration(state.settings.work.drive_minutes)} drive"</small>
+        </h3>
+        <ol>
+          for call in leg.calls key call.shop.id {
+            <li class.found={words.is_found(call.shop, search)}>
+              <time>{words.clock(start + call.arrives)}</time> " "
+              <ShopLink shop={call.shop}/> " "
+              <small>{call.shop.frequency.label}</small>
+            </li>
+          }
+        </ol>
+      </section>
+    }
+  </article>
+}

@@ -1,0 +1,71 @@
+import test_tabs { BrowserTab, css, role, wait }
+import ../rules/territory { Territory }
+import ./fixture { four_shops, open_with }
+
+with test_tabs
+
+fn open_calendar(territory: Territory) -> BrowserTab {
+  tab = open_with(territory)
+  tab.click(role(:tab, "Calendar"))
+  tab
+}
+
+fn tile(day: Int, part: Str = "") -> Text { css("[data-day='{day}'] {part}") }
+
+test "each working day shows its date, its length and its neighborhoods" {
+  tab = open_calendar(four_shops())
+  expect tab.texts(css(".tile .heading")) == [
+    "Mon Today 1 h", "Tue Mar 2 0 min", "Mon Mar 8 40 min", "Tue Mar 9 50 min",
+    "Mon Mar 15 1 h", "Tue Mar 16 0 min", "Mon Mar 22 40 min", "Tue Mar 23 0 min",
+  ]
+  expect tab.texts(css(".tile .leg")) == ["Harbor 2", "Harbor 1", "Hill 1", "Harbor 2", "Harbor 1"]
+}
+
+test "a day's bar and run sheet give each drive and call its time" {
+  var territory = four_shops()
+  territory.shops[3].frequency = :monthly
+  territory.shops[3].first_day = 14
+  tab = open_calendar(territory)
+  tab.click(tile(14))
+  expect tab.texts(css(".day h2, .day p")) == ["Monday, week 3 Mar 15", "3 visits, 8:00 to 9:30"]
+  expect tab.texts(css(".day h3, .day li")) == [
+    "Harbor 20 min drive",
+    "8:20 Alba Fortnightly",
+    "8:40 Bruno Weekly",
+    "Hill 20 min drive",
+    "9:20 Dara Monthly",
+  ]
+  expect tab.attribute(tile(14, ".bar"), "viewBox") == "0 0 120 1"
+  expect tab.attribute(tile(14, "g:last-of-type .drive"), "x") == "60"
+  expect tab.attribute(tile(14, "g:last-of-type .call"), "x") == "80"
+  expect tab.attribute(tile(14, "g:last-of-type .call"), "width") == "10"
+
+  tab.click(tile(1))
+  expect tab.is_visible("There are no visits on this day.")
+}
+
+test "a search picks out the days of a shop's visits" {
+  tab = open_calendar(four_shops())
+  tab.type("Find a shop or neighborhood", "alba")
+  expect tab.texts(css(".tile:not(.dimmed) .date")) == ["Mon Today", "Mon Mar 15"]
+  expect tab.texts(css(".tile .found")) == ["Alba", "Alba"]
+  expect tab.texts(css(".day .found")) == ["8:20 Alba Fortnightly"]
+}
+
+test "a page that's left open moves on to the next working day" {
+  tab = open_calendar(four_shops())
+  wait(48h)
+  expect tab.count(css(".today")) == 0
+  expect tab.texts(css(".day h2")) == ["Monday, week 2 Mar 8"]
+}
+
+test "a printout has a run sheet for each working day, and names the shops that didn't fit" {
+  var territory = four_shops()
+  territory.shops[2].closed = [:monday, :tuesday]
+  tab = open_calendar(territory)
+  tab.set_printing(true)
+  expect tab.texts(css(".run-sheet h2")).size == 8
+  expect tab.texts(css(".run-sheet .shop-name"))
+    == ["Alba", "Bruno", "Bruno", "Alba", "Bruno", "Bruno"]
+  expect tab.texts(css("section.left-out .shop-name")) == ["Cleo"]
+}
