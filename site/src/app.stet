@@ -6,6 +6,7 @@ import widgets/toasts { ToastList }
 import widgets/tooltips { Tooltips }
 import ./state
 import ./views/board { Board }
+import ./views/settings_form { SettingsDialog }
 import ./views/shop_form { ShopDialog }
 import ./views/suggestions { Suggestions }
 import ./views/summary { LeftOut, Summary }
@@ -47,6 +48,7 @@ view Page() {
       </tabs.Tabs>
       <div class="actions">
         <UndoButtons/>
+        <SettingsButton/>
         <button class="primary" on.click={shop_form.add_shop()}>
           <Icon name={icons.plus}/>"Add shop"
         </button>
@@ -87,4 +89,15 @@ view UndoButtons() {
   >
     <Icon name={icons.redo_2}/>
   </button>
+}
+
+view SettingsButton() {
+  var is_open = false
+
+  <button class="ghost" aria-label="Hours and prices" on.click={@is_open = true}>
+    <Icon name={icons.clock}/><span class="wide-only">"Hours and prices"</span>
+  </button>
+  if @is_open {
+    <SettingsDialog initial={state.settings} on.close={@is_open = false}/>
+  }
 }

@@ -11,7 +11,7 @@ import ./shop { Name, Shop }
 import ./work_week { WorkWeek }
 
 pub type Money = Decimal(2)
-pub type Price = Money where 0.01 <= it <= 1_000_000
+pub type Price = Money where 0.01 <= it <= 1_000_000, "must be from 0.01 to 1,000,000"
 pub type ClockMinute = Int where 0 <= it < 24 * 60
 
 pub data Settings {

@@ -4,7 +4,7 @@ import ./cycle { Day, Frequency, Weekday, weekday_of }
 import ./shop { Shop }
 
 pub type DayMinutes = Int where 1 <= it <= 24 * 60
-pub type DriveMinutes = Int where 0 <= it <= 240
+pub type DriveMinutes = Int where 0 <= it <= 240, "must be from 0 to 240"
 
 pub data WorkWeek {
   days: List<Weekday> = [:monday, :tuesday, :wednesday, :thursday, :friday],

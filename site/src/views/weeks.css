@@ -13,7 +13,7 @@
 .today { color: var(--primary-text); font-weight: 600 }
 .length { font-weight: 600; font-variant-numeric: tabular-nums }
 
-.bar { flex: none; width: 100%; height: 18px; border-radius: 3px; background: var(--well) }
+.bar { flex: none; width: 100%; height: 26px; border-radius: 3px; background: var(--well) }
 .drive { fill: var(--muted-foreground) }
 .call { fill: var(--tint); stroke: var(--sheet); stroke-width: .6px; vector-effect: non-scaling-stroke }
 

@@ -1,0 +1,70 @@
+// The dialog for working hours, prices and dates.
+import time { TimeOfDay }
+import widgets/dialog
+import ../rules/territory { ClockMinute, Price, Settings }
+import ../rules/work_week { DayMinutes, DriveMinutes, WorkWeek }
+import ../state
+import ./parts { DayPicker }
+
+fn time_at(minute: Int) -> TimeOfDay {
+  TimeOfDay.from_ms_since_midnight(minute % (24 * 60) * 60_000)
+}
+
+fn minute_of(at: TimeOfDay) -> ClockMinute { Int(at.hour) * 60 + at.minute }
+
+pub view SettingsDialog(initial: Settings, on.close) {
+  var days = initial.work.days
+  var starts: TimeOfDay? = time_at(initial.start_minute)
+  var ends: TimeOfDay? = time_at(initial.start_minute + initial.work.day_minutes)
+  var drive: DriveMinutes? = initial.work.drive_minutes
+  var price: Price? = initial.unit_price
+  var currency = initial.currency
+  var week_one: time.Date? = initial.week_one
+  var problem = ""
+
+  fn refuse(message: Str) { @problem = message }
+
+  fn save() {
+    if @days.is_empty() { return refuse("Choose at least one working day.") }
+    start_minute = minute_of(@starts else return refuse("Say when the day starts."))
+    end_minute = minute_of(@ends else return refuse("Say when the day ends."))
+    day_minutes = DayMinutes.of(end_minute - start_minute)
+      else return refuse("The day must end after it starts.")
+    drive_minutes = @drive else return refuse("Say how long a drive takes.")
+    settings = Settings {
+      work: WorkWeek { days: @days, day_minutes, drive_minutes },
+      start_minute,
+      unit_price: @price else return refuse("Say what a unit sells for."),
+      currency: @currency.trim(),
+      week_one: @week_one else return refuse("Choose a date in week 1."),
+    }
+
+    state.change(it => it.set_settings(settings))
+    on.close()
+  }
+
+  <dialog.AlertDialog class="settings" aria-label="Hours and prices" on.close={on.close()}>
+    <form on.submit={save()} on.input={@problem = ""}>
+      <h2>"Hours and prices"</h2>
+      <DayPicker legend="Working days" days={edit @days}/>
+      <div class="fields">
+        <label>"Day starts" <input type="time" value={edit @starts}/></label>
+        <label>"Day ends" <input type="time" value={edit @ends}/></label>
+        <label>"Minutes a drive" <input inputmode="numeric" value={edit @drive}/></label>
+      </div>
+      <p class="muted">
+        "Each neighborhood on a day's round takes one drive. No breaks are planned, so end the day earlier to leave time for them. New days, hours or drives replan the calendar."
+      </p>
+      <div class="fields">
+        <label>"Price of a unit" <input inputmode="decimal" value={edit @price}/></label>
+        <label>"Currency sign" <input maxlength="4" value={edit @currency}/></label>
+        <label>"A date in week 1" <input type="date" value={edit @week_one}/></label>
+      </div>
+      if not @problem.is_empty() { <p class="field-error" role="alert">{@problem}</p> }
+      <footer>
+        <button type="button" class="ghost" on.click={on.close()}>"Cancel"</button>
+        <button class="primary">"Save"</button>
+      </footer>
+    </form>
+  </dialog.AlertDialog>
+}
