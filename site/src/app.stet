@@ -8,6 +8,7 @@ import ./state
 import ./views/board { Board }
 import ./views/settings_form { SettingsDialog }
 import ./views/shop_form { ShopDialog }
+import ./views/shop_table { ShopTable }
 import ./views/suggestions { Suggestions }
 import ./views/summary { LeftOut, Summary }
 import ./views/weeks { Weeks }
@@ -15,6 +16,7 @@ import ./views/weeks { Weeks }
 table Screen | label: Str {
   board      | "Board"
   calendar   | "Calendar"
+  shops      | "Shops"
 }
 
 type Shortcut = undo | redo
@@ -61,6 +63,7 @@ view Page() {
         match @screen {
           :board => <div class="beside"><Board/><Suggestions/></div>
           :calendar => <Weeks/>
+          :shops => <ShopTable/>
         }
       </tabs.Panel>
     </main>

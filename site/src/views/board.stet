@@ -107,10 +107,8 @@ view ShopCard(card: Card) {
     }
     <p>
       <Place name={shop.neighborhood}/>
-      if card.first_day is some(first) {
-        <span class="when">{words.rhythm(shop.frequency, first)}</span>
-      } else if is_left_out {
-        <span class="when">"Doesn't fit"</span>
+      if shop.frequency != :unranked {
+        <span class="when">{words.visit_days(shop.frequency, card.first_day)}</span>
       }
     </p>
     <ShelfChart shop={shop} frequency={if is_left_out { :unranked } else { shop.frequency }}/>

@@ -25,16 +25,16 @@ pub fn money(units: Int, settings: Settings) -> Text {
   if price % 100 == 0 { whole } else { "{whole}.{(cents % 100).zero_pad(2)}" }
 }
 
-// The days of a shop's visits.
-pub fn rhythm(frequency: Frequency, first: Day) -> Text {
+pub fn visit_days(frequency: Frequency, first_day: Day?) -> Text {
+  if frequency == :unranked { return "No visits" }
+  first = first_day else return "Doesn't fit"
   (weekday, week) = (weekday_of(first).short, week_of(first))
   match frequency {
     :weekly => "Every {weekday}"
     :fortnightly => "{weekday}, wk {week} & {week + 2}"
-    :monthly => "{weekday}, wk {week}"
-    :unranked => "No visits"
+    else => "{weekday}, wk {week}"
   }
 }
 
 expect [0, 59, 60, 425].map(duration) == ["0 min", "59 min", "1 h", "7 h 05"]
-expect rhythm(:fortnightly, 9) == "Wed, wk 2 & 4"
+expect visit_days(:fortnightly, 9) == "Wed, wk 2 & 4"

@@ -1,0 +1,1 @@
+.shop-table { flex: 1; min-height: 0; padding: 14px; border: 1px solid var(--rule); border-radius: 12px; background: var(--background); overflow-y: auto }
