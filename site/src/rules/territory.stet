@@ -67,12 +67,12 @@ pub fn Territory.neighborhoods(self) -> List<Name> {
 
 // The shop that has this name in this neighborhood, however either is capitalized.
 pub fn Territory.namesake(self, shop: Shop) -> Shop? {
-  identity = identity_of(shop)
-  @shops.first_where(other => identity_of(other) == identity)
+  identity = identity_of(shop.name, shop.neighborhood)
+  @shops.first_where(other => identity_of(other.name, other.neighborhood) == identity)
 }
 
-pub fn identity_of(shop: Shop) -> (Text, Text) {
-  (unicode.name_key(shop.name), unicode.name_key(shop.neighborhood))
+pub fn identity_of(name: Str, neighborhood: Str) -> (Text, Text) {
+  (unicode.name_key(name), unicode.name_key(neighborhood))
 }
 
 // Replaces the shop that has this id. If there's none, it's added at the top of its column.
@@ -80,6 +80,18 @@ pub fn Territory.save_shop(edit self, shop: Shop) {
   if not @replace_shop(shop) { @shops.insert(0, @as_new(shop)) }
   @repair()
 }
+
+// Does the same for a file's shops, but adds new ones at the bottom.
+pub fn Territory.save_shops(edit self, shops: [Shop]) {
+  is_first_plan = @has_no_plan()
+  for shop in shops {
+    if not @replace_shop(shop) { @shops.push(@as_new(shop)) }
+  }
+
+  if is_first_plan { @replan() } else { @repair() }
+}
+
+pub fn Territory.clear(edit self) { (@shops, @is_sample) = ([], false) }
 
 // Returns false if no shop has this id. The shop keeps its day, unless what decided that has
 // changed.
@@ -128,7 +140,7 @@ pub fn Territory.move_shop(edit self, id: Int, to: Frequency, before: Int?) {
 
 // Gives each shop that isn't ranked the column that its shelf calls for.
 pub fn Territory.rank_the_rest(edit self) {
-  is_first_plan = @shops.all(shop => shop.frequency == :unranked or shop.is_locked)
+  is_first_plan = @has_no_plan()
   for edit shop in @shops {
     if shop.frequency == :unranked and not shop.is_locked {
       shop.frequency = shop.needed_frequency()
@@ -151,6 +163,9 @@ pub fn Territory.set_settings(edit self, settings: Settings) {
 }
 
 pub fn Territory.replan(edit self) { @shops = planner.replan(@shops, @settings.work).shops }
+
+// Nobody has a day to keep, so a full search can't upset anyone.
+fn Territory.has_no_plan(self) -> Bool { @shops.all(shop => shop.first_day is none) }
 
 fn Territory.repair(edit self) { @shops = planner.repair(@shops, @settings.work).shops }
 

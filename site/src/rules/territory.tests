@@ -74,3 +74,13 @@ test "the cycle repeats before and after week 1" {
   expect days == [0, 27, 0, 27]
   expect settings.date_of(8, date("2027-04-20")) == date("2027-04-06")
 }
+
+test "a file's shops replace those that have their ids, and the rest are added" {
+  var territory = three_shops()
+  territory.save_shops([
+    shop_in("HILL", 0, :weekly),
+    Shop { ..shop_in("Harbor", 1, :weekly), shelf: 99 },
+  ])
+  expect ids(territory) == [3, 2, 1, 4] and territory.shops[2].shelf == 99
+  expect territory.shops[3].neighborhood == "Hill" and territory.shops[3].first_day is not none
+}

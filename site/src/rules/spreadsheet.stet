@@ -1,0 +1,164 @@
+// Reads and writes the shops as CSV.
+import csv
+import ./cycle { Frequency, Weekday }
+import ./entry { Entry, Field }
+import ./shop { Shop }
+import ./territory { identity_of }
+
+// The planner is built for one salesperson's shops, and a much longer file would stall the page.
+const max_rows = 2000
+
+// A heading is matched by any of its `names`, in any case.
+table Column   | heading: Str        | is_required: Bool | names: Str {
+  name         | "Name"              | true              | "name,shop"
+  neighborhood | "Neighborhood"      | true              | "neighborhood,neighbourhood,area"
+  weekly_sales | "Units sold a week" | true              | "units sold a week,weekly sales,sales"
+  shelf        | "Shelf space"       | true              | "shelf space,shelf"
+  call_minutes | "Minutes a visit"   | false             | "minutes a visit,minutes"
+  closed       | "Closed on"         | false             | "closed on,closed day,closed"
+  frequency    | "Visits"            | false             | "visits,frequency"
+  is_locked    | "Never suggest"     | false             | "never suggest"
+}
+
+pub fn write(shops: [Shop]) -> Text {
+  var out = csv.Writer.for_people(',')
+  out.write_row(Column.all.map(column => Text(column.heading)))
+  for shop in shops {
+    out.write_row(Column.all.map(column => cell_of(shop, column)))
+  }
+
+  out.take_text()
+}
+
+fn cell_of(shop: Shop, column: Column) -> Text {
+  match column {
+    :name => shop.name
+    :neighborhood => shop.neighborhood
+    :weekly_sales => "{shop.weekly_sales}"
+    :shelf => "{shop.shelf}"
+    :call_minutes => "{shop.call_minutes}"
+    :closed => shop.closed.map(day => day.short).join(" ")
+    :frequency => shop.frequency.label
+    :is_locked => if shop.is_locked { "yes" } else { "" }
+  }
+}
+
+// A shop that's known already has its id, and a new one has 0.
+pub data Reading { shops: List<Shop> = [], problems: List<Text> = [] }
+
+data Problem { message: Text }
+
+// A row for one of the `known` shops keeps whatever the file has no column for.
+pub fn read(text: Str, known: [Shop]) -> Reading {
+  read_rows(text, known) catch e {
+    match e {
+      Problem(problem) => return Reading { problems: [problem.message] }
+      csv.ParseError(error) => return Reading {
+        problems: ["Line {error.line}: {error.kind.message()}."],
+      }
+    }
+  }
+}
+
+fn read_rows(text: Str, known: [Shop]) -> Reading {
+  separator = csv.guess_separator(text)
+  repaired = csv.repair(text, separator)
+  var rows = csv.reader(repaired, separator), reading = Reading {}, seen = Set<(Text, Text)>()
+  columns = if rows.next() { read_headings(rows.row) } else { [] }
+  by_identity = Map.of(known, shop => (identity_of(shop.name, shop.neighborhood), shop))
+  while rows.next() {
+    if rows.row.all(cell => cell.is_blank()) { continue }
+    if reading.shops.size + reading.problems.size == max_rows {
+      fail Problem { message: "There are more than {max_rows.with_commas()} rows." }
+    }
+
+    shop = read_shop(rows.row, columns, by_identity) catch problem {
+      reading.problems.push("Row {rows.row_number}: {problem.message}")
+      continue
+    }
+
+    identity = identity_of(shop.name, shop.neighborhood)
+    if seen.has(identity) {
+      reading.problems.push("Row {rows.row_number}: {shop.name} is listed twice.")
+    }
+
+    seen.add(identity)
+    reading.shops.push(shop)
+  }
+
+  if reading == Reading {} {
+    fail Problem { message: "There are no shops under the headings." }
+  }
+
+  reading
+}
+
+// A column with any other heading is none, and is skipped.
+fn read_headings(headings: [Text]) -> List<Column?> {
+  columns = headings.map(
+    heading => Column.all.first_where(
+      column => column.names.split(',').list().has(heading.trim().lower_ascii())
+    )
+  )
+  for column in Column.all {
+    count = columns.count(found => found == column)
+    if count > 1 {
+      fail Problem { message: "Two columns are for “{column.heading}”." }
+    }
+
+    if count == 0 and column.is_required {
+      fail Problem { message: "The first row needs the heading “{column.heading}”." }
+    }
+  }
+
+  columns
+}
+
+fn read_shop(row: [Text], columns: [Column?], known: Map<(Text, Text), Shop>) -> Shop {
+  // An unquoted comma would shift the cells, and put a number under the wrong heading.
+  if row.size > columns.size and row[columns.size..].any(cell => not cell.is_blank()) {
+    fail Problem { message: "It has more cells than there are headings." }
+  }
+
+  var cells = Map<Column, Text>()
+  for at, column in columns {
+    cells[column else continue] = csv.unescape_formula(row.get(at) else "").trim()
+  }
+
+  was = known.get(identity_of(cells.get(:name) else "", cells.get(:neighborhood) else ""))
+  var entry = was.map(shop => Entry.of(shop)) else Entry {}
+  for column, cell in cells { fill(edit entry, column, cell) }
+
+  entry.to_shop(was?.id else 0)
+    else fail Problem { message: Field.all.filter_map(field => entry.problem(field)).join(" ") }
+}
+
+fn fill(edit entry: Entry, column: Column, cell: Str) {
+  match column {
+    :name => entry.name = cell
+    :neighborhood => entry.neighborhood = cell
+    :weekly_sales => entry.weekly_sales = cell
+    :shelf => entry.shelf = cell
+    :call_minutes => if not cell.is_empty() { entry.call_minutes = cell }
+    :closed => entry.closed = read_days(cell)
+    :frequency => if not cell.is_empty() { entry.frequency = read_frequency(cell) }
+    :is_locked => entry.is_locked = cell.lower_ascii() is "yes" | "y" | "true" | "x" | "1"
+  }
+}
+
+// A day may be cut short, to three letters or more.
+fn read_days(cell: Str) -> List<Weekday> {
+  var days = List<Weekday>()
+  spaced = cell.replace(",", " ").replace(";", " ").replace("/", " ")
+  for word in spaced.words() {
+    day = Weekday.all.first_where(it => word.size >= 3 and it.name.starts_with(word.lower_ascii()))
+    days.push(day else fail Problem { message: "“{word}” isn't a day of the week." })
+  }
+
+  days
+}
+
+fn read_frequency(cell: Str) -> Frequency {
+  Frequency.all.first_where(it => it.label.equals_no_case_ascii(cell))
+    else fail Problem { message: "Visits must be weekly, fortnightly, monthly or blank." }
+}
