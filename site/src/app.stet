@@ -1,14 +1,17 @@
 // The page's frame: its header, and the screen that's chosen.
 import icons { Icon }
+import widgets/dialog { ConfirmDialog }
 import widgets/shortcuts { Command }
 import widgets/tabs
 import widgets/toasts { ToastList }
 import widgets/tooltips { Tooltips }
 import ./state
 import ./views/board { Board }
+import ./views/import_form { ImportDialog }
 import ./views/settings_form { SettingsDialog }
 import ./views/shop_form { ShopDialog }
 import ./views/shop_table { ShopTable }
+import ./views/start { MoreMenu, Notice, Welcome }
 import ./views/suggestions { Suggestions }
 import ./views/summary { LeftOut, Summary }
 import ./views/weeks { Weeks }
@@ -39,38 +42,48 @@ view Page() {
   >
     <header class="top">
       <h1><Icon name={icons.store}/>"Shop Rounds"</h1>
-      <tabs.Tabs
-        id="screens"
-        aria-label="Screens"
-        items={Screen.all}
-        selected={@screen}
-        on.select={@screen = value}
-      >
-        view label(screen) { {screen.label} }
-      </tabs.Tabs>
+      if not state.territory.shops.is_empty() {
+        <tabs.Tabs
+          id="screens"
+          aria-label="Screens"
+          items={Screen.all}
+          selected={@screen}
+          on.select={@screen = value}
+        >
+          view label(screen) { {screen.label} }
+        </tabs.Tabs>
+      }
       <div class="actions">
         <UndoButtons/>
         <SettingsButton/>
+        <MoreMenu/>
         <button class="primary" on.click={shop_form.add_shop()}>
           <Icon name={icons.plus}/>"Add shop"
         </button>
       </div>
     </header>
+    <Notice/>
     <main>
-      <Summary/>
-      <LeftOut/>
-      <tabs.Panel id="screens" class="screen">
-        match @screen {
-          :board => <div class="beside"><Board/><Suggestions/></div>
-          :calendar => <Weeks/>
-          :shops => <ShopTable/>
-        }
-      </tabs.Panel>
+      if state.territory.shops.is_empty() { <Welcome/> } else { <Screens screen={@screen}/> }
     </main>
+    <ImportDialog/>
+    <ConfirmDialog/>
     <ShopDialog/>
     <ToastList/>
     <Tooltips/>
   </div>
+}
+
+view Screens(screen: Screen) {
+  <Summary/>
+  <LeftOut/>
+  <tabs.Panel id="screens" class="screen">
+    match screen {
+      :board => <div class="beside"><Board/><Suggestions/></div>
+      :calendar => <Weeks/>
+      :shops => <ShopTable/>
+    }
+  </tabs.Panel>
 }
 
 view UndoButtons() {

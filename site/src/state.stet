@@ -7,19 +7,19 @@ import extra/undo { History }
 import ./rules/territory { Settings, Territory }
 
 pub var today = local_today()
-var opened_on = local_today()
+var first_settings = Settings { week_one: local_today() }
 var history = History<Territory>.new(max_steps: 100)
 
 // Undo would erase another tab's work, so the history ends at such a change.
 live store = storage.slot(
   "territory",
-  Territory { settings: Settings { week_one: @opened_on } },
+  Territory { settings: @first_settings },
   from_text: Territory.read,
   on.outside_change: @history.clear(),
 )
 
 // The sample stands in until something is saved.
-pub live territory = @store.found else Territory.sample(@opened_on)
+pub live territory = @store.found else Territory.sample(@first_settings)
 pub live settings = @territory.settings
 pub live calendar = @territory.calendar()
 pub live neighborhoods = @territory.neighborhoods()

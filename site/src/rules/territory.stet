@@ -33,14 +33,9 @@ pub data Territory {
 
 pub Territory is Json
 
-pub fn Territory.sample(week_one: time.Date) -> Territory {
+pub fn Territory.sample(settings: Settings) -> Territory {
   shops = sample.shops()
-  var territory = Territory {
-    shops,
-    settings: Settings { week_one },
-    next_id: shops.size + 1,
-    is_sample: true,
-  }
+  var territory = Territory { shops, settings, next_id: shops.size + 1, is_sample: true }
 
   territory.replan()
   territory

@@ -1,0 +1,74 @@
+// The ways to begin, and to take the shops in and out of the page.
+import browser
+import icons { Icon }
+import widgets/dialog
+import widgets/menus { Menu, MenuItem }
+import ../rules/spreadsheet
+import ../rules/territory { Territory }
+import ../state
+import ./import_form { import_shops }
+import ./shop_form { add_shop }
+
+action clear_board() {
+  skip if running
+
+  count = state.territory.shops.size.with_noun("shop", "shops")
+  detail = "Undo brings them back until you leave the page."
+  if await dialog.confirm(
+    "Remove {count} from the board?",
+    detail: detail,
+    accept: "Remove them",
+    is_destructive: true,
+  ) {
+    state.change(it => it.clear())
+  }
+}
+
+fn show_sample() { state.change(it => it = Territory.sample(it.settings)) }
+
+// The byte-order mark tells Excel that the file is UTF-8.
+fn download_shops() {
+  Files.download(File(["\u{feff}", spreadsheet.write(state.territory.shops)], "shops.csv"))
+}
+
+pub view MoreMenu() {
+  is_empty = state.territory.shops.is_empty()
+
+  <Menu class="ghost icon" aria-label="More">
+    view label() { <Icon name={icons.ellipsis}/> }
+    <MenuItem on.click={import_shops()}>"Import shops…"</MenuItem>
+    <MenuItem disabled={is_empty} on.click={download_shops()}>"Download shops as CSV"</MenuItem>
+    <MenuItem disabled={is_empty} on.click={clear_board()}>"Remove all shops…"</MenuItem>
+  </Menu>
+}
+
+pub view Notice() {
+  if state.is_unreadable {
+    <p class="notice" role="alert">
+      "What was saved in this browser can't be read, so this is the sample."
+    </p>
+  } else if state.territory.is_sample and not state.territory.shops.is_empty() {
+    <p class="notice">
+      <span>
+        "These shops are a sample. Drag one to another column, and the calendar and the losses follow."
+      </span>
+      <button class="link" on.click={import_shops()}>"Import your own"</button>
+      <button class="link" on.click={clear_board()}>"Start empty"</button>
+    </p>
+  }
+}
+
+pub view Welcome() {
+  <section class="welcome">
+    <Icon name={icons.store}/>
+    <h2>"Which shops are on the route?"</h2>
+    <p>
+      "Enter each shop's neighborhood, sales and shelf space. Then rank it for weekly, fortnightly or monthly visits, and a four-week calendar is planned for you. Everything stays in this browser."
+    </p>
+    <div class="row">
+      <button class="primary" on.click={add_shop()}>"Add the first shop"</button>
+      <button on.click={import_shops()}>"Import a spreadsheet"</button>
+      <button class="ghost" on.click={show_sample()}>"Try the sample"</button>
+    </div>
+  </section>
+}
