@@ -36,6 +36,15 @@ body { background: var(--paper) }
 
 @media (max-width: 1099px) { .beside { flex-direction: column } }
 
+@media (max-width: 860px) {
+  .app > main { padding-inline: 12px }
+  .top { flex-wrap: wrap; gap: 4px 8px; padding-inline: 12px }
+  .top h1 { font-size: 1.15rem }
+  .top [role=tablist] { order: 1; flex: 1 0 100%; height: 40px; margin-top: 0 }
+  .actions { gap: 0 }
+  .search { flex: 1 0 100% }
+}
+
 /* A wide window holds the whole page, and its parts scroll by themselves. */
 @media screen and (min-width: 1100px) and (min-height: 600px) {
   .app { height: 100dvh }

@@ -57,8 +57,8 @@ view Page() {
         <UndoButtons/>
         <SettingsButton/>
         <MoreMenu/>
-        <button class="primary" on.click={shop_form.add_shop()}>
-          <Icon name={icons.plus}/>"Add shop"
+        <button class="primary" aria-label="Add shop" on.click={shop_form.add_shop()}>
+          <Icon name={icons.plus}/><span class="wide-only">"Add shop"</span>
         </button>
       </div>
     </header>

@@ -1,4 +1,4 @@
-import test_tabs { css, open_blank_tab, open_tab }
+import test_tabs { css, open_blank_tab, open_tab, role }
 
 with test_tabs
 
@@ -23,4 +23,13 @@ test "saved text that's damaged is reported, and isn't overwritten by opening th
   tab.visit("/")
   expect tab.is_visible("What was saved in this browser can't be read, so this is the sample.")
   expect tab.stored(:local, "territory") == "\{\"shops\": 3"
+}
+
+test "every screen fits a phone" {
+  tab = open_tab("/")
+  tab.resize(360, 740)
+  for screen in ["Board", "Calendar", "Shops"] {
+    tab.click(role(:tab, screen))
+    expect not tab.overflows_horizontally(css("html"))
+  }
 }

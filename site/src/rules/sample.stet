@@ -11,7 +11,7 @@ const neighborhoods: List<(Text, Int)> = [
 ]
 
 const signs = "Amara's, Bell Tower, Blue Door, Chen's, Copper Kettle, Daybreak, Diallo's, Elm Tree, Farah's, Five Ways, Golden Hour, Green Awning, Haddad's, Half Moon, Ito's, Juniper, Kowalski's, Lantern, Little Fox, Lucky Star, Mama Rosa's, Marigold, Night Owl, Novak's, Okafor's, Olive Branch, Patel's, Penny Lane, Quick Stop, Red Bicycle, Santos, Silver Spoon, Sunflower, Three Sisters, Tram Stop, Uncle Leo's, Vega's, Willow, Yusuf's, Zora's"
-const trades = "Market, Grocery, Kiosk, Deli, Corner Shop, Mini Mart, Pantry, Bodega"
+const trades = "Market, Grocery, Kiosk, Deli, Store, Mart, Pantry, Bodega"
 const unranked_count = 4
 
 pub fn shops() -> List<Shop> {

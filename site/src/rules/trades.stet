@@ -19,7 +19,7 @@ data Demotion { at: Size, slot: Slot, loss: Int, minutes: Int }
 // A draft in which a promotion has been made, and perhaps some demotions.
 data Trade { load: Workload, moved: List<Size>, loss: Int = 0 }
 
-// The best few suggestions. Each stands by itself, and no two promote or demote the same shop.
+// The best few suggestions. Each stands by itself, and no two change the same shop's column.
 pub fn suggest(calendar: Calendar) -> List<Suggestion> {
   load = Workload.of(calendar)
   var found = List<Suggestion>(), moved = List<Size>(), donors = demotions(calendar)

@@ -31,3 +31,8 @@
 @media (max-width: 1099px), (max-height: 599px) {
   .lanes { flex: none; height: 78dvh }
 }
+
+@media (max-width: 700px) {
+  .key { margin: 0 }
+  .lanes { grid-template-columns: repeat(4, 68vw) }
+}

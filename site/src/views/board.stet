@@ -44,7 +44,7 @@ pub view Board() {
       <button class="ghost" on.click={state.change(it => it.sort_by_loss())}>
         <Icon name={icons.arrow_down_wide_narrow}/>"Biggest losses first"
       </button>
-      <p class="key wide-only">
+      <p class="key">
         <span class="stock">"Stock over four weeks"</span><span class="bare">"Empty shelf"</span>
       </p>
     </div>

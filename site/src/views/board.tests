@@ -90,3 +90,10 @@ test "two tabs keep each other's changes, and neither can undo the other's" {
   expect columns(first) == ["Bruno", "", "Alba Dara", "Cleo"]
   expect first.is_disabled("Undo") and second.is_enabled("Undo")
 }
+
+test "a card can be dragged by its name, which doesn't open it" {
+  tab = open_with(four_shops())
+  tab.drag(card(1, ".shop-name"), css(".lane-monthly ul"))
+  expect columns(tab) == ["Dara", "Bruno", "", "Cleo Alba"]
+  expect tab.count(css("dialog")) == 0
+}

@@ -14,7 +14,7 @@ test "shorter hours leave out the shop that no longer fits, until they're undone
   expect tab.value("Day starts") == "08:00" and tab.value("Day ends") == "10:00"
   tab.type("Day ends", "08:45")
   tab.click("Save")
-  expect tab.texts(css("section.left-out li")) == ["Cleo takes longer than a day"]
+  expect tab.texts(css("section.left-out li")) == ["Longer than a day, with the drive: Cleo"]
   expect tab.is_visible("of 6 h available")
   tab.click("Undo")
   expect tab.count(css("section.left-out")) == 0

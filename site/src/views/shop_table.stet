@@ -50,7 +50,7 @@ pub view ShopTable() {
     column("shelf", "Shelf"),
     column("shelf_days", "Days it lasts"),
     column("closed", "Closed", sortable: false),
-    column("frequency", "Column", options: Frequency.all.map(it => FilterOption {
+    column("frequency", "Frequency", options: Frequency.all.map(it => FilterOption {
       value: it.name,
       label: it.label,
     })),

@@ -8,11 +8,11 @@
 .left-out { display: flex; align-items: baseline; gap: 8px 16px; padding: 8px 12px; border: 1px solid color-mix(in srgb, var(--bare) 45%, transparent); border-radius: 10px; background: color-mix(in srgb, var(--bare) 10%, var(--sheet)) }
 .left-out h2 { margin: 0; font-size: 14px; white-space: nowrap; color: var(--loss) }
 .left-out h2 :global(svg) { display: inline; margin-inline-end: 6px; vertical-align: -2px }
-.left-out ul { flex: 1; min-width: 0; display: flex; flex-wrap: wrap; gap: 2px 18px; margin: 0; padding: 0; list-style: none; font-size: 13px }
-.left-out li { display: flex; align-items: baseline; gap: 6px; min-width: 0; margin: 0 }
+.left-out ul { flex: 1; min-width: 0; display: grid; gap: 2px; margin: 0; padding: 0; list-style: none; font-size: 13px }
+.left-out li { display: flex; flex-wrap: wrap; align-items: baseline; gap: 0 14px; min-width: 0; margin: 0 }
 .left-out small { white-space: nowrap; color: var(--muted-foreground) }
 
-@media screen { .left-out ul { max-height: 5.2em; overflow-y: auto } }
+@media screen { .left-out ul { max-height: 6.8em; overflow-y: auto } }
 @media print { .left-out > button { display: none } }
 
 @media (max-width: 1099px) {
@@ -20,6 +20,7 @@
 }
 
 @media (max-width: 700px) {
-  .summary { grid-template-columns: 1fr 1fr }
+  .summary { grid-template-columns: 1fr 1fr; gap: 10px 12px }
+  .summary dt { letter-spacing: .02em }
   .left-out { flex-direction: column; align-items: stretch }
 }

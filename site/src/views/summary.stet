@@ -48,8 +48,13 @@ pub view LeftOut() {
         <Icon name={icons.triangle_alert}/>"{@shops.size.with_noun("shop", "shops")} didn't fit"
       </h2>
       <ul>
-        for shop in @shops {
-          <li><ShopLink shop={shop}/> " " <small>{reason(shop, state.calendar.work)}</small></li>
+        for reason in Reason.all key reason {
+          group = @shops.filter(shop => reason_for(shop, state.calendar.work) == reason)
+          if group.is_empty() { continue }
+          <li>
+            <small>"{reason.label}:"</small>
+            for shop in group { " " <ShopLink shop={shop}/> }
+          </li>
         }
       </ul>
       <button class="small" on.click={replan()}>"Try to fit them in"</button>
@@ -57,10 +62,16 @@ pub view LeftOut() {
   }
 }
 
-fn reason(shop: Shop, work: WorkWeek) -> Text {
-  if work.first_days(shop).is_empty() { return "closed on every working day" }
-  if shop.call_minutes + work.drive_minutes > work.day_minutes { return "takes longer than a day" }
-  "no room for {shop.frequency.name} visits"
+table Reason    | label: Str {
+  always_closed | "Closed on every working day"
+  too_long      | "Longer than a day, with the drive"
+  no_room       | "No day has room"
+}
+
+fn reason_for(shop: Shop, work: WorkWeek) -> Reason {
+  if work.first_days(shop).is_empty() { return :always_closed }
+  if shop.call_minutes + work.drive_minutes > work.day_minutes { return :too_long }
+  :no_room
 }
 
 pub fn replan() {

@@ -25,9 +25,9 @@ test "shops that didn't fit are named, with the reason, and lose all their sales
   territory.shops[3] = Shop { ..territory.shops[3], frequency: :monthly, call_minutes: 26 }
   tab = open_with(territory)
   expect tab.texts(css("section.left-out li")) == [
-    "Bruno no room for weekly visits",
-    "Cleo closed on every working day",
-    "Dara takes longer than a day",
+    "Closed on every working day: Cleo",
+    "Longer than a day, with the drive: Dara",
+    "No day has room: Bruno",
   ]
   expect tab.is_visible("3 shops didn't fit")
   expect tab.texts(card(2, ".when")) == ["Doesn't fit"] and tab.texts(card(2, ".loss")) == ["−$200"]
