@@ -1,4 +1,6 @@
 import test_tabs { css, open_blank_tab, open_tab, role }
+import ./views/fixture { four_shops, open_with }
+import ./views/words
 
 with test_tabs
 
@@ -32,4 +34,53 @@ test "every screen fits a phone" {
     tab.click(role(:tab, screen))
     expect not tab.overflows_horizontally(css("html"))
   }
+}
+
+test "all the sample's trades save what they promised, and take no more time" {
+  tab = open_tab("/")
+  before = tab.texts(css(".summary dt + dd"))
+  tab.click("See all trades")
+  promise = tab.texts(css(".all-trades h2"))[0]
+  tab.click("Apply them all")
+  after = tab.texts(css(".summary dt + dd"))
+  (saved, freed) = (dollars(before[0]) - dollars(after[0]), minutes(before[1]) - minutes(after[1]))
+  expect saved > 0 and freed >= 0 and after[3] == before[3]
+  time = if freed == 0 { "in the same hours" } else { "and frees {words.duration(freed)}" }
+  expect promise == "Saves ${saved.with_commas()} every four weeks, {time}"
+}
+
+fn dollars(text: Str) -> Int {
+  text[1..].replace(",", "").to_int() else panic("that's not an amount")
+}
+
+// Reads a time such as "139 h 05" or "140 h".
+fn minutes(text: Str) -> Int {
+  numbers = text.words().list().filter_map(word => word.to_int())
+  numbers[0] * 60 + (numbers.get(1) else 0)
+}
+
+test "the largest file, at the highest price, is planned and added up" {
+  set_time_limit(120s)
+  var territory = four_shops()
+  territory.settings.unit_price = 999_999.99
+  tab = open_with(territory)
+  rows = List.filled_by(2000, at => "Shop {at},Area {at % 37},99999,0,weekly").join("\n")
+  tab.add_file("many.csv", "text/csv", "Name,Area,Sales,Shelf,Visits\n{rows}".bytes)
+  tab.click("More")
+  tab.click("Import shops…")
+  tab.click("Remove the 4 shops on the board first")
+  tab.drop_files(css(".drop-zone"), ["many.csv"])
+  tab.click("Import")
+
+  // Each of the two days holds one drive and six calls.
+  expect tab.texts(css(".summary dt + dd"))
+    == ["$799,991,992,000,080.00", "14 h 40", "1 h 50", "12 of 2000"]
+  expect tab.count(css("section.left-out .shop-name")) == 1988
+}
+
+test "random use breaks nothing" {
+  set_time_limit(120s)
+  tab = open_with(four_shops())
+  tab.run_random_steps(60)
+  expect tab.count(css("h1")) == 1
 }

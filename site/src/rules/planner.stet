@@ -11,7 +11,7 @@ import ./workload { Slot, Workload, overrun_cost, slots_for }
 const minutes_worth_a_move = 30
 
 // These keep a search to a fraction of a second, however many shops there are.
-const max_placements = 40_000
+const max_placements = 80_000
 const max_shops_to_make_room_for = 8
 
 // Lower is better, and the first field counts first.
@@ -128,7 +128,7 @@ fn Planner.make_room(edit self, at: Size) {
 // Takes a few neighborhoods off the calendar and puts them back in another order, which is kept
 // unless it's worse. Returns the number of shops that it placed.
 fn Planner.reshuffle(edit self, edit rng: Rng) -> Size {
-  chosen = List.filled_by(rng.between(2, 3), _ => rng.below(@load.neighborhood_count))
+  chosen = @choose_neighborhoods(edit rng)
   var shops = @by_merit.filter(at => chosen.has(@load.jobs[at].neighborhood))
   before = @score()
   usual = shops.map(at => (at, @load.slots[at]))
@@ -149,4 +149,13 @@ fn Planner.reshuffle(edit self, edit rng: Rng) -> Size {
   }
 
   shops.size
+}
+
+// Taking off a neighborhood that has no visits frees no time, so only one is chosen from them all.
+fn Planner.choose_neighborhoods(self, edit rng: Rng) -> List<Size> {
+  placed = @by_merit.filter(at => @load.slots[at] is not none)
+  var chosen = rng.sample(placed, rng.between(1, 2)).map(at => @load.jobs[at].neighborhood)
+  chosen.push(rng.below(@load.neighborhood_count))
+  rng.shuffle(edit chosen)
+  chosen
 }

@@ -92,3 +92,21 @@ test "a repair drops no shop, and a new plan loses no more sales" (
   expect left_out_ids(repair(shops, before.work)).all(id => left_out_ids(before).has(id))
   expect replan(shops, before.work).lost_units() <= before.lost_units()
 }
+
+test "ranking the sample one shop at a time gives even days too" {
+  ranked = sample.shops()
+  var shops = ranked.map(shop => Shop { ..shop, frequency: :unranked })
+  for at, shop in ranked {
+    shops[at].frequency = shop.frequency
+    shops = repair(shops, WorkWeek {}).shops
+  }
+
+  calendar = Calendar(shops, WorkWeek {})
+  expect calendar.left_out().is_empty() and spread(calendar) <= 60 and drives(calendar) <= 72
+}
+
+test "a day that's far too short is spent in one neighborhood, and not on the road" {
+  shops = List.filled_by(400, id => shop_in("Area {id % 37}", id, :weekly))
+  calendar = replan(shops, WorkWeek { days: [:monday, :tuesday], day_minutes: 120 })
+  expect day_lengths(calendar) == List.filled(8, 110) and drives(calendar) == 8
+}

@@ -1,6 +1,8 @@
 // What the page promises of every calendar, in terms of the stops that it lists for each day.
-import ./calendar { Calendar, time_taken }
+import ./calendar { Calendar, is_due, time_taken }
 import ./cycle { Day, weekday_of }
+import ./shop { Shop }
+import ./work_week { WorkWeek }
 
 spec fn stops_on(calendar: Calendar, at: Int, day: Int) -> Int {
   calendar.rounds[day].stops.count(stop => stop == at)
@@ -49,4 +51,47 @@ pub proof fn never_calls_on_a_closed_day_or_a_day_off(calendar: Calendar, at: Si
 pub proof fn no_day_exceeds_the_working_hours(calendar: Calendar, day: Day) {
   claim time_taken(calendar.rounds[day].stops, calendar.shops, calendar.work)
     <= calendar.work.day_minutes
+}
+
+// Whichever open working day its visits began on, one of them would make a day too long.
+pub proof fn a_shop_is_only_left_out_for_want_of_room(
+  shops: [Shop],
+  work: WorkWeek,
+  at: Size,
+  first: Day,
+) {
+  require at < shops.size and shops[at].frequency != :unranked
+
+  spec calendar = Calendar(shops, work)
+  spec gap = 28 / shops[at].frequency.visits
+
+  require first < gap
+    and work.days.has(weekday_of(first))
+    and not shops[at].closed.has(weekday_of(first))
+
+  claim visits(calendar, at) > 0 or any day: Day {
+    day % gap == first
+      and time_taken(calendar.rounds[day].stops + [at], shops, work) > work.day_minutes
+  }
+
+  if calendar.first_days[at] is not none {
+    a_booked_shop_has_visits(calendar, at)
+    return
+  }
+
+  prove calendar.is_settled(at)
+  prove not calendar.has_room(shops[at], first)
+  prove every day: Day {
+    is_due(shops[at].frequency, first, day) == (day % gap == first)
+  }
+
+  prove every day: Day {
+    time_taken(calendar.rounds[day].stops + [at], shops, work)
+      == calendar.minutes_with(day, shops[at])
+  }
+}
+
+proof fn a_booked_shop_has_visits(calendar: Calendar, at: Size) {
+  require at < calendar.shops.size and calendar.first_days[at] is not none
+  claim visits(calendar, at) > 0
 }

@@ -125,7 +125,8 @@ fn read_shop(row: [Text], columns: [Column?], known: Map<(Text, Text), Shop>) ->
     cells[column else continue] = csv.unescape_formula(row.get(at) else "").trim()
   }
 
-  was = known.get(identity_of(cells.get(:name) else "", cells.get(:neighborhood) else ""))
+  was: read Shop? =
+    known.get(identity_of(cells.get(:name) else "", cells.get(:neighborhood) else ""))
   var entry = was.map(shop => Entry.of(shop)) else Entry {}
   for column, cell in cells { fill(edit entry, column, cell) }
 

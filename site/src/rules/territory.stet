@@ -33,7 +33,7 @@ pub data Territory {
 
 pub Territory is Json
 
-pub fn Territory.sample(settings: Settings) -> Territory {
+pub fn Territory.sample(take settings: Settings) -> Territory {
   shops = sample.shops()
   var territory = Territory { shops, settings, next_id: shops.size + 1, is_sample: true }
 
