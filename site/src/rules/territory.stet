@@ -121,6 +121,7 @@ fn Territory.spelling_of(self, shop: Shop) -> Name {
 
 pub fn Territory.remove_shop(edit self, id: Int) {
   @shops.retain(shop => shop.id != id)
+  if @shops.is_empty() { @is_sample = false }
   @repair()
 }
 

@@ -84,3 +84,13 @@ test "a file's shops replace those that have their ids, and the rest are added" 
   expect ids(territory) == [3, 2, 1, 4] and territory.shops[2].shelf == 99
   expect territory.shops[3].neighborhood == "Hill" and territory.shops[3].first_day is not none
 }
+
+test "the board isn't a sample once its last shop is gone" {
+  var territory = Territory { ..three_shops(), is_sample: true }
+  for id in 1..=3 {
+    expect territory.is_sample
+    territory.remove_shop(id)
+  }
+
+  expect not territory.is_sample
+}

@@ -21,7 +21,12 @@ pub fn add_shop() { @opened = (new_id, Entry {}) }
 pub fn edit_shop(shop: Shop) { @opened = (shop.id, Entry.of(shop)) }
 
 pub view ShopLink(shop: Shop) {
-  <button type="button" class="plain shop-name" title={shop.name} on.click={edit_shop(shop)}>
+  <button
+    type="button"
+    class="plain shop-name"
+    title="{shop.name}, {shop.neighborhood}"
+    on.click={edit_shop(shop)}
+  >
     {shop.name}
   </button>
 }
