@@ -85,12 +85,12 @@ pub fn Calendar.new(shops: [Shop], work: WorkWeek) -> Calendar {
 }
 
 // The shop has its visits, or there's no room for them.
-pub spec fn Calendar.is_settled(self, at: Int) -> Bool {
+spec fn Calendar.is_settled(self, at: Int) -> Bool {
   @first_days[at] is not none or every first: Day { not @has_room(@shops[at], first) }
 }
 
 // How long a day would be if it had this shop too.
-pub fn Calendar.minutes_with(self, day: Day, shop: Shop) -> Int {
+fn Calendar.minutes_with(self, day: Day, shop: Shop) -> Int {
   round = @rounds[day]
   is_near = round.stops.any(at => @shops[at].neighborhood == shop.neighborhood)
   round.minutes + shop.call_minutes + if is_near { 0 } else { @work.drive_minutes }

@@ -1,5 +1,5 @@
 // What the page promises of every calendar, in terms of the stops that it lists for each day.
-import ./calendar { Calendar, is_due, time_taken }
+import ./calendar { Calendar, time_taken }
 import ./cycle { Day, weekday_of }
 import ./shop { Shop }
 import ./work_week { WorkWeek }
@@ -79,16 +79,7 @@ pub proof fn a_shop_is_only_left_out_for_want_of_room(
     return
   }
 
-  prove calendar.is_settled(at)
   prove not calendar.has_room(shops[at], first)
-  prove every day: Day {
-    is_due(shops[at].frequency, first, day) == (day % gap == first)
-  }
-
-  prove every day: Day {
-    time_taken(calendar.rounds[day].stops + [at], shops, work)
-      == calendar.minutes_with(day, shops[at])
-  }
 }
 
 proof fn a_booked_shop_has_visits(calendar: Calendar, at: Size) {
