@@ -94,3 +94,22 @@ test "the board isn't a sample once its last shop is gone" {
 
   expect not territory.is_sample
 }
+
+test "a new working day takes a share of the work, and a new price moves nobody" {
+  var territory = three_shops()
+  territory.set_settings(Settings {
+    ..territory.settings,
+    work: WorkWeek { days: [:monday], day_minutes: 70 },
+  })
+
+  days = territory.calendar().first_days
+  territory.set_settings(Settings { ..territory.settings, unit_price: 9 })
+  expect territory.calendar().first_days == days
+
+  territory.set_settings(Settings {
+    ..territory.settings,
+    work: WorkWeek { days: [:monday, :friday], day_minutes: 70 },
+  })
+
+  expect territory.calendar().rounds.all(round => round.stops.size <= 1)
+}

@@ -31,6 +31,7 @@ test "shops that didn't fit are named, with the reason, and lose all their sales
   ]
   expect tab.is_visible("3 shops didn't fit")
   expect tab.texts(card(2, ".when")) == ["Doesn't fit"] and tab.texts(card(2, ".loss")) == ["−$200"]
+  expect tab.count(card(2, ".stock")) == 0 and tab.attribute(card(2, ".bare"), "width") == "28"
   expect tab.texts(css(".summary .loss")) == ["$680"]
   tab.click("Try to fit them in")
   expect tab.is_visible("The planner found nothing better.")
