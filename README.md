@@ -25,7 +25,7 @@ The brief leaves these open.
 - **Losses.** A visit fills the shelf, which sells evenly over all seven days of the week until it's empty. All units have one price. A shop with no visits loses all its sales, whether it's unranked or didn't fit.
 - **A day's length** is its visits, and one drive for each neighborhood. Every drive takes the same time, and there's no map. No breaks or holidays are planned.
 - **Monthly** means once in four weeks. A shop may close on several days.
-- **Shops keep their days.** A change finds a day for the shop that changed, and moves others only to make room for it or to relieve a long day. Replan, or new working hours, may move any of them. When time is short, a replan favors the shops whose visits save the most. The order of the cards makes no difference to that, except between ties.
+- **Shops keep their days.** A change finds a day for the shop that changed, and moves others only to make room, relieve a long day or save driving. Replan, or new working hours, may move any of them. When time is short, a replan favors the shops whose visits save the most. A card's place in its column isn't a priority.
 - **Suggestions** are trades that take no more time, then promotions that use spare hours, and then demotions that lose nothing. They leave unranked shops alone.
 - **An import** has up to 2,000 rows, and one bad row stops it. A row with a known name and neighborhood updates that shop.
 

@@ -6,8 +6,8 @@ import ./shop { Shop }
 import ./work_week { WorkWeek }
 import ./workload { Slot, Workload, overrun_cost, slots_for }
 
-// Shops get used to their day, so after a small change one only moves to relieve a day that runs
-// about this many minutes past the average.
+// Shops get used to their day, so after a small change one only moves if that gains as much as
+// relieving a day that runs this many minutes past the average.
 const minutes_worth_a_move = 30
 
 // These keep a search to a fraction of a second, however many shops there are.
