@@ -84,3 +84,10 @@ pub fn card(id: Int, part: Str = "") -> Text { css("[data-shop='{id}'] {part}") 
 pub fn drag_to(tab: BrowserTab, id: Int, column: Str) {
   tab.drag(card(id), css(".lane-{column} ul"))
 }
+
+// Stops short of pressing Import.
+pub fn paste_shops(tab: BrowserTab, text: Str) {
+  tab.click("More")
+  tab.click("Import shops…")
+  tab.paste("Paste cells from a spreadsheet, or drop a CSV file", text)
+}

@@ -1,0 +1,131 @@
+// A shop that's on the calendar stays there, on boards that have more shops than hours.
+import test_tabs { BrowserTab, css, open_blank_tab, open_tab, role }
+import ../rules/territory { Territory }
+import ../rules/work_week { WorkWeek }
+import ./fixture { card, columns, four_shops, open_with, paste_shops }
+
+with test_tabs
+
+const headings = "Name,Area,Sales,Shelf,Minutes,Visits"
+
+// A Monday holds one shop. Anna has all four of them, and the other shops don't fit.
+fn open_crowded() -> BrowserTab {
+  var settings = four_shops().settings
+  settings.work = WorkWeek { days: [:monday], day_minutes: 60 }
+  settings.unit_price = 1
+  tab = open_with(Territory { settings })
+  paste_shops(tab, "{headings}\nAnna,Harbor,10,40,40,weekly")
+  tab.click("Import")
+  rows = ["Bo,Harbor,30,120", "Cy,Harbor,5,20", "Di,Harbor,6,24", "Ed,Harbor,7,28"]
+  paste_shops(tab, "{headings}\n{rows.map(row => "{row},40,monthly").join("\n")}")
+  tab.click("Import")
+  expect plan(tab) == "Anna Anna Anna Anna; not Bo Cy Di Ed; $192"
+  tab
+}
+
+fn open_after_suggestion() -> BrowserTab {
+  tab = open_crowded()
+  expect tab.texts(css(".suggestion strong"))[0] == "Saves $164"
+  tab.click(css(".suggestion:first-child > button"))
+  expect plan(tab) == "Bo Anna Cy Di; not Ed; $28"
+  tab
+}
+
+fn run_sheets(tab: BrowserTab, part: Str = "") -> List<Text> {
+  tab.click(role(:tab, "Calendar"))
+  tab.set_printing(true)
+  sheets = tab.texts(css(".sheets .run-sheet {part}"))
+  tab.set_printing(false)
+  tab.click(role(:tab, "Board"))
+  sheets
+}
+
+// The visits in order, the shops that didn't fit, and the loss.
+fn plan(tab: BrowserTab) -> Text {
+  left_out = tab.texts(css("section.left-out .shop-name")).join(" ")
+  "{run_sheets(tab, part: ".shop-name").join(" ")}; not {left_out}; {figures(tab)[0]}"
+}
+
+fn figures(tab: BrowserTab) -> List<Text> { tab.texts(css(".summary dt + dd")) }
+
+fn rename(tab: BrowserTab, id: Int, name: Str) {
+  tab.click(card(id, ".shop-name"))
+  tab.type("Name", name)
+  tab.click("Save")
+}
+
+test "sorting the cards keeps the days that a suggestion gave" {
+  tab = open_after_suggestion()
+  tab.click("Biggest losses first")
+  expect columns(tab)[3] == "Ed Anna Bo Cy Di"
+  expect plan(tab) == "Bo Anna Cy Di; not Ed; $28"
+}
+
+test "dragging a card up its column keeps the days that a suggestion gave" {
+  tab = open_after_suggestion()
+  tab.press_in("Move Ed", "space")
+  for _ in 0..3 { tab.press("up") }
+
+  tab.press("space")
+  tab.reload()
+  expect columns(tab)[3] == "Anna Ed Bo Cy Di"
+  expect plan(tab) == "Bo Anna Cy Di; not Ed; $28"
+}
+
+test "renaming a shop keeps the days that a suggestion gave" {
+  tab = open_after_suggestion()
+  rename(tab, 1, "Anne")
+  expect plan(tab) == "Bo Anne Cy Di; not Ed; $28"
+}
+
+test "sorting and renaming keep the days that all the trades gave" {
+  tab = open_crowded()
+  tab.click("See all trades")
+  tab.click("Apply them all")
+  before = plan(tab)
+  expect figures(tab)[3] == "4 of 5"
+  tab.click("Biggest losses first")
+  expect plan(tab) == before
+  rename(tab, 1, "Anne")
+  expect plan(tab) == before.replace("Anna", "Anne")
+}
+
+test "a board that was saved without some of its days opens as it was shown, and stays so" {
+  shops = [
+    `"id":1,"name":"Anna","weekly_sales":10,"shelf":40,"first_day":7`,
+    `"id":2,"name":"Bo","weekly_sales":30,"shelf":120,"first_day":0`,
+    `"id":3,"name":"Cy","weekly_sales":5,"shelf":20,"first_day":null`,
+    `"id":4,"name":"Di","weekly_sales":6,"shelf":24,"first_day":null`,
+    `"id":5,"name":"Ed","weekly_sales":7,"shelf":28,"first_day":null`,
+  ].map(shop => "\{{shop}," + `"neighborhood":"Harbor","call_minutes":40,"frequency":"monthly"}`)
+  settings = `{"work":{"days":["monday"],"day_minutes":60},"unit_price":1,"week_one":"2027-03-01"}`
+  tab = open_blank_tab()
+  tab.store(
+    :local,
+    "territory",
+    "\{\"shops\":[{shops.join(",")}],\"settings\":{settings},\"next_id\":6}",
+  )
+  tab.visit("/")
+  expect plan(tab) == "Bo Anna Cy Di; not Ed; $28"
+  tab.click("Biggest losses first")
+  expect plan(tab) == "Bo Anna Cy Di; not Ed; $28"
+  tab.click("Undo")
+  rename(tab, 1, "Anne")
+  expect plan(tab) == "Bo Anne Cy Di; not Ed; $28"
+}
+
+test "sorting the sample's cards changes no run sheet" {
+  set_time_limit(120s)
+  tab = open_tab("/")
+  tab.click("Hours and prices")
+  tab.type("Day ends", "14:00")
+  tab.click("Save")
+  expect tab.texts(css(".suggestion strong"))[0] == "Saves $948"
+  tab.click(css(".suggestion:first-child > button"))
+  (totals, sheets) = (figures(tab), run_sheets(tab))
+  expect totals[0] == "$16,620" and totals[3] == "163 of 200" and sheets.size == 20
+
+  tab.click("Biggest losses first")
+  expect figures(tab) == totals
+  expect run_sheets(tab) == sheets
+}
