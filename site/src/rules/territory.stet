@@ -8,6 +8,7 @@ import ./cycle { Day, Frequency }
 import ./planner
 import ./sample
 import ./shop { Name, Shop }
+import ./suggestion { Suggestion }
 import ./work_week { WorkWeek }
 
 pub type Money = Decimal(2)
@@ -158,12 +159,24 @@ pub fn Territory.set_settings(edit self, settings: Settings) {
   if changes_work { @replan() }
 }
 
-pub fn Territory.replan(edit self) { @shops = planner.replan(@shops, @settings.work).shops }
+pub fn Territory.replan(edit self) { @adopt(planner.replan(@shops, @settings.work)) }
+
+pub fn Territory.apply(edit self, found: Suggestion) { @adopt(found.after) }
 
 // Nobody has a day to keep, so a full search can't upset anyone.
 fn Territory.has_no_plan(self) -> Bool { @shops.all(shop => shop.first_day is none) }
 
-fn Territory.repair(edit self) { @shops = planner.repair(@shops, @settings.work).shops }
+fn Territory.repair(edit self) { @adopt(planner.repair(@shops, @settings.work)) }
+
+// Saves each shop with the day that it has in this calendar, or with none if it's left out.
+fn Territory.adopt(edit self, calendar: Calendar) {
+  claim @shops.size == calendar.shops.size
+  claim every at, shop in calendar.shops {
+    @shops[at] == Shop { ..shop, first_day: calendar.first_days[at] }
+  }
+
+  @shops = calendar.shops
+}
 
 // The date of a day in the cycle that `today` is in.
 pub fn Settings.date_of(self, day: Day, today: time.Date) -> time.Date? {

@@ -9,8 +9,8 @@ import ./shop_form { ShopLink }
 import ./words
 
 fn accept(found: Suggestion) {
-  (shops, outcome) = (copy found.after.shops, "{saving_of(found)} {time_of(found)}")
-  state.change(it => it.shops = shops)
+  outcome = "{saving_of(found)} {time_of(found)}"
+  state.change(it => it.apply(found))
   toasts.show("Applied. {outcome}.", kind: :success)
 }
 

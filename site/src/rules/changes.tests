@@ -1,0 +1,148 @@
+// Makes any changes to any saved board, and checks what each one does to the calendar.
+import json
+import random
+import time
+import ./cycle { Day, Frequency }
+import ./helpers { ShopSketch, shops_from }
+import ./shop { Shop }
+import ./territory { Settings, Territory }
+import ./trades
+import ./work_week { WorkWeek }
+
+// A day holds a shop or two, so most boards have more shops than hours.
+type ShortDay = Int where 20 <= it <= 70
+type Drive = Int where 0 <= it <= 20
+
+data Hours { works_tuesdays: Bool, day_minutes: ShortDay, drive_minutes: Drive }
+
+// It chooses a card or a suggestion.
+type Pick = u8
+
+type Step =
+  | sort
+  | drag(Pick, above: Pick)
+  | move(Pick, Frequency)
+  | add(ShopSketch)
+  | change(Pick, ShopSketch)
+  | rename(Pick)
+  | import_rows(known: Pick, List<ShopSketch>)
+  | remove(Pick)
+  | rank_the_rest
+  | apply(Pick)
+  | apply_all
+  | replan
+  | set_hours(Hours)
+
+fn Hours.work(self) -> WorkWeek {
+  WorkWeek {
+    days: if @works_tuesdays { [:monday, :tuesday] } else { [:monday] },
+    day_minutes: @day_minutes,
+    drive_minutes: @drive_minutes,
+  }
+}
+
+// Its shops' days may be missing, or impossible.
+fn saved_board(sketches: [ShopSketch], hours: Hours) -> Territory {
+  shops = shops_from(sketches).map(shop => Shop { ..shop, id: shop.id + 1 })
+  week_one = time.Date.parse("2027-03-01") else panic("that's a date")
+  Territory { shops, settings: Settings { work: hours.work(), week_one }, next_id: shops.size + 1 }
+}
+
+fn opened(saved: Territory) -> Territory {
+  Territory.read(json.encode(saved)) else panic("it isn't damaged")
+}
+
+// The id, column and first day of each shop on the calendar.
+fn bookings(territory: Territory) -> List<(Int, Frequency, Day)> {
+  calendar = territory.calendar()
+  var found = List<(Int, Frequency, Day)>()
+  for at, shop in calendar.shops {
+    found.push((shop.id, shop.frequency, calendar.first_days[at] else continue))
+  }
+
+  found.sorted_by(it => it.0)
+}
+
+// Returns the ids of the shops that the step is allowed to leave out.
+fn take_step(edit territory: Territory, step: Step) -> List<Int> {
+  shops = territory.shops.sorted_by(shop => shop.id)
+  if shops.is_empty() { return [] }
+  match step {
+    :sort => territory.sort_by_loss()
+    :drag(pick, above) => {
+      shop = picked(shops, pick)
+      territory.move_shop(shop.id, shop.frequency, before: picked(shops, above).id)
+    }
+    :move(pick, to) => {
+      territory.move_shop(picked(shops, pick).id, to, before: none)
+      return [picked(shops, pick).id]
+    }
+    :add(sketch) => territory.save_shop(shops_from([sketch])[0])
+    :change(pick, sketch) => {
+      territory.save_shop(Shop { ..shops_from([sketch])[0], id: picked(shops, pick).id })
+      return [picked(shops, pick).id]
+    }
+    :rename(pick) => territory.save_shop(Shop { ..picked(shops, pick), name: "Renamed" })
+    :import_rows(known, sketches) => {
+      var rows = shops_from(sketches).map(shop => Shop { ..shop, id: 0 })
+      if not rows.is_empty() { rows[0].id = picked(shops, known).id }
+      territory.save_shops(rows)
+      return rows.map(shop => shop.id)
+    }
+    :remove(pick) => {
+      territory.remove_shop(picked(shops, pick).id)
+      return [picked(shops, pick).id]
+    }
+    :rank_the_rest => territory.rank_the_rest()
+    :apply(pick) => {
+      found = trades.suggest(territory.calendar())
+      if not found.is_empty() { territory.apply(picked(found, pick)) }
+    }
+    :apply_all => if trades.trade_all(territory.calendar()) is some(all) { territory.apply(all) }
+    :replan => {
+      territory.replan()
+      return shops.map(shop => shop.id)
+    }
+    :set_hours(hours) => {
+      territory.set_settings(Settings { ..territory.settings, work: hours.work() })
+      return shops.map(shop => shop.id)
+    }
+  }
+
+  []
+}
+
+fn picked<T: Copy>(items: [T], pick: Pick) -> T { items[Int(pick) % items.size] }
+
+fn shuffled(territory: Territory, seed: u8) -> Territory {
+  var other = copy territory, rng = random.new(seed)
+  rng.shuffle(edit other.shops)
+  other
+}
+
+test "a saved board opens with the days that it showed, whatever order its cards then take" (
+  sketches: List<ShopSketch>,
+  hours: Hours,
+  seed: u8,
+) {
+  saved = saved_board(sketches, hours)
+  expect bookings(opened(saved)) == bookings(saved)
+  expect bookings(shuffled(opened(saved), seed)) == bookings(saved)
+}
+
+test "no change drops another shop, or leaves a calendar that the cards' order could alter" (
+  sketches: List<ShopSketch>,
+  hours: Hours,
+  steps: List<Step>,
+  seed: u8,
+) {
+  var territory = opened(saved_board(sketches, hours))
+  for step in steps {
+    before = bookings(territory)
+    touched = take_step(edit territory, step)
+    after = bookings(territory)
+    expect before.all(was => touched.has(was.0) or after.any(now => now.0 == was.0))
+    if step is :sort | :drag(_, _) { expect after == before }
+    expect bookings(shuffled(territory, seed)) == after
+  }
+}
