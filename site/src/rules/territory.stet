@@ -42,11 +42,14 @@ pub fn Territory.sample(take settings: Settings) -> Territory {
   territory
 }
 
-// Returns none for saved text that's damaged.
+// Returns none for saved text that's damaged. The text may lack days that its calendar shows, and
+// those are filled in.
 pub fn Territory.read(text: Str) -> Territory? {
-  found = try json.try_decode<Territory>(text)
+  var found = try json.try_decode<Territory>(text)
   has_own_ids = Set.of(found.shops.map(shop => shop.id)).size == found.shops.size
-  if has_own_ids and found.shops.all(shop => shop.id < found.next_id) { found } else { none }
+  if not has_own_ids or found.shops.any(shop => shop.id >= found.next_id) { return none }
+  found.adopt(found.calendar())
+  found
 }
 
 pub fn Territory.calendar(self) -> Calendar { Calendar(@shops, @settings.work) }
@@ -168,14 +171,19 @@ fn Territory.has_no_plan(self) -> Bool { @shops.all(shop => shop.first_day is no
 
 fn Territory.repair(edit self) { @adopt(planner.repair(@shops, @settings.work)) }
 
-// Saves each shop with the day that it has in this calendar, or with none if it's left out.
+// Saves each shop with the day that it has in this calendar, or with none if it's left out. The
+// calendar may have booked a shop that had no day proposed. Unless that day is saved, the next
+// calendar gives it to whichever card comes first.
 fn Territory.adopt(edit self, calendar: Calendar) {
   claim @shops.size == calendar.shops.size
   claim every at, shop in calendar.shops {
     @shops[at] == Shop { ..shop, first_day: calendar.first_days[at] }
   }
 
-  @shops = calendar.shops
+  @shops = List.filled_by(calendar.shops.size, at => Shop {
+    ..calendar.shops[at],
+    first_day: calendar.first_days[at],
+  })
 }
 
 // The date of a day in the cycle that `today` is in.
