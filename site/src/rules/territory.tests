@@ -113,3 +113,15 @@ test "a new working day takes a share of the work, and a new price moves nobody"
 
   expect territory.calendar().rounds.all(round => round.stops.size <= 1)
 }
+
+test "a card's place doesn't decide which of two equal shops gets a day that's freed" (
+  is_dragged: Bool,
+) {
+  var territory = with_shops([])
+  territory.settings.work = WorkWeek { days: [:monday], day_minutes: 35 }
+  for _ in 1..=3 { territory.save_shops([shop_in("Harbor", 0, :weekly)]) }
+
+  if is_dragged { territory.move_shop(3, :weekly, before: 2) }
+  territory.remove_shop(1)
+  expect territory.calendar().left_out().map(shop => shop.id) == [3]
+}
