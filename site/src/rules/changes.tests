@@ -146,3 +146,21 @@ test "no change drops another shop, or leaves a calendar that the cards' order c
     expect bookings(shuffled(territory, seed)) == after
   }
 }
+
+test "a change gives the same calendar whatever order the cards were in" (
+  sketches: List<ShopSketch>,
+  hours: Hours,
+  steps: List<Step>,
+  seed: u8,
+) {
+  var territory = opened(saved_board(sketches, hours))
+  for step in steps {
+    var other = shuffled(territory, seed)
+    _ = take_step(edit territory, step)
+
+    // Which suggestions are offered may depend on the order, and each shows what it will do.
+    if step is :apply(_) | :apply_all { continue }
+    _ = take_step(edit other, step)
+    expect bookings(other) == bookings(territory)
+  }
+}
