@@ -25,7 +25,7 @@ The brief leaves these open.
 - **Losses.** A visit fills the shelf, which sells evenly over all seven days of the week until it's empty. All units have one price. A shop with no visits loses all its sales, whether it's unranked or didn't fit.
 - **A day's length** is its visits, and one drive for each neighborhood. Every drive takes the same time, and there's no map. No breaks or holidays are planned.
 - **Monthly** means once in four weeks. A shop may close on several days.
-- **Shops keep their days.** A change finds a day for the shop that changed, and moves others only to make room, relieve a long day or save driving. It takes none of them off the calendar. A replan may move or leave out any shop, and "Try to fit them in" and new working days, hours or drives are replans too. When time is short, a replan favors the shops whose visits save the most. A card's place in its column isn't a priority.
+- **Shops keep their days.** A change finds a day for the shop that changed, and moves others only to make room, relieve a long day or save driving. It takes none of them off the calendar. A replan may move or leave out any shop, and "Try to fit them in" and new working days, hours or drives are replans too. When time is short, a replan favors the shops whose visits save the most. A card's place in its column isn't a priority: the planner takes equal shops in the order that they were entered.
 - **Suggestions** are trades that take no more time, then promotions that use spare hours, and then demotions that lose nothing. They leave unranked shops alone.
 - **An import** has up to 2,000 rows, and one bad row stops it. A row with a known name and neighborhood updates that shop.
 
@@ -49,7 +49,7 @@ These are **proved** too:
 These are **only tested**:
 
 - Days are balanced, and neighbors share them. The planner is a search, and may miss the best plan. On the sample, tests hold its days to within an hour of each other, and its drives to at most 56, where no plan has fewer than 48.
-- A shop that's on the calendar stays on it until you change that shop, replan or undo, however it got its day. Sorting the cards, or dragging one within its column, changes no day, no total and nobody in the list of those that didn't fit. A saved board opens with the days that it showed. Tests make random changes to crowded boards to check these ([changes.tests](site/src/rules/changes.tests)).
+- A shop that's on the calendar stays on it until you change that shop, replan or undo, however it got its day. Sorting the cards, or dragging one within its column, changes no day, no total and nobody in the list of those that didn't fit. Nor does the cards' order affect what a later change or replan does, though it can affect which suggestions are offered. A saved board opens with the days that it showed. Tests make random changes to crowded boards to check these ([changes.tests](site/src/rules/changes.tests)).
 - Good suggestions are found, and applying one saves what it said.
 - What the page draws: the figures, cards, charts, calendar, run sheets and the names of the shops that didn't fit. Page tests read those back against answers that were worked out by hand.
 - Dragging, the forms, dates, undo, saving, two tabs at once, and CSV.

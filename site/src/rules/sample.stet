@@ -24,22 +24,25 @@ pub fn shops() -> List<Shop> {
   for (neighborhood, count) in neighborhoods {
     closing_day = Weekday.all[rng.below(5)]
     for _ in 0..count {
-      made.push(invent(edit rng, made.size + 1, names[made.size], neighborhood, closing_day))
+      made.push(invent(edit rng, names[made.size], neighborhood, closing_day))
     }
   }
 
+  // They count as entered in the order that the board shows them.
   rng.shuffle(edit made)
+  for at in 0..made.size { made[at].id = at + 1 }
+
   for at in 0..unranked_count { made[at].frequency = :unranked }
 
   made
 }
 
 // Most of a neighborhood's shops that close do so on the same day.
-fn invent(edit rng: Rng, id: Int, name: Str, neighborhood: Str, closing_day: Weekday) -> Shop {
+fn invent(edit rng: Rng, name: Str, neighborhood: Str, closing_day: Weekday) -> Shop {
   weekly_sales = 4 + rng.below(14) + rng.below(8) * rng.below(8)
   days_of_stock = rng.between(7, 16) + rng.below(5) * rng.below(8)
   Shop {
-    id,
+    id: 0,
     name,
     neighborhood,
     weekly_sales,

@@ -162,14 +162,24 @@ pub fn Territory.set_settings(edit self, settings: Settings) {
   if changes_work { @replan() }
 }
 
-pub fn Territory.replan(edit self) { @adopt(planner.replan(@shops, @settings.work)) }
+pub fn Territory.replan(edit self) { @plan_by(planner.replan) }
 
 pub fn Territory.apply(edit self, found: Suggestion) { @adopt(found.after) }
 
 // Nobody has a day to keep, so a full search can't upset anyone.
 fn Territory.has_no_plan(self) -> Bool { @shops.all(shop => shop.first_day is none) }
 
-fn Territory.repair(edit self) { @adopt(planner.repair(@shops, @settings.work)) }
+fn Territory.repair(edit self) { @plan_by(planner.repair) }
+
+// The planner breaks ties by the order of its shops, so it gets them in the order that they were
+// entered, which sorting and dragging don't change.
+fn Territory.plan_by(edit self, plan: fn([Shop], WorkWeek) -> Calendar) {
+  var places = Map<Int, Size>()
+  for at, shop in @shops { places[shop.id] = at }
+
+  @adopt(plan(@shops.sorted_by(shop => shop.id), @settings.work))
+  @shops.sort_by(shop => places.get(shop.id) else panic("the planner adds no shop"))
+}
 
 // Saves each shop with the day that it has in this calendar, or with none if it's left out. The
 // calendar may have booked a shop that had no day proposed. Unless that day is saved, the next
