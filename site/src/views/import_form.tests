@@ -1,5 +1,6 @@
 import test_tabs { BrowserTab, css, open_tab }
-import ./fixture { card, columns, four_shops, open_with }
+import ../rules/territory { Settings, Territory }
+import ./fixture { card, columns, four_shops, open_with, paste_shops }
 
 with test_tabs
 
@@ -52,4 +53,65 @@ test "a download can be imported in another browser, where it replaces the sampl
   second.click("Import")
   expect columns(second) == ["Dara", "Bruno", "Alba", "Cleo"]
   expect second.count(css(".notice")) == 0
+}
+
+fn paste_on_empty_board(text: Str) -> BrowserTab {
+  tab = open_with(Territory { settings: Settings { week_one: four_shops().settings.week_one } })
+  paste_shops(tab, text)
+  tab
+}
+
+fn verdict(tab: BrowserTab) -> List<Text> { tab.texts(css(".verdict p")) }
+
+fn closed_days(tab: BrowserTab) -> List<Text> {
+  tab.click(card(1, ".shop-name"))
+  days = ["Monday", "Tuesday", "Wednesday", "Thursday", "Friday", "Saturday", "Sunday"]
+  days.filter(day => tab.is_checked(day)).map(day => Text(day))
+}
+
+test "closed days are read under the heading “Closed days”" {
+  tab = paste_on_empty_board(
+    "Name,Neighborhood,Units sold a week,Shelf space,Closed days,Visits\nCorner Deli,Old Town,24,36,Mon,weekly"
+  )
+  expect verdict(tab) == ["1 shop will be added, and 0 updated."]
+  tab.click("Import")
+  expect tab.texts(card(1, ".when")) == ["Every Tue"] and tab.is_visible("4 visits in all")
+  expect closed_days(tab) == ["Monday"]
+}
+
+test "columns that will be skipped are named, and don't stop the import" {
+  tab = paste_on_empty_board(
+    "Name,Phone,Area,Sales,Shelf,Shut on\nCorner Deli,555 0100,Old Town,24,36,Mon"
+  )
+  expect verdict(tab) == [
+    "These columns will be skipped: “Phone”, “Shut on”.",
+    "1 shop will be added, and 0 updated.",
+  ]
+  tab.click("Import")
+  expect closed_days(tab).is_empty()
+}
+
+test "a column with no heading is named by its number, unless it's blank" {
+  tab = paste_on_empty_board("Name,Area,Sales,Shelf,,\nCorner Deli,Old Town,24,36,Mon,")
+  expect verdict(tab) == [
+    "This column will be skipped: column 5 (no heading).",
+    "1 shop will be added, and 0 updated.",
+  ]
+}
+
+test "no column of the sample's download is skipped" {
+  tab = open_tab("/")
+  tab.click("More")
+  tab.click("Download shops as CSV")
+  tab.add_file("shops.csv", "text/csv", tab.downloads()[0].body)
+  tab.click("Import your own")
+  tab.drop_files(css(".drop-zone"), ["shops.csv"])
+  expect verdict(tab) == ["200 shops will be added, and 0 updated."]
+}
+
+test "a mark under “Never suggest” that isn't understood is reported" {
+  tab = paste_on_empty_board(
+    "Name,Area,Sales,Shelf,Never suggest\nCorner Deli,Old Town,24,36,never"
+  )
+  expect verdict(tab) == ["Row 2: Never suggest must be yes, no or blank."]
 }
