@@ -43,8 +43,9 @@ fn cell_of(shop: Shop, column: Column) -> Text {
   }
 }
 
-// A shop that's known already has its id, and a new one has 0.
-pub data Reading { shops: List<Shop> = [], problems: List<Text> = [] }
+// A shop that's known already has its id, and a new one has 0. `skipped` names the columns that
+// weren't read, in the file's order.
+pub data Reading { shops: List<Shop> = [], problems: List<Text> = [], skipped: List<Text> = [] }
 
 data Problem { message: Text }
 

@@ -1,3 +1,4 @@
+import unicode
 import ./helpers { ShopSketch, shop_in, shops_from }
 
 const headings = "Name,Neighborhood,Units sold a week,Shelf space"
@@ -53,4 +54,51 @@ test "a file that isn't a list of shops is refused" {
 
 test "any text gives shops or a reason" (text: Text) {
   expect read(text, []) != Reading {} and read("{headings}\n{text}", []) != Reading {}
+}
+
+// A column to put among the four that a file needs.
+type Heading = phone | shut_on | near_miss | empty | spaces
+data Extra { place: u8, heading: Heading, is_filled: (Bool, Bool) }
+
+table text_of(heading: Heading) -> Str {
+  :phone     => "PHONE no."
+  :shut_on   => "Shut on"
+  :near_miss => "Closed, on"
+  :empty     => ""
+  :spaces    => " \u{a0}"
+}
+
+test "every column that isn't read is named, in order, and changes no shop" (extras: List<Extra>) {
+  needed = [["Name", "A", "B"], ["Area", "H", "H"], ["Sales", "1", "2"], ["Shelf", "3", "4"]]
+  var file: List<(List<Text>, Bool)> = needed.map(cells => (cells.map(it => Text(it)), true))
+  for extra in extras {
+    cells = [extra.is_filled.0, extra.is_filled.1].map(it => Text(if it { "Mon" } else { " " }))
+    file.insert(Int(extra.place) % (file.size + 1), ([Text(text_of(extra.heading))] + cells, false))
+  }
+
+  var out = csv.Writer.for_programs(','), expected = List<Text>()
+  for row in 0..3 { out.write_row(file.map(((cells, _)) => cells[row])) }
+
+  for at, (cells, is_read) in file {
+    if is_read or cells.all(cell => cell.is_blank()) { continue }
+    expected.push(if cells[0].is_blank() { "column {at + 1} (no heading)" } else { "“{cells[0]}”" })
+  }
+
+  expect read(out.take_text(), [])
+    == Reading { shops: read("{headings}\nA,H,1,3\nB,H,2,4", []).shops, skipped: expected }
+}
+
+test "a cell changes its shop or is reported, unless it says what a blank one does" (
+  column: Column,
+  is_known: Bool,
+  cell: Text,
+) {
+  heading = if is_known and not column.is_required { column.heading } else { "Notes" }
+  var out = csv.Writer.for_programs(',')
+  out.write_row(["A", "H", "1", "1", cell])
+  reading = read("{headings},{heading}\n{out.take_text()}", [])
+  says_nothing = cell.replace(",", "").replace(";", "").replace("/", "").is_blank()
+  says_the_usual = cell.trim().lower_ascii() is "not ranked" | "no" | "n" | "false" | "0"
+    or unicode.trim(cell).to_int() == 15
+  expect reading != read("{headings}\nA,H,1,1", []) or says_nothing or says_the_usual
 }
