@@ -18,6 +18,19 @@ It opens on a sample of 200 shops. Add your own one at a time, or import them fr
 
 Any change can be undone, up to 100 steps, until the page is reloaded or another tab changes the board. The ⋯ menu downloads the shops and their columns as CSV, though not their days or the settings.
 
+An import understands these headings, however they're capitalized, and needs the first four. Any other column is named before you press Import, and skipped. One with no heading is named by its number, unless it's all blank.
+
+| Heading | Or |
+|-|-|
+| Name | Shop |
+| Neighborhood | Neighbourhood, Area |
+| Units sold a week | Weekly sales, Sales |
+| Shelf space | Shelf |
+| Minutes a visit | Minutes |
+| Closed on | Closed days, Closed day, Closed |
+| Visits | Frequency |
+| Never suggest | |
+
 ## What it assumes
 
 The brief leaves these open.
@@ -27,7 +40,7 @@ The brief leaves these open.
 - **Monthly** means once in four weeks. A shop may close on several days.
 - **Shops keep their days.** A change finds a day for the shop that changed, and moves others only to make room, relieve a long day or save driving. It takes none of them off the calendar. A replan may move or leave out any shop, and "Try to fit them in" and new working days, hours or drives are replans too. When time is short, a replan favors the shops whose visits save the most. A card's place in its column isn't a priority: the planner takes equal shops in the order that they were entered.
 - **Suggestions** are trades that take no more time, then promotions that use spare hours, and then demotions that lose nothing. They leave unranked shops alone.
-- **An import** has up to 2,000 rows, and one bad row stops it. A row with a known name and neighborhood updates that shop.
+- **An import** has up to 2,000 rows, and one bad row stops it. A row is bad if a cell under a known heading can't be read, such as a "Never suggest" that isn't yes, no or blank, or if it runs past the end of the first row, since a stray comma may have shifted its cells. A row with a known name and neighborhood updates that shop.
 
 ## The rules
 
@@ -52,7 +65,7 @@ These are **only tested**:
 - A shop that's on the calendar stays on it until you change that shop, replan or undo, however it got its day. Sorting the cards, or dragging one within its column, changes no day, no total and nobody in the list of those that didn't fit. Nor does the cards' order affect what a later change or replan does, though it can affect which suggestions are offered. A saved board opens with the days that it showed. Tests make random changes to crowded boards to check these ([changes.tests](site/src/rules/changes.tests)).
 - Good suggestions are found, and applying one saves what it said.
 - What the page draws: the figures, cards, charts, calendar, run sheets and the names of the shops that didn't fit. Page tests read those back against answers that were worked out by hand.
-- Dragging, the forms, dates, undo, saving, two tabs at once, and CSV.
+- Dragging, the forms, dates, undo, saving, two tabs at once, and CSV, including that an import names every column that it skips.
 
 ## The code
 

@@ -15,7 +15,7 @@ table Column   | heading: Str        | is_required: Bool | names: Str {
   weekly_sales | "Units sold a week" | true              | "units sold a week,weekly sales,sales"
   shelf        | "Shelf space"       | true              | "shelf space,shelf"
   call_minutes | "Minutes a visit"   | false             | "minutes a visit,minutes"
-  closed       | "Closed on"         | false             | "closed on,closed day,closed"
+  closed       | "Closed on"         | false             | "closed on,closed days,closed day,closed"
   frequency    | "Visits"            | false             | "visits,frequency"
   is_locked    | "Never suggest"     | false             | "never suggest"
 }
@@ -65,12 +65,18 @@ fn read_rows(text: Str, known: [Shop]) -> Reading {
   separator = csv.guess_separator(text)
   repaired = csv.repair(text, separator)
   var rows = csv.reader(repaired, separator), reading = Reading {}, seen = Set<(Text, Text)>()
-  columns = if rows.next() { read_headings(rows.row) } else { [] }
+  headings: List<Text> = if rows.next() { copy rows.row } else { [] }
+  columns = if headings.is_empty() { [] } else { read_headings(headings) }
+  var filled = Set<Size>()
   by_identity = Map.of(known, shop => (identity_of(shop.name, shop.neighborhood), shop))
   while rows.next() {
     if rows.row.all(cell => cell.is_blank()) { continue }
     if reading.shops.size + reading.problems.size == max_rows {
       fail Problem { message: "There are more than {max_rows.with_commas()} rows." }
+    }
+
+    for at, cell in rows.row {
+      if not cell.is_blank() { filled.add(at) }
     }
 
     shop = read_shop(rows.row, columns, by_identity) catch problem {
@@ -91,7 +97,22 @@ fn read_rows(text: Str, known: [Shop]) -> Reading {
     fail Problem { message: "There are no shops under the headings." }
   }
 
-  reading
+  Reading { ..reading, skipped: name_skipped(headings, columns, filled) }
+}
+
+// `filled` has the positions of the columns that have anything under the first row.
+fn name_skipped(headings: [Text], columns: [Column?], filled: Set<Size>) -> List<Text> {
+  var names = List<Text>()
+  for at, heading in headings {
+    if columns[at] is not none { continue }
+    if not heading.is_blank() {
+      names.push("“{heading.trim()}”")
+    } else if filled.has(at) {
+      names.push("column {at + 1} (no heading)")
+    }
+  }
+
+  names
 }
 
 // A column with any other heading is none, and is skipped.
@@ -144,7 +165,7 @@ fn fill(edit entry: Entry, column: Column, cell: Str) {
     :call_minutes => if not cell.is_empty() { entry.call_minutes = cell }
     :closed => entry.closed = read_days(cell)
     :frequency => if not cell.is_empty() { entry.frequency = read_frequency(cell) }
-    :is_locked => entry.is_locked = cell.lower_ascii() is "yes" | "y" | "true" | "x" | "1"
+    :is_locked => entry.is_locked = read_is_locked(cell)
   }
 }
 
@@ -163,4 +184,13 @@ fn read_days(cell: Str) -> List<Weekday> {
 fn read_frequency(cell: Str) -> Frequency {
   Frequency.all.first_where(it => it.label.equals_no_case_ascii(cell))
     else fail Problem { message: "Visits must be weekly, fortnightly, monthly or blank." }
+}
+
+fn read_is_locked(cell: Str) -> Bool {
+  match cell.lower_ascii() {
+    "yes" | "y" | "true" | "x" | "1" => true
+    "no" | "n" | "false" | "0" => false
+    _ if cell.is_blank() => false
+    else => fail Problem { message: "Never suggest must be yes, no or blank." }
+  }
 }

@@ -26,6 +26,19 @@ test "cells that are pasted from a spreadsheet can be in any order, among others
   ]
 }
 
+test "closed days are read under any of their headings, however it's capitalized" {
+  for heading in ["Closed on", "Closed days", "CLOSED DAYS", "closed Day", "closed"] {
+    reading = read("{headings},{heading}\nA,H,1,1,Mon", [])
+    expect reading.shops[0].closed == [:monday] and reading.skipped.is_empty()
+  }
+}
+
+test "“Never suggest” takes a yes or a no" {
+  rows = "A,H,1,1,Yes\nB,H,1,1,x\nC,H,1,1,No\nD,H,1,1,FALSE\nE,H,1,1,"
+  expect read("{headings},Never suggest\n{rows}", []).shops.map(shop => shop.is_locked)
+    == [true, true, false, false, false]
+}
+
 test "a known shop keeps what the file doesn't mention" {
   known = Shop { ..shop_in("Harbor", 7, :monthly, minutes: 25), closed: [:friday] }
   expect read("{headings}\nShop 7,Harbor,3,4", [known]).shops

@@ -88,6 +88,10 @@ view Verdict(reading: Reading) {
   problems = reading.problems
   added = reading.shops.count(shop => shop.id == 0)
 
+  if not reading.skipped.is_empty() {
+    subject = if reading.skipped.size == 1 { "This column" } else { "These columns" }
+    <p class="alert warning skipped">"{subject} will be skipped: {reading.skipped.join(", ")}."</p>
+  }
   if problems.is_empty() {
     <p>
       "{added.with_noun("shop", "shops")} will be added, and {reading.shops.size - added} updated."
