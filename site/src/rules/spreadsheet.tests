@@ -110,8 +110,11 @@ test "a cell changes its shop or is reported, unless it says what a blank one do
   var out = csv.Writer.for_programs(',')
   out.write_row(["A", "H", "1", "1", cell])
   reading = read("{headings},{heading}\n{out.take_text()}", [])
-  says_nothing = cell.replace(",", "").replace(";", "").replace("/", "").is_blank()
-  says_the_usual = cell.trim().lower_ascii() is "not ranked" | "no" | "n" | "false" | "0"
-    or unicode.trim(cell).to_int() == 15
+
+  // A spreadsheet's leading ' isn't part of what the cell says.
+  said = csv.unescape_formula(cell)
+  says_nothing = said.replace(",", "").replace(";", "").replace("/", "").is_blank()
+  says_the_usual = said.trim().lower_ascii() is "not ranked" | "no" | "n" | "false" | "0"
+    or unicode.trim(said).to_int() == 15
   expect reading != read("{headings}\nA,H,1,1", []) or says_nothing or says_the_usual
 }
