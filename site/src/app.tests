@@ -1,4 +1,4 @@
-import test_tabs { css, open_blank_tab, open_tab, role }
+import test_tabs { BrowserTab, css, open_blank_tab, open_tab, role }
 import ./views/fixture { four_shops, open_with }
 import ./views/words
 
@@ -38,15 +38,32 @@ test "every screen fits a phone" {
 
 test "all the sample's trades save what they promised, and take no more time" {
   tab = open_tab("/")
+  (before, after) = apply_all_trades(tab)
+  expect after[3] == before[3]
+}
+
+test "all the trades take no more time when shops are waiting for any that's freed" {
+  set_time_limit(120s)
+  tab = open_tab("/")
+  tab.click("Hours and prices")
+  tab.type("Day ends", "11:30")
+  tab.click("Save")
+  (before, _) = apply_all_trades(tab)
+  expect before[3] == "96 of 200"
+}
+
+// Expects them to do what the dialog says, and returns the summary's figures before and after.
+fn apply_all_trades(tab: BrowserTab) -> (List<Text>, List<Text>) {
   before = tab.texts(css(".summary dt + dd"))
   tab.click("See all trades")
   promise = tab.texts(css(".all-trades h2"))[0]
   tab.click("Apply them all")
   after = tab.texts(css(".summary dt + dd"))
   (saved, freed) = (dollars(before[0]) - dollars(after[0]), minutes(before[1]) - minutes(after[1]))
-  expect saved > 0 and freed >= 0 and after[3] == before[3]
+  expect saved > 0 and freed >= 0
   time = if freed == 0 { "in the same hours" } else { "and frees {words.duration(freed)}" }
   expect promise == "Saves ${saved.with_commas()} every four weeks, {time}"
+  (before, after)
 }
 
 fn dollars(text: Str) -> Int {

@@ -48,16 +48,32 @@ pub fn suggest(calendar: Calendar) -> List<Suggestion> {
 
 // As many trades as it can find, made together. Time that one leaves over goes to the next.
 pub fn trade_all(calendar: Calendar) -> Suggestion? {
+  claim if result is some(all) { all.kind == :trade }
+
+  // The calendar books any shop that has room, so one that was left out may take the time that a
+  // trade frees, and more. Then the latest trades are given up.
+  for load in reverse successive_trades(calendar) {
+    if checked(calendar, load) is some(all) and all.kind == :trade { return all }
+  }
+
+  // Even the first one overran, but another that's listed may not.
+  suggest(calendar).first_where(it => it.kind == :trade)
+}
+
+// The draft after one trade, after two, and so on.
+fn successive_trades(calendar: Calendar) -> List<Workload> {
   var load = Workload.of(calendar), moved = List<Size>(), donors = demotions(calendar)
+  var drafts = List<Workload>()
   for promotion in best_promotions(calendar, max_promotions_to_combine) {
     if moved.has(promotion.at) { continue }
     trade = best_trade(load, promotion, donors, calendar.minutes()) else continue
     moved.extend(trade.moved)
     donors.retain(donor => not moved.has(donor.at))
     load = trade.load
+    drafts.push(load)
   }
 
-  checked(calendar, load)
+  drafts
 }
 
 fn checked(calendar: Calendar, load: Workload) -> Suggestion? {

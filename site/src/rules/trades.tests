@@ -75,3 +75,40 @@ test "a suggestion's moves add up to its saving, and hold once saved" (
     expect Calendar(it.after.shops, it.after.work).rounds == it.after.rounds
   }
 }
+
+// On these days, shops that were left out take up the time that the last few trades free.
+test "all the sample's trades take no more time, though its days are short" {
+  usual = planner.replan(sample.shops(), WorkWeek {}).shops
+  calendar = planner.replan(usual, WorkWeek { day_minutes: each(210, 270) })
+  all = trade_all(calendar) else panic("there are trades")
+  expect all.after.minutes() <= calendar.minutes()
+  expect all.saved_units * 3 > calendar.lost_units()
+}
+
+test "a trade that lets another shop in, and so overruns, gives way to one that doesn't" {
+  on_mondays = [hungry(0), hungry(1), Shop { ..overserved(2), shelf: 19 }]
+  on_tuesdays = [
+    overserved(3),
+    shop_in("Harbor", 4, :weekly, minutes: 30),
+    Shop { ..hungry(5), weekly_sales: 0 },
+  ]
+  shops = on_mondays.map(shop => Shop { ..shop, closed: [:tuesday] })
+    + on_tuesdays.map(shop => Shop { ..shop, closed: [:monday] })
+  work = WorkWeek { days: [:monday, :tuesday], day_minutes: 45, drive_minutes: 0 }
+  expect suggestions(shops, work) == [
+    "trade: 1 weekly, 2 fortnightly; 18 units, 0 min",
+    "spare_time: 0 weekly, 5 fortnightly, 3 fortnightly; 20 units, 30 min",
+  ]
+  expect trade_all(Calendar(shops, work)).map(summary) == suggestions(shops, work)[0]
+}
+
+test "all the trades take no more time, and are on offer whenever one trade is" (
+  sketches: List<ShopSketch>,
+  week: WeekSketch,
+) {
+  calendar = planner.repair(shops_from(sketches), work_from(week))
+  match trade_all(calendar) {
+    some(all) => { expect all.after.minutes() <= calendar.minutes() }
+    none => { expect suggest(calendar).all(it => it.kind != :trade) }
+  }
+}
