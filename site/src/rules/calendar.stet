@@ -158,6 +158,11 @@ pub fn Calendar.left_out(self) -> List<Shop> {
     if shop.frequency != :unranked and @first_days[at] is none { result.has(shop) }
   }
 
+  claim result
+    == range_list(0, @shops.size)
+      .filter(at => @shops[at].frequency != :unranked and @first_days[at] is none)
+      .map(at => @shops[at])
+
   var found = List<Shop>()
   for at, shop in @shops {
     if shop.frequency != :unranked and @first_days[at] is none { found.push(shop) }
@@ -175,10 +180,16 @@ pub fn Calendar.lost_units_at(self, at: Size) -> Int {
 }
 
 pub fn Calendar.lost_units(self) -> Int {
+  claim result == range_list(0, @shops.size).sum(at => @lost_units_at(at))
+
   var total = 0
   for at in 0..@shops.size { total += @lost_units_at(at) }
 
   total
 }
 
-pub fn Calendar.minutes(self) -> Int { @rounds.sum(round => round.minutes) }
+pub fn Calendar.minutes(self) -> Int {
+  claim result == @rounds.sum(round => time_taken(round.stops, @shops, @work))
+
+  @rounds.sum(round => round.minutes)
+}

@@ -33,6 +33,35 @@ pub proof fn gets_its_visits_or_is_listed(calendar: Calendar, at: Size) {
     or visits(calendar, at) == 0 and calendar.left_out().has(shop)
 }
 
+// The list has nobody else, and nobody twice.
+pub proof fn lists_just_the_ranked_shops_with_no_visits(calendar: Calendar) {
+  claim calendar.left_out()
+    == range_list(0, calendar.shops.size)
+      .filter(at => calendar.shops[at].frequency != :unranked and visits(calendar, at) == 0)
+      .map(at => calendar.shops[at])
+
+  prove every at in 0..calendar.shops.size {
+    (visits(calendar, at) == 0) == (calendar.first_days[at] is none)
+  } by {
+    only_a_booked_shop_has_visits(calendar, at)
+  }
+
+  filter_same(
+    range_list(0, calendar.shops.size),
+    at => calendar.shops[at].frequency != :unranked and visits(calendar, at) == 0,
+    at => calendar.shops[at].frequency != :unranked and calendar.first_days[at] is none,
+  )
+}
+
+// Each visit that a shop really gets sells one shelf at most, and the rest of its demand is lost.
+pub proof fn losses_follow_the_real_visits(calendar: Calendar, at: Size) {
+  require at < calendar.shops.size
+
+  spec shop = calendar.shops[at]
+  claim calendar.lost_units_at(at)
+    == max(0, 4 * shop.weekly_sales - visits(calendar, at) * shop.shelf)
+}
+
 // The calendar repeats, so this covers the gap from one cycle into the next too.
 pub proof fn visits_are_evenly_spaced(calendar: Calendar, at: Size, day: Day) {
   require at < calendar.shops.size and stops_on(calendar, at, day) > 0
@@ -75,14 +104,18 @@ pub proof fn a_shop_is_only_left_out_for_want_of_room(
   }
 
   if calendar.first_days[at] is not none {
-    a_booked_shop_has_visits(calendar, at)
+    only_a_booked_shop_has_visits(calendar, at)
     return
   }
 
   prove not calendar.has_room(shops[at], first)
 }
 
-proof fn a_booked_shop_has_visits(calendar: Calendar, at: Size) {
-  require at < calendar.shops.size and calendar.first_days[at] is not none
-  claim visits(calendar, at) > 0
+proof fn only_a_booked_shop_has_visits(calendar: Calendar, at: Size) {
+  require at < calendar.shops.size
+  claim if calendar.first_days[at] is none {
+    visits(calendar, at) == 0
+  } else {
+    visits(calendar, at) > 0
+  }
 }
