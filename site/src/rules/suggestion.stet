@@ -21,32 +21,52 @@ pub type Suggestion {
   pub readonly moves: List<Move>,
   pub readonly after: Calendar,
 }
+  claim @saved_units == @moves.sum(move => move.lost_before - move.lost_after)
+  claim match @kind {
+    :trade => @saved_units > 0 and @extra_minutes <= 0
+    :spare_time => @saved_units > 0 and @extra_minutes > 0
+    :time_saver => @saved_units == 0 and @extra_minutes < 0
+  }
 
-// Returns none unless `after` is better than `before`.
+// The hours and the shops are the same, apart from columns and days. No shop goes off the calendar.
+pub spec fn is_fair(before: Calendar, after: Calendar) -> Bool {
+  after.work == before.work
+    and after.shops.size == before.shops.size
+    and every at, was in before.shops {
+      now = after.shops[at]
+      now == Shop { ..was, frequency: now.frequency, first_day: now.first_day }
+        and (before.first_days[at] is none or after.first_days[at] is not none)
+        and (now.frequency == was.frequency
+          or not was.is_locked and was.frequency != :unranked and after.first_days[at] is not none)
+    }
+}
+
+// All that the page says of this suggestion is true of that calendar.
+pub spec fn Suggestion.is_true_of(self, before: Calendar) -> Bool {
+  is_fair(before, @after)
+    and @saved_units == before.lost_units() - @after.lost_units()
+    and @extra_minutes == @after.minutes() - before.minutes()
+    and is_permutation(@moves, moves_among(before.shops.size, before, @after))
+}
+
+// Returns none unless `after` is fair, and better than `before`.
 pub fn Suggestion.checked(before: Calendar, after: Calendar) -> Suggestion? {
-  require after.shops.size == before.shops.size
   spec saved = before.lost_units() - after.lost_units()
-  spec extra = after.minutes() - before.minutes()
-  claim if result is some(found) {
-    identical(found.after, after)
-      and found.saved_units == saved
-      and found.extra_minutes == extra
-      and match found.kind {
-        :trade => saved > 0 and extra <= 0
-        :spare_time => saved > 0 and extra > 0
-        :time_saver => saved == 0 and extra < 0
-      }
-  }
+  spec is_better = saved > 0 or saved == 0 and after.minutes() < before.minutes()
+  claim (result is not none) == (is_fair(before, after) and is_better)
+  claim if result is some(found) { identical(found.after, after) and found.is_true_of(before) }
 
-  // It takes no shop off the calendar, and moves none that's locked.
-  claim result is none or every at, shop in before.shops {
-    (before.first_days[at] is none or after.first_days[at] is not none)
-      and (not shop.is_locked or after.shops[at].frequency == shop.frequency)
-  }
+  if after.work != before.work or after.shops.size != before.shops.size { return none }
+  for at, was in before.shops {
+    now = after.shops[at]
+    if now != Shop { ..copy was, frequency: now.frequency, first_day: now.first_day } {
+      return none
+    }
 
-  for at, shop in before.shops {
-    if before.first_days[at] is not none and after.first_days[at] is none { return none }
-    if shop.is_locked and after.shops[at].frequency != shop.frequency { return none }
+    is_booked = after.first_days[at] is not none
+    if before.first_days[at] is not none and not is_booked { return none }
+    may_move = is_booked and not was.is_locked and was.frequency != :unranked
+    if now.frequency != was.frequency and not may_move { return none }
   }
 
   saved_units = before.lost_units() - after.lost_units()
@@ -63,10 +83,39 @@ fn kind_of(saved_units: Int, extra_minutes: Int) -> Kind? {
   if saved_units == 0 and extra_minutes < 0 { :time_saver } else { none }
 }
 
+// A move for each of the first `count` shops that changes its column, or gains or loses its days.
+spec fn moves_among(count: Int, before: Calendar, after: Calendar) -> List<Move> {
+  require count <= before.shops.size and count <= after.shops.size
+
+  range_list(0, count)
+    .filter(
+      at => after.shops[at].frequency != before.shops[at].frequency
+        or (after.first_days[at] is none) != (before.first_days[at] is none)
+    )
+    .map(at => Move {
+      shop: before.shops[at],
+      to: after.shops[at].frequency,
+      was_left_out: before.first_days[at] is none,
+      lost_before: before.lost_units_at(at),
+      lost_after: after.lost_units_at(at),
+    })
+}
+
 // Demotions come last.
 fn moves_between(before: Calendar, after: Calendar) -> List<Move> {
+  proved require is_fair(before, after)
+  claim is_permutation(result, moves_among(before.shops.size, before, after))
+  claim result.sum(move => move.lost_before - move.lost_after)
+    == range_list(0, before.shops.size).sum(at => before.lost_units_at(at))
+      - range_list(0, before.shops.size).sum(at => after.lost_units_at(at))
+
   var moves = List<Move>()
   for at, shop in before.shops {
+    invariant moves == moves_among(at, before, after)
+    invariant moves.sum(move => move.lost_before - move.lost_after)
+      == range_list(0, at).sum(done => before.lost_units_at(done))
+        - range_list(0, at).sum(done => after.lost_units_at(done))
+
     to = after.shops[at].frequency
     was_left_out = before.first_days[at] is none
     if to == shop.frequency and was_left_out == (after.first_days[at] is none) { continue }

@@ -1,4 +1,5 @@
 import ./helpers { mondays_only, shop_in }
+import ./work_week { WorkWeek }
 
 fn judge(before: [Shop], after: [Shop]) -> Kind? {
   Suggestion.checked(Calendar(before, mondays_only(50)), Calendar(after, mondays_only(50)))?.kind
@@ -16,4 +17,26 @@ test "a promotion that pushes another shop off the calendar is turned down, howe
   big = Shop { ..shop_in("Harbor", 0, :monthly, minutes: 30), weekly_sales: 900, shelf: 900 }
   small = shop_in("Harbor", 1, :monthly)
   expect judge([big, small], [Shop { ..big, frequency: :weekly }, small]) is none
+}
+
+test "a saving that comes from other hours or other figures is turned down" {
+  (monthly, weekly) = (shop_in("Harbor", 0, :monthly), shop_in("Harbor", 0, :weekly))
+  before = Calendar([monthly], mondays_only(50))
+  expect Suggestion.checked(before, Calendar([weekly], mondays_only(51))) is none
+  expect Suggestion.checked(before, Calendar([weekly], WorkWeek { day_minutes: 50 })) is none
+  expect judge([monthly], [Shop { ..monthly, weekly_sales: 1 }]) is none
+  expect judge([monthly], [Shop { ..monthly, shelf: 40 }]) is none
+  expect judge([monthly], [Shop { ..monthly, call_minutes: 5 }]) is none
+  expect judge([Shop { ..monthly, closed: [:monday] }], [monthly]) is none
+  expect judge([monthly, shop_in("Hill", 1, :unranked)], [monthly]) is none
+}
+
+test "a change that ranks a shop, or moves one that still gets no visits, is turned down" {
+  (monthly, weekly) = (shop_in("Harbor", 0, :monthly), shop_in("Harbor", 0, :weekly))
+  expect judge([shop_in("Harbor", 0, :unranked)], [weekly]) is none
+
+  too_long = shop_in("Hill", 1, :weekly, minutes: 60)
+  expect judge([monthly, too_long], [weekly, too_long]) == :spare_time
+  expect judge([monthly, too_long], [weekly, Shop { ..too_long, frequency: :monthly }]) is none
+  expect judge([monthly, too_long], [weekly, Shop { ..too_long, frequency: :unranked }]) is none
 }

@@ -21,6 +21,8 @@ data Trade { load: Workload, moved: List<Size>, loss: Int = 0 }
 
 // The best few suggestions. Each stands by itself, and no two change the same shop's column.
 pub fn suggest(calendar: Calendar) -> List<Suggestion> {
+  claim every it in result { it.is_true_of(calendar) }
+
   load = Workload.of(calendar)
   var found = List<Suggestion>(), moved = List<Size>(), donors = demotions(calendar)
   for promotion in best_promotions(calendar, max_promotions_to_list) {
@@ -48,7 +50,8 @@ pub fn suggest(calendar: Calendar) -> List<Suggestion> {
 
 // As many trades as it can find, made together. Time that one leaves over goes to the next.
 pub fn trade_all(calendar: Calendar) -> Suggestion? {
-  claim if result is some(all) { all.kind == :trade }
+  claim if result is some(all) { all.is_true_of(calendar) and all.kind == :trade }
+  claim if result is some(all) { all.after.minutes() <= calendar.minutes() }
 
   // The calendar books any shop that has room, so one that was left out may take the time that a
   // trade frees, and more. Then the latest trades are given up.
