@@ -1,8 +1,14 @@
 // The four-week calendar. The planner only proposes days, and this file decides, so that no fault
 // in the planner and nothing in saved data can break its rules. promises.stet states them.
 import ./cycle { Day, Frequency }
+import ./plan {
+  asking_no_more_takes_no_longer, could_join, due_on, fits, is_due_on, is_plan, one_more_call,
+  order_takes_no_time, time_for,
+}
 import ./shop { Shop }
 import ./work_week { WorkWeek }
+
+part proofs/calendar
 
 // One day's work. Each stop is a shop's position in the calendar's list.
 pub data Round { stops: List<Size> = [], minutes: Int = 0 }
@@ -61,6 +67,11 @@ pub fn Calendar.new(shops: [Shop], work: WorkWeek) -> Calendar {
 
   // A shop is only left out if there's no room for it anywhere.
   claim every at in 0..shops.size { result.is_settled(at) }
+  claim is_plan(result.as_plan(), work)
+
+  // Proposals that fit together are all taken, and a whole plan comes back just as it was.
+  claim if fits(shops, work) { result.takes_proposals(shops.size) }
+  claim if is_plan(shops, work) { result.as_plan() == shops }
 
   var calendar = Calendar {
     shops,
@@ -71,17 +82,54 @@ pub fn Calendar.new(shops: [Shop], work: WorkWeek) -> Calendar {
 
   for at, shop in shops {
     invariant every later in at..shops.size { calendar.first_days[later] is none }
+    invariant every other, it in shops {
+      calendar.first_days[other] is none or calendar.first_days[other] == it.first_day
+    }
+
+    invariant if fits(shops, work) { calendar.takes_proposals(at) }
+
+    prove if fits(shops, work) and shop.first_day is some(first) and work.can_start(shop, first) {
+      calendar.has_room(shop, first)
+    } by {
+      if shop.first_day is some(first) { calendar.has_room_for_proposal(at, first) }
+    }
 
     if shop.first_day is some(first) and calendar.has_room(shop, first) { calendar.book(at, first) }
   }
 
+  prove if is_plan(shops, work) { calendar.as_plan() == shops }
+  proof calendar.is_plan_once_settled()
+  spec proposed = calendar
+
   for at in 0..shops.size {
     invariant every earlier in 0..at { calendar.is_settled(earlier) }
+    invariant if fits(shops, work) { calendar.takes_proposals(shops.size) }
+    invariant if is_plan(shops, work) { identical(calendar, proposed) }
 
     calendar.book_anywhere(at)
   }
 
+  proof calendar.is_plan_once_settled()
   calendar
+}
+
+// Each shop with the day that it really has, or with none if it has no visits.
+pub spec fn Calendar.as_plan(self) -> List<Shop> {
+  claim result.size == @shops.size
+  claim every at, shop in @shops { result[at] == Shop { ..shop, first_day: @first_days[at] } }
+
+  range_list(0, @shops.size).map(at => Shop { ..@shops[at], first_day: @first_days[at] })
+}
+
+// Each of the first `count` shops has the day that's proposed for it, if it may start then.
+pub spec fn Calendar.takes_proposals(self, count: Int) -> Bool {
+  require count <= @shops.size
+
+  every at in 0..count {
+    if @shops[at].first_day is some(first) and @work.can_start(@shops[at], first) {
+      @first_days[at] == first
+    }
+  }
 }
 
 // The shop has its visits, or there's no room for them.
@@ -115,6 +163,11 @@ pub fn Calendar.has_room(self, shop: Shop, first: Day) -> Bool {
 fn Calendar.book_anywhere(edit self, at: Size) {
   require at < @shops.size
   claim @shops == old @shops and @work == old @work and @is_settled(at)
+  claim if (old self).is_settled(at) { identical(self, old self) }
+  claim every other in 0..@shops.size {
+    other == at or @first_days[other] == old @first_days[other]
+  }
+
   claim every other in 0..@shops.size {
     if (old self).is_settled(other) { @is_settled(other) }
   }

@@ -1,6 +1,7 @@
 // What the page promises of every calendar, in terms of the stops that it lists for each day.
 import ./calendar { Calendar, time_taken }
 import ./cycle { Day, weekday_of }
+import ./plan { a_plan_is_one_in_any_order }
 import ./shop { Shop }
 import ./work_week { WorkWeek }
 
@@ -109,6 +110,22 @@ pub proof fn a_shop_is_only_left_out_for_want_of_room(
   }
 
   prove not calendar.has_room(shops[at], first)
+}
+
+// Save a calendar's days, and put the cards in any order. Every shop gets the day that was saved
+// for it, or is left out again, and every total is the same.
+pub proof fn a_saved_calendar_comes_back(shops: [Shop], work: WorkWeek, cards: [Shop]) {
+  spec calendar = Calendar(shops, work)
+
+  require is_permutation(cards, calendar.as_plan())
+
+  spec again = Calendar(cards, work)
+  claim every at, card in cards { again.first_days[at] == card.first_day }
+  claim again.minutes() == calendar.minutes() and again.lost_units() == calendar.lost_units()
+  claim every day: Day { again.rounds[day].minutes == calendar.rounds[day].minutes }
+
+  a_plan_is_one_in_any_order(calendar.as_plan(), cards, work)
+  again.totals_follow_the_plan(calendar)
 }
 
 proof fn only_a_booked_shop_has_visits(calendar: Calendar, at: Size) {

@@ -1,0 +1,132 @@
+// What it means for a list of shops to hold a whole plan in their own `first_day`s. Nothing here
+// depends on the list's order, so a plan gives the same calendar however the cards are sorted.
+import ./calendar { is_due }
+import ./cycle { Day }
+import ./shop { Name, Shop }
+import ./work_week { WorkWeek }
+
+// Each of these shops' neighborhoods, once.
+pub spec fn places_of(shops: [Shop]) -> List<Name> {
+  claim result.all_distinct(name => name)
+  claim every shop in shops { result.has(shop.neighborhood) }
+  claim every name in result {
+    any shop in shops { shop.neighborhood == name }
+  }
+
+  last = shops.last() else return []
+  earlier = places_of(shops[..shops.size - 1])
+  if earlier.has(last.neighborhood) { earlier } else { earlier + [last.neighborhood] }
+}
+
+// The time that it takes to see these shops in one day.
+pub spec fn time_for(shops: [Shop], work: WorkWeek) -> Int {
+  shops.sum(shop => shop.call_minutes) + places_of(shops).size * work.drive_minutes
+}
+
+pub spec fn is_due_on(shop: Shop, day: Day) -> Bool {
+  shop.first_day is some(first) and is_due(shop.frequency, first, day)
+}
+
+pub spec fn due_on(shops: [Shop], day: Day) -> List<Shop> {
+  shops.filter(shop => is_due_on(shop, day))
+}
+
+// No day would be too long if every shop had the day that's proposed for it.
+pub spec fn fits(shops: [Shop], work: WorkWeek) -> Bool {
+  every day: Day { time_for(due_on(shops, day), work) <= work.day_minutes }
+}
+
+pub spec fn could_join(shop: Shop, first: Day, shops: [Shop], work: WorkWeek) -> Bool {
+  work.can_start(shop, first) and every day: Day {
+    if is_due(shop.frequency, first, day) {
+      time_for(due_on(shops, day) + [shop], work) <= work.day_minutes
+    }
+  }
+}
+
+// The days keep every rule, and no shop that lacks one could have one.
+pub spec fn is_plan(shops: [Shop], work: WorkWeek) -> Bool {
+  fits(shops, work) and every shop in shops {
+    match shop.first_day {
+      some(first) => work.can_start(shop, first)
+      none => every first: Day { not could_join(shop, first, shops, work) }
+    }
+  }
+}
+
+pub proof fn a_plan_is_one_in_any_order(shops: [Shop], others: [Shop], work: WorkWeek) {
+  require is_plan(shops, work) and is_permutation(others, shops)
+  claim is_plan(others, work)
+
+  prove every day: Day {
+    time_for(due_on(others, day), work) == time_for(due_on(shops, day), work) and every shop: Shop {
+      time_for(due_on(others, day) + [shop], work) == time_for(due_on(shops, day) + [shop], work)
+    }
+  } by {
+    permutation_filter(others, shops, shop => is_due_on(shop, day))
+    order_takes_no_time(due_on(others, day), due_on(shops, day), work)
+    prove every shop: Shop {
+      time_for(due_on(others, day) + [shop], work) == time_for(due_on(shops, day) + [shop], work)
+    } by {
+      order_takes_no_time(due_on(others, day) + [shop], due_on(shops, day) + [shop], work)
+    }
+  }
+
+  permutation_has_same_items(others, shops)
+}
+
+pub proof fn less_work_takes_no_longer(less: [Shop], more: [Shop], work: WorkWeek) {
+  require less.sum(shop => shop.call_minutes) <= more.sum(shop => shop.call_minutes)
+  require every shop in less {
+    any other in more { other.neighborhood == shop.neighborhood }
+  }
+
+  claim time_for(less, work) <= time_for(more, work)
+
+  pigeonhole(places_of(less), name => name, places_of(more))
+}
+
+pub proof fn order_takes_no_time(shops: [Shop], others: [Shop], work: WorkWeek) {
+  require is_permutation(shops, others)
+  claim time_for(shops, work) == time_for(others, work)
+
+  permutation_has_same_items(shops, others)
+  less_work_takes_no_longer(shops, others, work)
+  less_work_takes_no_longer(others, shops, work)
+}
+
+pub proof fn one_more_call(shops: [Shop], shop: Shop, work: WorkWeek) {
+  spec is_near = shops.any(other => other.neighborhood == shop.neighborhood)
+  claim time_for(shops + [shop], work)
+    == time_for(shops, work) + shop.call_minutes + if is_near { 0 } else { work.drive_minutes }
+}
+
+// The shop has no day, or else has the one that it had, and takes no longer there.
+pub spec fn asks_no_more(now: Shop, was: Shop) -> Bool {
+  now.first_day is none
+    or now.first_day == was.first_day
+      and now.frequency == was.frequency
+      and now.neighborhood == was.neighborhood
+      and now.call_minutes <= was.call_minutes
+}
+
+pub proof fn asking_no_more_takes_no_longer(now: [Shop], was: [Shop], work: WorkWeek, day: Day) {
+  require now.size == was.size and every at in 0..now.size { asks_no_more(now[at], was[at]) }
+  claim time_for(due_on(now, day), work) <= time_for(due_on(was, day), work)
+
+  asking_no_more_is_less_work(now, was, day)
+  less_work_takes_no_longer(due_on(now, day), due_on(was, day), work)
+}
+
+proof fn asking_no_more_is_less_work(now: [Shop], was: [Shop], day: Day) {
+  require now.size == was.size and every at in 0..now.size { asks_no_more(now[at], was[at]) }
+  claim due_on(now, day).sum(shop => shop.call_minutes)
+    <= due_on(was, day).sum(shop => shop.call_minutes)
+  claim every shop in due_on(now, day) {
+    any other in due_on(was, day) { other.neighborhood == shop.neighborhood }
+  }
+
+  if now.size > 0 {
+    asking_no_more_is_less_work(now[..now.size - 1], was[..was.size - 1], day)
+  }
+}
