@@ -121,6 +121,14 @@ pub spec fn Calendar.as_plan(self) -> List<Shop> {
   range_list(0, @shops.size).map(at => Shop { ..@shops[at], first_day: @first_days[at] })
 }
 
+// These are what's saved. The calendar may have booked a shop that had no day proposed. Unless that
+// day is saved, the next calendar gives it to whichever card comes first.
+pub fn Calendar.planned_shops(self) -> List<Shop> {
+  claim result == @as_plan()
+
+  List.filled_by(@shops.size, at => Shop { ..@shops[at], first_day: @first_days[at] })
+}
+
 // Each of the first `count` shops has the day that's proposed for it, if it may start then.
 pub spec fn Calendar.takes_proposals(self, count: Int) -> Bool {
   require count <= @shops.size

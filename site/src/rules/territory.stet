@@ -5,7 +5,7 @@ import time
 import unicode
 import ./calendar { Calendar }
 import ./cycle { Day, Frequency }
-import ./planner
+import ./planning { repaired, replanned }
 import ./sample
 import ./shop { Name, Shop }
 import ./suggestion { Suggestion }
@@ -48,7 +48,7 @@ pub fn Territory.read(text: Str) -> Territory? {
   var found = try json.try_decode<Territory>(text)
   has_own_ids = Set.of(found.shops.map(shop => shop.id)).size == found.shops.size
   if not has_own_ids or found.shops.any(shop => shop.id >= found.next_id) { return none }
-  found.adopt(found.calendar())
+  found.shops = found.calendar().planned_shops()
   found
 }
 
@@ -162,39 +162,14 @@ pub fn Territory.set_settings(edit self, settings: Settings) {
   if changes_work { @replan() }
 }
 
-pub fn Territory.replan(edit self) { @plan_by(planner.replan) }
+pub fn Territory.replan(edit self) { @shops = replanned(@shops, @settings.work) }
 
-pub fn Territory.apply(edit self, found: Suggestion) { @adopt(found.after) }
+pub fn Territory.apply(edit self, found: Suggestion) { @shops = found.after.planned_shops() }
 
 // Nobody has a day to keep, so a full search can't upset anyone.
 fn Territory.has_no_plan(self) -> Bool { @shops.all(shop => shop.first_day is none) }
 
-fn Territory.repair(edit self) { @plan_by(planner.repair) }
-
-// The planner breaks ties by the order of its shops, so it gets them in the order that they were
-// entered, which sorting and dragging don't change.
-fn Territory.plan_by(edit self, plan: fn([Shop], WorkWeek) -> Calendar) {
-  var places = Map<Int, Size>()
-  for at, shop in @shops { places[shop.id] = at }
-
-  @adopt(plan(@shops.sorted_by(shop => shop.id), @settings.work))
-  @shops.sort_by(shop => places.get(shop.id) else panic("the planner adds no shop"))
-}
-
-// Saves each shop with the day that it has in this calendar, or with none if it's left out. The
-// calendar may have booked a shop that had no day proposed. Unless that day is saved, the next
-// calendar gives it to whichever card comes first.
-fn Territory.adopt(edit self, calendar: Calendar) {
-  claim @shops.size == calendar.shops.size
-  claim every at, shop in calendar.shops {
-    @shops[at] == Shop { ..shop, first_day: calendar.first_days[at] }
-  }
-
-  @shops = List.filled_by(calendar.shops.size, at => Shop {
-    ..calendar.shops[at],
-    first_day: calendar.first_days[at],
-  })
-}
+fn Territory.repair(edit self) { @shops = repaired(@shops, @settings.work) }
 
 // The date of a day in the cycle that `today` is in.
 pub fn Settings.date_of(self, day: Day, today: time.Date) -> time.Date? {
