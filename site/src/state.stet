@@ -4,7 +4,7 @@ import locale
 import storage
 import time
 import extra/undo { History }
-import ./rules/territory { Settings, Territory }
+import ./rules/territory { SavedTerritory, Settings, Territory }
 
 pub var today = local_today()
 var first_settings = Settings { week_one: local_today() }
@@ -13,13 +13,17 @@ var history = History<Territory>.new(max_steps: 100)
 // Undo would erase another tab's work, so the history ends at such a change.
 live store = storage.slot(
   "territory",
-  Territory { settings: @first_settings },
-  from_text: Territory.read,
+  SavedTerritory { settings: @first_settings },
+  from_text: SavedTerritory.read,
   on.outside_change: @history.clear(),
 )
 
 // The sample stands in until something is saved.
-pub live territory = @store.found else Territory.sample(@first_settings)
+pub live territory = match @store.found {
+  some(saved) => Territory.open(saved) else panic("nothing that's damaged is read or saved")
+  none => Territory.sample(@first_settings)
+}
+
 pub live settings = @territory.settings
 pub live calendar = @territory.calendar()
 pub live neighborhoods = @territory.neighborhoods()
@@ -41,15 +45,15 @@ pub fn change(make_change: fn(edit Territory)) {
   make_change(edit changed)
   if changed == @territory { return }
   @history.record(@territory)
-  @store.set(changed)
+  @store.set(changed.saved())
 }
 
 pub fn undo() {
   var earlier = copy @territory
-  if @history.undo(edit earlier) { @store.set(earlier) }
+  if @history.undo(edit earlier) { @store.set(earlier.saved()) }
 }
 
 pub fn redo() {
   var later = copy @territory
-  if @history.redo(edit later) { @store.set(later) }
+  if @history.redo(edit later) { @store.set(later.saved()) }
 }

@@ -2,10 +2,11 @@
 import json
 import random
 import time
+import ./calendar { Calendar }
 import ./cycle { Day, Frequency }
 import ./helpers { ShopSketch, shops_from }
 import ./shop { Shop }
-import ./territory { Settings, Territory }
+import ./territory { SavedTerritory, Settings, Territory }
 import ./trades
 import ./work_week { WorkWeek }
 
@@ -42,19 +43,25 @@ fn Hours.work(self) -> WorkWeek {
 }
 
 // Its shops' days may be missing, or impossible.
-fn saved_board(sketches: [ShopSketch], hours: Hours) -> Territory {
+fn saved_board(sketches: [ShopSketch], hours: Hours) -> SavedTerritory {
   shops = shops_from(sketches).map(shop => Shop { ..shop, id: shop.id + 1 })
   week_one = time.Date.parse("2027-03-01") else panic("that's a date")
-  Territory { shops, settings: Settings { work: hours.work(), week_one }, next_id: shops.size + 1 }
+  SavedTerritory {
+    shops,
+    settings: Settings { work: hours.work(), week_one },
+    next_id: shops.size + 1,
+  }
 }
 
-fn opened(saved: Territory) -> Territory {
-  Territory.read(json.encode(saved)) else panic("it isn't damaged")
+fn opened(saved: SavedTerritory) -> Territory {
+  read_back = SavedTerritory.read(json.encode(saved)) else panic("it was just written")
+  Territory.open(read_back) else panic("it isn't damaged")
 }
 
 // The id, column and first day of each shop on the calendar.
-fn bookings(territory: Territory) -> List<(Int, Frequency, Day)> {
-  calendar = territory.calendar()
+fn bookings(territory: Territory) -> List<(Int, Frequency, Day)> { booked_in(territory.calendar()) }
+
+fn booked_in(calendar: Calendar) -> List<(Int, Frequency, Day)> {
   var found = List<(Int, Frequency, Day)>()
   for at, shop in calendar.shops {
     found.push((shop.id, shop.frequency, calendar.first_days[at] else continue))
@@ -115,9 +122,9 @@ fn take_step(edit territory: Territory, step: Step) -> List<Int> {
 fn picked<T: Copy>(items: [T], pick: Pick) -> T { items[Int(pick) % items.size] }
 
 fn shuffled(territory: Territory, seed: u8) -> Territory {
-  var other = copy territory, rng = random.new(seed)
+  var other = territory.saved(), rng = random.new(seed)
   rng.shuffle(edit other.shops)
-  other
+  Territory.open(other) else panic("it isn't damaged")
 }
 
 test "a saved board opens with the days that it showed, whatever order its cards then take" (
@@ -126,8 +133,9 @@ test "a saved board opens with the days that it showed, whatever order its cards
   seed: u8,
 ) {
   saved = saved_board(sketches, hours)
-  expect bookings(opened(saved)) == bookings(saved)
-  expect bookings(shuffled(opened(saved), seed)) == bookings(saved)
+  shown = booked_in(Calendar(saved.shops, saved.settings.work))
+  expect bookings(opened(saved)) == shown
+  expect bookings(shuffled(opened(saved), seed)) == shown
 }
 
 test "no change drops another shop, or leaves a calendar that the cards' order could alter" (

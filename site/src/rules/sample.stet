@@ -15,6 +15,8 @@ const trades = "Market, Grocery, Kiosk, Deli, Store, Mart, Pantry, Bodega"
 const unranked_count = 4
 
 pub fn shops() -> List<Shop> {
+  claim every at, shop in result { shop.id == at + 1 }
+
   var rng = random.new(11), names = List<Text>(), made = List<Shop>()
   for sign in signs.split(',') {
     for trade in trades.split(',') { names.push("{sign.trim()} {trade.trim()}") }

@@ -38,6 +38,11 @@ pub fn Shop.lost_units(self, frequency: Frequency) -> Int {
   max(0, @demand() - frequency.visits * @shelf)
 }
 
+// What it loses with the days that are saved for it. If it has none, it gets no visits.
+pub fn Shop.planned_loss(self) -> Int {
+  if @first_day is none { @demand() } else { @lost_units(@frequency) }
+}
+
 pub proof fn more_visits_never_lose_more(shop: Shop, fewer: Frequency, more: Frequency) {
   claim if fewer.visits <= more.visits { shop.lost_units(more) <= shop.lost_units(fewer) }
 }

@@ -2,6 +2,7 @@
 // by comparing the whole calendar before and after.
 import ./calendar { Calendar }
 import ./cycle { Frequency }
+import ./plan { is_plan }
 import ./shop { Shop }
 
 pub type Kind =
@@ -21,6 +22,7 @@ pub type Suggestion {
   pub readonly moves: List<Move>,
   pub readonly after: Calendar,
 }
+  claim is_plan(@after.as_plan(), @after.work)
   claim @saved_units == @moves.sum(move => move.lost_before - move.lost_after)
   claim match @kind {
     :trade => @saved_units > 0 and @extra_minutes <= 0
@@ -51,6 +53,7 @@ pub spec fn Suggestion.is_true_of(self, before: Calendar) -> Bool {
 
 // Returns none unless `after` is fair, and better than `before`.
 pub fn Suggestion.checked(before: Calendar, after: Calendar) -> Suggestion? {
+  proved require is_plan(after.as_plan(), after.work)
   spec saved = before.lost_units() - after.lost_units()
   spec is_better = saved > 0 or saved == 0 and after.minutes() < before.minutes()
   claim (result is not none) == (is_fair(before, after) and is_better)

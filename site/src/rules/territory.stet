@@ -5,7 +5,8 @@ import time
 import unicode
 import ./calendar { Calendar }
 import ./cycle { Day, Frequency }
-import ./planning { repaired, replanned }
+import ./plan { a_plan_is_one_in_any_order, is_plan }
+import ./planning { differ_only_in_days, repaired, replanned }
 import ./sample
 import ./shop { Name, Shop }
 import ./suggestion { Suggestion }
@@ -25,34 +26,83 @@ pub data Settings {
 }
 
 // The shops are in the order that the board shows them.
-pub data Territory {
+pub type Territory {
+  pub readonly shops: List<Shop>,
+  pub readonly settings: Settings,
+  pub readonly next_id: Int,
+  pub readonly is_sample: Bool,
+}
+  // The saved days are the whole calendar, so it never has to choose among the cards.
+  claim is_plan(@shops, @settings.work)
+  // Otherwise the board would be taken for damaged when it's next opened.
+  claim have_own_ids(@shops, @next_id)
+
+spec fn have_own_ids(shops: [Shop], next_id: Int) -> Bool {
+  shops.all_distinct(shop => shop.id) and every shop in shops { shop.id < next_id }
+}
+
+// A territory as it's written in the browser's storage. Its days may be missing, or impossible.
+pub data SavedTerritory {
   shops: List<Shop> = [],
   settings: Settings,
   next_id: Int = 1,
   is_sample: Bool = false,
 }
 
-pub Territory is Json
+pub SavedTerritory is Json
+
+// Returns none for text that's damaged.
+pub fn SavedTerritory.read(text: Str) -> SavedTerritory? {
+  claim if result is some(saved) { have_own_ids(saved.shops, saved.next_id) }
+
+  saved = try json.try_decode<SavedTerritory>(text)
+  if saved.is_damaged() { none } else { saved }
+}
+
+fn SavedTerritory.is_damaged(self) -> Bool {
+  claim result == not have_own_ids(@shops, @next_id)
+
+  Set.of(@shops.map(shop => shop.id)).size != @shops.size or @shops.any(shop => shop.id >= @next_id)
+}
+
+pub fn Territory.saved(self) -> SavedTerritory {
+  SavedTerritory { shops: @shops, settings: @settings, next_id: @next_id, is_sample: @is_sample }
+}
+
+// Returns none if what's saved is damaged. It may lack days that its calendar shows, and those are
+// filled in.
+pub fn Territory.open(saved: SavedTerritory) -> Territory? {
+  claim (result is not none) == have_own_ids(saved.shops, saved.next_id)
+  claim if result is some(opened) {
+    opened.saved() == SavedTerritory { ..saved, shops: opened.shops }
+      and differ_only_in_days(opened.shops, saved.shops)
+      and (not is_plan(saved.shops, saved.settings.work) or opened.shops == saved.shops)
+  }
+
+  if saved.is_damaged() { return none }
+  Territory {
+    shops: Calendar(saved.shops, saved.settings.work).planned_shops(),
+    settings: saved.settings,
+    next_id: saved.next_id,
+    is_sample: saved.is_sample,
+  }
+}
+
+pub proof fn a_territory_opens_as_it_was_saved(territory: Territory) {
+  claim Territory.open(territory.saved()) == territory
+}
 
 pub fn Territory.sample(take settings: Settings) -> Territory {
-  shops = sample.shops()
-  var territory = Territory { shops, settings, next_id: shops.size + 1, is_sample: true }
-
-  territory.replan()
-  territory
+  shops = replanned(sample.shops(), settings.work)
+  Territory { shops, settings, next_id: shops.size + 1, is_sample: true }
 }
 
-// Returns none for saved text that's damaged. The text may lack days that its calendar shows, and
-// those are filled in.
-pub fn Territory.read(text: Str) -> Territory? {
-  var found = try json.try_decode<Territory>(text)
-  has_own_ids = Set.of(found.shops.map(shop => shop.id)).size == found.shops.size
-  if not has_own_ids or found.shops.any(shop => shop.id >= found.next_id) { return none }
-  found.shops = found.calendar().planned_shops()
-  found
-}
+pub fn Territory.calendar(self) -> Calendar {
+  claim result.shops == @shops and result.work == @settings.work
+  claim result.as_plan() == @shops
 
-pub fn Territory.calendar(self) -> Calendar { Calendar(@shops, @settings.work) }
+  Calendar(@shops, @settings.work)
+}
 
 // The neighborhoods in the order that they were first entered, which dragging doesn't change.
 pub fn Territory.neighborhoods(self) -> List<Name> {
@@ -76,100 +126,119 @@ pub fn identity_of(name: Str, neighborhood: Str) -> (Text, Text) {
 
 // Replaces the shop that has this id. If there's none, it's added at the top of its column.
 pub fn Territory.save_shop(edit self, shop: Shop) {
-  if not @replace_shop(shop) { @shops.insert(0, @as_new(shop)) }
-  @repair()
+  var shops = copy @shops
+  if not replace_shop(edit shops, shop) { shops.insert(0, as_new(shop, @take_id(), shops)) }
+  @repair_to(shops)
 }
 
 // Does the same for a file's shops, but adds new ones at the bottom.
-pub fn Territory.save_shops(edit self, shops: [Shop]) {
-  is_first_plan = @has_no_plan()
-  for shop in shops {
-    if not @replace_shop(shop) { @shops.push(@as_new(shop)) }
+pub fn Territory.save_shops(edit self, rows: [Shop]) {
+  var shops = copy @shops
+  for row in rows {
+    if not replace_shop(edit shops, row) { shops.push(as_new(row, @take_id(), shops)) }
   }
 
-  if is_first_plan { @replan() } else { @repair() }
+  if @has_no_plan() { @replan_to(shops) } else { @repair_to(shops) }
 }
 
 pub fn Territory.clear(edit self) { (@shops, @is_sample) = ([], false) }
 
 // Returns false if no shop has this id. The shop keeps its day, unless what decided that has
 // changed.
-fn Territory.replace_shop(edit self, shop: Shop) -> Bool {
-  at = @shops.find_where(other => other.id == shop.id) else return false
-  was = copy @shops[at]
-  neighborhood = @spelling_of(shop)
+fn replace_shop(edit shops: List<Shop>, shop: Shop) -> Bool {
+  at = shops.find_where(other => other.id == shop.id) else return false
+  was = copy shops[at]
+  neighborhood = spelling_of(shop, shops)
   keeps_day = shop.frequency == was.frequency
     and neighborhood == was.neighborhood
     and shop.call_minutes <= was.call_minutes
-  @shops[at] = Shop {
-    ..shop,
-    neighborhood,
-    first_day: if keeps_day { was.first_day } else { none },
-  }
-
+  shops[at] = Shop { ..shop, neighborhood, first_day: if keeps_day { was.first_day } else { none } }
   true
 }
 
-fn Territory.as_new(edit self, shop: Shop) -> Shop {
+fn Territory.take_id(edit self) -> Int {
   @next_id += 1
-  Shop { ..shop, id: @next_id - 1, neighborhood: @spelling_of(shop), first_day: none }
+  @next_id - 1
+}
+
+fn as_new(shop: Shop, id: Int, others: [Shop]) -> Shop {
+  Shop { ..shop, id, neighborhood: spelling_of(shop, others), first_day: none }
 }
 
 // "old town" joins "Old Town", or the two would be planned as different places.
-fn Territory.spelling_of(self, shop: Shop) -> Name {
+fn spelling_of(shop: Shop, others: [Shop]) -> Name {
   key = unicode.name_key(shop.neighborhood)
   neighbor: read Shop? =
-    @shops.first_where(other => other.id != shop.id and unicode.name_key(other.neighborhood) == key)
+    others.first_where(other => other.id != shop.id and unicode.name_key(other.neighborhood) == key)
   neighbor?.neighborhood else shop.neighborhood
 }
 
 pub fn Territory.remove_shop(edit self, id: Int) {
-  @shops.retain(shop => shop.id != id)
+  @repair_to(@shops.filter(shop => shop.id != id))
   if @shops.is_empty() { @is_sample = false }
-  @repair()
 }
 
 // Puts a shop in a column, just above the shop `before`, or else at the bottom.
 pub fn Territory.move_shop(edit self, id: Int, to: Frequency, before: Int?) {
-  var shop = @shops.remove(@shops.find_where(it => it.id == id) else return)
+  var shops = copy @shops
+  var shop = shops.remove(shops.find_where(it => it.id == id) else return)
   changes_column = shop.frequency != to
   if changes_column { (shop.frequency, shop.first_day) = (to, none) }
-  @shops.insert(@shops.find_where(it => it.id == before) else @shops.size, shop)
-  if changes_column { @repair() }
+  shops.insert(shops.find_where(it => it.id == before) else shops.size, shop)
+  if changes_column { @repair_to(shops) } else { @reorder_to(shops) }
 }
 
 // Gives each shop that isn't ranked the column that its shelf calls for.
 pub fn Territory.rank_the_rest(edit self) {
-  is_first_plan = @has_no_plan()
-  for edit shop in @shops {
+  var shops = copy @shops
+  for edit shop in shops {
     if shop.frequency == :unranked and not shop.is_locked {
       shop.frequency = shop.needed_frequency()
     }
   }
 
-  if is_first_plan { @replan() } else { @repair() }
+  if @has_no_plan() { @replan_to(shops) } else { @repair_to(shops) }
 }
 
 pub fn Territory.sort_by_loss(edit self) {
-  calendar = @calendar()
-  losses = List.filled_by(@shops.size, at => (calendar.lost_units_at(at), @shops[at]))
-  @shops = losses.sorted_by(((lost, _)) => -lost).map(((_, shop)) => shop)
+  @reorder_to(@shops.sorted_by(shop => -shop.planned_loss()))
 }
 
 pub fn Territory.set_settings(edit self, settings: Settings) {
-  changes_work = settings.work != @settings.work
+  if settings.work != @settings.work { @shops = replanned(@shops, settings.work) }
   @settings = settings
-  if changes_work { @replan() }
 }
 
 pub fn Territory.replan(edit self) { @shops = replanned(@shops, @settings.work) }
 
-pub fn Territory.apply(edit self, found: Suggestion) { @shops = found.after.planned_shops() }
+pub fn Territory.apply(edit self, found: Suggestion) {
+  // Applying one that was made for another board would bring that board back.
+  if Suggestion.checked(@calendar(), found.after) != found { panic("the suggestion is stale") }
+  @shops = found.after.planned_shops()
+}
 
 // Nobody has a day to keep, so a full search can't upset anyone.
 fn Territory.has_no_plan(self) -> Bool { @shops.all(shop => shop.first_day is none) }
 
-fn Territory.repair(edit self) { @shops = repaired(@shops, @settings.work) }
+fn Territory.reorder_to(edit self, take shops: List<Shop>) {
+  proved require is_permutation(shops, @shops)
+  claim identical(self, Territory { ..old self, shops: old shops })
+
+  proof a_plan_is_one_in_any_order(@shops, shops, @settings.work)
+  @shops = shops
+}
+
+fn Territory.repair_to(edit self, shops: [Shop]) {
+  proved require have_own_ids(shops, @next_id)
+
+  @shops = repaired(shops, @settings.work)
+}
+
+fn Territory.replan_to(edit self, shops: [Shop]) {
+  proved require have_own_ids(shops, @next_id)
+
+  @shops = replanned(shops, @settings.work)
+}
 
 // The date of a day in the cycle that `today` is in.
 pub fn Settings.date_of(self, day: Day, today: time.Date) -> time.Date? {

@@ -1,10 +1,11 @@
-import ./helpers { shop_in }
+import ./helpers { mondays_only, shop_in }
 
 fn date(text: Str) -> time.Date { time.Date.parse(text) else panic("that's a date") }
 
 // Their ids are 1, 2 and so on, and the last one is at the top.
 fn with_shops(shops: [Shop]) -> Territory {
-  var territory = Territory { settings: Settings { week_one: date("2027-03-03") } }
+  empty = SavedTerritory { settings: Settings { week_one: date("2027-03-03") } }
+  var territory = Territory.open(empty) else panic("it isn't damaged")
   for shop in shops { territory.save_shop(Shop { ..shop, id: 0 }) }
 
   territory
@@ -61,10 +62,11 @@ test "ranking the rest leaves ranked shops where they are" {
 }
 
 test "saved text reads back, unless it's damaged" {
-  var territory = three_shops()
-  expect Territory.read(json.encode(territory)) == territory
-  territory.shops[0].id = 1
-  expect Territory.read(json.encode(territory)) is none
+  var saved = three_shops().saved()
+  expect SavedTerritory.read(json.encode(saved)) == saved
+  expect Territory.open(saved) == three_shops()
+  saved.shops[0].id = each(1, 4)
+  expect SavedTerritory.read(json.encode(saved)) is none and Territory.open(saved) is none
 }
 
 test "the cycle repeats before and after week 1" {
@@ -118,7 +120,7 @@ test "a card's place doesn't decide which of two equal shops gets a day that's f
   is_dragged: Bool,
 ) {
   var territory = with_shops([])
-  territory.settings.work = WorkWeek { days: [:monday], day_minutes: 35 }
+  territory.set_settings(Settings { ..territory.settings, work: mondays_only(35) })
   for _ in 1..=3 { territory.save_shops([shop_in("Harbor", 0, :weekly)]) }
 
   if is_dragged { territory.move_shop(3, :weekly, before: 2) }

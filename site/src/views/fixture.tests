@@ -2,7 +2,7 @@ import json
 import test_tabs { BrowserTab, css, open_blank_tab }
 import time
 import ../rules/shop { Shop }
-import ../rules/territory { Settings, Territory }
+import ../rules/territory { SavedTerritory, Settings }
 import ../rules/work_week { WorkWeek }
 
 // Four shops, whose figures are easy to work out by hand. A unit sells for $5, a drive takes 20
@@ -12,8 +12,8 @@ import ../rules/work_week { WorkWeek }
 //   Bruno  every Monday               wants 40, and would get them from fortnightly visits
 //   Cleo   Tuesday of week 2          wants 24, gets 15, and loses $45
 //   Dara   isn't ranked               wants 32, and loses $160
-pub fn four_shops() -> Territory {
-  Territory {
+pub fn four_shops() -> SavedTerritory {
+  SavedTerritory {
     shops: [
       Shop {
         id: 1,
@@ -65,7 +65,7 @@ pub fn four_shops() -> Territory {
   }
 }
 
-pub fn open_with(territory: Territory) -> BrowserTab {
+pub fn open_with(territory: SavedTerritory) -> BrowserTab {
   tab = open_blank_tab()
   tab.store(:local, "territory", json.encode(territory))
   tab.visit("/")

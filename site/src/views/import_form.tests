@@ -1,5 +1,5 @@
 import test_tabs { BrowserTab, css, open_tab }
-import ../rules/territory { Settings, Territory }
+import ../rules/territory { SavedTerritory, Settings }
 import ./fixture { card, columns, four_shops, open_with, paste_shops }
 
 with test_tabs
@@ -56,7 +56,10 @@ test "a download can be imported in another browser, where it replaces the sampl
 }
 
 fn paste_on_empty_board(text: Str) -> BrowserTab {
-  tab = open_with(Territory { settings: Settings { week_one: four_shops().settings.week_one } })
+  tab = open_with(SavedTerritory {
+    settings: Settings { week_one: four_shops().settings.week_one },
+  })
+
   paste_shops(tab, text)
   tab
 }

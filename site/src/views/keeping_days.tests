@@ -1,6 +1,6 @@
 // A shop that's on the calendar stays there, on boards that have more shops than hours.
 import test_tabs { BrowserTab, css, open_blank_tab, open_tab, role }
-import ../rules/territory { Territory }
+import ../rules/territory { SavedTerritory }
 import ../rules/work_week { WorkWeek }
 import ./fixture { card, columns, four_shops, open_with, paste_shops }
 
@@ -13,7 +13,7 @@ fn open_crowded() -> BrowserTab {
   var settings = four_shops().settings
   settings.work = WorkWeek { days: [:monday], day_minutes: 60 }
   settings.unit_price = 1
-  tab = open_with(Territory { settings })
+  tab = open_with(SavedTerritory { settings })
   paste_shops(tab, "{headings}\nAnna,Harbor,10,40,40,weekly")
   tab.click("Import")
   rows = ["Bo,Harbor,30,120", "Cy,Harbor,5,20", "Di,Harbor,6,24", "Ed,Harbor,7,28"]

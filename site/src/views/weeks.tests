@@ -1,10 +1,10 @@
 import test_tabs { BrowserTab, css, role, wait }
-import ../rules/territory { Territory }
+import ../rules/territory { SavedTerritory }
 import ./fixture { four_shops, open_with }
 
 with test_tabs
 
-fn open_calendar(territory: Territory) -> BrowserTab {
+fn open_calendar(territory: SavedTerritory) -> BrowserTab {
   tab = open_with(territory)
   tab.click(role(:tab, "Calendar"))
   tab

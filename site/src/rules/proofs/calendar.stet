@@ -77,16 +77,13 @@ pub proof fn Calendar.totals_follow_the_plan(self, other: Calendar) {
 
   @losses_follow_the_plan(@shops.size)
   other.losses_follow_the_plan(other.shops.size)
-  permutation_sum(@as_plan(), other.as_plan(), planned_loss)
-}
-
-spec fn planned_loss(shop: Shop) -> Int {
-  if shop.first_day is none { shop.demand() } else { shop.lost_units(shop.frequency) }
+  permutation_sum(@as_plan(), other.as_plan(), shop => shop.planned_loss())
 }
 
 proof fn Calendar.losses_follow_the_plan(self, count: Int) {
   require 0 <= count <= @shops.size
-  claim range_list(0, count).sum(at => @lost_units_at(at)) == @as_plan()[..count].sum(planned_loss)
+  claim range_list(0, count).sum(at => @lost_units_at(at))
+    == @as_plan()[..count].sum(shop => shop.planned_loss())
 
   if count > 0 { @losses_follow_the_plan(count - 1) }
 }
