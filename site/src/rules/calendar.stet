@@ -240,8 +240,13 @@ pub fn Calendar.lost_units_at(self, at: Size) -> Int {
   if @first_days[at] is none { shop.demand() } else { shop.lost_units(shop.frequency) }
 }
 
+// Claims use this for `lost_units`, since it can't overflow.
+pub spec fn Calendar.total_loss(self) -> Int {
+  range_list(0, @shops.size).sum(at => @lost_units_at(at))
+}
+
 pub fn Calendar.lost_units(self) -> Int {
-  claim result == range_list(0, @shops.size).sum(at => @lost_units_at(at))
+  claim result == @total_loss()
 
   var total = 0
   for at in 0..@shops.size { total += @lost_units_at(at) }

@@ -130,3 +130,42 @@ proof fn asking_no_more_is_less_work(now: [Shop], was: [Shop], day: Day) {
     asking_no_more_is_less_work(now[..now.size - 1], was[..was.size - 1], day)
   }
 }
+
+// Each of these shops that has a day is one of those, and asks no more than it did there.
+pub spec fn all_ask_no_more(now: [Shop], was: [Shop]) -> Bool {
+  every shop in now {
+    shop.first_day is none or any other in was { other.id == shop.id and asks_no_more(shop, other) }
+  }
+}
+
+// So shops can be added with no day, removed, reordered or shortened, and the rest still fit.
+pub proof fn asking_no_more_still_fits(now: [Shop], was: [Shop], work: WorkWeek) {
+  require fits(was, work) and now.all_distinct(shop => shop.id) and all_ask_no_more(now, was)
+  claim fits(now, work)
+
+  prove every day: Day { time_for(due_on(now, day), work) <= work.day_minutes } by {
+    calls_take_no_longer(now, was, day)
+    filter_sum(now, shop => is_due_on(shop, day), shop => shop.call_minutes)
+    filter_sum(was, shop => is_due_on(shop, day), shop => shop.call_minutes)
+    less_work_takes_no_longer(due_on(now, day), due_on(was, day), work)
+  }
+}
+
+spec fn call_on(shop: Shop, day: Day) -> Int {
+  if is_due_on(shop, day) { Int(shop.call_minutes) } else { 0 }
+}
+
+proof fn calls_take_no_longer(now: [Shop], was: [Shop], day: Day) {
+  require now.all_distinct(shop => shop.id) and all_ask_no_more(now, was)
+  claim now.sum(shop => call_on(shop, day)) <= was.sum(shop => call_on(shop, day))
+
+  last = now.last() else return
+  earlier = now[..now.size - 1]
+  match was.find_where(other => other.id == last.id and asks_no_more(last, other)) {
+    some(at) => {
+      calls_take_no_longer(earlier, was.without(at), day)
+      sum_without(was, at, shop => call_on(shop, day))
+    }
+    none => calls_take_no_longer(earlier, was, day)
+  }
+}

@@ -121,7 +121,7 @@ pub proof fn a_saved_calendar_comes_back(shops: [Shop], work: WorkWeek, cards: [
 
   spec again = Calendar(cards, work)
   claim every at, card in cards { again.first_days[at] == card.first_day }
-  claim again.minutes() == calendar.minutes() and again.lost_units() == calendar.lost_units()
+  claim again.minutes() == calendar.minutes() and again.total_loss() == calendar.total_loss()
   claim every day: Day { again.rounds[day].minutes == calendar.rounds[day].minutes }
 
   a_plan_is_one_in_any_order(calendar.as_plan(), cards, work)

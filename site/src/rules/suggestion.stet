@@ -46,7 +46,7 @@ pub spec fn is_fair(before: Calendar, after: Calendar) -> Bool {
 // All that the page says of this suggestion is true of that calendar.
 pub spec fn Suggestion.is_true_of(self, before: Calendar) -> Bool {
   is_fair(before, @after)
-    and @saved_units == before.lost_units() - @after.lost_units()
+    and @saved_units == before.total_loss() - @after.total_loss()
     and @extra_minutes == @after.minutes() - before.minutes()
     and is_permutation(@moves, moves_among(before.shops.size, before, @after))
 }
@@ -54,7 +54,7 @@ pub spec fn Suggestion.is_true_of(self, before: Calendar) -> Bool {
 // Returns none unless `after` is fair, and better than `before`.
 pub fn Suggestion.checked(before: Calendar, after: Calendar) -> Suggestion? {
   proved require is_plan(after.as_plan(), after.work)
-  spec saved = before.lost_units() - after.lost_units()
+  spec saved = before.total_loss() - after.total_loss()
   spec is_better = saved > 0 or saved == 0 and after.minutes() < before.minutes()
   claim (result is not none) == (is_fair(before, after) and is_better)
   claim if result is some(found) { identical(found.after, after) and found.is_true_of(before) }
@@ -109,8 +109,7 @@ fn moves_between(before: Calendar, after: Calendar) -> List<Move> {
   proved require is_fair(before, after)
   claim is_permutation(result, moves_among(before.shops.size, before, after))
   claim result.sum(move => move.lost_before - move.lost_after)
-    == range_list(0, before.shops.size).sum(at => before.lost_units_at(at))
-      - range_list(0, before.shops.size).sum(at => after.lost_units_at(at))
+    == before.total_loss() - after.total_loss()
 
   var moves = List<Move>()
   for at, shop in before.shops {

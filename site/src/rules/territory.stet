@@ -5,8 +5,10 @@ import time
 import unicode
 import ./calendar { Calendar }
 import ./cycle { Day, Frequency }
-import ./plan { a_plan_is_one_in_any_order, is_plan }
-import ./planning { differ_only_in_days, repaired, replanned }
+import ./plan {
+  a_plan_is_one_in_any_order, all_ask_no_more, asking_no_more_still_fits, asks_no_more, is_plan,
+}
+import ./planning { differ_only_in_days, drops_nobody, repaired, replanned }
 import ./sample
 import ./shop { Name, Shop }
 import ./suggestion { Suggestion }
@@ -36,6 +38,36 @@ pub type Territory {
   claim is_plan(@shops, @settings.work)
   // Otherwise the board would be taken for damaged when it's next opened.
   claim have_own_ids(@shops, @next_id)
+  // Nothing else touches the hours or the prices.
+  claim every method except [set_settings] { @settings == old @settings }
+  // A change takes no shop off the calendar. Each of the exceptions says which ones it may.
+  claim every pub method except [
+    clear,
+    move_shop,
+    remove_shop,
+    replan,
+    save_shop,
+    save_shops,
+    set_settings,
+  ] {
+    every was in old @shops {
+      was.first_day is none or any now in @shops { now.id == was.id and now.first_day is not none }
+    }
+  }
+
+// The shop is still there, with nothing changed but its day. If it had a day, it has one.
+spec fn is_kept(was: Shop, shops: [Shop]) -> Bool {
+  any now in shops {
+    now == Shop { ..was, first_day: now.first_day }
+      and (was.first_day is none or now.first_day is not none)
+  }
+}
+
+// The shop is there as it was entered, though its id, its day and its neighborhood's spelling are
+// for the board to give.
+spec fn is_entered(shop: Shop, now: Shop) -> Bool {
+  now == Shop { ..shop, id: now.id, neighborhood: now.neighborhood, first_day: now.first_day }
+}
 
 spec fn have_own_ids(shops: [Shop], next_id: Int) -> Bool {
   shops.all_distinct(shop => shop.id) and every shop in shops { shop.id < next_id }
@@ -126,6 +158,9 @@ pub fn identity_of(name: Str, neighborhood: Str) -> (Text, Text) {
 
 // Replaces the shop that has this id. If there's none, it's added at the top of its column.
 pub fn Territory.save_shop(edit self, shop: Shop) {
+  claim every was in old @shops { was.id == shop.id or is_kept(was, @shops) }
+  claim any now in @shops { is_entered(shop, now) }
+
   var shops = copy @shops
   if not replace_shop(edit shops, shop) { shops.insert(0, as_new(shop, @take_id(), shops)) }
   @repair_to(shops)
@@ -133,8 +168,16 @@ pub fn Territory.save_shop(edit self, shop: Shop) {
 
 // Does the same for a file's shops, but adds new ones at the bottom.
 pub fn Territory.save_shops(edit self, rows: [Shop]) {
+  claim every was in old @shops { rows.any(row => row.id == was.id) or is_kept(was, @shops) }
+
   var shops = copy @shops
-  for row in rows {
+  for at, row in rows {
+    invariant @shops == old @shops and @settings == old @settings
+    invariant have_own_ids(shops, @next_id) and all_ask_no_more(shops, @shops)
+    invariant shops.size >= @shops.size and every place, was in @shops {
+      rows[..at].any(done => done.id == was.id) or shops[place] == was
+    }
+
     if not replace_shop(edit shops, row) { shops.push(as_new(row, @take_id(), shops)) }
   }
 
@@ -174,12 +217,24 @@ fn spelling_of(shop: Shop, others: [Shop]) -> Name {
 }
 
 pub fn Territory.remove_shop(edit self, id: Int) {
+  claim every was in old @shops { was.id == id or is_kept(was, @shops) }
+  claim every now in @shops { now.id != id }
+
   @repair_to(@shops.filter(shop => shop.id != id))
   if @shops.is_empty() { @is_sample = false }
 }
 
 // Puts a shop in a column, just above the shop `before`, or else at the bottom.
 pub fn Territory.move_shop(edit self, id: Int, to: Frequency, before: Int?) {
+  claim every was in old @shops { was.id == id or is_kept(was, @shops) }
+  claim every now in @shops { now.id != id or now.frequency == to }
+  claim @shops.size == old @shops.size
+
+  // Within its column, only the card moves.
+  claim if (old @shops).any(was => was.id == id and was.frequency == to) {
+    is_permutation(@shops, old @shops)
+  }
+
   var shops = copy @shops
   var shop = shops.remove(shops.find_where(it => it.id == id) else return)
   changes_column = shop.frequency != to
@@ -190,6 +245,12 @@ pub fn Territory.move_shop(edit self, id: Int, to: Frequency, before: Int?) {
 
 // Gives each shop that isn't ranked the column that its shelf calls for.
 pub fn Territory.rank_the_rest(edit self) {
+  claim @shops.size == old @shops.size and every at, was in old @shops {
+    is_ranked_now = was.frequency == :unranked and not was.is_locked
+    frequency = if is_ranked_now { was.needed_frequency() } else { was.frequency }
+    @shops[at] == Shop { ..was, frequency, first_day: @shops[at].first_day }
+  }
+
   var shops = copy @shops
   for edit shop in shops {
     if shop.frequency == :unranked and not shop.is_locked {
@@ -201,20 +262,35 @@ pub fn Territory.rank_the_rest(edit self) {
 }
 
 pub fn Territory.sort_by_loss(edit self) {
+  claim is_permutation(@shops, old @shops)
+
   @reorder_to(@shops.sorted_by(shop => -shop.planned_loss()))
 }
 
 pub fn Territory.set_settings(edit self, settings: Settings) {
+  claim @settings == settings and differ_only_in_days(@shops, old @shops)
+  claim if settings.work == old @settings.work { @shops == old @shops }
+
   if settings.work != @settings.work { @shops = replanned(@shops, settings.work) }
   @settings = settings
 }
 
-pub fn Territory.replan(edit self) { @shops = replanned(@shops, @settings.work) }
+pub fn Territory.replan(edit self) {
+  claim differ_only_in_days(@shops, old @shops)
+
+  @shops = replanned(@shops, @settings.work)
+}
 
 pub fn Territory.apply(edit self, found: Suggestion) {
+  spec before = (old self).calendar()
+  claim found.is_true_of(before) and @shops == found.after.as_plan()
+  claim @calendar().total_loss() == before.total_loss() - found.saved_units
+  claim @calendar().minutes() == before.minutes() + found.extra_minutes
+
   // Applying one that was made for another board would bring that board back.
   if Suggestion.checked(@calendar(), found.after) != found { panic("the suggestion is stale") }
   @shops = found.after.planned_shops()
+  proof @calendar().totals_follow_the_plan(found.after)
 }
 
 // Nobody has a day to keep, so a full search can't upset anyone.
@@ -229,13 +305,21 @@ fn Territory.reorder_to(edit self, take shops: List<Shop>) {
 }
 
 fn Territory.repair_to(edit self, shops: [Shop]) {
-  proved require have_own_ids(shops, @next_id)
+  proved require have_own_ids(shops, @next_id) and all_ask_no_more(shops, @shops)
+  claim identical(self, Territory { ..old self, shops: @shops })
+  claim differ_only_in_days(@shops, shops) and drops_nobody(@shops, shops, @settings.work)
+  claim every was in old @shops {
+    if shops.has(was) { is_kept(was, @shops) }
+  }
 
+  proof asking_no_more_still_fits(shops, @shops, @settings.work)
   @shops = repaired(shops, @settings.work)
 }
 
 fn Territory.replan_to(edit self, shops: [Shop]) {
   proved require have_own_ids(shops, @next_id)
+  claim identical(self, Territory { ..old self, shops: @shops })
+  claim differ_only_in_days(@shops, shops)
 
   @shops = replanned(shops, @settings.work)
 }

@@ -1,4 +1,7 @@
+import sim
+import tasks
 import ./helpers { mondays_only, shop_in }
+import ./trades
 
 fn date(text: Str) -> time.Date { time.Date.parse(text) else panic("that's a date") }
 
@@ -126,4 +129,23 @@ test "a card's place doesn't decide which of two equal shops gets a day that's f
   if is_dragged { territory.move_shop(3, :weekly, before: 2) }
   territory.remove_shop(1)
   expect territory.calendar().left_out().map(shop => shop.id) == [3]
+}
+
+test "a suggestion can't be applied once the board has changed" {
+  var territory = three_shops()
+  found = copy trades.suggest(territory.calendar())[0]
+  expect can_apply(territory, found)
+  territory.remove_shop(3)
+  sim.allow_panics(1)
+  expect not can_apply(territory, found)
+}
+
+fn can_apply(territory: Territory, found: Suggestion) -> Bool {
+  tasks.isolated(() => {
+    var changed = copy territory
+    changed.apply(found)
+    changed != territory
+  }) catch _ {
+    false
+  }
 }

@@ -1,5 +1,5 @@
-import test_tabs { css }
-import ./fixture { columns, four_shops, open_with }
+import test_tabs { css, open_tab }
+import ./fixture { card, columns, four_shops, open_with }
 
 with test_tabs
 
@@ -18,6 +18,17 @@ test "a suggestion says what it saves, and applying it saves just that" {
   tab.click("Apply: Cleo")
   expect tab.texts(css(".summary dt + dd"))[..2] == ["$160", "5 h"]
   expect tab.count(css(".nothing")) == 1
+}
+
+test "a suggestion that's still listed after another tab's change keeps that change" {
+  tab = open_with(four_shops())
+  other = open_tab("/")
+  other.click("Biggest losses first")
+  other.click(card(4, ".shop-name"))
+  other.type("Name", "Dora")
+  other.click("Save")
+  tab.click("Apply: Alba, Bruno")
+  expect columns(other) == ["Dora", "Alba", "Bruno", "Cleo"]
 }
 
 test "a double click applies one suggestion, and not the one that takes its place" {

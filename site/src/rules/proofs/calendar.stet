@@ -64,7 +64,7 @@ pub proof fn Calendar.minutes_follow_the_plan(self, day: Day) {
 pub proof fn Calendar.totals_follow_the_plan(self, other: Calendar) {
   require is_permutation(@as_plan(), other.as_plan()) and @work == other.work
   claim every day: Day { @rounds[day].minutes == other.rounds[day].minutes }
-  claim @minutes() == other.minutes() and @lost_units() == other.lost_units()
+  claim @minutes() == other.minutes() and @total_loss() == other.total_loss()
 
   prove every day: Day { @rounds[day].minutes == other.rounds[day].minutes } by {
     @minutes_follow_the_plan(day)
