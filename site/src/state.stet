@@ -4,6 +4,7 @@ import locale
 import storage
 import time
 import extra/undo { History }
+import ./rules/card { cards_of }
 import ./rules/territory { SavedTerritory, Settings, Territory }
 
 pub var today = local_today()
@@ -26,6 +27,7 @@ pub live territory = match @store.found {
 
 pub live settings = @territory.settings
 pub live calendar = @territory.calendar()
+pub live cards = cards_of(@calendar)
 pub live neighborhoods = @territory.neighborhoods()
 pub live can_undo = @history.can_undo()
 pub live can_redo = @history.can_redo()

@@ -42,7 +42,11 @@ pub fn Frequency.gap(self) -> Int {
   }
 }
 
-pub fn weekday_of(day: Day) -> Weekday { Weekday.all[day % 7] }
+pub fn weekday_of(day: Day) -> Weekday {
+  claim Int(result) == day % 7
+
+  Weekday.all[day % 7]
+}
 
 // Weeks are numbered from 1.
 pub fn week_of(day: Day) -> Int { day / 7 + 1 }

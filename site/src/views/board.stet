@@ -1,31 +1,16 @@
 // The board, with a column for each frequency and a card for each shop.
 import icons { Icon }
 import extra/sortable
-import ../rules/calendar { Calendar }
-import ../rules/cycle { Day, Frequency }
-import ../rules/shop { Shop }
+import ../rules/card { Card, cards_in }
+import ../rules/cycle { Frequency }
 import ../state
 import ./parts { Place, SearchField, ShelfChart }
 import ./shop_form { ShopLink }
 import ./words
 
-data Card { shop: Shop, first_day: Day?, lost_units: Int }
-
-fn cards_in(calendar: Calendar, frequency: Frequency) -> List<Card> {
-  var cards = List<Card>()
-  for at, shop in calendar.shops {
-    if shop.frequency != frequency { continue }
-    cards.push(Card {
-      shop,
-      first_day: calendar.first_days[at],
-      lost_units: calendar.lost_units_at(at),
-    })
-  }
-
-  cards
+fn matches(card: Card, search: Str) -> Bool {
+  search.is_blank() or words.is_found(card.shop, search)
 }
-
-fn Card.matches(self, search: Str) -> Bool { search.is_blank() or words.is_found(@shop, search) }
 
 fn drop_card(move: sortable.Move<Int>) {
   state.change(it => it.move_shop(move.id, Frequency.all[move.to.list], move.before))
@@ -33,8 +18,8 @@ fn drop_card(move: sortable.Move<Int>) {
 
 pub view Board() {
   var search = ""
-  live columns = Frequency.all.map(frequency => cards_in(state.calendar, frequency))
-  live shown = @columns.map(cards => cards.filter(card => card.matches(@search)))
+  live columns = Frequency.all.map(frequency => cards_in(state.cards, frequency))
+  live shown = @columns.map(cards => cards.filter(card => matches(card, @search)))
   live board =
     sortable.board(@shown, card => card.shop.id, card => card.shop.name, on.move: drop_card(value))
 
@@ -91,9 +76,8 @@ view ColumnHeader(frequency: Frequency, cards: [Card]) {
 
 view ShopCard(card: Card) {
   shop = card.shop
-  is_left_out = shop.frequency != :unranked and card.first_day is none
 
-  <article class="shop-card" class.left-out={is_left_out} data-shop={shop.id}>
+  <article class="shop-card" class.left-out={card.is_left_out} data-shop={shop.id}>
     <div class="title">
       <ShopLink shop={shop}/>
       if shop.is_locked {
@@ -108,9 +92,9 @@ view ShopCard(card: Card) {
     <p>
       <Place name={shop.neighborhood}/>
       if shop.frequency != :unranked {
-        <span class="when">{words.visit_days(shop.frequency, card.first_day)}</span>
+        <span class="when">{card.days}</span>
       }
     </p>
-    <ShelfChart shop={shop} frequency={if is_left_out { :unranked } else { shop.frequency }}/>
+    <ShelfChart shop={shop} frequency={if card.is_left_out { :unranked } else { shop.frequency }}/>
   </article>
 }

@@ -1,7 +1,7 @@
 // Every shop's figures, in a table to sort and filter.
 import fields
 import extra/data_table { DataTable, FilterOption, column }
-import ../rules/calendar { Calendar }
+import ../rules/card { Card }
 import ../rules/cycle { Frequency }
 import ../state
 import ./parts { Place }
@@ -23,26 +23,24 @@ pub data Row {
 
 pub Row is fields.Fields
 
-fn rows_of(calendar: Calendar) -> List<Row> {
-  List.filled_by(calendar.shops.size, at => {
-    shop = calendar.shops[at]
-    Row {
-      id: shop.id,
-      name: shop.name,
-      neighborhood: shop.neighborhood,
-      weekly_sales: shop.weekly_sales,
-      shelf: shop.shelf,
-      shelf_days: shop.shelf_days(),
-      closed: shop.closed.map(day => day.short).join(", "),
-      frequency: shop.frequency,
-      days: words.visit_days(shop.frequency, calendar.first_days[at]),
-      lost_units: calendar.lost_units_at(at),
-    }
-  })
+fn row_of(card: Card) -> Row {
+  shop = card.shop
+  Row {
+    id: shop.id,
+    name: shop.name,
+    neighborhood: shop.neighborhood,
+    weekly_sales: shop.weekly_sales,
+    shelf: shop.shelf,
+    shelf_days: shop.shelf_days(),
+    closed: shop.closed.map(day => day.short).join(", "),
+    frequency: shop.frequency,
+    days: card.days,
+    lost_units: card.lost_units,
+  }
 }
 
 pub view ShopTable() {
-  live rows = rows_of(state.calendar)
+  live rows = state.cards.map(row_of)
   live columns = [
     column("name", "Shop"),
     column("neighborhood", "Neighborhood", filter: true),

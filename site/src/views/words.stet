@@ -1,7 +1,6 @@
-// How times, money and days are written on the page, and how a search finds a shop.
+// How times and money are written on the page, and how a search finds a shop.
 import text_search
 import ../rules/shop { Shop }
-import ../rules/cycle { Day, Frequency, week_of, weekday_of }
 import ../rules/territory { Settings }
 
 pub fn duration(minutes: Int) -> Text {
@@ -25,16 +24,4 @@ pub fn money(units: Int, settings: Settings) -> Text {
   if price % 100 == 0 { whole } else { "{whole}.{(cents % 100).zero_pad(2)}" }
 }
 
-pub fn visit_days(frequency: Frequency, first_day: Day?) -> Text {
-  if frequency == :unranked { return "No visits" }
-  first = first_day else return "Doesn't fit"
-  (weekday, week) = (weekday_of(first).short, week_of(first))
-  match frequency {
-    :weekly => "Every {weekday}"
-    :fortnightly => "{weekday}, wk {week} & {week + 2}"
-    else => "{weekday}, wk {week}"
-  }
-}
-
 expect [0, 59, 60, 425].map(duration) == ["0 min", "59 min", "1 h", "7 h 05"]
-expect visit_days(:fortnightly, 9) == "Wed, wk 2 & 4"
