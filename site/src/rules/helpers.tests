@@ -34,6 +34,19 @@ pub fn visit_days(calendar: Calendar, at: Size) -> List<Int> {
   found
 }
 
+pub fn day_lengths(calendar: Calendar) -> List<Int> {
+  calendar.work.cycle_days().map(day => calendar.rounds[day].minutes)
+}
+
+pub fn spread(calendar: Calendar) -> Int {
+  lengths = day_lengths(calendar).sorted()
+  lengths[lengths.size - 1] - lengths[0]
+}
+
+pub fn drives(calendar: Calendar) -> Int {
+  calendar.rounds.sum(round => Set.of(round.stops.map(at => calendar.shops[at].neighborhood)).size)
+}
+
 // Generated shops come from few neighborhoods and share short days, so that they compete.
 type Small = Int where 0 <= it <= 40
 type Area = north | south | east

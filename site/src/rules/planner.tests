@@ -1,18 +1,7 @@
-import ./helpers { ShopSketch, WeekSketch, mondays_only, shop_in, shops_from, work_from }
+import ./helpers {
+  ShopSketch, WeekSketch, day_lengths, drives, mondays_only, shop_in, shops_from, spread, work_from,
+}
 import ./sample
-
-fn day_lengths(calendar: Calendar) -> List<Int> {
-  calendar.work.cycle_days().map(day => calendar.rounds[day].minutes)
-}
-
-fn spread(calendar: Calendar) -> Int {
-  lengths = day_lengths(calendar).sorted()
-  lengths[lengths.size - 1] - lengths[0]
-}
-
-fn drives(calendar: Calendar) -> Int {
-  calendar.rounds.sum(round => Set.of(round.stops.map(at => calendar.shops[at].neighborhood)).size)
-}
 
 fn left_out_ids(calendar: Calendar) -> List<Int> { calendar.left_out().map(shop => shop.id) }
 

@@ -1,0 +1,110 @@
+// Holds the planner to even days and little driving, on full-size boards that aren't the sample.
+// It's a search, so the seeds are fixed, and the limits are a little above what it reaches on them.
+import random { Rng }
+import time
+import ./calendar { Calendar }
+import ./cycle { Weekday }
+import ./helpers { day_lengths, drives, shop_in, spread }
+import ./shop { Shop }
+import ./territory { SavedTerritory, Settings, Territory }
+import ./work_week { WorkWeek }
+
+// The first neighborhoods are the largest, and one shop in four has a closed day.
+fn invent(edit rng: Rng, name: Str, neighborhoods: Int) -> Shop {
+  area = min(rng.below(neighborhoods), rng.below(neighborhoods * 2))
+  Shop {
+    ..shop_in("Area {area}", 0, cycle.ranked[rng.below(3)], minutes: rng.between(2, 6) * 5),
+    name,
+    weekly_sales: rng.between(1, 60),
+    shelf: rng.between(10, 120),
+    closed: if rng.chance(0.25) { [Weekday.all[rng.below(7)]] } else { [] },
+  }
+}
+
+fn two_hundred(edit rng: Rng, neighborhoods: Int) -> List<Shop> {
+  List.filled_by(200, at => invent(edit rng, "Shop {at}", neighborhoods))
+}
+
+// No plan that has every shop has fewer, since each neighborhood needs its busiest shop's visits.
+fn least_drives(shops: [Shop]) -> Int {
+  names = Set.of(shops.map(shop => shop.neighborhood))
+  var total = 0
+  for name in names {
+    visits = shops.filter(shop => shop.neighborhood == name).map(shop => shop.frequency.visits)
+    total += visits.max() else 0
+  }
+
+  total
+}
+
+// A week whose hours are this share of the least that the shops need.
+fn week_for(shops: [Shop], day_count: Int, percent: Int) -> WorkWeek {
+  least = shops.sum(shop => shop.call_minutes * shop.frequency.visits) + least_drives(shops) * 20
+  WorkWeek { days: Weekday.all[..day_count], day_minutes: least * percent / 100 / (day_count * 4) }
+}
+
+fn imported(shops: [Shop], work: WorkWeek) -> Territory {
+  week_one = time.Date.parse("2027-03-01") else panic("that's a date")
+  var territory = Territory.open(SavedTerritory { settings: Settings { work, week_one } })
+    else panic("it isn't damaged")
+  territory.save_shops(shops)
+  territory
+}
+
+fn extra_drives(calendar: Calendar) -> Int { drives(calendar) - least_drives(calendar.shops) }
+
+fn planned(edit rng: Rng, neighborhoods: Int, day_count: Int, percent: Int) -> Territory {
+  shops = two_hundred(edit rng, neighborhoods)
+  imported(shops, week_for(shops, day_count, percent))
+}
+
+// With few neighborhoods, each has to be split among several days.
+test "two hundred shops get days within an hour of each other, and few extra drives" {
+  set_time_limit(120s)
+  (neighborhoods, most_extra) = each((1, 20), (4, 20), (12, 8), (25, 6), (60, 1))
+  var rng = random.new(each(1, 2))
+  calendar = planned(edit rng, neighborhoods, day_count: each(4, 5, 6), percent: 115).calendar()
+  expect calendar.left_out().is_empty()
+  expect spread(calendar) <= 60 and extra_drives(calendar) <= most_extra
+}
+
+test "with too few hours, every day is filled, and little of it goes on driving" {
+  set_time_limit(120s)
+  (neighborhoods, most_drives) = each((4, 36), (12, 75), (25, 100))
+  var rng = random.new(each(1, 2))
+  calendar = planned(edit rng, neighborhoods, day_count: 5, percent: 60).calendar()
+  expect day_lengths(calendar).all(minutes => minutes > calendar.work.day_minutes - 30)
+  expect drives(calendar) <= most_drives
+}
+
+test "days stay fairly even through sixty changes, with no replan" {
+  set_time_limit(120s)
+  (neighborhoods, most_extra) = each((4, 20), (12, 14), (25, 14))
+  var rng = random.new(each(1, 2))
+  var territory = planned(edit rng, neighborhoods, day_count: 5, percent: 125)
+  for step in 0..60 {
+    id = territory.shops[rng.below(territory.shops.size)].id
+    match step % 3 {
+      0 => territory.move_shop(id, cycle.ranked[rng.below(3)], before: none)
+      1 => territory.remove_shop(id)
+      else => territory.save_shop(invent(edit rng, "New {step}", neighborhoods))
+    }
+  }
+
+  calendar = territory.calendar()
+  expect calendar.left_out().is_empty()
+  expect spread(calendar) <= 120 and extra_drives(calendar) <= most_extra
+}
+
+test "the largest import gets even days too" {
+  set_time_limit(120s)
+  var rng = random.new(1)
+  shops = List.filled_by(2000, at => Shop {
+    ..invent(edit rng, "Shop {at}", 12),
+    call_minutes: rng.between(2, 6),
+  })
+
+  calendar = imported(shops, week_for(shops, 6, 115)).calendar()
+  expect calendar.left_out().is_empty()
+  expect spread(calendar) <= 15 and extra_drives(calendar) <= 48
+}
