@@ -7,6 +7,7 @@ import ./cycle { Weekday }
 import ./helpers { day_lengths, drives, shop_in, spread }
 import ./shop { Shop }
 import ./territory { SavedTerritory, Settings, Territory }
+import ./trades
 import ./work_week { WorkWeek }
 
 // The first neighborhoods are the largest, and one shop in four has a closed day.
@@ -107,4 +108,25 @@ test "the largest import gets even days too" {
   calendar = imported(shops, week_for(shops, 6, 115)).calendar()
   expect calendar.left_out().is_empty()
   expect spread(calendar) <= 15 and extra_drives(calendar) <= 48
+}
+
+// Trades may take no more time, so they can't buy even days with extra drives, as a replan can.
+test "all the trades leave days fairly even, and move no shop that they don't list" {
+  set_time_limit(120s)
+  var spreads = List<Int>()
+  for neighborhoods in [4, 12, 25] {
+    for seed in [1, 2, 3] {
+      var rng = random.new(u64(seed))
+      var territory = planned(edit rng, neighborhoods, day_count: 5, percent: 125)
+      before = copy territory.shops
+      all = trades.trade_all(territory.calendar()) else panic("there are trades")
+      territory.apply(all)
+      expect before.count(shop => not territory.shops.has(shop)) == all.moves.size
+      spreads.push(spread(territory.calendar()))
+      territory.replan()
+      expect spread(territory.calendar()) <= 60
+    }
+  }
+
+  expect spreads.all(minutes => minutes <= 180) and spreads.sum() <= 90 * spreads.size
 }

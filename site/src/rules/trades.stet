@@ -11,6 +11,7 @@ const max_promotions_to_list = 24
 const max_promotions_to_combine = 150
 const max_demotions_to_try = 150
 const max_demotions_in_a_trade = 3
+const evening_passes = 3
 
 // `gain` and `loss` are in units, and `minutes` is the time in calls that's added or freed.
 data Promotion { at: Size, slots: List<Slot>, gain: Int, minutes: Int }
@@ -56,11 +57,28 @@ pub fn trade_all(calendar: Calendar) -> Suggestion? {
   // The calendar books any shop that has room, so one that was left out may take the time that a
   // trade frees, and more. Then the latest trades are given up.
   for load in reverse successive_trades(calendar) {
-    if checked(calendar, load) is some(all) and all.kind == :trade { return all }
+    if checked(calendar, load) is some(all) and all.kind == :trade {
+      return evened_out(all, calendar)
+    }
   }
 
   // Even the first one overran, but another that's listed may not.
   suggest(calendar).first_where(it => it.kind == :trade)
+}
+
+// Each trade was placed before the later ones were known, so together they can leave some days
+// hours longer than others. The shops that change their column get another choice of day.
+fn evened_out(all: Suggestion, before: Calendar) -> Suggestion {
+  var load = Workload.of(all.after)
+  for _ in 0..evening_passes {
+    for at, shop in all.after.shops {
+      if shop.frequency == before.shops[at].frequency { continue }
+      load.move_to_cheapest(at, slots_for(shop, shop.frequency, before.work), before.minutes())
+    }
+  }
+
+  even = checked(before, load) else return all
+  if even.kind == :trade and even.saved_units >= all.saved_units { even } else { all }
 }
 
 // The draft after one trade, after two, and so on.

@@ -1,4 +1,4 @@
-import ./helpers { ShopSketch, WeekSketch, mondays_only, shop_in, shops_from, work_from }
+import ./helpers { ShopSketch, WeekSketch, mondays_only, shop_in, shops_from, spread, work_from }
 import ./planner
 import ./sample
 import ./shop { Shop }
@@ -60,6 +60,7 @@ test "the sample's hours can be used much better" {
   expect suggest(calendar).map(it => it.kind) == List.filled(6, :trade)
   all = trade_all(calendar) else panic("there are trades")
   expect all.kind == :trade and all.saved_units * 2 > calendar.lost_units()
+  expect spread(all.after) <= 60
 }
 
 test "a suggestion's moves add up to its saving, and hold once saved" (

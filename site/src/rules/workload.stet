@@ -110,6 +110,20 @@ pub fn Workload.added_cost(self, at: Size, slot: Slot) -> Int? {
   cost
 }
 
+// Moves a shop to whichever of these slots costs least, with no more than `budget` minutes in all.
+pub fn Workload.move_to_cheapest(edit self, at: Size, slots: [Slot], budget: Int) {
+  var best = copy @slots[at], least = @cost()
+  for slot in slots {
+    @set(at, slot)
+    cost = @cost()
+    if cost < least and @overtime() == 0 and @minutes.sum() <= budget {
+      (best, least) = (slot, cost)
+    }
+  }
+
+  @set(at, best)
+}
+
 // It's lower when the days are more even, and when neighbors share their days.
 pub fn Workload.cost(self) -> Int {
   @minutes.sum(minutes => @day_cost(minutes)) + @drives * overrun_cost(drive_weight)
