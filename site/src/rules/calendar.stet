@@ -160,9 +160,11 @@ pub fn Calendar.has_room(self, shop: Shop, first: Day) -> Bool {
 
   if not @work.can_start(shop, first) { return false }
   for day in 0..cycle.days {
-    if is_due(shop.frequency, first, day) and @minutes_with(day, shop) > @work.day_minutes {
-      return false
-    }
+    if not is_due(shop.frequency, first, day) { continue }
+
+    // On a full day, that's quicker than looking for a neighbor.
+    if @rounds[day].minutes + shop.call_minutes > @work.day_minutes { return false }
+    if @minutes_with(day, shop) > @work.day_minutes { return false }
   }
 
   true
@@ -201,14 +203,24 @@ fn Calendar.book(edit self, at: Size, first: Day) {
   }
 
   shop = @shops[at]
-  @rounds = List.filled_by(cycle.days, day => {
-    round = @rounds[day]
-    if is_due(shop.frequency, first, day) {
-      Round { stops: round.stops + [at], minutes: @minutes_with(day, shop) }
-    } else {
-      round
-    }
+  lengths = List.filled_by(cycle.days, day => {
+    if is_due(shop.frequency, first, day) { some(@minutes_with(day, shop)) } else { none }
   })
+
+  for day, length in lengths {
+    invariant @rounds.size == cycle.days and every other in 0..cycle.days {
+      was = (old @rounds)[other]
+      @rounds[other]
+        == if other < day and lengths[other] is some(minutes) {
+          Round { stops: was.stops + [at], minutes }
+        } else {
+          was
+        }
+    }
+
+    @rounds[day].minutes = length else continue
+    @rounds[day].stops.push(at)
+  }
 
   @first_days[at] = first
 }
