@@ -27,6 +27,7 @@ type Step =
   | change(Pick, ShopSketch)
   | rename(Pick)
   | import_rows(known: Pick, List<ShopSketch>)
+  | import_again
   | remove(Pick)
   | rank_the_rest
   | apply(Pick)
@@ -96,6 +97,7 @@ fn take_step(edit territory: Territory, step: Step) -> List<Int> {
       territory.save_shops(rows)
       return rows.map(shop => shop.id)
     }
+    :import_again => territory.save_shops(shops.map(shop => Shop { ..shop, first_day: none }))
     :remove(pick) => {
       territory.remove_shop(picked(shops, pick).id)
       return [picked(shops, pick).id]

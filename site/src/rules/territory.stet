@@ -218,7 +218,7 @@ fn spelling_of(shop: Shop, others: [Shop]) -> Name {
 
 pub fn Territory.remove_shop(edit self, id: Int) {
   claim every was in old @shops { was.id == id or is_kept(was, @shops) }
-  claim every now in @shops { now.id != id }
+  claim differ_only_in_days(@shops, (old @shops).filter(was => was.id != id))
 
   @repair_to(@shops.filter(shop => shop.id != id))
   if @shops.is_empty() { @is_sample = false }
@@ -226,9 +226,9 @@ pub fn Territory.remove_shop(edit self, id: Int) {
 
 // Puts a shop in a column, just above the shop `before`, or else at the bottom.
 pub fn Territory.move_shop(edit self, id: Int, to: Frequency, before: Int?) {
-  claim every was in old @shops { was.id == id or is_kept(was, @shops) }
-  claim every now in @shops { now.id != id or now.frequency == to }
-  claim @shops.size == old @shops.size
+  claim @shops.size == old @shops.size and every was in old @shops {
+    is_kept(if was.id == id { Shop { ..was, frequency: to, first_day: none } } else { was }, @shops)
+  }
 
   // Within its column, only the card moves.
   claim if (old @shops).any(was => was.id == id and was.frequency == to) {
@@ -296,6 +296,7 @@ pub fn Territory.apply(edit self, found: Suggestion) {
 // Nobody has a day to keep, so a full search can't upset anyone.
 fn Territory.has_no_plan(self) -> Bool { @shops.all(shop => shop.first_day is none) }
 
+// A change is made to a copy of the shops, which one of these three then takes.
 fn Territory.reorder_to(edit self, take shops: List<Shop>) {
   proved require is_permutation(shops, @shops)
   claim identical(self, Territory { ..old self, shops: old shops })

@@ -18,7 +18,11 @@ pub WorkWeek is Json
 // The minutes that there are in a whole cycle.
 pub fn WorkWeek.capacity(self) -> Int { @cycle_days().size * @day_minutes }
 
+// A run sheet is printed for each of these.
 pub fn WorkWeek.cycle_days(self) -> List<Day> {
+  claim every day: Day { result.has(day) == @days.has(weekday_of(day)) }
+  claim every at in 1..result.size { result[at - 1] < result[at] }
+
   var found = List<Day>()
   for day in 0..cycle.days {
     if @days.has(weekday_of(day)) { found.push(day) }
