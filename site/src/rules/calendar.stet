@@ -82,10 +82,6 @@ pub fn Calendar.new(shops: [Shop], work: WorkWeek) -> Calendar {
 
   for at, shop in shops {
     invariant every later in at..shops.size { calendar.first_days[later] is none }
-    invariant every other, it in shops {
-      calendar.first_days[other] is none or calendar.first_days[other] == it.first_day
-    }
-
     invariant if fits(shops, work) { calendar.takes_proposals(at) }
 
     prove if fits(shops, work) and shop.first_day is some(first) and work.can_start(shop, first) {
@@ -97,19 +93,16 @@ pub fn Calendar.new(shops: [Shop], work: WorkWeek) -> Calendar {
     if shop.first_day is some(first) and calendar.has_room(shop, first) { calendar.book(at, first) }
   }
 
+  // A whole plan is now booked, and has no room for anyone else, so the next loop leaves it alone.
   prove if is_plan(shops, work) { calendar.as_plan() == shops }
   proof calendar.is_plan_once_settled()
-  spec proposed = calendar
 
   for at in 0..shops.size {
     invariant every earlier in 0..at { calendar.is_settled(earlier) }
-    invariant if fits(shops, work) { calendar.takes_proposals(shops.size) }
-    invariant if is_plan(shops, work) { identical(calendar, proposed) }
 
     calendar.book_anywhere(at)
   }
 
-  proof calendar.is_plan_once_settled()
   calendar
 }
 

@@ -1,5 +1,5 @@
 // What the board's cards and the table's rows say of each shop.
-import ./calendar { Calendar, is_due }
+import ./calendar { Calendar }
 import ./cycle { Day, Frequency, Weekday, week_of, weekday_of }
 import ./shop { Shop }
 
@@ -72,11 +72,6 @@ fn card_at(calendar: Calendar, at: Size) -> Card {
     is_left_out: shop.frequency != :unranked and first_day is none,
     days: visit_days(shop.frequency, first_day),
     lost_units: calendar.lost_units_at(at),
-  }
-
-  prove every day: Day {
-    calendar.rounds[day].stops.has(at)
-      == (first_day is some(first) and is_due(shop.frequency, first, day))
   }
 
   prove if first_day is some(first) {

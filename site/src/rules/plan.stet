@@ -63,7 +63,6 @@ pub proof fn a_plan_is_one_in_any_order(shops: [Shop], others: [Shop], work: Wor
       time_for(due_on(others, day) + [shop], work) == time_for(due_on(shops, day) + [shop], work)
     }
   } by {
-    permutation_filter(others, shops, shop => is_due_on(shop, day))
     order_takes_no_time(due_on(others, day), due_on(shops, day), work)
     prove every shop: Shop {
       time_for(due_on(others, day) + [shop], work) == time_for(due_on(shops, day) + [shop], work)
@@ -90,7 +89,6 @@ pub proof fn order_takes_no_time(shops: [Shop], others: [Shop], work: WorkWeek) 
   require is_permutation(shops, others)
   claim time_for(shops, work) == time_for(others, work)
 
-  permutation_has_same_items(shops, others)
   less_work_takes_no_longer(shops, others, work)
   less_work_takes_no_longer(others, shops, work)
 }
@@ -162,10 +160,7 @@ proof fn calls_take_no_longer(now: [Shop], was: [Shop], day: Day) {
   last = now.last() else return
   earlier = now[..now.size - 1]
   match was.find_where(other => other.id == last.id and asks_no_more(last, other)) {
-    some(at) => {
-      calls_take_no_longer(earlier, was.without(at), day)
-      sum_without(was, at, shop => call_on(shop, day))
-    }
+    some(at) => calls_take_no_longer(earlier, was.without(at), day)
     none => calls_take_no_longer(earlier, was, day)
   }
 }

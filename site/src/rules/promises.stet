@@ -46,12 +46,6 @@ pub proof fn lists_just_the_ranked_shops_with_no_visits(calendar: Calendar) {
   } by {
     only_a_booked_shop_has_visits(calendar, at)
   }
-
-  filter_same(
-    range_list(0, calendar.shops.size),
-    at => calendar.shops[at].frequency != :unranked and visits(calendar, at) == 0,
-    at => calendar.shops[at].frequency != :unranked and calendar.first_days[at] is none,
-  )
 }
 
 // Each visit that a shop really gets sells one shelf at most, and the rest of its demand is lost.

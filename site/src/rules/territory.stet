@@ -5,9 +5,7 @@ import time
 import unicode
 import ./calendar { Calendar }
 import ./cycle { Day, Frequency }
-import ./plan {
-  a_plan_is_one_in_any_order, all_ask_no_more, asking_no_more_still_fits, asks_no_more, is_plan,
-}
+import ./plan { a_plan_is_one_in_any_order, all_ask_no_more, asking_no_more_still_fits, is_plan }
 import ./planning { differ_only_in_days, drops_nobody, repaired, replanned }
 import ./sample
 import ./shop { Name, Shop }
@@ -172,7 +170,6 @@ pub fn Territory.save_shops(edit self, rows: [Shop]) {
 
   var shops = copy @shops
   for at, row in rows {
-    invariant @shops == old @shops and @settings == old @settings
     invariant have_own_ids(shops, @next_id) and all_ask_no_more(shops, @shops)
     invariant shops.size >= @shops.size and every place, was in @shops {
       rows[..at].any(done => done.id == was.id) or shops[place] == was

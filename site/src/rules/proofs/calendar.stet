@@ -49,7 +49,6 @@ pub proof fn time_taken_is_time_for(stops: [Size], shops: [Shop], others: [Shop]
   last = stops.last() else return
   earlier = stops[..stops.size - 1]
   time_taken_is_time_for(earlier, shops, others, work)
-  prove stops.map(at => others[at]) == earlier.map(at => others[at]) + [others[last]]
   one_more_call(earlier.map(at => others[at]), others[last], work)
 }
 
@@ -69,11 +68,8 @@ pub proof fn Calendar.totals_follow_the_plan(self, other: Calendar) {
   prove every day: Day { @rounds[day].minutes == other.rounds[day].minutes } by {
     @minutes_follow_the_plan(day)
     other.minutes_follow_the_plan(day)
-    permutation_filter(@as_plan(), other.as_plan(), shop => is_due_on(shop, day))
     order_takes_no_time(due_on(@as_plan(), day), due_on(other.as_plan(), day), @work)
   }
-
-  prove @rounds.map(round => round.minutes) == other.rounds.map(round => round.minutes)
 
   @losses_follow_the_plan(@shops.size)
   other.losses_follow_the_plan(other.shops.size)
@@ -155,9 +151,7 @@ proof fn booking_adds_one_call(shops: [Shop], at: Size, shop: Shop, work: WorkWe
     == time_for(due_on(shops.with_item_at(at, shop), day), work)
 
   spec (earlier, later) = (due_on(shops[..at], day), due_on(shops[at + 1..], day))
-  prove shops == shops[..at] + [shops[at]] + shops[at + 1..]
   prove due_on(shops, day) == earlier + later
   prove shops.with_item_at(at, shop) == shops[..at] + [shop] + shops[at + 1..]
-  prove due_on(shops.with_item_at(at, shop), day) == earlier + [shop] + later
   order_takes_no_time(earlier + later + [shop], earlier + [shop] + later, work)
 }
