@@ -130,3 +130,14 @@ test "all the trades leave days fairly even, and move no shop that they don't li
 
   expect spreads.all(minutes => minutes <= 180) and spreads.sum() <= 90 * spreads.size
 }
+
+test "when a whole neighborhood is deleted, other shops move to the days that it had" {
+  set_time_limit(120s)
+  var rng = random.new(each(1, 2, 3))
+  var territory = planned(edit rng, 12, day_count: 5, percent: 150)
+  for shop in territory.shops.filter(shop => shop.neighborhood == "Area 0") {
+    territory.remove_shop(shop.id)
+  }
+
+  expect spread(territory.calendar()) <= 120
+}
