@@ -39,37 +39,52 @@ The brief leaves these open.
 - **A day's length** is its visits, and one drive for each neighborhood. Every drive takes the same time, and there's no map. No breaks or holidays are planned.
 - **Monthly** means once in four weeks. A shop may close on several days.
 - **Shops keep their days.** A change finds a day for the shop that changed, and moves others only to make room, relieve a long day or save driving. It takes none of them off the calendar. A replan may move or leave out any shop, and "Try to fit them in" and new working days, hours or drives are replans too. When time is short, a replan favors the shops whose visits save the most. A card's place in its column isn't a priority: the planner takes equal shops in the order that they were entered.
-- **Suggestions** are trades that take no more time, then promotions that use spare hours, and then demotions that lose nothing. They leave unranked shops alone.
+- **Suggestions** are trades that take no more time, then promotions that use spare hours, and then demotions that lose nothing. They leave unranked shops alone. A shop that didn't fit is booked as soon as there's room, and its time counts against the suggestion that made the room. So "See all trades" gives up its last few trades if it must, to take no more time.
 - **An import** has up to 2,000 rows, and one bad row stops it. A row is bad if a cell under a known heading can't be read, such as a "Never suggest" that isn't yes, no or blank, or if it runs past the end of the first row, since a stray comma may have shifted its cells. A row with a known name and neighborhood updates that shop.
 
 ## The rules
 
 The planner only proposes days. A small calendar decides, and these are **proved** of it for any shops, any hours and any proposal ([promises.stet](site/src/rules/promises.stet)):
 
-- A shop gets exactly its column's number of visits, or it gets none and is in the list of those that didn't fit.
+- A shop gets exactly its column's number of visits, or it gets none and is in the list of those that didn't fit. That list has nobody else, and nobody twice.
 - Its visits are exactly 7, 14 or 28 days apart, from one cycle into the next too.
 - No visit is on a shop's closed day, or on the salesperson's day off.
 - No day's visits and drives exceed the working hours.
 - A ranked shop is only left out if every day that it could start on would make some day too long, with the other shops where they are. Another arrangement might still fit it.
+- A shop's estimated loss is what's asked for beyond one shelf for each visit that it really gets, and more visits never lose more. The total loss and the total time add up every shop and every day.
 
-These are **proved** too:
+These are **proved** of the board, through any changes ([territory.stet](site/src/rules/territory.stet)):
 
-- A shop's estimated loss is what's asked for between visits beyond what its shelf holds, and more visits never lose more.
-- "Rank them for me" uses a function that picks the fewest visits which lose no more than weekly ones would.
-- No suggestion loses more sales overall, takes a shop off the calendar or changes the column of one that's marked never to be suggested. Its saving and its time are the differences between the two calendars' totals. That holds because each is checked before it's shown. Adding up those totals is only tested.
-- The function that saves a plan or a suggestion gives each shop just the day that it has on that calendar, or none if it's left out.
+- Its calendar is of its own shops and hours, and gives each shop just the day that's saved for it. What it saves opens as the same board.
+- Adding, changing, importing, moving or deleting shops leaves every other shop as it was, apart from its day, and takes none of them off the calendar. Nor does "Rank them for me" take any off. That holds whatever the planner does, since a plan that would drop a shop is turned down.
+- Sorting the cards, or dragging one within its column, changes no day, no total and nobody in the list of those that didn't fit.
+- A replan changes nothing but days. It keeps every shop, and the cards' order. New prices, dates or a new start to a day of the same length move nobody.
+- "Rank them for me" gives each unranked shop the fewest visits that lose no more than weekly ones would, unless it's marked never to be suggested. It changes no other shop's column.
 
-These are **only tested**:
+These are **proved** of suggestions, because each is checked before it's shown ([suggestion.stet](site/src/rules/suggestion.stet)). The check is proved to pass any that keeps the first rule and saves sales or time.
 
-- Days are balanced, and neighbors share them. The planner is a search, and may miss the best plan. On the sample, tests hold its days to within an hour of each other, and its drives to at most 56, where no plan has fewer than 48.
-- A shop that's on the calendar stays on it until you change that shop, replan or undo, however it got its day. Sorting the cards, or dragging one within its column, changes no day, no total and nobody in the list of those that didn't fit. Nor does the cards' order affect what a later change or replan does, though it can affect which suggestions are offered. A saved board opens with the days that it showed. Tests make random changes to crowded boards to check these ([changes.tests](site/src/rules/changes.tests)).
-- Good suggestions are found, and applying one saves what it said.
-- What the page draws: the figures, cards, charts, calendar, run sheets and the names of the shops that didn't fit. Page tests read those back against answers that were worked out by hand.
-- Dragging, the forms, dates, undo, saving, two tabs at once, and CSV, including that an import names every column that it skips.
+- A suggestion changes nothing but columns and days. It takes no shop off the calendar, and doesn't change the column of one that's unranked or marked never to be suggested.
+- It loses no more sales overall. A trade takes no more time, and nor does "See all trades".
+- It lists every shop that changes its column or comes on to the calendar, and their figures add up to its saving.
+- Applying it changes the total loss and time by just what it said. That it was made for the board as it is now is **checked on every call**, and a stale one is refused.
+
+These are **proved** of what the views are given to draw:
+
+- A run sheet has each of its day's shops once, with one drive to each neighborhood. Each call starts as the call or drive before it ends, and the last ends at the day's length ([itinerary.stet](site/src/rules/itinerary.stet)).
+- Each shop has one card, which the table's row is made from too. It has the shop's loss, and names just the days that the shop is visited on, or says that it has none ([card.stet](site/src/rules/card.stet)).
+
+The proofs stop at those values, and at the record that's handed to the browser's storage. They don't say that a search finds anything good. These are **only tested**:
+
+- Days are balanced, and neighbors share them. The planner is a search, and may miss the best plan. On the sample, tests hold its days to within an hour of each other, and its drives to at most 56, where no plan has fewer than 48. Other boards of 200 shops, with 1 to 60 neighborhoods and 4 to 6 working days, are held to an hour too, and to a limit on drives, as is one of 2,000 ([balance.tests](site/src/rules/balance.tests)).
+- Days drift apart between replans. Tests hold them to two hours after many changes, and to three after "See all trades", which can't spend extra drives on evening them out. Replan does that.
+- The cards' order doesn't affect what a later change or replan does, though it can affect which suggestions are offered. A shop stays on the calendar when it's renamed or imported again. A board that was saved without some of its days opens with those that it showed. Tests make random changes to crowded boards to check these ([changes.tests](site/src/rules/changes.tests)).
+- Good suggestions are found, and "See all trades" has something to offer whenever a trade is listed.
+- That each control makes the right change, and what the page draws: the figures, cards, charts, calendar, clock times, and the names of the shops that didn't fit, with the reason. Page tests read those back against answers that were worked out by hand.
+- Dragging, where a card lands, the forms, dates, undo, the saved text, two tabs at once, and CSV, including that an import saves every row and names every column that it skips.
 
 ## The code
 
-site/src/rules/ has plain functions with no page in them, state.stet has what's saved, and views/ draws it.
+site/src/rules/ has plain functions with no page in them, state.stet has what's saved, and views/ draws it. Only a `Territory`'s own methods can change it, and a new one has to prove that it drops no shop, or be named as an exception. plan.stet and rules/proofs/ have the definitions and lemmas for that, and no code that runs.
 
 The page uses Stet's look, sortable, data_table, undo, uploads, icons, dialog, toasts, tabs, menus, tooltips, shortcuts and combobox. It leaves three parts that might have fitted:
 
