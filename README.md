@@ -61,9 +61,9 @@ These are **proved** of the board, through any changes ([territory.stet](site/sr
 - A replan changes nothing but days. It keeps every shop, and the cards' order. New prices, dates or a new start to a day of the same length move nobody.
 - "Rank them for me" gives each unranked shop the fewest visits that lose no more than weekly ones would, unless it's marked never to be suggested. It changes no other shop's column.
 
-These are **proved** of suggestions, because each is checked before it's shown ([suggestion.stet](site/src/rules/suggestion.stet)). The check is proved to pass any that keeps the first rule and saves sales or time.
+These are **proved** of suggestions, because each is checked before it's shown ([suggestion.stet](site/src/rules/suggestion.stet)). The check is proved to pass any that keeps the first rule and saves sales, or saves time with no loss.
 
-- A suggestion changes nothing but columns and days. It takes no shop off the calendar, and doesn't change the column of one that's unranked or marked never to be suggested.
+- A suggestion changes nothing but columns and days. It takes no shop off the calendar, and doesn't change the column of one that's unranked or marked never to be suggested. Any shop that it moves gets its visits.
 - It loses no more sales overall. A trade takes no more time, and nor does "See all trades".
 - It lists every shop that changes its column or comes on to the calendar, and their figures add up to its saving.
 - Applying it changes the total loss and time by just what it said. That it was made for the board as it is now is **checked on every call**, and a stale one is refused.
