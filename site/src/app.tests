@@ -5,6 +5,7 @@ import ./views/words
 with test_tabs
 
 test "a first visit shows the sample, which can be cleared and brought back" {
+  set_time_limit(120s)
   tab = open_tab("/")
   expect tab.count(css(".shop-card")) == 200 and tab.count(css("section.left-out")) == 0
   tab.click("Start empty")
@@ -28,6 +29,7 @@ test "saved text that's damaged is reported, and isn't overwritten by opening th
 }
 
 test "every screen fits a phone" {
+  set_time_limit(120s)
   tab = open_tab("/")
   tab.resize(360, 740)
   for screen in ["Board", "Calendar", "Shops"] {

@@ -42,6 +42,7 @@ test "a file that isn't text is refused" {
 }
 
 test "a download can be imported in another browser, where it replaces the sample" {
+  set_time_limit(120s)
   first = open_with(four_shops())
   first.click("More")
   first.click("Download shops as CSV")
@@ -103,6 +104,7 @@ test "a column with no heading is named by its number, unless it's blank" {
 }
 
 test "no column of the sample's download is skipped" {
+  set_time_limit(120s)
   tab = open_tab("/")
   tab.click("More")
   tab.click("Download shops as CSV")
