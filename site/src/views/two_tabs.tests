@@ -1,5 +1,10 @@
 // One tab saves while another has a form open.
-import test_tabs { css, open_tab }
+import json
+import test_tabs { BrowserTab, css, open_tab, role }
+import time
+import ../rules/shop { Shop }
+import ../rules/territory { SavedTerritory, Settings }
+import ../rules/work_week { WorkWeek }
 import ./fixture { card, four_shops, open_with }
 
 with test_tabs
@@ -27,4 +32,117 @@ test "saving a price keeps the hours that another tab set meanwhile" {
   tab.type("Price of a unit", "10")
   tab.click("Save")
   expect other.texts(css(".summary .loss")) == ["$810"] and other.is_visible("of 8 h available")
+}
+
+fn saved_in(tab: BrowserTab) -> SavedTerritory {
+  SavedTerritory.read(tab.stored(:local, "territory") else "") else panic("a board is saved")
+}
+
+type ShopField = name | neighborhood | sales | shelf | minutes | closed | column | lock
+
+test "a shop's form saves the one field that's changed in it, and the other tab's for the rest" {
+  set_time_limit(120s)
+  tab = open_with(four_shops())
+  tab.press_in(card(2, ".shop-name"), "enter")
+  var expected = Shop {
+    id: 2,
+    name: "Bruna",
+    neighborhood: "Docks",
+    weekly_sales: 11,
+    shelf: 26,
+    call_minutes: 21,
+    closed: [:monday],
+    frequency: :monthly,
+  }
+
+  field = each(ShopField.all)
+  var theirs = four_shops()
+  theirs.shops[1] = Shop { ..expected, is_locked: field != :lock }
+  expected.is_locked = true
+  match field {
+    :name => {
+      tab.type("Name", "Mine")
+      expected.name = "Mine"
+    }
+    :neighborhood => {
+      tab.type("Neighborhood", "Mine")
+      expected.neighborhood = "Mine"
+    }
+    :sales => {
+      tab.type("Units sold a week", "7")
+      expected.weekly_sales = 7
+    }
+    :shelf => {
+      tab.type("Units the shelf holds", "7")
+      expected.shelf = 7
+    }
+    :minutes => {
+      tab.type("Minutes a visit", "7")
+      expected.call_minutes = 7
+    }
+    :closed => {
+      tab.click("Friday")
+      expected.closed.push(:friday)
+    }
+    :column => {
+      tab.click(role(:radio, "Fortnightly"))
+      expected.frequency = :fortnightly
+    }
+    :lock => tab.click("Never suggest moving this shop")
+  }
+
+  tab.store(:local, "territory", json.encode(theirs))
+  tab.click("Save")
+  expect Shop { ..saved_in(tab).shops[1], first_day: none } == expected
+}
+
+type Setting = days | start | end | drive | price | currency | week_one
+
+test "the settings' form saves the one field that's changed in it, and the other tab's for the rest" {
+  set_time_limit(120s)
+  tab = open_with(four_shops())
+  tab.click("Hours and prices")
+  var expected = Settings {
+    work: WorkWeek { days: [:monday, :wednesday], day_minutes: 300, drive_minutes: 5 },
+    start_minute: 7 * 60,
+    unit_price: 9,
+    currency: "€",
+    week_one: time.Date.parse("2027-03-08") else panic("that's a date"),
+  }
+
+  theirs = SavedTerritory { ..four_shops(), settings: expected }
+  match each(Setting.all) {
+    :days => {
+      tab.click("Friday")
+      expected.work.days.push(:friday)
+    }
+    :start => {
+      tab.type("Day starts", "09:00")
+      (expected.start_minute, expected.work.day_minutes) = (9 * 60, 180)
+    }
+    :end => {
+      tab.type("Day ends", "11:00")
+      expected.work.day_minutes = 240
+    }
+    :drive => {
+      tab.type("Minutes a drive", "7")
+      expected.work.drive_minutes = 7
+    }
+    :price => {
+      tab.type("Price of a unit", "7")
+      expected.unit_price = 7
+    }
+    :currency => {
+      tab.type("Currency sign", "£")
+      expected.currency = "£"
+    }
+    :week_one => {
+      tab.type("A date in week 1", "2027-03-15")
+      expected.week_one = time.Date.parse("2027-03-15") else panic("that's a date")
+    }
+  }
+
+  tab.store(:local, "territory", json.encode(theirs))
+  tab.click("Save")
+  expect saved_in(tab).settings == expected
 }
