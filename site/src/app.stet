@@ -114,6 +114,6 @@ view SettingsButton() {
     <Icon name={icons.clock}/><span class="wide-only">"Hours and prices"</span>
   </button>
   if @is_open {
-    <SettingsDialog initial={state.settings} on.close={@is_open = false}/>
+    <SettingsDialog saved={state.settings} on.close={@is_open = false}/>
   }
 }

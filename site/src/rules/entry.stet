@@ -1,6 +1,7 @@
 // A shop as someone has typed it, in the form or in a spreadsheet.
 import unicode
 import ./cycle { Frequency, Weekday }
+import ./merge { merged, merged_days }
 import ./shop { CallMinutes, Name, Shop, Units }
 
 const max_name_length = 80
@@ -28,6 +29,19 @@ pub fn Entry.of(shop: Shop) -> Entry {
     closed: shop.closed,
     frequency: shop.frequency,
     is_locked: shop.is_locked,
+  }
+}
+
+pub fn Entry.merged_with(self, was: Entry, theirs: Entry) -> Entry {
+  Entry {
+    name: merged(was.name, @name, theirs.name),
+    neighborhood: merged(was.neighborhood, @neighborhood, theirs.neighborhood),
+    weekly_sales: merged(was.weekly_sales, @weekly_sales, theirs.weekly_sales),
+    shelf: merged(was.shelf, @shelf, theirs.shelf),
+    call_minutes: merged(was.call_minutes, @call_minutes, theirs.call_minutes),
+    closed: merged_days(was.closed, @closed, theirs.closed),
+    frequency: merged(was.frequency, @frequency, theirs.frequency),
+    is_locked: merged(was.is_locked, @is_locked, theirs.is_locked),
   }
 }
 

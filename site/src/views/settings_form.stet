@@ -1,6 +1,7 @@
 // The dialog for working hours, prices and dates.
 import time { TimeOfDay }
 import widgets/dialog
+import ../rules/merge { merged, merged_days }
 import ../rules/territory { ClockMinute, Price, Settings }
 import ../rules/work_week { DayMinutes, DriveMinutes, WorkWeek }
 import ../state
@@ -12,15 +13,36 @@ fn time_at(minute: Int) -> TimeOfDay {
 
 fn minute_of(at: TimeOfDay) -> ClockMinute { Int(at.hour) * 60 + at.minute }
 
-pub view SettingsDialog(initial: Settings, on.close) {
-  var days = initial.work.days
-  var starts: TimeOfDay? = time_at(initial.start_minute)
-  var ends: TimeOfDay? = time_at(initial.start_minute + initial.work.day_minutes)
-  var drive: DriveMinutes? = initial.work.drive_minutes
-  var price: Price? = initial.unit_price
-  var currency = initial.currency
-  var week_one: time.Date? = initial.week_one
+fn start_of(settings: Settings) -> TimeOfDay { time_at(settings.start_minute) }
+
+fn end_of(settings: Settings) -> TimeOfDay {
+  time_at(settings.start_minute + settings.work.day_minutes)
+}
+
+pub view SettingsDialog(saved: Settings, on.close) {
+  var last_saved = saved
+  var days = saved.work.days
+  var starts: TimeOfDay? = start_of(saved)
+  var ends: TimeOfDay? = end_of(saved)
+  var drive: DriveMinutes? = saved.work.drive_minutes
+  var price: Price? = saved.unit_price
+  var currency = saved.currency
+  var week_one: time.Date? = saved.week_one
   var problem = ""
+
+  task follow_other_tabs {
+    restart on saved
+
+    was = copy @last_saved
+    @days = merged_days(was.work.days, @days, saved.work.days)
+    @starts = merged(some(start_of(was)), @starts, some(start_of(saved)))
+    @ends = merged(some(end_of(was)), @ends, some(end_of(saved)))
+    @drive = merged(some(was.work.drive_minutes), @drive, some(saved.work.drive_minutes))
+    @price = merged(some(was.unit_price), @price, some(saved.unit_price))
+    @currency = merged(was.currency, @currency, saved.currency)
+    @week_one = merged(some(was.week_one), @week_one, some(saved.week_one))
+    @last_saved = saved
+  }
 
   fn refuse(message: Str) { @problem = message }
 

@@ -41,10 +41,20 @@ pub view ShopDialog() {
 
 view ShopForm(id: Int, initial: Entry, on.close) {
   var entry = initial
+  var last_saved = initial
   var shows_problems = false
+  live saved = state.territory.shops.first_where(it => it.id == id).map(it => Entry.of(it))
   live shop = @entry.to_shop(id)
   live is_duplicate =
     @shop is some(typed) and state.territory.namesake(typed) is some(other) and other.id != id
+
+  task follow_other_tabs {
+    restart on @saved
+
+    theirs = copy (@saved else return)
+    @entry = @entry.merged_with(@last_saved, theirs)
+    @last_saved = theirs
+  }
 
   fn problem(field: Field) -> Text? {
     if not @shows_problems { return none }
@@ -78,13 +88,13 @@ view ShopForm(id: Int, initial: Entry, on.close) {
 
   fn delete() {
     state.change(it => it.remove_shop(id))
-    toasts.show("Deleted {initial.name}. Undo brings it back.")
+    toasts.show("Deleted {@last_saved.name}. Undo brings it back.")
     on.close()
   }
 
   <form on.submit={if save() { on.close() }}>
     <h2 id="shop-title">
-      if id == new_id { "Add a shop" } else { {initial.name} }
+      if id == new_id { "Add a shop" } else { {@last_saved.name} }
     </h2>
     <div class="pair">
       <TextField
