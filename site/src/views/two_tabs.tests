@@ -1,4 +1,4 @@
-// One tab saves while another has a form open.
+// One tab saves while another has a form open, or isn't listening.
 import json
 import test_tabs { BrowserTab, css, open_tab, role }
 import time
@@ -145,4 +145,21 @@ test "the settings' form saves the one field that's changed in it, and the other
   tab.store(:local, "territory", json.encode(theirs))
   tab.click("Save")
   expect saved_in(tab).settings == expected
+}
+
+// A tab that the browser has frozen isn't told of a save.
+fn miss_a_rename(tab: BrowserTab) {
+  var theirs = saved_in(tab)
+  for edit shop in theirs.shops {
+    if shop.name == "Dara" { shop.name = "Dora" }
+  }
+
+  tab.store(:local, "territory", json.encode(theirs), is_heard: false)
+}
+
+test "a tab that missed a save doesn't put its older board back" {
+  tab = open_with(four_shops())
+  miss_a_rename(tab)
+  tab.click("Rank them for me")
+  expect saved_in(tab).shops[3].name == "Dora"
 }
