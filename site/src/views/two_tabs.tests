@@ -5,7 +5,7 @@ import time
 import ../rules/shop { Shop }
 import ../rules/territory { SavedTerritory, Settings }
 import ../rules/work_week { WorkWeek }
-import ./fixture { card, four_shops, open_with }
+import ./fixture { card, four_shops, open_with, paste_shops }
 
 with test_tabs
 
@@ -162,4 +162,76 @@ test "a tab that missed a save doesn't put its older board back" {
   miss_a_rename(tab)
   tab.click("Rank them for me")
   expect saved_in(tab).shops[3].name == "Dora"
+}
+
+type Change =
+  | undo
+  | redo
+  | rank
+  | suggestion
+  | trades
+  | replan
+  | save
+  | delete
+  | settings
+  | file
+  | clear
+
+// Stops short of the press that makes the change, and returns its target.
+fn get_ready(tab: BrowserTab, change: Change) -> Text {
+  if change is :undo | :redo { tab.click("Biggest losses first") }
+  if change is :save | :delete { tab.press_in(card(2, ".shop-name"), "enter") }
+  match change {
+    :undo => "Undo"
+    :redo => {
+      tab.click("Undo")
+      "Redo"
+    }
+    :rank => "Rank them for me"
+    :suggestion => "Apply: Alba, Bruno"
+    :trades => {
+      tab.click("See all trades")
+      "Apply them all"
+    }
+    :replan => {
+      tab.click(role(:tab, "Calendar"))
+      "Replan"
+    }
+    :save => {
+      tab.type("Name", "Mine")
+      "Save"
+    }
+    :delete => "Delete"
+    :settings => {
+      tab.click("Hours and prices")
+      tab.type("Price of a unit", "7")
+      "Save"
+    }
+    :file => {
+      paste_shops(tab, "Name,Area,Sales,Shelf\nEdda,Hill,1,1")
+      "Import"
+    }
+    :clear => {
+      tab.click("More")
+      tab.click("Remove all shops…")
+      "Remove them"
+    }
+  }
+}
+
+test "no change is made to a board that the tab hasn't shown, and nothing typed is lost" {
+  set_time_limit(120s)
+  tab = open_with(four_shops())
+  change = each(Change.all)
+  button = get_ready(tab, change)
+  miss_a_rename(tab)
+  theirs = saved_in(tab)
+  tab.click(button)
+  expect saved_in(tab) == theirs and tab.is_disabled("Undo")
+  expect tab.texts(css(".toast")).size == 1
+  expect tab.has_text(css(".toast"), "Another tab had changed the board")
+  if change is :save | :delete | :settings | :file {
+    tab.click(button)
+    expect saved_in(tab) != theirs and saved_in(tab).shops.any(shop => shop.name == "Dora")
+  }
 }
