@@ -1,5 +1,5 @@
 import test_tabs { BrowserTab, css, open_blank_tab, open_tab, role }
-import ./views/fixture { four_shops, open_with }
+import ./views/fixture { columns, four_shops, open_with }
 import ./views/words
 
 with test_tabs
@@ -26,6 +26,18 @@ test "saved text that's damaged is reported, and isn't overwritten by opening th
   tab.visit("/")
   expect tab.is_visible("What was saved in this browser can't be read, so this is the sample.")
   expect tab.stored(:local, "territory") == "\{\"shops\": 3"
+}
+
+test "changes that the browser has no room for are kept on the page, and saved once it has" {
+  tab = open_with(four_shops())
+  tab.set_storage_full(true)
+  tab.click("Rank them for me")
+  expect tab.is_visible("Your changes couldn't be saved on this device.")
+  tab.click("Apply: Alba, Bruno")
+  tab.set_storage_full(false)
+  tab.click("Apply: Cleo")
+  tab.reload()
+  expect columns(tab) == ["", "Alba", "Bruno Cleo Dara", ""]
 }
 
 test "every screen fits a phone" {

@@ -4,6 +4,7 @@ import locale
 import storage
 import time
 import extra/undo { History }
+import widgets/toasts
 import ./rules/card { cards_of }
 import ./rules/territory { SavedTerritory, Settings, Territory }
 
@@ -42,20 +43,36 @@ task follow_the_date {
   }
 }
 
-pub fn change(make_change: fn(edit Territory)) {
+// A tab that the browser has frozen misses other tabs' saves. If this one has, it shows the newer
+// board, says so and returns false.
+fn check_is_current() -> Bool {
+  shown = copy @store.found
+  @store.read_again()
+  if @store.found == shown { return true }
+  @history.clear()
+  toasts.show("Another tab had changed the board. Look it over, and try again.", kind: :warning)
+  false
+}
+
+// Returns false, and changes nothing, if the board that was shown is out of date.
+pub fn change(make_change: fn(edit Territory)) -> ignorable Bool {
+  if not check_is_current() { return false }
   var changed = copy @territory
   make_change(edit changed)
-  if changed == @territory { return }
+  if changed == @territory { return true }
   @history.record(@territory)
   @store.set(changed.saved())
+  true
 }
 
 pub fn undo() {
+  if not check_is_current() { return }
   var earlier = copy @territory
   if @history.undo(edit earlier) { @store.set(earlier.saved()) }
 }
 
 pub fn redo() {
+  if not check_is_current() { return }
   var later = copy @territory
   if @history.redo(edit later) { @store.set(later.saved()) }
 }

@@ -41,11 +41,12 @@ view ImportForm(on.close) {
 
   fn save() {
     (shops, replaces_all) = (copy @reading.shops, @replaces)
-    state.change(it => {
+    is_saved = state.change(it => {
       if replaces_all { it.clear() }
       it.save_shops(shops)
     })
 
+    if not is_saved { return }
     toasts.show("Imported {shops.size.with_noun("shop", "shops")}.", kind: :success)
     on.close()
   }

@@ -61,8 +61,7 @@ pub view SettingsDialog(saved: Settings, on.close) {
       week_one: @week_one else return refuse("Choose a date in week 1."),
     }
 
-    state.change(it => it.set_settings(settings))
-    on.close()
+    if state.change(it => it.set_settings(settings)) { on.close() }
   }
 
   <dialog.AlertDialog class="settings" aria-label="Hours and prices" on.close={on.close()}>

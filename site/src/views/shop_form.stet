@@ -73,7 +73,7 @@ view ShopForm(id: Int, initial: Entry, on.close) {
     }
 
     valid = copy (@shop else panic("no field has a problem"))
-    state.change(it => it.save_shop(valid))
+    if not state.change(it => it.save_shop(valid)) { return false }
     if id == new_id { toasts.show("Added {valid.name}.", kind: :success) }
     true
   }
@@ -87,7 +87,7 @@ view ShopForm(id: Int, initial: Entry, on.close) {
   }
 
   fn delete() {
-    state.change(it => it.remove_shop(id))
+    if not state.change(it => it.remove_shop(id)) { return }
     toasts.show("Deleted {@last_saved.name}. Undo brings it back.")
     on.close()
   }

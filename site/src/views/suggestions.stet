@@ -10,7 +10,7 @@ import ./words
 
 fn accept(found: Suggestion) {
   outcome = "{saving_of(found)} {time_of(found)}"
-  state.change(it => it.apply(found))
+  if not state.change(it => it.apply(found)) { return }
   toasts.show("Applied. {outcome}.", kind: :success)
 }
 

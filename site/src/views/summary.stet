@@ -76,7 +76,7 @@ fn reason_for(shop: Shop, work: WorkWeek) -> Reason {
 
 pub fn replan() {
   before = copy state.calendar
-  state.change(it => it.replan())
+  if not state.change(it => it.replan()) { return }
   after = state.calendar
   var moved = 0
   for at, first in after.first_days {
