@@ -120,3 +120,14 @@ test "a mark under “Never suggest” that isn't understood is reported" {
   )
   expect verdict(tab) == ["Row 2: Never suggest must be yes, no or blank."]
 }
+
+test "a second import keeps the shops that the first one added to the sample" {
+  set_time_limit(120s)
+  tab = open_tab("/")
+  paste_shops(tab, "Name,Area,Sales,Shelf\nEdda,Hill,1,1")
+  tab.click("Remove the 200 shops on the board first")
+  tab.click("Import")
+  paste_shops(tab, "Name,Area,Sales,Shelf\nFinn,Hill,1,1")
+  tab.click("Import")
+  expect tab.texts(css(".lane-unranked .shop-name")).has("Edda")
+}
