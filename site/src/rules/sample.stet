@@ -14,19 +14,21 @@ const signs = "Amara's, Bell Tower, Blue Door, Chen's, Copper Kettle, Daybreak, 
 const trades = "Market, Grocery, Kiosk, Deli, Store, Mart, Pantry, Bodega"
 const unranked_count = 4
 
+pub const names: List<Text> = shops().map(shop => Text(shop.name))
+
 pub fn shops() -> List<Shop> {
   claim every at, shop in result { shop.id == at + 1 }
 
-  var rng = random.new(11), names = List<Text>(), made = List<Shop>()
+  var rng = random.new(11), unused = List<Text>(), made = List<Shop>()
   for sign in signs.split(',') {
-    for trade in trades.split(',') { names.push("{sign.trim()} {trade.trim()}") }
+    for trade in trades.split(',') { unused.push("{sign.trim()} {trade.trim()}") }
   }
 
-  rng.shuffle(edit names)
+  rng.shuffle(edit unused)
   for (neighborhood, count) in neighborhoods {
     closing_day = Weekday.all[rng.below(5)]
     for _ in 0..count {
-      made.push(invent(edit rng, names[made.size], neighborhood, closing_day))
+      made.push(invent(edit rng, unused[made.size], neighborhood, closing_day))
     }
   }
 

@@ -127,6 +127,15 @@ pub fn Territory.sample(take settings: Settings) -> Territory {
   Territory { shops, settings, next_id: shops.size + 1, is_sample: true }
 }
 
+// Whether the page may call these shops a sample, and offer to remove them all.
+pub fn Territory.is_only_a_sample(self) -> Bool {
+  claim if result {
+    every shop in @shops { sample.names.has(shop.name) }
+  }
+
+  @is_sample
+}
+
 pub fn Territory.calendar(self) -> Calendar {
   claim result.shops == @shops and result.work == @settings.work
   claim result.as_plan() == @shops

@@ -26,7 +26,7 @@ pub view ImportDialog() {
 
 view ImportForm(on.close) {
   var text = ""
-  var replaces = state.territory.is_sample
+  var replaces = state.territory.is_only_a_sample()
   live reading = spreadsheet.read(@text, if @replaces { [] } else { state.territory.shops })
 
   action open_file(file: File) {

@@ -47,7 +47,7 @@ pub view Notice() {
     <p class="notice" role="alert">
       "What was saved in this browser can't be read, so this is the sample."
     </p>
-  } else if state.territory.is_sample {
+  } else if state.territory.is_only_a_sample() {
     <p class="notice">
       <span>
         "These shops are a sample. Drag one to another column, and the calendar and the losses follow."
