@@ -127,13 +127,14 @@ pub fn Territory.sample(take settings: Settings) -> Territory {
   Territory { shops, settings, next_id: shops.size + 1, is_sample: true }
 }
 
-// Whether the page may call these shops a sample, and offer to remove them all.
+// Whether the page may call these shops a sample, and offer to remove them all. A board that began
+// as one isn't one once it has a shop that the supervisor has named.
 pub fn Territory.is_only_a_sample(self) -> Bool {
   claim if result {
     every shop in @shops { sample.names.has(shop.name) }
   }
 
-  @is_sample
+  @is_sample and @shops.all(shop => sample.names.has(shop.name))
 }
 
 pub fn Territory.calendar(self) -> Calendar {
