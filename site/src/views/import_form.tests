@@ -131,3 +131,15 @@ test "a second import keeps the shops that the first one added to the sample" {
   tab.click("Import")
   expect tab.texts(css(".lane-unranked .shop-name")).has("Edda")
 }
+
+test "a file that's refused leaves what was pasted" {
+  tab = open_import()
+  tab.paste(box, "Name,Area,Sales,Shelf\nEdda,Hill,1,1")
+  tab.add_file(
+    "shops.csv",
+    "text/csv",
+    each([0x50, 0x4b, 0xff, 0xfe], "x".repeat(2_000_001).into_bytes()),
+  )
+  tab.drop_files(css(".drop-zone"), ["shops.csv"])
+  expect tab.value(box) == "Name,Area,Sales,Shelf\nEdda,Hill,1,1"
+}
