@@ -33,8 +33,9 @@ view ImportForm(on.close) {
     restart if running
 
     contents = if Files.size(file) > max_file_bytes { none } else { await Files.read_text(file) }
-    @text = contents else ""
-    if contents is none {
+    if contents is some(text) {
+      @text = text
+    } else {
       toasts.show("That file can't be read. Save it as CSV in UTF-8, under 2 MB.", kind: :error)
     }
   }
