@@ -118,3 +118,8 @@ test "a cell changes its shop or is reported, unless it says what a blank one do
     or unicode.trim(said).to_int() == 15
   expect reading != read("{headings}\nA,H,1,1", []) or says_nothing or says_the_usual
 }
+
+test "a stray comma is reported, though the cell that it pushes off the end is blank" {
+  expect problems("{headings},Minutes\nA,H,1,200,36,")
+    == ["Row 2: It has more cells than there are headings."]
+}
