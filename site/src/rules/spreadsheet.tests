@@ -123,3 +123,15 @@ test "a stray comma is reported, though the cell that it pushes off the end is b
   expect problems("{headings},Minutes\nA,H,1,200,36,")
     == ["Row 2: It has more cells than there are headings."]
 }
+
+// Any cell under the last three headings may be blank.
+test "a stray separator anywhere in a full row stops the import" (is_blank: (Bool, Bool, Bool)) {
+  separator = each(",", ";", "\t")
+  names = ["Name", "Area", "Sales", "Shelf", "Minutes", "Notes", "Phone"].join(separator)
+  rest = [is_blank.0, is_blank.1, is_blank.2].map(it => if it { "" } else { "55" })
+  row = (["11", "22", "33", "44"] + rest).join(separator)
+  expect problems("{names}\n{row}").is_empty()
+  for at in 0..=row.size {
+    expect not problems("{names}\n{row[..at]}{separator}{row[at..]}").is_empty()
+  }
+}
