@@ -137,8 +137,9 @@ fn read_headings(headings: [Text]) -> List<Column?> {
 }
 
 fn read_shop(row: [Text], columns: [Column?], known: Map<(Text, Text), Shop>) -> Shop {
-  // An unquoted comma would shift the cells, and put a number under the wrong heading.
-  if row.size > columns.size and row[columns.size..].any(cell => not cell.is_blank()) {
+  // An unquoted comma would shift the cells, and put a number under the wrong heading. The cell
+  // that it pushes off the end may be a blank one.
+  if row.size > columns.size {
     fail Problem { message: "It has more cells than there are headings." }
   }
 
