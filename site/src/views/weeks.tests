@@ -69,3 +69,12 @@ test "a printout has a run sheet for each working day, and names the shops that 
     == ["Alba", "Bruno", "Bruno", "Alba", "Bruno", "Bruno"]
   expect tab.texts(css("section.left-out .shop-name")) == ["Cleo"]
 }
+
+test "once the cycle's last working day is over, the calendar has the next cycle's dates" {
+  tab = open_calendar(four_shops())
+
+  // That's the Saturday of week 4, March 27.
+  wait(26 * 24h)
+  expect tab.texts(css(".day h2")) == ["Monday, week 1 Mar 29"]
+  expect tab.texts(tile(22, ".date")) == ["Tue Apr 20"]
+}
