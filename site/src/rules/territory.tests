@@ -1,6 +1,6 @@
 import sim
 import tasks
-import ./helpers { mondays_only, shop_in }
+import ./helpers { WeekSketch, mondays_only, shop_in, work_from }
 import ./trades
 
 fn date(text: Str) -> time.Date { time.Date.parse(text) else panic("that's a date") }
@@ -78,6 +78,24 @@ test "the cycle repeats before and after week 1" {
     ["2027-03-01", "2027-03-28", "2027-03-29", "2027-02-28"].map(day => settings.day_of(date(day)))
   expect days == [0, 27, 0, 27]
   expect settings.date_of(8, date("2027-04-20")) == date("2027-04-06")
+}
+
+fn after(start: time.Date, days: Int) -> time.Date {
+  start.plus_days(days) else panic("that's a date")
+}
+
+test "the calendar's dates are of one cycle, and include the next working day" (week: WeekSketch) {
+  settings = Settings { work: work_from(week), week_one: date("2027-03-03") }
+  for days_later in -28..28 {
+    today = after(settings.week_one, days_later)
+    dates = List.filled_by(28, day => settings.date_of(day, today) else panic("it has a date"))
+    expect dates == List.filled_by(28, day => after(dates[0], day))
+    expect settings.day_of(dates[0]) == 0
+    next = List
+      .filled_by(7, day => after(today, day))
+      .first_where(it => settings.work.days.has(cycle.Weekday.all[it.weekday() - 1]))
+    expect dates.has(next else today)
+  }
 }
 
 test "a file's shops replace those that have their ids, and the rest are added" {
