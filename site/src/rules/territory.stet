@@ -332,9 +332,16 @@ fn Territory.replan_to(edit self, shops: [Shop]) {
   @shops = replanned(shops, @settings.work)
 }
 
-// The date of a day in the cycle that `today` is in.
+// Today, or else the next working day.
+pub fn Settings.next_working_day(self, today: time.Date) -> Day {
+  (days, now) = (@work.cycle_days(), @day_of(today))
+  days.first_where(day => day >= now) else (days.first() else now)
+}
+
+// The date of a day in the cycle that has the next working day.
 pub fn Settings.date_of(self, day: Day, today: time.Date) -> time.Date? {
-  today.plus_days(day - @day_of(today))
+  is_cycle_over = @next_working_day(today) < @day_of(today)
+  today.plus_days(day - @day_of(today) + if is_cycle_over { cycle.days } else { 0 })
 }
 
 pub fn Settings.day_of(self, date: time.Date) -> Day {

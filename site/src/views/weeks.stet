@@ -8,12 +8,6 @@ import ./run_sheet { RunSheet, date_text, day_title }
 import ./summary
 import ./words
 
-// Today, or else the next working day.
-fn next_working_day() -> Day {
-  (days, today) = (state.calendar.work.cycle_days(), state.settings.day_of(state.today))
-  days.first_where(day => day >= today) else (days.first() else 0)
-}
-
 pub view Weeks() {
   var search = ""
   var picked: Day? = none
@@ -21,7 +15,7 @@ pub view Weeks() {
   live chosen = if @picked is some(day) and @weekdays.has(cycle.weekday_of(day)) {
     day
   } else {
-    next_working_day()
+    state.settings.next_working_day(state.today)
   }
 
   fn choose(day: Day) {
