@@ -78,3 +78,12 @@ test "once the cycle's last working day is over, the calendar has the next cycle
   expect tab.texts(css(".day h2")) == ["Monday, week 1 Mar 29"]
   expect tab.texts(tile(22, ".date")) == ["Tue Apr 20"]
 }
+
+test "a printed run sheet has the whole of a long name" {
+  var territory = four_shops()
+  territory.shops[0].name = "Supermercado Nuestra Señora de Guadalupe, Sucursal Norte"
+  tab = open_calendar(territory)
+  tab.resize(720, 1000)
+  tab.set_printing(true)
+  expect not tab.overflows_horizontally(css(".sheets .shop-name"))
+}
