@@ -50,6 +50,25 @@ test "every screen fits a phone" {
   }
 }
 
+test "the longest names are shown whole in every list, on a phone and on paper" {
+  set_time_limit(120s)
+  var territory = four_shops()
+  word = each("Wide ", "WWWWW")
+  for edit shop in territory.shops { shop.name = "{word.repeat(15)}No. {shop.id}" }
+
+  territory.shops[2].closed = [:monday, :tuesday]
+  tab = open_with(territory)
+  tab.resize(each(360, 1280), 740)
+  for screen in ["Board", "Shops", "Calendar"] {
+    tab.click(role(:tab, screen))
+    expect not tab.overflows_horizontally(css(".shop-name"))
+    expect not tab.overflows_horizontally(css("html"))
+  }
+
+  tab.set_printing(true)
+  expect not tab.overflows_horizontally(css(".shop-name"))
+}
+
 test "all the sample's trades save what they promised, and take no more time" {
   tab = open_tab("/")
   (before, after) = apply_all_trades(tab)
