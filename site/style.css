@@ -60,7 +60,7 @@ body { background: var(--paper) }
 .shelf-chart { display: block; width: 100%; height: 14px }
 .shelf-chart .stock { fill: var(--stock) }
 .shelf-chart .bare { fill: var(--bare) }
-.shop-name { display: inline; min-width: 0; max-width: 100%; font-weight: 600; text-align: start; overflow: hidden; text-overflow: ellipsis; white-space: nowrap; cursor: pointer }
+.shop-name { display: inline; min-width: 0; max-width: 100%; font-weight: 600; text-align: start; white-space: normal; overflow-wrap: anywhere; cursor: pointer }
 .shop-name:hover { text-decoration: underline }
 .day-picker { display: flex; flex-wrap: wrap; gap: 6px 16px }
 
