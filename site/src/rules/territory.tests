@@ -56,6 +56,22 @@ test "a shop whose call grows too long is the one that's left out" {
   expect territory.calendar().left_out().map(shop => shop.id) == [2]
 }
 
+test "a shop that still fits after a change doesn't lose its time to one that was left out" {
+  var territory = with_shops([])
+  territory.set_settings(Settings { ..territory.settings, work: mondays_only(60) })
+  territory.save_shop(Shop { ..shop_in("Harbor", 0, :weekly), weekly_sales: 1 })
+  territory.save_shop(shop_in("Hill", 0, :weekly))
+  booked = copy territory.shops[1]
+  territory.save_shop(
+    each(
+      Shop { ..booked, call_minutes: 16 },
+      Shop { ..booked, neighborhood: "HARBOR" },
+      Shop { ..booked, frequency: :fortnightly },
+    )
+  )
+  expect territory.calendar().left_out().map(shop => shop.neighborhood) == ["Hill"]
+}
+
 test "ranking the rest leaves ranked shops where they are" {
   var territory = three_shops()
   territory.rank_the_rest()
