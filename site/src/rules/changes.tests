@@ -174,3 +174,45 @@ test "a change gives the same calendar whatever order the cards were in" (
     expect bookings(other) == bookings(territory)
   }
 }
+
+fn is_booked(shop: Shop) -> Bool { shop.first_day is not none }
+
+// Those that were left out have no say in whether there's room for the one that's changed.
+test "a shop that's changed stays on the calendar if the others that are on it leave room" (
+  sketches: List<ShopSketch>,
+  hours: Hours,
+  pick: Pick,
+  sketch: ShopSketch,
+) {
+  var territory = opened(saved_board(sketches, hours))
+  booked = territory.shops.filter(is_booked)
+  if booked.is_empty() { return }
+  was = picked(booked, pick)
+  var now = Shop { ..shops_from([sketch])[0], id: was.id, first_day: none }
+  match each("form", "file", "drag") {
+    "form" => territory.save_shop(now)
+    "file" => territory.save_shops([now])
+    else => {
+      now = Shop { ..was, frequency: now.frequency, first_day: none }
+      territory.move_shop(was.id, now.frequency, before: none)
+    }
+  }
+
+  others = Calendar(booked.filter(shop => shop.id != was.id), hours.work())
+  if hours.work().cycle_days().any(day => others.has_room(now, day)) {
+    expect territory.shops.any(shop => shop.id == was.id and is_booked(shop))
+  }
+}
+
+test "a file of longer visits drops nobody, if every shop still fits on its own day" (
+  sketches: List<ShopSketch>,
+  hours: Hours,
+) {
+  var territory = opened(saved_board(sketches, hours))
+  rows = territory.shops.filter(is_booked)
+    .map(shop => Shop { ..shop, call_minutes: shop.call_minutes + 1 })
+  territory.save_shops(rows)
+  if Calendar(rows, hours.work()).planned_shops() == rows {
+    expect rows.all(row => territory.shops.any(shop => shop.id == row.id and is_booked(shop)))
+  }
+}
