@@ -1,6 +1,7 @@
 // Chooses each shop's days. It first tries to save as many sales as it can, and then to even out
 // the days and keep neighbors together. It's a search, so it may not find the very best plan.
 import random { Rng }
+import unicode
 import ./calendar { Calendar }
 import ./shop { Shop }
 import ./work_week { WorkWeek }
@@ -31,12 +32,11 @@ type Planner {
 }
 
 // Finds days for the shops that have none, and leaves nearly all the others as they are. No shop
-// that fits on its own day is left out for another.
-pub fn repair(shops: [Shop], work: WorkWeek) -> Calendar {
+// that fits on its own day is left out for another. `before` has the shops before the change.
+pub fn repair(shops: [Shop], work: WorkWeek, before: [Shop] = []) -> Calendar {
   var planner = Planner(shops, work)
-  planner.fill()
-  waiting = planner.waiting()
-  for at in waiting[..min(waiting.size, max_shops_to_make_room_for)] { planner.make_room(at) }
+  planner.fit_in(planner.take_back(shops, before))
+  planner.fit_in(planner.waiting())
   planner.even_out(copy planner.by_merit, overrun_cost(minutes_worth_a_move))
   planner.fill()
   Calendar(planner.load.proposal(shops), work)
@@ -95,6 +95,35 @@ fn Planner.place(edit self, at: Size) {
 
 fn Planner.fill(edit self) {
   for at in @waiting() { @place(at) }
+}
+
+// A shop that lost its day by being changed comes before those that had none. It gets that same
+// day if it's in the same column and place, and still fits. Returns the rest of them.
+fn Planner.take_back(edit self, shops: [Shop], before: [Shop]) -> List<Size> {
+  booked = Map.of(before.filter(was => was.first_day is not none), was => (was.id, was))
+  var rest = List<Size>()
+  for at in @waiting() {
+    was = booked.get(shops[at].id) else continue
+    usual = @options[at].first_where(
+      slot => slot.frequency == was.frequency and slot.first == was.first_day
+    )
+    has_moved = unicode.name_key(shops[at].neighborhood) != unicode.name_key(was.neighborhood)
+    if usual is some(slot) and not has_moved and @load.added_cost(at, slot) is not none {
+      @load.set(at, slot)
+    } else {
+      rest.push(at)
+    }
+  }
+
+  rest
+}
+
+// Places these shops, and makes room for the first few that don't fit.
+fn Planner.fit_in(edit self, shops: [Size]) {
+  for at in shops { @place(at) }
+
+  waiting = shops.filter(at => @load.slots[at] is none)
+  for at in waiting[..min(waiting.size, max_shops_to_make_room_for)] { @make_room(at) }
 }
 
 // Moves each of these shops to its cheapest slot, if that saves more than `least_gain`.

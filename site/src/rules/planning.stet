@@ -26,11 +26,13 @@ pub fn replanned(shops: [Shop], work: WorkWeek) -> List<Shop> {
   plan_by(shops, work, planner.replan).planned_shops()
 }
 
-pub fn repaired(shops: [Shop], work: WorkWeek) -> List<Shop> {
+// `before` has the shops before the change.
+pub fn repaired(shops: [Shop], work: WorkWeek, before: [Shop] = []) -> List<Shop> {
   claim is_plan(result, work) and differ_only_in_days(result, shops)
   claim if fits(shops, work) { drops_nobody(result, shops, work) }
 
-  checked_repair(plan_by(shops, work, planner.repair), shops).planned_shops()
+  found = plan_by(shops, work, (entered, week) => planner.repair(entered, week, before: before))
+  checked_repair(found, shops).planned_shops()
 }
 
 // If the planner has dropped a shop, its plan is turned down, and everyone keeps their day.

@@ -194,7 +194,7 @@ pub fn Territory.save_shops(edit self, rows: [Shop]) {
 pub fn Territory.clear(edit self) { (@shops, @is_sample) = ([], false) }
 
 // Returns false if no shop has this id. The shop keeps its day, unless what decided that has
-// changed.
+// changed. Then it's for the planner to give it back.
 fn replace_shop(edit shops: List<Shop>, shop: Shop) -> Bool {
   at = shops.find_where(other => other.id == shop.id) else return false
   was = copy shops[at]
@@ -321,7 +321,7 @@ fn Territory.repair_to(edit self, shops: [Shop]) {
   }
 
   proof asking_no_more_still_fits(shops, @shops, @settings.work)
-  @shops = repaired(shops, @settings.work)
+  @shops = repaired(shops, @settings.work, before: @shops)
 }
 
 fn Territory.replan_to(edit self, shops: [Shop]) {
