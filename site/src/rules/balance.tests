@@ -69,6 +69,14 @@ test "two hundred shops get days within an hour of each other, and few extra dri
   expect spread(calendar) <= 60 and extra_drives(calendar) <= most_extra
 }
 
+test "an import keeps neighbors together, though the board has one shop already" {
+  var rng = random.new(1)
+  shops = two_hundred(edit rng, 12)
+  var territory = imported(shops[..1], week_for(shops, 5, 115))
+  territory.save_shops(shops[1..])
+  expect extra_drives(territory.calendar()) <= 8
+}
+
 test "with too few hours, every day is filled, and little of it goes on driving" {
   set_time_limit(120s)
   (neighborhoods, most_drives) = each((4, 36), (12, 75), (25, 100))
