@@ -77,6 +77,31 @@ test "an import keeps neighbors together, though the board has one shop already"
   expect extra_drives(territory.calendar()) <= 8
 }
 
+test "shops that come in a batch are planned as well as a whole board, around the first few" {
+  set_time_limit(120s)
+  (neighborhoods, most_extra) = each((4, 20), (12, 8), (25, 6), (60, 1))
+  var rng = random.new(each(1, 2))
+  shops = two_hundred(edit rng, neighborhoods)
+  count = each(1, 5)
+  var territory = imported(shops[..count], week_for(shops, 5, 115))
+  if each("import", "rank") == "import" {
+    territory.save_shops(shops[count..])
+  } else {
+    // With these shelves, each is ranked for the column that it had.
+    territory.save_shops(shops[count..].map(shop => Shop {
+      ..shop,
+      frequency: :unranked,
+      shelf: shop.weekly_sales * shop.frequency.gap() / 7,
+    }))
+
+    territory.rank_the_rest()
+  }
+
+  calendar = territory.calendar()
+  expect calendar.left_out().is_empty()
+  expect spread(calendar) <= 60 and extra_drives(calendar) <= most_extra
+}
+
 test "with too few hours, every day is filled, and little of it goes on driving" {
   set_time_limit(120s)
   (neighborhoods, most_drives) = each((4, 36), (12, 75), (25, 100))
