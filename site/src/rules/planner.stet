@@ -35,8 +35,13 @@ type Planner {
 // that fits on its own day is left out for another. `before` has the shops before the change.
 pub fn repair(shops: [Shop], work: WorkWeek, before: [Shop] = []) -> Calendar {
   var planner = Planner(shops, work)
-  planner.fit_in(planner.take_back(shops, before))
+  changed = planner.take_back(shops, before)
+  without_days = planner.waiting()
+  planner.fit_in(changed)
   planner.fit_in(planner.waiting())
+
+  // Nobody has been told these days yet, so they may be moved freely.
+  planner.search(without_days.filter(at => planner.load.slots[at] is not none))
   planner.even_out(copy planner.by_merit, overrun_cost(minutes_worth_a_move))
   planner.fill()
   Calendar(planner.load.proposal(shops), work)
@@ -44,14 +49,9 @@ pub fn repair(shops: [Shop], work: WorkWeek, before: [Shop] = []) -> Calendar {
 
 // Searches for a better plan than the shops have, however many of them that moves.
 pub fn replan(shops: [Shop], work: WorkWeek) -> Calendar {
-  var planner = Planner(shops, work), rng = random.new(1), placements = 0
+  var planner = Planner(shops, work)
   planner.fill()
-  for _ in 0..planner.by_merit.size * 10 {
-    placements += planner.reshuffle(edit rng)
-    if placements > max_placements { break }
-  }
-
-  planner.even_out(copy planner.by_merit, 0)
+  planner.search(copy planner.by_merit)
   planner.fill()
   Calendar(planner.load.proposal(shops), work)
 }
@@ -154,11 +154,22 @@ fn Planner.make_room(edit self, at: Size) {
   }
 }
 
+// Looks for a better plan in which only these shops move. They're in order of merit.
+fn Planner.search(edit self, movable: [Size]) {
+  var rng = random.new(1), placements = 0
+  for _ in 0..movable.size * 10 {
+    placements += @reshuffle(edit rng, movable)
+    if placements > max_placements { break }
+  }
+
+  @even_out(movable, 0)
+}
+
 // Takes a few neighborhoods off the calendar and puts them back in another order, which is kept
 // unless it's worse. Returns the number of shops that it placed.
-fn Planner.reshuffle(edit self, edit rng: Rng) -> Size {
-  chosen = @choose_neighborhoods(edit rng)
-  var shops = @by_merit.filter(at => chosen.has(@load.jobs[at].neighborhood))
+fn Planner.reshuffle(edit self, edit rng: Rng, movable: [Size]) -> Size {
+  chosen = @choose_neighborhoods(edit rng, movable)
+  var shops = movable.filter(at => chosen.has(@load.jobs[at].neighborhood))
   before = @score()
   usual = shops.map(at => (at, @load.slots[at]))
   for at in shops { @load.set(at, none) }
@@ -181,8 +192,8 @@ fn Planner.reshuffle(edit self, edit rng: Rng) -> Size {
 }
 
 // Taking off a neighborhood that has no visits frees no time, so only one is chosen from them all.
-fn Planner.choose_neighborhoods(self, edit rng: Rng) -> List<Size> {
-  placed = @by_merit.filter(at => @load.slots[at] is not none)
+fn Planner.choose_neighborhoods(self, edit rng: Rng, movable: [Size]) -> List<Size> {
+  placed = movable.filter(at => @load.slots[at] is not none)
   var chosen = rng.sample(placed, rng.between(1, 2)).map(at => @load.jobs[at].neighborhood)
   chosen.push(rng.below(@load.neighborhood_count))
   rng.shuffle(edit chosen)
