@@ -1,4 +1,4 @@
-import test_tabs { css }
+import test_tabs { css, open_tab, role }
 import ./fixture { card, four_shops, open_with }
 
 with test_tabs
@@ -47,4 +47,13 @@ test "replanning moves other shops to fit one in" {
   tab.click("Try to fit them in")
   expect tab.count(css("section.left-out")) == 0
   expect tab.is_visible("Changed the days of 2 shops. Every ranked shop fits.")
+}
+
+test "replanning moves nobody when it has found nothing better" {
+  set_time_limit(120s)
+  tab = open_tab("/")
+  tab.click(role(:tab, "Calendar"))
+  tab.click("Replan")
+  expect tab.is_visible("The planner found nothing better.")
+  expect tab.is_disabled("Undo")
 }
