@@ -82,6 +82,19 @@ test "a repair drops no shop, and a new plan loses no more sales" (
   expect replan(shops, before.work).lost_units() <= before.lost_units()
 }
 
+test "a new plan only moves a shop if it loses less, fits more or has better days" (
+  sketches: List<ShopSketch>,
+  week: WeekSketch,
+) {
+  first = repair(shops_from(sketches), work_from(week))
+  before = each(first, replan(first.shops, first.work))
+  after = replan(before.shops, before.work)
+  expect after.first_days == before.first_days
+    or after.lost_units() < before.lost_units()
+    or after.left_out().size < before.left_out().size
+    or Workload.of(after).cost() < Workload.of(before).cost()
+}
+
 test "ranking the sample one shop at a time gives even days too" {
   ranked = sample.shops()
   var shops = ranked.map(shop => Shop { ..shop, frequency: :unranked })
