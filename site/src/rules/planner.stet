@@ -51,9 +51,12 @@ pub fn repair(shops: [Shop], work: WorkWeek, before: [Shop] = []) -> Calendar {
 pub fn replan(shops: [Shop], work: WorkWeek) -> Calendar {
   var planner = Planner(shops, work)
   planner.fill()
+  (as_it_was, score) = (planner.load.proposal(shops), planner.score())
   planner.search(copy planner.by_merit)
   planner.fill()
-  Calendar(planner.load.proposal(shops), work)
+
+  // The search wanders among plans that tie, and one of those isn't worth moving anyone for.
+  Calendar(if planner.score() < score { planner.load.proposal(shops) } else { as_it_was }, work)
 }
 
 // Begins with each shop on its proposed day, where that's allowed and fits.
