@@ -55,6 +55,25 @@ test "a shop that was left out is offered the column that it would fit in" {
   expect suggestions(shops, mondays_only(35)) == ["spare_time: 1 fortnightly; 20 units, 70 min"]
 }
 
+test "a promotion that fits is suggested, however many better ones don't" {
+  too_long = List.filled_by(8, id => Shop {
+    ..shop_in("Harbor", id, :monthly, minutes: 60),
+    weekly_sales: 900,
+    shelf: 900,
+  })
+
+  expect suggestions(too_long + [hungry(8)], mondays_only(50))
+    == ["spare_time: 8 weekly; 20 units, 70 min"]
+}
+
+test "a demotion that loses nothing is suggested, though a very long one loses just a unit" {
+  long = Shop { ..shop_in("Harbor", 0, :weekly, minutes: 400), shelf: 39 }
+  expect suggestions([long, overserved(1)], WorkWeek {}) == [
+    "time_saver: 0 fortnightly; 0 units, -800 min",
+    "time_saver: 1 fortnightly; 0 units, -30 min",
+  ]
+}
+
 test "the sample's hours can be used much better" {
   calendar = planner.replan(sample.shops(), WorkWeek {})
   expect suggest(calendar).map(it => it.kind) == List.filled(6, :trade)
