@@ -1,4 +1,6 @@
+import random
 import ./helpers { ShopSketch, WeekSketch, mondays_only, shop_in, shops_from, spread, work_from }
+import ./cycle { Frequency }
 import ./planner
 import ./sample
 import ./shop { Shop }
@@ -130,5 +132,35 @@ test "all the trades take no more time, and are on offer whenever one trade is" 
   match trade_all(calendar) {
     some(all) => { expect all.after.minutes() <= calendar.minutes() }
     none => { expect suggest(calendar).all(it => it.kind != :trade) }
+  }
+}
+
+// Whether it would help to put this shop in that column, with every other shop where it is.
+fn would_help(shop: Shop, to: Frequency, calendar: Calendar) -> Bool {
+  if shop.is_locked or shop.frequency == :unranked { return false }
+  if shop.lost_units(to) == shop.planned_loss() {
+    return to.visits < shop.frequency.visits and calendar.left_out().is_empty()
+  }
+
+  booked = calendar.planned_shops().filter(it => it.id != shop.id and it.first_day is not none)
+  others = Calendar(booked, calendar.work)
+  shop.lost_units(to) < shop.planned_loss()
+    and calendar.work.cycle_days().any(day => others.has_room(Shop { ..shop, frequency: to }, day))
+}
+
+test "suggestions only run out when no one shop's change of column would help" (seed: u64) {
+  set_time_limit(120s)
+  var rng = random.new(seed)
+  shops = List.filled_by(rng.between(1, 30), id => Shop {
+    ..shop_in("Area {rng.below(3)}", id, cycle.ranked[rng.below(3)], minutes: rng.between(5, 60)),
+    weekly_sales: rng.below(60),
+    shelf: rng.below(80),
+  })
+
+  var calendar = Calendar(shops, mondays_only(rng.between(30, 240)))
+  while suggest(calendar).first() is some(best) { calendar = copy best.after }
+
+  for shop in calendar.planned_shops() {
+    expect cycle.ranked.all(to => not would_help(shop, to, calendar))
   }
 }
