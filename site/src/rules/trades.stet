@@ -7,7 +7,7 @@ import ./workload { Slot, Workload, slots_for }
 const max_suggestions = 6
 
 // These keep a search to a fraction of a second, however many shops there are.
-const max_promotions_to_list = 24
+const max_promotions_to_make_room_for = 24
 const max_promotions_to_combine = 150
 const max_demotions_to_try = 150
 const max_demotions_in_a_trade = 3
@@ -24,11 +24,14 @@ data Trade { load: Workload, moved: List<Size>, loss: Int = 0 }
 pub fn suggest(calendar: Calendar) -> List<Suggestion> {
   claim every it in result { it.is_true_of(calendar) }
 
-  load = Workload.of(calendar)
+  var load = Workload.of(calendar)
   var found = List<Suggestion>(), moved = List<Size>(), donors = demotions(calendar)
-  for promotion in best_promotions(calendar, max_promotions_to_list) {
+  for rank, promotion in promotions(calendar) {
     if found.size == max_suggestions { break }
     if moved.has(promotion.at) { continue }
+    is_worth_trying =
+      rank < max_promotions_to_make_room_for or load.could_move(promotion.at, promotion.slots)
+    if not is_worth_trying { continue }
     trade = (best_trade(load, promotion, donors, calendar.minutes())
         else best_trade(load, promotion, [], calendar.work.capacity()))
       else continue
@@ -38,8 +41,8 @@ pub fn suggest(calendar: Calendar) -> List<Suggestion> {
   }
 
   for donor in donors {
-    if found.size == max_suggestions or donor.loss > 0 { break }
-    if moved.has(donor.at) { continue }
+    if found.size == max_suggestions { break }
+    if donor.loss > 0 or moved.has(donor.at) { continue }
     var lighter = copy load
     lighter.set(donor.at, donor.slot)
     found.push(checked(calendar, lighter) else continue)
@@ -85,7 +88,8 @@ fn evened_out(all: Suggestion, before: Calendar) -> Suggestion {
 fn successive_trades(calendar: Calendar) -> List<Workload> {
   var load = Workload.of(calendar), moved = List<Size>(), donors = demotions(calendar)
   var drafts = List<Workload>()
-  for promotion in best_promotions(calendar, max_promotions_to_combine) {
+  for rank, promotion in promotions(calendar) {
+    if rank == max_promotions_to_combine { break }
     if moved.has(promotion.at) { continue }
     trade = best_trade(load, promotion, donors, calendar.minutes()) else continue
     moved.extend(trade.moved)
@@ -103,7 +107,7 @@ fn checked(calendar: Calendar, load: Workload) -> Suggestion? {
 
 // Those that save the most for each minute come first. For a shop that was left out, any column
 // that it fits in counts as a promotion.
-fn best_promotions(calendar: Calendar, count: Size) -> List<Promotion> {
+fn promotions(calendar: Calendar) -> List<Promotion> {
   var found = List<Promotion>()
   for at, shop in calendar.shops {
     if shop.frequency == :unranked { continue }
@@ -124,7 +128,6 @@ fn best_promotions(calendar: Calendar, count: Size) -> List<Promotion> {
 
   found.retain(it => not it.slots.is_empty())
   found.sort_by(it => (-it.gain * 1000 / it.minutes, -it.gain))
-  found.truncate(count)
   found
 }
 

@@ -110,6 +110,15 @@ pub fn Workload.added_cost(self, at: Size, slot: Slot) -> Int? {
   cost
 }
 
+// Whether any of these slots has room for a shop, once it has left its own. It changes nothing.
+pub fn Workload.could_move(edit self, at: Size, slots: [Slot]) -> Bool {
+  usual = copy @slots[at]
+  @set(at, none)
+  has_room = slots.any(slot => @added_cost(at, slot) is not none)
+  @set(at, usual)
+  has_room
+}
+
 // Moves a shop to whichever of these slots costs least, with no more than `budget` minutes in all.
 pub fn Workload.move_to_cheapest(edit self, at: Size, slots: [Slot], budget: Int) {
   var best = copy @slots[at], least = @cost()
