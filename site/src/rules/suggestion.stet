@@ -30,7 +30,8 @@ pub type Suggestion {
     :time_saver => @saved_units == 0 and @extra_minutes < 0
   }
 
-// The hours and the shops are the same, apart from columns and days. No shop goes off the calendar.
+// The hours and the shops are the same, apart from columns and days. No shop goes off the calendar,
+// and one that stays in its column keeps its days.
 pub spec fn is_fair(before: Calendar, after: Calendar) -> Bool {
   after.work == before.work
     and after.shops.size == before.shops.size
@@ -38,8 +39,11 @@ pub spec fn is_fair(before: Calendar, after: Calendar) -> Bool {
       now = after.shops[at]
       now == Shop { ..was, frequency: now.frequency, first_day: now.first_day }
         and (before.first_days[at] is none or after.first_days[at] is not none)
-        and (now.frequency == was.frequency
-          or not was.is_locked and was.frequency != :unranked and after.first_days[at] is not none)
+        and if now.frequency == was.frequency {
+          before.first_days[at] is none or after.first_days[at] == before.first_days[at]
+        } else {
+          not was.is_locked and was.frequency != :unranked and after.first_days[at] is not none
+        }
     }
 }
 
@@ -69,6 +73,8 @@ pub fn Suggestion.checked(before: Calendar, after: Calendar) -> Suggestion? {
     is_booked = after.first_days[at] is not none
     if before.first_days[at] is not none and not is_booked { return none }
     may_move = is_booked and not was.is_locked and was.frequency != :unranked
+    keeps_days = before.first_days[at] is none or after.first_days[at] == before.first_days[at]
+    if now.frequency == was.frequency and not keeps_days { return none }
     if now.frequency != was.frequency and not may_move { return none }
   }
 

@@ -40,3 +40,10 @@ test "a change that ranks a shop, or moves one that still gets no visits, is tur
   expect judge([monthly, too_long], [weekly, Shop { ..too_long, frequency: :monthly }]) is none
   expect judge([monthly, too_long], [weekly, Shop { ..too_long, frequency: :unranked }]) is none
 }
+
+test "a change that gives another day to a shop that it doesn't list is turned down" {
+  (monthly, weekly) = (shop_in("Harbor", 0, :monthly), shop_in("Harbor", 0, :weekly))
+  other = Shop { ..shop_in("Harbor", 1, :monthly), first_day: 7 }
+  expect judge([monthly, other], [weekly, other]) == :spare_time
+  expect judge([monthly, other], [weekly, Shop { ..other, first_day: 14 }]) is none
+}
