@@ -65,6 +65,7 @@ spec fn is_kept(was: Shop, shops: [Shop]) -> Bool {
 // for the board to give.
 spec fn is_entered(shop: Shop, now: Shop) -> Bool {
   now == Shop { ..shop, id: now.id, neighborhood: now.neighborhood, first_day: now.first_day }
+    and unicode.name_key(now.neighborhood) == unicode.name_key(shop.neighborhood)
 }
 
 spec fn have_own_ids(shops: [Shop], next_id: Int) -> Bool {
@@ -168,21 +169,54 @@ pub fn identity_of(name: Str, neighborhood: Str) -> (Text, Text) {
 pub fn Territory.save_shop(edit self, shop: Shop) {
   claim every was in old @shops { was.id == shop.id or is_kept(was, @shops) }
   claim any now in @shops { is_entered(shop, now) }
+  claim @shops.size
+    == old @shops.size + if (old @shops).any(was => was.id == shop.id) { 0 } else { 1 }
 
   var shops = copy @shops
   if not replace_shop(edit shops, shop) { shops.insert(0, as_new(shop, @take_id(), shops)) }
   @repair_to(shops)
 }
 
+// No two rows are for the same shop, and none has an id that's still to be given out.
+spec fn are_rows_for(rows: [Shop], territory: Territory) -> Bool {
+  every at, row in rows {
+    row.id < territory.next_id and every earlier in 0..at {
+      rows[earlier].id != row.id or not territory.shops.any(shop => shop.id == row.id)
+    }
+  }
+}
+
 // Does the same for a file's shops, but adds new ones at the bottom.
 pub fn Territory.save_shops(edit self, rows: [Shop]) {
   claim every was in old @shops { rows.any(row => row.id == was.id) or is_kept(was, @shops) }
+
+  // An import saves every row.
+  claim if are_rows_for(rows, old self) {
+    every row in rows {
+      any now in @shops { is_entered(row, now) }
+    }
+  }
 
   var shops = copy @shops
   for at, row in rows {
     invariant have_own_ids(shops, @next_id) and all_ask_no_more(shops, @shops)
     invariant shops.size >= @shops.size and every place, was in @shops {
       rows[..at].any(done => done.id == was.id) or shops[place] == was
+    }
+
+    invariant @next_id >= old @next_id
+    invariant every shop in shops {
+      shop.id >= old @next_id or @shops.any(was => was.id == shop.id)
+    }
+
+    invariant if are_rows_for(rows, old self) {
+      every done in 0..at {
+        any now in shops {
+          is_entered(rows[done], now)
+            and (now.id == rows[done].id and @shops.any(was => was.id == now.id)
+              or now.id >= old @next_id)
+        }
+      }
     }
 
     if not replace_shop(edit shops, row) { shops.push(as_new(row, @take_id(), shops)) }
@@ -270,6 +304,7 @@ pub fn Territory.rank_the_rest(edit self) {
 
 pub fn Territory.sort_by_loss(edit self) {
   claim is_permutation(@shops, old @shops)
+  claim every at in 1..@shops.size { @shops[at - 1].planned_loss() >= @shops[at].planned_loss() }
 
   @reorder_to(@shops.sorted_by(shop => -shop.planned_loss()))
 }
