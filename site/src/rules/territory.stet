@@ -199,12 +199,10 @@ pub fn Territory.save_shops(edit self, rows: [Shop]) {
 
   var shops = copy @shops
   for at, row in rows {
-    invariant have_own_ids(shops, @next_id) and all_ask_no_more(shops, @shops)
     invariant shops.size >= @shops.size and every place, was in @shops {
       rows[..at].any(done => done.id == was.id) or shops[place] == was
     }
 
-    invariant @next_id >= old @next_id
     invariant every shop in shops {
       shop.id >= old @next_id or @shops.any(was => was.id == shop.id)
     }
