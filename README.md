@@ -7,16 +7,27 @@ A board that ranks shops into weekly, fortnightly and monthly visits, and turns 
     stet prove          # proves the claims
     stet release        # writes the site to site/dist
 
+## Questions for the owner
+
+- **May "See all trades" spend time on even days?** It can leave them nearly three hours apart, since it takes no more time and moves no shop that it doesn't list. Replan then evens them out, but may move most shops.
+- **May a change that takes no time move other shops?** Even a new name lets the planner relieve a long day, and the page doesn't say who moved. It could move nobody then, or name them.
+- **Should "Try to fit them in" keep every shop that has a day?** It's a replan, so it may drop some for shops that save more, and doesn't name them. It could only make room.
+- **Is there to be a full backup?** The download has no days and no settings, so a board can't be moved to another browser as it is. A browser that's killed can also lose its last minute of saves.
+- **Should the next cycle's sheets be printable early?** Their dates only come up once this cycle's last working day is over.
+- **How alike must two neighborhoods be?** Capitals are ignored, so those of one with several shops can't be corrected. Spaces inside a name count, so "Old Town" with two of them is another place.
+
 ## Using it
 
-It opens on a sample of 200 shops. Add your own one at a time, or import them from a spreadsheet.
+It opens on a sample of 200 shops. Add your own one at a time, or import them from a spreadsheet. An import offers to replace the sample, until the board has a shop that you named.
 
 - **Board.** Drag a shop to a column, or click its name to change it. Each card draws the shelf over four weeks, in red while it's empty. The suggestions beside the board say what each promotion or demotion would save.
-- **Calendar.** Click a day for its run sheet, search for a shop to see its days, or print all the sheets.
+- **Calendar.** Click a day for its run sheet, search for a shop to see its days, or print all the sheets. Its dates are of the cycle that has the next working day.
 - **Shops.** Sort and filter every shop's figures.
 - **Hours and prices** has the working days and hours, the time for a drive, and the price of a unit.
 
 Any change can be undone, up to 100 steps, until the page is reloaded or another tab changes the board. The ⋯ menu downloads the shops and their columns as CSV, though not their days or the settings.
+
+An open form takes another tab's changes to the fields that you haven't touched. A tab that has missed a save shows the newer board, and asks you to make your change again.
 
 An import understands these headings, however they're capitalized, and needs the first four. Any other column is named before you press Import, and skipped. One with no heading is named by its number, unless it's all blank.
 
@@ -38,9 +49,9 @@ The brief leaves these open.
 - **Losses.** A visit fills the shelf, which sells evenly over all seven days of the week until it's empty. All units have one price. A shop with no visits loses all its sales, whether it's unranked or didn't fit.
 - **A day's length** is its visits, and one drive for each neighborhood. Every drive takes the same time, and there's no map. No breaks or holidays are planned.
 - **Monthly** means once in four weeks. A shop may close on several days.
-- **Shops keep their days.** A change finds a day for the shop that changed, and moves others only to make room, relieve a long day or save driving. It takes none of them off the calendar. A replan may move or leave out any shop, and "Try to fit them in" and new working days, hours or drives are replans too. When time is short, a replan favors the shops whose visits save the most. A card's place in its column isn't a priority: the planner takes equal shops in the order that they were entered.
+- **Shops keep their days.** A change finds a day for the shop that changed, and moves others only to make room, relieve a long day or save driving. It takes none of them off the calendar, and the changed shop comes before any that was left out. A replan that finds a better plan may move or leave out any shop, and "Try to fit them in" and new working days, hours or drives are replans too. When time is short, a replan favors the shops whose visits save the most. A card's place in its column isn't a priority: the planner takes equal shops in the order that they were entered.
 - **Suggestions** are trades that take no more time, then promotions that use spare hours, and then demotions that lose nothing. They leave unranked shops alone. A shop that didn't fit is booked as soon as there's room, and its time counts against the suggestion that made the room. So "See all trades" gives up its last few trades if it must, to take no more time.
-- **An import** has up to 2,000 rows, and one bad row stops it. A row is bad if a cell under a known heading can't be read, such as a "Never suggest" that isn't yes, no or blank, or if it runs past the end of the first row, since a stray comma may have shifted its cells. A row with a known name and neighborhood updates that shop.
+- **An import** has up to 2,000 rows, and one bad row stops it. A row is bad if a cell under a known heading can't be read, such as a "Never suggest" that isn't yes, no or blank, or if it runs past the end of the first row, even by a blank cell, since a stray comma may have shifted its cells. A row with a known name and neighborhood updates that shop.
 
 ## The rules
 
@@ -57,13 +68,15 @@ These are **proved** of the board, through any changes ([territory.stet](site/sr
 
 - Its calendar is of its own shops and hours, and gives each shop just the day that's saved for it. What it saves opens as the same board.
 - Adding, changing, importing, moving or deleting shops leaves every other shop as it was, apart from its day, and takes none of them off the calendar. Nor does "Rank them for me" take any off. That holds whatever the planner does, since a plan that would drop a shop is turned down.
+- A shop that's saved is on the board as it was entered, apart from its neighborhood's capitals. So is every row that's read from a file, if no two are for the same shop. Reading the rows is only tested.
 - Sorting the cards, or dragging one within its column, changes no day, no total and nobody in the list of those that didn't fit.
 - A replan changes nothing but days. It keeps every shop, and the cards' order. New prices, dates or a new start to a day of the same length move nobody.
 - "Rank them for me" gives each unranked shop the fewest visits that lose no more than weekly ones would, unless it's marked never to be suggested. It changes no other shop's column.
+- A board that's called a sample has no shop whose name isn't one of the sample's.
 
 These are **proved** of suggestions, because each is checked before it's shown ([suggestion.stet](site/src/rules/suggestion.stet)). The check is proved to pass any that keeps the first rule and saves sales, or saves time with no loss.
 
-- A suggestion changes nothing but columns and days. It takes no shop off the calendar, and doesn't change the column of one that's unranked or marked never to be suggested. Any shop that it moves gets its visits.
+- A suggestion changes nothing but columns and days. It takes no shop off the calendar, and doesn't change the column of one that's unranked or marked never to be suggested. Any shop that it moves gets its visits, and one that stays in its column keeps its days.
 - It loses no more sales overall. A trade takes no more time, and nor does "See all trades".
 - It lists every shop that changes its column or comes on to the calendar, and their figures add up to its saving.
 - Applying it changes the total loss and time by just what it said. That it was made for the board as it is now is **checked on every call**, and a stale one is refused.
@@ -75,12 +88,12 @@ These are **proved** of what the views are given to draw:
 
 The proofs stop at those values, and at the record that's handed to the browser's storage. They don't say that a search finds anything good. These are **only tested**:
 
-- Days are balanced, and neighbors share them. The planner is a search, and may miss the best plan. On the sample, tests hold its days to within an hour of each other, and its drives to at most 56, where no plan has fewer than 48. Other boards of 200 shops, with 1 to 60 neighborhoods and 4 to 6 working days, are held to an hour too, and to a limit on drives, as is one of 2,000 ([balance.tests](site/src/rules/balance.tests)).
-- Days drift apart between replans. Tests hold them to two hours after many changes, and to three after "See all trades", which can't spend extra drives on evening them out. Replan does that.
-- The cards' order doesn't affect what a later change or replan does, though it can affect which suggestions are offered. A shop stays on the calendar when it's renamed or imported again. A board that was saved without some of its days opens with those that it showed. Tests make random changes to crowded boards to check these ([changes.tests](site/src/rules/changes.tests)).
-- Good suggestions are found, and "See all trades" has something to offer whenever a trade is listed.
+- Days are balanced, and neighbors share them. The planner is a search, and may miss the best plan. On the sample, tests hold its days to within an hour of each other, and its drives to at most 56, where no plan has fewer than 48. Other boards of 200 shops, with 1 to 60 neighborhoods and 4 to 6 working days, are held to an hour too, and to a limit on drives, as is one of 2,000 ([balance.tests](site/src/rules/balance.tests)). So are shops that are imported or ranked together around a few that have days, except for one board whose days are 80 minutes apart even after a replan.
+- Days drift apart between replans. Tests hold them to two hours after many changes, and to three after "See all trades", which can't spend extra drives on evening them out. Replan does that, and moves nobody unless it gains something.
+- The cards' order doesn't affect what a later change or replan does, though it can affect which suggestions are offered. A shop stays on the calendar when it's renamed or imported again, or changed in any way that the other booked shops leave room for. A board that was saved without some of its days opens with those that it showed. Tests make random changes to crowded boards to check these ([changes.tests](site/src/rules/changes.tests)).
+- Good suggestions are found. They don't run out while a promotion fits as things are, and "See all trades" has something to offer whenever a trade is listed.
 - That each control makes the right change, and what the page draws: the figures, cards, charts, calendar, clock times, and the names of the shops that didn't fit, with the reason. Page tests read those back against answers that were worked out by hand.
-- Dragging, where a card lands, the forms, dates, undo, the saved text, two tabs at once, and CSV, including that an import saves every row and names every column that it skips.
+- Dragging, where a card lands, the forms, dates, undo, the saved text, two tabs at once, and CSV, including that an import reads every row and names every column that it skips.
 
 ## The code
 
