@@ -102,6 +102,8 @@ fn successive_trades(calendar: Calendar) -> List<Workload> {
 }
 
 fn checked(calendar: Calendar, load: Workload) -> Suggestion? {
+  claim if result is some(found) { found.is_true_of(calendar) }
+
   Suggestion.checked(calendar, Calendar(load.proposal(calendar.shops), calendar.work))
 }
 
