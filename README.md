@@ -7,25 +7,18 @@ A board that ranks shops into weekly, fortnightly and monthly visits, and turns 
     stet prove          # proves the claims
     stet release        # writes the site to site/dist
 
-## Questions for the owner
-
-- **May "See all trades" spend time on even days?** It can leave them nearly three hours apart, since it takes no more time and moves no shop that it doesn't list. Replan then evens them out, but may move most shops.
-- **May a change that takes no time move other shops?** Even a new name lets the planner relieve a long day, and the page doesn't say who moved. It could move nobody then, or name them.
-- **Should "Try to fit them in" keep every shop that has a day?** It's a replan, so it may drop some for shops that save more, and doesn't name them. It could only make room.
-- **Is there to be a full backup?** The download has no days and no settings, so a board can't be moved to another browser as it is. A browser that's killed can also lose its last minute of saves.
-- **Should the next cycle's sheets be printable early?** Their dates only come up once this cycle's last working day is over.
-- **How alike must two neighborhoods be?** Capitals are ignored, so those of one with several shops can't be corrected. Spaces inside a name count, so "Old Town" with two of them is another place.
-
 ## Using it
 
 It opens on a sample of 200 shops. Add your own one at a time, or import them from a spreadsheet. An import offers to replace the sample, until the board has a shop that you named.
 
 - **Board.** Drag a shop to a column, or click its name to change it. Each card draws the shelf over four weeks, in red while it's empty. The suggestions beside the board say what each promotion or demotion would save.
-- **Calendar.** Click a day for its run sheet, search for a shop to see its days, or print all the sheets. Its dates are of the cycle that has the next working day.
+- **Calendar.** Click a day for its run sheet, search for a shop to see its days, or print all the sheets. It opens on this cycle, which is the one that has the next working day. "Next cycle" dates the tiles and sheets 28 days later, to print them early.
 - **Shops.** Sort and filter every shop's figures.
 - **Hours and prices** has the working days and hours, the time for a drive, and the price of a unit.
 
 Any change can be undone, up to 100 steps, until the page is reloaded or another tab changes the board. The ⋯ menu downloads the shops and their columns as CSV, though not their days or the settings.
+
+The ⋯ menu also downloads a **backup**, which has every shop with its column and days, the cards' order and all the settings. Restoring one asks first, and one Undo takes it back. A file is refused, with the reason, if it isn't a backup, is damaged, or has days that break a rule of the calendar.
 
 An open form takes another tab's changes to the fields that you haven't touched. A tab that has missed a save shows the newer board, and asks you to make your change again.
 
@@ -52,6 +45,14 @@ The brief leaves these open.
 - **Shops keep their days.** A change finds a day for the shop that changed, and moves others only to make room, relieve a long day or save driving. It takes none of them off the calendar, and the changed shop comes before any that was left out. A replan that finds a better plan may move or leave out any shop, and "Try to fit them in" and new working days, hours or drives are replans too. When time is short, a replan favors the shops whose visits save the most. A card's place in its column isn't a priority: the planner takes equal shops in the order that they were entered.
 - **Suggestions** are trades that take no more time, then promotions that use spare hours, and then demotions that lose nothing. They leave unranked shops alone. A shop that didn't fit is booked as soon as there's room, and its time counts against the suggestion that made the room. So "See all trades" gives up its last few trades if it must, to take no more time.
 - **An import** has up to 2,000 rows, and one bad row stops it. A row is bad if a cell under a known heading can't be read, such as a "Never suggest" that isn't yes, no or blank, or if it runs past the end of the first row, even by a blank cell, since a stray comma may have shifted its cells. A row with a known name and neighborhood updates that shop.
+
+## Its limits
+
+- "See all trades" spends no time on evening out days, and can leave them nearly three hours apart. Replan evens them out, but may move most shops.
+- The cards' order may affect which suggestions are offered.
+- A row that runs past the headings stops an import.
+- A neighborhood that several shops share keeps its capitals, so they can't be corrected.
+- A browser that's killed can lose its last minute of saves, and one whose data is cleared loses all but the backups that you've downloaded.
 
 ## The rules
 
