@@ -1,6 +1,7 @@
 import json
 import test_tabs { BrowserTab, css, open_blank_tab }
 import time
+import ../rules/cycle { Weekday }
 import ../rules/shop { Shop }
 import ../rules/territory { SavedTerritory, Settings }
 import ../rules/work_week { WorkWeek }
@@ -63,6 +64,11 @@ pub fn four_shops() -> SavedTerritory {
     },
     next_id: 5,
   }
+}
+
+// The day runs from 8:00 to 9:00, a drive takes 20 minutes, and a unit sells for $1.
+pub fn an_hour_on(days: [Weekday]) -> Settings {
+  Settings { ..four_shops().settings, work: WorkWeek { days, day_minutes: 60 }, unit_price: 1 }
 }
 
 pub fn open_with(territory: SavedTerritory) -> BrowserTab {

@@ -1,8 +1,8 @@
 // A shop that's on the calendar stays there, on boards that have more shops than hours.
 import test_tabs { BrowserTab, css, open_blank_tab, open_tab, role }
+import ../rules/shop { Shop }
 import ../rules/territory { SavedTerritory }
-import ../rules/work_week { WorkWeek }
-import ./fixture { card, columns, four_shops, open_with, paste_shops }
+import ./fixture { an_hour_on, card, columns, open_with, paste_shops }
 
 with test_tabs
 
@@ -10,10 +10,7 @@ const headings = "Name,Area,Sales,Shelf,Minutes,Visits"
 
 // A Monday holds one shop. Anna has all four of them, and the other shops don't fit.
 fn open_crowded() -> BrowserTab {
-  var settings = four_shops().settings
-  settings.work = WorkWeek { days: [:monday], day_minutes: 60 }
-  settings.unit_price = 1
-  tab = open_with(SavedTerritory { settings })
+  tab = open_with(SavedTerritory { settings: an_hour_on([:monday]) })
   paste_shops(tab, "{headings}\nAnna,Harbor,10,40,40,weekly")
   tab.click("Import")
   rows = ["Bo,Harbor,30,120", "Cy,Harbor,5,20", "Di,Harbor,6,24", "Ed,Harbor,7,28"]
@@ -31,6 +28,14 @@ fn open_after_suggestion() -> BrowserTab {
   tab
 }
 
+fn open_sample_until(day_ends: Str) -> BrowserTab {
+  tab = open_tab("/")
+  tab.click("Hours and prices")
+  tab.type("Day ends", day_ends)
+  tab.click("Save")
+  tab
+}
+
 fn run_sheets(tab: BrowserTab, part: Str = "") -> List<Text> {
   tab.click(role(:tab, "Calendar"))
   tab.set_printing(true)
@@ -42,9 +47,11 @@ fn run_sheets(tab: BrowserTab, part: Str = "") -> List<Text> {
 
 // The visits in order, the shops that didn't fit, and the loss.
 fn plan(tab: BrowserTab) -> Text {
-  left_out = tab.texts(css("section.left-out .shop-name")).join(" ")
-  "{run_sheets(tab, part: ".shop-name").join(" ")}; not {left_out}; {figures(tab)[0]}"
+  visits = run_sheets(tab, part: ".shop-name")
+  "{visits.join(" ")}; not {left_out(tab).join(" ")}; {figures(tab)[0]}"
 }
+
+fn left_out(tab: BrowserTab) -> List<Text> { tab.texts(css("section.left-out .shop-name")) }
 
 fn figures(tab: BrowserTab) -> List<Text> { tab.texts(css(".summary dt + dd")) }
 
@@ -116,10 +123,7 @@ test "a board that was saved without some of its days opens as it was shown, and
 
 test "sorting the sample's cards changes no run sheet" {
   set_time_limit(120s)
-  tab = open_tab("/")
-  tab.click("Hours and prices")
-  tab.type("Day ends", "14:00")
-  tab.click("Save")
+  tab = open_sample_until("14:00")
   expect tab.texts(css(".suggestion strong"))[0] == "Saves $948"
   tab.click(css(".suggestion:first-child > button"))
   (totals, sheets) = (figures(tab), run_sheets(tab))
@@ -128,4 +132,66 @@ test "sorting the sample's cards changes no run sheet" {
   tab.click("Biggest losses first")
   expect figures(tab) == totals
   expect run_sheets(tab) == sheets
+}
+
+const booked_nobody = "No room was found, so nothing has changed. Replan, on the calendar, may drop other shops for these."
+
+// A day holds one of them. Anna has the Mondays, and Bo has no day.
+fn anna_and_bo() -> SavedTerritory {
+  anna = Shop {
+    id: 1,
+    name: "Anna",
+    neighborhood: "Harbor",
+    weekly_sales: 10,
+    shelf: 40,
+    call_minutes: 40,
+    frequency: :weekly,
+    first_day: 0,
+  }
+
+  bo = Shop {
+    ..anna,
+    id: 2,
+    name: "Bo",
+    weekly_sales: 30,
+    shelf: 120,
+    closed: [:tuesday],
+    first_day: none,
+  }
+
+  SavedTerritory { shops: [anna, bo], settings: an_hour_on([:monday, :tuesday]), next_id: 3 }
+}
+
+// What Anna's and Bo's cards say of their days, and the loss.
+fn both_days(tab: BrowserTab) -> List<Text> {
+  tab.texts(card(1, ".when")) + tab.texts(card(2, ".when")) + [figures(tab)[0]]
+}
+
+test "trying to fit a shop in doesn't drop one that saves less, though a replan does" {
+  var board = SavedTerritory { ..anna_and_bo(), settings: an_hour_on([:monday]) }
+  board.shops[1].frequency = :monthly
+  tab = open_with(board)
+  tab.click("Try to fit them in")
+  expect both_days(tab) == ["Every Mon", "Doesn't fit", "$120"]
+  expect tab.is_visible(booked_nobody) and tab.is_disabled("Undo")
+
+  tab.click(role(:tab, "Calendar"))
+  tab.click("Replan")
+  expect left_out(tab) == ["Anna"] and figures(tab)[0] == "$40"
+}
+
+test "trying to fit a shop in gives another a new day, and says so" {
+  tab = open_with(anna_and_bo())
+  tab.click("Try to fit them in")
+  expect both_days(tab) == ["Every Tue", "Every Mon", "$0"]
+  expect tab.is_visible("Booked 1 shop and moved 1 other. Every ranked shop fits.")
+}
+
+test "trying to fit the sample into short days takes nobody off the calendar" {
+  set_time_limit(120s)
+  tab = open_sample_until("11:30")
+  before = left_out(tab)
+  expect before.size == 100
+  tab.click("Try to fit them in")
+  expect left_out(tab).all(name => before.has(name))
 }
