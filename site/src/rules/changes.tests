@@ -32,6 +32,7 @@ type Step =
   | rank_the_rest
   | apply(Pick)
   | apply_all
+  | fit_in
   | replan
   | set_hours(Hours)
 
@@ -108,6 +109,7 @@ fn take_step(edit territory: Territory, step: Step) -> List<Int> {
       if not found.is_empty() { territory.apply(picked(found, pick)) }
     }
     :apply_all => if trades.trade_all(territory.calendar()) is some(all) { territory.apply(all) }
+    :fit_in => territory.fit_in_the_rest()
     :replan => {
       territory.replan()
       return shops.map(shop => shop.id)
@@ -214,5 +216,22 @@ test "a file of longer visits drops nobody, if every shop still fits on its own 
   territory.save_shops(rows)
   if Calendar(rows, hours.work()).planned_shops() == rows {
     expect rows.all(row => territory.shops.any(shop => shop.id == row.id and is_booked(shop)))
+  }
+}
+
+test "fitting shops in drops nobody, and moves no shop that could have kept its day" (
+  sketches: List<ShopSketch>,
+  hours: Hours,
+) {
+  var territory = opened(saved_board(sketches, hours))
+  before = copy territory.shops
+  territory.fit_in_the_rest()
+  after = territory.shops
+  expect after == before or after.count(is_booked) > before.count(is_booked)
+  for at, was in before {
+    first = was.first_day else continue
+    expect is_booked(after[at])
+    others = Calendar(after.filter(shop => shop.id != was.id and is_booked(shop)), hours.work())
+    expect after[at] == was or not others.has_room(was, first)
   }
 }

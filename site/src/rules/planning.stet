@@ -20,6 +20,12 @@ pub spec fn drops_nobody(now: [Shop], was: [Shop], work: WorkWeek) -> Bool {
   }
 }
 
+// Some shop that had no day has one.
+pub spec fn books_somebody(now: [Shop], was: [Shop]) -> Bool {
+  now.size == was.size
+    and any at, shop in was { shop.first_day is none and now[at].first_day is not none }
+}
+
 pub fn replanned(shops: [Shop], work: WorkWeek) -> List<Shop> {
   claim is_plan(result, work) and differ_only_in_days(result, shops)
 

@@ -6,7 +6,7 @@ import unicode
 import ./calendar { Calendar }
 import ./cycle { Day, Frequency }
 import ./plan { a_plan_is_one_in_any_order, all_ask_no_more, asking_no_more_still_fits, is_plan }
-import ./planning { differ_only_in_days, drops_nobody, repaired, replanned }
+import ./planning { books_somebody, differ_only_in_days, drops_nobody, repaired, replanned }
 import ./sample
 import ./shop { Name, Shop }
 import ./suggestion { Suggestion }
@@ -317,6 +317,17 @@ pub fn Territory.set_settings(edit self, settings: Settings) {
 
 pub fn Territory.replan(edit self) {
   claim differ_only_in_days(@shops, old @shops)
+
+  @shops = replanned(@shops, @settings.work)
+}
+
+// Books shops that didn't fit, if giving others new days makes room for them.
+pub fn Territory.fit_in_the_rest(edit self) {
+  claim differ_only_in_days(@shops, old @shops)
+  claim every was in old @shops { is_kept(was, @shops) }
+
+  // Nobody is moved for nothing.
+  claim @shops == old @shops or books_somebody(@shops, old @shops)
 
   @shops = replanned(@shops, @settings.work)
 }

@@ -1,6 +1,7 @@
 // The figures above every screen, and the list of shops that didn't fit.
 import icons { Icon }
 import widgets/toasts
+import ../rules/calendar { Calendar }
 import ../rules/shop { Shop }
 import ../rules/work_week { WorkWeek }
 import ../state
@@ -57,7 +58,7 @@ pub view LeftOut() {
           </li>
         }
       </ul>
-      <button class="small" on.click={replan()}>"Try to fit them in"</button>
+      <button class="small" on.click={fit_in()}>"Try to fit them in"</button>
     </section>
   }
 }
@@ -74,9 +75,17 @@ fn reason_for(shop: Shop, work: WorkWeek) -> Reason {
   :no_room
 }
 
+fn fit_in() {
+  before = copy state.calendar
+  if state.change(it => it.fit_in_the_rest()) { report_since(before) }
+}
+
 pub fn replan() {
   before = copy state.calendar
-  if not state.change(it => it.replan()) { return }
+  if state.change(it => it.replan()) { report_since(before) }
+}
+
+fn report_since(before: Calendar) {
   after = state.calendar
   var moved = 0
   for at, first in after.first_days {
