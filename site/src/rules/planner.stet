@@ -47,6 +47,16 @@ pub fn repair(shops: [Shop], work: WorkWeek, before: [Shop] = []) -> Calendar {
   Calendar(planner.load.proposal(shops), work)
 }
 
+// Finds days for the shops that have none, and moves others only to make room for them.
+pub fn fit_in_the_rest(shops: [Shop], work: WorkWeek) -> Calendar {
+  var planner = Planner(shops, work)
+  usual = copy planner.load.slots
+  planner.fit_in(planner.waiting(), tries: max_placements / max(1, shops.size))
+  planner.fill()
+  planner.send_back(usual)
+  Calendar(planner.load.proposal(shops), work)
+}
+
 // Searches for a better plan than the shops have, however many of them that moves.
 pub fn replan(shops: [Shop], work: WorkWeek) -> Calendar {
   var planner = Planner(shops, work)
@@ -121,12 +131,27 @@ fn Planner.take_back(edit self, shops: [Shop], before: [Shop]) -> List<Size> {
   rest
 }
 
-// Places these shops, and makes room for the first few that don't fit.
-fn Planner.fit_in(edit self, shops: [Size]) {
+// Places these shops, and makes room for the first `tries` of those that don't fit.
+fn Planner.fit_in(edit self, shops: [Size], tries: Size = max_shops_to_make_room_for) {
   for at in shops { @place(at) }
 
   waiting = shops.filter(at => @load.slots[at] is none)
-  for at in waiting[..min(waiting.size, max_shops_to_make_room_for)] { @make_room(at) }
+  for at in waiting[..min(waiting.size, tries)] { @make_room(at) }
+}
+
+// Making room can move more shops than it needed to. Each returns to its usual slot if that has
+// room, which may in turn leave room for another to return.
+fn Planner.send_back(edit self, usual: [Slot?]) {
+  var has_sent_any = true
+  while has_sent_any {
+    has_sent_any = false
+    for at, was in usual {
+      slot = was else continue
+      if @load.slots[at] == slot or not @load.could_move(at, [slot]) { continue }
+      @load.set(at, slot)
+      has_sent_any = true
+    }
+  }
 }
 
 // Moves each of these shops to its cheapest slot, if that saves more than `least_gain`.

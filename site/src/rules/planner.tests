@@ -45,6 +45,16 @@ test "a repair moves a shop to make room for one that's closed on the other day"
   expect calendar.first_days == [some(1), some(0)]
 }
 
+test "a shop that was moved on the way to making room goes back if its day still holds it" {
+  shops = [
+    Shop { ..shop_in("Harbor", 0, :weekly, minutes: 5), first_day: 0 },
+    Shop { ..shop_in("Harbor", 1, :weekly, minutes: 30), first_day: 0 },
+    Shop { ..shop_in("Harbor", 2, :weekly, minutes: 30), closed: [:tuesday] },
+  ]
+  calendar = fit_in_the_rest(shops, WorkWeek { days: [:monday, :tuesday], day_minutes: 60 })
+  expect calendar.first_days == [some(0), some(1), some(0)]
+}
+
 test "a repair leaves the others on their days when one shop joins" {
   planned = replan(sample.shops(), WorkWeek {})
   repaired = repair(planned.shops + [shop_in("Harbor", 999, :monthly)], WorkWeek {})

@@ -41,6 +41,20 @@ pub fn repaired(shops: [Shop], work: WorkWeek, before: [Shop] = []) -> List<Shop
   checked_repair(found, shops).planned_shops()
 }
 
+// The shops stay as they are, unless there's a way to book more of them.
+pub fn fitted_in(shops: [Shop], work: WorkWeek) -> List<Shop> {
+  proved require is_plan(shops, work)
+  claim is_plan(result, work) and differ_only_in_days(result, shops)
+  claim drops_nobody(result, shops, work) and (result == shops or books_somebody(result, shops))
+
+  found = checked_repair(plan_by(shops, work, planner.fit_in_the_rest), shops).planned_shops()
+  for at, shop in shops {
+    if shop.first_day is none and found[at].first_day is not none { return found }
+  }
+
+  shops
+}
+
 // If the planner has dropped a shop, its plan is turned down, and everyone keeps their day.
 fn checked_repair(take found: Calendar, shops: [Shop]) -> Calendar {
   spec work = (old found).work

@@ -6,7 +6,9 @@ import unicode
 import ./calendar { Calendar }
 import ./cycle { Day, Frequency }
 import ./plan { a_plan_is_one_in_any_order, all_ask_no_more, asking_no_more_still_fits, is_plan }
-import ./planning { books_somebody, differ_only_in_days, drops_nobody, repaired, replanned }
+import ./planning {
+  books_somebody, differ_only_in_days, drops_nobody, fitted_in, repaired, replanned,
+}
 import ./sample
 import ./shop { Name, Shop }
 import ./suggestion { Suggestion }
@@ -329,7 +331,7 @@ pub fn Territory.fit_in_the_rest(edit self) {
   // Nobody is moved for nothing.
   claim @shops == old @shops or books_somebody(@shops, old @shops)
 
-  @shops = replanned(@shops, @settings.work)
+  @shops = fitted_in(@shops, @settings.work)
 }
 
 pub fn Territory.apply(edit self, found: Suggestion) {

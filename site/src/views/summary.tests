@@ -34,19 +34,24 @@ test "shops that didn't fit are named, with the reason, and lose all their sales
   expect tab.count(card(2, ".stock")) == 0 and tab.attribute(card(2, ".bare"), "width") == "28"
   expect tab.texts(css(".summary .loss")) == ["$680"]
   tab.click("Try to fit them in")
-  expect tab.is_visible("The planner found nothing better.")
+  expect tab.has_text(css(".toast"), "No room was found") and tab.is_disabled("Undo")
 }
 
-test "replanning moves other shops to fit one in" {
+test "a replan moves other shops to fit one in, and so does trying to" {
   var territory = four_shops()
   territory.settings.work.day_minutes = 60
   territory.shops[0].closed = [:tuesday]
   territory.shops[1].first_day = 1
   tab = open_with(territory)
   expect tab.texts(css("section.left-out .shop-name")) == ["Cleo"]
-  tab.click("Try to fit them in")
+  (button, report) = each(
+    ("Replan", "Changed the days of 2 shops."),
+    ("Try to fit them in", "Booked 1 shop and moved 1 other."),
+  )
+  tab.click(role(:tab, "Calendar"))
+  tab.click(button)
   expect tab.count(css("section.left-out")) == 0
-  expect tab.is_visible("Changed the days of 2 shops. Every ranked shop fits.")
+  expect tab.is_visible("{report} Every ranked shop fits.")
 }
 
 test "replanning moves nobody when it has found nothing better" {
