@@ -195,3 +195,28 @@ test "trying to fit the sample into short days takes nobody off the calendar" {
   tab.click("Try to fit them in")
   expect left_out(tab).all(name => before.has(name))
 }
+
+test "a new name or new sales change the losses, and nobody's days" {
+  tab = open_with(anna_and_bo())
+  rename(tab, 1, "Anne")
+  expect both_days(tab) == ["Every Mon", "Doesn't fit", "$120"]
+  paste_shops(tab, "Name,Area,Sales,Shelf\nAnne,Harbor,42,40")
+  tab.click("Import")
+  expect both_days(tab) == ["Every Mon", "Doesn't fit", "$128"]
+}
+
+test "saving one of the sample's shops after all the trades changes no days" {
+  set_time_limit(120s)
+  tab = open_sample_until("12:30")
+  tab.click("See all trades")
+  tab.click("Apply them all")
+  (days, waiting) = (tab.texts(css(".shop-card .when")), left_out(tab))
+  expect waiting.size == 22
+  tab.press_in(css(".shop-card .shop-name", text: "Quick Stop Bodega"), "enter")
+  tab.type("Name", each("Quick Stop Bodega", "Quick Shop"))
+  tab.click("Save")
+  expect tab.texts(css(".shop-card .when")) == days and left_out(tab).size == 22
+
+  tab.click("Try to fit them in")
+  expect left_out(tab).size < 22 and left_out(tab).all(name => waiting.has(name))
+}
