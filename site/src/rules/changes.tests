@@ -5,7 +5,7 @@ import time
 import ./calendar { Calendar }
 import ./cycle { Day, Frequency }
 import ./helpers { ShopSketch, shops_from }
-import ./shop { Shop }
+import ./shop { Name, Shop, Units }
 import ./territory { SavedTerritory, Settings, Territory }
 import ./trades
 import ./work_week { WorkWeek }
@@ -233,5 +233,52 @@ test "fitting shops in drops nobody, and moves no shop that could have kept its 
     expect is_booked(after[at])
     others = Calendar(after.filter(shop => shop.id != was.id and is_booked(shop)), hours.work())
     expect after[at] == was or not others.has_room(was, first)
+  }
+}
+
+// What the calendar doesn't depend on. Closed days are a set, and a neighborhood's capitals don't
+// make it another place.
+data Correction {
+  shop: Pick,
+  name: Name,
+  sales: Units,
+  shelf: Units,
+  is_locked: Bool,
+  shouts: Bool,
+}
+
+fn corrected(shops: [Shop], correction: Correction) -> Shop {
+  was = picked(shops, correction.shop)
+  Shop {
+    ..was,
+    name: correction.name,
+    neighborhood: if correction.shouts { was.neighborhood.upper_ascii() } else { was.neighborhood },
+    weekly_sales: correction.sales,
+    shelf: correction.shelf,
+    closed: was.closed.reversed(),
+    is_locked: correction.is_locked,
+    first_day: none,
+  }
+}
+
+test "new names, sales, shelves and locks are saved, and change nobody's days" (
+  sketches: List<ShopSketch>,
+  hours: Hours,
+  corrections: List<Correction>,
+) {
+  var territory = opened(saved_board(sketches, hours))
+  if territory.shops.is_empty() { return }
+  before = bookings(territory)
+  rows = corrections.map(correction => corrected(territory.shops, correction))
+  if each("form", "file") == "file" {
+    territory.save_shops(rows)
+  } else {
+    for row in rows { territory.save_shop(row) }
+  }
+
+  expect bookings(territory) == before
+  for shop in territory.shops {
+    row = rows.last_where(it => it.id == shop.id) else continue
+    expect Shop { ..shop, neighborhood: row.neighborhood, first_day: none } == row
   }
 }

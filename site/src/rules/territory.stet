@@ -4,7 +4,7 @@ import json { Json }
 import time
 import unicode
 import ./calendar { Calendar }
-import ./cycle { Day, Frequency }
+import ./cycle { Day, Frequency, Weekday }
 import ./plan { a_plan_is_one_in_any_order, all_ask_no_more, asking_no_more_still_fits, is_plan }
 import ./planning {
   books_somebody, differ_only_in_days, drops_nobody, fitted_in, repaired, replanned,
@@ -68,6 +68,37 @@ spec fn is_kept(was: Shop, shops: [Shop]) -> Bool {
 spec fn is_entered(shop: Shop, now: Shop) -> Bool {
   now == Shop { ..shop, id: now.id, neighborhood: now.neighborhood, first_day: now.first_day }
     and unicode.name_key(now.neighborhood) == unicode.name_key(shop.neighborhood)
+}
+
+// It's for one of these shops, and has that one's neighborhood, minutes, closed days and column.
+spec fn is_correction(shop: Shop, shops: [Shop]) -> Bool {
+  any was in shops {
+    was.id == shop.id
+      and unicode.name_key(was.neighborhood) == unicode.name_key(shop.neighborhood)
+      and was.call_minutes == shop.call_minutes
+      and was.frequency == shop.frequency
+      and every day: Weekday { was.closed.has(day) == shop.closed.has(day) }
+  }
+}
+
+// No neighborhood is spelled in two ways, which the calendar would take for two places.
+spec fn is_spelled_one_way(shops: [Shop]) -> Bool {
+  every shop in shops {
+    every other in shops {
+      unicode.name_key(shop.neighborhood) != unicode.name_key(other.neighborhood)
+        or shop.neighborhood == other.neighborhood
+    }
+  }
+}
+
+// Every shop that had a day has the same one. Nobody else has gained one, unless there were two
+// spellings of a neighborhood, since joining those can save a drive.
+spec fn has_same_days(now: [Shop], was: [Shop]) -> Bool {
+  now.size == was.size and every at, shop in was {
+    now[at].id == shop.id
+      and (now[at].first_day == shop.first_day
+        or shop.first_day is none and not is_spelled_one_way(was))
+  }
 }
 
 spec fn have_own_ids(shops: [Shop], next_id: Int) -> Bool {
@@ -173,6 +204,7 @@ pub fn Territory.save_shop(edit self, shop: Shop) {
   claim any now in @shops { is_entered(shop, now) }
   claim @shops.size
     == old @shops.size + if (old @shops).any(was => was.id == shop.id) { 0 } else { 1 }
+  claim if is_correction(shop, old @shops) { has_same_days(@shops, old @shops) }
 
   var shops = copy @shops
   if not replace_shop(edit shops, shop) { shops.insert(0, as_new(shop, @take_id(), shops)) }
@@ -191,6 +223,9 @@ spec fn are_rows_for(rows: [Shop], territory: Territory) -> Bool {
 // Does the same for a file's shops, but adds new ones at the bottom.
 pub fn Territory.save_shops(edit self, rows: [Shop]) {
   claim every was in old @shops { rows.any(row => row.id == was.id) or is_kept(was, @shops) }
+  claim if every row in rows { is_correction(row, old @shops) } {
+    has_same_days(@shops, old @shops)
+  }
 
   // An import saves every row.
   claim if are_rows_for(rows, old self) {
