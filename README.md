@@ -42,7 +42,7 @@ The brief leaves these open.
 - **Losses.** A visit fills the shelf, which sells evenly over all seven days of the week until it's empty. All units have one price. A shop with no visits loses all its sales, whether it's unranked or didn't fit.
 - **A day's length** is its visits, and one drive for each neighborhood. Every drive takes the same time, and there's no map. No breaks or holidays are planned.
 - **Monthly** means once in four weeks. A shop may close on several days.
-- **Shops keep their days.** A change finds a day for the shop that changed, and moves others only to make room, relieve a long day or save driving. It takes none of them off the calendar, and the changed shop comes before any that was left out. A replan that finds a better plan may move or leave out any shop, and new working days, hours or drives are replans too. When time is short, a replan favors the shops whose visits save the most. A card's place in its column isn't a priority: the planner takes equal shops in the order that they were entered.
+- **Shops keep their days.** A new name, sales, shelf or "Never suggest" changes nobody's days, and nor does an import that has nothing else. Any other change finds a day for the shop that changed, and moves others only to make room, relieve a long day or save driving. It takes none of them off the calendar, and the changed shop comes before any that was left out. A replan that finds a better plan may move or leave out any shop, and new working days, hours or drives are replans too. When time is short, a replan favors the shops whose visits save the most. A card's place in its column isn't a priority: the planner takes equal shops in the order that they were entered.
 - **"Try to fit them in"** only makes room, by giving booked shops other days, and says how many it booked and moved. It may miss a way to make room that Replan finds.
 - **Suggestions** are trades that take no more time, then promotions that use spare hours, and then demotions that lose nothing. They leave unranked shops alone. A shop that didn't fit is booked as soon as there's room, and its time counts against the suggestion that made the room. So "See all trades" gives up its last few trades if it must, to take no more time.
 - **An import** has up to 2,000 rows, and one bad row stops it. A row is bad if a cell under a known heading can't be read, such as a "Never suggest" that isn't yes, no or blank, or if it runs past the end of the first row, even by a blank cell, since a stray comma may have shifted its cells. A row with a known name and neighborhood updates that shop.
@@ -70,6 +70,7 @@ These are **proved** of the board, through any changes ([territory.stet](site/sr
 
 - Its calendar is of its own shops and hours, and gives each shop just the day that's saved for it. What it saves opens as the same board.
 - Adding, changing, importing, moving or deleting shops leaves every other shop as it was, apart from its day, and takes none of them off the calendar. Nor does "Rank them for me" take any off. That holds whatever the planner does, since a plan that would drop a shop is turned down.
+- Saving a shop whose neighborhood, minutes, closed days and column are as they were changes no shop's days, and books nobody. The same goes for an import whose rows are all like that. A neighborhood's capitals don't count as a change.
 - "Try to fit them in" changes nothing but days, and takes no shop off the calendar. If it books nobody, it changes nothing.
 - A shop that's saved is on the board as it was entered, apart from its neighborhood's capitals. So is every row that's read from a file, if no two are for the same shop. Reading the rows is only tested.
 - Sorting the cards, or dragging one within its column, changes no day, no total and nobody in the list of those that didn't fit.
@@ -93,7 +94,7 @@ The proofs stop at those values, and at the record that's handed to the browser'
 
 - Days are balanced, and neighbors share them. The planner is a search, and may miss the best plan. On the sample, tests hold its days to within an hour of each other, and its drives to at most 56, where no plan has fewer than 48. Other boards of 200 shops, with 1 to 60 neighborhoods and 4 to 6 working days, are held to an hour too, and to a limit on drives, as is one of 2,000 ([balance.tests](site/src/rules/balance.tests)). So are shops that are imported or ranked together around a few that have days, except for one board whose days are 80 minutes apart even after a replan.
 - Days drift apart between replans. Tests hold them to two hours after many changes, and to three after "See all trades", which can't spend extra drives on evening them out. Replan does that, and moves nobody unless it gains something.
-- The cards' order doesn't affect what a later change or replan does, though it can affect which suggestions are offered. A shop stays on the calendar when it's renamed or imported again, or changed in any way that the other booked shops leave room for. A board that was saved without some of its days opens with those that it showed. Tests make random changes to crowded boards to check these ([changes.tests](site/src/rules/changes.tests)).
+- The cards' order doesn't affect what a later change or replan does, though it can affect which suggestions are offered. A shop stays on the calendar when it's changed in any way that the other booked shops leave room for. A board that was saved without some of its days opens with those that it showed. Tests make random changes to crowded boards to check these ([changes.tests](site/src/rules/changes.tests)).
 - "Try to fit them in" finds room, and leaves no shop on a new day while its old one could still hold it.
 - Good suggestions are found. They don't run out while a promotion fits as things are, and "See all trades" has something to offer whenever a trade is listed.
 - That each control makes the right change, and what the page draws: the figures, cards, charts, calendar, clock times, and the names of the shops that didn't fit, with the reason. Page tests read those back against answers that were worked out by hand.

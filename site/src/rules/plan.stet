@@ -1,7 +1,7 @@
 // What it means for a list of shops to hold a whole plan in their own `first_day`s. Nothing here
 // depends on the list's order, so a plan gives the same calendar however the cards are sorted.
 import ./calendar { is_due }
-import ./cycle { Day }
+import ./cycle { Day, Weekday }
 import ./shop { Name, Shop }
 import ./work_week { WorkWeek }
 
@@ -72,6 +72,58 @@ pub proof fn a_plan_is_one_in_any_order(shops: [Shop], others: [Shop], work: Wor
   }
 
   permutation_has_same_items(others, shops)
+}
+
+// They have the same days, ask for the same visits and have the same neighbors, whatever the shops
+// and their neighborhoods are called.
+pub spec fn are_alike(now: [Shop], was: [Shop]) -> Bool {
+  now.size == was.size and every at, shop in was {
+    now[at].first_day == shop.first_day
+      and now[at].frequency == shop.frequency
+      and now[at].call_minutes == shop.call_minutes
+      and (every day: Weekday { now[at].closed.has(day) == shop.closed.has(day) })
+      and every other in 0..was.size {
+        (now[other].neighborhood == now[at].neighborhood)
+          == (was[other].neighborhood == shop.neighborhood)
+      }
+  }
+}
+
+pub proof fn a_plan_is_one_by_any_names(now: [Shop], was: [Shop], work: WorkWeek) {
+  require is_plan(was, work)
+  claim if are_alike(now, was) { is_plan(now, work) }
+
+  if not are_alike(now, was) { return }
+  prove every day: Day {
+    time_for(due_on(now, day), work) == time_for(due_on(was, day), work)
+  } by {
+    names_take_no_time(now, was, work, day)
+  }
+
+  prove every at in 0..was.size {
+    every day: Day {
+      time_for(due_on(now, day) + [now[at]], work) == time_for(due_on(was, day) + [was[at]], work)
+    }
+  } by {
+    one_more_call(due_on(now, day), now[at], work)
+    one_more_call(due_on(was, day), was[at], work)
+  }
+}
+
+proof fn names_take_no_time(now: [Shop], was: [Shop], work: WorkWeek, day: Day) {
+  require are_alike(now, was)
+  claim time_for(due_on(now, day), work) == time_for(due_on(was, day), work)
+
+  if was.is_empty() { return }
+  spec last = was.size - 1
+  names_take_no_time(now[..last], was[..last], work, day)
+  if not is_due_on(was[last], day) { return }
+  prove due_on(now, day) == due_on(now[..last], day) + [now[last]]
+  prove due_on(was, day) == due_on(was[..last], day) + [was[last]]
+  prove due_on(now[..last], day).any(other => other.neighborhood == now[last].neighborhood)
+    == due_on(was[..last], day).any(other => other.neighborhood == was[last].neighborhood)
+  one_more_call(due_on(now[..last], day), now[last], work)
+  one_more_call(due_on(was[..last], day), was[last], work)
 }
 
 pub proof fn less_work_takes_no_longer(less: [Shop], more: [Shop], work: WorkWeek) {

@@ -1,6 +1,8 @@
 // Runs the planner on a board's shops. Nothing is taken from it but days, and those are checked.
+import unicode
 import ./calendar { Calendar }
-import ./plan { fits, is_plan }
+import ./cycle { Weekday }
+import ./plan { a_plan_is_one_by_any_names, are_alike, fits, is_plan }
 import ./planner
 import ./shop { Shop }
 import ./work_week { WorkWeek }
@@ -24,6 +26,95 @@ pub spec fn drops_nobody(now: [Shop], was: [Shop], work: WorkWeek) -> Bool {
 pub spec fn books_somebody(now: [Shop], was: [Shop]) -> Bool {
   now.size == was.size
     and any at, shop in was { shop.first_day is none and now[at].first_day is not none }
+}
+
+// No neighborhood is spelled in two ways, which the calendar would take for two places.
+pub spec fn is_spelled_one_way(shops: [Shop]) -> Bool {
+  every shop in shops {
+    every other in shops {
+      unicode.name_key(shop.neighborhood) != unicode.name_key(other.neighborhood)
+        or shop.neighborhood == other.neighborhood
+    }
+  }
+}
+
+// Every shop that had a day has the same one. Nobody else has gained one, unless there were two
+// spellings of a neighborhood, since joining those can save a drive.
+pub spec fn has_same_days(now: [Shop], was: [Shop]) -> Bool {
+  now.size == was.size and every at, shop in was {
+    now[at].id == shop.id
+      and (now[at].first_day == shop.first_day
+        or shop.first_day is none and not is_spelled_one_way(was))
+  }
+}
+
+// It's the same shop, with the same neighborhood, minutes, closed days and column.
+pub spec fn asks_the_same(now: Shop, was: Shop) -> Bool {
+  now.id == was.id
+    and unicode.name_key(now.neighborhood) == unicode.name_key(was.neighborhood)
+    and now.call_minutes == was.call_minutes
+    and now.frequency == was.frequency
+    and every day: Weekday { now.closed.has(day) == was.closed.has(day) }
+}
+
+pub spec fn all_ask_the_same(now: [Shop], was: [Shop]) -> Bool {
+  now.size == was.size and every at, shop in was { asks_the_same(now[at], shop) }
+}
+
+// Whether a change has left alone all that the shops' days depend on.
+pub fn only_corrects(now: [Shop], was: [Shop]) -> Bool {
+  claim result == all_ask_the_same(now, was)
+
+  if now.size != was.size { return false }
+  for at, shop in was {
+    is_same = (now[at].id, now[at].frequency, now[at].call_minutes)
+        == (shop.id, shop.frequency, shop.call_minutes)
+      and now[at].closed.all(day => shop.closed.has(day))
+      and shop.closed.all(day => now[at].closed.has(day))
+      and unicode.name_key(now[at].neighborhood) == unicode.name_key(shop.neighborhood)
+    if not is_same { return false }
+  }
+
+  true
+}
+
+// Gives each shop the day that it had `before`. The planner isn't asked, since it would take the
+// chance to move others.
+pub fn corrected(shops: [Shop], work: WorkWeek, before: [Shop]) -> List<Shop> {
+  proved require is_plan(before, work) and all_ask_the_same(shops, before)
+  proved require if is_spelled_one_way(before) { is_spelled_one_way(shops) }
+  claim is_plan(result, work) and has_same_days(result, before)
+  claim every at, shop in shops {
+    now = result[at]
+    now == Shop { ..shop, neighborhood: now.neighborhood, first_day: now.first_day }
+      and (now.neighborhood == shop.neighborhood or now.neighborhood == before[at].neighborhood)
+  }
+
+  kept = List.filled_by(shops.size, at => Shop { ..shops[at], first_day: before[at].first_day })
+  prove if is_spelled_one_way(before) { are_alike(kept, before) }
+  proof a_plan_is_one_by_any_names(kept, before, work)
+  planned = Calendar(kept, work).planned_shops()
+  if keeps_every_day(planned, before) { return planned }
+
+  // A shop that's respelled may leave a neighbor behind, and its day has no time for two drives.
+  as_spelled =
+    List.filled_by(kept.size, at => Shop { ..kept[at], neighborhood: before[at].neighborhood })
+  prove are_alike(as_spelled, before)
+  proof a_plan_is_one_by_any_names(as_spelled, before, work)
+  as_spelled
+}
+
+fn keeps_every_day(now: [Shop], was: [Shop]) -> Bool {
+  require now.size == was.size
+  claim result == every at, shop in was {
+    shop.first_day is none or now[at].first_day == shop.first_day
+  }
+
+  for at, shop in was {
+    if shop.first_day is not none and now[at].first_day != shop.first_day { return false }
+  }
+
+  true
 }
 
 pub fn replanned(shops: [Shop], work: WorkWeek) -> List<Shop> {

@@ -4,10 +4,11 @@ import json { Json }
 import time
 import unicode
 import ./calendar { Calendar }
-import ./cycle { Day, Frequency, Weekday }
+import ./cycle { Day, Frequency }
 import ./plan { a_plan_is_one_in_any_order, all_ask_no_more, asking_no_more_still_fits, is_plan }
 import ./planning {
-  books_somebody, differ_only_in_days, drops_nobody, fitted_in, repaired, replanned,
+  all_ask_the_same, asks_the_same, books_somebody, corrected, has_same_days, is_spelled_one_way,
+  only_corrects, differ_only_in_days, drops_nobody, fitted_in, repaired, replanned,
 }
 import ./sample
 import ./shop { Name, Shop }
@@ -70,35 +71,9 @@ spec fn is_entered(shop: Shop, now: Shop) -> Bool {
     and unicode.name_key(now.neighborhood) == unicode.name_key(shop.neighborhood)
 }
 
-// It's for one of these shops, and has that one's neighborhood, minutes, closed days and column.
+// It's for one of these shops, and asks nothing new of the calendar.
 spec fn is_correction(shop: Shop, shops: [Shop]) -> Bool {
-  any was in shops {
-    was.id == shop.id
-      and unicode.name_key(was.neighborhood) == unicode.name_key(shop.neighborhood)
-      and was.call_minutes == shop.call_minutes
-      and was.frequency == shop.frequency
-      and every day: Weekday { was.closed.has(day) == shop.closed.has(day) }
-  }
-}
-
-// No neighborhood is spelled in two ways, which the calendar would take for two places.
-spec fn is_spelled_one_way(shops: [Shop]) -> Bool {
-  every shop in shops {
-    every other in shops {
-      unicode.name_key(shop.neighborhood) != unicode.name_key(other.neighborhood)
-        or shop.neighborhood == other.neighborhood
-    }
-  }
-}
-
-// Every shop that had a day has the same one. Nobody else has gained one, unless there were two
-// spellings of a neighborhood, since joining those can save a drive.
-spec fn has_same_days(now: [Shop], was: [Shop]) -> Bool {
-  now.size == was.size and every at, shop in was {
-    now[at].id == shop.id
-      and (now[at].first_day == shop.first_day
-        or shop.first_day is none and not is_spelled_one_way(was))
-  }
+  any was in shops { asks_the_same(shop, was) }
 }
 
 spec fn have_own_ids(shops: [Shop], next_id: Int) -> Bool {
@@ -208,7 +183,11 @@ pub fn Territory.save_shop(edit self, shop: Shop) {
 
   var shops = copy @shops
   if not replace_shop(edit shops, shop) { shops.insert(0, as_new(shop, @take_id(), shops)) }
-  @repair_to(shops)
+  if only_corrects(shops, @shops) {
+    @shops = corrected(shops, @settings.work, before: @shops)
+  } else {
+    @repair_to(shops)
+  }
 }
 
 // No two rows are for the same shop, and none has an id that's still to be given out.
@@ -244,6 +223,12 @@ pub fn Territory.save_shops(edit self, rows: [Shop]) {
       shop.id >= old @next_id or @shops.any(was => was.id == shop.id)
     }
 
+    invariant if every other in rows { is_correction(other, @shops) } {
+      all_ask_the_same(shops, @shops)
+    }
+
+    invariant have_own_ids(shops, @next_id)
+    invariant if is_spelled_one_way(@shops) { is_spelled_one_way(shops) }
     invariant if are_rows_for(rows, old self) {
       every done in 0..at {
         any now in shops {
@@ -257,7 +242,13 @@ pub fn Territory.save_shops(edit self, rows: [Shop]) {
     if not replace_shop(edit shops, row) { shops.push(as_new(row, @take_id(), shops)) }
   }
 
-  if @has_no_plan() { @replan_to(shops) } else { @repair_to(shops) }
+  if only_corrects(shops, @shops) {
+    @shops = corrected(shops, @settings.work, before: @shops)
+  } else if @has_no_plan() {
+    @replan_to(shops)
+  } else {
+    @repair_to(shops)
+  }
 }
 
 pub fn Territory.clear(edit self) { (@shops, @is_sample) = ([], false) }
@@ -265,6 +256,10 @@ pub fn Territory.clear(edit self) { (@shops, @is_sample) = ([], false) }
 // Returns false if no shop has this id. The shop keeps its day, unless what decided that has
 // changed. Then it's for the planner to give it back.
 fn replace_shop(edit shops: List<Shop>, shop: Shop) -> Bool {
+  claim if is_spelled_one_way(old shops) and (old shops).all_distinct(it => it.id) {
+    is_spelled_one_way(shops)
+  }
+
   at = shops.find_where(other => other.id == shop.id) else return false
   was = copy shops[at]
   neighborhood = spelling_of(shop, shops)
@@ -286,6 +281,15 @@ fn as_new(shop: Shop, id: Int, others: [Shop]) -> Shop {
 
 // "old town" joins "Old Town", or the two would be planned as different places.
 fn spelling_of(shop: Shop, others: [Shop]) -> Name {
+  claim unicode.name_key(result) == unicode.name_key(shop.neighborhood)
+  claim if is_spelled_one_way(others) {
+    every other in others {
+      other.id == shop.id
+        or unicode.name_key(other.neighborhood) != unicode.name_key(result)
+        or other.neighborhood == result
+    }
+  }
+
   key = unicode.name_key(shop.neighborhood)
   neighbor: read Shop? =
     others.first_where(other => other.id != shop.id and unicode.name_key(other.neighborhood) == key)
