@@ -6,6 +6,7 @@ import ./calendar { Calendar }
 import ./cycle { Day, Frequency }
 import ./helpers { ShopSketch, shops_from }
 import ./shop { Name, Shop, Units }
+import ./spreadsheet
 import ./territory { SavedTerritory, Settings, Territory }
 import ./trades
 import ./work_week { WorkWeek }
@@ -280,5 +281,44 @@ test "new names, sales, shelves and locks are saved, and change nobody's days" (
   for shop in territory.shops {
     row = rows.last_where(it => it.id == shop.id) else continue
     expect Shop { ..shop, neighborhood: row.neighborhood, first_day: none } == row
+  }
+}
+
+type Gap = space | tab | no_break
+
+table text_of(gap: Gap) -> Str {
+  :space    => " "
+  :tab      => "\t"
+  :no_break => "\u{a0}"
+}
+
+// The same shops, in neighborhoods of two words that have these gaps between them.
+fn spaced(shops: [Shop], gaps: [(Gap, List<Gap>)]) -> List<Shop> {
+  List.filled_by(shops.size, at => {
+    gap = if gaps.get(at) is some((first, rest)) {
+      "{text_of(first)}{rest.map(text_of).join("")}"
+    } else {
+      " "
+    }
+
+    Shop { ..shops[at], neighborhood: "Far{gap}{shops[at].neighborhood}" }
+  })
+}
+
+fn import_file(edit territory: Territory, shops: [Shop]) {
+  territory.save_shops(spreadsheet.read(spreadsheet.write(shops), territory.shops).shops)
+}
+
+test "files give the same board however their neighborhoods are spaced" (
+  sketches: List<ShopSketch>,
+  hours: Hours,
+  gaps: List<(Gap, List<Gap>)>,
+) {
+  shops = shops_from(sketches)
+  var plain = opened(saved_board([], hours)), odd = copy plain
+  for rows in [shops[..shops.size / 2], shops[..]] {
+    import_file(edit plain, spaced(rows, []))
+    import_file(edit odd, spaced(rows, gaps))
+    expect odd == plain and odd.shops.size == rows.size
   }
 }

@@ -4,7 +4,7 @@ import ./calendar { Calendar }
 import ./cycle { Weekday }
 import ./plan { a_plan_is_one_by_any_names, are_alike, fits, is_plan }
 import ./planner
-import ./shop { Shop }
+import ./shop { Shop, place_key }
 import ./work_week { WorkWeek }
 
 // They're the same shops in the same order.
@@ -32,7 +32,7 @@ pub spec fn books_somebody(now: [Shop], was: [Shop]) -> Bool {
 pub spec fn is_spelled_one_way(shops: [Shop]) -> Bool {
   every shop in shops {
     every other in shops {
-      unicode.name_key(shop.neighborhood) != unicode.name_key(other.neighborhood)
+      place_key(shop.neighborhood) != place_key(other.neighborhood)
         or shop.neighborhood == other.neighborhood
     }
   }
@@ -51,7 +51,7 @@ pub spec fn has_same_days(now: [Shop], was: [Shop]) -> Bool {
 // It's the same shop, with the same neighborhood, minutes, closed days and column.
 pub spec fn asks_the_same(now: Shop, was: Shop) -> Bool {
   now.id == was.id
-    and unicode.name_key(now.neighborhood) == unicode.name_key(was.neighborhood)
+    and place_key(now.neighborhood) == place_key(was.neighborhood)
     and now.call_minutes == was.call_minutes
     and now.frequency == was.frequency
     and every day: Weekday { now.closed.has(day) == was.closed.has(day) }

@@ -1,5 +1,6 @@
 // A shop, and the sales that it loses when its shelf runs empty between visits.
 import json { Json }
+import unicode
 import ./cycle { Day, Frequency, Weekday }
 
 pub type Name = Text where it.size > 0
@@ -22,6 +23,14 @@ pub data Shop {
 }
 
 pub Shop is Json
+
+// Any run of spaces becomes one, and those at either end go. A tab or a no-break space counts too.
+pub fn single_spaced(text: Str) -> Text { unicode.words(text).join(" ") }
+
+// Two spellings are of one neighborhood if they have the same key.
+pub fn place_key(neighborhood: Str) -> Text { unicode.name_key(single_spaced(neighborhood)) }
+
+expect place_key(" Old \t\u{a0}TOWN") == "old town" and place_key("OldTown") == "oldtown"
 
 // The units that customers ask for in one cycle.
 pub fn Shop.demand(self) -> Int { @weekly_sales * cycle.weeks }

@@ -11,7 +11,7 @@ import ./planning {
   only_corrects, differ_only_in_days, drops_nobody, fitted_in, repaired, replanned,
 }
 import ./sample
-import ./shop { Name, Shop }
+import ./shop { Name, Shop, place_key }
 import ./suggestion { Suggestion }
 import ./work_week { WorkWeek }
 
@@ -41,6 +41,8 @@ pub type Territory {
   claim have_own_ids(@shops, @next_id)
   // Nothing else touches the hours or the prices.
   claim every method except [set_settings] { @settings == old @settings }
+  // No change makes two neighborhoods of one.
+  claim every pub method { if is_spelled_one_way(old @shops) { is_spelled_one_way(@shops) } }
   // A change takes no shop off the calendar. Each of the exceptions says which ones it may.
   claim every pub method except [
     clear,
@@ -68,7 +70,7 @@ spec fn is_kept(was: Shop, shops: [Shop]) -> Bool {
 // for the board to give.
 spec fn is_entered(shop: Shop, now: Shop) -> Bool {
   now == Shop { ..shop, id: now.id, neighborhood: now.neighborhood, first_day: now.first_day }
-    and unicode.name_key(now.neighborhood) == unicode.name_key(shop.neighborhood)
+    and place_key(now.neighborhood) == place_key(shop.neighborhood)
 }
 
 // It's for one of these shops, and asks nothing new of the calendar.
@@ -281,11 +283,11 @@ fn as_new(shop: Shop, id: Int, others: [Shop]) -> Shop {
 
 // "old town" joins "Old Town", or the two would be planned as different places.
 fn spelling_of(shop: Shop, others: [Shop]) -> Name {
-  claim unicode.name_key(result) == unicode.name_key(shop.neighborhood)
+  claim place_key(result) == place_key(shop.neighborhood)
   claim if is_spelled_one_way(others) {
     every other in others {
       other.id == shop.id
-        or unicode.name_key(other.neighborhood) != unicode.name_key(result)
+        or place_key(other.neighborhood) != place_key(result)
         or other.neighborhood == result
     }
   }
