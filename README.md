@@ -41,6 +41,7 @@ The brief leaves these open.
 
 - **Losses.** A visit fills the shelf, which sells evenly over all seven days of the week until it's empty. All units have one price. A shop with no visits loses all its sales, whether it's unranked or didn't fit.
 - **A day's length** is its visits, and one drive for each neighborhood. Every drive takes the same time, and there's no map. No breaks or holidays are planned.
+- **A neighborhood** is the same one whatever its capitals, and any run of spaces in it counts as one, as does a tab or a no-break space. A board that was saved with two spacings opens as it was, and a shop joins the single-spaced one when it's next saved or imported. The drive that this saves may make room for a shop that was left out.
 - **Monthly** means once in four weeks. A shop may close on several days.
 - **Shops keep their days.** A new name, sales, shelf or "Never suggest" changes nobody's days, and nor does an import that has nothing else. Any other change finds a day for the shop that changed, and moves others only to make room, relieve a long day or save driving. It takes none of them off the calendar, and the changed shop comes before any that was left out. A replan that finds a better plan may move or leave out any shop, and new working days, hours or drives are replans too. When time is short, a replan favors the shops whose visits save the most. A card's place in its column isn't a priority: the planner takes equal shops in the order that they were entered.
 - **"Try to fit them in"** only makes room, by giving booked shops other days, and says how many it booked and moved. It may miss a way to make room that Replan finds.
@@ -53,6 +54,7 @@ The brief leaves these open.
 - The cards' order may affect which suggestions are offered.
 - A row that runs past the headings stops an import.
 - A neighborhood that several shops share keeps its capitals, so they can't be corrected.
+- On a board that was saved with two spacings of a neighborhood, a shop waits to join the single-spaced one if leaving its neighbors would make a day too long, since a new name mustn't cost anyone a day. Importing them together joins them all. Shops that share a double-spaced name keep it while there's no single-spaced one to join.
 - A browser that's killed can lose its last minute of saves, and one whose data is cleared loses all but the backups that you've downloaded.
 
 ## The rules
@@ -70,9 +72,10 @@ These are **proved** of the board, through any changes ([territory.stet](site/sr
 
 - Its calendar is of its own shops and hours, and gives each shop just the day that's saved for it. What it saves opens as the same board.
 - Adding, changing, importing, moving or deleting shops leaves every other shop as it was, apart from its day, and takes none of them off the calendar. Nor does "Rank them for me" take any off. That holds whatever the planner does, since a plan that would drop a shop is turned down.
-- Saving a shop whose neighborhood, minutes, closed days and column are as they were changes no shop's days, and books nobody. The same goes for an import whose rows are all like that. A neighborhood's capitals don't count as a change.
+- Saving a shop whose neighborhood, minutes, closed days and column are as they were changes no shop's days, and books nobody. The same goes for an import whose rows are all like that. A neighborhood's capitals and spacing don't count as a change, except that on a board with two spellings of one, joining them may book a shop that was left out.
+- No change gives a neighborhood a second spelling, on a board that has one of each. Which spellings count as the same is only tested.
 - "Try to fit them in" changes nothing but days, and takes no shop off the calendar. If it books nobody, it changes nothing.
-- A shop that's saved is on the board as it was entered, apart from its neighborhood's capitals. So is every row that's read from a file, if no two are for the same shop. Reading the rows is only tested.
+- A shop that's saved is on the board as it was entered, apart from its neighborhood's capitals and spacing. So is every row that's read from a file, if no two are for the same shop. Reading the rows is only tested.
 - Sorting the cards, or dragging one within its column, changes no day, no total and nobody in the list of those that didn't fit.
 - A replan changes nothing but days. It keeps every shop, and the cards' order. New prices, dates or a new start to a day of the same length move nobody.
 - "Rank them for me" gives each unranked shop the fewest visits that lose no more than weekly ones would, unless it's marked never to be suggested. It changes no other shop's column.

@@ -5,7 +5,7 @@ import time
 import ./calendar { Calendar }
 import ./cycle { Day, Frequency }
 import ./helpers { ShopSketch, shops_from }
-import ./shop { Name, Shop, Units }
+import ./shop { Name, Shop, Units, single_spaced }
 import ./spreadsheet
 import ./territory { SavedTerritory, Settings, Territory }
 import ./trades
@@ -320,5 +320,26 @@ test "files give the same board however their neighborhoods are spaced" (
     import_file(edit plain, spaced(rows, []))
     import_file(edit odd, spaced(rows, gaps))
     expect odd == plain and odd.shops.size == rows.size
+  }
+}
+
+test "on a board that has several spacings, a correction changes no booked shop's days" (
+  sketches: List<ShopSketch>,
+  hours: Hours,
+  gaps: List<(Gap, List<Gap>)>,
+  corrections: List<Correction>,
+  seed: u8,
+) {
+  saved = saved_board(sketches, hours)
+  var territory = opened(SavedTerritory { ..saved, shops: spaced(saved.shops, gaps) })
+  if territory.shops.is_empty() { return }
+  for correction in corrections {
+    var other = shuffled(territory, seed), shop = corrected(territory.shops, correction)
+    shop.neighborhood = single_spaced(shop.neighborhood)
+    before = bookings(territory)
+    territory.save_shop(shop)
+    expect before.all(was => bookings(territory).has(was))
+    other.save_shop(shop)
+    expect other.shops.sorted_by(it => it.id) == territory.shops.sorted_by(it => it.id)
   }
 }

@@ -2,7 +2,7 @@
 import unicode
 import ./cycle { Frequency, Weekday }
 import ./merge { merged, merged_days }
-import ./shop { CallMinutes, Name, Shop, Units }
+import ./shop { CallMinutes, Name, Shop, Units, single_spaced }
 
 const max_name_length = 80
 
@@ -50,7 +50,7 @@ pub fn Entry.to_shop(self, id: Int) -> Shop? {
   Shop {
     id,
     name: try read_name(@name),
-    neighborhood: try read_name(@neighborhood),
+    neighborhood: try read_neighborhood(@neighborhood),
     weekly_sales: try read_units(@weekly_sales),
     shelf: try read_units(@shelf),
     call_minutes: try read_minutes(@call_minutes),
@@ -64,7 +64,7 @@ pub fn Entry.problem(self, field: Field) -> Text? {
   match field {
     :name if read_name(@name) is none =>
       "Give the shop a name, of up to {max_name_length} characters."
-    :neighborhood if read_name(@neighborhood) is none =>
+    :neighborhood if read_neighborhood(@neighborhood) is none =>
       "Name its neighborhood, in up to {max_name_length} characters."
     :weekly_sales if read_units(@weekly_sales) is none =>
       "Sales must be a whole number from 0 to 100,000."
@@ -79,6 +79,8 @@ fn read_name(typed: Str) -> Name? {
   name = unicode.trim(typed)
   if name.char_count() > max_name_length { none } else { Name.of(name) }
 }
+
+fn read_neighborhood(typed: Str) -> Name? { read_name(single_spaced(typed)) }
 
 fn read_units(typed: Str) -> Units? { Units.of(try read_number(typed)) }
 

@@ -1,9 +1,8 @@
 // Chooses each shop's days. It first tries to save as many sales as it can, and then to even out
 // the days and keep neighbors together. It's a search, so it may not find the very best plan.
 import random { Rng }
-import unicode
 import ./calendar { Calendar }
-import ./shop { Shop }
+import ./shop { Shop, place_key }
 import ./work_week { WorkWeek }
 import ./workload { Slot, Workload, overrun_cost, slots_for }
 
@@ -43,6 +42,13 @@ pub fn repair(shops: [Shop], work: WorkWeek, before: [Shop] = []) -> Calendar {
   // Nobody has been told these days yet, so they may be moved freely.
   planner.search(without_days.filter(at => planner.load.slots[at] is not none))
   planner.even_out(copy planner.by_merit, overrun_cost(minutes_worth_a_move))
+  planner.fill()
+  Calendar(planner.load.proposal(shops), work)
+}
+
+// Finds days for the shops that have none, where there's room without moving anyone.
+pub fn fill(shops: [Shop], work: WorkWeek) -> Calendar {
+  var planner = Planner(shops, work)
   planner.fill()
   Calendar(planner.load.proposal(shops), work)
 }
@@ -120,7 +126,7 @@ fn Planner.take_back(edit self, shops: [Shop], before: [Shop]) -> List<Size> {
     usual = @options[at].first_where(
       slot => slot.frequency == was.frequency and slot.first == was.first_day
     )
-    has_moved = unicode.name_key(shops[at].neighborhood) != unicode.name_key(was.neighborhood)
+    has_moved = place_key(shops[at].neighborhood) != place_key(was.neighborhood)
     if usual is some(slot) and not has_moved and @load.added_cost(at, slot) is not none {
       @load.set(at, slot)
     } else {

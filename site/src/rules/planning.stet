@@ -1,5 +1,4 @@
 // Runs the planner on a board's shops. Nothing is taken from it but days, and those are checked.
-import unicode
 import ./calendar { Calendar }
 import ./cycle { Weekday }
 import ./plan { a_plan_is_one_by_any_names, are_alike, fits, is_plan }
@@ -71,15 +70,14 @@ pub fn only_corrects(now: [Shop], was: [Shop]) -> Bool {
         == (shop.id, shop.frequency, shop.call_minutes)
       and now[at].closed.all(day => shop.closed.has(day))
       and shop.closed.all(day => now[at].closed.has(day))
-      and unicode.name_key(now[at].neighborhood) == unicode.name_key(shop.neighborhood)
+      and place_key(now[at].neighborhood) == place_key(shop.neighborhood)
     if not is_same { return false }
   }
 
   true
 }
 
-// Gives each shop the day that it had `before`. The planner isn't asked, since it would take the
-// chance to move others.
+// Gives each shop the day that it had `before`. A repair would take the chance to move others.
 pub fn corrected(shops: [Shop], work: WorkWeek, before: [Shop]) -> List<Shop> {
   proved require is_plan(before, work) and all_ask_the_same(shops, before)
   proved require if is_spelled_one_way(before) { is_spelled_one_way(shops) }
@@ -93,10 +91,14 @@ pub fn corrected(shops: [Shop], work: WorkWeek, before: [Shop]) -> List<Shop> {
   kept = List.filled_by(shops.size, at => Shop { ..shops[at], first_day: before[at].first_day })
   prove if is_spelled_one_way(before) { are_alike(kept, before) }
   proof a_plan_is_one_by_any_names(kept, before, work)
-  planned = Calendar(kept, work).planned_shops()
+  if Calendar(kept, work).planned_shops() == kept { return kept }
+
+  // A shop has joined another spelling of its neighborhood. If that saves a drive, the time goes to
+  // those that were left out.
+  planned = plan_by(kept, work, planner.fill).planned_shops()
   if keeps_every_day(planned, before) { return planned }
 
-  // A shop that's respelled may leave a neighbor behind, and its day has no time for two drives.
+  // It would leave a neighbor behind, on a day that has no time for two drives. So it has to wait.
   as_spelled =
     List.filled_by(kept.size, at => Shop { ..kept[at], neighborhood: before[at].neighborhood })
   prove are_alike(as_spelled, before)

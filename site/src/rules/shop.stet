@@ -25,11 +25,21 @@ pub data Shop {
 pub Shop is Json
 
 // Any run of spaces becomes one, and those at either end go. A tab or a no-break space counts too.
-pub fn single_spaced(text: Str) -> Text { unicode.words(text).join(" ") }
+pub fn single_spaced(text: Str) -> Text {
+  // An import asks this of every pair of shops, and most names have nothing to change.
+  if text.bytes.all(byte => byte is ' '..='~') and not text.contains("  ") { return text.trim() }
+  unicode.words(text).join(" ")
+}
 
-// Two spellings are of one neighborhood if they have the same key.
-pub fn place_key(neighborhood: Str) -> Text { unicode.name_key(single_spaced(neighborhood)) }
+// Only a board that an older page saved has a neighborhood that isn't.
+pub fn is_single_spaced(neighborhood: Str) -> Bool { single_spaced(neighborhood) == neighborhood }
 
+// Two spellings are of one neighborhood if they have the same key. A blank one has none.
+pub fn place_key(neighborhood: Str) -> Name? {
+  Name.of(unicode.name_key(single_spaced(neighborhood)))
+}
+
+expect place_key(" Old Town ") == "old town" and place_key("Old  Town") == "old town"
 expect place_key(" Old \t\u{a0}TOWN") == "old town" and place_key("OldTown") == "oldtown"
 
 // The units that customers ask for in one cycle.

@@ -3,7 +3,7 @@ import csv
 import ./cycle { Frequency, Weekday }
 import ./entry { Entry, Field }
 import ./shop { Shop }
-import ./territory { identity_of }
+import ./territory { Identity, by_identity, identity_of }
 
 // The planner is built for one salesperson's shops, and a much longer file would stall the page.
 const max_rows = 2000
@@ -64,11 +64,11 @@ pub fn read(text: Str, known: [Shop]) -> Reading {
 fn read_rows(text: Str, known: [Shop]) -> Reading {
   separator = csv.guess_separator(text)
   repaired = csv.repair(text, separator)
-  var rows = csv.reader(repaired, separator), reading = Reading {}, seen = Set<(Text, Text)>()
+  var rows = csv.reader(repaired, separator), reading = Reading {}, seen = Set<Identity>()
   headings: List<Text> = if rows.next() { copy rows.row } else { [] }
   columns = if headings.is_empty() { [] } else { read_headings(headings) }
   var filled = Set<Size>()
-  by_identity = Map.of(known, shop => (identity_of(shop.name, shop.neighborhood), shop))
+  known_shops = by_identity(known)
   while rows.next() {
     if rows.row.all(cell => cell.is_blank()) { continue }
     if reading.shops.size + reading.problems.size == max_rows {
@@ -79,7 +79,7 @@ fn read_rows(text: Str, known: [Shop]) -> Reading {
       if not cell.is_blank() { filled.add(at) }
     }
 
-    shop = read_shop(rows.row, columns, by_identity) catch problem {
+    shop = read_shop(rows.row, columns, known_shops) catch problem {
       reading.problems.push("Row {rows.row_number}: {problem.message}")
       continue
     }
@@ -136,7 +136,7 @@ fn read_headings(headings: [Text]) -> List<Column?> {
   columns
 }
 
-fn read_shop(row: [Text], columns: [Column?], known: Map<(Text, Text), Shop>) -> Shop {
+fn read_shop(row: [Text], columns: [Column?], known: Map<Identity, Shop>) -> Shop {
   // An unquoted comma would shift the cells, and put a number under the wrong heading. The cell
   // that it pushes off the end may be a blank one.
   if row.size > columns.size {

@@ -11,7 +11,7 @@ import ./planning {
   only_corrects, differ_only_in_days, drops_nobody, fitted_in, repaired, replanned,
 }
 import ./sample
-import ./shop { Name, Shop, place_key }
+import ./shop { Name, Shop, is_single_spaced, place_key }
 import ./suggestion { Suggestion }
 import ./work_week { WorkWeek }
 
@@ -42,7 +42,9 @@ pub type Territory {
   // Nothing else touches the hours or the prices.
   claim every method except [set_settings] { @settings == old @settings }
   // No change makes two neighborhoods of one.
-  claim every pub method { if is_spelled_one_way(old @shops) { is_spelled_one_way(@shops) } }
+  claim every pub method {
+    if is_spelled_one_way(old @shops) { is_spelled_one_way(@shops) }
+  }
   // A change takes no shop off the calendar. Each of the exceptions says which ones it may.
   claim every pub method except [
     clear,
@@ -165,14 +167,22 @@ pub fn Territory.neighborhoods(self) -> List<Name> {
   names
 }
 
-// The shop that has this name in this neighborhood, however either is capitalized.
+// The shop that has this name in this neighborhood, whatever their capitals and its spacing.
 pub fn Territory.namesake(self, shop: Shop) -> Shop? {
-  identity = identity_of(shop.name, shop.neighborhood)
-  @shops.first_where(other => identity_of(other.name, other.neighborhood) == identity)
+  by_identity(@shops).get(identity_of(shop.name, shop.neighborhood))
 }
 
-pub fn identity_of(name: Str, neighborhood: Str) -> (Text, Text) {
-  (unicode.name_key(name), unicode.name_key(neighborhood))
+pub data Identity { name: Text, place: Name? }
+
+pub fn identity_of(name: Str, neighborhood: Str) -> Identity {
+  Identity { name: unicode.name_key(name), place: place_key(neighborhood) }
+}
+
+// An older board may have a shop twice, in two spacings of its neighborhood. The single-spaced one
+// is put in last, so it's the one that's found.
+pub fn by_identity(shops: [Shop]) -> Map<Identity, Shop> {
+  ordered = shops.sorted_by(shop => (is_single_spaced(shop.neighborhood), shop.id))
+  Map.of(ordered, shop => (identity_of(shop.name, shop.neighborhood), shop))
 }
 
 // Replaces the shop that has this id. If there's none, it's added at the top of its column.
@@ -292,10 +302,34 @@ fn spelling_of(shop: Shop, others: [Shop]) -> Name {
     }
   }
 
-  key = unicode.name_key(shop.neighborhood)
-  neighbor: read Shop? =
-    others.first_where(other => other.id != shop.id and unicode.name_key(other.neighborhood) == key)
-  neighbor?.neighborhood else shop.neighborhood
+  key = place_key(shop.neighborhood)
+  var oddly_spaced = List<Shop>(), was_single_spaced = false
+  for at, other in others {
+    invariant every done in others[..at] {
+      done.id == shop.id
+        or place_key(done.neighborhood) != key
+        or not is_single_spaced(done.neighborhood) and oddly_spaced.has(done)
+    }
+
+    invariant if was_single_spaced {
+      any own in others {
+        place_key(own.neighborhood) == key and is_single_spaced(own.neighborhood)
+      }
+    }
+
+    if place_key(other.neighborhood) != key { continue }
+    if is_single_spaced(other.neighborhood) {
+      if other.id != shop.id { return other.neighborhood }
+      was_single_spaced = true
+    } else if other.id != shop.id {
+      oddly_spaced.push(other)
+    }
+  }
+
+  // An older board's odd spacing only stands while there's no single-spaced spelling to join.
+  if was_single_spaced { return shop.neighborhood }
+  oddly_spaced.min_by(other => (other.neighborhood.size, other.id))?.neighborhood
+    else shop.neighborhood
 }
 
 pub fn Territory.remove_shop(edit self, id: Int) {

@@ -165,6 +165,23 @@ test "a card's place doesn't decide which of two equal shops gets a day that's f
   expect territory.calendar().left_out().map(shop => shop.id) == [3]
 }
 
+test "a card's place doesn't decide who gets the time that joining two spellings frees" (
+  is_dragged: Bool,
+) {
+  shops = [
+    Shop { ..shop_in("Old  Town", 1, :weekly), first_day: 0 },
+    Shop { ..shop_in("Old Town", 2, :weekly), first_day: 0 },
+    shop_in("Old Town", 3, :weekly),
+    shop_in("Old Town", 4, :weekly),
+  ]
+  settings = Settings { work: mondays_only(70), week_one: date("2027-03-03") }
+  var territory =
+    Territory.open(SavedTerritory { shops, settings, next_id: 5 }) else panic("it isn't damaged")
+  if is_dragged { territory.move_shop(4, :weekly, before: 3) }
+  territory.save_shop(shop_in("Old Town", 1, :weekly))
+  expect territory.calendar().left_out().map(shop => shop.id) == [4]
+}
+
 test "a suggestion can't be applied once the board has changed" {
   var territory = three_shops()
   found = copy trades.suggest(territory.calendar())[0]

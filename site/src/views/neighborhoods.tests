@@ -73,3 +73,41 @@ test "the form offers the neighborhood that's typed with a double space, and sav
   tab.click("Save")
   expect spellings(tab) == ["New Town"]
 }
+
+test "a shop doesn't leave its neighbors behind on a board that only has the double space" {
+  tab = open_mondays([weekly(1, "Anna", "Old  Town", 0), weekly(2, "Bo", "Old  Town", none)])
+  tab.click(card(1, ".shop-name"))
+  tab.type("Name", "Anne")
+  tab.click("Save")
+  expect spellings(tab) == ["Old  Town", "Old  Town"] and days(tab) == ["Every Mon", "Every Mon"]
+}
+
+test "a shop waits to join if its day has no time for a second drive, and an import joins them all" {
+  tab = open_mondays([
+    weekly(1, "Anna", "Old  Town", 0),
+    weekly(2, "Bo", "Old  Town", 0),
+    weekly(3, "Cy", "Old Town", none),
+  ])
+  tab.click(card(1, ".shop-name"))
+  tab.type("Name", "Anne")
+  tab.click("Save")
+  expect tab.texts(card(1, ".shop-name")) == ["Anne"]
+  expect spellings(tab) == ["Old  Town", "Old  Town", "Old Town"]
+  expect days(tab) == ["Every Mon", "Every Mon", "Doesn't fit"]
+
+  paste_shops(tab, "Name,Area,Sales,Shelf\nAnne,Old  Town,10,40\nBo,Old  Town,10,40")
+  tab.click("Import")
+  expect spellings(tab) == ["Old Town", "Old Town", "Old Town"]
+  expect days(tab) == ["Every Mon", "Every Mon", "Doesn't fit"]
+}
+
+test "of a shop that's on the board in both spellings, the single-spaced one is updated" {
+  shops = [weekly(1, "Anna", "Old Town", 0), weekly(2, "Anna", "Old  Town", none)]
+  tab = open_mondays(each(shops[..], shops.reversed()[..]))
+  paste_shops(tab, "Name,Area,Sales,Shelf\nAnna,Old  Town,42,40")
+  tab.click("Import")
+  expect tab.texts(card(1, ".loss")) == ["−$8"] and tab.texts(card(2, ".loss")) == ["−$40"]
+  tab.click(card(2, ".shop-name"))
+  tab.click("Save")
+  expect tab.texts(css(".field-error")) == ["That neighborhood already has a shop of this name."]
+}

@@ -6,7 +6,7 @@ import widgets/dialog
 import widgets/toasts
 import ../rules/cycle { Frequency }
 import ../rules/entry { Entry, Field }
-import ../rules/shop { Shop }
+import ../rules/shop { Shop, single_spaced }
 import ../state
 import ./parts { DayPicker, Place, ShelfChart }
 import ./words
@@ -170,7 +170,7 @@ view TextField(field: Field, label: Str, edit text: Text, problem: Text?, ...inp
 
 view NeighborhoodField(edit text: Text, problem: Text?) {
   live matches: List<Text> = state.neighborhoods
-    .filter(name => text_search.contains(name, @text.trim()))
+    .filter(name => text_search.contains(name, single_spaced(@text)))
     .map(name => Text(name))
 
   <div class="field">
