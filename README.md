@@ -18,7 +18,7 @@ It opens on a sample of 200 shops. Add your own one at a time, or import them fr
 
 Any change can be undone, up to 100 steps, until the page is reloaded or another tab changes the board. The ⋯ menu downloads the shops and their columns as CSV, though not their days or the settings.
 
-The ⋯ menu also downloads a **backup**, which has every shop with its column and days, the cards' order and all the settings. Restoring one asks first, and one Undo takes it back. A file is refused, with the reason, if it isn't a backup, is damaged, or has days that break a rule of the calendar.
+The ⋯ menu also downloads a **backup**, which has every shop with its column and days, the cards' order and all the settings. Restoring one asks first, and one Undo takes it back. A file is refused, with the reason, if it isn't a backup, is damaged, or has days that break a rule of the calendar. A checksum shows the damage, so a backup that's been edited is refused too.
 
 An open form takes another tab's changes to the fields that you haven't touched. A tab that has missed a save shows the newer board, and asks you to make your change again.
 
@@ -81,6 +81,11 @@ These are **proved** of the board, through any changes ([territory.stet](site/sr
 - "Rank them for me" gives each unranked shop the fewest visits that lose no more than weekly ones would, unless it's marked never to be suggested. It changes no other shop's column.
 - A board that's called a sample has no shop whose name isn't one of the sample's.
 
+These are **proved** of backups ([backup.stet](site/src/rules/backup.stet)):
+
+- The backup of any board reads back as exactly that board.
+- Any other file is refused, or gives just the board that it holds, whose days keep the calendar's rules. No day is mended or filled in.
+
 These are **proved** of suggestions, because each is checked before it's shown ([suggestion.stet](site/src/rules/suggestion.stet)). The check is proved to pass any that keeps the first rule and saves sales, or saves time with no loss.
 
 - A suggestion changes nothing but columns and days. It takes no shop off the calendar, and doesn't change the column of one that's unranked or marked never to be suggested. Any shop that it moves gets its visits, and one that stays in its column keeps its days.
@@ -101,6 +106,7 @@ The proofs stop at those values, and at the record that's handed to the browser'
 - "Try to fit them in" finds room, and leaves no shop on a new day while its old one could still hold it.
 - Good suggestions are found. They don't run out while a promotion fits as things are, and "See all trades" has something to offer whenever a trade is listed.
 - That each control makes the right change, and what the page draws: the figures, cards, charts, calendar, clock times, and the names of the shops that didn't fit, with the reason. Page tests read those back against answers that were worked out by hand.
+- Downloading and restoring a backup, the reason that's given for a refusal, and that a file with a lost or changed byte never restores as another board.
 - Dragging, where a card lands, the forms, dates, undo, the saved text, two tabs at once, and CSV, including that an import reads every row and names every column that it skips.
 
 ## The code

@@ -8,6 +8,7 @@ import widgets/tooltips { Tooltips }
 import ./state
 import ./views/board { Board }
 import ./views/import_form { ImportDialog }
+import ./views/restore_form { RestoreDialog }
 import ./views/settings_form { SettingsDialog }
 import ./views/shop_form { ShopDialog }
 import ./views/shop_table { ShopTable }
@@ -67,6 +68,7 @@ view Page() {
       if state.territory.shops.is_empty() { <Welcome/> } else { <Screens screen={@screen}/> }
     </main>
     <ImportDialog/>
+    <RestoreDialog/>
     <ConfirmDialog/>
     <ShopDialog/>
     <ToastList/>

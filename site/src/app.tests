@@ -1,5 +1,5 @@
 import test_tabs { BrowserTab, css, open_blank_tab, open_tab, role }
-import ./views/fixture { columns, four_shops, open_with }
+import ./views/fixture { choose_backup, columns, download_backup, four_shops, open_with }
 import ./views/words
 
 with test_tabs
@@ -109,7 +109,7 @@ fn minutes(text: Str) -> Int {
   numbers[0] * 60 + (numbers.get(1) else 0)
 }
 
-test "the largest file, at the highest price, is planned and added up" {
+test "the largest file, at the highest price, is planned, added up and backed up" {
   set_time_limit(120s)
   var territory = four_shops()
   territory.settings.unit_price = 999_999.99
@@ -126,6 +126,15 @@ test "the largest file, at the highest price, is planned and added up" {
   expect tab.texts(css(".summary dt + dd"))
     == ["$799,991,992,000,080.00", "14 h 40", "1 h 50", "12 of 2000"]
   expect tab.count(css("section.left-out .shop-name")) == 1988
+
+  saved = tab.stored(:local, "territory")
+  file = download_backup(tab)
+  tab.click("Try to fit them in")
+  expect tab.stored(:local, "territory") == saved
+  tab.click("Undo")
+  choose_backup(tab, file.body)
+  tab.click("Restore")
+  expect tab.stored(:local, "territory") == saved
 }
 
 test "random use breaks nothing" {

@@ -1,5 +1,5 @@
 import json
-import test_tabs { BrowserTab, css, open_blank_tab }
+import test_tabs { BrowserTab, TestFile, css, open_blank_tab }
 import time
 import ../rules/cycle { Weekday }
 import ../rules/shop { Shop }
@@ -96,4 +96,18 @@ pub fn paste_shops(tab: BrowserTab, text: Str) {
   tab.click("More")
   tab.click("Import shops…")
   tab.paste("Paste cells from a spreadsheet, or drop a CSV file", text)
+}
+
+pub fn download_backup(tab: BrowserTab) -> TestFile {
+  tab.click("More")
+  tab.click("Download a backup")
+  tab.downloads().last() else panic("nothing was downloaded")
+}
+
+// Stops short of pressing Restore.
+pub fn choose_backup(tab: BrowserTab, body: [u8]) {
+  tab.add_file("backup.json", "application/json", body)
+  tab.click("More")
+  tab.click("Restore a backup…")
+  tab.drop_files(css(".drop-zone"), ["backup.json"])
 }

@@ -3,10 +3,12 @@ import browser
 import icons { Icon }
 import widgets/dialog
 import widgets/menus { Menu, MenuItem }
+import ../rules/backup
 import ../rules/spreadsheet
 import ../rules/territory { Territory }
 import ../state
 import ./import_form { import_shops }
+import ./restore_form { restore_backup }
 import ./shop_form { add_shop }
 
 action clear_board() {
@@ -31,6 +33,10 @@ fn download_shops() {
   Files.download(File(["\u{feff}", spreadsheet.write(state.territory.shops)], "shops.csv"))
 }
 
+fn download_backup() {
+  Files.download(File([backup.write(state.territory)], "shop-rounds-backup-{state.today}.json"))
+}
+
 pub view MoreMenu() {
   is_empty = state.territory.shops.is_empty()
 
@@ -38,6 +44,8 @@ pub view MoreMenu() {
     view label() { <Icon name={icons.ellipsis}/> }
     <MenuItem on.click={import_shops()}>"Import shops…"</MenuItem>
     <MenuItem disabled={is_empty} on.click={download_shops()}>"Download shops as CSV"</MenuItem>
+    <MenuItem disabled={is_empty} on.click={download_backup()}>"Download a backup"</MenuItem>
+    <MenuItem on.click={restore_backup()}>"Restore a backup…"</MenuItem>
     <MenuItem disabled={is_empty} on.click={clear_board()}>"Remove all shops…"</MenuItem>
   </Menu>
 }

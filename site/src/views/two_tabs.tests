@@ -5,7 +5,7 @@ import time
 import ../rules/shop { Shop }
 import ../rules/territory { SavedTerritory, Settings }
 import ../rules/work_week { WorkWeek }
-import ./fixture { card, four_shops, open_with, paste_shops }
+import ./fixture { card, choose_backup, download_backup, four_shops, open_with, paste_shops }
 
 with test_tabs
 
@@ -170,11 +170,13 @@ type Change =
   | rank
   | suggestion
   | trades
+  | fit_in
   | replan
   | save
   | delete
   | settings
   | file
+  | restore
   | clear
 
 // Stops short of the press that makes the change, and returns its target.
@@ -193,6 +195,12 @@ fn get_ready(tab: BrowserTab, change: Change) -> Text {
       tab.click("See all trades")
       "Apply them all"
     }
+    :fit_in => {
+      tab.click("Hours and prices")
+      tab.type("Day ends", "08:45")
+      tab.click("Save")
+      "Try to fit them in"
+    }
     :replan => {
       tab.click(role(:tab, "Calendar"))
       "Replan"
@@ -210,6 +218,10 @@ fn get_ready(tab: BrowserTab, change: Change) -> Text {
     :file => {
       paste_shops(tab, "Name,Area,Sales,Shelf\nEdda,Hill,1,1")
       "Import"
+    }
+    :restore => {
+      choose_backup(tab, download_backup(tab).body)
+      "Restore"
     }
     :clear => {
       tab.click("More")
