@@ -31,6 +31,12 @@ pub Frequency is Json
 
 pub const ranked: List<Frequency> = [:weekly, :fortnightly, :monthly]
 
+// Every cycle has the same visits, so choosing one only changes the dates.
+pub table Cycle | label: Str   | days_later: Int {
+  this          | "This cycle" | 0
+  next          | "Next cycle" | days
+}
+
 // The days from one visit to the next.
 pub fn Frequency.gap(self) -> Int {
   claim self == :unranked or result * @visits == days

@@ -4,7 +4,7 @@ import json { Json }
 import time
 import unicode
 import ./calendar { Calendar }
-import ./cycle { Day, Frequency }
+import ./cycle { Cycle, Day, Frequency }
 import ./plan { a_plan_is_one_in_any_order, all_ask_no_more, asking_no_more_still_fits, is_plan }
 import ./planning {
   all_ask_the_same, asks_the_same, books_somebody, corrected, has_same_days, is_spelled_one_way,
@@ -459,10 +459,12 @@ pub fn Settings.next_working_day(self, today: time.Date) -> Day {
   days.first_where(day => day >= now) else (days.first() else now)
 }
 
-// The date of a day in the cycle that has the next working day.
-pub fn Settings.date_of(self, day: Day, today: time.Date) -> time.Date? {
+// The date of a day in a cycle. This cycle is the one that has the next working day.
+pub fn Settings.date_of(self, day: Day, shown: Cycle, today: time.Date) -> time.Date? {
   is_cycle_over = @next_working_day(today) < @day_of(today)
-  today.plus_days(day - @day_of(today) + if is_cycle_over { cycle.days } else { 0 })
+  today.plus_days(
+    day - @day_of(today) + shown.days_later + if is_cycle_over { cycle.days } else { 0 }
+  )
 }
 
 pub fn Settings.day_of(self, date: time.Date) -> Day {

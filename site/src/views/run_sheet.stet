@@ -1,24 +1,24 @@
 // One day's calls, with their times.
 import locale
-import ../rules/cycle { Day, week_of, weekday_of }
+import ../rules/cycle { Cycle, Day, week_of, weekday_of }
 import ../rules/itinerary { legs_of }
 import ../state
 import ./parts { tint_of }
 import ./shop_form { ShopLink }
 import ./words
 
-pub fn date_text(day: Day) -> Text {
-  locale.date(state.settings.date_of(day, state.today) else return "", :month_and_day)
+pub fn date_text(day: Day, shown: Cycle) -> Text {
+  locale.date(state.settings.date_of(day, shown, state.today) else return "", :month_and_day)
 }
 
 pub fn day_title(day: Day) -> Text { "{weekday_of(day).label}, week {week_of(day)}" }
 
-pub view RunSheet(day: Day, search: Str = "") {
+pub view RunSheet(day: Day, shown: Cycle, search: Str = "") {
   round = state.calendar.rounds[day]
   start = state.settings.start_minute
 
   <article class="run-sheet">
-    <h2>{day_title(day)} " " <small>{date_text(day)}</small></h2>
+    <h2>{day_title(day)} " " <small>{date_text(day, shown)}</small></h2>
     <p class="muted">
       if round.stops.is_empty() {
         "There are no visits on this day."

@@ -35,6 +35,8 @@
 }
 
 @media (max-width: 700px) {
+  .segmented { flex: 1 0 100% }
+  .segmented button { flex: 1 }
   .weeks { grid-template-columns: repeat(2, minmax(0, 1fr)); grid-auto-rows: auto }
   .weeks h2 { grid-column: 1 / -1; margin-top: 8px; writing-mode: horizontal-tb; rotate: none; text-align: start }
 }

@@ -1,6 +1,6 @@
 // The calendar's four weeks, beside the run sheet for the day that's chosen.
 import icons { Icon }
-import ../rules/cycle { Day, Weekday, day_at }
+import ../rules/cycle { Cycle, Day, Weekday, day_at }
 import ../rules/itinerary { Leg, legs_of }
 import ../state
 import ./parts { Place, SearchField, tint_of }
@@ -10,6 +10,7 @@ import ./words
 
 pub view Weeks() {
   var search = ""
+  var shown = Cycle.this
   var picked: Day? = none
   live weekdays = Weekday.all.filter(day => state.settings.work.days.has(day))
   live chosen = if @picked is some(day) and @weekdays.has(cycle.weekday_of(day)) {
@@ -27,6 +28,13 @@ pub view Weeks() {
     <section class="calendar" aria-label="Calendar">
       <div class="toolbar">
         <SearchField text={edit @search}/>
+        <div class="segmented" role="group" aria-label="Dates">
+          for choice in Cycle.all key choice {
+            <button aria-pressed={choice == @shown} on.click={@shown = choice}>
+              {choice.label}
+            </button>
+          }
+        </div>
         <button
           class="ghost end"
           data-tip="Search for a better plan. Many shops may change their day."
@@ -41,27 +49,33 @@ pub view Weeks() {
           <h2>"Week {week}"</h2>
           for weekday in @weekdays key weekday {
             day = day_at(week, weekday)
-            <DayTile day={day} search={@search} is_chosen={day == @chosen} on.choose={choose(day)}/>
+            <DayTile
+              day={day}
+              shown={@shown}
+              search={@search}
+              is_chosen={day == @chosen}
+              on.choose={choose(day)}
+            />
           }
         }
       </div>
     </section>
     <aside class="day" aria-label="The chosen day">
       <div id="day-top"></div>
-      <RunSheet day={@chosen} search={@search}/>
+      <RunSheet day={@chosen} shown={@shown} search={@search}/>
     </aside>
   </div>
   <div class="print-only sheets">
-    for day in state.calendar.work.cycle_days() { <RunSheet day={day}/> }
+    for day in state.calendar.work.cycle_days() { <RunSheet day={day} shown={@shown}/> }
   </div>
 }
 
-view DayTile(day: Day, search: Str, is_chosen: Bool, on.choose) {
+view DayTile(day: Day, shown: Cycle, search: Str, is_chosen: Bool, on.choose) {
   live legs = legs_of(state.calendar, day)
   live found = @legs
     .flat_map(leg => leg.calls.map(call => call.shop))
     .filter(shop => words.is_found(shop, search))
-  is_today = day == state.settings.day_of(state.today)
+  is_today = state.settings.date_of(day, shown, state.today) == state.today
 
   <button
     class="plain tile"
@@ -72,7 +86,8 @@ view DayTile(day: Day, search: Str, is_chosen: Bool, on.choose) {
   >
     <span class="heading">
       <span class="date" class.today={is_today} title={day_title(day)}>
-        <b>{cycle.weekday_of(day).short}</b> " " if is_today { "Today" } else { {date_text(day)} }
+        <b>{cycle.weekday_of(day).short}</b> " "
+        if is_today { "Today" } else { {date_text(day, shown)} }
       </span> " "
       <span class="length">{words.duration(state.calendar.rounds[day].minutes)}</span>
     </span>

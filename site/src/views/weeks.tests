@@ -79,6 +79,48 @@ test "once the cycle's last working day is over, the calendar has the next cycle
   expect tab.texts(tile(22, ".date")) == ["Tue Apr 20"]
 }
 
+// The first and last dates on the tiles, and then the same of the printed sheets.
+fn date_range(tab: BrowserTab) -> List<Text> {
+  tiles = tab.texts(css(".tile .date"))
+  tab.set_printing(true)
+  sheets = tab.texts(css(".sheets h2 small"))
+  tab.set_printing(false)
+  [tiles[0], tiles[19], sheets[0], sheets[19]]
+}
+
+fn printed_visits(tab: BrowserTab) -> List<Text> {
+  tab.set_printing(true)
+  visits = tab.texts(css(".sheets p, .sheets h3, .sheets li"))
+  tab.set_printing(false)
+  visits
+}
+
+test "the next cycle has the same visits 28 days later, on the screen and on paper" {
+  set_time_limit(120s)
+  var territory = four_shops()
+  territory.settings.work.days = [:monday, :tuesday, :wednesday, :thursday, :friday]
+  tab = open_calendar(territory)
+
+  // That's the last Friday, March 26.
+  wait(25 * 24h)
+  expect date_range(tab) == ["Mon Mar 1", "Fri Today", "Mar 1", "Mar 26"]
+  visits = printed_visits(tab)
+  tab.click(tile(0))
+  tab.click("Next cycle")
+  expect date_range(tab) == ["Mon Mar 29", "Fri Apr 23", "Mar 29", "Apr 23"]
+  expect tab.texts(css(".day h2")) == ["Monday, week 1 Mar 29"]
+  expect printed_visits(tab) == visits
+  expect tab.count(css(".today")) == 0 and tab.is_disabled("Undo")
+
+  wait(24h)
+  tab.reload()
+  tab.click(role(:tab, "Calendar"))
+  expect tab.texts(css(".segmented [aria-pressed=true]")) == ["This cycle"]
+  expect date_range(tab) == ["Mon Mar 29", "Fri Apr 23", "Mar 29", "Apr 23"]
+  tab.click("Next cycle")
+  expect date_range(tab) == ["Mon Apr 26", "Fri May 21", "Apr 26", "May 21"]
+}
+
 test "a printed run sheet has the whole of a long name" {
   var territory = four_shops()
   territory.shops[0].name = "Supermercado Nuestra Señora de Guadalupe, Sucursal Norte"
