@@ -12,7 +12,7 @@ A board that ranks shops into weekly, fortnightly and monthly visits, and turns 
 It opens on a sample of 200 shops. Add your own one at a time, or import them from a spreadsheet. An import offers to replace the sample, until the board has a shop that you named.
 
 - **Board.** Drag a shop to a column, or click its name to change it. Each card draws the shelf over four weeks, in red while it's empty. The suggestions beside the board say what each promotion or demotion would save.
-- **Calendar.** Click a day for its run sheet, search for a shop to see its days, or print all the sheets. It opens on this cycle, which is the one that has the next working day. "Next cycle" dates the tiles and sheets 28 days later, to print them early.
+- **Calendar.** Click a day for its run sheet, search for a shop to see its days, or print all the sheets. It always opens on this cycle, which is the one that has the next working day. "Next cycle" dates the tiles and sheets 28 days later, to print them early.
 - **Shops.** Sort and filter every shop's figures.
 - **Hours and prices** has the working days and hours, the time for a drive, and the price of a unit.
 
@@ -54,7 +54,7 @@ The brief leaves these open.
 - The cards' order may affect which suggestions are offered.
 - A row that runs past the headings stops an import.
 - A neighborhood that several shops share keeps its capitals, so they can't be corrected.
-- On a board that was saved with two spacings of a neighborhood, a shop waits to join the single-spaced one if leaving its neighbors would make a day too long, since a new name mustn't cost anyone a day. Importing them together joins them all. Shops that share a double-spaced name keep it while there's no single-spaced one to join.
+- On a board that was saved with two spacings of a neighborhood, a save that would otherwise change no days doesn't join the single-spaced one if leaving a neighbor behind would make a day too long. A new name mustn't cost anyone a day, so the shop waits, and so does the rest of its import. Importing the neighbors together joins them all. Shops that share a double-spaced name keep it while there's no single-spaced one to join.
 - A browser that's killed can lose its last minute of saves, and one whose data is cleared loses all but the backups that you've downloaded.
 
 ## The rules
@@ -72,7 +72,7 @@ These are **proved** of the board, through any changes ([territory.stet](site/sr
 
 - Its calendar is of its own shops and hours, and gives each shop just the day that's saved for it. What it saves opens as the same board.
 - Adding, changing, importing, moving or deleting shops leaves every other shop as it was, apart from its day, and takes none of them off the calendar. Nor does "Rank them for me" take any off. That holds whatever the planner does, since a plan that would drop a shop is turned down.
-- Saving a shop whose neighborhood, minutes, closed days and column are as they were changes no shop's days, and books nobody. The same goes for an import whose rows are all like that. A neighborhood's capitals and spacing don't count as a change, except that on a board with two spellings of one, joining them may book a shop that was left out.
+- Saving a shop whose neighborhood, minutes, closed days and column are as they were changes no shop's days, and books nobody. The same goes for an import whose rows are all like that. A neighborhood's capitals and spacing don't count as a change. On a board that has two spellings of one, it's only proved that every booked shop keeps its days, since joining them may make room for another.
 - No change gives a neighborhood a second spelling, on a board that has one of each. Which spellings count as the same is only tested.
 - "Try to fit them in" changes nothing but days, and takes no shop off the calendar. If it books nobody, it changes nothing.
 - A shop that's saved is on the board as it was entered, apart from its neighborhood's capitals and spacing. So is every row that's read from a file, if no two are for the same shop. Reading the rows is only tested.
@@ -84,7 +84,7 @@ These are **proved** of the board, through any changes ([territory.stet](site/sr
 These are **proved** of backups ([backup.stet](site/src/rules/backup.stet)):
 
 - The backup of any board reads back as exactly that board.
-- Any other file is refused, or gives just the board that it holds, whose days keep the calendar's rules. No day is mended or filled in.
+- Any file is either refused, or gives just the board that it holds, whose days keep the calendar's rules. No day is mended or filled in.
 
 These are **proved** of suggestions, because each is checked before it's shown ([suggestion.stet](site/src/rules/suggestion.stet)). The check is proved to pass any that keeps the first rule and saves sales, or saves time with no loss.
 
@@ -103,11 +103,12 @@ The proofs stop at those values, and at the record that's handed to the browser'
 - Days are balanced, and neighbors share them. The planner is a search, and may miss the best plan. On the sample, tests hold its days to within an hour of each other, and its drives to at most 56, where no plan has fewer than 48. Other boards of 200 shops, with 1 to 60 neighborhoods and 4 to 6 working days, are held to an hour too, and to a limit on drives, as is one of 2,000 ([balance.tests](site/src/rules/balance.tests)). So are shops that are imported or ranked together around a few that have days, except for one board whose days are 80 minutes apart even after a replan.
 - Days drift apart between replans. Tests hold them to two hours after many changes, and to three after "See all trades", which can't spend extra drives on evening them out. Replan does that, and moves nobody unless it gains something.
 - The cards' order doesn't affect what a later change or replan does, though it can affect which suggestions are offered. A shop stays on the calendar when it's changed in any way that the other booked shops leave room for. A board that was saved without some of its days opens with those that it showed. Tests make random changes to crowded boards to check these ([changes.tests](site/src/rules/changes.tests)).
+- A shop joins the single-spaced neighborhood, and an import finds it however that's spaced.
 - "Try to fit them in" finds room, and leaves no shop on a new day while its old one could still hold it.
 - Good suggestions are found. They don't run out while a promotion fits as things are, and "See all trades" has something to offer whenever a trade is listed.
 - That each control makes the right change, and what the page draws: the figures, cards, charts, calendar, clock times, and the names of the shops that didn't fit, with the reason. Page tests read those back against answers that were worked out by hand.
-- Downloading and restoring a backup, the reason that's given for a refusal, and that a file with a lost or changed byte never restores as another board.
-- Dragging, where a card lands, the forms, dates, undo, the saved text, two tabs at once, and CSV, including that an import reads every row and names every column that it skips.
+- Downloading and restoring a backup, the reason that's given for a refusal, and that a lost or changed byte doesn't restore as another board.
+- Dragging, where a card lands, the forms, both cycles' dates, undo, the saved text, two tabs at once, and CSV, including that an import reads every row and names every column that it skips.
 
 ## The code
 

@@ -7,8 +7,8 @@ import ./calendar { Calendar }
 import ./cycle { Cycle, Day, Frequency }
 import ./plan { a_plan_is_one_in_any_order, all_ask_no_more, asking_no_more_still_fits, is_plan }
 import ./planning {
-  all_ask_the_same, asks_the_same, books_somebody, corrected, has_same_days, is_spelled_one_way,
-  only_corrects, differ_only_in_days, drops_nobody, fitted_in, repaired, replanned,
+  all_ask_the_same, asks_the_same, books_somebody, corrected, differ_only_in_days, drops_nobody,
+  fitted_in, has_same_days, is_spelled_one_way, only_corrects, repaired, replanned,
 }
 import ./sample
 import ./shop { Name, Shop, is_single_spaced, place_key }
@@ -424,7 +424,7 @@ pub fn Territory.apply(edit self, found: Suggestion) {
 // Nobody has a day to keep, so a full search can't upset anyone.
 fn Territory.has_no_plan(self) -> Bool { @shops.all(shop => shop.first_day is none) }
 
-// A change is made to a copy of the shops, which one of these three then takes.
+// A change is made to a copy of the shops, which `corrected` or one of these three then takes.
 fn Territory.reorder_to(edit self, take shops: List<Shop>) {
   proved require is_permutation(shops, @shops)
   claim identical(self, Territory { ..old self, shops: old shops })
