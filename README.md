@@ -12,13 +12,13 @@ A board that ranks shops into weekly, fortnightly and monthly visits, and turns 
 It opens on a sample of 200 shops. Add your own one at a time, or import them from a spreadsheet. An import offers to replace the sample, until the board has a shop that you named.
 
 - **Board.** Drag a shop to a column, or click its name to change it. Each card draws the shelf over four weeks, in red while it's empty. The suggestions beside the board say what each promotion or demotion would save.
-- **Calendar.** Click a day for its run sheet, search for a shop to see its days, or print all the sheets. It always opens on this cycle, which is the one that has the next working day. "Next cycle" dates the tiles and sheets 28 days later, to print them early.
+- **Calendar.** Click a day for its run sheet, search for a shop to see its days, or print all the sheets. It always opens on this cycle, which is the one that has the next working day. "Next cycle" dates the tiles and sheets 28 days later, to print them early. "Shops to tell" lists the shops whose days have changed.
 - **Shops.** Sort and filter every shop's figures.
 - **Hours and prices** has the working days and hours, the time for a drive, and the price of a unit.
 
-Any change can be undone, up to 100 steps, until the page is reloaded or another tab changes the board. The ⋯ menu downloads the shops and their columns as CSV, though not their days or the settings.
+Any change can be undone, up to 100 steps, until the page is reloaded or another tab changes the board. The ⋯ menu downloads the shops and their columns as CSV, with their pins, though not the other shops' days or the settings.
 
-The ⋯ menu also downloads a **backup**, which has every shop with its column and days, the cards' order and all the settings. Restoring one asks first, and one Undo takes it back. A file is refused, with the reason, if it isn't a backup, is damaged, or has days that break a rule of the calendar. A checksum shows the damage, so a backup that's been edited is refused too.
+The ⋯ menu also downloads a **backup**, which has every shop with its column, days and pin, what each was last told, the cards' order and all the settings. Restoring one asks first, and one Undo takes it back. A file is refused, with the reason, if it isn't a backup, is damaged, or has days that break a rule of the calendar. A checksum shows the damage, so a backup that's been edited is refused too.
 
 An open form takes another tab's changes to the fields that you haven't touched. A tab that has missed a save shows the newer board, and asks you to make your change again.
 
@@ -34,6 +34,21 @@ An import understands these headings, however they're capitalized, and needs the
 | Closed on | Closed days, Closed day, Closed |
 | Visits | Frequency |
 | Never suggest | |
+| Pinned to | |
+
+### Pins
+
+To promise a shop its days, choose them in its form, or drag it from a run sheet to a tile. Cards, the table and run sheets mark it with a pin.
+
+- A pinned shop is visited on just those days, until you unpin it, pin it elsewhere, change its column or delete it. Replans, suggestions and changes to other shops work around it.
+- If it fits there, no other booked shop moves. Otherwise unpinned shops move to make room, and none is dropped. If no room is found, or it's a closed day or a day off, the pin is refused with the reason, and nothing changes. New minutes, a new neighborhood or new closed days for a pinned shop are judged in the same way.
+- Unpinning moves nobody. A new column unpins a shop and says so, unless you choose new days too.
+- New hours, working days or drives are refused if the pinned shops alone wouldn't fit.
+- An import reads "Pinned to" in the cards' words. A blank cell unpins, and a file without the column keeps the pins. A file's pins are judged together, before its new shops. One that's refused, unreadable or wrong for its column stops the import.
+
+### Shops to tell
+
+These are the shops whose days aren't those that they had when you last pressed "Mark all as told". The calendar counts them, and lists them by neighborhood and then name, with their old and new days, which you can download as CSV. A new shop was last told "No visits". The sample starts with nobody to tell, and so does a board or a backup from before there were pins.
 
 ## What it assumes
 
@@ -43,9 +58,9 @@ The brief leaves these open.
 - **A day's length** is its visits, and one drive for each neighborhood. Every drive takes the same time, and there's no map. No breaks or holidays are planned.
 - **A neighborhood** is the same one whatever its capitals, and any run of spaces in it counts as one, as does a tab or a no-break space. A board that was saved with two spacings opens as it was, and a shop joins the single-spaced one when it's next saved or imported. The drive that this saves may make room for a shop that was left out.
 - **Monthly** means once in four weeks. A shop may close on several days.
-- **Shops keep their days.** A new name, sales, shelf or "Never suggest" changes nobody's days, and nor does an import that has nothing else. Any other change finds a day for the shop that changed, and moves others only to make room, relieve a long day or save driving. It takes none of them off the calendar, and the changed shop comes before any that was left out. A replan that finds a better plan may move or leave out any shop, and new working days, hours or drives are replans too. When time is short, a replan favors the shops whose visits save the most. A card's place in its column isn't a priority: the planner takes equal shops in the order that they were entered.
+- **Shops keep their days.** A new name, sales, shelf or "Never suggest" changes nobody's days, and nor does an import that has nothing else. Nor does adding, changing or deleting a shop that's unranked throughout. Any other change finds a day for the shop that changed, and moves others only to make room, relieve a long day or save driving. It takes none of them off the calendar, and the changed shop comes before any that was left out. A replan that finds a better plan may move or leave out any shop that isn't pinned, and new working days, hours or drives are replans too. When time is short, a replan favors the shops whose visits save the most. A card's place in its column isn't a priority: the planner takes equal shops in the order that they were entered.
 - **"Try to fit them in"** only makes room, by giving booked shops other days, and says how many it booked and moved. It may miss a way to make room that Replan finds.
-- **Suggestions** are trades that take no more time, then promotions that use spare hours, and then demotions that lose nothing. They leave unranked shops alone. A shop that didn't fit is booked as soon as there's room, and its time counts against the suggestion that made the room. So "See all trades" gives up its last few trades if it must, to take no more time.
+- **Suggestions** are trades that take no more time, then promotions that use spare hours, and then demotions that lose nothing. They leave unranked and pinned shops alone. A shop that didn't fit is booked as soon as there's room, and its time counts against the suggestion that made the room. So "See all trades" gives up its last few trades if it must, to take no more time.
 - **An import** has up to 2,000 rows, and one bad row stops it. A row is bad if a cell under a known heading can't be read, such as a "Never suggest" that isn't yes, no or blank, or if it runs past the end of the first row, even by a blank cell, since a stray comma may have shifted its cells. A row with a known name and neighborhood updates that shop.
 
 ## Its limits
