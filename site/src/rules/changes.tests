@@ -284,6 +284,29 @@ test "new names, sales, shelves and locks are saved, and change nobody's days" (
   }
 }
 
+test "a shop that's unranked throughout changes nobody's days" (
+  sketches: List<ShopSketch>,
+  hours: Hours,
+  added: ShopSketch,
+  changed: ShopSketch,
+) {
+  var territory = opened(saved_board(sketches, hours))
+  (before, id, by_file) = (bookings(territory), territory.next_id, each(false, true))
+  for (sketch, row_id) in [(added, 0), (changed, id)] {
+    row = Shop { ..shops_from([sketch])[0], id: row_id, frequency: :unranked, first_day: none }
+    if by_file {
+      territory.save_shops([row] + territory.shops.filter(shop => shop.id != id))
+    } else {
+      territory.save_shop(row)
+    }
+
+    expect bookings(territory) == before and territory.shops.has(Shop { ..row, id })
+  }
+
+  territory.remove_shop(id)
+  expect bookings(territory) == before and territory.shops.size == sketches.size
+}
+
 type Gap = space | tab | no_break
 
 table text_of(gap: Gap) -> Str {

@@ -74,17 +74,41 @@ pub proof fn a_plan_is_one_in_any_order(shops: [Shop], others: [Shop], work: Wor
   permutation_has_same_items(others, shops)
 }
 
-// They have the same days, ask for the same visits and have the same neighbors, whatever the shops
-// and their neighborhoods are called.
+pub spec fn ranked_in(shops: [Shop]) -> List<Shop> {
+  shops.filter(shop => shop.frequency != :unranked)
+}
+
+pub proof fn a_plan_is_one_with_any_unranked_shops(now: [Shop], was: [Shop], work: WorkWeek) {
+  require is_plan(was, work) and ranked_in(now) == ranked_in(was)
+  require every shop in now { shop.frequency != :unranked or shop.first_day is none }
+  claim is_plan(now, work)
+
+  prove every day: Day { due_on(now, day) == due_on(was, day) } by {
+    only_ranked_shops_are_due(now, day)
+    only_ranked_shops_are_due(was, day)
+  }
+}
+
+proof fn only_ranked_shops_are_due(shops: [Shop], day: Day) {
+  claim due_on(ranked_in(shops), day) == due_on(shops, day)
+
+  if shops.size > 0 { only_ranked_shops_are_due(shops[..shops.size - 1], day) }
+}
+
+// They have the same days and columns. The ranked ones ask for the same visits and have the same
+// neighbors, whatever the shops and their neighborhoods are called.
 pub spec fn are_alike(now: [Shop], was: [Shop]) -> Bool {
   now.size == was.size and every at, shop in was {
     now[at].first_day == shop.first_day
       and now[at].frequency == shop.frequency
-      and now[at].call_minutes == shop.call_minutes
-      and (every day: Weekday { now[at].closed.has(day) == shop.closed.has(day) })
-      and every other in 0..was.size {
-        (now[other].neighborhood == now[at].neighborhood)
-          == (was[other].neighborhood == shop.neighborhood)
+      and if shop.frequency != :unranked {
+        now[at].call_minutes == shop.call_minutes
+          and (every day: Weekday { now[at].closed.has(day) == shop.closed.has(day) })
+          and every other in 0..was.size {
+            was[other].frequency == :unranked
+              or (now[other].neighborhood == now[at].neighborhood)
+                == (was[other].neighborhood == shop.neighborhood)
+          }
       }
   }
 }
@@ -102,7 +126,7 @@ pub proof fn a_plan_is_one_by_any_names(now: [Shop], was: [Shop], work: WorkWeek
 
   prove every at in 0..was.size {
     every day: Day {
-      time_for(due_on(now, day) + [now[at]], work) == time_for(due_on(was, day) + [was[at]], work)
+      was[at].frequency == :unranked or time_for(due_on(now, day) + [now[at]], work) == time_for(due_on(was, day) + [was[at]], work)
     }
   } by {
     one_more_call(due_on(now, day), now[at], work)

@@ -47,13 +47,14 @@ pub spec fn has_same_days(now: [Shop], was: [Shop]) -> Bool {
   }
 }
 
-// It's the same shop, with the same neighborhood, minutes, closed days and column.
+// It's the same shop in the same column. Unless it's unranked, it has the same neighborhood, minutes
+// and closed days.
 pub spec fn asks_the_same(now: Shop, was: Shop) -> Bool {
-  now.id == was.id
-    and place_key(now.neighborhood) == place_key(was.neighborhood)
-    and now.call_minutes == was.call_minutes
-    and now.frequency == was.frequency
-    and every day: Weekday { now.closed.has(day) == was.closed.has(day) }
+  now.id == was.id and now.frequency == was.frequency and if was.frequency != :unranked {
+    place_key(now.neighborhood) == place_key(was.neighborhood)
+      and now.call_minutes == was.call_minutes
+      and every day: Weekday { now.closed.has(day) == was.closed.has(day) }
+  }
 }
 
 pub spec fn all_ask_the_same(now: [Shop], was: [Shop]) -> Bool {
@@ -66,15 +67,21 @@ pub fn only_corrects(now: [Shop], was: [Shop]) -> Bool {
 
   if now.size != was.size { return false }
   for at, shop in was {
-    is_same = (now[at].id, now[at].frequency, now[at].call_minutes)
-        == (shop.id, shop.frequency, shop.call_minutes)
-      and now[at].closed.all(day => shop.closed.has(day))
-      and shop.closed.all(day => now[at].closed.has(day))
-      and place_key(now[at].neighborhood) == place_key(shop.neighborhood)
-    if not is_same { return false }
+    if not corrects(now[at], shop) { return false }
   }
 
   true
+}
+
+fn corrects(now: Shop, was: Shop) -> Bool {
+  claim result == asks_the_same(now, was)
+
+  if now.id != was.id or now.frequency != was.frequency { return false }
+  if was.frequency == :unranked { return true }
+  now.call_minutes == was.call_minutes
+    and now.closed.all(day => was.closed.has(day))
+    and was.closed.all(day => now.closed.has(day))
+    and place_key(now.neighborhood) == place_key(was.neighborhood)
 }
 
 // Gives each shop the day that it had `before`. A repair would take the chance to move others.
@@ -85,7 +92,10 @@ pub fn corrected(shops: [Shop], work: WorkWeek, before: [Shop]) -> List<Shop> {
   claim every at, shop in shops {
     now = result[at]
     now == Shop { ..shop, neighborhood: now.neighborhood, first_day: now.first_day }
-      and (now.neighborhood == shop.neighborhood or now.neighborhood == before[at].neighborhood)
+      and (now.neighborhood == shop.neighborhood
+        or now.neighborhood == before[at].neighborhood
+          and shop.frequency != :unranked
+          and not is_spelled_one_way(before))
   }
 
   kept = List.filled_by(shops.size, at => Shop { ..shops[at], first_day: before[at].first_day })
@@ -99,8 +109,10 @@ pub fn corrected(shops: [Shop], work: WorkWeek, before: [Shop]) -> List<Shop> {
   if keeps_every_day(planned, before) { return planned }
 
   // It would leave a neighbor behind, on a day that has no time for two drives. So it has to wait.
-  as_spelled =
-    List.filled_by(kept.size, at => Shop { ..kept[at], neighborhood: before[at].neighborhood })
+  as_spelled = List.filled_by(kept.size, at => match kept[at].frequency {
+    :unranked => kept[at]
+    else => Shop { ..kept[at], neighborhood: before[at].neighborhood }
+  })
   prove are_alike(as_spelled, before)
   proof a_plan_is_one_by_any_names(as_spelled, before, work)
   as_spelled

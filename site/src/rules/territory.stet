@@ -5,7 +5,10 @@ import time
 import unicode
 import ./calendar { Calendar }
 import ./cycle { Cycle, Day, Frequency }
-import ./plan { a_plan_is_one_in_any_order, all_ask_no_more, asking_no_more_still_fits, is_plan }
+import ./plan {
+  a_plan_is_one_in_any_order, a_plan_is_one_with_any_unranked_shops, all_ask_no_more,
+  asking_no_more_still_fits, is_plan, ranked_in,
+}
 import ./planning {
   all_ask_the_same, asks_the_same, books_somebody, corrected, differ_only_in_days, drops_nobody,
   fitted_in, has_same_days, is_spelled_one_way, only_corrects, repaired, replanned,
@@ -78,6 +81,10 @@ spec fn is_entered(shop: Shop, now: Shop) -> Bool {
 // It's for one of these shops, and asks nothing new of the calendar.
 spec fn is_correction(shop: Shop, shops: [Shop]) -> Bool {
   any was in shops { asks_the_same(shop, was) }
+}
+
+spec fn is_new_and_unranked(shop: Shop, shops: [Shop]) -> Bool {
+  shop.frequency == :unranked and every was in shops { was.id != shop.id }
 }
 
 spec fn have_own_ids(shops: [Shop], next_id: Int) -> Bool {
@@ -192,10 +199,14 @@ pub fn Territory.save_shop(edit self, shop: Shop) {
   claim @shops.size
     == old @shops.size + if (old @shops).any(was => was.id == shop.id) { 0 } else { 1 }
   claim if is_correction(shop, old @shops) { has_same_days(@shops, old @shops) }
+  claim if is_new_and_unranked(shop, old @shops) { @shops[1..] == old @shops }
 
   var shops = copy @shops
-  if not replace_shop(edit shops, shop) { shops.insert(0, as_new(shop, @take_id(), shops)) }
-  if only_corrects(shops, @shops) {
+  is_new = not replace_shop(edit shops, shop)
+  if is_new { shops.insert(0, as_new(shop, @take_id(), shops)) }
+  if is_new and shop.frequency == :unranked {
+    @relist_to(shops)
+  } else if only_corrects(shops, @shops) {
     @shops = corrected(shops, @settings.work, before: @shops)
   } else {
     @repair_to(shops)
@@ -211,11 +222,15 @@ spec fn are_rows_for(rows: [Shop], territory: Territory) -> Bool {
   }
 }
 
+spec fn ask_nothing_new(rows: [Shop], shops: [Shop]) -> Bool {
+  every row in rows { is_correction(row, shops) or is_new_and_unranked(row, shops) }
+}
+
 // Does the same for a file's shops, but adds new ones at the bottom.
 pub fn Territory.save_shops(edit self, rows: [Shop]) {
   claim every was in old @shops { rows.any(row => row.id == was.id) or is_kept(was, @shops) }
-  claim if every row in rows { is_correction(row, old @shops) } {
-    has_same_days(@shops, old @shops)
+  claim if ask_nothing_new(rows, old @shops) {
+    has_same_days(@shops[..old @shops.size], old @shops)
   }
 
   // An import saves every row.
@@ -235,8 +250,9 @@ pub fn Territory.save_shops(edit self, rows: [Shop]) {
       shop.id >= old @next_id or @shops.any(was => was.id == shop.id)
     }
 
-    invariant if every other in rows { is_correction(other, @shops) } {
-      all_ask_the_same(shops, @shops)
+    invariant if ask_nothing_new(rows, @shops) {
+      all_ask_the_same(shops[..@shops.size], @shops)
+        and every place in @shops.size..shops.size { shops[place].frequency == :unranked }
     }
 
     invariant have_own_ids(shops, @next_id)
@@ -254,8 +270,10 @@ pub fn Territory.save_shops(edit self, rows: [Shop]) {
     if not replace_shop(edit shops, row) { shops.push(as_new(row, @take_id(), shops)) }
   }
 
-  if only_corrects(shops, @shops) {
-    @shops = corrected(shops, @settings.work, before: @shops)
+  (known, added) = (shops[..@shops.size], shops[@shops.size..])
+  if only_corrects(known, @shops) and added.all(shop => shop.frequency == :unranked) {
+    @shops = corrected(known, @settings.work, before: @shops)
+    @relist_to(@shops + added)
   } else if @has_no_plan() {
     @replan_to(shops)
   } else {
@@ -335,8 +353,13 @@ fn spelling_of(shop: Shop, others: [Shop]) -> Name {
 pub fn Territory.remove_shop(edit self, id: Int) {
   claim every was in old @shops { was.id == id or is_kept(was, @shops) }
   claim differ_only_in_days(@shops, (old @shops).filter(was => was.id != id))
+  claim if (old @shops).any(was => was.id == id and was.frequency == :unranked) {
+    @shops == (old @shops).filter(was => was.id != id)
+  }
 
-  @repair_to(@shops.filter(shop => shop.id != id))
+  is_unranked = @shops.any(shop => shop.id == id and shop.frequency == :unranked)
+  rest = @shops.filter(shop => shop.id != id)
+  if is_unranked { @relist_to(rest) } else { @repair_to(rest) }
   if @shops.is_empty() { @is_sample = false }
 }
 
@@ -424,12 +447,22 @@ pub fn Territory.apply(edit self, found: Suggestion) {
 // Nobody has a day to keep, so a full search can't upset anyone.
 fn Territory.has_no_plan(self) -> Bool { @shops.all(shop => shop.first_day is none) }
 
-// A change is made to a copy of the shops, which `corrected` or one of these three then takes.
+// A change is made to a copy of the shops, which `corrected` or one of these four then takes.
 fn Territory.reorder_to(edit self, take shops: List<Shop>) {
   proved require is_permutation(shops, @shops)
   claim identical(self, Territory { ..old self, shops: old shops })
 
   proof a_plan_is_one_in_any_order(@shops, shops, @settings.work)
+  @shops = shops
+}
+
+// Only unranked shops come or go.
+fn Territory.relist_to(edit self, take shops: List<Shop>) {
+  proved require have_own_ids(shops, @next_id) and ranked_in(shops) == ranked_in(@shops)
+  proved require every shop in shops { shop.frequency != :unranked or shop.first_day is none }
+  claim identical(self, Territory { ..old self, shops: old shops })
+
+  proof a_plan_is_one_with_any_unranked_shops(shops, @shops, @settings.work)
   @shops = shops
 }
 

@@ -220,3 +220,23 @@ test "saving one of the sample's shops after all the trades changes no days" {
   tab.click("Try to fit them in")
   expect left_out(tab).size < 22 and left_out(tab).all(name => waiting.has(name))
 }
+
+test "adding, changing and deleting an unranked shop change nobody's days" {
+  tab = open_with(anna_and_bo())
+  tab.click("Add shop")
+  tab.type("Name", "Una")
+  tab.type("Neighborhood", "Harbor")
+  tab.type("Units sold a week", "10")
+  tab.type("Units the shelf holds", "40")
+  tab.click("Save")
+  expect both_days(tab) == ["Every Mon", "Doesn't fit", "$160"]
+
+  tab.click(card(3, ".shop-name"))
+  tab.type("Minutes a visit", "25")
+  tab.click("Save")
+  expect both_days(tab) == ["Every Mon", "Doesn't fit", "$160"]
+
+  tab.click(card(3, ".shop-name"))
+  tab.click("Delete")
+  expect both_days(tab) == ["Every Mon", "Doesn't fit", "$120"]
+}
