@@ -24,7 +24,9 @@ pub fn write(territory: Territory) -> Text {
 
 pub fn read(text: Str) -> Territory {
   claim if succeeds {
-    json.try_decode<Backup>(text) is some(backup) and result.saved() == backup.board
+    json.try_decode<Backup>(text) is some(backup)
+      and result.saved()
+        == SavedTerritory { ..backup.board, told: backup.board.told else result.told }
   }
 
   backup = json.try_decode<Backup>(text) else {
@@ -35,7 +37,7 @@ pub fn read(text: Str) -> Territory {
   territory = Territory.open(backup.board) else fail Refusal { reason: damaged }
 
   // Opening a board only changes days that break a rule.
-  if territory.saved() != backup.board {
+  if territory.shops != backup.board.shops {
     fail Refusal {
       reason: "That backup breaks a rule of the calendar. {broken_rule(backup.board, territory.shops)}",
     }

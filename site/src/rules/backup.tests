@@ -53,7 +53,8 @@ test "a backup from January 2027 still restores" {
     `"start_minute":540,"unit_price":2.50,"currency":"€","week_one":"2027-03-03"},`,
     `"next_id":7,"is_sample":false}}`,
   ].join("")
-  expect read(text).saved() == two_shops()
+  expect SavedTerritory { ..read(text).saved(), told: none } == two_shops()
+  expect read(text).shops_to_tell().is_empty()
 }
 
 test "other files aren't taken for backups" (text: Text) {
@@ -82,6 +83,8 @@ test "damage is reported, though what's left would make a board" {
     (`"closed":["friday"],`, ""),
     (`"id":4`, `"id":2`),
     (`"next_id":7`, `"next_id":4`),
+    (`"first":8`, `"first":1`),
+    (`"told"`, `"sold"`),
   )
   expect reason_for(whole.replace(was, now)) == damaged
 }
@@ -94,8 +97,16 @@ test "days that break a rule are refused, with the shop and the rule" {
       `"first_day":9`,
       "Shop 4 is booked on a Wednesday, which isn't a working day.",
     ),
-    (`"monthly"`, `"weekly"`, "Shop 4 has days that don't match its column."),
-    (`"monthly"`, `"unranked"`, "Shop 4 has days that don't match its column."),
+    (
+      `"monthly","is_locked"`,
+      `"weekly","is_locked"`,
+      "Shop 4 has days that don't match its column.",
+    ),
+    (
+      `"monthly","is_locked"`,
+      `"unranked","is_locked"`,
+      "Shop 4 has days that don't match its column.",
+    ),
     (
       `"first_day":8`,
       `"first_day":7`,

@@ -2,6 +2,7 @@
 import ./calendar { Calendar }
 import ./cycle { Day, Frequency, Weekday, week_of, weekday_of }
 import ./shop { Shop }
+import ./slot { Slot }
 
 // `days` says when it's visited, in words.
 pub data Card { shop: Shop, is_left_out: Bool, days: Text, lost_units: Int }
@@ -85,12 +86,7 @@ fn card_at(calendar: Calendar, at: Size) -> Card {
 fn visit_days(frequency: Frequency, first_day: Day?) -> Text {
   if frequency == :unranked { return "No visits" }
   first = first_day else return "Doesn't fit"
-  (weekday, week) = (weekday_of(first).short, week_of(first))
-  match frequency {
-    :weekly => "Every {weekday}"
-    :fortnightly => "{weekday}, wk {week} & {week + 2}"
-    else => "{weekday}, wk {week}"
-  }
+  Slot { frequency, first }.label()
 }
 
 expect visit_days(:fortnightly, 9) == "Wed, wk 2 & 4"

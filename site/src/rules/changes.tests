@@ -4,8 +4,9 @@ import random
 import time
 import ./calendar { Calendar }
 import ./cycle { Day, Frequency }
-import ./helpers { ShopSketch, shops_from }
+import ./helpers { ShopSketch, shops_from, visit_days }
 import ./shop { Name, Shop, Units, single_spaced }
+import ./slot { Slot }
 import ./spreadsheet
 import ./territory { SavedTerritory, Settings, Territory }
 import ./trades
@@ -36,6 +37,7 @@ type Step =
   | fit_in
   | replan
   | set_hours(Hours)
+  | mark_as_told
 
 fn Hours.work(self) -> WorkWeek {
   WorkWeek {
@@ -110,6 +112,7 @@ fn take_step(edit territory: Territory, step: Step) -> List<Int> {
       if not found.is_empty() { territory.apply(picked(found, pick)) }
     }
     :apply_all => if trades.trade_all(territory.calendar()) is some(all) { territory.apply(all) }
+    :mark_as_told => territory.mark_all_as_told()
     :fit_in => territory.fit_in_the_rest()
     :replan => {
       territory.replan()
@@ -175,6 +178,42 @@ test "a change gives the same calendar whatever order the cards were in" (
     if step is :apply(_) | :apply_all { continue }
     _ = take_step(edit other, step)
     expect bookings(other) == bookings(territory)
+  }
+}
+
+// The days on whose rounds each shop is a stop, by its id.
+fn days_by_id(territory: Territory) -> Map<Int, List<Int>> {
+  calendar = territory.calendar()
+  var days = Map<Int, List<Int>>()
+  for at, shop in calendar.shops { days[shop.id] = visit_days(calendar, at) }
+
+  days
+}
+
+fn days_in(slot: Slot?) -> List<Int> {
+  days = slot else return []
+  List.filled_by(days.frequency.visits, visit => days.first + visit * 28 / days.frequency.visits)
+}
+
+test "the shops to tell are those whose visits aren't as they were when last marked" (
+  sketches: List<ShopSketch>,
+  hours: Hours,
+  steps: List<Step>,
+) {
+  var territory = opened(saved_board(sketches, hours)), told = days_by_id(territory)
+  for step in steps {
+    if territory.shops.is_empty() { return }
+    _ = take_step(edit territory, step)
+    if step is :mark_as_told { told = days_by_id(territory) }
+    var expected = List<(Int, List<Int>, List<Int>)>()
+    for id, now in days_by_id(territory) {
+      was: List<Int> = told.get(id) else []
+      if was != now { expected.push((id, was, now)) }
+    }
+
+    listed = territory.shops_to_tell().map(it => (it.shop.id, days_in(it.was), days_in(it.now)))
+    expect listed.sorted() == expected.sorted()
+    expect opened(territory.saved()) == territory
   }
 }
 

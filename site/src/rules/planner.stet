@@ -3,8 +3,9 @@
 import random { Rng }
 import ./calendar { Calendar }
 import ./shop { Shop, place_key }
+import ./slot { Slot }
 import ./work_week { WorkWeek }
-import ./workload { Slot, Workload, overrun_cost, slots_for }
+import ./workload { Workload, overrun_cost, slots_for }
 
 // Shops get used to their day, so after a small change one only moves if that gains as much as
 // relieving a day that runs this many minutes past the average.

@@ -16,6 +16,7 @@ import ./planning {
 import ./sample
 import ./shop { Name, Shop, is_single_spaced, place_key }
 import ./suggestion { Suggestion }
+import ./told { Notice, Told, as_told, is_misinformed, notices_for }
 import ./work_week { WorkWeek }
 
 pub type Money = Decimal(2)
@@ -37,11 +38,16 @@ pub type Territory {
   pub readonly settings: Settings,
   pub readonly next_id: Int,
   pub readonly is_sample: Bool,
+  // The days that the shops had when they were last marked as told.
+  pub readonly told: List<Told>,
 }
   // The saved days are the whole calendar, so it never has to choose among the cards.
   claim is_plan(@shops, @settings.work)
   // Otherwise the board would be taken for damaged when it's next opened.
   claim have_own_ids(@shops, @next_id)
+  // So a new shop hasn't been told anything.
+  claim every it in @told { it.id < @next_id }
+  claim every method except [mark_all_as_told] { @told == old @told }
   // Nothing else touches the hours or the prices.
   claim every method except [set_settings] { @settings == old @settings }
   // No change makes two neighborhoods of one.
@@ -97,44 +103,66 @@ pub data SavedTerritory {
   settings: Settings,
   next_id: Int = 1,
   is_sample: Bool = false,
+  // An older page's board has none, and its shops count as told. A none isn't written, so such a
+  // backup keeps its checksum.
+  told: List<Told>? = none,
 }
 
 pub SavedTerritory is Json
 
+spec fn is_sound(saved: SavedTerritory) -> Bool {
+  have_own_ids(saved.shops, saved.next_id)
+    and if saved.told is some(told) {
+      every it in told { it.id < saved.next_id }
+    }
+}
+
 // Returns none for text that's damaged.
 pub fn SavedTerritory.read(text: Str) -> SavedTerritory? {
-  claim if result is some(saved) { have_own_ids(saved.shops, saved.next_id) }
+  claim if result is some(saved) { is_sound(saved) }
 
   saved = try json.try_decode<SavedTerritory>(text)
   if saved.is_damaged() { none } else { saved }
 }
 
 fn SavedTerritory.is_damaged(self) -> Bool {
-  claim result == not have_own_ids(@shops, @next_id)
+  claim result == not is_sound(self)
 
-  Set.of(@shops.map(shop => shop.id)).size != @shops.size or @shops.any(shop => shop.id >= @next_id)
+  Set.of(@shops.map(shop => shop.id)).size != @shops.size
+    or @shops.any(shop => shop.id >= @next_id)
+    or @told is some(told) and told.any(it => it.id >= @next_id)
 }
 
 pub fn Territory.saved(self) -> SavedTerritory {
-  SavedTerritory { shops: @shops, settings: @settings, next_id: @next_id, is_sample: @is_sample }
+  SavedTerritory {
+    shops: @shops,
+    settings: @settings,
+    next_id: @next_id,
+    is_sample: @is_sample,
+    told: @told,
+  }
 }
 
 // Returns none if what's saved is damaged. It may lack days that its calendar shows, and those are
 // filled in.
 pub fn Territory.open(saved: SavedTerritory) -> Territory? {
-  claim (result is not none) == have_own_ids(saved.shops, saved.next_id)
+  claim (result is not none) == is_sound(saved)
   claim if result is some(opened) {
-    opened.saved() == SavedTerritory { ..saved, shops: opened.shops }
+    opened.saved()
+        == SavedTerritory { ..saved, shops: opened.shops, told: saved.told else opened.told }
+      and (saved.told is not none or opened.has_nobody_to_tell())
       and differ_only_in_days(opened.shops, saved.shops)
       and (not is_plan(saved.shops, saved.settings.work) or opened.shops == saved.shops)
   }
 
   if saved.is_damaged() { return none }
+  shops = Calendar(saved.shops, saved.settings.work).planned_shops()
   Territory {
-    shops: Calendar(saved.shops, saved.settings.work).planned_shops(),
+    shops,
     settings: saved.settings,
     next_id: saved.next_id,
     is_sample: saved.is_sample,
+    told: saved.told else as_told(shops),
   }
 }
 
@@ -143,8 +171,10 @@ pub proof fn a_territory_opens_as_it_was_saved(territory: Territory) {
 }
 
 pub fn Territory.sample(take settings: Settings) -> Territory {
+  claim result.has_nobody_to_tell()
+
   shops = replanned(sample.shops(), settings.work)
-  Territory { shops, settings, next_id: shops.size + 1, is_sample: true }
+  Territory { shops, settings, next_id: shops.size + 1, is_sample: true, told: as_told(shops) }
 }
 
 // Whether the page may call these shops a sample, and offer to remove them all. A board that began
@@ -162,6 +192,25 @@ pub fn Territory.calendar(self) -> Calendar {
   claim result.as_plan() == @shops
 
   Calendar(@shops, @settings.work)
+}
+
+pub fn Territory.shops_to_tell(self) -> List<Notice> {
+  claim is_permutation(
+    result.map(it => it.shop),
+    @shops.filter(shop => is_misinformed(shop, @told)),
+  )
+
+  notices_for(@shops, @told)
+}
+
+spec fn Territory.has_nobody_to_tell(self) -> Bool {
+  every shop in @shops { not is_misinformed(shop, @told) }
+}
+
+pub fn Territory.mark_all_as_told(edit self) {
+  claim identical(self, Territory { ..old self, told: @told }) and @has_nobody_to_tell()
+
+  @told = as_told(@shops)
 }
 
 // The neighborhoods in the order that they were first entered, which dragging doesn't change.

@@ -88,6 +88,13 @@ test "saved text reads back, unless it's damaged" {
   expect SavedTerritory.read(json.encode(saved)) is none and Territory.open(saved) is none
 }
 
+test "a board is damaged if a shop that's still to be added has been told its days" {
+  var territory = three_shops()
+  territory.mark_all_as_told()
+  saved = SavedTerritory { ..territory.saved(), shops: [], next_id: 2 }
+  expect SavedTerritory.read(json.encode(saved)) is none and Territory.open(saved) is none
+}
+
 test "the cycle repeats before and after week 1" {
   settings = three_shops().settings
   days =

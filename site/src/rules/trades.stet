@@ -1,8 +1,9 @@
 // Searches for promotions, and for demotions that would free the time for them.
 import ./calendar { Calendar }
 import ./cycle { Frequency }
+import ./slot { Slot }
 import ./suggestion { Suggestion }
-import ./workload { Slot, Workload, slots_for }
+import ./workload { Workload, slots_for }
 
 const max_suggestions = 6
 

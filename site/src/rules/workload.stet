@@ -1,8 +1,9 @@
 // A draft of the calendar, in which it's cheap to try a shop on a day and take it off again. A day
 // may run over here, since only a Calendar is ever shown.
-import ./calendar { Calendar, is_due }
-import ./cycle { Day, Frequency }
+import ./calendar { Calendar }
+import ./cycle { Frequency }
 import ./shop { Name, Shop }
+import ./slot { Slot }
 import ./work_week { WorkWeek }
 
 // A day's cost is the square of its minutes, so even days are cheapest. Minutes past the average
@@ -11,11 +12,6 @@ const long_day_weight = 16
 
 // One more drive to a neighborhood costs as much as running this many minutes past the average.
 const drive_weight = 25
-
-// All of a shop's visits.
-pub data Slot { frequency: Frequency, first: Day }
-
-pub fn Slot.has(self, day: Day) -> Bool { is_due(@frequency, @first, day) }
 
 // `neighborhood` numbers the shops' neighborhoods from 0.
 pub data Job { neighborhood: Size, minutes: Int }

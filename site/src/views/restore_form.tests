@@ -1,5 +1,5 @@
 import test_tabs { BrowserTab, css, open_tab, role }
-import ../rules/territory { SavedTerritory }
+import ../rules/territory { SavedTerritory, Territory }
 import ./fixture { an_hour_on, choose_backup, columns, download_backup, four_shops, open_with }
 
 with test_tabs
@@ -56,7 +56,8 @@ test "a backup gives another browser the same board, until it's undone" {
 }
 
 test "an empty board can be restored to, and isn't until the question is answered" {
-  first = open_with(four_shops())
+  board = Territory.open(four_shops()) else panic("it isn't damaged")
+  first = open_with(board.saved())
   file = download_backup(first)
   saved = first.stored(:local, "territory")
   tab = open_with(SavedTerritory { settings: an_hour_on([:friday]) })
