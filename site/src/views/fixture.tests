@@ -1,5 +1,5 @@
 import json
-import test_tabs { BrowserTab, TestFile, css, open_blank_tab }
+import test_tabs { BrowserTab, TestFile, css, open_blank_tab, role }
 import time
 import ../rules/cycle { Weekday }
 import ../rules/shop { Shop }
@@ -110,4 +110,16 @@ pub fn choose_backup(tab: BrowserTab, body: [u8]) {
   tab.click("More")
   tab.click("Restore a backup…")
   tab.drop_files(css(".drop-zone"), ["backup.json"])
+}
+
+// The rows of the calendar's list of shops to tell, which it checks against the count.
+pub fn to_tell(tab: BrowserTab) -> List<Text> {
+  tab.click(role(:tab, "Calendar"))
+  tab.click(css(".to-tell"))
+  rows = tab.texts(css(".notices tbody tr"))
+  count = if rows.is_empty() { "Nobody" } else { rows.size.with_noun("shop", "shops") }
+  tab.click("Close")
+  expect tab.texts(css(".to-tell")) == ["{count} to tell"]
+  tab.click(role(:tab, "Board"))
+  rows
 }

@@ -6,6 +6,7 @@ import ../state
 import ./parts { Place, SearchField, tint_of }
 import ./run_sheet { RunSheet, date_text, day_title }
 import ./summary
+import ./to_tell { ToTell }
 import ./words
 
 pub view Weeks() {
@@ -35,8 +36,9 @@ pub view Weeks() {
             </button>
           }
         </div>
+        <span class="end"><ToTell/></span>
         <button
-          class="ghost end"
+          class="ghost"
           data-tip="Search for a better plan. Many shops may change their day."
           on.click={summary.replan()}
         >

@@ -1,0 +1,87 @@
+// The count of the shops whose days have changed, and the dialog that lists them.
+import browser
+import fields
+import icons { Icon }
+import extra/data_table { column }
+import widgets/dialog
+import widgets/toasts
+import ../rules/told { Notice, as_csv, days_text }
+import ../state
+import ./parts { Place }
+
+pub data Row { id: Int, neighborhood: Text, name: Text, old_days: Text, new_days: Text }
+
+pub Row is fields.Fields
+
+fn row_of(notice: Notice) -> Row {
+  Row {
+    id: notice.shop.id,
+    neighborhood: notice.shop.neighborhood,
+    name: notice.shop.name,
+    old_days: days_text(notice.was),
+    new_days: days_text(notice.now),
+  }
+}
+
+fn title_for(count: Int) -> Text {
+  if count == 0 { "Nobody to tell" } else { "{count.with_noun("shop", "shops")} to tell" }
+}
+
+pub view ToTell() {
+  var is_open = false
+  live notices = state.territory.shops_to_tell()
+
+  <button class="to-tell" class.ghost={@notices.is_empty()} on.click={@is_open = true}>
+    <Icon name={icons.megaphone}/>{title_for(@notices.size)}
+  </button>
+  if @is_open {
+    <ToTellDialog notices={@notices} on.close={@is_open = false}/>
+  }
+}
+
+view ToTellDialog(notices: [Notice], on.close) {
+  live rows = notices.map(row_of)
+  live columns = [
+    column("neighborhood", "Neighborhood", sortable: false),
+    column("name", "Shop", sortable: false),
+    column("old_days", "Old days", sortable: false),
+    column("new_days", "New days", sortable: false),
+  ]
+  live table = data_table.table(@rows, row => "{row.id}", @columns, is_paged: false)
+
+  // The byte-order mark tells Excel that the file is UTF-8.
+  fn download() {
+    Files.download(File(["\u{feff}", as_csv(notices)], "shops-to-tell.csv"))
+  }
+
+  fn mark_all() {
+    if not state.change(it => it.mark_all_as_told()) { return }
+    toasts.show("Marked them all as told. Undo brings the list back.", kind: :success)
+    on.close()
+  }
+
+  <dialog.Dialog class="notices" aria-label="Shops to tell" on.close={on.close()}>
+    <h2>{title_for(notices.size)}</h2>
+    if notices.is_empty() {
+      <p class="muted">"Every shop is on the days that it was last told."</p>
+    } else {
+      <data_table.Table table={@table} label="Shops to tell" style.max-height="60dvh">
+        view cell(row, field) {
+          match field {
+            "neighborhood" => <Place name={row.neighborhood}/>
+            else => "{@table.cell_text(row, field)}"
+          }
+        }
+      </data_table.Table>
+    }
+    <footer>
+      <button type="button" class="ghost" on.click={on.close()}>"Close"</button>
+      <button type="button" disabled={notices.is_empty()} on.click={download()}>
+        <Icon name={icons.download}/>"Download as CSV"
+      </button>
+      <button type="button" class="primary" disabled={notices.is_empty()} on.click={mark_all()}>
+        "Mark all as told"
+      </button>
+    </footer>
+  </dialog.Dialog>
+}
