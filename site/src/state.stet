@@ -54,8 +54,9 @@ fn check_is_current() -> Bool {
   false
 }
 
-// Returns false, and changes nothing, if the board that was shown is out of date.
-pub fn change(make_change: fn(edit Territory)) -> ignorable Bool {
+// Returns false, and changes nothing, if the board that was shown is out of date. A change that
+// fails changes nothing either.
+pub fn change<E>(make_change: fn(edit Territory) fails E) -> ignorable Bool {
   if not check_is_current() { return false }
   var changed = copy @territory
   make_change(edit changed)

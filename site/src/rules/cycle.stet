@@ -57,6 +57,8 @@ pub fn weekday_of(day: Day) -> Weekday {
 // Weeks are numbered from 1.
 pub fn week_of(day: Day) -> Int { day / 7 + 1 }
 
+pub fn day_title(day: Day) -> Text { "{weekday_of(day).label}, week {week_of(day)}" }
+
 pub fn day_at(week: Int, weekday: Weekday) -> Day {
   require 1 <= week <= weeks
   claim week_of(result) == week and weekday_of(result) == weekday

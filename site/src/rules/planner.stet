@@ -27,7 +27,8 @@ type Planner {
   options: List<List<Slot>>,
   // The units that each shop's visits save. There's one more, so that every shop is worth fitting.
   worths: List<Int>,
-  // The shops that have any options, with those that save the most for each minute first.
+  // The shops that it may move, with those that save the most for each minute first. A pinned shop
+  // isn't one, and nor is one with no options.
   by_merit: List<Size>,
 }
 
@@ -76,13 +77,14 @@ pub fn replan(shops: [Shop], work: WorkWeek) -> Calendar {
   Calendar(if planner.score() < score { planner.load.proposal(shops) } else { as_it_was }, work)
 }
 
-// Begins with each shop on its proposed day, where that's allowed and fits.
+// Begins with each shop on its proposed day, where that's allowed and fits. Pinned shops go first.
 fn Planner.new(shops: [Shop], work: WorkWeek) -> Planner {
   options = shops.map(shop => slots_for(shop, shop.frequency, work))
   worths = shops.map(shop => shop.demand() - shop.lost_units(shop.frequency) + 1)
   var load = Workload.empty(shops, work), by_merit = List<Size>()
-  for at, shop in shops {
-    if not options[at].is_empty() { by_merit.push(at) }
+  for at in List.filled_by(shops.size, at => at).sorted_by(at => not shops[at].is_pinned()) {
+    shop = shops[at]
+    if not shop.is_pinned() and not options[at].is_empty() { by_merit.push(at) }
     usual = options[at].first_where(slot => slot.first == shop.first_day) else continue
     if load.added_cost(at, usual) is not none { load.set(at, usual) }
   }

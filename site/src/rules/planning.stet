@@ -2,6 +2,7 @@
 import ./calendar { Calendar }
 import ./cycle { Weekday }
 import ./plan { a_plan_is_one_by_any_names, are_alike, fits, is_plan }
+import ./pins { pins_alone, pins_fit, pins_hold }
 import ./planner
 import ./shop { Shop, place_key }
 import ./work_week { WorkWeek }
@@ -133,8 +134,13 @@ fn keeps_every_day(now: [Shop], was: [Shop]) -> Bool {
 
 pub fn replanned(shops: [Shop], work: WorkWeek) -> List<Shop> {
   claim is_plan(result, work) and differ_only_in_days(result, shops)
+  claim if pins_fit(shops, work) { pins_hold(result) }
 
-  plan_by(shops, work, planner.replan).planned_shops()
+  found = plan_by(shops, work, planner.replan).planned_shops()
+
+  // If the planner has dropped a pinned shop, its plan is turned down.
+  if found.all(shop => shop.has_its_pin()) { return found }
+  Calendar(pins_alone(shops), work).planned_shops()
 }
 
 // `before` has the shops before the change.

@@ -92,6 +92,7 @@ pub proof fn a_shop_is_only_left_out_for_want_of_room(
   require first < gap
     and work.days.has(weekday_of(first))
     and not shops[at].closed.has(weekday_of(first))
+    and (shops[at].pinned_to is none or shops[at].pinned_to == first)
 
   claim visits(calendar, at) > 0 or any day: Day {
     day % gap == first

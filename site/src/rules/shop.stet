@@ -20,9 +20,18 @@ pub data Shop {
   is_locked: Bool = false,
   // The day that the planner proposes for its first visit. The calendar has the last word.
   first_day: Day? = none,
+  // The day that the supervisor has promised for its first visit.
+  pinned_to: Day? = none,
 }
 
 pub Shop is Json
+
+pub fn Shop.is_pinned(self) -> Bool { @pinned_to is not none }
+
+// It's on its pinned days, if it has any.
+pub fn Shop.has_its_pin(self) -> Bool { @pinned_to is none or @first_day == @pinned_to }
+
+pub fn Shop.keeps_its_column(self) -> Bool { @is_locked or @is_pinned() }
 
 // Any run of spaces becomes one, and those at either end go. A tab or a no-break space counts too.
 pub fn single_spaced(text: Str) -> Text {

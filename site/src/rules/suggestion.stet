@@ -42,7 +42,10 @@ pub spec fn is_fair(before: Calendar, after: Calendar) -> Bool {
         and if now.frequency == was.frequency {
           before.first_days[at] is none or after.first_days[at] == before.first_days[at]
         } else {
-          not was.is_locked and was.frequency != :unranked and after.first_days[at] is not none
+          not was.is_locked
+            and was.pinned_to is none
+            and was.frequency != :unranked
+            and after.first_days[at] is not none
         }
     }
 }
@@ -72,7 +75,7 @@ pub fn Suggestion.checked(before: Calendar, after: Calendar) -> Suggestion? {
 
     is_booked = after.first_days[at] is not none
     if before.first_days[at] is not none and not is_booked { return none }
-    may_move = is_booked and not was.is_locked and was.frequency != :unranked
+    may_move = is_booked and not was.keeps_its_column() and was.frequency != :unranked
     keeps_days = before.first_days[at] is none or after.first_days[at] == before.first_days[at]
     if now.frequency == was.frequency and not keeps_days { return none }
     if now.frequency != was.frequency and not may_move { return none }

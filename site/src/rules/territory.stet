@@ -7,7 +7,11 @@ import ./calendar { Calendar }
 import ./cycle { Cycle, Day, Frequency }
 import ./plan {
   a_plan_is_one_in_any_order, a_plan_is_one_with_any_unranked_shops, all_ask_no_more,
-  asking_no_more_still_fits, is_plan, ranked_in,
+  asking_no_more_still_fits, fits, is_plan, ranked_in,
+}
+import ./pins {
+  check_hours, misplaced, overlong_day, pins_are_allowed, pins_fit, pins_hold,
+  pins_that_hold_fit_alone,
 }
 import ./planning {
   all_ask_the_same, asks_the_same, books_somebody, corrected, differ_only_in_days, drops_nobody,
@@ -43,6 +47,14 @@ pub type Territory {
 }
   // The saved days are the whole calendar, so it never has to choose among the cards.
   claim is_plan(@shops, @settings.work)
+  // A pinned shop is on the calendar, on its pinned days.
+  claim pins_hold(@shops)
+  // Each of the exceptions says whose pin it may change.
+  claim every pub method except [clear, move_shop, remove_shop, save_shop, save_shops] {
+    every was in old @shops {
+      was.pinned_to is none or any now in @shops { now == was }
+    }
+  }
   // Otherwise the board would be taken for damaged when it's next opened.
   claim have_own_ids(@shops, @next_id)
   // So a new shop hasn't been told anything.
@@ -111,9 +123,13 @@ pub data SavedTerritory {
 pub SavedTerritory is Json
 
 spec fn is_sound(saved: SavedTerritory) -> Bool {
-  have_own_ids(saved.shops, saved.next_id)
-    and if saved.told is some(told) {
+  (shops, work) = (saved.shops, saved.settings.work)
+  have_own_ids(shops, saved.next_id)
+    and (if saved.told is some(told) {
       every it in told { it.id < saved.next_id }
+    })
+    and if shops.any(shop => shop.is_pinned()) {
+      pins_hold(shops) and pins_are_allowed(shops, work) and fits(shops, work)
     }
 }
 
@@ -131,6 +147,14 @@ fn SavedTerritory.is_damaged(self) -> Bool {
   Set.of(@shops.map(shop => shop.id)).size != @shops.size
     or @shops.any(shop => shop.id >= @next_id)
     or @told is some(told) and told.any(it => it.id >= @next_id)
+    or @shops.any(shop => shop.is_pinned()) and @needs_mending()
+}
+
+// Mending a board's days could break a promise, so that's only done if it has no pins.
+fn SavedTerritory.needs_mending(self) -> Bool {
+  not @shops.all(shop => shop.has_its_pin())
+    or misplaced(@shops, @settings.work) is not none
+    or overlong_day(@shops, @settings.work) is not none
 }
 
 pub fn Territory.saved(self) -> SavedTerritory {
@@ -412,10 +436,12 @@ pub fn Territory.remove_shop(edit self, id: Int) {
   if @shops.is_empty() { @is_sample = false }
 }
 
-// Puts a shop in a column, just above the shop `before`, or else at the bottom.
+// Puts a shop in a column, just above the shop `before`, or else at the bottom. A new column
+// unpins it.
 pub fn Territory.move_shop(edit self, id: Int, to: Frequency, before: Int?) {
   claim @shops.size == old @shops.size and every was in old @shops {
-    is_kept(if was.id == id { Shop { ..was, frequency: to, first_day: none } } else { was }, @shops)
+    moved = Shop { ..was, frequency: to, first_day: none, pinned_to: none }
+    is_kept(if was.id == id and was.frequency != to { moved } else { was }, @shops)
   }
 
   // Within its column, only the card moves.
@@ -426,7 +452,10 @@ pub fn Territory.move_shop(edit self, id: Int, to: Frequency, before: Int?) {
   var shops = copy @shops
   var shop = shops.remove(shops.find_where(it => it.id == id) else return)
   changes_column = shop.frequency != to
-  if changes_column { (shop.frequency, shop.first_day) = (to, none) }
+  if changes_column {
+    (shop.frequency, shop.first_day, shop.pinned_to) = (to, none, none)
+  }
+
   shops.insert(shops.find_where(it => it.id == before) else shops.size, shop)
   if changes_column { @repair_to(shops) } else { @reorder_to(shops) }
 }
@@ -457,9 +486,12 @@ pub fn Territory.sort_by_loss(edit self) {
 }
 
 pub fn Territory.set_settings(edit self, settings: Settings) {
-  claim @settings == settings and differ_only_in_days(@shops, old @shops)
+  claim succeeds == pins_fit(old @shops, settings.work)
+  claim if fails { identical(self, old self) } else { @settings == settings }
+  claim differ_only_in_days(@shops, old @shops)
   claim if settings.work == old @settings.work { @shops == old @shops }
 
+  check_hours(@shops, settings.work)
   if settings.work != @settings.work { @shops = replanned(@shops, settings.work) }
   @settings = settings
 }
@@ -467,6 +499,7 @@ pub fn Territory.set_settings(edit self, settings: Settings) {
 pub fn Territory.replan(edit self) {
   claim differ_only_in_days(@shops, old @shops)
 
+  proof pins_that_hold_fit_alone(@shops, @settings.work)
   @shops = replanned(@shops, @settings.work)
 }
 

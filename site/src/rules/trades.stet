@@ -117,7 +117,7 @@ fn promotions(calendar: Calendar) -> List<Promotion> {
     visits = if calendar.first_days[at] is none { 0 } else { shop.frequency.visits }
     for to in cycle.ranked {
       gain = calendar.lost_units_at(at) - shop.lost_units(to)
-      is_allowed = if shop.is_locked {
+      is_allowed = if shop.keeps_its_column() {
         to == shop.frequency
       } else {
         to.visits <= shop.needed_frequency().visits
@@ -140,7 +140,7 @@ fn demotions(calendar: Calendar) -> List<Demotion> {
   for at, shop in calendar.shops {
     first = calendar.first_days[at] else continue
     for to in cycle.ranked {
-      if shop.is_locked or to.visits >= shop.frequency.visits { continue }
+      if shop.keeps_its_column() or to.visits >= shop.frequency.visits { continue }
       loss = shop.lost_units(to) - shop.lost_units(shop.frequency)
       minutes = (shop.frequency.visits - to.visits) * shop.call_minutes
       for day in first..to.gap() by shop.frequency.gap() {

@@ -38,6 +38,7 @@ pub fn WorkWeek.can_start(self, shop: Shop, first: Day) -> Bool {
     and first < shop.frequency.gap()
     and @days.has(weekday_of(first))
     and not shop.closed.has(weekday_of(first))
+    and (shop.pinned_to is none or shop.pinned_to == first)
 }
 
 pub fn WorkWeek.first_days(self, shop: Shop) -> List<Day> {

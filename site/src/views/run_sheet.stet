@@ -1,6 +1,6 @@
 // One day's calls, with their times.
 import locale
-import ../rules/cycle { Cycle, Day, week_of, weekday_of }
+import ../rules/cycle { Cycle, Day, day_title }
 import ../rules/itinerary { legs_of }
 import ../state
 import ./parts { tint_of }
@@ -10,8 +10,6 @@ import ./words
 pub fn date_text(day: Day, shown: Cycle) -> Text {
   locale.date(state.settings.date_of(day, shown, state.today) else return "", :month_and_day)
 }
-
-pub fn day_title(day: Day) -> Text { "{weekday_of(day).label}, week {week_of(day)}" }
 
 pub view RunSheet(day: Day, shown: Cycle, search: Str = "") {
   round = state.calendar.rounds[day]

@@ -61,7 +61,11 @@ pub view SettingsDialog(saved: Settings, on.close) {
       week_one: @week_one else return refuse("Choose a date in week 1."),
     }
 
-    if state.change(it => it.set_settings(settings)) { on.close() }
+    is_saved = state.change(it => it.set_settings(settings)) catch refusal {
+      return refuse(refusal.reason)
+    }
+
+    if is_saved { on.close() }
   }
 
   <dialog.AlertDialog class="settings" aria-label="Hours and prices" on.close={on.close()}>

@@ -1,10 +1,10 @@
 // The calendar's four weeks, beside the run sheet for the day that's chosen.
 import icons { Icon }
-import ../rules/cycle { Cycle, Day, Weekday, day_at }
+import ../rules/cycle { Cycle, Day, Weekday, day_at, day_title }
 import ../rules/itinerary { Leg, legs_of }
 import ../state
 import ./parts { Place, SearchField, tint_of }
-import ./run_sheet { RunSheet, date_text, day_title }
+import ./run_sheet { RunSheet, date_text }
 import ./summary
 import ./to_tell { ToTell }
 import ./words
