@@ -38,6 +38,10 @@ type Step =
   | replan
   | set_hours(Hours)
   | mark_as_told
+  | pin(Pick, Pick)
+  | unpin(Pick)
+  | change_pinned(Pick, ShopSketch, Pick)
+  | import_pins(List<(Pick, Pick)>, added: List<ShopSketch>)
 
 fn Hours.work(self) -> WorkWeek {
   WorkWeek {
@@ -77,6 +81,22 @@ fn booked_in(calendar: Calendar) -> List<(Int, Frequency, Day)> {
 
 // Returns the ids of the shops that the step is allowed to leave out.
 fn take_step(edit territory: Territory, step: Step) -> List<Int> {
+  before = copy territory
+  try_step(edit territory, step) catch _ {
+    expect territory == before
+    return []
+  }
+}
+
+// It's a Monday or a Tuesday.
+fn day_from(pick: Pick) -> Day { Int(pick) % 2 + Int(pick) / 2 % 4 * 7 }
+
+fn with_pin(shop: Shop, pick: Pick) -> Shop {
+  if shop.frequency == :unranked { return shop }
+  Shop { ..shop, pinned_to: day_from(pick) % shop.frequency.gap() }
+}
+
+fn try_step(edit territory: Territory, step: Step) -> List<Int> {
   shops = territory.shops.sorted_by(shop => shop.id)
   if shops.is_empty() { return [] }
   match step {
@@ -113,6 +133,17 @@ fn take_step(edit territory: Territory, step: Step) -> List<Int> {
     }
     :apply_all => if trades.trade_all(territory.calendar()) is some(all) { territory.apply(all) }
     :mark_as_told => territory.mark_all_as_told()
+    :pin(pick, day) => territory.pin_shop(picked(shops, pick).id, day_from(day))
+    :unpin(pick) => territory.save_shop(Shop { ..picked(shops, pick), pinned_to: none })
+    :change_pinned(pick, sketch, day) => {
+      shop = with_pin(Shop { ..shops_from([sketch])[0], id: picked(shops, pick).id }, day)
+      territory.save_shop(shop)
+      if not shop.is_pinned() { return [shop.id] }
+    }
+    :import_pins(pins, sketches) => {
+      added = shops_from(sketches).map(shop => Shop { ..shop, id: 0 })
+      territory.save_shops(added + pins.map(((pick, day)) => with_pin(picked(shops, pick), day)))
+    }
     :fit_in => territory.fit_in_the_rest()
     :replan => {
       territory.replan()
@@ -158,7 +189,7 @@ test "no change drops another shop, or leaves a calendar that the cards' order c
     touched = take_step(edit territory, step)
     after = bookings(territory)
     expect before.all(was => touched.has(was.0) or after.any(now => now.0 == was.0))
-    if step is :sort | :drag(_, _) { expect after == before }
+    if step is :sort | :drag(_, _) | :unpin(_) { expect after == before }
     expect bookings(shuffled(territory, seed)) == after
   }
 }
@@ -178,6 +209,79 @@ test "a change gives the same calendar whatever order the cards were in" (
     if step is :apply(_) | :apply_all { continue }
     _ = take_step(edit other, step)
     expect bookings(other) == bookings(territory)
+  }
+}
+
+// The ids of the shops whose pins the step may change.
+fn repinned_by(step: Step, shops: [Shop]) -> List<Int> {
+  picks: List<Pick> = match step {
+    :move(pick, _) | :change(pick, _) | :import_rows(pick, _) | :remove(pick) => [pick]
+    :pin(pick, _) | :unpin(pick) | :change_pinned(pick, _, _) => [pick]
+    :import_pins(pins, _) => pins.map(it => it.0)
+    else => []
+  }
+
+  picks.map(pick => picked(shops.sorted_by(shop => shop.id), pick).id)
+}
+
+test "a pinned shop is visited on just its pinned days, whatever else changes" (
+  sketches: List<ShopSketch>,
+  hours: Hours,
+  steps: List<Step>,
+) {
+  var saved = opened(saved_board(sketches, hours)).saved()
+  for edit shop in saved.shops {
+    if shop.id % 2 == 1 { shop.pinned_to = shop.first_day }
+  }
+
+  var territory = opened(saved)
+  for step in steps {
+    before = copy territory.shops
+    if before.is_empty() { return }
+    _ = take_step(edit territory, step)
+    for was in before {
+      expect not was.is_pinned()
+        or repinned_by(step, before).has(was.id)
+        or territory.shops.any(
+          now => (now.id, now.frequency, now.pinned_to) == (was.id, was.frequency, was.pinned_to)
+        )
+    }
+
+    days = days_by_id(territory)
+    for shop in territory.shops {
+      first = shop.pinned_to else continue
+      expect days.get(shop.id) == days_in(Slot { frequency: shop.frequency, first })
+    }
+  }
+}
+
+test "a pin that fits is taken and moves nobody, and any other moves only those that it must" (
+  sketches: List<ShopSketch>,
+  hours: Hours,
+  pick: Pick,
+  day: Pick,
+) {
+  var territory = opened(saved_board(sketches, hours))
+  ranked = territory.shops.filter(shop => shop.frequency != :unranked)
+  if ranked.is_empty() { return }
+  shop = with_pin(picked(ranked, pick), day)
+  others = ranked.filter(other => other.id != shop.id and is_booked(other))
+  fits = Calendar(others, hours.work()).has_room(shop, shop.pinned_to else panic("it's ranked"))
+  match each("form", "file", "drag") {
+    "form" => territory.save_shop(shop)
+    "file" => territory.save_shops([shop] + others)
+    else => territory.pin_shop(shop.id, day_from(day))
+  } catch _ {
+    expect not fits
+    return
+  }
+
+  expect territory.shops.has(Shop { ..shop, first_day: shop.pinned_to })
+  for was in others {
+    if territory.shops.has(was) { continue }
+    rest = territory.shops.filter(other => other.id != was.id and is_booked(other))
+    expect not fits and territory.shops.any(now => now.id == was.id and is_booked(now))
+    expect not Calendar(rest, hours.work()).has_room(was, was.first_day else panic("it was booked"))
   }
 }
 

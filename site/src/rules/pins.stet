@@ -3,6 +3,7 @@ import ./calendar { is_due }
 import ./cycle { Day, day_title, weekday_of }
 import ./plan { asking_no_more_takes_no_longer, due_on, fits, places_of, time_for }
 import ./shop { Name, Shop }
+import ./slot { Slot }
 import ./work_week { WorkWeek }
 
 // `shop` is the one whose pin was turned down, if it's the fault of just one.
@@ -27,6 +28,15 @@ pub spec fn pins_fit(shops: [Shop], work: WorkWeek) -> Bool {
 // Each pinned shop has its days, and the others have none.
 pub fn pins_alone(shops: [Shop]) -> List<Shop> {
   shops.map(shop => Shop { ..shop, first_day: shop.pinned_to })
+}
+
+// Each pinned shop has its days, and the others have theirs.
+pub fn on_their_pins(shops: [Shop]) -> List<Shop> {
+  shops.map(shop => if shop.is_pinned() {
+    Shop { ..shop, first_day: shop.pinned_to }
+  } else {
+    shop
+  })
 }
 
 pub proof fn pins_that_hold_fit_alone(shops: [Shop], work: WorkWeek) {
@@ -74,6 +84,39 @@ fn minutes_for(shops: [Shop], work: WorkWeek) -> Int {
   }
 
   shops.sum(shop => shop.call_minutes) + places.size * work.drive_minutes
+}
+
+pub fn check_pinned_days(shops: [Shop], work: WorkWeek) {
+  claim succeeds == pins_are_allowed(shops, work)
+
+  shop = misplaced(shops, work) else return
+  weekday = weekday_of(shop.pinned_to else panic("it's pinned"))
+  fail refusal_for(
+    shop,
+    if shop.closed.has(weekday) {
+      "It's closed on {weekday.label}s."
+    } else if not work.days.has(weekday) {
+      "{weekday.label} isn't a working day."
+    } else {
+      "Its column doesn't have those days."
+    },
+  )
+}
+
+// Fails if a day of the proposal would run over, and blames a shop that's asking for that day.
+pub fn check_room(proposal: [Shop], shops: [Shop], work: WorkWeek) {
+  claim succeeds == fits(proposal, work)
+
+  day = overlong_day(proposal, work) else return
+  why = "{day_title(day)} would run over, and no way was found to make room."
+  asking = pins_alone(shops.filter(shop => not shop.has_its_pin()))
+  blamed = asking.last_where(shop => is_on(shop, day)) else fail PinRefusal { reason: why }
+  fail refusal_for(blamed, why)
+}
+
+fn refusal_for(shop: Shop, why: Str) -> PinRefusal {
+  days = Slot { frequency: shop.frequency, first: shop.pinned_to else panic("it's pinned") }
+  PinRefusal { reason: "{shop.name} can't be pinned to “{days.label()}”. {why}", shop }
 }
 
 // Fails unless the pinned shops alone would fit these hours.

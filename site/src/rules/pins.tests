@@ -93,3 +93,77 @@ test "a saved board whose pins can't be kept is damaged" {
   )
   expect Territory.open(SavedTerritory { ..saved(shops), next_id: 4 }) is none
 }
+
+fn refusal_of(territory: Territory, change: fn(edit Territory) fails PinRefusal) -> Text {
+  var changed = copy territory
+  change(edit changed) catch refusal {
+    expect changed == territory
+    return refusal.reason
+  }
+
+  "none"
+}
+
+test "a pin that fits moves no booked shop, and its old days go to one that was left out" {
+  cy = Shop { ..booked(3, "Cy", 0), closed: [:tuesday], first_day: none }
+  var territory = board([booked(1, "Anna", 0), booked(2, "Bo", 0), cy])
+  territory.pin_shop(1, 15)
+  expect first_days(territory) == [some(1), some(0), some(0)]
+  expect territory.shops.map(shop => shop.pinned_to) == [some(1), none, none]
+}
+
+test "a shop that didn't fit can be pinned, and so can a new one" {
+  anna = Shop { ..booked(1, "Anna", 0), call_minutes: 40 }
+  bo = Shop { ..anna, id: 2, name: "Bo", closed: [:tuesday], first_day: none }
+  var territory = board(each([anna, bo][..], [anna][..]))
+  territory.save_shop(Shop { ..bo, pinned_to: 0 })
+  expect first_days(territory) == [some(1), some(0)] and territory.next_id == 3
+}
+
+test "a shop changes places with a shorter one to make room" {
+  short = Shop { ..booked(3, "Cy", 1), call_minutes: 10 }
+  anna = pinned(booked(1, "Anna", 0))
+  var territory = board([anna, booked(2, "Bo", 0), short, pinned(booked(4, "Dee", 1))])
+  territory.save_shop(Shop { ..anna, call_minutes: 30 })
+  expect first_days(territory) == [some(0), some(1), some(0), some(1)]
+}
+
+test "a pin is refused with its reason" {
+  anna = Shop { ..booked(1, "Anna", 0, frequency: :monthly), closed: [:friday] }
+  territory = board(
+    [anna, booked(2, "Bo", 1), Shop { ..booked(3, "Cy", 1), closed: [:monday] }],
+    work: WorkWeek { ..hour, days: [:monday, :tuesday, :friday] },
+  )
+  expect refusal_of(territory, it => it.pin_shop(1, 11))
+    == "Anna can't be pinned to “Fri, wk 2”. It's closed on Fridays."
+  expect refusal_of(territory, it => it.pin_shop(1, 2))
+    == "Anna can't be pinned to “Wed, wk 1”. Wednesday isn't a working day."
+  expect refusal_of(territory, it => it.save_shop(Shop {
+    ..anna,
+    id: 0,
+    call_minutes: 41,
+    pinned_to: 21,
+  }))
+    == "Anna can't be pinned to “Mon, wk 4”. Monday, week 4 would run over, and no way was found to make room."
+}
+
+test "a file's pin doesn't take the day of a shop that the file has lengthened" {
+  (anna, bo) = (booked(1, "Anna", 0), Shop { ..booked(2, "Bo", 1), closed: [:monday] })
+  rows = [Shop { ..anna, pinned_to: 1 }, Shop { ..bo, call_minutes: 21 }]
+  expect refusal_of(board([anna, bo]), it => it.save_shops(rows))
+    == "Anna can't be pinned to “Every Tue”. Tuesday, week 1 would run over, and no way was found to make room."
+
+  // No day could hold him now, and that isn't the pin's doing.
+  var territory = board([anna, bo])
+  territory.save_shops([rows[0], Shop { ..bo, call_minutes: 41 }])
+  expect first_days(territory) == [some(1), none]
+}
+
+test "a file's pins come before its new shops, though those save more" {
+  new = Shop { ..booked(0, "New", 0), call_minutes: 40, closed: [:tuesday] }
+  var territory = board(
+    each([booked(1, "Anna", 1)][..], [Shop { ..booked(1, "Anna", 1), frequency: :unranked }][..])
+  )
+  territory.save_shops([new, Shop { ..new, name: "Last", weekly_sales: 0, pinned_to: 0 }])
+  expect first_days(territory)[1..] == [none, some(0)]
+}

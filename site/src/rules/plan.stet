@@ -101,6 +101,8 @@ pub spec fn are_alike(now: [Shop], was: [Shop]) -> Bool {
   now.size == was.size and every at, shop in was {
     now[at].first_day == shop.first_day
       and now[at].frequency == shop.frequency
+      and now[at].has_its_pin()
+      and shop.has_its_pin()
       and if shop.frequency != :unranked {
         now[at].call_minutes == shop.call_minutes
           and (every day: Weekday { now[at].closed.has(day) == shop.closed.has(day) })

@@ -65,6 +65,30 @@ pub fn fit_in_the_rest(shops: [Shop], work: WorkWeek) -> Calendar {
   Calendar(planner.load.proposal(shops), work)
 }
 
+// Puts each pinned shop on its days, and moves others only to make room. It drops nobody, so a day
+// may still run over. `before` has the shops before the change.
+pub fn make_room_for_pins(shops: [Shop], work: WorkWeek, before: [Shop]) -> List<Shop> {
+  var planner = Planner(shops, work)
+
+  // A shop that lost its day by being changed gets one first, so that no pin takes its place.
+  planner.fit_in(planner.take_back(shops, before))
+  usual = copy planner.load.slots
+  for at, shop in shops {
+    if shop.is_pinned() { planner.load.set(at, planner.options[at].first()) }
+  }
+
+  planner.relieve_overlong_days()
+
+  // A shop that has nowhere to go may still change places with a shorter one.
+  stuck = planner.by_merit.filter(at => planner.load.is_on_overlong_day(at))
+  for at in stuck[..min(stuck.size, max_placements / max(1, shops.size))] {
+    if planner.load.overtime() > 0 { planner.make_room(at) }
+  }
+
+  planner.send_back(usual)
+  planner.load.proposal(shops)
+}
+
 // Searches for a better plan than the shops have, however many of them that moves.
 pub fn replan(shops: [Shop], work: WorkWeek) -> Calendar {
   var planner = Planner(shops, work)
@@ -179,15 +203,19 @@ fn Planner.make_room(edit self, at: Size) {
   before = copy @load
   for slot in copy @options[at] {
     @load.set(at, slot)
-    for other in copy @by_merit {
-      if other == at or not @load.is_on_overlong_day(other) { continue }
-      usual = copy @load.slots[other]
-      @load.set(other, none)
-      @load.set(other, @cheapest(other)?.slot else usual)
-    }
-
+    @relieve_overlong_days(staying: at)
     if @load.overtime() == 0 { return }
     @load = before
+  }
+}
+
+// Moves shops off the days that run over, where others have room.
+fn Planner.relieve_overlong_days(edit self, staying: Size? = none) {
+  for at in copy @by_merit {
+    if at == staying or not @load.is_on_overlong_day(at) { continue }
+    usual = copy @load.slots[at]
+    @load.set(at, none)
+    @load.set(at, @cheapest(at)?.slot else usual)
   }
 }
 

@@ -1,8 +1,11 @@
 // Runs the planner on a board's shops. Nothing is taken from it but days, and those are checked.
 import ./calendar { Calendar }
-import ./cycle { Weekday }
+import ./cycle { Day, Weekday }
 import ./plan { a_plan_is_one_by_any_names, are_alike, fits, is_plan }
-import ./pins { pins_alone, pins_fit, pins_hold }
+import ./pins {
+  check_pinned_days, check_room, on_their_pins, overlong_day, pins_alone, pins_are_allowed,
+  pins_fit, pins_hold,
+}
 import ./planner
 import ./shop { Shop, place_key }
 import ./work_week { WorkWeek }
@@ -48,14 +51,17 @@ pub spec fn has_same_days(now: [Shop], was: [Shop]) -> Bool {
   }
 }
 
-// It's the same shop in the same column. Unless it's unranked, it has the same neighborhood, minutes
-// and closed days.
+// It's the same shop in the same column, and any pin is to the days that it had. Unless it's
+// unranked, it has the same neighborhood, minutes and closed days.
 pub spec fn asks_the_same(now: Shop, was: Shop) -> Bool {
-  now.id == was.id and now.frequency == was.frequency and if was.frequency != :unranked {
-    place_key(now.neighborhood) == place_key(was.neighborhood)
-      and now.call_minutes == was.call_minutes
-      and every day: Weekday { now.closed.has(day) == was.closed.has(day) }
-  }
+  now.id == was.id
+    and now.frequency == was.frequency
+    and (now.pinned_to is none or now.pinned_to == was.first_day)
+    and if was.frequency != :unranked {
+      place_key(now.neighborhood) == place_key(was.neighborhood)
+        and now.call_minutes == was.call_minutes
+        and every day: Weekday { now.closed.has(day) == was.closed.has(day) }
+    }
 }
 
 pub spec fn all_ask_the_same(now: [Shop], was: [Shop]) -> Bool {
@@ -74,10 +80,11 @@ pub fn only_corrects(now: [Shop], was: [Shop]) -> Bool {
   true
 }
 
-fn corrects(now: Shop, was: Shop) -> Bool {
+pub fn corrects(now: Shop, was: Shop) -> Bool {
   claim result == asks_the_same(now, was)
 
   if now.id != was.id or now.frequency != was.frequency { return false }
+  if now.is_pinned() and now.pinned_to != was.first_day { return false }
   if was.frequency == :unranked { return true }
   now.call_minutes == was.call_minutes
     and now.closed.all(day => was.closed.has(day))
@@ -87,7 +94,7 @@ fn corrects(now: Shop, was: Shop) -> Bool {
 
 // Gives each shop the day that it had `before`. A repair would take the chance to move others.
 pub fn corrected(shops: [Shop], work: WorkWeek, before: [Shop]) -> List<Shop> {
-  proved require is_plan(before, work) and all_ask_the_same(shops, before)
+  proved require is_plan(before, work) and pins_hold(before) and all_ask_the_same(shops, before)
   proved require if is_spelled_one_way(before) { is_spelled_one_way(shops) }
   claim is_plan(result, work) and has_same_days(result, before)
   claim every at, shop in shops {
@@ -114,6 +121,7 @@ pub fn corrected(shops: [Shop], work: WorkWeek, before: [Shop]) -> List<Shop> {
     :unranked => kept[at]
     else => Shop { ..kept[at], neighborhood: before[at].neighborhood }
   })
+
   prove are_alike(as_spelled, before)
   proof a_plan_is_one_by_any_names(as_spelled, before, work)
   as_spelled
@@ -152,6 +160,93 @@ pub fn repaired(shops: [Shop], work: WorkWeek, before: [Shop] = []) -> List<Shop
   checked_repair(found, shops).planned_shops()
 }
 
+// Every shop that had a day has the same one.
+pub spec fn moves_nobody(now: [Shop], was: [Shop]) -> Bool {
+  now.size == was.size and every at, shop in was {
+    shop.first_day is none or now[at].first_day == shop.first_day
+  }
+}
+
+pub spec fn have_allowed_days(shops: [Shop], work: WorkWeek) -> Bool {
+  every shop in shops {
+    if shop.first_day is some(first) { work.can_start(shop, first) }
+  }
+}
+
+// The plan after a change that's only to pinned shops. It fails if they can't have their days.
+pub fn repinned(shops: [Shop], work: WorkWeek) -> List<Shop> {
+  spec wanted = on_their_pins(shops)
+  claim if succeeds {
+    is_plan(result, work)
+      and differ_only_in_days(result, shops)
+      and pins_hold(result)
+      and drops_nobody(result, shops, work)
+  }
+
+  // If they fit as things are, they're taken, and nobody else moves.
+  claim if have_allowed_days(wanted, work) and fits(wanted, work) {
+    succeeds and moves_nobody(result, wanted)
+  }
+
+  check_pinned_days(shops, work)
+  var proposal = on_their_pins(shops)
+  if overlong_day(proposal, work) is not none {
+    proposal = with_room_for_pins(shops, work, before: shops)
+  }
+
+  filled(proposal, work)
+}
+
+// Books the shops that have no day wherever there's room, and moves nobody.
+fn filled(shops: [Shop], work: WorkWeek) -> List<Shop> {
+  proved require fits(shops, work)
+  claim is_plan(result, work) and differ_only_in_days(result, shops)
+  claim every at, shop in shops {
+    if shop.first_day is some(first) and work.can_start(shop, first) {
+      result[at].first_day == first
+    }
+  }
+
+  found = plan_by(shops, work, planner.fill).planned_shops()
+  if keeps_every_day(found, shops) { found } else { Calendar(shops, work).planned_shops() }
+}
+
+// Gives the pinned shops their days, and others new ones to make room, or else fails. Those that
+// had no day `before` the change are left for later.
+pub fn with_room_for_pins(shops: [Shop], work: WorkWeek, before: [Shop]) -> List<Shop> {
+  proved require pins_are_allowed(shops, work)
+  claim if succeeds {
+    fits(result, work)
+      and differ_only_in_days(result, shops)
+      and pins_hold(result)
+      and every at, shop in shops {
+        allowed(shop, shop.first_day, work) is none
+          or allowed(shop, result[at].first_day, work) is not none
+      }
+  }
+
+  check_room(pins_alone(shops), shops, work)
+  order = as_entered(shops)
+  found = planner.make_room_for_pins(order.map(at => shops[at]), work, before)
+  var days: List<Day?> = List.filled(shops.size, none)
+  for rank, at in order { days[at] = found[rank].first_day }
+
+  // Whatever the planner says, each pin stands, and a shop that it has dropped stays where it was.
+  proposal = List.filled_by(shops.size, at => {
+    shop = shops[at]
+    if shop.is_pinned() { return Shop { ..shop, first_day: shop.pinned_to } }
+    if allowed(shop, days[at], work) is some(day) { return Shop { ..shop, first_day: day } }
+    Shop { ..shop, first_day: allowed(shop, shop.first_day, work) }
+  })
+
+  check_room(proposal, shops, work)
+  proposal
+}
+
+fn allowed(shop: Shop, day: Day?, work: WorkWeek) -> Day? {
+  if work.can_start(shop, try day) { day } else { none }
+}
+
 // The shops stay as they are, unless there's a way to book more of them.
 pub fn fitted_in(shops: [Shop], work: WorkWeek) -> List<Shop> {
   proved require is_plan(shops, work)
@@ -187,11 +282,15 @@ fn checked_repair(take found: Calendar, shops: [Shop]) -> Calendar {
 
 // The planner breaks ties by the order of its shops, so it gets them in the order that they were
 // entered, which sorting and dragging don't change.
+fn as_entered(shops: [Shop]) -> List<Int> {
+  List.filled_by(shops.size, at => at).sorted_by(at => shops[at].id)
+}
+
 fn plan_by(shops: [Shop], work: WorkWeek, plan: fn([Shop], WorkWeek) -> Calendar) -> Calendar {
   claim result.work == work and differ_only_in_days(result.shops, shops)
   claim is_plan(result.as_plan(), work)
 
-  order = List.filled_by(shops.size, at => at).sorted_by(at => shops[at].id)
+  order = as_entered(shops)
   found = plan(order.map(at => shops[at]), work)
   var proposal: List<Shop> = copy shops
   for rank, at in order { proposal[at].first_day = found.first_days[rank] }

@@ -7,15 +7,16 @@ import ./calendar { Calendar }
 import ./cycle { Cycle, Day, Frequency }
 import ./plan {
   a_plan_is_one_in_any_order, a_plan_is_one_with_any_unranked_shops, all_ask_no_more,
-  asking_no_more_still_fits, fits, is_plan, ranked_in,
+  asking_no_more_still_fits, fits, is_due_on, is_plan, ranked_in,
 }
 import ./pins {
-  check_hours, misplaced, overlong_day, pins_are_allowed, pins_fit, pins_hold,
-  pins_that_hold_fit_alone,
+  check_hours, check_pinned_days, misplaced, on_their_pins, overlong_day, pins_are_allowed,
+  pins_fit, pins_hold, pins_that_hold_fit_alone,
 }
 import ./planning {
-  all_ask_the_same, asks_the_same, books_somebody, corrected, differ_only_in_days, drops_nobody,
-  fitted_in, has_same_days, is_spelled_one_way, only_corrects, repaired, replanned,
+  all_ask_the_same, asks_the_same, books_somebody, corrected, corrects, have_allowed_days,
+  moves_nobody, repinned, with_room_for_pins, differ_only_in_days, drops_nobody, fitted_in,
+  has_same_days, is_spelled_one_way, only_corrects, repaired, replanned,
 }
 import ./sample
 import ./shop { Name, Shop, is_single_spaced, place_key }
@@ -50,7 +51,7 @@ pub type Territory {
   // A pinned shop is on the calendar, on its pinned days.
   claim pins_hold(@shops)
   // Each of the exceptions says whose pin it may change.
-  claim every pub method except [clear, move_shop, remove_shop, save_shop, save_shops] {
+  claim every pub method except [clear, move_shop, pin_shop, remove_shop, save_shop, save_shops] {
     every was in old @shops {
       was.pinned_to is none or any now in @shops { now == was }
     }
@@ -102,7 +103,7 @@ spec fn is_correction(shop: Shop, shops: [Shop]) -> Bool {
 }
 
 spec fn is_new_and_unranked(shop: Shop, shops: [Shop]) -> Bool {
-  shop.frequency == :unranked and every was in shops { was.id != shop.id }
+  shop.frequency == :unranked and not shop.is_pinned() and every was in shops { was.id != shop.id }
 }
 
 spec fn have_own_ids(shops: [Shop], next_id: Int) -> Bool {
@@ -266,24 +267,46 @@ pub fn by_identity(shops: [Shop]) -> Map<Identity, Shop> {
 }
 
 // Replaces the shop that has this id. If there's none, it's added at the top of its column.
+// It fails if the shop's pin is refused.
 pub fn Territory.save_shop(edit self, shop: Shop) {
+  claim if fails { shop.is_pinned() and identical(self, old self) }
   claim every was in old @shops { was.id == shop.id or is_kept(was, @shops) }
-  claim any now in @shops { is_entered(shop, now) }
-  claim @shops.size
-    == old @shops.size + if (old @shops).any(was => was.id == shop.id) { 0 } else { 1 }
-  claim if is_correction(shop, old @shops) { has_same_days(@shops, old @shops) }
+  claim fails or any now in @shops { is_entered(shop, now) }
+  claim fails
+    or @shops.size
+      == old @shops.size + if (old @shops).any(was => was.id == shop.id) { 0 } else { 1 }
+  claim if is_correction(shop, old @shops) { succeeds and has_same_days(@shops, old @shops) }
   claim if is_new_and_unranked(shop, old @shops) { @shops[1..] == old @shops }
 
   var shops = copy @shops
   is_new = not replace_shop(edit shops, shop)
-  if is_new { shops.insert(0, as_new(shop, @take_id(), shops)) }
-  if is_new and shop.frequency == :unranked {
-    @relist_to(shops)
-  } else if only_corrects(shops, @shops) {
+  if is_new { shops.insert(0, as_new(shop, @next_id, shops)) }
+  next_id = @next_id + Int(is_new)
+  if only_corrects(shops, @shops) {
     @shops = corrected(shops, @settings.work, before: @shops)
+  } else if shop.is_pinned() {
+    (@shops, @next_id) = (repinned(shops, @settings.work), next_id)
   } else {
-    @repair_to(shops)
+    @next_id = next_id
+    if is_new and shop.frequency == :unranked { @relist_to(shops) } else { @repair_to(shops) }
   }
+}
+
+// Pins a shop to the days of its column that include this one.
+pub fn Territory.pin_shop(edit self, id: Int, day: Day) {
+  claim if fails { identical(self, old self) }
+  claim every was in old @shops { was.id == id or is_kept(was, @shops) }
+  claim fails or every at, was in old @shops {
+    now = @shops[at]
+    was.id != id
+      or now == Shop { ..was, first_day: now.first_day, pinned_to: now.first_day }
+        and is_due_on(now, day)
+  }
+
+  at = @shops.find_where(shop => shop.id == id) else return
+  var shops = copy @shops
+  (shops[at].pinned_to, shops[at].first_day) = (day % shops[at].frequency.gap(), none)
+  @shops = repinned(shops, @settings.work)
 }
 
 // No two rows are for the same shop, and none has an id that's still to be given out.
@@ -299,21 +322,25 @@ spec fn ask_nothing_new(rows: [Shop], shops: [Shop]) -> Bool {
   every row in rows { is_correction(row, shops) or is_new_and_unranked(row, shops) }
 }
 
-// Does the same for a file's shops, but adds new ones at the bottom.
+// Does the same for a file's shops, but adds new ones at the bottom. Its pins are judged together.
 pub fn Territory.save_shops(edit self, rows: [Shop]) {
+  claim if fails {
+    rows.any(row => row.is_pinned()) and identical(self, old self)
+  }
+
   claim every was in old @shops { rows.any(row => row.id == was.id) or is_kept(was, @shops) }
   claim if ask_nothing_new(rows, old @shops) {
-    has_same_days(@shops[..old @shops.size], old @shops)
+    succeeds and has_same_days(@shops[..old @shops.size], old @shops)
   }
 
   // An import saves every row.
-  claim if are_rows_for(rows, old self) {
+  claim if succeeds and are_rows_for(rows, old self) {
     every row in rows {
       any now in @shops { is_entered(row, now) }
     }
   }
 
-  var shops = copy @shops
+  var shops = copy @shops, next_id = @next_id
   for at, row in rows {
     invariant shops.size >= @shops.size and every place, was in @shops {
       rows[..at].any(done => done.id == was.id) or shops[place] == was
@@ -325,10 +352,10 @@ pub fn Territory.save_shops(edit self, rows: [Shop]) {
 
     invariant if ask_nothing_new(rows, @shops) {
       all_ask_the_same(shops[..@shops.size], @shops)
-        and every place in @shops.size..shops.size { shops[place].frequency == :unranked }
+        and every place in @shops.size..shops.size { asks_for_no_visits(shops[place]) }
     }
 
-    invariant have_own_ids(shops, @next_id)
+    invariant have_own_ids(shops, next_id) and next_id >= @next_id
     invariant if is_spelled_one_way(@shops) { is_spelled_one_way(shops) }
     invariant if are_rows_for(rows, old self) {
       every done in 0..at {
@@ -340,18 +367,55 @@ pub fn Territory.save_shops(edit self, rows: [Shop]) {
       }
     }
 
-    if not replace_shop(edit shops, row) { shops.push(as_new(row, @take_id(), shops)) }
+    if replace_shop(edit shops, row) { continue }
+    shops.push(as_new(row, next_id, shops))
+    next_id += 1
   }
 
   (known, added) = (shops[..@shops.size], shops[@shops.size..])
-  if only_corrects(known, @shops) and added.all(shop => shop.frequency == :unranked) {
-    @shops = corrected(known, @settings.work, before: @shops)
+  if only_corrects(known, @shops) and added.all(asks_for_no_visits) {
+    (@shops, @next_id) = (corrected(known, @settings.work, before: @shops), next_id)
     @relist_to(@shops + added)
-  } else if @has_no_plan() {
-    @replan_to(shops)
   } else {
-    @repair_to(shops)
+    (@shops, @next_id) = (@planned_with_pins(shops), next_id)
   }
+}
+
+fn asks_for_no_visits(shop: Shop) -> Bool { shop.frequency == :unranked and not shop.is_pinned() }
+
+// `shops` has the board's shops as a file has changed them, and then its new ones.
+fn Territory.planned_with_pins(self, shops: [Shop]) -> List<Shop> {
+  proved require shops.size >= @shops.size
+    and shops.all_distinct(shop => shop.id)
+    and all_ask_no_more(shops, @shops)
+
+  work = @settings.work
+  if with_days_kept(shops, @shops) is some(kept) { return repinned(kept, work) }
+  check_pinned_days(shops, work)
+  proof asking_no_more_still_fits(shops, @shops, work)
+  var placed: List<Shop> = shops
+  if not shops.all(shop => shop.has_its_pin()) {
+    placed = with_room_for_pins(shops, work, before: @shops)
+  }
+
+  proof pins_that_hold_fit_alone(placed, work)
+  if @has_no_plan() { replanned(placed, work) } else { repaired(placed, work, before: @shops) }
+}
+
+// Each unpinned shop with the day that it had, or none if any of them asks for something new.
+fn with_days_kept(shops: [Shop], before: [Shop]) -> List<Shop>? {
+  var kept: List<Shop> = copy shops
+  for at, shop in shops {
+    if shop.is_pinned() { continue }
+    if before.get(at) is some(was) {
+      if not corrects(shop, was) { return none }
+      kept[at].first_day = was.first_day
+    } else if shop.frequency != :unranked {
+      return none
+    }
+  }
+
+  kept
 }
 
 pub fn Territory.clear(edit self) { (@shops, @is_sample) = ([], false) }
@@ -369,13 +433,9 @@ fn replace_shop(edit shops: List<Shop>, shop: Shop) -> Bool {
   keeps_day = shop.frequency == was.frequency
     and neighborhood == was.neighborhood
     and shop.call_minutes <= was.call_minutes
+    and (shop.pinned_to is none or shop.pinned_to == was.first_day)
   shops[at] = Shop { ..shop, neighborhood, first_day: if keeps_day { was.first_day } else { none } }
   true
-}
-
-fn Territory.take_id(edit self) -> Int {
-  @next_id += 1
-  @next_id - 1
 }
 
 fn as_new(shop: Shop, id: Int, others: [Shop]) -> Shop {
@@ -550,6 +610,7 @@ fn Territory.relist_to(edit self, take shops: List<Shop>) {
 
 fn Territory.repair_to(edit self, shops: [Shop]) {
   proved require have_own_ids(shops, @next_id) and all_ask_no_more(shops, @shops)
+  proved require pins_hold(shops) and pins_are_allowed(shops, @settings.work)
   claim identical(self, Territory { ..old self, shops: @shops })
   claim differ_only_in_days(@shops, shops) and drops_nobody(@shops, shops, @settings.work)
   claim every was in old @shops {
@@ -561,7 +622,7 @@ fn Territory.repair_to(edit self, shops: [Shop]) {
 }
 
 fn Territory.replan_to(edit self, shops: [Shop]) {
-  proved require have_own_ids(shops, @next_id)
+  proved require have_own_ids(shops, @next_id) and pins_fit(shops, @settings.work)
   claim identical(self, Territory { ..old self, shops: @shops })
   claim differ_only_in_days(@shops, shops)
 
