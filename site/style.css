@@ -62,6 +62,7 @@ body { background: var(--paper) }
 .shelf-chart .bare { fill: var(--bare) }
 .shop-name { display: inline; min-width: 0; max-width: 100%; font-weight: 600; text-align: start; white-space: normal; overflow-wrap: anywhere; cursor: pointer }
 .shop-name:hover { text-decoration: underline }
+.pin svg { display: inline; width: 12px; height: 12px; vertical-align: -1px; color: var(--primary-text); fill: currentColor }
 .day-picker { display: flex; flex-wrap: wrap; gap: 6px 16px }
 
 /* Paper */

@@ -6,7 +6,10 @@ import time
 import extra/undo { History }
 import widgets/toasts
 import ./rules/card { cards_of }
+import ./rules/pins { names_of, unpinned_by_column }
 import ./rules/territory { SavedTerritory, Settings, Territory }
+
+const unpinned_names_shown = 10
 
 pub var today = local_today()
 var first_settings = Settings { week_one: local_today() }
@@ -63,6 +66,22 @@ pub fn change<E>(make_change: fn(edit Territory) fails E) -> ignorable Bool {
   if changed == @territory { return true }
   @history.record(@territory)
   @store.set(changed.saved())
+  true
+}
+
+// Does the same, and says if a new column has unpinned any shop.
+pub fn change_shops<E>(make_change: fn(edit Territory) fails E) -> ignorable Bool {
+  before = copy @territory.shops
+  if not change(make_change) { return false }
+  unpinned = unpinned_by_column(@territory.shops, before)
+  if unpinned.size == 1 {
+    toasts.show("{unpinned[0].name} was unpinned, since its column changed.", kind: :warning)
+  } else if unpinned.size > 1 {
+    more = if unpinned.size > unpinned_names_shown { ", …" } else { "." }
+    names = names_of(unpinned[..min(unpinned.size, unpinned_names_shown)])
+    toasts.show("{unpinned.size} shops were unpinned, since their columns changed: {names}{more}", kind: :warning)
+  }
+
   true
 }
 

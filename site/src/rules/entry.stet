@@ -3,6 +3,7 @@ import unicode
 import ./cycle { Frequency, Weekday }
 import ./merge { merged, merged_days }
 import ./shop { CallMinutes, Name, Shop, Units, single_spaced }
+import ./slot { Slot, pin_of }
 
 const max_name_length = 80
 
@@ -17,6 +18,8 @@ pub data Entry {
   closed: List<Weekday> = [],
   frequency: Frequency = :unranked,
   is_locked: Bool = false,
+  // It only counts while the shop is in the column that these days were chosen for.
+  pin: Slot? = none,
 }
 
 pub fn Entry.of(shop: Shop) -> Entry {
@@ -29,6 +32,7 @@ pub fn Entry.of(shop: Shop) -> Entry {
     closed: shop.closed,
     frequency: shop.frequency,
     is_locked: shop.is_locked,
+    pin: pin_of(shop),
   }
 }
 
@@ -42,11 +46,21 @@ pub fn Entry.merged_with(self, was: Entry, theirs: Entry) -> Entry {
     closed: merged_days(was.closed, @closed, theirs.closed),
     frequency: merged(was.frequency, @frequency, theirs.frequency),
     is_locked: merged(was.is_locked, @is_locked, theirs.is_locked),
+    pin: merged(was.pin, @pin, theirs.pin),
   }
+}
+
+pub fn Entry.pinned_days(self) -> Slot? {
+  if @pin?.frequency == @frequency { @pin } else { none }
 }
 
 // Returns none if any field has a problem.
 pub fn Entry.to_shop(self, id: Int) -> Shop? {
+  // So a new column unpins it, unless new days are chosen too.
+  claim if result is some(shop) {
+    pin_of(shop) == if @pin?.frequency == shop.frequency { @pin } else { none }
+  }
+
   Shop {
     id,
     name: try read_name(@name),
@@ -57,6 +71,7 @@ pub fn Entry.to_shop(self, id: Int) -> Shop? {
     closed: Weekday.all.filter(day => @closed.has(day)),
     frequency: @frequency,
     is_locked: @is_locked,
+    pinned_to: @pinned_days()?.first,
   }
 }
 

@@ -3,7 +3,7 @@ import ./calendar { is_due }
 import ./cycle { Day, day_title, weekday_of }
 import ./plan { asking_no_more_takes_no_longer, due_on, fits, places_of, time_for }
 import ./shop { Name, Shop }
-import ./slot { Slot }
+import ./slot { pin_of }
 import ./work_week { WorkWeek }
 
 // `shop` is the one whose pin was turned down, if it's the fault of just one.
@@ -115,7 +115,7 @@ pub fn check_room(proposal: [Shop], shops: [Shop], work: WorkWeek) {
 }
 
 fn refusal_for(shop: Shop, why: Str) -> PinRefusal {
-  days = Slot { frequency: shop.frequency, first: shop.pinned_to else panic("it's pinned") }
+  days = pin_of(shop) else panic("it's pinned")
   PinRefusal { reason: "{shop.name} can't be pinned to “{days.label()}”. {why}", shop }
 }
 
@@ -140,4 +140,10 @@ pub fn check_hours(shops: [Shop], work: WorkWeek) {
   }
 }
 
-fn names_of(shops: [Shop]) -> Text { shops.map(shop => shop.name).sorted().join(", ") }
+// The shops that have lost their pins by changing their columns.
+pub fn unpinned_by_column(now: [Shop], before: [Shop]) -> List<Shop> {
+  columns = Map.of(before.filter(was => was.is_pinned()), was => (was.id, was.frequency))
+  now.filter(shop => not shop.is_pinned() and columns.get(shop.id) is some(was) and was != shop.frequency)
+}
+
+pub fn names_of(shops: [Shop]) -> Text { shops.map(shop => shop.name).sorted().join(", ") }

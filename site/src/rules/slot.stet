@@ -19,6 +19,15 @@ pub fn slot_of(shop: Shop) -> Slot? {
   Slot { frequency: shop.frequency, first: try shop.first_day }
 }
 
+pub fn pin_of(shop: Shop) -> Slot? { Slot { frequency: shop.frequency, first: try shop.pinned_to } }
+
+// All the days that a column allows, a weekday at a time.
+pub fn slots_in(frequency: Frequency) -> List<Slot> {
+  List.filled_by(cycle.days, first => Slot { frequency, first })
+    .filter(slot => slot.is_possible())
+    .sorted_by(slot => slot.first % 7)
+}
+
 pub fn Slot.label(self) -> Text {
   (weekday, week) = (weekday_of(@first).short, week_of(@first))
   match @frequency {

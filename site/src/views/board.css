@@ -21,6 +21,7 @@
 .shop-card { flex: 1; min-width: 0; display: grid; grid-template-columns: minmax(0, 1fr) auto; gap: 2px 6px; font-size: 13px }
 .title { display: flex; align-items: center; gap: 4px; min-width: 0 }
 .title :global(svg) { flex: none; width: 12px; height: 12px; color: var(--muted-foreground) }
+.title :global(.pin svg) { color: var(--primary-text) }
 .title :global(.shop-name) { line-height: 1.25 }
 .shop-card > .loss { line-height: 1.25 }
 .shop-card p { grid-column: 1 / -1; display: flex; justify-content: space-between; gap: 6px; margin: 0; font-size: 11.5px; white-space: nowrap; color: var(--muted-foreground) }

@@ -4,7 +4,7 @@ import extra/sortable
 import ../rules/card { Card, cards_in }
 import ../rules/cycle { Frequency }
 import ../state
-import ./parts { Place, SearchField, ShelfChart }
+import ./parts { PinMark, Place, SearchField, ShelfChart }
 import ./shop_form { ShopLink }
 import ./words
 
@@ -13,7 +13,7 @@ fn matches(card: Card, search: Str) -> Bool {
 }
 
 fn drop_card(move: sortable.Move<Int>) {
-  state.change(it => it.move_shop(move.id, Frequency.all[move.to.list], move.before))
+  state.change_shops(it => it.move_shop(move.id, Frequency.all[move.to.list], move.before))
 }
 
 pub view Board() {
@@ -80,6 +80,7 @@ view ShopCard(card: Card) {
   <article class="shop-card" class.left-out={card.is_left_out} data-shop={shop.id}>
     <div class="title">
       <ShopLink shop={shop}/>
+      <PinMark is_pinned={shop.is_pinned()}/>
       if shop.is_locked {
         <span role="img" aria-label="Never suggested" data-tip="Never suggested">
           <Icon name={icons.lock}/>

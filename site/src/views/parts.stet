@@ -1,4 +1,5 @@
 // Small pieces that several screens draw.
+import icons { Icon }
 import ../rules/cycle { Frequency, Weekday }
 import ../rules/shop { Shop }
 import ../state
@@ -10,6 +11,12 @@ pub fn tint_of(neighborhood: Str) -> Int {
 
 pub view Place(name: Str) {
   <span class="place tinted" style.--n="{tint_of(name)}">{name}</span>
+}
+
+pub view PinMark(is_pinned: Bool) {
+  if is_pinned {
+    <span class="pin" role="img" aria-label="Pinned" data-tip="Pinned"><Icon name={icons.pin}/></span>
+  }
 }
 
 // A shelf over the 28 days, which is filled at each visit and runs down. It's red while it's empty.

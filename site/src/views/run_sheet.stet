@@ -3,7 +3,7 @@ import locale
 import ../rules/cycle { Cycle, Day, day_title }
 import ../rules/itinerary { legs_of }
 import ../state
-import ./parts { tint_of }
+import ./parts { PinMark, tint_of }
 import ./shop_form { ShopLink }
 import ./words
 
@@ -35,7 +35,7 @@ pub view RunSheet(day: Day, shown: Cycle, search: Str = "") {
             <li class.found={words.is_found(call.shop, search)}>
               <time>{words.clock(start + call.arrives)}</time> " "
               <ShopLink shop={call.shop}/> " "
-              <small>{call.shop.frequency.label}</small>
+              <small><PinMark is_pinned={call.shop.is_pinned()}/> " " {call.shop.frequency.label}</small>
             </li>
           }
         </ol>

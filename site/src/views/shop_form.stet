@@ -4,9 +4,10 @@ import text_search
 import widgets/combobox { Combobox }
 import widgets/dialog
 import widgets/toasts
-import ../rules/cycle { Frequency }
+import ../rules/cycle { Frequency, weekday_of }
 import ../rules/entry { Entry, Field }
 import ../rules/shop { Shop, single_spaced }
+import ../rules/slot { Slot, slots_in }
 import ../state
 import ./parts { DayPicker, Place, ShelfChart }
 import ./words
@@ -43,6 +44,7 @@ view ShopForm(id: Int, initial: Entry, on.close) {
   var entry = initial
   var last_saved = initial
   var shows_problems = false
+  var refused: (Entry, Text)? = none
   live saved = state.territory.shops.first_where(it => it.id == id).map(it => Entry.of(it))
   live shop = @entry.to_shop(id)
   live is_duplicate =
@@ -73,7 +75,13 @@ view ShopForm(id: Int, initial: Entry, on.close) {
     }
 
     valid = copy (@shop else panic("no field has a problem"))
-    if not state.change(it => it.save_shop(valid)) { return false }
+    is_saved = state.change_shops(it => it.save_shop(valid)) catch refusal {
+      @refused = (@entry, refusal.reason)
+      Window.focus("shop-pin")
+      return false
+    }
+
+    if not is_saved { return false }
     if id == new_id { toasts.show("Added {valid.name}.", kind: :success) }
     true
   }
@@ -134,6 +142,10 @@ view ShopForm(id: Int, initial: Entry, on.close) {
       frequency={edit @entry.frequency}
       shop={Entry { ..@entry, name: "Any", neighborhood: "Any" }.to_shop(id)}
     />
+    <PinPicker entry={edit @entry} saved_pin={@last_saved.pin}/>
+    if @refused is some((tried, reason)) and tried == @entry {
+      <p class="field-error" role="alert">{reason}</p>
+    }
     <label>
       <input type="checkbox" checked={edit @entry.is_locked}/>"Never suggest moving this shop"
     </label>
@@ -219,6 +231,35 @@ view FrequencyPicker(edit frequency: Frequency, shop: Shop?) {
     </div>
     <p class="advice muted">{advice(shop)}</p>
   </fieldset>
+}
+
+view PinPicker(edit entry: Entry, saved_pin: Slot?) {
+  live chosen = @entry.pinned_days()
+
+  // The chosen days stay on offer, so that closing on them is refused, and doesn't just unpin it.
+  live offered = slots_in(@entry.frequency).filter(slot => {
+    weekday = weekday_of(slot.first)
+    slot == @chosen or state.settings.work.days.has(weekday) and not @entry.closed.has(weekday)
+  })
+
+  if @entry.frequency != :unranked {
+    <label>
+      "Pinned to"
+      <select
+        id="shop-pin"
+        value={@chosen?.label() else ""}
+        on.change={@entry.pin = @offered.first_where(slot => slot.label() == value)}
+      >
+        <option value="">"Any day"</option>
+        for slot in @offered key slot.label() {
+          <option value={slot.label()}>{slot.label()}</option>
+        }
+      </select>
+    </label>
+  }
+  if saved_pin is some(was) and was.frequency != @entry.frequency and @chosen is none {
+    <p class="advice unpins muted" role="status">"A new column unpins it from “{was.label()}”."</p>
+  }
 }
 
 fn advice(typed: Shop?) -> Text {

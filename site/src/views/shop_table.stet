@@ -4,7 +4,7 @@ import extra/data_table { DataTable, FilterOption, column }
 import ../rules/card { Card }
 import ../rules/cycle { Frequency }
 import ../state
-import ./parts { Place }
+import ./parts { PinMark, Place }
 import ./shop_form { ShopLink }
 import ./words
 
@@ -18,6 +18,7 @@ pub data Row {
   closed: Text,
   frequency: Frequency,
   days: Text,
+  is_pinned: Bool,
   lost_units: Int,
 }
 
@@ -35,6 +36,7 @@ fn row_of(card: Card) -> Row {
     closed: shop.closed.map(day => day.short).join(", "),
     frequency: shop.frequency,
     days: card.days,
+    is_pinned: shop.is_pinned(),
     lost_units: card.lost_units,
   }
 }
@@ -66,6 +68,7 @@ pub view ShopTable() {
           }
           "neighborhood" => <Place name={row.neighborhood}/>
           "frequency" => "{row.frequency.label}"
+          "days" => <span>"{row.days} " <PinMark is_pinned={row.is_pinned}/></span>
           "lost_units" => <span class.loss={row.lost_units > 0}>
             {words.money(row.lost_units, state.settings)}
           </span>

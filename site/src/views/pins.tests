@@ -1,0 +1,242 @@
+// The ticket's cases for pins. A day holds two shops, unless a test says otherwise.
+import test_tabs { BrowserTab, css, open_tab, role }
+import ../rules/cycle { Day, Weekday }
+import ../rules/shop { Name, Shop }
+import ../rules/territory { SavedTerritory }
+import ./fixture { an_hour_on, card, choose_backup, download_backup, drag_to, open_with, to_tell }
+
+with test_tabs
+
+fn weekly(id: Int, name: Name, first_day: Day?) -> Shop {
+  Shop {
+    id,
+    name,
+    neighborhood: "Harbor",
+    weekly_sales: 10,
+    shelf: 40,
+    call_minutes: 20,
+    frequency: :weekly,
+    first_day,
+  }
+}
+
+fn the_three() -> List<Shop> {
+  [weekly(1, "Anna", 0), weekly(2, "Bo", 0), weekly(3, "Cy", 1)]
+}
+
+fn open_shops(shops: [Shop], days: [Weekday] = [:monday, :tuesday]) -> BrowserTab {
+  open_with(SavedTerritory { shops, settings: an_hour_on(days), next_id: shops.size + 1 })
+}
+
+// What each card says of its days, by id, with a star if it's marked as pinned.
+fn days(tab: BrowserTab) -> List<Text> {
+  tab.click(role(:tab, "Board"))
+  List.filled_by(tab.count(css(".shop-card")), at => {
+    star = "*".repeat(tab.count(card(at + 1, ".pin")))
+    "{tab.texts(card(at + 1, ".when")).join("")}{star}"
+  })
+}
+
+fn pin(tab: BrowserTab, id: Int, to: Str) {
+  tab.click(card(id, ".shop-name"))
+  tab.type("Pinned to", to)
+  tab.click("Save")
+}
+
+// Closes the form that was refused.
+fn refusal(tab: BrowserTab) -> Text {
+  reason = tab.texts(css("dialog .field-error")).join(" ")
+  tab.click("Cancel")
+  reason
+}
+
+fn run_sheet(tab: BrowserTab, day: Int) -> List<Text> {
+  tab.click(role(:tab, "Calendar"))
+  tab.click(css("[data-day='{day}']"))
+  tab.texts(css(".day .run-sheet > p, .day .shop-name"))
+}
+
+fn lost(tab: BrowserTab) -> Text { tab.texts(css(".summary dt + dd"))[0] }
+
+fn expect_anna_on_tuesdays(tab: BrowserTab) {
+  expect days(tab) == ["Every Tue*", "Every Mon", "Every Tue"]
+  expect run_sheet(tab, 0) == ["1 visit, 8:00 to 8:40", "Bo"]
+  expect run_sheet(tab, 1) == ["2 visits, 8:00 to 9:00", "Anna", "Cy"]
+  expect to_tell(tab) == ["Harbor Anna Every Mon Every Tue"]
+}
+
+test "a pin lasts through a reload and a backup, and unpinning moves nobody" {
+  set_time_limit(120s)
+  tab = open_shops(the_three())
+  expect days(tab) == ["Every Mon", "Every Mon", "Every Tue"] and to_tell(tab).is_empty()
+  pin(tab, 1, "Every Tue")
+  expect_anna_on_tuesdays(tab)
+  tab.reload()
+  expect_anna_on_tuesdays(tab)
+  other = open_tab("/", browser: "laptop")
+  choose_backup(other, download_backup(tab).body)
+  other.click("Restore")
+  expect_anna_on_tuesdays(other)
+
+  pin(tab, 1, "Any day")
+  expect days(tab) == ["Every Tue", "Every Mon", "Every Tue"]
+  pin(tab, 1, "Every Mon")
+  expect days(tab) == ["Every Mon*", "Every Mon", "Every Tue"] and to_tell(tab).is_empty()
+}
+
+test "a backup from before there were pins restores with none, and with nobody to tell" {
+  same = `"neighborhood":"Harbor","weekly_sales":10,"shelf":40,"call_minutes":20,"closed":[],`
+    + `"frequency":"weekly","is_locked":false`
+  old_backup = [
+    `{"title":"Shop Rounds backup","checksum":3845074446,"board":{"shops":[`,
+    `{"id":1,"name":"Anna",SAME,"first_day":0},{"id":2,"name":"Bo",SAME,"first_day":0},`,
+    `{"id":3,"name":"Cy",SAME,"first_day":1}],`,
+    `"settings":{"work":{"days":["monday","tuesday"],"day_minutes":60,"drive_minutes":20},`,
+    `"start_minute":480,"unit_price":1.00,"currency":"$","week_one":"2027-03-01"},`,
+    `"next_id":4,"is_sample":false}}`,
+  ].join("").replace("SAME", same)
+  tab = open_shops([Shop { ..weekly(1, "Anna", 1), pinned_to: 1 }])
+  choose_backup(tab, old_backup)
+  tab.click("Restore")
+  expect days(tab) == ["Every Mon", "Every Mon", "Every Tue"] and to_tell(tab).is_empty()
+}
+
+test "the table and the run sheets mark a pinned shop" {
+  tab = open_shops(the_three())
+  pin(tab, 2, "Every Mon")
+  tab.click(role(:tab, "Shops"))
+  expect tab.texts(css("tr:has(.pin) .shop-name")) == ["Bo"]
+  tab.click(role(:tab, "Calendar"))
+  expect tab.texts(css(".day li:has(.pin) .shop-name")) == ["Bo"]
+  tab.set_printing(true)
+  expect tab.count(css(".sheets .pin")) == 4
+}
+
+test "the form offers its column's days, on which the shop is open and the salesperson works" {
+  tab = open_shops(the_three())
+  tab.click(card(1, ".shop-name"))
+  expect tab.texts(css("option")) == ["Any day", "Every Mon", "Every Tue"]
+  tab.click("Monday")
+  tab.click(role(:radio, "Fortnightly"))
+  expect tab.texts(css("option")) == ["Any day", "Tue, wk 1 & 3", "Tue, wk 2 & 4"]
+  tab.click(role(:radio, "Monthly"))
+  expect tab.texts(css("option")) == ["Any day", "Tue, wk 1", "Tue, wk 2", "Tue, wk 3", "Tue, wk 4"]
+  tab.click(role(:radio, "Not ranked"))
+  expect tab.count(css("select")) == 0
+}
+
+test "a new column in the form unpins a shop and says so, unless new days are chosen too" {
+  tab = open_shops(the_three())
+  pin(tab, 3, "Every Tue")
+  tab.click(card(3, ".shop-name"))
+  tab.click(role(:radio, "Monthly"))
+  expect tab.is_visible("A new column unpins it from “Every Tue”.") and tab.value("Pinned to") == ""
+  chooses_days = each(false, true)
+  if chooses_days { tab.type("Pinned to", "Tue, wk 3") }
+  tab.click("Save")
+  expect tab.is_visible("Cy was unpinned, since its column changed.") == not chooses_days
+  expect days(tab)[2] == if chooses_days { "Tue, wk 3*" } else { "Tue, wk 1" }
+}
+
+fn with_dee() -> List<Shop> {
+  var shops = the_three() + [Shop { ..weekly(4, "Dee", 1), closed: [:monday] }]
+  shops[1].closed = [:tuesday]
+  shops
+}
+
+test "an unpinned shop moves to make room, and a pinned one doesn't" {
+  tab = open_shops(with_dee())
+  pin(tab, 3, "Every Mon")
+  expect days(tab) == ["Every Tue", "Every Mon", "Every Mon*", "Every Tue"]
+  expect to_tell(tab) == ["Harbor Anna Every Mon Every Tue", "Harbor Cy Every Tue Every Mon"]
+  tab.click("Undo")
+  expect days(tab) == ["Every Mon", "Every Mon", "Every Tue", "Every Tue"]
+  expect to_tell(tab).is_empty()
+
+  pin(tab, 1, "Every Mon")
+  pin(tab, 3, "Every Mon")
+  expect refusal(tab)
+    == "Cy can't be pinned to “Every Mon”. Monday, week 1 would run over, and no way was found to make room."
+  expect days(tab) == ["Every Mon*", "Every Mon", "Every Tue", "Every Tue"]
+  tab.click("Undo")
+  expect days(tab)[0] == "Every Mon" and tab.is_disabled("Undo")
+}
+
+fn open_with_mondays_pinned() -> BrowserTab {
+  tab = open_shops(the_three())
+  pin(tab, 1, "Every Mon")
+  pin(tab, 2, "Every Mon")
+  tab
+}
+
+test "hours that leave no room for the pinned shops are refused" {
+  tab = open_with_mondays_pinned()
+  saved = tab.stored(:local, "territory")
+  for (field, typed) in [("Day ends", "08:59"), ("Minutes a drive", "21")] {
+    tab.click("Hours and prices")
+    tab.type(field, typed)
+    tab.click("Save")
+    expect refusal(tab) == "Monday, week 1 would run over with just its pinned shops: Anna, Bo."
+  }
+
+  tab.click("Hours and prices")
+  tab.click("Monday")
+  tab.click("Save")
+  expect refusal(tab) == "Monday can't be a day off, since it has pinned shops: Anna, Bo."
+  expect tab.stored(:local, "territory") == saved
+
+  pin(tab, 2, "Any day")
+  tab.click("Hours and prices")
+  tab.type("Day ends", "08:40")
+  tab.click("Save")
+  expect days(tab)[0] == "Every Mon*" and days(tab)[1..].sorted() == ["Doesn't fit", "Every Tue"]
+  expect lost(tab) == "$40"
+}
+
+test "a change that a pinned shop has no room for is refused" {
+  tab = open_with_mondays_pinned()
+  saved = tab.stored(:local, "territory")
+  no_room = "Monday, week 1 would run over, and no way was found to make room."
+  tab.click(card(1, ".shop-name"))
+  tab.type("Minutes a visit", "21")
+  tab.click("Save")
+  expect refusal(tab) == "Anna can't be pinned to “Every Mon”. {no_room}"
+
+  tab.click(card(2, ".shop-name"))
+  tab.type("Neighborhood", "Hill")
+  tab.click("Save")
+  expect refusal(tab) == "Bo can't be pinned to “Every Mon”. {no_room}"
+
+  tab.click(card(1, ".shop-name"))
+  tab.click("Monday")
+  tab.click("Save")
+  expect refusal(tab) == "Anna can't be pinned to “Every Mon”. It's closed on Mondays."
+  expect tab.stored(:local, "territory") == saved
+}
+
+test "a pin holds against suggestions and a replan that would save more" {
+  anna = Shop { ..weekly(1, "Anna", 0), call_minutes: 40 }
+  bo = Shop {
+    ..anna,
+    id: 2,
+    name: "Bo",
+    weekly_sales: 30,
+    shelf: 120,
+    frequency: :monthly,
+    first_day: none,
+  }
+
+  tab = open_shops([anna, bo], days: [:monday])
+  expect tab.texts(css(".suggestion .shop-name")).has("Anna")
+  pin(tab, 1, "Every Mon")
+  expect tab.count(css(".suggestion")) == 0
+  tab.click(role(:tab, "Calendar"))
+  tab.click("Replan")
+  expect days(tab) == ["Every Mon*", "Doesn't fit"] and lost(tab) == "$120"
+
+  pin(tab, 1, "Any day")
+  tab.click(role(:tab, "Calendar"))
+  tab.click("Replan")
+  expect days(tab) == ["Doesn't fit", "Mon, wk 1"] and lost(tab) == "$40"
+  expect to_tell(tab) == ["Harbor Anna Every Mon No visits", "Harbor Bo No visits Mon, wk 1"]
+}
