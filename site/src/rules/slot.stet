@@ -21,6 +21,13 @@ pub fn slot_of(shop: Shop) -> Slot? {
 
 pub fn pin_of(shop: Shop) -> Slot? { Slot { frequency: shop.frequency, first: try shop.pinned_to } }
 
+// The days of a column that include this one.
+pub fn slot_with(day: Day, frequency: Frequency) -> Slot {
+  claim result.frequency == frequency and (frequency == :unranked or result.has(day))
+
+  Slot { frequency, first: day % frequency.gap() }
+}
+
 // All the days that a column allows, a weekday at a time.
 pub fn slots_in(frequency: Frequency) -> List<Slot> {
   List.filled_by(cycle.days, first => Slot { frequency, first })

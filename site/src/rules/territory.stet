@@ -20,6 +20,7 @@ import ./planning {
 }
 import ./sample
 import ./shop { Name, Shop, is_single_spaced, place_key }
+import ./slot { slot_with }
 import ./suggestion { Suggestion }
 import ./told { Notice, Told, as_told, is_misinformed, notices_for }
 import ./work_week { WorkWeek }
@@ -305,7 +306,7 @@ pub fn Territory.pin_shop(edit self, id: Int, day: Day) {
 
   at = @shops.find_where(shop => shop.id == id) else return
   var shops = copy @shops
-  (shops[at].pinned_to, shops[at].first_day) = (day % shops[at].frequency.gap(), none)
+  (shops[at].pinned_to, shops[at].first_day) = (slot_with(day, shops[at].frequency).first, none)
   @shops = repinned(shops, @settings.work)
 }
 

@@ -1,6 +1,7 @@
 // The ticket's cases for pins. A day holds two shops, unless a test says otherwise.
-import test_tabs { BrowserTab, css, open_tab, role }
-import ../rules/cycle { Day, Weekday }
+import json
+import test_tabs { BrowserTab, css, open_blank_tab, open_tab, role, wait }
+import ../rules/cycle { Day }
 import ../rules/shop { Name, Shop }
 import ../rules/territory { SavedTerritory }
 import ./fixture { an_hour_on, card, choose_backup, download_backup, drag_to, open_with, to_tell }
@@ -24,9 +25,11 @@ fn the_three() -> List<Shop> {
   [weekly(1, "Anna", 0), weekly(2, "Bo", 0), weekly(3, "Cy", 1)]
 }
 
-fn open_shops(shops: [Shop], days: [Weekday] = [:monday, :tuesday]) -> BrowserTab {
-  open_with(SavedTerritory { shops, settings: an_hour_on(days), next_id: shops.size + 1 })
+fn board_of(shops: [Shop]) -> SavedTerritory {
+  SavedTerritory { shops, settings: an_hour_on([:monday, :tuesday]), next_id: shops.size + 1 }
 }
+
+fn open_shops(shops: [Shop]) -> BrowserTab { open_with(board_of(shops)) }
 
 // What each card says of its days, by id, with a star if it's marked as pinned.
 fn days(tab: BrowserTab) -> List<Text> {
@@ -226,7 +229,7 @@ test "a pin holds against suggestions and a replan that would save more" {
     first_day: none,
   }
 
-  tab = open_shops([anna, bo], days: [:monday])
+  tab = open_with(SavedTerritory { ..board_of([anna, bo]), settings: an_hour_on([:monday]) })
   expect tab.texts(css(".suggestion .shop-name")).has("Anna")
   pin(tab, 1, "Every Mon")
   expect tab.count(css(".suggestion")) == 0
@@ -239,4 +242,67 @@ test "a pin holds against suggestions and a replan that would save more" {
   tab.click("Replan")
   expect days(tab) == ["Doesn't fit", "Mon, wk 1"] and lost(tab) == "$40"
   expect to_tell(tab) == ["Harbor Anna Every Mon No visits", "Harbor Bo No visits Mon, wk 1"]
+}
+
+fn drag_to_day(tab: BrowserTab, name: Str, from: Int, to: Int) {
+  expect run_sheet(tab, from).has(name)
+  tab.drag(css(".day .shop-name", text: name), css("[data-day='{to}']"))
+}
+
+test "a shop can't be dragged to a day when it's closed" {
+  tab = open_shops(with_dee())
+  drag_to_day(tab, "Dee", 1, 7)
+  expect tab.is_visible("Dee can't be pinned to “Every Mon”. It's closed on Mondays.")
+  expect tab.is_disabled("Undo") and tab.count(css("dialog")) == 0
+}
+
+test "a drag to a tile pins a shop, and a drag to another column unpins it" {
+  tab = open_shops(the_three() + [Shop { ..weekly(4, "Eve", 1), frequency: :fortnightly }])
+  drag_to_day(tab, "Eve", 1, 22)
+  expect days(tab) == ["Every Mon", "Every Mon", "Every Tue", "Tue, wk 2 & 4*"]
+  drag_to(tab, 4, "monthly")
+  expect tab.is_visible("Eve was unpinned, since its column changed.")
+  expect days(tab)[3] == "Tue, wk 1"
+  tab.click("Undo")
+  expect days(tab)[3] == "Tue, wk 2 & 4*"
+}
+
+test "a drag shows the days that it would pin, and changes nothing if it's given up" {
+  tab = open_shops(the_three() + [Shop { ..weekly(4, "Eve", 1), frequency: :fortnightly }])
+  _ = run_sheet(tab, 1)
+  tab.hover(css(".day .shop-name", text: "Eve"))
+  tab.pointer_down()
+  tab.point_at(css("[data-day='22']"), 30.0, 30.0)
+  expect tab.texts(css(".tile.target .date")) == ["Tue Mar 9", "Tue Mar 23"]
+  if each("escape", "away") == "escape" { tab.press("escape") } else { tab.hover(css("h1")) }
+  tab.pointer_up()
+  expect tab.count(css(".target, .held, dialog")) == 0 and tab.is_disabled("Undo")
+
+  tab.click(css(".day .shop-name", text: "Eve"))
+  expect tab.value("Name") == "Eve"
+}
+
+test "a finger that rests on a shop drags it" {
+  tab = open_blank_tab()
+  tab.add_touch_screen()
+  tab.store(:local, "territory", json.encode(board_of(the_three())))
+  tab.visit("/")
+  _ = run_sheet(tab, 0)
+  tab.finger_down(css(".day .shop-name", text: "Anna"), 5.0, 5.0)
+  wait(1s)
+  tab.finger_move(css("[data-day='8']"), 30.0, 30.0)
+  tab.finger_up()
+  expect days(tab) == ["Every Tue*", "Every Mon", "Every Tue"]
+}
+
+test "on a phone, a drag to the top edge scrolls to the tiles" {
+  tab = open_shops(the_three())
+  tab.resize(390, 400)
+  _ = run_sheet(tab, 22)
+  tab.hover(css(".day .shop-name", text: "Cy"))
+  tab.pointer_down()
+  expect tab.bounding_box(css("[data-day='0']")).y < 0.0
+  tab.point_at(css(".day"), 50.0, 5.0 - tab.bounding_box(css(".day")).y)
+  wait(3s)
+  expect tab.bounding_box(css("[data-day='0']")).y > 0.0
 }

@@ -11,7 +11,7 @@ pub fn date_text(day: Day, shown: Cycle) -> Text {
   locale.date(state.settings.date_of(day, shown, state.today) else return "", :month_and_day)
 }
 
-pub view RunSheet(day: Day, shown: Cycle, search: Str = "") {
+pub view RunSheet(day: Day, shown: Cycle, search: Str = "", on.press: (Int, EventHandle)) {
   round = state.calendar.rounds[day]
   start = state.settings.start_minute
 
@@ -32,7 +32,7 @@ pub view RunSheet(day: Day, shown: Cycle, search: Str = "") {
         </h3>
         <ol>
           for call in leg.calls key call.shop.id {
-            <li class.found={words.is_found(call.shop, search)}>
+            <li class.found={words.is_found(call.shop, search)} on.pointerdown={on.press((call.shop.id, event.handle))}>
               <time>{words.clock(start + call.arrives)}</time> " "
               <ShopLink shop={call.shop}/> " "
               <small><PinMark is_pinned={call.shop.is_pinned()}/> " " {call.shop.frequency.label}</small>

@@ -13,7 +13,7 @@ h2 { overflow-wrap: anywhere }
 .frequency:has(:checked) { border-color: var(--primary); box-shadow: 0 0 0 1px var(--primary) }
 .frequency :global(.shelf-chart) { grid-column: 1 / -1; height: 26px }
 .outcome { grid-column: 1 / -1; font-size: 13px }
-.advice { margin: 0; font-size: 13px }
+.advice, form > .field-error { margin: 0; font-size: 13px }
 
 @media (max-width: 560px) {
   .pair { grid-template-columns: 1fr }

@@ -7,6 +7,7 @@
 .tile:hover { border-color: var(--primary) }
 .tile[aria-pressed=true] { border-color: var(--primary); box-shadow: 0 0 0 1px var(--primary) }
 .dimmed { opacity: .4 }
+.tile.target { border-color: var(--primary); background: color-mix(in srgb, var(--primary) 14%, var(--sheet)); opacity: 1 }
 .heading { display: flex; flex-wrap: wrap; justify-content: space-between; gap: 0 6px; white-space: nowrap }
 .date { color: var(--muted-foreground) }
 .date b { color: var(--foreground) }
@@ -24,6 +25,8 @@
 .found { padding: 0 4px; border-radius: 4px; background: var(--highlight); font-weight: 600 }
 
 .day { flex: 0 0 300px; min-height: 0; padding: 14px; border: 1px solid var(--rule); border-radius: 12px; background: var(--sheet); overflow-y: auto; scrollbar-width: thin }
+.day :global(li) { cursor: grab; user-select: none; -webkit-touch-callout: none }
+.hint { margin: 0 0 6px; font-size: 12px }
 #day-top { scroll-margin: 14px 0 0 }
 
 .sheets { grid-template-columns: 1fr 1fr; gap: 24px 32px }

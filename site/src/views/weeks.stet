@@ -4,6 +4,7 @@ import ../rules/cycle { Cycle, Day, Weekday, day_at, day_title }
 import ../rules/itinerary { Leg, legs_of }
 import ../state
 import ./parts { Place, SearchField, tint_of }
+import ./pin_drag { HeldShop, pin_drag }
 import ./run_sheet { RunSheet, date_text }
 import ./summary
 import ./to_tell { ToTell }
@@ -19,6 +20,8 @@ pub view Weeks() {
   } else {
     state.settings.next_working_day(state.today)
   }
+
+  live pinning = pin_drag()
 
   fn choose(day: Day) {
     @picked = day
@@ -56,23 +59,35 @@ pub view Weeks() {
               shown={@shown}
               search={@search}
               is_chosen={day == @chosen}
+              is_target={@pinning.days is some(slot) and slot.has(day)}
               on.choose={choose(day)}
             />
           }
         }
       </div>
     </section>
-    <aside class="day" aria-label="The chosen day">
+    <aside
+      class="day"
+      aria-label="The chosen day"
+      on.touchmove={if @pinning.drag.is_lifted { event.prevent_default() }}
+    >
       <div id="day-top"></div>
-      <RunSheet day={@chosen} shown={@shown} search={@search}/>
+      <p class="hint muted">"Drag a shop to a day to pin it there."</p>
+      <RunSheet
+        day={@chosen}
+        shown={@shown}
+        search={@search}
+        on.press={@pinning.drag.begin(value.0, value.1)}
+      />
     </aside>
+    <HeldShop pinning={@pinning}/>
   </div>
   <div class="print-only sheets">
     for day in state.calendar.work.cycle_days() { <RunSheet day={day} shown={@shown}/> }
   </div>
 }
 
-view DayTile(day: Day, shown: Cycle, search: Str, is_chosen: Bool, on.choose) {
+view DayTile(day: Day, shown: Cycle, search: Str, is_chosen: Bool, is_target: Bool, on.choose) {
   live legs = legs_of(state.calendar, day)
   live found = @legs
     .flat_map(leg => leg.calls.map(call => call.shop))
@@ -82,6 +97,7 @@ view DayTile(day: Day, shown: Cycle, search: Str, is_chosen: Bool, on.choose) {
   <button
     class="plain tile"
     class.dimmed={not search.is_blank() and @found.is_empty()}
+    class.target={is_target}
     data-day={day}
     aria-pressed={is_chosen}
     on.click={on.choose()}
