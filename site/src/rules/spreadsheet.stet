@@ -2,7 +2,9 @@
 import csv
 import ./cycle { Frequency, Weekday }
 import ./entry { Entry, Field }
-import ./shop { Shop }
+import ./pins { PinRefusal }
+import ./shop { Shop, single_spaced }
+import ./slot { Slot, pin_of, slots_in }
 import ./territory { Identity, by_identity, identity_of }
 
 // The planner is built for one salesperson's shops, and a much longer file would stall the page.
@@ -18,6 +20,7 @@ table Column   | heading: Str        | is_required: Bool | names: Str {
   closed       | "Closed on"         | false             | "closed on,closed days,closed day,closed"
   frequency    | "Visits"            | false             | "visits,frequency"
   is_locked    | "Never suggest"     | false             | "never suggest"
+  pin          | "Pinned to"         | false             | "pinned to"
 }
 
 pub fn write(shops: [Shop]) -> Text {
@@ -40,12 +43,26 @@ fn cell_of(shop: Shop, column: Column) -> Text {
     :closed => shop.closed.map(day => day.short).join(" ")
     :frequency => shop.frequency.label
     :is_locked => if shop.is_locked { "yes" } else { "" }
+    :pin => pin_of(shop)?.label() else ""
   }
 }
 
 // A shop that's known already has its id, and a new one has 0. `skipped` names the columns that
 // weren't read, in the file's order.
-pub data Reading { shops: List<Shop> = [], problems: List<Text> = [], skipped: List<Text> = [] }
+pub data Reading {
+  shops: List<Shop> = [],
+  problems: List<Text> = [],
+  skipped: List<Text> = [],
+  // The number of each pinned shop's row.
+  pinned_rows: Map<Identity, Int> = Map(),
+}
+
+// Says why the board refused these shops, and which row is at fault.
+pub fn Reading.explain(self, refusal: PinRefusal) -> Text {
+  shop = refusal.shop else return refusal.reason
+  row = @pinned_rows.get(identity_of(shop.name, shop.neighborhood)) else return refusal.reason
+  "Row {row}: {refusal.reason}"
+}
 
 data Problem { message: Text }
 
@@ -89,6 +106,7 @@ fn read_rows(text: Str, known: [Shop]) -> Reading {
       reading.problems.push("Row {rows.row_number}: {shop.name} is listed twice.")
     }
 
+    if shop.is_pinned() { reading.pinned_rows[identity] = rows.row_number }
     seen.add(identity)
     reading.shops.push(shop)
   }
@@ -153,6 +171,12 @@ fn read_shop(row: [Text], columns: [Column?], known: Map<Identity, Shop>) -> Sho
   var entry = was.map(shop => Entry.of(shop)) else Entry {}
   for column, cell in cells { fill(edit entry, column, cell) }
 
+  if cells.has(:pin) and entry.pin is some(pin) and pin.frequency != entry.frequency {
+    fail Problem {
+      message: "“{pin.label()}” is for the {pin.frequency.label} column, and this shop is in {entry.frequency.label}.",
+    }
+  }
+
   entry.to_shop(was?.id else 0)
     else fail Problem { message: Field.all.filter_map(field => entry.problem(field)).join(" ") }
 }
@@ -167,6 +191,17 @@ fn fill(edit entry: Entry, column: Column, cell: Str) {
     :closed => entry.closed = read_days(cell)
     :frequency => if not cell.is_empty() { entry.frequency = read_frequency(cell) }
     :is_locked => entry.is_locked = read_is_locked(cell)
+    :pin => entry.pin = read_pin(cell)
+  }
+}
+
+const slots_by_label: Map<Text, Slot> =
+  Map.of(cycle.ranked.flat_map(slots_in), slot => (slot.label().lower_ascii(), slot))
+
+fn read_pin(cell: Str) -> Slot? {
+  if cell.is_blank() { return none }
+  slots_by_label.get(single_spaced(cell).lower_ascii()) else fail Problem {
+    message: "Pinned to must be blank, or days such as “Every Tue”, “Tue, wk 2 & 4” or “Tue, wk 3”.",
   }
 }
 

@@ -135,3 +135,35 @@ test "a stray separator anywhere in a full row stops the import" (is_blank: (Boo
     expect not problems("{names}\n{row[..at]}{separator}{row[at..]}").is_empty()
   }
 }
+
+test "any pin reads back as it was written, whatever its capitals" {
+  for slot in cycle.ranked.flat_map(slots_in) {
+    shop = Shop { ..shop_in("H", 0, slot.frequency), name: "A", pinned_to: slot.first }
+    expect read(write([shop]), []).shops == [shop]
+    expect read(write([shop]).upper_ascii(), []).shops == [shop]
+  }
+}
+
+test "a pin can be pasted with its comma, and before its column" {
+  text = "Pinned to\tName\tArea\tSales\tShelf\tVisits\ntue,  WK 2 & 4\tA\tH\t1\t1\tfortnightly"
+  expect read(text, []).shops.map(shop => shop.pinned_to) == [some(8)]
+}
+
+test "a blank cell unpins, and a file without the column keeps a pin unless its column changes" {
+  known = Shop { ..shop_in("H", 7, :weekly), pinned_to: 1 }
+  for (heading, cell, pin) in [
+    ("Pinned to", " ", none), ("Minutes", "9", some(1)), ("Visits", "weekly", some(1)),
+    ("Visits", "monthly", none),
+  ] {
+    expect read("{headings},{heading}\nShop 7,H,1,1,{cell}", [known]).shops[0].pinned_to == pin
+  }
+}
+
+test "a pin that's unreadable, or wrong for its column, is named" {
+  rows = `A,H,1,1,monthly,Every Mon|B,H,1,1,,Every Mon|C,H,1,1,fortnightly,"Mon, wk 1 & 4"`
+  expect problems("{headings},Visits,Pinned to\n{rows.replace("|", "\n")}") == [
+    "Row 2: “Every Mon” is for the Weekly column, and this shop is in Monthly.",
+    "Row 3: “Every Mon” is for the Weekly column, and this shop is in Not ranked.",
+    "Row 4: Pinned to must be blank, or days such as “Every Tue”, “Tue, wk 2 & 4” or “Tue, wk 3”.",
+  ]
+}

@@ -29,6 +29,15 @@ view ImportForm(on.close) {
   var replaces = state.territory.is_only_a_sample()
   live reading = spreadsheet.read(@text, if @replaces { [] } else { state.territory.shops })
 
+  // The board judges the pins when Import is pressed.
+  var refusal: Text? = none
+
+  task forget_the_refusal {
+    restart on @text, @replaces, state.territory
+
+    @refusal = none
+  }
+
   action open_file(file: File) {
     restart if running
 
@@ -42,10 +51,13 @@ view ImportForm(on.close) {
 
   fn save() {
     (shops, replaces_all) = (copy @reading.shops, @replaces)
-    is_saved = state.change(it => {
+    is_saved = state.change_shops(it => {
       if replaces_all { it.clear() }
       it.save_shops(shops)
-    })
+    }) catch refused {
+      @refusal = @reading.explain(refused)
+      return
+    }
 
     if not is_saved { return }
     toasts.show("Imported {shops.size.with_noun("shop", "shops")}.", kind: :success)
@@ -55,7 +67,7 @@ view ImportForm(on.close) {
   <form on.submit={save()}>
     <h2>"Import shops"</h2>
     <p class="muted">
-      "The first row needs the headings Name, Neighborhood, Units sold a week and Shelf space. It can also have Closed on, Minutes a visit and Visits (weekly, fortnightly or monthly)."
+      "The first row needs the headings Name, Neighborhood, Units sold a week and Shelf space. It can also have Closed on, Minutes a visit, Visits (weekly, fortnightly or monthly) and Pinned to (such as Every Tue)."
     </p>
     <uploads.DropZone class="source" on.files={if value.first() is some(file) { open_file(file) }}>
       <label>
@@ -77,17 +89,19 @@ view ImportForm(on.close) {
       </label>
     }
     <div class="verdict" role="status">
-      if not @text.is_blank() { <Verdict reading={@reading}/> }
+      if not @text.is_blank() { <Verdict reading={@reading} refusal={@refusal}/> }
     </div>
     <footer>
       <button type="button" class="ghost" on.click={on.close()}>"Cancel"</button>
-      <button class="primary" disabled={not @reading.problems.is_empty()}>"Import"</button>
+      <button class="primary" disabled={not @reading.problems.is_empty() or @refusal is not none}>
+        "Import"
+      </button>
     </footer>
   </form>
 }
 
-view Verdict(reading: Reading) {
-  problems = reading.problems
+view Verdict(reading: Reading, refusal: Text?) {
+  problems: List<Text> = if refusal is some(reason) { [reason] } else { reading.problems }
   added = reading.shops.count(shop => shop.id == 0)
 
   if not reading.skipped.is_empty() {

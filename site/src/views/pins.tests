@@ -4,7 +4,9 @@ import test_tabs { BrowserTab, css, open_blank_tab, open_tab, role, wait }
 import ../rules/cycle { Day }
 import ../rules/shop { Name, Shop }
 import ../rules/territory { SavedTerritory }
-import ./fixture { an_hour_on, card, choose_backup, download_backup, drag_to, open_with, to_tell }
+import ./fixture {
+  an_hour_on, card, choose_backup, download_backup, drag_to, open_with, paste_shops, to_tell,
+}
 
 with test_tabs
 
@@ -305,4 +307,76 @@ test "on a phone, a drag to the top edge scrolls to the tiles" {
   tab.point_at(css(".day"), 50.0, 5.0 - tab.bounding_box(css(".day")).y)
   wait(3s)
   expect tab.bounding_box(css("[data-day='0']")).y > 0.0
+}
+
+// Each row has a name, and its "Pinned to" cell. Stops short of pressing Import.
+fn paste_pins(tab: BrowserTab, rows: [(Str, Str)]) {
+  lines = rows.map(((name, pin)) => "{name},Harbor,10,40,20,weekly,{pin}")
+  paste_shops(tab, "Name,Area,Sales,Shelf,Minutes,Visits,Pinned to\n{lines.join("\n")}")
+}
+
+// Their ids are in the order of their rows.
+fn open_imported_route() -> BrowserTab {
+  tab = open_shops([])
+  paste_pins(tab, [("Dee", ""), ("Anna", "every tue"), ("Bo", "Every Tue"), ("Cy", "Every Mon")])
+  tab.click("Import")
+  expect days(tab) == ["Every Mon", "Every Tue*", "Every Tue*", "Every Mon*"]
+  tab
+}
+
+test "a file's pins come before its other shops, and two of them can swap days" {
+  tab = open_imported_route()
+  expect to_tell(tab).size == 4
+  paste_pins(tab, [("Anna", "Every Mon"), ("Cy", "Every Tue")])
+  tab.click("Import")
+  expect days(tab) == ["Every Mon", "Every Mon*", "Every Tue*", "Every Tue*"]
+}
+
+test "a pin that's refused, unreadable or wrong for its column stops the import at its row" {
+  tab = open_imported_route()
+  saved = tab.stored(:local, "territory")
+  (cell, reason) = each(
+    (
+      "Every Tue",
+      "Dee can't be pinned to “Every Tue”. Tuesday, week 1 would run over, and no way was found to make room.",
+    ),
+    ("Every Sun", "Dee can't be pinned to “Every Sun”. Sunday isn't a working day."),
+    (`"Mon, wk 2"`, "“Mon, wk 2” is for the Monthly column, and this shop is in Weekly."),
+    (
+      "soon",
+      "Pinned to must be blank, or days such as “Every Tue”, “Tue, wk 2 & 4” or “Tue, wk 3”.",
+    ),
+  )
+  paste_pins(tab, [("Anna", "Every Tue"), ("Dee", cell), ("Bo", "Every Tue")])
+  if not tab.is_disabled("Import") { tab.click("Import") }
+  expect tab.texts(css(".verdict")) == ["Row 3: {reason}"] and tab.is_disabled("Import")
+  expect tab.stored(:local, "territory") == saved
+
+  tab.type(css("textarea"), "Name,Area,Sales,Shelf\nDee,Harbor,10,40")
+  expect tab.texts(css(".verdict")) == ["0 shops will be added, and 1 updated."]
+}
+
+test "importing the download changes nothing, with or without its pins" {
+  tab = open_imported_route()
+  saved = tab.stored(:local, "territory")
+  tab.click("More")
+  tab.click("Download shops as CSV")
+  lines = tab.downloads()[0].body.utf8_lossy().lines().map(line => Text(line))
+  expect lines[0].ends_with(",Pinned to") and lines[2].ends_with(",Every Tue")
+  for file in [lines, lines.map(line => Text(line.cut_last(',').0))] {
+    paste_shops(tab, file.join("\n"))
+    tab.click("Import")
+    expect tab.count(css("dialog")) == 0 and tab.stored(:local, "territory") == saved
+  }
+}
+
+test "an import that changes columns says which shops it has unpinned" {
+  tab = open_imported_route()
+  paste_shops(
+    tab,
+    "Name,Area,Sales,Shelf,Visits\nCy,Harbor,10,40,monthly\nBo,Harbor,10,40,not ranked",
+  )
+  tab.click("Import")
+  expect tab.is_visible("2 shops were unpinned, since their columns changed: Bo, Cy.")
+  expect tab.texts(css(".shop-card:has(.pin) .shop-name")) == ["Anna"]
 }
