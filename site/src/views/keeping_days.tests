@@ -2,7 +2,7 @@
 import test_tabs { BrowserTab, css, open_blank_tab, open_tab, role }
 import ../rules/shop { Shop }
 import ../rules/territory { SavedTerritory }
-import ./fixture { an_hour_on, card, columns, open_with, paste_shops }
+import ./fixture { an_hour_on, card, columns, open_with, paste_shops, to_tell }
 
 with test_tabs
 
@@ -229,14 +229,14 @@ test "adding, changing and deleting an unranked shop change nobody's days" {
   tab.type("Units sold a week", "10")
   tab.type("Units the shelf holds", "40")
   tab.click("Save")
-  expect both_days(tab) == ["Every Mon", "Doesn't fit", "$160"]
+  expect both_days(tab) == ["Every Mon", "Doesn't fit", "$160"] and to_tell(tab).is_empty()
 
   tab.click(card(3, ".shop-name"))
   tab.type("Minutes a visit", "25")
   tab.click("Save")
-  expect both_days(tab) == ["Every Mon", "Doesn't fit", "$160"]
+  expect both_days(tab) == ["Every Mon", "Doesn't fit", "$160"] and to_tell(tab).is_empty()
 
   tab.click(card(3, ".shop-name"))
   tab.click("Delete")
-  expect both_days(tab) == ["Every Mon", "Doesn't fit", "$120"]
+  expect both_days(tab) == ["Every Mon", "Doesn't fit", "$120"] and to_tell(tab).is_empty()
 }

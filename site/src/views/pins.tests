@@ -2,7 +2,7 @@
 import json
 import test_tabs { BrowserTab, css, open_blank_tab, open_tab, role, wait }
 import ../rules/cycle { Day }
-import ../rules/shop { Name, Shop }
+import ../rules/shop { Name, Shop, single_spaced }
 import ../rules/territory { SavedTerritory }
 import ./fixture {
   an_hour_on, card, choose_backup, download_backup, drag_to, open_with, paste_shops, to_tell,
@@ -104,6 +104,16 @@ test "a backup from before there were pins restores with none, and with nobody t
   choose_backup(tab, old_backup)
   tab.click("Restore")
   expect days(tab) == ["Every Mon", "Every Mon", "Every Tue"] and to_tell(tab).is_empty()
+}
+
+test "an open form takes another tab's pin" {
+  tab = open_shops(the_three())
+  tab.click(card(1, ".shop-name"))
+  tab.type("Name", "Anne")
+  pin(open_tab("/"), 1, "Every Tue")
+  expect tab.value("Pinned to") == "Every Tue"
+  tab.click("Save")
+  expect days(tab)[0] == "Every Tue*"
 }
 
 test "the table and the run sheets mark a pinned shop" {
@@ -379,4 +389,70 @@ test "an import that changes columns says which shops it has unpinned" {
   tab.click("Import")
   expect tab.is_visible("2 shops were unpinned, since their columns changed: Bo, Cy.")
   expect tab.texts(css(".shop-card:has(.pin) .shop-name")) == ["Anna"]
+}
+
+// Each ranked shop's days, by its name, which is unique in the sample.
+fn days_by_name(tab: BrowserTab) -> Map<Text, Text> {
+  tab.click(role(:tab, "Board"))
+  whens = tab.texts(css(".shop-card .when"))
+  var found = Map<Text, Text>()
+  for at, name in tab.texts(css(".shop-card:has(.when) .shop-name")) {
+    found[name] = whens[at].replace("Doesn't fit", "No visits")
+  }
+
+  found
+}
+
+fn expect_pins_and_list(tab: BrowserTab, plain: Map<Text, Text>) {
+  now = days_by_name(tab)
+  expect tab.texts(css(".lane-weekly .shop-card:has(.pin) .shop-name")).size == 2
+  expect now.get("Santos Kiosk") == "Every Tue" and now.get("Green Awning Grocery") == "Every Fri"
+  var expected = List<Text>()
+  for name, was in plain {
+    days_now = now.get(name) else panic("it's still ranked")
+    if days_now != was { expected.push("{name},{was},{days_now}") }
+  }
+
+  tab.click(role(:tab, "Calendar"))
+  tab.click("{expected.size} shops to tell")
+  tab.click("Download as CSV")
+  file = (tab.downloads().last() else panic("nothing was downloaded")).body.utf8_lossy()
+  rows = file.lines()[1..].map(line => line.replace(`"`, ""))
+  expect rows.map(row => Text(row.cut(',').1 else "")).sorted() == expected.sorted()
+
+  // The list only draws the rows that are in view.
+  shown = tab.texts(css(".notices tbody tr:has(.place)")).map(row => row.replace(",", " "))
+  expect shown.size > 5
+    and shown.map(single_spaced)
+      == rows[..shown.size].map(row => single_spaced(row.replace(",", " ")))
+  tab.click("Close")
+}
+
+test "two pins on the sample hold through all the trades, a replan and short days" {
+  set_time_limit(240s)
+  tab = open_tab("/")
+  plain = days_by_name(tab)
+  for (name, to) in [("Santos Kiosk", "Every Tue"), ("Green Awning Grocery", "Every Fri")] {
+    tab.press_in(css(".shop-card .shop-name", text: name), "enter")
+    tab.type("Pinned to", to)
+    tab.click("Save")
+    expect tab.texts(css(".summary dt + dd"))[1..3] == ["140 h 55", "7 h 40"]
+  }
+
+  expect to_tell(tab).map(row => row.contains("Santos Kiosk")) == [true]
+  tab.click("See all trades")
+  tab.click("Apply them all")
+  expect_pins_and_list(tab, plain)
+  tab.click("Replan")
+  expect_pins_and_list(tab, plain)
+  tab.click("Hours and prices")
+  tab.type("Day ends", "11:30")
+  tab.click("Save")
+  expect_pins_and_list(tab, plain)
+
+  tab.click(css(".to-tell"))
+  tab.click("Mark all as told")
+  expect tab.texts(css(".to-tell")) == ["Nobody to tell"]
+  tab.click("Undo")
+  expect_pins_and_list(tab, plain)
 }
