@@ -79,7 +79,10 @@ pub fn change_shops<E>(make_change: fn(edit Territory) fails E) -> ignorable Boo
   } else if unpinned.size > 1 {
     more = if unpinned.size > unpinned_names_shown { ", …" } else { "." }
     names = names_of(unpinned[..min(unpinned.size, unpinned_names_shown)])
-    toasts.show("{unpinned.size} shops were unpinned, since their columns changed: {names}{more}", kind: :warning)
+    toasts.show(
+      "{unpinned.size} shops were unpinned, since their columns changed: {names}{more}",
+      kind: :warning,
+    )
   }
 
   true

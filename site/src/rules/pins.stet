@@ -1,7 +1,7 @@
 // Judges whether pinned shops can have their days, and says why not.
 import ./calendar { is_due }
 import ./cycle { Day, day_title, weekday_of }
-import ./plan { asking_no_more_takes_no_longer, due_on, fits, places_of, time_for }
+import ./plan { asking_no_more_takes_no_longer, due_on, fits, is_due_on, places_of, time_for }
 import ./shop { Name, Shop }
 import ./slot { pin_of }
 import ./work_week { WorkWeek }
@@ -63,7 +63,7 @@ pub fn overlong_day(shops: [Shop], work: WorkWeek) -> Day? {
   claim if result is some(day) { time_for(due_on(shops, day), work) > work.day_minutes }
 
   for day in 0..cycle.days {
-    if minutes_for(shops.filter(shop => is_on(shop, day)), work) > work.day_minutes { return day }
+    if minutes_on(day, shops, work) > work.day_minutes { return day }
   }
 
   none
@@ -73,17 +73,19 @@ fn is_on(shop: Shop, day: Day) -> Bool {
   shop.first_day is some(first) and is_due(shop.frequency, first, day)
 }
 
-fn minutes_for(shops: [Shop], work: WorkWeek) -> Int {
-  claim result == time_for(shops, work)
+fn minutes_on(day: Day, shops: [Shop], work: WorkWeek) -> Int {
+  claim result == time_for(due_on(shops, day), work)
 
+  proof filter_same(shops, shop => is_on(shop, day), shop => is_due_on(shop, day))
+  due = shops.filter(shop => is_on(shop, day))
   var places = List<Name>()
-  for at, shop in shops {
-    invariant places == places_of(shops[..at])
+  for at, shop in due {
+    invariant places == places_of(due[..at])
 
     if not places.has(shop.neighborhood) { places.push(shop.neighborhood) }
   }
 
-  shops.sum(shop => shop.call_minutes) + places.size * work.drive_minutes
+  due.sum(shop => shop.call_minutes) + places.size * work.drive_minutes
 }
 
 pub fn check_pinned_days(shops: [Shop], work: WorkWeek) {
@@ -143,7 +145,9 @@ pub fn check_hours(shops: [Shop], work: WorkWeek) {
 // The shops that have lost their pins by changing their columns.
 pub fn unpinned_by_column(now: [Shop], before: [Shop]) -> List<Shop> {
   columns = Map.of(before.filter(was => was.is_pinned()), was => (was.id, was.frequency))
-  now.filter(shop => not shop.is_pinned() and columns.get(shop.id) is some(was) and was != shop.frequency)
+  now.filter(
+    shop => not shop.is_pinned() and columns.get(shop.id) is some(was) and was != shop.frequency
+  )
 }
 
 pub fn names_of(shops: [Shop]) -> Text { shops.map(shop => shop.name).sorted().join(", ") }

@@ -128,7 +128,9 @@ pub proof fn a_plan_is_one_by_any_names(now: [Shop], was: [Shop], work: WorkWeek
 
   prove every at in 0..was.size {
     every day: Day {
-      was[at].frequency == :unranked or time_for(due_on(now, day) + [now[at]], work) == time_for(due_on(was, day) + [was[at]], work)
+      was[at].frequency == :unranked
+        or time_for(due_on(now, day) + [now[at]], work)
+          == time_for(due_on(was, day) + [was[at]], work)
     }
   } by {
     one_more_call(due_on(now, day), now[at], work)

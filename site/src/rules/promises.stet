@@ -3,6 +3,7 @@ import ./calendar { Calendar, time_taken }
 import ./cycle { Day, weekday_of }
 import ./plan { a_plan_is_one_in_any_order }
 import ./shop { Shop }
+import ./territory { Territory }
 import ./work_week { WorkWeek }
 
 spec fn stops_on(calendar: Calendar, at: Int, day: Int) -> Int {
@@ -70,6 +71,19 @@ pub proof fn never_calls_on_a_closed_day_or_a_day_off(calendar: Calendar, at: Si
   require at < calendar.shops.size and stops_on(calendar, at, day) > 0
   claim not calendar.shops[at].closed.has(weekday_of(day))
   claim calendar.work.days.has(weekday_of(day))
+}
+
+// On any board, a pinned shop is a stop on each of its pinned days, and on no other.
+pub proof fn a_pinned_shop_is_visited_on_just_its_days(territory: Territory, at: Size, day: Day) {
+  require at < territory.shops.size
+
+  spec shop = territory.shops[at]
+  claim if shop.pinned_to is some(first) {
+    shop.frequency != :unranked
+      and first < 28 / shop.frequency.visits
+      and stops_on(territory.calendar(), at, day)
+        == Int(day % (28 / shop.frequency.visits) == first)
+  }
 }
 
 pub proof fn no_day_exceeds_the_working_hours(calendar: Calendar, day: Day) {

@@ -17,7 +17,7 @@ const unranked_count = 4
 pub const names: List<Text> = shops().map(shop => Text(shop.name))
 
 pub fn shops() -> List<Shop> {
-  claim every at, shop in result { shop.id == at + 1 }
+  claim every at, shop in result { shop.id == at + 1 and shop.pinned_to is none }
 
   var rng = random.new(11), unused = List<Text>(), made = List<Shop>()
   for sign in signs.split(',') {
@@ -26,14 +26,19 @@ pub fn shops() -> List<Shop> {
 
   rng.shuffle(edit unused)
   for (neighborhood, count) in neighborhoods {
+    invariant every shop in made { shop.pinned_to is none }
+
     closing_day = Weekday.all[rng.below(5)]
     for _ in 0..count {
+      invariant every shop in made { shop.pinned_to is none }
+
       made.push(invent(edit rng, unused[made.size], neighborhood, closing_day))
     }
   }
 
   // They count as entered in the order that the board shows them.
   rng.shuffle(edit made)
+  prove every shop in made { shop.pinned_to is none }
   for at in 0..made.size { made[at].id = at + 1 }
 
   for at in 0..unranked_count { made[at].frequency = :unranked }

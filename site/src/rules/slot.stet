@@ -19,7 +19,9 @@ pub fn slot_of(shop: Shop) -> Slot? {
   Slot { frequency: shop.frequency, first: try shop.first_day }
 }
 
-pub fn pin_of(shop: Shop) -> Slot? { Slot { frequency: shop.frequency, first: try shop.pinned_to } }
+pub fn pin_of(shop: Shop) -> Slot? {
+  Slot { frequency: shop.frequency, first: try shop.pinned_to }
+}
 
 // The days of a column that include this one.
 pub fn slot_with(day: Day, frequency: Frequency) -> Slot {
@@ -30,7 +32,8 @@ pub fn slot_with(day: Day, frequency: Frequency) -> Slot {
 
 // All the days that a column allows, a weekday at a time.
 pub fn slots_in(frequency: Frequency) -> List<Slot> {
-  List.filled_by(cycle.days, first => Slot { frequency, first })
+  List
+    .filled_by(cycle.days, first => Slot { frequency, first })
     .filter(slot => slot.is_possible())
     .sorted_by(slot => slot.first % 7)
 }

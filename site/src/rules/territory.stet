@@ -107,6 +107,20 @@ spec fn is_new_and_unranked(shop: Shop, shops: [Shop]) -> Bool {
   shop.frequency == :unranked and not shop.is_pinned() and every was in shops { was.id != shop.id }
 }
 
+// The shop on its pinned days, and every other where it is.
+spec fn with_pinned(shop: Shop, shops: [Shop]) -> List<Shop> {
+  shops.map(was => if was.id == shop.id { Shop { ..shop, first_day: shop.pinned_to } } else { was })
+}
+
+// It's one of the board's shops, and nobody has to move for it to have its pinned days.
+spec fn fits_as_things_are(shop: Shop, territory: Territory) -> Bool {
+  work = territory.settings.work
+  shop.pinned_to is some(first)
+    and work.can_start(shop, first)
+    and territory.shops.any(was => was.id == shop.id)
+    and fits(with_pinned(shop, territory.shops), work)
+}
+
 spec fn have_own_ids(shops: [Shop], next_id: Int) -> Bool {
   shops.all_distinct(shop => shop.id) and every shop in shops { shop.id < next_id }
 }
@@ -277,6 +291,11 @@ pub fn Territory.save_shop(edit self, shop: Shop) {
     or @shops.size
       == old @shops.size + if (old @shops).any(was => was.id == shop.id) { 0 } else { 1 }
   claim if is_correction(shop, old @shops) { succeeds and has_same_days(@shops, old @shops) }
+  claim if fits_as_things_are(shop, old self)
+      and is_spelled_one_way(with_pinned(shop, old @shops)) {
+    succeeds and moves_nobody(@shops, with_pinned(shop, old @shops))
+  }
+
   claim if is_new_and_unranked(shop, old @shops) { @shops[1..] == old @shops }
 
   var shops = copy @shops
@@ -286,6 +305,10 @@ pub fn Territory.save_shop(edit self, shop: Shop) {
   if only_corrects(shops, @shops) {
     @shops = corrected(shops, @settings.work, before: @shops)
   } else if shop.is_pinned() {
+    prove if fits_as_things_are(shop, self) and is_spelled_one_way(with_pinned(shop, @shops)) {
+      on_their_pins(shops) == with_pinned(shop, @shops)
+    }
+
     (@shops, @next_id) = (repinned(shops, @settings.work), next_id)
   } else {
     @next_id = next_id
@@ -302,6 +325,13 @@ pub fn Territory.pin_shop(edit self, id: Int, day: Day) {
     was.id != id
       or now == Shop { ..was, first_day: now.first_day, pinned_to: now.first_day }
         and is_due_on(now, day)
+  }
+
+  claim every was in old @shops {
+    pinned = Shop { ..was, pinned_to: day % was.frequency.gap() }
+    if was.id == id and fits_as_things_are(pinned, old self) {
+      succeeds and moves_nobody(@shops, with_pinned(pinned, old @shops))
+    }
   }
 
   at = @shops.find_where(shop => shop.id == id) else return
@@ -323,6 +353,12 @@ spec fn ask_nothing_new(rows: [Shop], shops: [Shop]) -> Bool {
   every row in rows { is_correction(row, shops) or is_new_and_unranked(row, shops) }
 }
 
+spec fn only_pin(rows: [Shop], shops: [Shop]) -> Bool {
+  every row in rows {
+    row.is_pinned() or is_correction(row, shops) or is_new_and_unranked(row, shops)
+  }
+}
+
 // Does the same for a file's shops, but adds new ones at the bottom. Its pins are judged together.
 pub fn Territory.save_shops(edit self, rows: [Shop]) {
   claim if fails {
@@ -332,6 +368,11 @@ pub fn Territory.save_shops(edit self, rows: [Shop]) {
   claim every was in old @shops { rows.any(row => row.id == was.id) or is_kept(was, @shops) }
   claim if ask_nothing_new(rows, old @shops) {
     succeeds and has_same_days(@shops[..old @shops.size], old @shops)
+  }
+
+  // Pinning takes no shop off the calendar.
+  claim if only_pin(rows, old @shops) {
+    every at, was in old @shops { was.first_day is none or @shops[at].first_day is not none }
   }
 
   // An import saves every row.
@@ -344,7 +385,8 @@ pub fn Territory.save_shops(edit self, rows: [Shop]) {
   var shops = copy @shops, next_id = @next_id
   for at, row in rows {
     invariant shops.size >= @shops.size and every place, was in @shops {
-      rows[..at].any(done => done.id == was.id) or shops[place] == was
+      shops[place].id == was.id
+        and (rows[..at].any(done => done.id == was.id) or shops[place] == was)
     }
 
     invariant every shop in shops {
@@ -356,6 +398,10 @@ pub fn Territory.save_shops(edit self, rows: [Shop]) {
         and every place in @shops.size..shops.size { asks_for_no_visits(shops[place]) }
     }
 
+    invariant if only_pin(rows, @shops) { only_asks_for_pins(shops, @shops) }
+    invariant rows.any(other => other.is_pinned())
+      or pins_hold(shops) and pins_are_allowed(shops, @settings.work)
+    invariant all_ask_no_more(shops, @shops)
     invariant have_own_ids(shops, next_id) and next_id >= @next_id
     invariant if is_spelled_one_way(@shops) { is_spelled_one_way(shops) }
     invariant if are_rows_for(rows, old self) {
@@ -377,8 +423,11 @@ pub fn Territory.save_shops(edit self, rows: [Shop]) {
   if only_corrects(known, @shops) and added.all(asks_for_no_visits) {
     (@shops, @next_id) = (corrected(known, @settings.work, before: @shops), next_id)
     @relist_to(@shops + added)
-  } else {
+  } else if rows.any(row => row.is_pinned()) {
     (@shops, @next_id) = (@planned_with_pins(shops), next_id)
+  } else {
+    @next_id = next_id
+    if @has_no_plan() { @replan_to(shops) } else { @repair_to(shops) }
   }
 }
 
@@ -389,6 +438,16 @@ fn Territory.planned_with_pins(self, shops: [Shop]) -> List<Shop> {
   proved require shops.size >= @shops.size
     and shops.all_distinct(shop => shop.id)
     and all_ask_no_more(shops, @shops)
+  claim if succeeds {
+    is_plan(result, @settings.work)
+      and differ_only_in_days(result, shops)
+      and pins_hold(result)
+      and every at, was in @shops {
+        if was.first_day is not none and (shops[at] == was or only_asks_for_pins(shops, @shops)) {
+          result[at].first_day is not none
+        }
+      }
+  }
 
   work = @settings.work
   if with_days_kept(shops, @shops) is some(kept) { return repinned(kept, work) }
@@ -403,8 +462,26 @@ fn Territory.planned_with_pins(self, shops: [Shop]) -> List<Shop> {
   if @has_no_plan() { replanned(placed, work) } else { repaired(placed, work, before: @shops) }
 }
 
+spec fn only_asks_for_pins(shops: [Shop], before: [Shop]) -> Bool {
+  every at, shop in shops {
+    shop.is_pinned()
+      or if at < before.size {
+        asks_the_same(shop, before[at])
+      } else {
+        shop.frequency == :unranked
+      }
+  }
+}
+
 // Each unpinned shop with the day that it had, or none if any of them asks for something new.
 fn with_days_kept(shops: [Shop], before: [Shop]) -> List<Shop>? {
+  claim (result is not none) == only_asks_for_pins(shops, before)
+  claim if result is some(kept) {
+    differ_only_in_days(kept, shops) and every at, was in before[..min(before.size, shops.size)] {
+      shops[at].is_pinned() or kept[at].first_day == was.first_day
+    }
+  }
+
   var kept: List<Shop> = copy shops
   for at, shop in shops {
     if shop.is_pinned() { continue }
@@ -446,6 +523,8 @@ fn as_new(shop: Shop, id: Int, others: [Shop]) -> Shop {
 // "old town" joins "Old Town", or the two would be planned as different places.
 fn spelling_of(shop: Shop, others: [Shop]) -> Name {
   claim place_key(result) == place_key(shop.neighborhood)
+  claim result == shop.neighborhood
+    or any other in others { other.id != shop.id and other.neighborhood == result }
   claim if is_spelled_one_way(others) {
     every other in others {
       other.id == shop.id
@@ -602,7 +681,8 @@ fn Territory.reorder_to(edit self, take shops: List<Shop>) {
 // Only unranked shops come or go.
 fn Territory.relist_to(edit self, take shops: List<Shop>) {
   proved require have_own_ids(shops, @next_id) and ranked_in(shops) == ranked_in(@shops)
-  proved require every shop in shops { shop.frequency != :unranked or shop.first_day is none }
+  proved require pins_hold(shops)
+    and every shop in shops { shop.frequency != :unranked or shop.first_day is none }
   claim identical(self, Territory { ..old self, shops: old shops })
 
   proof a_plan_is_one_with_any_unranked_shops(shops, @shops, @settings.work)

@@ -15,7 +15,9 @@ pub view Place(name: Str) {
 
 pub view PinMark(is_pinned: Bool) {
   if is_pinned {
-    <span class="pin" role="img" aria-label="Pinned" data-tip="Pinned"><Icon name={icons.pin}/></span>
+    <span class="pin" role="img" aria-label="Pinned" data-tip="Pinned">
+      <Icon name={icons.pin}/>
+    </span>
   }
 }
 

@@ -23,6 +23,7 @@ pub helper pin_drag() {
 
   // The days that a drop would pin it to.
   pub live days: Slot? = slot_with(try @target, (try @shop).frequency)
+
   pub live drag =
     dragging.drag<Int>(on.lift: lift(value), on.follow: aim(), on.drop: drop(), on.cancel: let_go())
 
@@ -45,7 +46,8 @@ pub helper pin_drag() {
   }
 
   fn aim() {
-    @target = state.calendar.work.cycle_days().first_where(day => is_over("[data-day='{day}']", @drag.pointer))
+    @target = state.calendar.work.cycle_days()
+      .first_where(day => is_over("[data-day='{day}']", @drag.pointer))
     if not is_over(tiles, @drag.pointer) { @target = none }
   }
 
@@ -63,7 +65,9 @@ pub helper pin_drag() {
       return toasts.show(refusal.reason, kind: :error)
     }
 
-    if is_saved { toasts.show("Pinned {it.name} to “{slot.label()}”.", kind: :success) }
+    if is_saved {
+      toasts.show("Pinned {it.name} to “{slot.label()}”.", kind: :success)
+    }
   }
 }
 

@@ -32,10 +32,15 @@ pub view RunSheet(day: Day, shown: Cycle, search: Str = "", on.press: (Int, Even
         </h3>
         <ol>
           for call in leg.calls key call.shop.id {
-            <li class.found={words.is_found(call.shop, search)} on.pointerdown={on.press((call.shop.id, event.handle))}>
+            <li
+              class.found={words.is_found(call.shop, search)}
+              on.pointerdown={on.press((call.shop.id, event.handle))}
+            >
               <time>{words.clock(start + call.arrives)}</time> " "
               <ShopLink shop={call.shop}/> " "
-              <small><PinMark is_pinned={call.shop.is_pinned()}/> " " {call.shop.frequency.label}</small>
+              <small>
+                <PinMark is_pinned={call.shop.is_pinned()}/> " " {call.shop.frequency.label}
+              </small>
             </li>
           }
         </ol>
