@@ -1,5 +1,9 @@
 import test_tabs { BrowserTab, css, open_blank_tab, open_tab, role }
-import ./views/fixture { choose_backup, columns, download_backup, four_shops, open_with }
+import ./rules/territory { SavedTerritory }
+import ./rules/work_week { WorkWeek }
+import ./views/fixture {
+  choose_backup, columns, download_backup, four_shops, open_with, paste_shops,
+}
 import ./views/words
 
 with test_tabs
@@ -135,6 +139,35 @@ test "the largest file, at the highest price, is planned, added up and backed up
   choose_backup(tab, file.body)
   tab.click("Restore")
   expect tab.stored(:local, "territory") == saved
+}
+
+test "the largest file can pin every shop, and they're all to be told" {
+  set_time_limit(120s)
+  var territory = SavedTerritory { settings: four_shops().settings }
+  territory.settings.work = WorkWeek {
+    days: [:monday, :tuesday],
+    day_minutes: 900,
+    drive_minutes: 2,
+  }
+
+  tab = open_with(territory)
+  rows = List.filled_by(2000, at => {
+    weekday = if at % 2 == 0 { "Mon" } else { "Tue" }
+    "Shop {at}\tArea {at % 40}\t9\t5\t3\tmonthly\t{weekday}, wk {at / 2 % 4 + 1}"
+  })
+
+  paste_shops(tab, "Name\tArea\tSales\tShelf\tMinutes\tVisits\tPinned to\n{rows.join("\n")}")
+  tab.click("Import")
+
+  // Each of the eight days has 250 calls and five drives.
+  expect tab.texts(css(".summary dt + dd"))[1..] == ["101 h 20", "12 h 40", "2000 of 2000"]
+  tab.click(role(:tab, "Calendar"))
+  tab.drag(css(".day .shop-name", text: "Shop 0"), css("[data-day='1']"))
+  tab.click("Replan")
+  expect tab.texts(css(".summary dt + dd"))[1..] == ["101 h 22", "12 h 45", "2000 of 2000"]
+  tab.click("2,000 shops to tell")
+  tab.click("Download as CSV")
+  expect tab.downloads()[0].body.utf8_lossy().lines().size == 2001
 }
 
 test "random use breaks nothing" {
