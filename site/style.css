@@ -63,6 +63,7 @@ body { background: var(--paper) }
 .shop-name { display: inline; min-width: 0; max-width: 100%; font-weight: 600; text-align: start; white-space: normal; overflow-wrap: anywhere; cursor: pointer }
 .shop-name:hover { text-decoration: underline }
 .pin svg { display: inline; width: 12px; height: 12px; vertical-align: -1px; color: var(--primary-text); fill: currentColor }
+.toast, .field-error { overflow-wrap: anywhere }
 .day-picker { display: flex; flex-wrap: wrap; gap: 6px 16px }
 
 /* Paper */

@@ -223,14 +223,26 @@ pub proof fn asking_no_more_still_fits(now: [Shop], was: [Shop], work: WorkWeek)
 
   prove every day: Day { time_for(due_on(now, day), work) <= work.day_minutes } by {
     calls_take_no_longer(now, was, day)
-    filter_sum(now, shop => is_due_on(shop, day), shop => shop.call_minutes)
-    filter_sum(was, shop => is_due_on(shop, day), shop => shop.call_minutes)
+    calls_are_those_due(now, day)
+    calls_are_those_due(was, day)  // The calls are compared on both sides.
+    no_drive_is_new(now, was, day)
     less_work_takes_no_longer(due_on(now, day), due_on(was, day), work)
   }
 }
 
 spec fn call_on(shop: Shop, day: Day) -> Int {
   if is_due_on(shop, day) { Int(shop.call_minutes) } else { 0 }
+}
+
+proof fn calls_are_those_due(shops: [Shop], day: Day) {
+  claim due_on(shops, day).sum(shop => shop.call_minutes) == shops.sum(shop => call_on(shop, day))
+}
+
+proof fn no_drive_is_new(now: [Shop], was: [Shop], day: Day) {
+  require all_ask_no_more(now, was)
+  claim every shop in due_on(now, day) {
+    any other in due_on(was, day) { other.neighborhood == shop.neighborhood }
+  }
 }
 
 proof fn calls_take_no_longer(now: [Shop], was: [Shop], day: Day) {

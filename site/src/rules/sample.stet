@@ -30,15 +30,12 @@ pub fn shops() -> List<Shop> {
 
     closing_day = Weekday.all[rng.below(5)]
     for _ in 0..count {
-      invariant every shop in made { shop.pinned_to is none }
-
       made.push(invent(edit rng, unused[made.size], neighborhood, closing_day))
     }
   }
 
   // They count as entered in the order that the board shows them.
   rng.shuffle(edit made)
-  prove every shop in made { shop.pinned_to is none }
   for at in 0..made.size { made[at].id = at + 1 }
 
   for at in 0..unranked_count { made[at].frequency = :unranked }

@@ -542,6 +542,11 @@ fn spelling_of(shop: Shop, others: [Shop]) -> Name {
         or not is_single_spaced(done.neighborhood) and oddly_spaced.has(done)
     }
 
+    // This step and the two after the loop keep the proof quick.
+    invariant every odd in oddly_spaced {
+      others.has(odd) and odd.id != shop.id and place_key(odd.neighborhood) == key
+    }
+
     invariant if was_single_spaced {
       any own in others {
         place_key(own.neighborhood) == key and is_single_spaced(own.neighborhood)
@@ -555,6 +560,14 @@ fn spelling_of(shop: Shop, others: [Shop]) -> Name {
     } else if other.id != shop.id {
       oddly_spaced.push(other)
     }
+  }
+
+  prove every other in others {
+    other.id == shop.id or place_key(other.neighborhood) != key or oddly_spaced.has(other)
+  }
+
+  prove if was_single_spaced and is_spelled_one_way(others) {
+    every other in others { other.id == shop.id or place_key(other.neighborhood) != key }
   }
 
   // An older board's odd spacing only stands while there's no single-spaced spelling to join.

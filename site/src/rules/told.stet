@@ -45,11 +45,6 @@ pub spec fn is_misinformed(shop: Shop, told: [Told]) -> Bool {
   }
 }
 
-proof fn different_slots_have_different_days(shop: Shop, told: [Told]) {
-  require if slot_of(shop) is some(slot) { slot.is_possible() }
-  claim is_misinformed(shop, told) == (last_told(told, shop.id) != slot_of(shop))
-}
-
 // They go by neighborhood, and then by name.
 pub fn notices_for(shops: [Shop], told: [Told]) -> List<Notice> {
   proved require have_possible_days(shops)
@@ -57,12 +52,6 @@ pub fn notices_for(shops: [Shop], told: [Told]) -> List<Notice> {
     result,
     shops.filter(shop => is_misinformed(shop, told)).map(shop => notice_for(shop, told)),
   )
-
-  prove every shop in shops {
-    is_misinformed(shop, told) == (last_told(told, shop.id) != slot_of(shop))
-  } by {
-    different_slots_have_different_days(shop, told)
-  }
 
   proof filter_same(
     shops,
