@@ -167,3 +167,15 @@ test "a file's pins come before its new shops, though those save more" {
   territory.save_shops([new, Shop { ..new, name: "Last", weekly_sales: 0, pinned_to: 0 }])
   expect first_days(territory)[1..] == [none, some(0)]
 }
+
+test "a shop that a file has given a new column makes way for its pin, before any other does" {
+  work = WorkWeek { ..hour, days: [:monday, :tuesday, :wednesday] }
+  (anna, bo) = (booked(1, "Anna", 0), booked(2, "Bo", 1))
+  (cy, eve) = (booked(3, "Cy", 0), booked(4, "Eve", 2, frequency: :monthly))
+  var territory = board([anna, bo, cy, eve, booked(5, "Fay", 2)], work: work)
+  territory.save_shops([
+    Shop { ..anna, pinned_to: 1 },
+    Shop { ..eve, frequency: :weekly, weekly_sales: 1, closed: [:monday] },
+  ])
+  expect first_days(territory) == [some(1), some(1), some(0), some(2), some(2)]
+}

@@ -71,7 +71,11 @@ pub fn make_room_for_pins(shops: [Shop], work: WorkWeek, before: [Shop]) -> List
   var planner = Planner(shops, work)
 
   // A shop that lost its day by being changed gets one first, so that no pin takes its place.
-  planner.fit_in(planner.take_back(shops, before))
+  changed = planner.take_back(shops, before)
+  planner.fit_in(changed)
+
+  // Nobody has been told those new days yet, so they're the first to give way.
+  planner.by_merit.sort_by(at => not changed.has(at))
   usual = copy planner.load.slots
   for at, shop in shops {
     if shop.is_pinned() { planner.load.set(at, planner.options[at].first()) }
