@@ -60,6 +60,7 @@ The brief leaves these open.
 - **Monthly** means once in four weeks. A shop may close on several days.
 - **Shops keep their days.** A new name, sales, shelf or "Never suggest" changes nobody's days, and nor does an import that has nothing else. Nor does adding, changing or deleting a shop that's unranked throughout. Any other change finds a day for the shop that changed, and moves others only to make room, relieve a long day or save driving. It takes none of them off the calendar, and the changed shop comes before any that was left out. A replan that finds a better plan may move or leave out any shop that isn't pinned, and new working days, hours or drives are replans too. When time is short, a replan favors the shops whose visits save the most. A card's place in its column isn't a priority: the planner takes equal shops in the order that they were entered.
 - **"Try to fit them in"** only makes room, by giving booked shops other days, and says how many it booked and moved. It may miss a way to make room that Replan finds.
+- **Pins.** The form offers the working days on which the shop is open. A row with a new column and its old "Pinned to" cell stops the import, as wrong for its column, so blank the cell or give new days. A pinned row needs its column too, from the file or the board. A file that changes or adds unpinned shops as well as pinning may move others, as any such import may. Its pins don't push out a shop that it has changed, but a pin to the days that a shop already has comes first.
 - **Suggestions** are trades that take no more time, then promotions that use spare hours, and then demotions that lose nothing. They leave unranked and pinned shops alone. A shop that didn't fit is booked as soon as there's room, and its time counts against the suggestion that made the room. So "See all trades" gives up its last few trades if it must, to take no more time.
 - **An import** has up to 2,000 rows, and one bad row stops it. A row is bad if a cell under a known heading can't be read, such as a "Never suggest" that isn't yes, no or blank, or if it runs past the end of the first row, even by a blank cell, since a stray comma may have shifted its cells. A row with a known name and neighborhood updates that shop.
 
@@ -67,7 +68,11 @@ The brief leaves these open.
 
 - "See all trades" spends no time on evening out days, and can leave them nearly three hours apart. Replan evens them out, but may move most shops.
 - The cards' order may affect which suggestions are offered.
-- A row that runs past the headings stops an import.
+- A row that runs past the headings stops an import, so in a CSV file "Tue, wk 3" needs its quotes.
+- Room for a pin is made by moving shops to days that have time, or by having them change places. A pin may be refused though a longer shuffle would fit it.
+- An import's pins are only tried on the calendar when you press Import.
+- A saved board whose pins have been edited so that they can't hold counts as damaged, and isn't mended.
+- The page from before there were pins forgets them, and what was told, if it saves the board. It refuses the new backups.
 - A neighborhood that several shops share keeps its capitals, so they can't be corrected.
 - On a board that was saved with two spacings of a neighborhood, a save that would otherwise change no days doesn't join the single-spaced one if leaving a neighbor behind would make a day too long. A new name mustn't cost anyone a day, so the shop waits, and so does the rest of its import. Importing the neighbors together joins them all. Shops that share a double-spaced name keep it while there's no single-spaced one to join.
 - A browser that's killed can lose its last minute of saves, and one whose data is cleared loses all but the backups that you've downloaded.
@@ -87,23 +92,32 @@ These are **proved** of the board, through any changes ([territory.stet](site/sr
 
 - Its calendar is of its own shops and hours, and gives each shop just the day that's saved for it. What it saves opens as the same board.
 - Adding, changing, importing, moving or deleting shops leaves every other shop as it was, apart from its day, and takes none of them off the calendar. Nor does "Rank them for me" take any off. That holds whatever the planner does, since a plan that would drop a shop is turned down.
-- Saving a shop whose neighborhood, minutes, closed days and column are as they were changes no shop's days, and books nobody. The same goes for an import whose rows are all like that. A neighborhood's capitals and spacing don't count as a change. On a board that has two spellings of one, it's only proved that every booked shop keeps its days, since joining them may make room for another.
+- Saving a shop whose neighborhood, minutes, closed days and column are as they were changes no shop's days, and books nobody, unless it's pinned to other days. So unpinning moves nobody. The same goes for adding, changing or deleting a shop that's unranked throughout, and for an import whose rows are all like those. A neighborhood's capitals and spacing don't count as a change. On a board that has two spellings of one, it's only proved that every booked shop keeps its days, since joining them may make room for another.
 - No change gives a neighborhood a second spelling, on a board that has one of each. Which spellings count as the same is only tested.
 - "Try to fit them in" changes nothing but days, and takes no shop off the calendar. If it books nobody, it changes nothing.
-- A shop that's saved is on the board as it was entered, apart from its neighborhood's capitals and spacing. So is every row that's read from a file, if no two are for the same shop. Reading the rows is only tested.
+- Only a save or an import that has a pinned shop can be refused. A shop that's saved is on the board as it was entered, apart from its neighborhood's capitals and spacing. So is every row that's read from a file, if no two are for the same shop. Reading the rows is only tested.
 - Sorting the cards, or dragging one within its column, changes no day, no total and nobody in the list of those that didn't fit.
 - A replan changes nothing but days. It keeps every shop, and the cards' order. New prices, dates or a new start to a day of the same length move nobody.
 - "Rank them for me" gives each unranked shop the fewest visits that lose no more than weekly ones would, unless it's marked never to be suggested. It changes no other shop's column.
 - A board that's called a sample has no shop whose name isn't one of the sample's.
 
+These are **proved** of pins and of the shops to tell, through any changes (territory.stet, [pins.stet](site/src/rules/pins.stet) and [told.stet](site/src/rules/told.stet)):
+
+- A pinned shop is visited on just its pinned days, and every rule of the calendar still holds. Its pin and its column only change when that shop is itself saved, imported, pinned, moved to another column or deleted, or the whole board is replaced.
+- Pinning takes no shop off the calendar, by the form, by a drag, or by a file whose other rows ask nothing new. A file that also changes unpinned shops is proved to keep those that it has no row for, and the rest are only tested.
+- If a shop on the board fits on its pinned days as things are, the form or a drag pins it, and no other booked shop moves. For the form, that's proved where each neighborhood is spelled one way, and typed that way. For a file or a new shop it's only tested, as is finding room otherwise.
+- New hours, working days and drives are refused just when the pinned shops alone wouldn't fit. A refusal of any kind changes nothing.
+- A shop that's dragged to a new column loses its pin. In the form or a file, a pin only counts in the column that its days are for.
+- The shops to tell are exactly those that have a visit on a day that they weren't told, or lack one on a day that they were. Only "Mark all as told" changes what they were told, and a new shop has been told nothing. There's nobody to tell after it, on the sample, or on an older page's board. The list's order, its words and its file are only tested.
+
 These are **proved** of backups ([backup.stet](site/src/rules/backup.stet)):
 
 - The backup of any board reads back as exactly that board.
-- Any file is either refused, or gives just the board that it holds, whose days keep the calendar's rules. No day is mended or filled in.
+- Any file is either refused, or gives just the board that it holds, whose days keep the calendar's rules. No day is mended or filled in. An older backup's shops count as told.
 
 These are **proved** of suggestions, because each is checked before it's shown ([suggestion.stet](site/src/rules/suggestion.stet)). The check is proved to pass any that keeps the first rule and saves sales, or saves time with no loss.
 
-- A suggestion changes nothing but columns and days. It takes no shop off the calendar, and doesn't change the column of one that's unranked or marked never to be suggested. Any shop that it moves gets its visits, and one that stays in its column keeps its days.
+- A suggestion changes nothing but columns and days. It takes no shop off the calendar, and doesn't change the column of one that's unranked, pinned or marked never to be suggested. Any shop that it moves gets its visits, and one that stays in its column keeps its days.
 - It loses no more sales overall. A trade takes no more time, and nor does "See all trades".
 - It lists every shop that changes its column or comes on to the calendar, and their figures add up to its saving.
 - Applying it changes the total loss and time by just what it said. That it was made for the board as it is now is **checked on every call**, and a stale one is refused.
@@ -120,16 +134,17 @@ The proofs stop at those values, and at the record that's handed to the browser'
 - The cards' order doesn't affect what a later change or replan does, though it can affect which suggestions are offered. A shop stays on the calendar when it's changed in any way that the other booked shops leave room for. A board that was saved without some of its days opens with those that it showed. Tests make random changes to crowded boards to check these ([changes.tests](site/src/rules/changes.tests)).
 - A shop joins the single-spaced neighborhood, and an import finds it however that's spaced.
 - "Try to fit them in" finds room, and leaves no shop on a new day while its old one could still hold it.
+- Room is made for a pin, and no shop is left on a new day while its old one could still hold it. The words of a refusal, the day and the row that it names, the notice that a shop was unpinned, and reading and writing "Pinned to".
 - Good suggestions are found. They don't run out while a promotion fits as things are, and "See all trades" has something to offer whenever a trade is listed.
 - That each control makes the right change, and what the page draws: the figures, cards, charts, calendar, clock times, and the names of the shops that didn't fit, with the reason. Page tests read those back against answers that were worked out by hand.
 - Downloading and restoring a backup, the reason that's given for a refusal, and that a lost or changed byte doesn't restore as another board.
-- Dragging, where a card lands, the forms, both cycles' dates, undo, the saved text, two tabs at once, and CSV, including that an import reads every row and names every column that it skips.
+- Dragging, where a card or a run sheet's shop lands, the forms, both cycles' dates, undo, the saved text, two tabs at once, and CSV, including that an import reads every row and names every column that it skips.
 
 ## The code
 
 site/src/rules/ has plain functions with no page in them, state.stet has what's saved, and views/ draws it. Only a `Territory`'s own methods can change it, and a new one has to prove that it drops no shop, or be named as an exception. plan.stet and rules/proofs/ have the definitions and lemmas for that, and no code that runs.
 
-The page uses Stet's look, sortable, data_table, undo, uploads, icons, dialog, toasts, tabs, menus, tooltips, shortcuts and combobox. It leaves three parts that might have fitted:
+The page uses Stet's look, sortable and its dragging, data_table, text_order, undo, uploads, icons, dialog, toasts, tabs, menus, tooltips, shortcuts and combobox. It leaves three parts that might have fitted:
 
 - The calendar isn't a data_table, since it's a grid of days with no rows to sort or filter.
 - Days of the week are checkboxes and not a MultiSelect, since all seven fit on a line.
