@@ -68,7 +68,7 @@ test "the form offers the neighborhood that's typed with a double space, and sav
   tab = open_mondays([weekly(1, "Anna", "Old Town", 0)])
   tab.click(card(1, ".shop-name"))
   tab.type("Neighborhood", "Old  T")
-  expect tab.texts(role(:option)) == ["Old Town"]
+  expect tab.texts(css("[role=listbox] [role=option]")) == ["Old Town"]
   tab.type("Neighborhood", "New  Town")
   tab.click("Save")
   expect spellings(tab) == ["New Town"]

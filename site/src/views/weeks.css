@@ -26,7 +26,7 @@
 
 .day { flex: 0 0 300px; min-height: 0; padding: 14px; border: 1px solid var(--rule); border-radius: 12px; background: var(--sheet); overflow-y: auto; scrollbar-width: thin }
 .day :global(li) { cursor: grab; user-select: none; -webkit-touch-callout: none }
-.hint { margin: 0 0 6px; font-size: 12px }
+.hint { display: block; margin: 0 0 6px; font-size: 12px }
 #day-top { scroll-margin: 14px 0 0 }
 
 .sheets { grid-template-columns: 1fr 1fr; gap: 24px 32px }

@@ -72,7 +72,7 @@ pub view Weeks() {
       on.touchmove={if @pinning.drag.is_lifted { event.prevent_default() }}
     >
       <div id="day-top"></div>
-      <p class="hint muted">"Drag a shop to a day to pin it there."</p>
+      <small class="hint muted">"Drag a shop to a day to pin it there."</small>
       <RunSheet
         day={@chosen}
         shown={@shown}

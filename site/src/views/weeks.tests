@@ -27,8 +27,7 @@ test "a day's bar and run sheet give each drive and call its time" {
   territory.shops[3].first_day = 14
   tab = open_calendar(territory)
   tab.click(tile(14))
-  expect tab.texts(css(".day h2, .day .run-sheet p"))
-    == ["Monday, week 3 Mar 15", "3 visits, 8:00 to 9:30"]
+  expect tab.texts(css(".day h2, .day p")) == ["Monday, week 3 Mar 15", "3 visits, 8:00 to 9:30"]
   expect tab.texts(css(".day h3, .day li")) == [
     "Harbor 20 min drive",
     "8:20 Alba Fortnightly",
