@@ -14,7 +14,7 @@ It opens on a sample of 200 shops. Add your own one at a time, or import them fr
 - **Board.** Drag a shop to a column, or click its name to change it. Each card draws the shelf over four weeks, in red while it's empty. The suggestions beside the board say what each promotion or demotion would save.
 - **Calendar.** Click a day for its run sheet, search for a shop to see its days, or print all the sheets. It always opens on this cycle, which is the one that has the next working day. "Next cycle" dates the tiles and sheets 28 days later, to print them early. "Shops to tell" lists the shops whose days have changed.
 - **Shops.** Sort and filter every shop's figures.
-- **Hours and prices** has the working days and hours, the time for a drive, and the price of a unit.
+- **Hours and prices** has the working days and hours, the time for a drive, lunch, and the price of a unit.
 
 Any change can be undone, up to 100 steps, until the page is reloaded or another tab changes the board. The ⋯ menu downloads the shops and their columns as CSV, with their pins, though not the other shops' days or the settings.
 
@@ -36,6 +36,18 @@ An import understands these headings, however they're capitalized, and needs the
 | Never suggest | |
 | Pinned to | |
 
+### Lunch
+
+"Minutes for lunch" is from 0, which means no lunch, to 120. It begins as 0, and "Lunch by" as 12:30, and so they do on a board or a backup from before there was lunch.
+
+- Lunch comes just before the first visit that would otherwise end later than "Lunch by", and before that visit's drive. The visits keep their order, and everything after lunch is that much later. A day has no lunch if it has no visits, or if its last one ends by that time.
+- The run sheets, their finishing times and the tiles' bars show it. It isn't time on the route, so it adds nothing to that figure, to "Longest day" or to the length on a tile.
+- "Lunch by" must be after the day starts, and a lunch that began then must be over by the time that the day ends. With no lunch, that isn't checked.
+- **No day runs past the working hours, lunch included.** So lunch comes out of the time that a day has for visits and drives, and out of the hours that are shown as available.
+- If every day still ends in time, a new lunch moves nobody. Otherwise shops move off the days that would run over, and others move only to make room. If no room is found, those that save the least for their minutes are left out, and listed. A lunch that the pinned shops alone leave no time for is refused.
+- A shorter lunch books the shops that now fit, and moves nobody.
+- New hours that are saved with a lunch are still a replan, unless they grow or shrink by just as much as lunch does.
+
 ### Pins
 
 To promise a shop its days, choose them in its form, or drag it from a run sheet to a tile. Cards, the table and run sheets mark it with a pin.
@@ -55,7 +67,7 @@ These are the shops whose days aren't those that they had when you last pressed 
 The brief leaves these open.
 
 - **Losses.** A visit fills the shelf, which sells evenly over all seven days of the week until it's empty. All units have one price. A shop with no visits loses all its sales, whether it's unranked or didn't fit.
-- **A day's length** is its visits, and one drive for each neighborhood. Every drive takes the same time, and there's no map. No breaks or holidays are planned.
+- **A day's length** is its visits, and one drive for each neighborhood. Every drive takes the same time, and there's no map. No holidays are planned, and no break but lunch.
 - **A neighborhood** is the same one whatever its capitals, and any run of spaces in it counts as one, as does a tab or a no-break space. A board that was saved with two spacings opens as it was, and a shop joins the single-spaced one when it's next saved or imported. The drive that this saves may make room for a shop that was left out.
 - **Monthly** means once in four weeks. A shop may close on several days.
 - **Shops keep their days.** A new name, sales, shelf or "Never suggest" changes nobody's days, and nor does an import that has nothing else. Nor does adding, changing or deleting a shop that's unranked throughout. Any other change finds a day for the shop that changed, and moves others only to make room, relieve a long day or save driving. It takes none of them off the calendar, and the changed shop comes before any that was left out. A replan that finds a better plan may move or leave out any shop that isn't pinned, and new working days, hours or drives are replans too. When time is short, a replan favors the shops whose visits save the most. A card's place in its column isn't a priority: the planner takes equal shops in the order that they were entered.
