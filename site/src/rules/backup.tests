@@ -34,7 +34,7 @@ test "any board comes back as it was" (
   week: WeekSketch,
   is_sample: Bool,
 ) {
-  settings = Settings { ..two_shops().settings, work: work_from(week) }
+  settings = Settings { ..two_shops().settings, work: work_from(week), lunch_by: 9 * 60 + 1 }
   shops = shops_from(sketches)
   territory = opened(SavedTerritory { shops, settings, next_id: shops.size, is_sample })
   expect read(write(territory)) == territory
@@ -55,6 +55,21 @@ test "a backup from January 2027 still restores" {
   ].join("")
   expect SavedTerritory { ..read(text).saved(), told: none } == two_shops()
   expect read(text).shops_to_tell().is_empty()
+}
+
+test "a lunch that doesn't fit the working hours is damage" {
+  board = two_shops()
+  work = WorkWeek { ..board.settings.work, day_minutes: 40, lunch: 10 }
+  settings = Settings { ..board.settings, work, lunch_by: 9 * 60 + 30 }
+  whole = json.encode(SavedTerritory { ..board, settings })
+  expect SavedTerritory.read(whole) is not none
+  (was, now) = each(
+    (`"lunch_by":570`, `"lunch_by":571`),
+    (`"lunch_by":570`, `"lunch_by":540`),
+    (`,"lunch_by":570`, ""),
+    (`"lunch":10`, `"lunch":40`),
+  )
+  expect SavedTerritory.read(whole.replace(was, now)) is none
 }
 
 test "other files aren't taken for backups" (text: Text) {

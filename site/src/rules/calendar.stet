@@ -58,7 +58,7 @@ pub type Calendar {
     every at in round.stops { at < @shops.size }
   }
   claim every round in @rounds { round.minutes == time_taken(round.stops, @shops, @work) }
-  claim every round in @rounds { round.minutes <= @work.day_minutes }
+  claim every round in @rounds { round.minutes <= @work.route_minutes() }
 
 // Gives each shop the day that's proposed for it if that keeps the rules, and then gives each of
 // the others the first day that does.
@@ -148,7 +148,7 @@ fn Calendar.minutes_with(self, day: Day, shop: Shop) -> Int {
 pub fn Calendar.has_room(self, shop: Shop, first: Day) -> Bool {
   claim result
     == (@work.can_start(shop, first) and every day: Day {
-      if is_due(shop.frequency, first, day) { @minutes_with(day, shop) <= @work.day_minutes }
+      if is_due(shop.frequency, first, day) { @minutes_with(day, shop) <= @work.route_minutes() }
     })
 
   if not @work.can_start(shop, first) { return false }
@@ -156,8 +156,8 @@ pub fn Calendar.has_room(self, shop: Shop, first: Day) -> Bool {
     if not is_due(shop.frequency, first, day) { continue }
 
     // On a full day, that's quicker than looking for a neighbor.
-    if @rounds[day].minutes + shop.call_minutes > @work.day_minutes { return false }
-    if @minutes_with(day, shop) > @work.day_minutes { return false }
+    if @rounds[day].minutes + shop.call_minutes > @work.route_minutes() { return false }
+    if @minutes_with(day, shop) > @work.route_minutes() { return false }
   }
 
   true

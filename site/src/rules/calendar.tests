@@ -41,6 +41,15 @@ test "a day can be filled to the minute, and no further" {
   expect short.lost_units() == 40
 }
 
+test "lunch comes out of the time that a day has for its route" {
+  shops = [shop_in("Harbor", 0, :weekly), shop_in("Harbor", 1, :weekly)]
+  full = Calendar(shops, WorkWeek { ..mondays_only(80), lunch: 30 })
+  expect full.rounds[0].minutes == 50 and full.left_out().is_empty()
+
+  short = Calendar(shops, WorkWeek { ..mondays_only(80), lunch: 31 })
+  expect short.left_out().map(shop => shop.id) == [1]
+}
+
 test "a shop that would fit in only some weeks gets no visits at all" {
   shops = [shop_in("Harbor", 0, :monthly, minutes: 40), shop_in("Harbor", 1, :weekly)]
   calendar = Calendar(shops, mondays_only(60))

@@ -16,7 +16,7 @@ import ./work_week { WorkWeek }
 type ShortDay = Int where 20 <= it <= 70
 type Drive = Int where 0 <= it <= 20
 
-data Hours { works_tuesdays: Bool, day_minutes: ShortDay, drive_minutes: Drive }
+data Hours { works_tuesdays: Bool, day_minutes: ShortDay, drive_minutes: Drive, lunch: Drive? }
 
 // It chooses a card or a suggestion.
 type Pick = u8
@@ -46,8 +46,9 @@ type Step =
 fn Hours.work(self) -> WorkWeek {
   WorkWeek {
     days: if @works_tuesdays { [:monday, :tuesday] } else { [:monday] },
-    day_minutes: @day_minutes,
+    day_minutes: @day_minutes + (@lunch else 0),
     drive_minutes: @drive_minutes,
+    lunch: @lunch,
   }
 }
 
@@ -57,7 +58,7 @@ fn saved_board(sketches: [ShopSketch], hours: Hours) -> SavedTerritory {
   week_one = time.Date.parse("2027-03-01") else panic("that's a date")
   SavedTerritory {
     shops,
-    settings: Settings { work: hours.work(), week_one },
+    settings: Settings { work: hours.work(), week_one, lunch_by: 8 * 60 + 15 },
     next_id: shops.size + 1,
   }
 }

@@ -62,7 +62,7 @@ pub data ShopSketch {
   first_day: Day?,
 }
 
-pub data WeekSketch { days_off: List<Weekday>, minutes: u8, drive: Small }
+pub data WeekSketch { days_off: List<Weekday>, minutes: u8, drive: Small, lunch: Small? }
 
 pub fn shops_from(sketches: [ShopSketch]) -> List<Shop> {
   List.filled_by(sketches.size, at => {
@@ -81,7 +81,8 @@ pub fn shops_from(sketches: [ShopSketch]) -> List<Shop> {
 pub fn work_from(sketch: WeekSketch) -> WorkWeek {
   WorkWeek {
     days: Weekday.all.filter(day => not sketch.days_off.has(day)),
-    day_minutes: Int(sketch.minutes) + 1,
+    day_minutes: Int(sketch.minutes) + 1 + (sketch.lunch else 0),
     drive_minutes: sketch.drive,
+    lunch: sketch.lunch,
   }
 }

@@ -40,7 +40,7 @@ pub fn legs_of(calendar: Calendar, day: Day) -> List<Leg> {
   spec due = round.stops.map(at => calendar.shops[at])
   claim is_permutation(calls_in(result).map(call => call.shop), due)
   claim are_neighborhoods(result) and follow_on(calls_in(result), calendar.work.drive_minutes)
-  claim end_of(calls_in(result)) == round.minutes <= calendar.work.day_minutes
+  claim end_of(calls_in(result)) == round.minutes <= calendar.work.route_minutes()
 
   stops = calendar.rounds[day].stops.map(at => calendar.shops[at])
   shops = stops.sorted_by(shop => (shop.neighborhood, shop.name))

@@ -44,7 +44,7 @@ pub proof fn pins_that_hold_fit_alone(shops: [Shop], work: WorkWeek) {
 
   if not pins_hold(shops) or not fits(shops, work) { return }
   prove every day: Day {
-    time_for(due_on(pins_alone(shops), day), work) <= work.day_minutes
+    time_for(due_on(pins_alone(shops), day), work) <= work.route_minutes()
   } by {
     asking_no_more_takes_no_longer(pins_alone(shops), shops, work, day)
   }
@@ -60,10 +60,10 @@ pub fn misplaced(shops: [Shop], work: WorkWeek) -> Shop? {
 // The first day that would run over, if every shop had the day that's proposed for it.
 pub fn overlong_day(shops: [Shop], work: WorkWeek) -> Day? {
   claim (result is none) == fits(shops, work)
-  claim if result is some(day) { time_for(due_on(shops, day), work) > work.day_minutes }
+  claim if result is some(day) { time_for(due_on(shops, day), work) > work.route_minutes() }
 
   for day in 0..cycle.days {
-    if minutes_on(day, shops, work) > work.day_minutes { return day }
+    if minutes_on(day, shops, work) > work.route_minutes() { return day }
   }
 
   none

@@ -37,13 +37,18 @@ test "hours that the pinned shops alone don't fit are refused, naming a day and 
   (work, reason) = each(
     (WorkWeek { ..hour, day_minutes: 59 }, runs_over),
     (WorkWeek { ..hour, drive_minutes: 21 }, runs_over),
+    (WorkWeek { ..hour, lunch: 1 }, runs_over),
     (
       WorkWeek { ..hour, days: [:tuesday] },
       "Monday can't be a day off, since it has pinned shops: Anna, Bo.",
     ),
   )
   var territory = copy before
-  territory.set_settings(Settings { ..before.settings, work }) catch refusal {
+  territory.set_settings(Settings {
+    ..before.settings,
+    work,
+    lunch_by: 8 * 60 + 30,
+  }) catch refusal {
     expect refusal.reason == reason and territory == before
     return
   }

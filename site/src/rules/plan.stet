@@ -33,13 +33,13 @@ pub spec fn due_on(shops: [Shop], day: Day) -> List<Shop> {
 
 // No day would be too long if every shop had the day that's proposed for it.
 pub spec fn fits(shops: [Shop], work: WorkWeek) -> Bool {
-  every day: Day { time_for(due_on(shops, day), work) <= work.day_minutes }
+  every day: Day { time_for(due_on(shops, day), work) <= work.route_minutes() }
 }
 
 pub spec fn could_join(shop: Shop, first: Day, shops: [Shop], work: WorkWeek) -> Bool {
   work.can_start(shop, first) and every day: Day {
     if is_due(shop.frequency, first, day) {
-      time_for(due_on(shops, day) + [shop], work) <= work.day_minutes
+      time_for(due_on(shops, day) + [shop], work) <= work.route_minutes()
     }
   }
 }
@@ -221,7 +221,7 @@ pub proof fn asking_no_more_still_fits(now: [Shop], was: [Shop], work: WorkWeek)
   require fits(was, work) and now.all_distinct(shop => shop.id) and all_ask_no_more(now, was)
   claim fits(now, work)
 
-  prove every day: Day { time_for(due_on(now, day), work) <= work.day_minutes } by {
+  prove every day: Day { time_for(due_on(now, day), work) <= work.route_minutes() } by {
     calls_take_no_longer(now, was, day)
     calls_are_those_due(now, day)
     calls_are_those_due(was, day)  // The calls are compared on both sides.

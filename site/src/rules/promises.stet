@@ -88,7 +88,7 @@ pub proof fn a_pinned_shop_is_visited_on_just_its_days(territory: Territory, at:
 
 pub proof fn no_day_exceeds_the_working_hours(calendar: Calendar, day: Day) {
   claim time_taken(calendar.rounds[day].stops, calendar.shops, calendar.work)
-    <= calendar.work.day_minutes
+    <= calendar.work.route_minutes()
 }
 
 // Whichever open working day its visits began on, one of them would make a day too long.
@@ -110,7 +110,7 @@ pub proof fn a_shop_is_only_left_out_for_want_of_room(
 
   claim visits(calendar, at) > 0 or any day: Day {
     day % gap == first
-      and time_taken(calendar.rounds[day].stops + [at], shops, work) > work.day_minutes
+      and time_taken(calendar.rounds[day].stops + [at], shops, work) > work.route_minutes()
   }
 
   if calendar.first_days[at] is not none {

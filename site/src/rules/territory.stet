@@ -29,6 +29,8 @@ pub type Money = Decimal(2)
 pub type Price = Money where 0.01 <= it <= 1_000_000, "must be from 0.01 to 1,000,000"
 pub type ClockMinute = Int where 0 <= it < 24 * 60
 
+pub const usual_lunch_by: ClockMinute = 12 * 60 + 30
+
 pub data Settings {
   work: WorkWeek = WorkWeek {},
   start_minute: ClockMinute = 8 * 60,
@@ -36,7 +38,13 @@ pub data Settings {
   currency: Text = "$",
   // Any date in a week 1. The cycle repeats before and after it.
   week_one: time.Date,
+  // None stands for the usual time, and isn't written, like the week's lunch.
+  lunch_by: ClockMinute? = none,
 }
+  where work.lunch_minutes() == 0
+    or 0 < (lunch_by else usual_lunch_by) - start_minute <= work.route_minutes()
+
+pub fn Settings.latest_lunch(self) -> ClockMinute { @lunch_by else usual_lunch_by }
 
 // The shops are in the order that the board shows them.
 pub type Territory {

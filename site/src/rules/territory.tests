@@ -110,7 +110,7 @@ fn after(start: time.Date, days: Int) -> time.Date {
 test "the calendar's dates are of one cycle, which has the next working day or follows that one" (
   week: WeekSketch,
 ) {
-  settings = Settings { work: work_from(week), week_one: date("2027-03-03") }
+  settings = Settings { work: work_from(week), week_one: date("2027-03-03"), lunch_by: 8 * 60 + 1 }
   for days_later in -28..28 {
     today = after(settings.week_one, days_later)
     dates =

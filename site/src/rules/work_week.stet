@@ -5,18 +5,28 @@ import ./shop { Shop }
 
 pub type DayMinutes = Int where 1 <= it <= 24 * 60
 pub type DriveMinutes = Int where 0 <= it <= 240, "must be from 0 to 240"
+pub type LunchMinutes = Int where 0 <= it <= 120, "must be from 0 to 120"
 
 pub data WorkWeek {
   days: List<Weekday> = [:monday, :tuesday, :wednesday, :thursday, :friday],
   day_minutes: DayMinutes = 8 * 60,
   // Each neighborhood on a day's round costs this much driving, however many shops it has.
   drive_minutes: DriveMinutes = 20,
-}
+  // None stands for 0. It isn't written, so a backup from before there was lunch keeps its
+  // checksum.
+  lunch: LunchMinutes? = none,
+} where (lunch else 0) < day_minutes
 
 pub WorkWeek is Json
 
-// The minutes that there are in a whole cycle.
-pub fn WorkWeek.capacity(self) -> Int { @cycle_days().size * @day_minutes }
+pub fn WorkWeek.lunch_minutes(self) -> LunchMinutes { @lunch else 0 }
+
+// The time that a day has for visits and drives. A day that's too short to have a lunch is within
+// this anyway, since lunch is due early enough to be over by the end of the working hours.
+pub fn WorkWeek.route_minutes(self) -> DayMinutes { @day_minutes - @lunch_minutes() }
+
+// The minutes that there are for the route in a whole cycle.
+pub fn WorkWeek.capacity(self) -> Int { @cycle_days().size * @route_minutes() }
 
 // A run sheet is printed for each of these.
 pub fn WorkWeek.cycle_days(self) -> List<Day> {

@@ -24,7 +24,7 @@ pub type Workload {
   // The number of stops in each neighborhood on each day.
   stops: List<Int>,
   drives: Int = 0,
-  day_minutes: Int,
+  route_minutes: Int,
   drive_minutes: Int,
   average_minutes: Int,
 }
@@ -45,10 +45,10 @@ pub fn Workload.empty(shops: [Shop], work: WorkWeek) -> Workload {
     slots: List.filled(shops.size, none),
     minutes: List.filled(cycle.days, 0),
     stops: List.filled(numbers.size * cycle.days, 0),
-    day_minutes: work.day_minutes,
+    route_minutes: work.route_minutes(),
     drive_minutes: work.drive_minutes,
     // A light week isn't worth evening out at the price of splitting neighbors.
-    average_minutes: max(least_average(shops, work), work.day_minutes / 2),
+    average_minutes: max(least_average(shops, work), work.route_minutes() / 2),
   }
 }
 
@@ -99,7 +99,7 @@ pub fn Workload.added_cost(self, at: Size, slot: Slot) -> Int? {
   for day in slot.first..cycle.days by slot.frequency.gap() {
     drives = if @stops[job.neighborhood * cycle.days + day] == 0 { 1 } else { 0 }
     longer = @minutes[day] + job.minutes + drives * @drive_minutes
-    if longer > @day_minutes { return none }
+    if longer > @route_minutes { return none }
     cost += @day_cost(longer) - @day_cost(@minutes[day]) + drives * overrun_cost(drive_weight)
   }
 
@@ -142,12 +142,12 @@ fn Workload.day_cost(self, minutes: Int) -> Int {
 pub fn overrun_cost(minutes: Int) -> Int { long_day_weight * minutes * minutes }
 
 // The minutes by which days exceed the working hours, added up.
-pub fn Workload.overtime(self) -> Int { @minutes.sum(minutes => max(0, minutes - @day_minutes)) }
+pub fn Workload.overtime(self) -> Int { @minutes.sum(minutes => max(0, minutes - @route_minutes)) }
 
 pub fn Workload.is_on_overlong_day(self, at: Size) -> Bool {
   slot = @slots[at] else return false
   for day in slot.first..cycle.days by slot.frequency.gap() {
-    if @minutes[day] > @day_minutes { return true }
+    if @minutes[day] > @route_minutes { return true }
   }
 
   false

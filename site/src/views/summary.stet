@@ -63,15 +63,18 @@ pub view LeftOut() {
   }
 }
 
-table Reason    | label: Str {
-  always_closed | "Closed on every working day"
-  too_long      | "Longer than a day, with the drive"
-  no_room       | "No day has room"
+table Reason          | label: Str {
+  always_closed       | "Closed on every working day"
+  too_long            | "Longer than a day, with the drive"
+  too_long_with_lunch | "Longer than a day, with the drive and lunch"
+  no_room             | "No day has room"
 }
 
 fn reason_for(shop: Shop, work: WorkWeek) -> Reason {
   if work.first_days(shop).is_empty() { return :always_closed }
-  if shop.call_minutes + work.drive_minutes > work.day_minutes { return :too_long }
+  alone = shop.call_minutes + work.drive_minutes
+  if alone > work.day_minutes { return :too_long }
+  if alone > work.route_minutes() { return :too_long_with_lunch }
   :no_room
 }
 

@@ -37,6 +37,17 @@ test "shops that didn't fit are named, with the reason, and lose all their sales
   expect tab.has_text(css(".toast"), "No room was found") and tab.is_disabled("Undo")
 }
 
+test "lunch isn't among the hours available, and may be why a shop doesn't fit" {
+  var territory = four_shops()
+  territory.settings.lunch_by = 8 * 60 + 30
+  territory.settings.work.lunch = 30
+  territory.shops[2].call_minutes = 71
+  tab = open_with(territory)
+  expect tab.is_visible("of 12 h available")
+  expect tab.texts(css("section.left-out li"))
+    == ["Longer than a day, with the drive and lunch: Cleo"]
+}
+
 test "a replan moves other shops to fit one in, and so does trying to" {
   var territory = four_shops()
   territory.settings.work.day_minutes = 60

@@ -110,7 +110,7 @@ proof fn Calendar.is_plan_once_settled(self) {
   claim is_plan(@as_plan(), @work) == every at in 0..@shops.size { @is_settled(at) }
 
   prove every day: Day {
-    time_for(due_on(@as_plan(), day), @work) <= @work.day_minutes
+    time_for(due_on(@as_plan(), day), @work) <= @work.route_minutes()
   } by {
     @minutes_follow_the_plan(day)
   }
@@ -136,7 +136,7 @@ proof fn Calendar.has_room_for_proposal(self, at: Size, first: Day) {
 
   prove every day: Day {
     if is_due(@shops[at].frequency, first, day) {
-      @minutes_with(day, @shops[at]) <= @work.day_minutes
+      @minutes_with(day, @shops[at]) <= @work.route_minutes()
     }
   } by {
     @one_more_follows_the_plan(day, @shops[at])
