@@ -37,6 +37,7 @@ type Step =
   | fit_in
   | replan
   | set_hours(Hours)
+  | set_lunch(Pick)
   | mark_as_told
   | pin(Pick, Pick)
   | unpin(Pick)
@@ -58,7 +59,7 @@ fn saved_board(sketches: [ShopSketch], hours: Hours) -> SavedTerritory {
   week_one = time.Date.parse("2027-03-01") else panic("that's a date")
   SavedTerritory {
     shops,
-    settings: Settings { work: hours.work(), week_one, lunch_by: 8 * 60 + 15 },
+    settings: Settings { work: hours.work(), week_one, lunch_by: 8 * 60 + 1 },
     next_id: shops.size + 1,
   }
 }
@@ -152,6 +153,11 @@ fn try_step(edit territory: Territory, step: Step) -> List<Int> {
     }
     :set_hours(hours) => {
       territory.set_settings(Settings { ..territory.settings, work: hours.work() })
+      return shops.map(shop => shop.id)
+    }
+    :set_lunch(pick) => {
+      work = WorkWeek { ..territory.settings.work, lunch: Int(pick) % 20 }
+      territory.set_settings(Settings { ..territory.settings, work })
       return shops.map(shop => shop.id)
     }
   }

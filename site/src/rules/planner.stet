@@ -3,7 +3,7 @@
 import random { Rng }
 import ./calendar { Calendar }
 import ./shop { Shop, place_key }
-import ./slot { Slot }
+import ./slot { Slot, slot_of }
 import ./work_week { WorkWeek }
 import ./workload { Workload, overrun_cost, slots_for }
 
@@ -81,16 +81,29 @@ pub fn make_room_for_pins(shops: [Shop], work: WorkWeek, before: [Shop]) -> List
     if shop.is_pinned() { planner.load.set(at, planner.options[at].first()) }
   }
 
-  planner.relieve_overlong_days()
-
-  // A shop that has nowhere to go may still change places with a shorter one.
-  stuck = planner.by_merit.filter(at => planner.load.is_on_overlong_day(at))
-  for at in stuck[..min(stuck.size, max_placements / max(1, shops.size))] {
-    if planner.load.overtime() > 0 { planner.make_room(at) }
-  }
-
+  planner.work_off_overtime()
   planner.send_back(usual)
   planner.load.proposal(shops)
+}
+
+// Moves shops off the days that run over, and others only to make room. If a day still runs over,
+// those on it that save the least for each minute are left out.
+pub fn shorten_days(shops: [Shop], work: WorkWeek) -> Calendar {
+  var planner = Planner(shops, work)
+  usual = shops.map(slot_of)
+  for at, slot in usual { planner.load.set(at, slot) }
+
+  planner.work_off_overtime()
+  for at in planner.by_merit.reversed() {
+    if planner.load.is_on_overlong_day(at) { planner.load.set(at, none) }
+  }
+
+  // Those that have just lost their days come before any that had none.
+  taken_off = planner.waiting().filter(at => usual[at] is not none)
+  planner.fit_in(taken_off, tries: max_placements / max(1, shops.size))
+  planner.send_back(usual)
+  planner.fill()
+  Calendar(planner.load.proposal(shops), work)
 }
 
 // Searches for a better plan than the shops have, however many of them that moves.
@@ -210,6 +223,17 @@ fn Planner.make_room(edit self, at: Size) {
     @relieve_overlong_days(staying: at)
     if @load.overtime() == 0 { return }
     @load = before
+  }
+}
+
+// It drops nobody, so a day may still run over.
+fn Planner.work_off_overtime(edit self) {
+  @relieve_overlong_days()
+
+  // A shop that has nowhere to go may still change places with a shorter one.
+  stuck = @by_merit.filter(at => @load.is_on_overlong_day(at))
+  for at in stuck[..min(stuck.size, max_placements / max(1, @options.size))] {
+    if @load.overtime() > 0 { @make_room(at) }
   }
 }
 

@@ -144,9 +144,25 @@ pub fn replanned(shops: [Shop], work: WorkWeek) -> List<Shop> {
   claim is_plan(result, work) and differ_only_in_days(result, shops)
   claim if pins_fit(shops, work) { pins_hold(result) }
 
-  found = plan_by(shops, work, planner.replan).planned_shops()
+  checked_for_pins(plan_by(shops, work, planner.replan).planned_shops(), shops, work)
+}
 
-  // If the planner has dropped a pinned shop, its plan is turned down.
+// The plan after a new lunch has left each day more or less time.
+pub fn refitted(shops: [Shop], work: WorkWeek) -> List<Shop> {
+  proved require pins_hold(shops) and have_allowed_days(shops, work) and pins_fit(shops, work)
+  claim is_plan(result, work) and differ_only_in_days(result, shops) and pins_hold(result)
+  claim if fits(shops, work) { moves_nobody(result, shops) }
+
+  if overlong_day(shops, work) is none { return filled(shops, work) }
+  checked_for_pins(plan_by(shops, work, planner.shorten_days).planned_shops(), shops, work)
+}
+
+// If the planner has dropped a pinned shop, its plan is turned down.
+fn checked_for_pins(found: [Shop], shops: [Shop], work: WorkWeek) -> List<Shop> {
+  proved require is_plan(found, work) and differ_only_in_days(found, shops)
+  claim is_plan(result, work) and differ_only_in_days(result, shops)
+  claim if pins_fit(shops, work) { pins_hold(result) }
+
   if found.all(shop => shop.has_its_pin()) { return found }
   Calendar(pins_alone(shops), work).planned_shops()
 }

@@ -16,7 +16,7 @@ import ./pins {
 import ./planning {
   all_ask_the_same, asks_the_same, books_somebody, corrected, corrects, have_allowed_days,
   moves_nobody, repinned, with_room_for_pins, differ_only_in_days, drops_nobody, fitted_in,
-  has_same_days, is_spelled_one_way, only_corrects, repaired, replanned,
+  has_same_days, is_spelled_one_way, only_corrects, refitted, repaired, replanned,
 }
 import ./sample
 import ./shop { Name, Shop, is_single_spaced, place_key }
@@ -652,8 +652,22 @@ pub fn Territory.set_settings(edit self, settings: Settings) {
   claim differ_only_in_days(@shops, old @shops)
   claim if settings.work == old @settings.work { @shops == old @shops }
 
+  // A route that still works isn't reshuffled for lunch.
+  spec work = settings.work
+  spec was = old @settings.work
+  claim if (work.days, work.day_minutes, work.drive_minutes)
+        == (was.days, was.day_minutes, was.drive_minutes)
+      and fits(old @shops, work) {
+    succeeds and moves_nobody(@shops, old @shops)
+  }
+
   check_hours(@shops, settings.work)
-  if settings.work != @settings.work { @shops = replanned(@shops, settings.work) }
+  if not settings.work.differs_only_by_lunch(@settings.work) {
+    @shops = replanned(@shops, settings.work)
+  } else if settings.work.route_minutes() != @settings.work.route_minutes() {
+    @shops = refitted(@shops, settings.work)
+  }
+
   @settings = settings
 }
 

@@ -25,6 +25,13 @@ pub fn WorkWeek.lunch_minutes(self) -> LunchMinutes { @lunch else 0 }
 // this anyway, since lunch is due early enough to be over by the end of the working hours.
 pub fn WorkWeek.route_minutes(self) -> DayMinutes { @day_minutes - @lunch_minutes() }
 
+// Nothing is new but lunch, and perhaps hours that have grown or shrunk by just as much.
+pub fn WorkWeek.differs_only_by_lunch(self, was: WorkWeek) -> Bool {
+  @days == was.days
+    and @drive_minutes == was.drive_minutes
+    and (@day_minutes == was.day_minutes or @route_minutes() == was.route_minutes())
+}
+
 // The minutes that there are for the route in a whole cycle.
 pub fn WorkWeek.capacity(self) -> Int { @cycle_days().size * @route_minutes() }
 
