@@ -1,30 +1,52 @@
-// A day's stops in the order that they're made, a neighborhood at a time.
+// A day's stops in the order that they're made, a neighborhood at a time, and its lunch.
 import ./calendar { Calendar, time_taken_is_time_for }
 import ./cycle { Day }
 import ./plan { one_more_call, order_takes_no_time, time_for }
 import ./shop { Name, Shop }
 import ./work_week { WorkWeek }
 
-// `arrives` is in minutes from the start of the day's work.
-pub data Call { shop: Shop, arrives: Int }
+// Times are in minutes from the start of the day's work. `lunch` is when lunch begins, if it comes
+// just before this call and any drive to it.
+pub data Call { shop: Shop, arrives: Int, lunch: Int? }
 
 // The drive to a neighborhood, and the calls that are made there.
 pub data Leg { key neighborhood: Name, calls: List<Call> }
 
-spec fn calls_in(legs: [Leg]) -> List<Call> { legs.flat_map(leg => leg.calls) }
+pub spec fn calls_in(legs: [Leg]) -> List<Call> { legs.flat_map(leg => leg.calls) }
 
 // When the last of these calls is over.
-spec fn end_of(calls: [Call]) -> Int {
+pub spec fn end_of(calls: [Call]) -> Int {
   last = calls.last() else return 0
   last.arrives + last.shop.call_minutes
 }
 
-// Each call begins as the one before it ends, or after a drive if it's somewhere else.
-spec fn follow_on(calls: [Call], drive_minutes: Int) -> Bool {
+pub spec fn drive_to(calls: [Call], at: Int, work: WorkWeek) -> Int {
+  require 0 <= at < calls.size
+
+  is_there_already = at > 0 and calls[at - 1].shop.neighborhood == calls[at].shop.neighborhood
+  if is_there_already { 0 } else { work.drive_minutes }
+}
+
+// Each call begins as the one before it ends, or after a drive if it's somewhere else. Lunch comes
+// in between, for the first call that would otherwise end after it's due.
+spec fn follow_on(calls: [Call], work: WorkWeek, lunch_due: Int) -> Bool {
   every at, call in calls {
-    is_there_already = at > 0 and calls[at - 1].shop.neighborhood == call.shop.neighborhood
-    call.arrives == end_of(calls[..at]) + if is_there_already { 0 } else { drive_minutes }
+    (free, drive) = (end_of(calls[..at]), drive_to(calls, at, work))
+    if work.lunch_minutes() > 0 and free <= lunch_due < free + drive + call.shop.call_minutes {
+      call.lunch == free and call.arrives == free + work.lunch_minutes() + drive
+    } else {
+      call.lunch is none and call.arrives == free + drive
+    }
   }
+}
+
+// Whether a day whose visits and drives take this long has a lunch.
+pub spec fn has_lunch(route: Int, work: WorkWeek, lunch_due: Int) -> Bool {
+  work.lunch_minutes() > 0 and 0 <= lunch_due < route
+}
+
+pub spec fn with_lunch(route: Int, work: WorkWeek, lunch_due: Int) -> Int {
+  if has_lunch(route, work, lunch_due) { route + work.lunch_minutes() } else { route }
 }
 
 // Each neighborhood has one leg, with its own shops and no others.
@@ -35,12 +57,14 @@ spec fn are_neighborhoods(legs: [Leg]) -> Bool {
 }
 
 // Neighborhoods and their shops go by name, so that the order is the same from week to week.
-pub fn legs_of(calendar: Calendar, day: Day) -> List<Leg> {
+pub fn legs_of(calendar: Calendar, day: Day, lunch_due: Int) -> List<Leg> {
   spec round = calendar.rounds[day]
   spec due = round.stops.map(at => calendar.shops[at])
   claim is_permutation(calls_in(result).map(call => call.shop), due)
-  claim are_neighborhoods(result) and follow_on(calls_in(result), calendar.work.drive_minutes)
-  claim end_of(calls_in(result)) == round.minutes <= calendar.work.route_minutes()
+  claim are_neighborhoods(result) and follow_on(calls_in(result), calendar.work, lunch_due)
+  claim end_of(calls_in(result))
+    == with_lunch(round.minutes, calendar.work, lunch_due)
+    <= calendar.work.day_minutes
 
   stops = calendar.rounds[day].stops.map(at => calendar.shops[at])
   shops = stops.sorted_by(shop => (shop.neighborhood, shop.name))
@@ -52,17 +76,23 @@ pub fn legs_of(calendar: Calendar, day: Day) -> List<Leg> {
   prove every later in 1..shops.size { shops[later - 1].neighborhood <= shops[later].neighborhood }
   proof time_taken_is_time_for(round.stops, calendar.shops, calendar.shops, calendar.work)
   proof order_takes_no_time(shops, due, calendar.work)
-  legs_for(shops, calendar.work)
+  legs_for(shops, calendar.work, lunch_due)
 }
 
-fn legs_for(shops: [Shop], work: WorkWeek) -> List<Leg> {
+// When the day's last call is over, or none if it has no calls.
+pub fn finish_of(legs: [Leg]) -> Int? {
+  last = try (try legs.last()).calls.last()
+  last.arrives + last.shop.call_minutes
+}
+
+fn legs_for(shops: [Shop], work: WorkWeek, lunch_due: Int) -> List<Leg> {
   proved require every later in 0..shops.size {
     every earlier in 0..later { shops[earlier].neighborhood <= shops[later].neighborhood }
   }
 
   claim calls_in(result).map(call => call.shop) == shops
-  claim are_neighborhoods(result) and follow_on(calls_in(result), work.drive_minutes)
-  claim end_of(calls_in(result)) == time_for(shops, work)
+  claim are_neighborhoods(result) and follow_on(calls_in(result), work, lunch_due)
+  claim end_of(calls_in(result)) == with_lunch(time_for(shops, work), work, lunch_due)
 
   var legs = List<Leg>(), clock = 0
   for at, shop in shops {
@@ -75,21 +105,28 @@ fn legs_for(shops: [Shop], work: WorkWeek) -> List<Leg> {
 
     invariant every leg in legs { leg.neighborhood <= shops[at - 1].neighborhood }
     invariant are_neighborhoods(legs)
-    invariant follow_on(calls_in(legs), work.drive_minutes)
+    invariant follow_on(calls_in(legs), work, lunch_due)
     invariant clock == end_of(calls_in(legs))
-    invariant clock == time_for(shops[..at], work)
+    invariant clock == with_lunch(time_for(shops[..at], work), work, lunch_due)
 
     spec earlier = calls_in(legs)
     proof one_more_call(shops[..at], shop, work)
     prove shops[..at + 1] == shops[..at] + [shop]
+    free = clock
     if legs.last()?.neighborhood != shop.neighborhood {
       legs.push(Leg { neighborhood: shop.neighborhood, calls: [] })
       clock += work.drive_minutes
     }
 
+    var lunch: Int? = none
+    if work.lunch_minutes() > 0 and free <= lunch_due < clock + shop.call_minutes {
+      lunch = free
+      clock += work.lunch_minutes()
+    }
+
     prove calls_in(legs) == earlier
-    legs[legs.size - 1].calls.push(Call { shop, arrives: clock })
-    prove calls_in(legs) == earlier + [Call { shop, arrives: clock }]
+    legs[legs.size - 1].calls.push(Call { shop, arrives: clock, lunch })
+    prove calls_in(legs) == earlier + [Call { shop, arrives: clock, lunch }]
     clock += shop.call_minutes
   }
 

@@ -46,6 +46,9 @@ pub data Settings {
 
 pub fn Settings.latest_lunch(self) -> ClockMinute { @lunch_by else usual_lunch_by }
 
+// The same, in minutes from the start of the day's work.
+pub fn Settings.lunch_due(self) -> Int { @latest_lunch() - @start_minute }
+
 // The shops are in the order that the board shows them.
 pub type Territory {
   pub readonly shops: List<Shop>,

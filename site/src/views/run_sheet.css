@@ -8,3 +8,6 @@ li { display: grid; grid-template-columns: 2.8em minmax(0, 1fr) auto; align-item
 li :global(.shop-name) { font-weight: 400 }
 time { text-align: end; font-variant-numeric: tabular-nums; color: var(--muted-foreground) }
 .found { border-radius: 4px; background: var(--highlight) }
+.lunch span { font-weight: 600 }
+.lunch :global(svg) { display: inline; width: 12px; height: 12px; margin-inline-end: 5px; vertical-align: -1px }
+.between { margin-top: 12px; padding-inline-start: 13px }

@@ -17,6 +17,7 @@
 .bar { flex: none; width: 100%; height: 26px; border-radius: 3px; background: var(--well) }
 .drive { fill: var(--muted-foreground) }
 .call { fill: var(--tint); stroke: var(--sheet); stroke-width: .6px; vector-effect: non-scaling-stroke }
+.lunch { fill: var(--foreground) }
 
 .places { display: grid; grid-template-columns: minmax(0, 1fr); gap: 1px }
 .leg { display: flex; justify-content: space-between; gap: 6px; white-space: nowrap }
@@ -25,7 +26,7 @@
 .found { padding: 0 4px; border-radius: 4px; background: var(--highlight); font-weight: 600 }
 
 .day { flex: 0 0 300px; min-height: 0; padding: 14px; border: 1px solid var(--rule); border-radius: 12px; background: var(--sheet); overflow-y: auto; scrollbar-width: thin }
-.day :global(li) { cursor: grab; user-select: none; -webkit-touch-callout: none }
+.day :global(li:not(.lunch)) { cursor: grab; user-select: none; -webkit-touch-callout: none }
 .hint { display: block; margin: 0 0 6px; font-size: 12px }
 #day-top { scroll-margin: 14px 0 0 }
 

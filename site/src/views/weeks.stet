@@ -88,7 +88,7 @@ pub view Weeks() {
 }
 
 view DayTile(day: Day, shown: Cycle, search: Str, is_chosen: Bool, is_target: Bool, on.choose) {
-  live legs = legs_of(state.calendar, day)
+  live legs = legs_of(state.calendar, day, state.settings.lunch_due())
   live found = @legs
     .flat_map(leg => leg.calls.map(call => call.shop))
     .filter(shop => words.is_found(shop, search))
@@ -140,6 +140,9 @@ view DayBar(legs: [Leg]) {
           height="0.2"
         />
         for call in leg.calls key call.shop.id {
+          if call.lunch is some(begins) {
+            <rect class="lunch" x={begins} width={work.lunch_minutes()} y="0.25" height="0.5"/>
+          }
           <rect class="call" x={call.arrives} width={call.shop.call_minutes} height="1"/>
         }
       </g>

@@ -44,6 +44,33 @@ test "a day's bar and run sheet give each drive and call its time" {
   expect tab.is_visible("There are no visits on this day.")
 }
 
+test "lunch is on the sheet and the bar, first thing, between calls or before a drive" {
+  (due, sheet, lunch_x) = each(
+    (39, "8:00 Lunch 25 min, Harbor, 8:45 Alba, 9:05 Bruno, Hill, 9:45 Dara", "0"),
+    (40, "Harbor, 8:20 Alba, 8:40 Lunch 25 min, 9:05 Bruno, Hill, 9:45 Dara", "40"),
+    (89, "Harbor, 8:20 Alba, 8:40 Bruno, 9:00 Lunch 25 min, Hill, 9:45 Dara", "60"),
+  )
+  var territory = four_shops()
+  territory.shops[3].frequency = :monthly
+  territory.shops[3].first_day = 0
+  territory.settings.lunch_by = 8 * 60 + due
+  territory.settings.work.lunch = 25
+  tab = open_calendar(territory)
+  expect tab.texts(css(".day p")) == ["3 visits, 8:00 to 9:55"]
+  var rows = tab.texts(css(".day h3, .day li")).join(", ")
+  for detail in [" 20 min drive", " Weekly", " Fortnightly", " Monthly"] {
+    rows = rows.replace(detail, "")
+  }
+
+  expect rows == sheet and tab.texts(tile(0, ".length")) == ["1 h 30"]
+  expect tab.attribute(tile(0, ".bar"), "viewBox") == "0 0 120 1"
+  expect tab.attribute(tile(0, ".lunch"), "x") == lunch_x
+  expect tab.attribute(tile(0, ".lunch"), "width") == "25"
+  expect tab.attribute(tile(0, "g:last-of-type .drive"), "x") == "85"
+  expect tab.attribute(tile(0, "g:last-of-type .call"), "x") == "105"
+  expect tab.count(tile(1, ".lunch")) == 0
+}
+
 test "a search picks out the days of a shop's visits" {
   tab = open_calendar(four_shops())
   tab.type("Find a shop or neighborhood", "alba")
