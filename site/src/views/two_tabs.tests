@@ -96,15 +96,16 @@ test "a shop's form saves the one field that's changed in it, and the other tab'
   expect Shop { ..saved_in(tab).shops[1], first_day: none } == expected
 }
 
-type Setting = days | start | end | drive | price | currency | week_one
+type Setting = days | start | end | drive | lunch | lunch_by | price | currency | week_one
 
 test "the settings' form saves the one field that's changed in it, and the other tab's for the rest" {
   set_time_limit(120s)
   tab = open_with(four_shops())
   tab.click("Hours and prices")
   var expected = Settings {
-    work: WorkWeek { days: [:monday, :wednesday], day_minutes: 300, drive_minutes: 5 },
+    work: WorkWeek { days: [:monday, :wednesday], day_minutes: 300, drive_minutes: 5, lunch: 15 },
     start_minute: 7 * 60,
+    lunch_by: 10 * 60,
     unit_price: 9,
     currency: "€",
     week_one: time.Date.parse("2027-03-08") else panic("that's a date"),
@@ -127,6 +128,14 @@ test "the settings' form saves the one field that's changed in it, and the other
     :drive => {
       tab.type("Minutes a drive", "7")
       expected.work.drive_minutes = 7
+    }
+    :lunch => {
+      tab.type("Minutes for lunch", "7")
+      expected.work.lunch = 7
+    }
+    :lunch_by => {
+      tab.type("Lunch by", "09:07")
+      expected.lunch_by = 9 * 60 + 7
     }
     :price => {
       tab.type("Price of a unit", "7")

@@ -17,7 +17,7 @@
 .bar { flex: none; width: 100%; height: 26px; border-radius: 3px; background: var(--well) }
 .drive { fill: var(--muted-foreground) }
 .call { fill: var(--tint); stroke: var(--sheet); stroke-width: .6px; vector-effect: non-scaling-stroke }
-.lunch { fill: var(--foreground) }
+.lunch { fill: color-mix(in srgb, var(--muted-foreground) 70%, var(--well)) }
 
 .places { display: grid; grid-template-columns: minmax(0, 1fr); gap: 1px }
 .leg { display: flex; justify-content: space-between; gap: 6px; white-space: nowrap }
