@@ -170,6 +170,23 @@ test "the largest file can pin every shop, and they're all to be told" {
   expect tab.downloads()[0].body.utf8_lossy().lines().size == 2001
 }
 
+test "the largest file's days make way for the longest lunch" {
+  set_time_limit(120s)
+  var territory = SavedTerritory { settings: four_shops().settings }
+  territory.settings.work = WorkWeek { day_minutes: 420, drive_minutes: 0 }
+  tab = open_with(territory)
+  rows = List.filled_by(2000, at => "Shop {at}\tArea {at % 40}\t9\t5\t4\tmonthly")
+  paste_shops(tab, "Name\tArea\tSales\tShelf\tMinutes\tVisits\n{rows.join("\n")}")
+  tab.click("Import")
+  expect tab.is_visible("2000 of 2000")
+  tab.click("Hours and prices")
+  tab.type("Minutes for lunch", "120")
+  tab.click("Save")
+
+  // Each of the 20 days has five hours left, which hold 75 calls.
+  expect tab.texts(css(".summary dt + dd"))[1..] == ["100 h", "5 h", "1500 of 2000"]
+}
+
 test "random use breaks nothing" {
   set_time_limit(120s)
   tab = open_with(four_shops())
