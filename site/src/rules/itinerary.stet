@@ -15,7 +15,7 @@ pub data Leg { key neighborhood: Name, calls: List<Call> }
 pub spec fn calls_in(legs: [Leg]) -> List<Call> { legs.flat_map(leg => leg.calls) }
 
 // When the last of these calls is over.
-pub spec fn end_of(calls: [Call]) -> Int {
+spec fn end_of(calls: [Call]) -> Int {
   last = calls.last() else return 0
   last.arrives + last.shop.call_minutes
 }
@@ -40,8 +40,20 @@ spec fn follow_on(calls: [Call], work: WorkWeek, lunch_due: Int) -> Bool {
   }
 }
 
+// Whatever comes before a call's lunch and drive is over by then.
+pub proof fn calls_are_in_order(calls: [Call], work: WorkWeek, lunch_due: Int) {
+  require follow_on(calls, work, lunch_due)
+  claim every later in 0..=calls.size {
+    0 <= end_of(calls[..later]) and every call in calls[..later] {
+      call.arrives + call.shop.call_minutes <= end_of(calls[..later])
+    }
+  }
+
+  if calls.size > 0 { calls_are_in_order(calls[..calls.size - 1], work, lunch_due) }
+}
+
 // Whether a day whose visits and drives take this long has a lunch.
-pub spec fn has_lunch(route: Int, work: WorkWeek, lunch_due: Int) -> Bool {
+spec fn has_lunch(route: Int, work: WorkWeek, lunch_due: Int) -> Bool {
   work.lunch_minutes() > 0 and 0 <= lunch_due < route
 }
 
@@ -66,6 +78,9 @@ pub fn legs_of(calendar: Calendar, day: Day, lunch_due: Int) -> List<Leg> {
     == with_lunch(round.minutes, calendar.work, lunch_due)
     <= calendar.work.day_minutes
 
+  claim calls_in(result).any(call => call.lunch is not none)
+    == has_lunch(round.minutes, calendar.work, lunch_due)
+
   stops = calendar.rounds[day].stops.map(at => calendar.shops[at])
   shops = stops.sorted_by(shop => (shop.neighborhood, shop.name))
   prove every later in 1..shops.size {
@@ -81,6 +96,10 @@ pub fn legs_of(calendar: Calendar, day: Day, lunch_due: Int) -> List<Leg> {
 
 // When the day's last call is over, or none if it has no calls.
 pub fn finish_of(legs: [Leg]) -> Int? {
+  claim if are_neighborhoods(legs) {
+    result == if legs.is_empty() { none } else { some(end_of(calls_in(legs))) }
+  }
+
   last = try (try legs.last()).calls.last()
   last.arrives + last.shop.call_minutes
 }
@@ -93,6 +112,8 @@ fn legs_for(shops: [Shop], work: WorkWeek, lunch_due: Int) -> List<Leg> {
   claim calls_in(result).map(call => call.shop) == shops
   claim are_neighborhoods(result) and follow_on(calls_in(result), work, lunch_due)
   claim end_of(calls_in(result)) == with_lunch(time_for(shops, work), work, lunch_due)
+  claim calls_in(result).any(call => call.lunch is not none)
+    == has_lunch(time_for(shops, work), work, lunch_due)
 
   var legs = List<Leg>(), clock = 0
   for at, shop in shops {
@@ -108,6 +129,8 @@ fn legs_for(shops: [Shop], work: WorkWeek, lunch_due: Int) -> List<Leg> {
     invariant follow_on(calls_in(legs), work, lunch_due)
     invariant clock == end_of(calls_in(legs))
     invariant clock == with_lunch(time_for(shops[..at], work), work, lunch_due)
+    invariant calls_in(legs).any(call => call.lunch is not none)
+      == has_lunch(time_for(shops[..at], work), work, lunch_due)
 
     spec earlier = calls_in(legs)
     proof one_more_call(shops[..at], shop, work)

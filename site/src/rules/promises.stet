@@ -1,9 +1,10 @@
 // What the page promises of every calendar, in terms of the stops that it lists for each day.
 import ./calendar { Calendar, time_taken }
 import ./cycle { Day, weekday_of }
+import ./itinerary { calls_are_in_order, calls_in, drive_to, legs_of, with_lunch }
 import ./plan { a_plan_is_one_in_any_order }
 import ./shop { Shop }
-import ./territory { Territory }
+import ./territory { Settings, Territory, usual_lunch_by }
 import ./work_week { WorkWeek }
 
 spec fn stops_on(calendar: Calendar, at: Int, day: Int) -> Int {
@@ -88,7 +89,48 @@ pub proof fn a_pinned_shop_is_visited_on_just_its_days(territory: Territory, at:
 
 pub proof fn no_day_exceeds_the_working_hours(calendar: Calendar, day: Day) {
   claim time_taken(calendar.rounds[day].stops, calendar.shops, calendar.work)
-    <= calendar.work.route_minutes()
+      + (calendar.work.lunch else 0)
+    <= calendar.work.day_minutes
+}
+
+// The calendar keeps time for lunch on every day. That never turns down a day that would have
+// ended in time, though a short day has no lunch.
+pub proof fn a_route_fits_just_if_it_ends_in_time(settings: Settings, route: Int) {
+  spec work = settings.work
+  claim (route <= work.route_minutes())
+    == (with_lunch(route, work, settings.lunch_due()) <= work.day_minutes)
+}
+
+// On any board's run sheet, a day has one lunch at most. It begins by "Lunch by", and overlaps no
+// visit or drive.
+pub proof fn lunch_is_on_time_and_clashes_with_nothing(territory: Territory, day: Day) {
+  spec settings = territory.settings
+  spec work = settings.work
+  spec calls = calls_in(legs_of(territory.calendar(), day, settings.lunch_due()))
+  claim every at, call in calls {
+    if call.lunch is some(begins) {
+      0 <= begins
+        and settings.start_minute + begins <= (settings.lunch_by else usual_lunch_by)
+        and every place, other in calls {
+          (place == at or other.lunch is none)
+            and (other.arrives + other.shop.call_minutes <= begins
+              or begins + (work.lunch else 0) <= other.arrives - drive_to(calls, place, work))
+        }
+    }
+  }
+
+  calls_are_in_order(calls, work, settings.lunch_due())
+}
+
+// A day has a lunch just if one is set, and its visits and drives would run past "Lunch by".
+pub proof fn a_long_day_has_its_lunch(territory: Territory, day: Day) {
+  spec settings = territory.settings
+  spec calendar = territory.calendar()
+  spec calls = calls_in(legs_of(calendar, day, settings.lunch_due()))
+  claim calls.any(call => call.lunch is not none)
+    == ((settings.work.lunch else 0) > 0
+      and settings.start_minute + calendar.rounds[day].minutes
+        > (settings.lunch_by else usual_lunch_by))
 }
 
 // Whichever open working day its visits began on, one of them would make a day too long.
@@ -110,7 +152,8 @@ pub proof fn a_shop_is_only_left_out_for_want_of_room(
 
   claim visits(calendar, at) > 0 or any day: Day {
     day % gap == first
-      and time_taken(calendar.rounds[day].stops + [at], shops, work) > work.route_minutes()
+      and time_taken(calendar.rounds[day].stops + [at], shops, work) + (work.lunch else 0)
+        > work.day_minutes
   }
 
   if calendar.first_days[at] is not none {

@@ -664,6 +664,13 @@ pub fn Territory.set_settings(edit self, settings: Settings) {
     succeeds and moves_nobody(@shops, old @shops)
   }
 
+  // Nor if the hours grow or shrink with it.
+  claim if (work.days, work.route_minutes(), work.drive_minutes)
+      == (was.days, was.route_minutes(), was.drive_minutes) {
+    succeeds and @shops == old @shops
+  }
+
+  proof pins_that_hold_fit_alone(@shops, settings.work)
   check_hours(@shops, settings.work)
   if not settings.work.differs_only_by_lunch(@settings.work) {
     @shops = replanned(@shops, settings.work)
