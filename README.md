@@ -38,11 +38,11 @@ An import understands these headings, however they're capitalized, and needs the
 
 ### Lunch
 
-"Minutes for lunch" is from 0, which means no lunch, to 120. It begins as 0, and "Lunch by" as 12:30, and so they do on a board or a backup from before there was lunch.
+"Minutes for lunch" is from 0, which means no lunch, to 120. It begins as 0 and "Lunch by" as 12:30, on an older page's board or backup too.
 
 - Lunch comes just before the first visit that would otherwise end later than "Lunch by", and before that visit's drive. The visits keep their order, and everything after lunch is that much later. A day has no lunch if it has no visits, or if its last one ends by that time.
 - The run sheets, their finishing times and the tiles' bars show it. It isn't time on the route, so it adds nothing to that figure, to "Longest day" or to the length on a tile.
-- "Lunch by" must be after the day starts, and a lunch that began then must be over by the time that the day ends. With no lunch, that isn't checked.
+- "Lunch by" must be after the day starts, and a lunch that began then must be over by the time that the day ends. With no lunch, that isn't checked, and a blank time stays as it was.
 - **No day runs past the working hours, lunch included.** So lunch comes out of the time that a day has for visits and drives, and out of the hours that are shown as available.
 - If every day still ends in time, a new lunch moves nobody. Otherwise shops move off the days that would run over, and others move only to make room. If no room is found, those that save the least for their minutes are left out, and listed. A lunch that the pinned shops alone leave no time for is refused.
 - A shorter lunch books the shops that now fit, and moves nobody.
@@ -85,6 +85,8 @@ The brief leaves these open.
 - An import's pins are only tried on the calendar when you press Import.
 - A saved board whose pins have been edited so that they can't hold counts as damaged, and isn't mended.
 - The page from before there were pins forgets them, and what was told, if it saves the board. It refuses the new backups.
+- The page from before there was lunch forgets it if it saves the board, and refuses a backup that has a lunch or another "Lunch by".
+- Room for lunch is made as it is for a pin, so it may leave out a shop that Replan would fit.
 - A neighborhood that several shops share keeps its capitals, so they can't be corrected.
 - On a board that was saved with two spacings of a neighborhood, a save that would otherwise change no days doesn't join the single-spaced one if leaving a neighbor behind would make a day too long. A new name mustn't cost anyone a day, so the shop waits, and so does the rest of its import. Importing the neighbors together joins them all. Shops that share a double-spaced name keep it while there's no single-spaced one to join.
 - A browser that's killed can lose its last minute of saves, and one whose data is cleared loses all but the backups that you've downloaded.
@@ -96,7 +98,7 @@ The planner only proposes days. A small calendar decides, and these are **proved
 - A shop gets exactly its column's number of visits, or it gets none and is in the list of those that didn't fit. That list has nobody else, and nobody twice.
 - Its visits are exactly 7, 14 or 28 days apart, from one cycle into the next too.
 - No visit is on a shop's closed day, or on the salesperson's day off.
-- No day's visits and drives exceed the working hours.
+- No day's visits, drives and lunch exceed the working hours.
 - A ranked shop is only left out if every day that it could start on would make some day too long, with the other shops where they are. Another arrangement might still fit it.
 - A shop's estimated loss is what's asked for beyond one shelf for each visit that it really gets, and more visits never lose more. The total loss and the total time add up every shop and every day.
 
@@ -110,6 +112,7 @@ These are **proved** of the board, through any changes ([territory.stet](site/sr
 - Only a save or an import that has a pinned shop can be refused. A shop that's saved is on the board as it was entered, apart from its neighborhood's capitals and spacing. So is every row that's read from a file, if no two are for the same shop. Reading the rows is only tested.
 - Sorting the cards, or dragging one within its column, changes no day, no total and nobody in the list of those that didn't fit.
 - A replan changes nothing but days. It keeps every shop, and the cards' order. New prices, dates or a new start to a day of the same length move nobody.
+- A new lunch changes no booked shop's days if every day still ends in time, or if the hours grow or shrink by just as much. Which shops move otherwise is only tested.
 - "Rank them for me" gives each unranked shop the fewest visits that lose no more than weekly ones would, unless it's marked never to be suggested. It changes no other shop's column.
 - A board that's called a sample has no shop whose name isn't one of the sample's.
 
@@ -118,7 +121,7 @@ These are **proved** of pins and of the shops to tell, through any changes (terr
 - A pinned shop is visited on just its pinned days, and every rule of the calendar still holds. Its pin and its column only change when that shop is itself saved, imported, pinned, moved to another column or deleted, or the whole board is replaced.
 - Pinning takes no shop off the calendar, by the form, by a drag, or by a file whose other rows ask nothing new. A file that also changes unpinned shops is proved to keep those that it has no row for, and the rest are only tested.
 - If a shop on the board fits on its pinned days as things are, the form or a drag pins it, and no other booked shop moves. For the form, that's proved where each neighborhood is spelled one way, and typed that way. For a file or a new shop it's only tested, as is finding room otherwise.
-- New hours, working days and drives are refused just when the pinned shops alone wouldn't fit. A refusal of any kind changes nothing.
+- New hours, working days, drives and lunches are refused just when the pinned shops alone wouldn't fit. A refusal of any kind changes nothing.
 - A shop that's dragged to a new column loses its pin. In the form or a file, a pin only counts in the column that its days are for.
 - The shops to tell are exactly those that have a visit on a day that they weren't told, or lack one on a day that they were. Only "Mark all as told" changes what they were told, and a new shop has been told nothing. There's nobody to tell after it, on the sample, or on an older page's board. The list's order, its words and its file are only tested.
 
@@ -136,7 +139,8 @@ These are **proved** of suggestions, because each is checked before it's shown (
 
 These are **proved** of what the views are given to draw:
 
-- A run sheet has each of its day's shops once, with one drive to each neighborhood. Each call starts as the call or drive before it ends, and the last ends at the day's length ([itinerary.stet](site/src/rules/itinerary.stet)).
+- A run sheet has each of its day's shops once, with one drive to each neighborhood. Each call starts as the call, drive or lunch before it ends, and the last ends at the day's length plus any lunch, within the working hours ([itinerary.stet](site/src/rules/itinerary.stet)).
+- A day has a lunch just if one is set and its visits would run past "Lunch by". It has one at most, which comes before the first visit that would end later and that visit's drive. It never starts later than "Lunch by", or overlaps a visit or a drive. Keeping time for it turns down no day that would have ended in time (itinerary.stet and promises.stet).
 - Each shop has one card, which the table's row is made from too. It has the shop's loss, and names just the days that the shop is visited on, or says that it has none ([card.stet](site/src/rules/card.stet)).
 
 The proofs stop at those values, and at the record that's handed to the browser's storage. They don't say that a search finds anything good. These are **only tested**:
@@ -147,6 +151,7 @@ The proofs stop at those values, and at the record that's handed to the browser'
 - A shop joins the single-spaced neighborhood, and an import finds it however that's spaced.
 - "Try to fit them in" finds room, and leaves no shop on a new day while its old one could still hold it.
 - Room is made for a pin, and no shop is left on a new day while its old one could still hold it. The words of a refusal, the day and the row that it names, the notice that a shop was unpinned, and reading and writing "Pinned to".
+- A lunch leaves no shop off its old day while that could still hold it, and leaves out those that save the least. The visits keep their order. With no lunch, the older tests' days and figures are as they were.
 - Good suggestions are found. They don't run out while a promotion fits as things are, and "See all trades" has something to offer whenever a trade is listed.
 - That each control makes the right change, and what the page draws: the figures, cards, charts, calendar, clock times, and the names of the shops that didn't fit, with the reason. Page tests read those back against answers that were worked out by hand.
 - Downloading and restoring a backup, the reason that's given for a refusal, and that a lost or changed byte doesn't restore as another board.
