@@ -102,28 +102,29 @@ The planner only proposes days. A small calendar decides, and these are **proved
 - A ranked shop is only left out if every day that it could start on would make some day too long, with the other shops where they are. Another arrangement might still fit it.
 - A shop's estimated loss is what's asked for beyond one shelf for each visit that it really gets, and more visits never lose more. The total loss and the total time add up every shop and every day.
 
-These are **proved** of the board, through any changes ([territory.stet](site/src/rules/territory.stet)):
+These are **proved** of the board, through any changes ([territory.stet](site/src/rules/territory.stet)). Here and for pins, a change doesn't mean Undo, Redo, restoring a backup or loading the sample. Those replace the whole board, with its days, its pins and what the shops were told.
 
 - Its calendar is of its own shops and hours, and gives each shop just the day that's saved for it. What it saves opens as the same board.
-- Adding, changing, importing, moving or deleting shops leaves every other shop as it was, apart from its day, and takes none of them off the calendar. Nor does "Rank them for me" take any off. That holds whatever the planner does, since a plan that would drop a shop is turned down.
+- Adding, changing, importing, moving or deleting shops leaves every other shop as it was, apart from its day, and takes none of them off the calendar. Nor does "Rank them for me" take any off. For an import, the other shops are those that have no row in the file. So if you download every shop, change one's visits and import them all, it isn't proved that the rest stay on the calendar.
 - Saving a shop whose neighborhood, minutes, closed days and column are as they were changes no shop's days, and books nobody, unless it's pinned to other days. So unpinning moves nobody. The same goes for adding, changing or deleting a shop that's unranked throughout, and for an import whose rows are all like those. A neighborhood's capitals and spacing don't count as a change. On a board that has two spellings of one, it's only proved that every booked shop keeps its days, since joining them may make room for another.
 - No change gives a neighborhood a second spelling, on a board that has one of each. Which spellings count as the same is only tested.
 - "Try to fit them in" changes nothing but days, and takes no shop off the calendar. If it books nobody, it changes nothing.
-- Only a save or an import that has a pinned shop can be refused. A shop that's saved is on the board as it was entered, apart from its neighborhood's capitals and spacing. So is every row that's read from a file, if no two are for the same shop. Reading the rows is only tested.
+- Once a form or a file has been read, the board only refuses it if it has a pinned shop. A shop that's saved is on the board as it was entered, apart from its neighborhood's capitals and spacing. So is every row of a file, if no two are for the same shop. Reading the rows, and finding which shop each one updates, are only tested.
 - Sorting the cards, or dragging one within its column, changes no day, no total and nobody in the list of those that didn't fit.
-- A replan changes nothing but days. It keeps every shop, and the cards' order. New prices, dates or a new start to a day of the same length move nobody.
-- A new lunch changes no booked shop's days if every day still ends in time, or if the hours grow or shrink by just as much. Which shops move otherwise is only tested.
+- A replan changes nothing but days. Every shop stays on the board, in the same order, though any that isn't pinned may be left off the calendar.
+- New prices, or a new start to a day of the same length, move nobody. A new date for week 1 leaves every shop on its weekday and its weeks' numbers, but those weeks may then fall on other dates, even for a pinned shop.
+- A new lunch changes no booked shop's days if every day still ends in time, or if the hours grow or shrink by just as much. Otherwise it isn't proved which shops move or are left out.
 - "Rank them for me" gives each unranked shop the fewest visits that lose no more than weekly ones would, unless it's marked never to be suggested. It changes no other shop's column.
 - A board that's called a sample has no shop whose name isn't one of the sample's.
 
 These are **proved** of pins and of the shops to tell, through any changes (territory.stet, [pins.stet](site/src/rules/pins.stet) and [told.stet](site/src/rules/told.stet)):
 
-- A pinned shop is visited on just its pinned days, and every rule of the calendar still holds. Its pin and its column only change when that shop is itself saved, imported, pinned, moved to another column or deleted, or the whole board is replaced.
-- Pinning takes no shop off the calendar, by the form, by a drag, or by a file whose other rows ask nothing new. A file that also changes unpinned shops is proved to keep those that it has no row for, and the rest are only tested.
+- A pinned shop is visited on just its pinned days, and every rule of the calendar still holds. Its pin and its column only change when that shop is itself saved, imported, pinned, moved to another column or deleted.
+- Pinning takes no shop off the calendar, by the form, by a drag or by a file. If the file also adds a ranked shop with no pin, or changes an unpinned shop's visits, that's only proved of the shops that have no row in it.
 - If a shop on the board fits on its pinned days as things are, the form or a drag pins it, and no other booked shop moves. For the form, that's proved where each neighborhood is spelled one way, and typed that way. For a file or a new shop it's only tested, as is finding room otherwise.
-- New hours, working days, drives and lunches are refused just when the pinned shops alone wouldn't fit. A refusal of any kind changes nothing.
+- The board refuses new hours, working days, drives and lunches just when the pinned shops alone wouldn't fit. Whatever it refuses changes nothing. The form's own refusals, such as a "Lunch by" that's too late, are only tested.
 - A shop that's dragged to a new column loses its pin. In the form or a file, a pin only counts in the column that its days are for.
-- The shops to tell are exactly those that have a visit on a day that they weren't told, or lack one on a day that they were. Only "Mark all as told" changes what they were told, and a new shop has been told nothing. There's nobody to tell after it, on the sample, or on an older page's board. The list's order, its words and its file are only tested.
+- The shops to tell are exactly those on the board that have a visit on a day that they weren't told, or lack one on a day that they were. A day here is a weekday and a week's number, so a new date or time of day doesn't count, and a deleted shop isn't listed. Only "Mark all as told" changes what they were told, and a new shop has been told nothing. There's nobody to tell after it, on the sample, or on an older page's board. The list's order, its words and its file are only tested.
 
 These are **proved** of backups ([backup.stet](site/src/rules/backup.stet)):
 
@@ -151,7 +152,7 @@ The proofs stop at those values, and at the record that's handed to the browser'
 - A shop joins the single-spaced neighborhood, and an import finds it however that's spaced.
 - "Try to fit them in" finds room, and leaves no shop on a new day while its old one could still hold it.
 - Room is made for a pin, and no shop is left on a new day while its old one could still hold it. The words of a refusal, the day and the row that it names, the notice that a shop was unpinned, and reading and writing "Pinned to".
-- A lunch leaves no shop off its old day while that could still hold it, and leaves out those that save the least. The visits keep their order. With no lunch, the older tests' days and figures are as they were.
+- A lunch leaves no shop off its old day while that could still hold it. That it leaves out those that save the least is tested on just one day, and isn't always so ([REVIEWS.md](REVIEWS.md)). The visits keep their order. With no lunch, the older tests' days and figures are as they were.
 - Good suggestions are found. They don't run out while a promotion fits as things are, and "See all trades" has something to offer whenever a trade is listed.
 - That each control makes the right change, and what the page draws: the figures, cards, charts, calendar, clock times, and the names of the shops that didn't fit, with the reason. Page tests read those back against answers that were worked out by hand.
 - Downloading and restoring a backup, the reason that's given for a refusal, and that a lost or changed byte doesn't restore as another board.
