@@ -1,6 +1,9 @@
+import time
 import ./calendar { Calendar }
 import ./cycle { Day, Frequency, Weekday }
 import ./shop { CallMinutes, Shop }
+import ./spreadsheet
+import ./territory { SavedTerritory, Settings, Territory }
 import ./work_week { DayMinutes, WorkWeek }
 
 // A shop that sells 10 units a week from a shelf of 10, so it needs weekly visits.
@@ -86,3 +89,38 @@ pub fn work_from(sketch: WeekSketch) -> WorkWeek {
     lunch: sketch.lunch,
   }
 }
+
+pub const mondays_and_tuesdays = WorkWeek { days: [:monday, :tuesday] }
+
+// The day starts at 8:00, lunch is by 12:30, and a unit costs $6.
+fn usual_settings(work: WorkWeek) -> Settings {
+  Settings { work, week_one: time.Date.parse("2027-03-01") else panic("that's a date") }
+}
+
+pub fn empty_board(work: WorkWeek) -> Territory {
+  Territory.open(SavedTerritory { settings: usual_settings(work) }) else panic("it isn't damaged")
+}
+
+pub fn sample_board() -> Territory { Territory.sample(usual_settings(WorkWeek {})) }
+
+pub fn set_work(edit territory: Territory, work: WorkWeek) {
+  territory.set_settings(usual_settings(work))
+}
+
+pub fn import_rows(edit territory: Territory, rows: [Text]) {
+  headings = "Name,Neighborhood,Units sold a week,Shelf space,Minutes a visit,Closed on,Visits"
+  reading = spreadsheet.read("{headings}\n{rows.join("\n")}", territory.shops)
+  expect reading.problems.is_empty()
+  territory.save_shops(reading.shops)
+}
+
+// Rows for shops that only differ in their numbers, such as A1 to A9.
+pub fn numbered(name: Str, count: Size, cells: Str) -> List<Text> {
+  List.filled_by(count, at => "{name}{at + 1},{cells}")
+}
+
+pub fn left_out_names(territory: Territory) -> List<Text> {
+  territory.calendar().left_out().map(shop => Text(shop.name))
+}
+
+pub fn dollars_lost(territory: Territory) -> Int { territory.calendar().lost_units() * 6 }
