@@ -71,6 +71,7 @@ The brief leaves these open.
 - **A neighborhood** is the same one whatever its capitals, and any run of spaces in it counts as one, as does a tab or a no-break space. A board that was saved with two spacings opens as it was, and a shop joins the single-spaced one when it's next saved or imported. The drive that this saves may make room for a shop that was left out.
 - **Monthly** means once in four weeks. A shop may close on several days.
 - **Shops keep their days.** A new name, sales, shelf or "Never suggest" changes nobody's days, and nor does an import that has nothing else. Nor does adding, changing or deleting a shop that's unranked throughout. Any other change finds a day for the shop that changed, and moves others only to make room, relieve a long day or save driving. It takes none of them off the calendar, and the changed shop comes before any that was left out. A replan that finds a better plan may move or leave out any shop that isn't pinned, and new working days, hours or drives are replans too. When time is short, a replan favors the shops whose visits save the most. A card's place in its column isn't a priority: the planner takes equal shops in the order that they were entered.
+- **A file that changes many shops** has room sought for each of them, however many rows it has, before any that was left out is booked. Those that had days come first, then those that had none, and then new shops and the ones that were left out. A shop counts as changed if it has a new neighborhood, column, minutes or closed days. The same goes for "Rank them for me".
 - **"Try to fit them in"** only makes room, by giving booked shops other days, and says how many it booked and moved. It may miss a way to make room that Replan finds.
 - **Pins.** The form offers the working days on which the shop is open. A row with a new column and its old "Pinned to" cell stops the import, as wrong for its column, so blank the cell or give new days. A pinned row needs its column too, from the file or the board. A file that changes or adds unpinned shops as well as pinning may move others, as any such import may. Its pins don't push out a shop that it has changed, but a pin to the days that a shop already has comes first.
 - **Suggestions** are trades that take no more time, then promotions that use spare hours, and then demotions that lose nothing. They leave unranked and pinned shops alone. A shop that didn't fit is booked as soon as there's room, and its time counts against the suggestion that made the room. So "See all trades" gives up its last few trades if it must, to take no more time.
@@ -82,6 +83,7 @@ The brief leaves these open.
 - The cards' order may affect which suggestions are offered.
 - A row that runs past the headings stops an import, so in a CSV file "Tue, wk 3" needs its quotes.
 - Room for a pin is made by moving shops to days that have time, or by having them change places. A pin may be refused though a longer shuffle would fit it.
+- Room for a changed shop is made by moving others straight to days that have time. It may be left out, and listed, though a longer shuffle would fit it.
 - An import's pins are only tried on the calendar when you press Import.
 - A saved board whose pins have been edited so that they can't hold counts as damaged, and isn't mended.
 - The page from before there were pins forgets them, and what was told, if it saves the board. It refuses the new backups.
@@ -149,6 +151,7 @@ The proofs stop at those values, and at the record that's handed to the browser'
 - Days are balanced, and neighbors share them. The planner is a search, and may miss the best plan. On the sample, tests hold its days to within an hour of each other, and its drives to at most 56, where no plan has fewer than 48. Other boards of 200 shops, with 1 to 60 neighborhoods and 4 to 6 working days, are held to an hour too, and to a limit on drives, as is one of 2,000 ([balance.tests](site/src/rules/balance.tests)). So are shops that are imported or ranked together around a few that have days, except for one board whose days are 80 minutes apart even after a replan.
 - Days drift apart between replans. Tests hold them to two hours after many changes, and to three after "See all trades", which can't spend extra drives on evening them out. Replan does that, and moves nobody unless it gains something.
 - The cards' order doesn't affect what a later change or replan does, though it can affect which suggestions are offered. A shop stays on the calendar when it's changed in any way that the other booked shops leave room for. A board that was saved without some of its days opens with those that it showed. Tests make random changes to crowded boards to check these ([changes.tests](site/src/rules/changes.tests)).
+- No shop that a file changes is left out if it would fit without the shops that come after it. A file of any length drops nobody if each of its shops can change places with another of the same length ([imports.tests](site/src/rules/imports.tests)).
 - A shop joins the single-spaced neighborhood, and an import finds it however that's spaced.
 - "Try to fit them in" finds room, and leaves no shop on a new day while its old one could still hold it.
 - Room is made for a pin, and no shop is left on a new day while its old one could still hold it. The words of a refusal, the day and the row that it names, the notice that a shop was unpinned, and reading and writing "Pinned to".

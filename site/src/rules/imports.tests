@@ -36,6 +36,28 @@ test "the sample has room for all of Old Town to close on Tuesdays, even with a 
   expect left_out_names(territory).is_empty() and dollars_lost(territory) == 7248
 }
 
+test "a shop that was left out comes before the others once a file changes it" {
+  var territory = empty_board(mondays_and_tuesdays)
+  import_rows(edit territory, ["Ann,Town,9,9,200,Tue,weekly", "Bo,Town,9,9,200,,weekly"])
+  import_rows(edit territory, numbered("Big", 8, "Town,1000,1000,480,,weekly"))
+  import_rows(edit territory, ["Cy,Town,1,1,480,,weekly"])
+  expect territory.shops[1].first_day == 1
+
+  import_rows(edit territory, ["Cy,Town,1,1,400,Mon,weekly"])
+  expect territory.shops[1].first_day == 0 and not left_out_names(territory).has("Cy")
+}
+
+// Each of the eight days holds one drive and 250 calls.
+test "the largest file can have all its shops change places" {
+  set_time_limit(120s)
+  var territory = empty_board(WorkWeek { ..mondays_and_tuesdays, day_minutes: 270 })
+  others = numbered("B", 1000, "Town,9,9,1,,monthly")
+  import_rows(edit territory, numbered("A", 1000, "Town,9,9,1,Tue,monthly") + others)
+  import_rows(edit territory, ["Tiny,Town,1,1,1,Tue,monthly"])
+  import_rows(edit territory, numbered("A", 1000, "Town,9,9,1,Mon,monthly") + others)
+  expect left_out_names(territory) == ["Tiny"]
+}
+
 fn is_booked(shop: Shop) -> Bool { shop.first_day is not none }
 
 fn only_open_on(day: Int) -> List<Weekday> { Weekday.all.filter(other => Int(other) != day) }

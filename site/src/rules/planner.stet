@@ -2,6 +2,7 @@
 // the days and keep neighbors together. It's a search, so it may not find the very best plan.
 import random { Rng }
 import ./calendar { Calendar }
+import ./planning { corrects }
 import ./shop { Shop, place_key }
 import ./slot { Slot, slot_of }
 import ./work_week { WorkWeek }
@@ -11,7 +12,8 @@ import ./workload { Workload, overrun_cost, slots_for }
 // relieving a day that runs this many minutes past the average.
 const minutes_worth_a_move = 30
 
-// These keep a search to a fraction of a second, however many shops there are.
+// These keep a search to a fraction of a second, however many shops there are. Neither limits the
+// search for a shop that has just been changed.
 const max_placements = 80_000
 const max_shops_to_make_room_for = 8
 
@@ -20,6 +22,7 @@ data Score { worth_left_out: Int, cost: Int }
 Score is Ordered
 
 data Offer { slot: Slot, cost: Int }
+data Departure { at: Size, from: Slot? }
 
 type Planner {
   load: Workload,
@@ -33,18 +36,24 @@ type Planner {
 }
 
 // Finds days for the shops that have none, and leaves nearly all the others as they are. No shop
-// that fits on its own day is left out for another. `before` has the shops before the change.
+// that fits on its own day is left out for another. `before` has the shops before the change. Those
+// that it has cost their days come first, then any others that it has changed, and then the rest.
 pub fn repair(shops: [Shop], work: WorkWeek, before: [Shop] = []) -> Calendar {
   var planner = Planner(shops, work)
-  changed = planner.take_back(shops, before)
+  lost_days = planner.take_back(shops, before)
   without_days = planner.waiting()
-  planner.fit_in(changed)
+  changed = planner.changed_while_waiting(shops, before)
+  planner.fit_in_all(lost_days)
+  planner.fit_in_all(changed)
   planner.fit_in(planner.waiting())
 
   // Nobody has been told these days yet, so they may be moved freely.
   planner.search(without_days.filter(at => planner.load.slots[at] is not none))
   planner.even_out(copy planner.by_merit, overrun_cost(minutes_worth_a_move))
-  planner.fill()
+
+  // All that moving may have opened up room for a changed shop.
+  rest = without_days.filter(at => not lost_days.has(at) and not changed.has(at))
+  planner.book_in_turn([lost_days, changed, rest])
   Calendar(planner.load.proposal(shops), work)
 }
 
@@ -72,7 +81,7 @@ pub fn make_room_for_pins(shops: [Shop], work: WorkWeek, before: [Shop]) -> List
 
   // A shop that lost its day by being changed gets one first, so that no pin takes its place.
   changed = planner.take_back(shops, before)
-  planner.fit_in(changed)
+  planner.fit_in_all(changed)
 
   // Nobody has been told those new days yet, so they're the first to give way.
   planner.by_merit.sort_by(at => not changed.has(at))
@@ -181,12 +190,55 @@ fn Planner.take_back(edit self, shops: [Shop], before: [Shop]) -> List<Size> {
   rest
 }
 
+// The shops that had no day, and that the change has given something new to ask for.
+fn Planner.changed_while_waiting(self, shops: [Shop], before: [Shop]) -> List<Size> {
+  unbooked = Map.of(before.filter(was => was.first_day is none), was => (was.id, was))
+  @waiting().filter(at => unbooked.get(shops[at].id) is some(was) and not corrects(shops[at], was))
+}
+
 // Places these shops, and makes room for the first `tries` of those that don't fit.
 fn Planner.fit_in(edit self, shops: [Size], tries: Size = max_shops_to_make_room_for) {
   for at in shops { @place(at) }
 
   waiting = shops.filter(at => @load.slots[at] is none)
   for at in waiting[..min(waiting.size, tries)] { @make_room(at) }
+}
+
+// Places these shops, and seeks room for every one that doesn't fit. Making room for one can help
+// another, so they take turns until each has failed since the last success.
+fn Planner.fit_in_all(edit self, shops: [Size]) {
+  for at in shops { @place(at) }
+
+  var waiting = shops.filter(at => @load.slots[at] is none), failures = 0
+  while failures < waiting.size {
+    at = waiting.remove(0)
+    @make_room(at)
+    if @load.slots[at] is none {
+      waiting.push(at)
+      failures += 1
+    } else {
+      failures = 0
+    }
+  }
+}
+
+// Books each group wherever there's room, though a later group has taken it. Otherwise a shop that
+// has a slot keeps it.
+fn Planner.book_in_turn(edit self, groups: [List<Size>]) {
+  usual = copy @load.slots
+  for group in groups {
+    for at in group { @load.set(at, none) }
+  }
+
+  for group in groups {
+    for at in group {
+      if usual[at] is some(slot) and @load.added_cost(at, slot) is not none { @load.set(at, slot) }
+    }
+
+    for at in group {
+      if @load.slots[at] is none { @place(at) }
+    }
+  }
 }
 
 // Making room can move more shops than it needed to. Each returns to its usual slot if that has
@@ -217,13 +269,15 @@ fn Planner.even_out(edit self, shops: [Size], least_gain: Int) {
 
 // Fits a shop in by moving others to days that have room, or else changes nothing.
 fn Planner.make_room(edit self, at: Size) {
-  before = copy @load
+  usual = copy @load.slots[at]
   for slot in copy @options[at] {
     @load.set(at, slot)
-    @relieve_overlong_days(staying: at)
+    moved = @relieve_overlong_days(staying: at)
     if @load.overtime() == 0 { return }
-    @load = before
+    for it in moved { @load.set(it.at, it.from) }
   }
+
+  @load.set(at, usual)
 }
 
 // It drops nobody, so a day may still run over.
@@ -238,13 +292,17 @@ fn Planner.work_off_overtime(edit self) {
 }
 
 // Moves shops off the days that run over, where others have room.
-fn Planner.relieve_overlong_days(edit self, staying: Size? = none) {
+fn Planner.relieve_overlong_days(edit self, staying: Size? = none) -> ignorable List<Departure> {
+  var moved = List<Departure>()
   for at in copy @by_merit {
     if at == staying or not @load.is_on_overlong_day(at) { continue }
     usual = copy @load.slots[at]
     @load.set(at, none)
     @load.set(at, @cheapest(at)?.slot else usual)
+    if @load.slots[at] != usual { moved.push(Departure { at, from: usual }) }
   }
+
+  moved
 }
 
 // Looks for a better plan in which only these shops move. They're in order of merit.
