@@ -143,3 +143,32 @@ test "a file that's refused leaves what was pasted" {
   tab.drop_files(css(".drop-zone"), ["shops.csv"])
   expect tab.value(box) == "Name,Area,Sales,Shelf\nEdda,Hill,1,1"
 }
+
+test "ditto marks stop the import, and the first row that has one is named" {
+  rows = each(
+    `Name,Neighborhood,Sales,Shelf|Anna,Harbor,10,10|Bo,",20,20|Cy,",30,30|Dee,Hill,40,40`,
+    `Name,Neighborhood,Sales,Shelf,Owner|Anna,Harbor,10,10,Lee|Bo,Harbor,20,20,"|Cy,Harbor,30,30,"|Dee,Hill,40,40,Kim`,
+  )
+  tab = paste_on_empty_board(rows.replace("|", "\n").replace(",", each("\t", ",")))
+  expect verdict(tab)
+    == ["Row 3: A quotation mark stands alone in a cell. Write the cell out in full."]
+  expect tab.is_disabled("Import")
+}
+
+test "cells that are properly quoted are imported, and so is their download" {
+  tab = paste_on_empty_board(
+    `Name,Neighborhood,Sales,Shelf,Address|"Joe ""Big"" Deli",Harbor,10,10,"12 Quay St,|back door"|Bo,Hill,20,20,`.replace(
+      "|",
+      "\n",
+    )
+  )
+  expect verdict(tab)
+    == ["This column will be skipped: “Address”.", "2 shops will be added, and 0 updated."]
+  tab.click("Import")
+  expect tab.texts(css(".lane-unranked .shop-name")) == [`Joe "Big" Deli`, "Bo"]
+
+  tab.click("More")
+  tab.click("Download shops as CSV")
+  paste_shops(tab, tab.downloads()[0].body.utf8_lossy())
+  expect verdict(tab) == ["0 shops will be added, and 2 updated."]
+}
