@@ -167,3 +167,65 @@ test "a pin that's unreadable, or wrong for its column, is named" {
     "Row 4: Pinned to must be blank, or days such as “Every Tue”, “Tue, wk 2 & 4” or “Tue, wk 3”.",
   ]
 }
+
+// Each is as a spreadsheet would write it, with `|` for the separator.
+const notes: List<Text> = [
+  "", "Lee", `"12 Quay St|back door"`, "\"12 Quay St,\nback door\"", `"Joe ""Big"" Deli"`, `""`,
+  `""""`, `"Smith|"`, `"| and sons"`, "\"\nback door\"", "\"a|b|c|d\n\"",
+]
+
+table Mark | cell: Str {
+  plain    | "\""
+  spaced   | " \" "
+  trailing | "\" "
+  curly    | "”"
+}
+
+data Ditto { row: u8, column: u8, mark: Mark }
+
+// There's a column of notes on each side of the four that are needed.
+fn cells_with(picks: [(u8, u8)]) -> List<List<Text>> {
+  List.filled_by(picks.size, at => {
+    (left, right) = (Int(picks[at].0) % notes.size, Int(picks[at].1) % notes.size)
+    [notes[left], "Shop {at}", "Harbor", "{at}", "9", notes[right]]
+  })
+}
+
+fn file_of(rows: [List<Text>], separator: Str, line_end: Str) -> Text {
+  lines = rows.map(cells => cells.join("|")).join(line_end)
+  "Owner|Name|Area|Sales|Shelf|Address{line_end}{lines}".replace("|", separator)
+}
+
+test "every row is read as its own shop, or else the first one with a ditto mark is named" (
+  first: (u8, u8),
+  rest: List<(u8, u8)>,
+  dittos: List<Ditto>,
+) {
+  (separator, line_end) = (each(",", "\t", ";"), each("\n", "\r\n"))
+  var rows = cells_with([first] + rest)
+  reading = read(file_of(rows, separator, line_end), [])
+  expect reading.problems.is_empty()
+  expect reading.shops.map(shop => "{shop.name} {shop.weekly_sales}")
+    == List.filled_by(rows.size, at => "Shop {at} {at}")
+
+  count = rows.size
+  for it in dittos { rows[Int(it.row) % count][Int(it.column) % 6] = it.mark.cell }
+
+  named = dittos.map(it => Int(it.row) % count + 2).min() else return
+  expect problems(file_of(rows, separator, line_end))
+    == ["Row {named}: A quotation mark stands alone in a cell. Write the cell out in full."]
+}
+
+test "a download is read back, whatever marks and commas its names have" (
+  name: List<u8>,
+  neighborhood: List<u8>,
+) {
+  spell = [",", "\"", " ", "a", ";", "\t"]
+  shop = Entry {
+    ..Entry.of(shop_in("H", 0, :weekly)),
+    name: name.map(pick => spell[Int(pick) % spell.size]).join(""),
+    neighborhood: neighborhood.map(pick => spell[Int(pick) % spell.size]).join(""),
+  }.to_shop(0) else return
+
+  expect read(write([shop]), []) == Reading { shops: [shop] }
+}
