@@ -36,6 +36,8 @@ An import understands these headings, however they're capitalized, and needs the
 | Never suggest | |
 | Pinned to | |
 
+A quotation mark that stands alone in a cell's place, for "the same as above", stops the import, whichever column it's in. The message names the first such row. A curly one counts too. Cells that are properly quoted may have commas, marks and several lines in them.
+
 ### Lunch
 
 "Minutes for lunch" is from 0, which means no lunch, to 120. It begins as 0 and "Lunch by" as 12:30, on an older page's board or backup too.
@@ -81,6 +83,8 @@ The brief leaves these open.
 
 - "See all trades" spends no time on evening out days, and can leave them nearly three hours apart. Replan evens them out, but may move most shops.
 - The cards' order may affect which suggestions are offered.
+- A quoted cell that *begins* with a separator or a line break can't always be told from a ditto mark, and is then refused as one. That's if it also ends with one, if its row is cut short, or if it has several lines and three or more separators. Under the download's own headings, one on a single line is taken as written. So a download is only refused for a name like that which has several lines, or for a name or neighborhood that's just a curly mark.
+- A spreadsheet that saves a ditto mark as `""""` has quoted it properly, so it's read as a cell that says `"`. No row is lost, but a neighborhood may get that name.
 - A row that runs past the headings stops an import, so in a CSV file "Tue, wk 3" needs its quotes.
 - Room for a pin is made by moving shops to days that have time, or by having them change places. A pin may be refused though a longer shuffle would fit it.
 - Room for a changed shop is made by moving others straight to days that have time. It may be left out, and listed, though a longer shuffle would fit it.
@@ -159,7 +163,7 @@ The proofs stop at those values, and at the record that's handed to the browser'
 - Good suggestions are found. They don't run out while a promotion fits as things are, and "See all trades" has something to offer whenever a trade is listed.
 - That each control makes the right change, and what the page draws: the figures, cards, charts, calendar, clock times, and the names of the shops that didn't fit, with the reason. Page tests read those back against answers that were worked out by hand.
 - Downloading and restoring a backup, the reason that's given for a refusal, and that a lost or changed byte doesn't restore as another board.
-- Dragging, where a card or a run sheet's shop lands, the forms, both cycles' dates, undo, the saved text, two tabs at once, and CSV, including that an import reads every row and names every column that it skips.
+- Dragging, where a card or a run sheet's shop lands, the forms, both cycles' dates, undo, the saved text, two tabs at once, and CSV, including that an import reads every row, stops at the first ditto mark and names every column that it skips.
 
 ## The code
 

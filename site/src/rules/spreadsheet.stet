@@ -1,6 +1,7 @@
 // Reads and writes the shops as CSV.
 import csv
 import ./cycle { Frequency, Weekday }
+import ./ditto { has_lone_mark, hides_ditto }
 import ./entry { Entry, Field }
 import ./pins { PinRefusal }
 import ./shop { Shop, single_spaced }
@@ -23,9 +24,11 @@ table Column   | heading: Str        | is_required: Bool | names: Str {
   pin          | "Pinned to"         | false             | "pinned to"
 }
 
+const all_headings: List<Text> = Column.all.map(column => Text(column.heading))
+
 pub fn write(shops: [Shop]) -> Text {
   var out = csv.Writer.for_people(',')
-  out.write_row(Column.all.map(column => Text(column.heading)))
+  out.write_row(all_headings)
   for shop in shops {
     out.write_row(Column.all.map(column => cell_of(shop, column)))
   }
@@ -82,11 +85,16 @@ fn read_rows(text: Str, known: [Shop]) -> Reading {
   separator = csv.guess_separator(text)
   repaired = csv.repair(text, separator)
   var rows = csv.reader(repaired, separator), reading = Reading {}, seen = Set<Identity>()
-  headings: List<Text> = if rows.next() { copy rows.row } else { [] }
+  headings: List<Text> = if next_row(edit rows, repaired, separator, []) {
+    copy rows.row
+  } else {
+    []
+  }
+
   columns = if headings.is_empty() { [] } else { read_headings(headings) }
   var filled = Set<Size>()
   known_shops = by_identity(known)
-  while rows.next() {
+  while next_row(edit rows, repaired, separator, headings) {
     if rows.row.all(cell => cell.is_blank()) { continue }
     if reading.shops.size + reading.problems.size == max_rows {
       fail Problem { message: "There are more than {max_rows.with_commas()} rows." }
@@ -116,6 +124,30 @@ fn read_rows(text: Str, known: [Shop]) -> Reading {
   }
 
   Reading { ..reading, skipped: name_skipped(headings, columns, filled) }
+}
+
+// Reads a row of `text`, if there's another. After a ditto mark, no row can be trusted.
+fn next_row(edit rows: csv.Reader, text: Str, separator: csv.Separator, headings: [Text]) -> Bool {
+  has_row = rows.next() catch error {
+    if has_lone_mark(text.lines()[rows.line - 1..error.line], separator) {
+      fail ditto_in(rows.row_number)
+    }
+
+    fail error
+  }
+
+  (is_full, is_download) = (rows.row.size == headings.size, headings == all_headings)
+  if has_row and hides_ditto(rows.row, separator, is_full, is_download) {
+    fail ditto_in(rows.row_number)
+  }
+
+  has_row
+}
+
+fn ditto_in(row: Int) -> Problem {
+  Problem {
+    message: "Row {row}: A quotation mark stands alone in a cell. Write the cell out in full.",
+  }
 }
 
 // `filled` has the positions of the columns that have anything under the first row.

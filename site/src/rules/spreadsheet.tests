@@ -229,3 +229,27 @@ test "a download is read back, whatever marks and commas its names have" (
 
   expect read(write([shop]), []) == Reading { shops: [shop] }
 }
+
+test "a ditto mark is found in the headings, in a row of nothing else, and before a measure in inches" {
+  (text, row) = each(
+    (`Name,Area,Sales,Shelf,",Notes,"|A,H,1,1`, 1),
+    (`Name,Area,Sales,Shelf|A,H,1,1||",",","|B,H,1,1`, 4),
+    (`Name,Area,Sales,Shelf,Depth|A,H,1,1,"|B,H,1,1,12"`, 2),
+    (`Name,Area,Sales,Shelf,Owner,Depth|A,H,1,1,",12"`, 2),
+    (`Name,Area,Sales,Shelf,Owner|A,H,1,1,","`, 2),
+    (`Name,Area,Sales,Shelf,Notes|A,H,1,1,"two|lines"|B,",1,1,"one, two"`, 3),
+  )
+  expect problems(text.replace("|", each("\n", "\r\n", "\r")))
+    == ["Row {row}: A quotation mark stands alone in a cell. Write the cell out in full."]
+}
+
+test "a quote that's out of place for another reason isn't called a ditto mark" {
+  expect problems("{headings}\nJoe \"Big\" Deli,H,1,1")
+    == ["Line 2: an unquoted cell contains a quote."]
+}
+
+test "any jumble of marks and line breaks gives shops or a reason" (picks: List<u8>) {
+  pieces = ["\"", ",", "\n", "\r", " ", "1", "\u{feff}"]
+  text = picks.map(pick => pieces[Int(pick) % pieces.size]).join("")
+  expect read(text, []) != Reading {} and read("{headings}\n{text}", []) != Reading {}
+}
