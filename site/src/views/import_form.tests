@@ -1,4 +1,5 @@
 import test_tabs { BrowserTab, css, open_tab }
+import ../rules/work_week { WorkWeek }
 import ../rules/territory { SavedTerritory, Settings }
 import ./fixture { card, columns, four_shops, open_with, paste_shops }
 
@@ -171,4 +172,48 @@ test "cells that are properly quoted are imported, and so is their download" {
   tab.click("Download shops as CSV")
   paste_shops(tab, tab.downloads()[0].body.utf8_lossy())
   expect verdict(tab) == ["0 shops will be added, and 2 updated."]
+}
+
+const every_heading = "Name,Neighborhood,Units sold a week,Shelf space,Minutes a visit,Closed on,Visits,Never suggest,Pinned to"
+
+fn open_with_dee() -> BrowserTab {
+  work = WorkWeek { days: [:monday, :tuesday] }
+  tab = open_with(SavedTerritory { settings: Settings { ..four_shops().settings, work } })
+  paste_shops(tab, "{every_heading}\nDee,Hill,10,10,45,Tue,Weekly,yes,Every Mon")
+  tab.click("Import")
+  tab
+}
+
+fn downloaded_rows(tab: BrowserTab) -> List<Text> {
+  tab.click("More")
+  tab.click("Download shops as CSV")
+  tab.downloads()[0].body.utf8_lossy().lines()[1..].map(line => Text(line))
+}
+
+test "a row that's cut short is named, and its shop keeps what the row doesn't reach" {
+  tab = open_with_dee()
+  paste_shops(tab, "{every_heading}\nDee,Hill,12,10\nEve,Hill,10,10")
+  warned = verdict(tab)
+  tab.click("Import")
+  expect downloaded_rows(tab)
+    == ["Dee,Hill,12,10,45,Tue,Weekly,yes,Every Mon", "Eve,Hill,10,10,15,,Not ranked,,"]
+  expect warned == [
+    "Rows 2 and 3 end before a column that's read. A shop that's on the board keeps what it has there.",
+    "1 shop will be added, and 1 updated.",
+  ]
+}
+
+test "a row that lacks one of the four needed cells stops the import" {
+  tab = open_with_dee()
+  paste_shops(tab, "{every_heading}\nDee,Hill,10")
+  expect verdict(tab) == ["Row 2: Shelf space must be a whole number from 0 to 100,000."]
+  expect tab.is_disabled("Import")
+}
+
+test "blank cells clear a shop's closed days, its lock and its pin, with no warning" {
+  tab = open_with_dee()
+  paste_shops(tab, "{every_heading}\nDee,Hill,12,10,45,,Weekly,,")
+  expect verdict(tab) == ["0 shops will be added, and 1 updated."]
+  tab.click("Import")
+  expect downloaded_rows(tab) == ["Dee,Hill,12,10,45,,Weekly,,"]
 }
