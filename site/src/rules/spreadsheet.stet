@@ -186,7 +186,23 @@ fn read_headings(headings: [Text]) -> List<Column?> {
   columns
 }
 
+// The shop still has all that it had under the other headings, except that new visits unpin it.
+spec fn only_changes(given: [Column?], now: Shop, was: Shop) -> Bool {
+  (given.has(:call_minutes) or now.call_minutes == was.call_minutes)
+    and (given.has(:closed) or every day: Weekday { now.closed.has(day) == was.closed.has(day) })
+    and (given.has(:frequency) or now.frequency == was.frequency)
+    and (given.has(:is_locked) or now.is_locked == was.is_locked)
+    and (given.has(:pin) or now.pinned_to == was.pinned_to or now.frequency != was.frequency)
+}
+
 fn read_shop(row: [Text], columns: [Column?], known: Map<Identity, Shop>) -> Shop {
+  // A row erases nothing that it has no cell for.
+  claim if succeeds and result.id != 0 {
+    row.size <= columns.size and any _, was in known {
+      was.id == result.id and only_changes(columns[..row.size], result, was)
+    }
+  }
+
   // An unquoted comma would shift the cells, and put a number under the wrong heading. The cell
   // that it pushes off the end may be a blank one.
   if row.size > columns.size {

@@ -1,3 +1,4 @@
+import random
 import unicode
 import ./helpers { ShopSketch, shop_in, shops_from }
 
@@ -252,4 +253,28 @@ test "any jumble of marks and line breaks gives shops or a reason" (picks: List<
   pieces = ["\"", ",", "\n", "\r", " ", "1", "\u{feff}"]
   text = picks.map(pick => pieces[Int(pick) % pieces.size]).join("")
   expect read(text, []) != Reading {} and read("{headings}\n{text}", []) != Reading {}
+}
+
+fn written(rows: [List<Text>]) -> Text {
+  var out = csv.Writer.for_programs(',')
+  for row in rows { out.write_row(row) }
+
+  out.take_text()
+}
+
+test "a row that's cut short reads as it would if the file had no more columns" (
+  known: ShopSketch,
+  changed: ShopSketch,
+  seed: u8,
+) {
+  var was = Shop { ..shops_from([known])[0], id: 7 }, rng = random.new(seed)
+  if was.frequency != :unranked { was.pinned_to = 0 }
+  now = Shop { ..shops_from([changed])[0], name: was.name, neighborhood: was.neighborhood }
+  var rest = Column.all.filter(column => not column.is_required)
+  rng.shuffle(edit rest)
+  order = Column.all.filter(column => column.is_required) + rest
+  names = order.map(column => Text(column.heading))
+  row = order[..each(4..=9)].map(column => cell_of(now, column))
+  shops = read(written([names, row]), [was]).shops
+  expect shops.size == 1 and shops == read(written([names[..row.size], row]), [was]).shops
 }
