@@ -36,6 +36,8 @@ An import understands these headings, however they're capitalized, and needs the
 | Never suggest | |
 | Pinned to | |
 
+A cell that a row doesn't reach counts as if the file had no such column, so a known shop keeps what it has. Before you press Import, a warning names the first five rows that end before a column that's read, and counts the rest. A row that lacks one of the four needed cells stops the import. A cell that's there but blank clears the closed days, "Never suggest" or pin, and leaves the minutes or visits as they are.
+
 A quotation mark that stands alone in a cell's place, for "the same as above", stops the import, whichever column it's in. The message names the first such row. A curly one counts too. Cells that are properly quoted may have commas, marks and several lines in them.
 
 ### Lunch
@@ -58,7 +60,7 @@ To promise a shop its days, choose them in its form, or drag it from a run sheet
 - If it fits there, no other booked shop moves. Otherwise unpinned shops move to make room, and none is dropped. If no room is found, or it's a closed day or a day off, the pin is refused with the reason, and nothing changes. New minutes, a new neighborhood or new closed days for a pinned shop are judged in the same way.
 - Unpinning moves nobody. A new column unpins a shop and says so, unless you choose new days too.
 - New hours, working days or drives are refused if the pinned shops alone wouldn't fit.
-- An import reads "Pinned to" in the cards' words. A blank cell unpins, and a file without the column keeps the pins. A file's pins are judged together, before its new shops. One that's refused, unreadable or wrong for its column stops the import.
+- An import reads "Pinned to" in the cards' words. A blank cell unpins, and a row without the cell keeps its pin, unless it has new visits. A file's pins are judged together, before its new shops. One that's refused, unreadable or wrong for its column stops the import.
 
 ### Shops to tell
 
@@ -115,7 +117,8 @@ These are **proved** of the board, through any changes ([territory.stet](site/sr
 - Saving a shop whose neighborhood, minutes, closed days and column are as they were changes no shop's days, and books nobody, unless it's pinned to other days. So unpinning moves nobody. The same goes for adding, changing or deleting a shop that's unranked throughout, and for an import whose rows are all like those. A neighborhood's capitals and spacing don't count as a change. On a board that has two spellings of one, it's only proved that every booked shop keeps its days, since joining them may make room for another.
 - No change gives a neighborhood a second spelling, on a board that has one of each. Which spellings count as the same is only tested.
 - "Try to fit them in" changes nothing but days, and takes no shop off the calendar. If it books nobody, it changes nothing.
-- Once a form or a file has been read, the board only refuses it if it has a pinned shop. A shop that's saved is on the board as it was entered, apart from its neighborhood's capitals and spacing. So is every row of a file, if no two are for the same shop. Reading the rows, and finding which shop each one updates, are only tested.
+- Once a form or a file has been read, the board only refuses it if it has a pinned shop. A shop that's saved is on the board as it was entered, apart from its neighborhood's capitals and spacing. So is every row of a file, if no two are for the same shop. Reading the cells, and finding which shop each row updates, are only tested.
+- The shop that a row updates keeps its minutes, closed days, visits, "Never suggest" and pin wherever the row has no cell for them, except that new visits unpin it ([spreadsheet.stet](site/src/rules/spreadsheet.stet)). Splitting the file into cells, and the warning, are only tested.
 - Sorting the cards, or dragging one within its column, changes no day, no total and nobody in the list of those that didn't fit.
 - A replan changes nothing but days. Every shop stays on the board, in the same order, though any that isn't pinned may be left off the calendar.
 - New prices, or a new start to a day of the same length, move nobody. A new date for week 1 leaves every shop on its weekday and its weeks' numbers, but those weeks may then fall on other dates, even for a pinned shop.

@@ -56,6 +56,8 @@ pub data Reading {
   shops: List<Shop> = [],
   problems: List<Text> = [],
   skipped: List<Text> = [],
+  // The numbers of the rows that end before a column that's read.
+  short_rows: List<Int> = [],
   // The number of each pinned shop's row.
   pinned_rows: Map<Identity, Int> = Map(),
 }
@@ -69,7 +71,7 @@ pub fn Reading.explain(self, refusal: PinRefusal) -> Text {
 
 data Problem { message: Text }
 
-// A row for one of the `known` shops keeps whatever the file has no column for.
+// A row for one of the `known` shops keeps whatever it has no cell for.
 pub fn read(text: Str, known: [Shop]) -> Reading {
   read_rows(text, known) catch e {
     match e {
@@ -112,6 +114,10 @@ fn read_rows(text: Str, known: [Shop]) -> Reading {
     identity = identity_of(shop.name, shop.neighborhood)
     if seen.has(identity) {
       reading.problems.push("Row {rows.row_number}: {shop.name} is listed twice.")
+    }
+
+    if columns[rows.row.size..].any(column => column is not none) {
+      reading.short_rows.push(rows.row_number)
     }
 
     if shop.is_pinned() { reading.pinned_rows[identity] = rows.row_number }
@@ -210,14 +216,27 @@ fn read_shop(row: [Text], columns: [Column?], known: Map<Identity, Shop>) -> Sho
   }
 
   var cells = Map<Column, Text>()
-  for at, column in columns {
-    cells[column else continue] = csv.unescape_formula(row.get(at) else "").trim()
+  for at, cell in row {
+    invariant every column: Column { not cells.has(column) or columns[..at].has(column) }
+
+    cells[columns[at] else continue] = csv.unescape_formula(cell).trim()
   }
 
   was: read Shop? =
     known.get(identity_of(cells.get(:name) else "", cells.get(:neighborhood) else ""))
-  var entry = was.map(shop => Entry.of(shop)) else Entry {}
-  for column, cell in cells { fill(edit entry, column, cell) }
+
+  // Even a known shop's row has to give its sales and shelf.
+  usual = was.map(shop => Entry { ..Entry.of(shop), weekly_sales: "", shelf: "" }) else Entry {}
+  var entry = copy usual
+  for column, cell in cells {
+    invariant cells.has(:call_minutes) or entry.call_minutes == usual.call_minutes
+    invariant cells.has(:closed) or entry.closed == usual.closed
+    invariant cells.has(:frequency) or entry.frequency == usual.frequency
+    invariant cells.has(:is_locked) or entry.is_locked == usual.is_locked
+    invariant cells.has(:pin) or entry.pin == usual.pin
+
+    fill(edit entry, column, cell)
+  }
 
   if cells.has(:pin) and entry.pin is some(pin) and pin.frequency != entry.frequency {
     fail Problem {
@@ -225,8 +244,12 @@ fn read_shop(row: [Text], columns: [Column?], known: Map<Identity, Shop>) -> Sho
     }
   }
 
-  entry.to_shop(was?.id else 0)
+  now = entry.to_shop(was?.id else 0)
     else fail Problem { message: Field.all.filter_map(field => entry.problem(field)).join(" ") }
+
+  // The minutes have been written as text, and read back.
+  prove was is none or cells.has(:call_minutes) or now.call_minutes == was?.call_minutes
+  now
 }
 
 fn fill(edit entry: Entry, column: Column, cell: Str) {

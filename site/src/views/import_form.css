@@ -4,4 +4,4 @@ p { margin: 0; font-size: 13px }
 .source label { width: 100% }
 textarea { field-sizing: fixed; width: 100%; height: 10rem; font: 12px/1.5 ui-monospace, monospace; white-space: pre; overflow: auto }
 .verdict { display: grid; gap: 2px; min-height: 1.4em }
-.skipped { margin-bottom: 6px; font-weight: 600; white-space: pre-wrap; overflow-wrap: anywhere }
+.skipped, .short { margin-bottom: 6px; font-weight: 600; white-space: pre-wrap; overflow-wrap: anywhere }

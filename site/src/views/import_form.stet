@@ -11,6 +11,7 @@ const example =
 
 const max_file_bytes = 2_000_000
 const problems_shown = 5
+const short_rows_shown = 5
 
 var is_open = false
 
@@ -100,6 +101,14 @@ view ImportForm(on.close) {
   </form>
 }
 
+// Such as "Row 2 ends", "Rows 2 and 3 end" or "Rows 2, 3, 4, 5, 6 and 9 more end".
+fn rows_end(rows: [Int]) -> Text {
+  var names = rows[..min(rows.size, short_rows_shown)].map(row => "{row}")
+  if rows.size > names.size { names.push("{(rows.size - names.size).with_commas()} more") }
+  last = names.pop() else panic("there's a row")
+  if names.is_empty() { "Row {last} ends" } else { "Rows {names.join(", ")} and {last} end" }
+}
+
 view Verdict(reading: Reading, refusal: Text?) {
   problems: List<Text> = if refusal is some(reason) { [reason] } else { reading.problems }
   added = reading.shops.count(shop => shop.id == 0)
@@ -107,6 +116,11 @@ view Verdict(reading: Reading, refusal: Text?) {
   if not reading.skipped.is_empty() {
     subject = if reading.skipped.size == 1 { "This column" } else { "These columns" }
     <p class="alert warning skipped">"{subject} will be skipped: {reading.skipped.join(", ")}."</p>
+  }
+  if not reading.short_rows.is_empty() {
+    <p class="alert warning short">
+      "{rows_end(reading.short_rows)} before a column that's read. A shop that's on the board keeps what it has there."
+    </p>
   }
   if problems.is_empty() {
     <p>

@@ -203,6 +203,20 @@ test "a row that's cut short is named, and its shop keeps what the row doesn't r
   ]
 }
 
+test "the first five rows that are cut short are named, and the rest are counted" {
+  (count, named) = each(
+    (1, "Row 3 ends"),
+    (5, "Rows 3, 4, 5, 6 and 7 end"),
+    (7, "Rows 3, 4, 5, 6, 7 and 2 more end"),
+  )
+
+  // Al's row only lacks a cell that's skipped.
+  rows = List.filled_by(count, at => "Shop {at},Hill,1,1,555").join("\n")
+  tab = paste_on_empty_board("Name,Area,Sales,Shelf,Phone,Closed,Notes\nAl,Hill,1,1,555,\n{rows}")
+  expect tab.texts(css(".verdict .short"))
+    == ["{named} before a column that's read. A shop that's on the board keeps what it has there."]
+}
+
 test "a row that lacks one of the four needed cells stops the import" {
   tab = open_with_dee()
   paste_shops(tab, "{every_heading}\nDee,Hill,10")
