@@ -1,5 +1,8 @@
 import random
-import ./helpers { ShopSketch, WeekSketch, mondays_only, shop_in, shops_from, spread, work_from }
+import ./helpers {
+  ShopSketch, WeekSketch, import_rows, left_out_names, mondays_only, numbered, sample_board,
+  set_work, shop_in, shops_from, spread, work_from,
+}
 import ./cycle { Frequency }
 import ./planner
 import ./sample
@@ -163,4 +166,18 @@ test "suggestions only run out when no one shop's change of column would help" (
   for shop in calendar.planned_shops() {
     expect cycle.ranked.all(to => not would_help(shop, to, calendar))
   }
+}
+
+test "big shops that don't fit hide none of the sample's trades" {
+  set_time_limit(120s)
+  var territory = sample_board()
+  set_work(edit territory, WorkWeek { day_minutes: 7 * 60 })
+  count = each(8, 40, 400)
+  import_rows(edit territory, numbered("Big ", count, "Harbor,1000,1000,120,,weekly"))
+  expect left_out_names(territory).count(name => name.starts_with("Big ")) == count
+
+  calendar = territory.calendar()
+  expect suggest(calendar).any(it => it.kind == :trade)
+  all = trade_all(calendar) else panic("there are trades")
+  expect all.saved_units * 6 >= 4000 and all.after.minutes() <= calendar.minutes()
 }
