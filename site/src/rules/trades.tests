@@ -1,4 +1,4 @@
-import random
+import random { Rng }
 import ./helpers {
   ShopSketch, WeekSketch, import_rows, left_out_names, mondays_only, numbered, sample_board,
   set_work, shop_in, shops_from, spread, work_from,
@@ -180,4 +180,42 @@ test "big shops that don't fit hide none of the sample's trades" {
   expect suggest(calendar).any(it => it.kind == :trade)
   all = trade_all(calendar) else panic("there are trades")
   expect all.saved_units * 6 >= 4000 and all.after.minutes() <= calendar.minutes()
+}
+
+// It sells far more than the others do, and is closed on their day. No demotions free time enough
+// for another visit to it, whether it's too long for any day, left out, or booked.
+fn beyond_help(edit rng: Rng, id: Int) -> Shop {
+  Shop {
+    ..shop_in(
+      "Hill",
+      id,
+      :monthly,
+      minutes: if rng.chance(0.2) { 480 } else { rng.between(100, 120) },
+    ),
+    weekly_sales: rng.between(5000, 9000),
+    shelf: 5000,
+    closed: [:monday],
+  }
+}
+
+// A few such shops have spare time to be promoted into, and many have none.
+test "however many shops no trade can help, the trades among the others are found" (seed: u64) {
+  set_time_limit(120s)
+  var rng = random.new(seed)
+  pairs = rng.between(1, 8)
+  var shops = List
+    .filled_by(pairs * 2, id => if id < pairs { hungry(id) } else { overserved(id) })
+    .map(shop => Shop { ..shop, first_day: 0 })
+
+  // This fills the Mondays that the hungry shops are missing.
+  filler = shop_in("Harbor", shops.size, :fortnightly, minutes: 240 - pairs * 15)
+  shops.push(Shop { ..filler, is_locked: true, first_day: 7 })
+  for edit shop in shops { shop.closed = [:tuesday, :wednesday] }
+
+  for _ in 0..rng.below(each(12, 120)) { shops.push(beyond_help(edit rng, shops.size)) }
+
+  calendar = Calendar(shops, WorkWeek { days: [:monday, :tuesday, :wednesday], day_minutes: 260 })
+  expect suggest(calendar).any(it => it.kind == :trade)
+  all = trade_all(calendar) else panic("there are trades")
+  expect all.saved_units == 20 * pairs and all.extra_minutes == 0
 }
