@@ -78,12 +78,13 @@ The brief leaves these open.
 - **A file that changes many shops** has room sought for each of them, however many rows it has, before any that was left out is booked. Those that had days come first, then those that had none, and then new shops and the ones that were left out. A shop counts as changed if it has a new neighborhood, column, minutes or closed days. The same goes for "Rank them for me".
 - **"Try to fit them in"** only makes room, by giving booked shops other days, and says how many it booked and moved. It may miss a way to make room that Replan finds.
 - **Pins.** The form offers the working days on which the shop is open. A row with a new column and its old "Pinned to" cell stops the import, as wrong for its column, so blank the cell or give new days. A pinned row needs its column too, from the file or the board. A file that changes or adds unpinned shops as well as pinning may move others, as any such import may. Its pins don't push out a shop that it has changed, but a pin to the days that a shop already has comes first.
-- **Suggestions** are trades that take no more time, then promotions that use spare hours, and then demotions that lose nothing. They leave unranked and pinned shops alone. A shop that didn't fit is booked as soon as there's room, and its time counts against the suggestion that made the room. So "See all trades" gives up its last few trades if it must, to take no more time.
+- **Suggestions** are trades that take no more time, then promotions that use spare hours, and then demotions that lose nothing. They leave unranked and pinned shops alone. Shops that no trade can help don't hide the trades among the others, however many there are: every promotion is considered, and if those that use spare hours fill the list, its last place goes to a trade. A shop that didn't fit is booked as soon as there's room, and its time counts against the suggestion that made the room. So "See all trades" gives up its last few trades if it must, to take no more time.
 - **An import** has up to 2,000 rows, and one bad row stops it. A row is bad if a cell under a known heading can't be read, such as a "Never suggest" that isn't yes, no or blank, or if it runs past the end of the first row, even by a blank cell, since a stray comma may have shifted its cells. A row with a known name and neighborhood updates that shop.
 
 ## Its limits
 
 - "See all trades" spends no time on evening out days, and can leave them nearly three hours apart. Replan evens them out, but may move most shops.
+- A trade has up to three demotions, from among the 150 that lose least for their minutes, and "See all trades" makes up to 150 trades at a time. The search for a trade to end a full list stops after 24 whose time a left-out shop would take.
 - The cards' order may affect which suggestions are offered.
 - A quoted cell that *begins* with a separator or a line break can't always be told from a ditto mark, and is then refused as one. That's if it also ends with one, if its row is cut short, or if it has several lines and three or more separators. Under the download's own headings, one on a single line is taken as written. So a download is only refused for a name like that which has several lines, or for a name or neighborhood that's just a curly mark.
 - A spreadsheet that saves a ditto mark as `""""` has quoted it properly, so it's read as a cell that says `"`. No row is lost, but a neighborhood may get that name.
@@ -163,7 +164,7 @@ The proofs stop at those values, and at the record that's handed to the browser'
 - "Try to fit them in" finds room, and leaves no shop on a new day while its old one could still hold it.
 - Room is made for a pin, and no shop is left on a new day while its old one could still hold it. The words of a refusal, the day and the row that it names, the notice that a shop was unpinned, and reading and writing "Pinned to".
 - A lunch leaves no shop off its old day while that could still hold it. That it leaves out those that save the least is tested on just one day, and isn't always so ([REVIEWS.md](REVIEWS.md)). The visits keep their order. With no lunch, the older tests' days and figures are as they were.
-- Good suggestions are found. They don't run out while a promotion fits as things are, and "See all trades" has something to offer whenever a trade is listed.
+- Good suggestions are found. They don't run out while a promotion fits as things are, shops that no trade can help hide none, and "See all trades" has something to offer whenever a trade is listed.
 - That each control makes the right change, and what the page draws: the figures, cards, charts, calendar, clock times, and the names of the shops that didn't fit, with the reason. Page tests read those back against answers that were worked out by hand.
 - Downloading and restoring a backup, the reason that's given for a refusal, and that a lost or changed byte doesn't restore as another board.
 - Dragging, where a card or a run sheet's shop lands, the forms, both cycles' dates, undo, the saved text, two tabs at once, and CSV, including that an import reads every row, stops at the first ditto mark and names every column that it skips.

@@ -3,41 +3,58 @@ import ./calendar { Calendar }
 import ./cycle { Frequency }
 import ./slot { Slot }
 import ./suggestion { Suggestion }
+import ./time_prices { Demotion, TimePrices, max_demotions_in_a_trade }
 import ./workload { Workload, slots_for }
 
 const max_suggestions = 6
 
-// These keep a search to a fraction of a second, however many shops there are.
-const max_promotions_to_make_room_for = 24
-const max_promotions_to_combine = 150
+// These keep a search quick. None counts a promotion that no trade can make, or enough of those
+// would hide the rest.
+const max_trades_to_pass_over = 24
+const max_trades_to_combine = 150
 const max_demotions_to_try = 150
-const max_demotions_in_a_trade = 3
 const evening_passes = 3
 
-// `gain` and `loss` are in units, and `minutes` is the time in calls that's added or freed.
+// `gain` is in units, and `minutes` is the time in calls that's added.
 data Promotion { at: Size, slots: List<Slot>, gain: Int, minutes: Int }
-data Demotion { at: Size, slot: Slot, loss: Int, minutes: Int }
 
-// A draft in which a promotion has been made, and perhaps some demotions.
-data Trade { load: Workload, moved: List<Size>, loss: Int = 0 }
+// The new slots for a promotion and any demotions. `cost` is the draft's, with those made.
+data Trade { changes: List<(Size, Slot)>, loss: Int = 0, cost: Int = 0 }
 
 // The best few suggestions. Each stands by itself, and no two change the same shop's column.
 pub fn suggest(calendar: Calendar) -> List<Suggestion> {
   claim every it in result { it.is_true_of(calendar) }
 
+  budget = calendar.minutes()
   var load = Workload.of(calendar)
   var found = List<Suggestion>(), moved = List<Size>(), donors = demotions(calendar)
-  for rank, promotion in promotions(calendar) {
-    if found.size == max_suggestions { break }
+  prices = TimePrices(load, donors)
+  var passed_over = 0
+  for promotion in promotions(calendar) {
+    // If spare time has filled the list, its last place goes to a trade. One is passed over if a
+    // shop that was left out would take the time that it frees.
+    is_full = found.size == max_suggestions
+    if is_full and found.any(it => it.kind == :trade) { break }
+    if passed_over == max_trades_to_pass_over { break }
     if moved.has(promotion.at) { continue }
-    is_worth_trying =
-      rank < max_promotions_to_make_room_for or load.could_move(promotion.at, promotion.slots)
-    if not is_worth_trying { continue }
-    trade = (best_trade(load, promotion, donors, calendar.minutes())
-        else best_trade(load, promotion, [], calendar.work.capacity()))
-      else continue
-    found.push(checked(calendar, trade.load) else continue)
-    moved.extend(trade.moved)
+    hopeful = promotion.within(prices, edit load, budget)
+    var best = best_trade(edit load, hopeful, donors, budget)
+    if best is none and not is_full and load.could_move(promotion.at, promotion.slots) {
+      best = best_trade(edit load, promotion, [], calendar.work.capacity())
+    }
+
+    trade = best else continue
+    var draft = copy load
+    trade.make(edit draft)
+    suggestion = checked(calendar, draft) else continue
+    if is_full and suggestion.kind != :trade {
+      passed_over += 1
+      continue
+    }
+
+    found.truncate(max_suggestions - 1)
+    found.push(suggestion)
+    moved.extend(trade.changes.map(it => it.0))
     donors.retain(donor => not moved.has(donor.at))
   }
 
@@ -88,15 +105,18 @@ fn evened_out(all: Suggestion, before: Calendar) -> Suggestion {
 // The draft after one trade, after two, and so on.
 fn successive_trades(calendar: Calendar) -> List<Workload> {
   var load = Workload.of(calendar), moved = List<Size>(), donors = demotions(calendar)
-  var drafts = List<Workload>()
-  for rank, promotion in promotions(calendar) {
-    if rank == max_promotions_to_combine { break }
+  budget = calendar.minutes()
+  var drafts = List<Workload>(), prices = TimePrices(load, donors)
+  for promotion in promotions(calendar) {
+    if drafts.size == max_trades_to_combine { break }
     if moved.has(promotion.at) { continue }
-    trade = best_trade(load, promotion, donors, calendar.minutes()) else continue
-    moved.extend(trade.moved)
+    hopeful = promotion.within(prices, edit load, budget)
+    trade = best_trade(edit load, hopeful, donors, budget) else continue
+    moved.extend(trade.changes.map(it => it.0))
     donors.retain(donor => not moved.has(donor.at))
-    load = trade.load
+    trade.make(edit load)
     drafts.push(load)
+    prices = TimePrices(load, donors)
   }
 
   drafts
@@ -152,51 +172,73 @@ fn demotions(calendar: Calendar) -> List<Demotion> {
   found.sorted_by(it => (it.loss * 1000 / it.minutes, -it.minutes))
 }
 
-// The cheapest way to make a promotion with no overtime, and no more than `budget` minutes in all.
-fn best_trade(load: Workload, promotion: Promotion, donors: [Demotion], budget: Int) -> Trade? {
-  var affordable = donors.filter(donor => donor.loss < promotion.gain)
-  affordable.truncate(max_demotions_to_try)
-  trades = promotion.slots.filter_map(slot => {
-    var trade = Trade { load, moved: [promotion.at] }
-    trade.load.set(promotion.at, slot)
-    while shortfall(trade.load, budget) > 0 {
-      if trade.moved.size > max_demotions_in_a_trade { return none }
-      trade.demote(try trade.best_donor(affordable, budget))
-    }
+// The promotion, with only the slots that demotions might pay for. It leaves the draft as it was.
+fn Promotion.within(self, prices: TimePrices, edit load: Workload, budget: Int) -> Promotion {
+  usual = copy load.slots[@at]
+  var slots = List<Slot>()
+  for slot in @slots {
+    load.set(@at, slot)
+    if prices.could_pay(load, budget, @gain) { slots.push(slot) }
+  }
 
-    if trade.loss < promotion.gain { some(trade) } else { none }
-  })
-
-  trades.min_by(trade => (trade.loss, trade.moved.size, trade.load.cost()))
+  load.set(@at, usual)
+  Promotion { ..self, slots }
 }
 
-// The minutes that still have to be freed.
-fn shortfall(load: Workload, budget: Int) -> Int {
-  load.overtime() + max(0, load.minutes.sum() - budget)
+// The cheapest way to make a promotion with no overtime, and no more than `budget` minutes in all.
+// Most promotions have none, so they're tried in the draft itself, which is then left as it was.
+fn best_trade(
+  edit load: Workload,
+  promotion: Promotion,
+  donors: [Demotion],
+  budget: Int,
+) -> Trade? {
+  if promotion.slots.is_empty() { return none }
+  var affordable = donors.filter(donor => donor.loss < promotion.gain)
+  affordable.truncate(max_demotions_to_try)
+  var trades = List<Trade>()
+  for slot in promotion.slots {
+    var trade = Trade { changes: [(promotion.at, slot)] }
+    var usual: List<(Size, Slot?)> = [(promotion.at, load.slots[promotion.at])]
+    load.set(promotion.at, slot)
+    while trade.changes.size <= max_demotions_in_a_trade and trade.loss < promotion.gain {
+      donor = best_donor(load, affordable, trade, budget) else break
+      usual.push((donor.at, load.slots[donor.at]))
+      load.set(donor.at, donor.slot)
+      trade.changes.push((donor.at, donor.slot))
+      trade.loss += donor.loss
+    }
+
+    if trade.loss < promotion.gain and load.overtime() == 0 and load.minutes.sum() <= budget {
+      trades.push(Trade { ..trade, cost: load.cost() })
+    }
+
+    for (at, was) in usual { load.set(at, was) }
+  }
+
+  trades.min_by(trade => (trade.loss, trade.changes.size, trade.cost))
 }
 
 // The demotion that loses the least for each minute by which it helps, and then leaves the days
-// most even. It leaves the trade as it was.
-fn Trade.best_donor(edit self, donors: [Demotion], budget: Int) -> Demotion? {
-  needed = shortfall(@load, budget)
-  var ranked = List<((Int, Int, Int), Demotion)>()
+// most even. There's none if no more time has to be freed.
+fn best_donor(load: Workload, donors: [Demotion], trade: Trade, budget: Int) -> Demotion? {
+  over_budget = max(0, load.minutes.sum() - budget)
+  var best: Demotion? = none, least = (0, 0, 0)
   for donor in donors {
-    if @moved.has(donor.at) { continue }
-    usual = copy @load.slots[donor.at]
-    @load.set(donor.at, donor.slot)
-    helped = needed - shortfall(@load, budget)
-    if helped > 0 {
-      ranked.push(((donor.loss * 1000 / helped, -helped, @load.cost()), donor))
+    relief = load.relief(donor.at, donor.slot)
+    helped = relief.overtime + min(relief.minutes, over_budget)
+    if helped == 0 { continue }
+    rank = (donor.loss * 1000 / helped, -helped, -relief.cost)
+    if (best is none or rank < least) and not trade.moves(donor.at) {
+      (best, least) = (donor, rank)
     }
-
-    @load.set(donor.at, usual)
   }
 
-  ranked.min_by(((rank, _)) => rank).map(((_, donor)) => donor)
+  best
 }
 
-fn Trade.demote(edit self, donor: Demotion) {
-  @load.set(donor.at, donor.slot)
-  @moved.push(donor.at)
-  @loss += donor.loss
+fn Trade.moves(self, shop: Size) -> Bool { @changes.any(((at, _)) => at == shop) }
+
+fn Trade.make(self, edit load: Workload) {
+  for (at, slot) in @changes { load.set(at, slot) }
 }

@@ -219,3 +219,24 @@ test "however many shops no trade can help, the trades among the others are foun
   all = trade_all(calendar) else panic("there are trades")
   expect all.saved_units == 20 * pairs and all.extra_minutes == 0
 }
+
+test "the prices of time rule out no trade that a search would find" (seed: u64) {
+  set_time_limit(120s)
+  var rng = random.new(seed)
+  shops = List.filled_by(rng.between(1, 30), id => Shop {
+    ..shop_in("Area {rng.below(6)}", id, cycle.ranked[rng.below(3)], minutes: rng.between(1, 40)),
+    weekly_sales: rng.below(60),
+    shelf: rng.below(80),
+  })
+
+  work = WorkWeek { days: [:monday, :tuesday], day_minutes: rng.between(30, 200) }
+  calendar = Calendar(shops, work)
+  var load = Workload.of(calendar)
+  (donors, budget) = (demotions(calendar), calendar.minutes())
+  prices = TimePrices(load, donors)
+  for promotion in promotions(calendar) {
+    hopeful = promotion.within(prices, edit load, budget)
+    quick = best_trade(edit load, hopeful, donors, budget)
+    expect quick == best_trade(edit load, promotion, donors, budget)
+  }
+}

@@ -1,7 +1,7 @@
 // A draft of the calendar, in which it's cheap to try a shop on a day and take it off again. A day
 // may run over here, since only a Calendar is ever shown.
 import ./calendar { Calendar }
-import ./cycle { Frequency }
+import ./cycle { Day, Frequency }
 import ./shop { Name, Shop }
 import ./slot { Slot }
 import ./work_week { WorkWeek }
@@ -15,6 +15,8 @@ const drive_weight = 25
 
 // `neighborhood` numbers the shops' neighborhoods from 0.
 pub data Job { neighborhood: Size, minutes: Int }
+
+pub data Relief { minutes: Int = 0, overtime: Int = 0, cost: Int = 0 }
 
 pub type Workload {
   pub readonly jobs: List<Job>,
@@ -106,6 +108,24 @@ pub fn Workload.added_cost(self, at: Size, slot: Slot) -> Int? {
   cost
 }
 
+// What would be saved if a shop kept just these of its days.
+pub fn Workload.relief(self, at: Size, kept: Slot) -> Relief {
+  (job, slot) = (@jobs[at], @slots[at] else panic("it has days"))
+  var saved = Relief {}
+  for day in slot.first..cycle.days by slot.frequency.gap() {
+    if kept.has(day) { continue }
+    drives = if @stops[job.neighborhood * cycle.days + day] == 1 { 1 } else { 0 }
+    freed = job.minutes + drives * @drive_minutes
+    saved.minutes += freed
+    saved.overtime += min(freed, max(0, @minutes[day] - @route_minutes))
+    saved.cost += @day_cost(@minutes[day])
+      - @day_cost(@minutes[day] - freed)
+      + drives * overrun_cost(drive_weight)
+  }
+
+  saved
+}
+
 // Whether any of these slots has room for a shop, once it has left its own. It changes nothing.
 pub fn Workload.could_move(edit self, at: Size, slots: [Slot]) -> Bool {
   usual = copy @slots[at]
@@ -143,6 +163,16 @@ pub fn overrun_cost(minutes: Int) -> Int { long_day_weight * minutes * minutes }
 
 // The minutes by which days exceed the working hours, added up.
 pub fn Workload.overtime(self) -> Int { @minutes.sum(minutes => max(0, minutes - @route_minutes)) }
+
+pub fn Workload.overtime_on(self, day: Day) -> Int { max(0, @minutes[day] - @route_minutes) }
+
+// No less than a shop frees by leaving a day, if up to `others` leave with it. Its drive is only
+// saved if all its neighbors go, so it's shared among them, less one that may be promoted away.
+pub fn Workload.most_freed(self, at: Size, day: Day, others: Int) -> Int {
+  job = @jobs[at]
+  neighbors = @stops[job.neighborhood * cycle.days + day] - 1
+  job.minutes + if neighbors > others { 0 } else { Int(@drive_minutes).ceil_div(max(1, neighbors)) }
+}
 
 pub fn Workload.is_on_overlong_day(self, at: Size) -> Bool {
   slot = @slots[at] else return false

@@ -1,5 +1,5 @@
 import test_tabs { css, open_tab }
-import ./fixture { card, columns, four_shops, open_with }
+import ./fixture { card, columns, four_shops, open_with, paste_shops }
 
 with test_tabs
 
@@ -60,4 +60,18 @@ test "all the trades are shown first, and are one step to undo" {
   expect columns(tab) == ["Dara", "Alba", "Bruno", "Cleo"]
   tab.click("Undo")
   expect columns(tab) == ["Dara", "Bruno", "Alba", "Cleo"]
+}
+
+test "the sample's trades are still offered after eight big shops that don't fit" {
+  set_time_limit(120s)
+  tab = open_tab("/")
+  tab.click("Hours and prices")
+  tab.type("Day ends", "15:00")
+  tab.click("Save")
+  rows = List.filled_by(8, at => "Big {at + 1},Harbor,1000,1000,120,weekly").join("\n")
+  paste_shops(tab, "Name,Area,Sales,Shelf,Minutes,Visits\n{rows}")
+  tab.click("Remove the 200 shops on the board first")
+  tab.click("Import")
+  tab.click("See all trades")
+  expect tab.texts(css(".all-trades h2"))[0].starts_with("Saves $4,")
 }
