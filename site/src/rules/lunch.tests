@@ -2,7 +2,10 @@
 import time
 import ./calendar { Calendar }
 import ./cycle { Day }
-import ./helpers { ShopSketch, WeekSketch, day_lengths, shop_in, shops_from, work_from }
+import ./helpers {
+  ShopSketch, WeekSketch, day_lengths, dollars_lost, empty_board, import_rows, mondays_and_tuesdays,
+  sample_board, set_work, shop_in, shops_from, work_from,
+}
 import ./shop { CallMinutes, Shop }
 import ./territory { SavedTerritory, Settings, Territory }
 import ./work_week { LunchMinutes, WorkWeek }
@@ -88,4 +91,32 @@ test "a lunch takes no shop from a day that could still hold it, and moves none 
     others = territory.shops.filter(shop => shop.id != was.id and shop.first_day is not none)
     expect not still_works and not Calendar(others, territory.settings.work).has_room(was, first)
   }
+}
+
+test "a shop that lunch has no room for takes the place of one that saves less, unless that's pinned" {
+  var territory = empty_board(mondays_and_tuesdays)
+  import_rows(edit territory, [
+    "Ace,Town,2000,2000,250,Tue,weekly", "Big,Town,1000,1000,200,,weekly",
+    "Tiny,Town,1,1,400,Mon,weekly",
+  ])
+  territory.mark_all_as_told()
+  is_pinned = each(false, true)
+  if is_pinned { territory.pin_shop(3, 1) }
+  set_work(edit territory, WorkWeek { ..mondays_and_tuesdays, lunch: 30 })
+  to_tell = territory.shops_to_tell().map(it => it.shop.name)
+  if is_pinned {
+    expect first_days(territory) == [some(0), none, some(1)] and to_tell == ["Big"]
+    expect dollars_lost(territory) == 24_000
+  } else {
+    expect first_days(territory) == [some(0), some(1), none] and to_tell == ["Big", "Tiny"]
+    expect dollars_lost(territory) == 24
+  }
+}
+
+test "long lunches cost the sample no more than they have to" {
+  set_time_limit(120s)
+  (lunch, most_lost) = each((61, 9144), (75, 9827), (120, 16_740))
+  var territory = sample_board()
+  set_work(edit territory, WorkWeek { lunch })
+  expect dollars_lost(territory) <= most_lost
 }
