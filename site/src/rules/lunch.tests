@@ -1,4 +1,5 @@
 // What a new lunch does to the shops' days.
+import random
 import time
 import ./calendar { Calendar }
 import ./cycle { Day }
@@ -119,4 +120,49 @@ test "long lunches cost the sample no more than they have to" {
   var territory = sample_board()
   set_work(edit territory, WorkWeek { lunch })
   expect dollars_lost(territory) <= most_lost
+}
+
+// The units that a shop's visits sell in a cycle.
+fn saving_of(shop: Shop) -> Int {
+  min(shop.weekly_sales * 4, shop.shelf * shop.frequency.visits)
+}
+
+fn fits_in_place_of(shop: Shop, other: Shop, territory: Territory) -> Bool {
+  work = territory.settings.work
+  rest =
+    Calendar(territory.shops.filter(it => it.first_day is not none and it.id != other.id), work)
+  work.cycle_days().any(day => rest.has_room(shop, day))
+}
+
+test "no shop that a lunch leaves out would fit in place of an unpinned one that saves less" (
+  seed: u64,
+) {
+  set_time_limit(120s)
+  var rng = random.new(seed)
+  var territory = board(
+    List.filled_by(rng.between(2, 40), id => Shop {
+      ..shop_in("Area {rng.below(3)}", id, cycle.ranked[rng.below(3)], minutes: rng.between(5, 70)),
+      weekly_sales: rng.below(60),
+      shelf: rng.below(80),
+      closed: if rng.chance(0.4) { [three_days.days[rng.below(3)]] } else { [] },
+    }),
+    work: WorkWeek { ..three_days, day_minutes: 210 },
+  )
+  for shop in copy territory.shops {
+    if rng.chance(0.1) { territory.pin_shop(shop.id, shop.first_day else continue) }
+  }
+
+  for _ in 0..3 {
+    had_days = territory.shops.filter(shop => shop.first_day is not none).map(shop => shop.id)
+    set_lunch(edit territory, rng.below(121)) catch _ { continue }
+
+    // One that was left out already has no claim on the day of a shop that was booked.
+    for shop in territory.calendar().left_out() {
+      for other in territory.shops {
+        if other.first_day is none or other.is_pinned() { continue }
+        if had_days.has(other.id) and not had_days.has(shop.id) { continue }
+        expect saving_of(other) >= saving_of(shop) or not fits_in_place_of(shop, other, territory)
+      }
+    }
+  }
 }
