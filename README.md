@@ -48,8 +48,9 @@ A quotation mark that stands alone in a cell's place, for "the same as above", s
 - The run sheets, their finishing times and the tiles' bars show it. It isn't time on the route, so it adds nothing to that figure, to "Longest day" or to the length on a tile.
 - "Lunch by" must be after the day starts, and a lunch that began then must be over by the time that the day ends. With no lunch, that isn't checked, and a blank time stays as it was.
 - **No day runs past the working hours, lunch included.** So lunch comes out of the time that a day has for visits and drives, and out of the hours that are shown as available.
-- If every day still ends in time, a new lunch moves nobody. Otherwise shops move off the days that would run over, and others move only to make room. If no room is found, those that save the least for their minutes are left out, and listed. A lunch that the pinned shops alone leave no time for is refused.
-- A shorter lunch books the shops that now fit, and moves nobody.
+- If every day still ends in time, a new lunch moves nobody. Otherwise shops move off the days that would run over, and others move only to make room. If no room is found, some are left out, and listed. A lunch that the pinned shops alone leave no time for is refused.
+- **A lunch leaves out no shop that would fit, on any of its open days, in place of one unpinned shop that saves less in a cycle.** The lesser shop is left out instead. If they save the same, neither gives way. A longer shuffle may still be missed.
+- A shorter lunch books the shops that now fit, and moves nobody. Of those that it could book, a lesser one gives way in the same manner.
 - New hours that are saved with a lunch are still a replan, unless they grow or shrink by just as much as lunch does.
 
 ### Pins
@@ -95,7 +96,7 @@ The brief leaves these open.
 - A saved board whose pins have been edited so that they can't hold counts as damaged, and isn't mended.
 - The page from before there were pins forgets them, and what was told, if it saves the board. It refuses the new backups.
 - The page from before there was lunch forgets it if it saves the board, and refuses a backup that has a lunch or another "Lunch by".
-- Room for lunch is made as it is for a pin, so it may leave out a shop that Replan would fit.
+- Room for lunch is made as it is for a pin, or by one shop taking the place of one other. So it may leave out a shop that a longer shuffle, or Replan, would fit. A shop that was left out already, even by an earlier lunch, doesn't take the place of one that was booked.
 - A neighborhood that several shops share keeps its capitals, so they can't be corrected.
 - On a board that was saved with two spacings of a neighborhood, a save that would otherwise change no days doesn't join the single-spaced one if leaving a neighbor behind would make a day too long. A new name mustn't cost anyone a day, so the shop waits, and so does the rest of its import. Importing the neighbors together joins them all. Shops that share a double-spaced name keep it while there's no single-spaced one to join.
 - A browser that's killed can lose its last minute of saves, and one whose data is cleared loses all but the backups that you've downloaded.
@@ -163,7 +164,7 @@ The proofs stop at those values, and at the record that's handed to the browser'
 - A shop joins the single-spaced neighborhood, and an import finds it however that's spaced.
 - "Try to fit them in" finds room, and leaves no shop on a new day while its old one could still hold it.
 - Room is made for a pin, and no shop is left on a new day while its old one could still hold it. The words of a refusal, the day and the row that it names, the notice that a shop was unpinned, and reading and writing "Pinned to".
-- A lunch leaves no shop off its old day while that could still hold it. That it leaves out those that save the least is tested on just one day, and isn't always so ([REVIEWS.md](REVIEWS.md)). The visits keep their order. With no lunch, the older tests' days and figures are as they were.
+- A lunch leaves no shop off its old day while that could still hold it. It leaves out none that would fit in place of one unpinned shop that saves less, which is tested on random crowded boards ([lunch.tests](site/src/rules/lunch.tests)). The visits keep their order. With no lunch, the older tests' days and figures are as they were.
 - Good suggestions are found. They don't run out while a promotion fits as things are, shops that no trade can help hide none, and "See all trades" has something to offer whenever a trade is listed.
 - That each control makes the right change, and what the page draws: the figures, cards, charts, calendar, clock times, and the names of the shops that didn't fit, with the reason. Page tests read those back against answers that were worked out by hand.
 - Downloading and restoring a backup, the reason that's given for a refusal, and that a lost or changed byte doesn't restore as another board.

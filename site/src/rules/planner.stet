@@ -95,9 +95,9 @@ pub fn make_room_for_pins(shops: [Shop], work: WorkWeek, before: [Shop]) -> List
   planner.load.proposal(shops)
 }
 
-// Moves shops off the days that run over, and others only to make room. If a day still runs over,
-// those on it that save the least for each minute are left out.
-pub fn shorten_days(shops: [Shop], work: WorkWeek) -> Calendar {
+// Moves shops off any days that run over, and others only to make room. None is left out that would
+// fit in place of one that saves less. Any time that's left goes to the shops that had no day.
+pub fn refit(shops: [Shop], work: WorkWeek) -> Calendar {
   var planner = Planner(shops, work)
   usual = shops.map(slot_of)
   for at, slot in usual { planner.load.set(at, slot) }
@@ -108,10 +108,17 @@ pub fn shorten_days(shops: [Shop], work: WorkWeek) -> Calendar {
   }
 
   // Those that have just lost their days come before any that had none.
-  taken_off = planner.waiting().filter(at => usual[at] is not none)
-  planner.fit_in(taken_off, tries: max_placements / max(1, shops.size))
-  planner.send_back(usual)
-  planner.fill()
+  had_days = planner.by_merit.filter(at => usual[at] is not none)
+  loop {
+    taken_off = had_days.filter(at => planner.load.slots[at] is none)
+    planner.fit_in(taken_off, tries: max_placements / max(1, shops.size))
+    planner.send_back(usual)
+    if not planner.book_the_best(had_days) { break }
+  }
+
+  had_none = planner.by_merit.filter(at => usual[at] is none)
+  while planner.book_the_best(had_none) {}
+
   Calendar(planner.load.proposal(shops), work)
 }
 
@@ -239,6 +246,35 @@ fn Planner.book_in_turn(edit self, groups: [List<Size>]) {
       if @load.slots[at] is none { @place(at) }
     }
   }
+}
+
+// Places these shops, and lets each that doesn't fit replace the least of them that it can. Returns
+// true if any did, which always saves more in all, and may have left room for another.
+fn Planner.book_the_best(edit self, shops: [Size]) -> Bool {
+  for at in shops {
+    if @load.slots[at] is none { @place(at) }
+  }
+
+  by_worth = shops.sorted_by(at => @worths[at])
+  var has_replaced_any = false
+  for at in reverse by_worth {
+    if @load.slots[at] is none { @place(at) }
+    for lesser in by_worth {
+      if @load.slots[at] is not none or @worths[lesser] >= @worths[at] { break }
+      if @replace(lesser, at) { has_replaced_any = true }
+    }
+  }
+
+  has_replaced_any
+}
+
+// Leaves out a booked shop if that makes room for one that has none, or else changes nothing.
+fn Planner.replace(edit self, booked: Size, at: Size) -> Bool {
+  usual = copy (@load.slots[booked] else return false)
+  @load.set(booked, none)
+  @place(at)
+  if @load.slots[at] is none { @load.set(booked, usual) }
+  @load.slots[at] is not none
 }
 
 // Making room can move more shops than it needed to. Each returns to its usual slot if that has

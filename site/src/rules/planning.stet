@@ -153,8 +153,8 @@ pub fn refitted(shops: [Shop], work: WorkWeek) -> List<Shop> {
   claim is_plan(result, work) and differ_only_in_days(result, shops) and pins_hold(result)
   claim if fits(shops, work) { moves_nobody(result, shops) }
 
-  if overlong_day(shops, work) is none { return filled(shops, work) }
-  checked_for_pins(plan_by(shops, work, planner.shorten_days).planned_shops(), shops, work)
+  if overlong_day(shops, work) is none { return filled(shops, work, planner.refit) }
+  checked_for_pins(plan_by(shops, work, planner.refit).planned_shops(), shops, work)
 }
 
 // If the planner has dropped a pinned shop, its plan is turned down.
@@ -210,11 +210,11 @@ pub fn repinned(shops: [Shop], work: WorkWeek) -> List<Shop> {
     proposal = with_room_for_pins(shops, work, before: shops)
   }
 
-  filled(proposal, work)
+  filled(proposal, work, planner.fill)
 }
 
 // Books the shops that have no day wherever there's room, and moves nobody.
-fn filled(shops: [Shop], work: WorkWeek) -> List<Shop> {
+fn filled(shops: [Shop], work: WorkWeek, plan: fn([Shop], WorkWeek) -> Calendar) -> List<Shop> {
   proved require fits(shops, work)
   claim is_plan(result, work) and differ_only_in_days(result, shops)
   claim every at, shop in shops {
@@ -223,7 +223,7 @@ fn filled(shops: [Shop], work: WorkWeek) -> List<Shop> {
     }
   }
 
-  found = plan_by(shops, work, planner.fill).planned_shops()
+  found = plan_by(shops, work, plan).planned_shops()
   if keeps_every_day(found, shops) { found } else { Calendar(shops, work).planned_shops() }
 }
 
