@@ -101,6 +101,8 @@ fn read_units(typed: Str) -> Units? { Units.of(try read_number(typed)) }
 
 fn read_minutes(typed: Str) -> CallMinutes? { CallMinutes.of(try read_number(typed)) }
 
+pub proof fn minutes_read_back(minutes: CallMinutes) { claim read_minutes("{minutes}") == minutes }
+
 // A comma is only taken to mark thousands, so that "1,5" isn't read as 15.
 fn read_number(typed: Str) -> Int? {
   text = unicode.trim(typed)

@@ -2,7 +2,7 @@
 import csv
 import ./cycle { Frequency, Weekday }
 import ./ditto { has_lone_mark, hides_ditto }
-import ./entry { Entry, Field }
+import ./entry { Entry, Field, minutes_read_back }
 import ./pins { PinRefusal }
 import ./shop { Shop, single_spaced }
 import ./slot { Slot, pin_of, slots_in }
@@ -244,12 +244,9 @@ fn read_shop(row: [Text], columns: [Column?], known: Map<Identity, Shop>) -> Sho
     }
   }
 
-  now = entry.to_shop(was?.id else 0)
+  proof if was is some(shop) { minutes_read_back(shop.call_minutes) }
+  entry.to_shop(was?.id else 0)
     else fail Problem { message: Field.all.filter_map(field => entry.problem(field)).join(" ") }
-
-  // The minutes have been written as text, and read back.
-  prove was is none or cells.has(:call_minutes) or now.call_minutes == was?.call_minutes
-  now
 }
 
 fn fill(edit entry: Entry, column: Column, cell: Str) {
