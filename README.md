@@ -9,7 +9,7 @@ A board that ranks shops into weekly, fortnightly and monthly visits, and turns 
 
 ## Using it
 
-It opens on a sample of 200 shops. Add your own one at a time, or import them from a spreadsheet. An import offers to replace the sample, until the board has a shop that you named.
+It opens on a sample of 200 shops. Add your own one at a time, or import them from a spreadsheet. An import offers to replace the sample, unless the board has a shop that you named when it's opened.
 
 - **Board.** Drag a shop to a column, or click its name to change it. Each card draws the shelf over four weeks, in red while it's empty. The suggestions beside the board say what each promotion or demotion would save.
 - **Calendar.** Click a day for its run sheet, search for a shop to see its days, or print all the sheets. It always opens on this cycle, which is the one that has the next working day. "Next cycle" dates the tiles and sheets 28 days later, to print them early. "Shops to tell" lists the shops whose days have changed.
@@ -100,6 +100,24 @@ The brief leaves these open.
 - A neighborhood that several shops share keeps its capitals, so they can't be corrected.
 - On a board that was saved with two spacings of a neighborhood, a save that would otherwise change no days doesn't join the single-spaced one if leaving a neighbor behind would make a day too long. A new name mustn't cost anyone a day, so the shop waits, and so does the rest of its import. Importing the neighbors together joins them all. Shops that share a double-spaced name keep it while there's no single-spaced one to join.
 - A browser that's killed can lose its last minute of saves, and one whose data is cleared loses all but the backups that you've downloaded.
+
+### What can cost a shop, a pin or a day unnoticed
+
+[REVIEWS.md](REVIEWS.md) has an example of each.
+
+- An import that was opened on the sample keeps "Remove the shops on the board first" ticked after another tab has saved your own shops, and removes them. Undo brings them back, until the page is reloaded.
+- Importing with that box ticked forgets what the same shops were told, and any pins and closed days that the file doesn't give. A shop that has lost its visits then isn't among the shops to tell.
+- An older CSV file's blank cells unpin every shop that has been pinned since, and nothing says so.
+- A name that differs by a space or an apostrophe is another shop, and a neighborhood that's respelled in the file is another place. The import adds a second copy of each such shop, without its pin.
+- A shop that a file only demotes can lose all its visits, if another row asks for more time on the same day. It's listed among those that didn't fit, but the import doesn't say so.
+- Choosing days in another column in a shop's form, and then going back to its own, unpins it with no notice.
+- Saving a form brings back a shop that another tab has just deleted, and doesn't say so.
+- A saved board that can't be read gives way to the sample, with a notice, and the first change saves over it. The page offers no way to get it back, except from a backup.
+- A new "A date in week 1" can change the real dates of every visit, even a pinned one, with nobody to tell.
+- Run sheets go by name, so renaming a shop can shift its neighbors' times, with nobody to tell.
+- A deleted shop isn't among the shops to tell, though it still expects its visits. Restoring a backup also restores what was told, so shops go back to their old days with nobody to tell.
+- New hours, even longer ones, and Replan can move most shops for a gain that doesn't show. Nothing asks first, and only "Shops to tell" says how many moved. Taking a lunch off doesn't put the route back either, though Undo does.
+- Printing the Board cuts off some of its cards. The run sheets print whole.
 
 ## The rules
 

@@ -1,5 +1,7 @@
 # Reviews
 
+These describe the page as it was then. Their bugs have since been fixed, except the second review's fourth, which is among README.md's limits.
+
 ## 2027-01-09, after lunch was added
 
 I ran the built page in Chromium. I tried the ticket's times and refusals, lunch at both ends of the day, the print view, odd prices, dates and locales, odd names through a download and an import, damaged backups, full storage, two tabs, Undo, and dragging. I also made 1,106 random changes to 79 crowded boards, and after each one compared every run sheet, the loss, the shops left out and the count to tell with a separate model. No proved rule failed. The slowest step on 2,000 shops was an import, at 14 seconds, with neighborhoods in Cyrillic.
