@@ -178,7 +178,7 @@ The proofs stop at those values, and at the record that's handed to the browser'
 - Days are balanced, and neighbors share them. The planner is a search, and may miss the best plan. On the sample, tests hold its days to within an hour of each other, and its drives to at most 56, where no plan has fewer than 48. Other boards of 200 shops, with 1 to 60 neighborhoods and 4 to 6 working days, are held to an hour too, and to a limit on drives, as is one of 2,000 ([balance.tests](site/src/rules/balance.tests)). So are shops that are imported or ranked together around a few that have days, except for one board whose days are 80 minutes apart even after a replan.
 - Days drift apart between replans. Tests hold them to two hours after many changes, and to three after "See all trades", which can't spend extra drives on evening them out. Replan does that, and moves nobody unless it gains something.
 - The cards' order doesn't affect what a later change or replan does, though it can affect which suggestions are offered. A shop stays on the calendar when it's changed in any way that the other booked shops leave room for. A board that was saved without some of its days opens with those that it showed. Tests make random changes to crowded boards to check these ([changes.tests](site/src/rules/changes.tests)).
-- No shop that a file changes is left out if it would fit without the shops that come after it. A file of any length drops nobody if each of its shops can change places with another of the same length ([imports.tests](site/src/rules/imports.tests)).
+- No shop that a file changes is left out if it would fit without the shops that come after it. A file of any length drops nobody if each of its shops can change places with one that's as long and open all week ([imports.tests](site/src/rules/imports.tests)).
 - A shop joins the single-spaced neighborhood, and an import finds it however that's spaced.
 - "Try to fit them in" finds room, and leaves no shop on a new day while its old one could still hold it.
 - Room is made for a pin, and no shop is left on a new day while its old one could still hold it. The words of a refusal, the day and the row that it names, the notice that a shop was unpinned, and reading and writing "Pinned to".
