@@ -2,7 +2,7 @@ import test_tabs { BrowserTab, css, open_blank_tab, open_tab, role }
 import ./rules/territory { SavedTerritory }
 import ./rules/work_week { WorkWeek }
 import ./views/fixture {
-  choose_backup, columns, download_backup, four_shops, open_with, paste_shops,
+  choose_backup, columns, download_backup, figures, four_shops, open_with, paste_shops,
 }
 import ./views/words
 
@@ -91,11 +91,11 @@ test "all the trades take no more time when shops are waiting for any that's fre
 
 // Expects them to do what the dialog says, and returns the summary's figures before and after.
 fn apply_all_trades(tab: BrowserTab) -> (List<Text>, List<Text>) {
-  before = tab.texts(css(".summary dt + dd"))
+  before = figures(tab)
   tab.click("See all trades")
   promise = tab.texts(css(".all-trades h2"))[0]
   tab.click("Apply them all")
-  after = tab.texts(css(".summary dt + dd"))
+  after = figures(tab)
   (saved, freed) = (dollars(before[0]) - dollars(after[0]), minutes(before[1]) - minutes(after[1]))
   expect saved > 0 and freed >= 0
   time = if freed == 0 { "in the same hours" } else { "and frees {words.duration(freed)}" }
@@ -127,8 +127,7 @@ test "the largest file, at the highest price, is planned, added up and backed up
   tab.click("Import")
 
   // Each of the two days holds one drive and six calls.
-  expect tab.texts(css(".summary dt + dd"))
-    == ["$799,991,992,000,080.00", "14 h 40", "1 h 50", "12 of 2000"]
+  expect figures(tab) == ["$799,991,992,000,080.00", "14 h 40", "1 h 50", "12 of 2000"]
   expect tab.count(css("section.left-out .shop-name")) == 1988
 
   saved = tab.stored(:local, "territory")
@@ -160,11 +159,11 @@ test "the largest file can pin every shop, and they're all to be told" {
   tab.click("Import")
 
   // Each of the eight days has 250 calls and five drives.
-  expect tab.texts(css(".summary dt + dd"))[1..] == ["101 h 20", "12 h 40", "2000 of 2000"]
+  expect figures(tab)[1..] == ["101 h 20", "12 h 40", "2000 of 2000"]
   tab.click(role(:tab, "Calendar"))
   tab.drag(css(".day .shop-name", text: "Shop 0"), css("[data-day='1']"))
   tab.click("Replan")
-  expect tab.texts(css(".summary dt + dd"))[1..] == ["101 h 22", "12 h 45", "2000 of 2000"]
+  expect figures(tab)[1..] == ["101 h 22", "12 h 45", "2000 of 2000"]
   tab.click("2,000 shops to tell")
   tab.click("Download as CSV")
   expect tab.downloads()[0].body.utf8_lossy().lines().size == 2001
@@ -184,7 +183,7 @@ test "the largest file's days make way for the longest lunch" {
   tab.click("Save")
 
   // Each of the 20 days has five hours left, which hold 75 calls.
-  expect tab.texts(css(".summary dt + dd"))[1..] == ["100 h", "5 h", "1500 of 2000"]
+  expect figures(tab)[1..] == ["100 h", "5 h", "1500 of 2000"]
 }
 
 test "random use breaks nothing" {

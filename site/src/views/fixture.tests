@@ -1,8 +1,9 @@
+// The boards that the page's tests start from, and the steps and readings that they share.
 import json
 import test_tabs { BrowserTab, TestFile, css, open_blank_tab, role }
 import time
-import ../rules/cycle { Weekday }
-import ../rules/shop { Shop }
+import ../rules/cycle { Day, Weekday }
+import ../rules/shop { Name, Shop }
 import ../rules/territory { SavedTerritory, Settings }
 import ../rules/work_week { WorkWeek }
 
@@ -71,12 +72,38 @@ pub fn an_hour_on(days: [Weekday]) -> Settings {
   Settings { ..four_shops().settings, work: WorkWeek { days, day_minutes: 60 }, unit_price: 1 }
 }
 
+// An hour holds two of these if they share a drive.
+pub fn weekly(id: Int, name: Name, first_day: Day?, neighborhood: Name = "Harbor") -> Shop {
+  Shop {
+    id,
+    name,
+    neighborhood,
+    weekly_sales: 10,
+    shelf: 40,
+    call_minutes: 20,
+    frequency: :weekly,
+    first_day,
+  }
+}
+
 pub fn open_with(territory: SavedTerritory) -> BrowserTab {
   tab = open_blank_tab()
   tab.store(:local, "territory", json.encode(territory))
   tab.visit("/")
   tab
 }
+
+// The summary's four figures: the loss, the time on the route, the longest day, and the shops on
+// the calendar.
+pub fn figures(tab: BrowserTab) -> List<Text> { tab.texts(css(".summary dt + dd")) }
+
+pub fn lost(tab: BrowserTab) -> Text { figures(tab)[0] }
+
+// The names of the shops that didn't fit.
+pub fn left_out(tab: BrowserTab) -> List<Text> { tab.texts(css("section.left-out .shop-name")) }
+
+// Each line that the open dialog says of the file that it's been given.
+pub fn verdict(tab: BrowserTab) -> List<Text> { tab.texts(css(".verdict p")) }
 
 // The names in each column, from "Not ranked" to "Monthly".
 pub fn columns(tab: BrowserTab) -> List<Text> {

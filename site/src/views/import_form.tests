@@ -1,7 +1,7 @@
 import test_tabs { BrowserTab, css, open_tab }
 import ../rules/work_week { WorkWeek }
 import ../rules/territory { SavedTerritory, Settings }
-import ./fixture { card, columns, four_shops, open_with, paste_shops }
+import ./fixture { card, columns, four_shops, open_with, paste_shops, verdict }
 
 with test_tabs
 
@@ -65,8 +65,6 @@ fn paste_on_empty_board(text: Str) -> BrowserTab {
   paste_shops(tab, text)
   tab
 }
-
-fn verdict(tab: BrowserTab) -> List<Text> { tab.texts(css(".verdict p")) }
 
 fn closed_days(tab: BrowserTab) -> List<Text> {
   tab.click(card(1, ".shop-name"))

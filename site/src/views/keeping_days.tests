@@ -2,7 +2,9 @@
 import test_tabs { BrowserTab, css, open_blank_tab, open_tab, role }
 import ../rules/shop { Shop }
 import ../rules/territory { SavedTerritory }
-import ./fixture { an_hour_on, card, columns, open_with, paste_shops, to_tell }
+import ./fixture {
+  an_hour_on, card, columns, figures, left_out, lost, open_with, paste_shops, to_tell, weekly,
+}
 
 with test_tabs
 
@@ -48,12 +50,8 @@ fn run_sheets(tab: BrowserTab, part: Str = "") -> List<Text> {
 // The visits in order, the shops that didn't fit, and the loss.
 fn plan(tab: BrowserTab) -> Text {
   visits = run_sheets(tab, part: ".shop-name")
-  "{visits.join(" ")}; not {left_out(tab).join(" ")}; {figures(tab)[0]}"
+  "{visits.join(" ")}; not {left_out(tab).join(" ")}; {lost(tab)}"
 }
-
-fn left_out(tab: BrowserTab) -> List<Text> { tab.texts(css("section.left-out .shop-name")) }
-
-fn figures(tab: BrowserTab) -> List<Text> { tab.texts(css(".summary dt + dd")) }
 
 fn rename(tab: BrowserTab, id: Int, name: Str) {
   tab.click(card(id, ".shop-name"))
@@ -138,17 +136,7 @@ const booked_nobody = "No room was found, so nothing has changed. Replan, on the
 
 // A day holds one of them. Anna has the Mondays, and Bo has no day.
 fn anna_and_bo() -> SavedTerritory {
-  anna = Shop {
-    id: 1,
-    name: "Anna",
-    neighborhood: "Harbor",
-    weekly_sales: 10,
-    shelf: 40,
-    call_minutes: 40,
-    frequency: :weekly,
-    first_day: 0,
-  }
-
+  anna = Shop { ..weekly(1, "Anna", 0), call_minutes: 40 }
   bo = Shop {
     ..anna,
     id: 2,
@@ -164,7 +152,7 @@ fn anna_and_bo() -> SavedTerritory {
 
 // What Anna's and Bo's cards say of their days, and the loss.
 fn both_days(tab: BrowserTab) -> List<Text> {
-  tab.texts(card(1, ".when")) + tab.texts(card(2, ".when")) + [figures(tab)[0]]
+  tab.texts(card(1, ".when")) + tab.texts(card(2, ".when")) + [lost(tab)]
 }
 
 test "trying to fit a shop in doesn't drop one that saves less, though a replan does" {
@@ -177,7 +165,7 @@ test "trying to fit a shop in doesn't drop one that saves less, though a replan 
 
   tab.click(role(:tab, "Calendar"))
   tab.click("Replan")
-  expect left_out(tab) == ["Anna"] and figures(tab)[0] == "$40"
+  expect left_out(tab) == ["Anna"] and lost(tab) == "$40"
 }
 
 test "trying to fit a shop in gives another a new day, and says so" {

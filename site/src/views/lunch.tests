@@ -1,6 +1,6 @@
 // Setting a lunch, and what the page then shows.
 import test_tabs { BrowserTab, css, open_blank_tab, open_tab, role }
-import ./fixture { choose_backup, download_backup, to_tell }
+import ./fixture { choose_backup, download_backup, figures, to_tell }
 
 with test_tabs
 
@@ -63,7 +63,7 @@ test "an old board has no lunch, and one that's set delays the sheets but isn't 
   set_lunch(tab, "30", "12:30")
   expect monday(tab) == before_dee
   expect tab.texts(css("[data-day='0'] .length")) == ["4 h 55"]
-  expect tab.texts(css(".summary dt + dd"))[1..3] == ["19 h 40", "4 h 55"]
+  expect figures(tab)[1..3] == ["19 h 40", "4 h 55"]
   expect tab.count(css(".bar .lunch")) == 4 and tab.count(css(".bar .drive")) == 8
   tab.click(css("[data-day='1']"))
   expect rows_in(tab, ".day") == "There are no visits on this day."
@@ -182,7 +182,7 @@ test "the sample has time for lunch on every day, with nobody to tell" {
   set_time_limit(120s)
   tab = open_tab("/")
   set_lunch(tab, "30", "12:30")
-  expect tab.texts(css(".summary dt + dd"))[..2] == ["$7,248", "139 h 35"]
+  expect figures(tab)[..2] == ["$7,248", "139 h 35"]
   expect to_tell(tab).is_empty()
   tab.click(role(:tab, "Calendar"))
   tab.set_printing(true)

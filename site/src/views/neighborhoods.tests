@@ -2,25 +2,11 @@
 import test_tabs { BrowserTab, css, role }
 import ../rules/shop { Shop }
 import ../rules/territory { SavedTerritory }
-import ./fixture { an_hour_on, card, open_with, paste_shops }
+import ./fixture { an_hour_on, card, open_with, paste_shops, weekly }
 
 with test_tabs
 
 const headings = "Name,Area,Sales,Shelf,Minutes,Visits"
-
-// An hour holds two of these if they share a drive.
-fn weekly(id: Int, name: Str, neighborhood: Str, first_day: Int?) -> Shop {
-  Shop {
-    id,
-    name,
-    neighborhood,
-    weekly_sales: 10,
-    shelf: 40,
-    call_minutes: 20,
-    frequency: :weekly,
-    first_day,
-  }
-}
 
 fn open_mondays(shops: [Shop]) -> BrowserTab {
   open_with(SavedTerritory { shops, settings: an_hour_on([:monday]), next_id: shops.size + 1 })
@@ -48,7 +34,10 @@ test "an import with a double space makes one neighborhood, and finds the shop t
 }
 
 test "a board that has both spellings opens as it was, and a shop joins when it's next saved" {
-  tab = open_mondays([weekly(1, "Bo", "Old  Town", none), weekly(2, "Anna", "Old Town", 0)])
+  tab = open_mondays([
+    weekly(1, "Bo", none, neighborhood: "Old  Town"),
+    weekly(2, "Anna", 0, neighborhood: "Old Town"),
+  ])
   tab.click(card(2, ".shop-name"))
   tab.click("Save")
   expect spellings(tab) == ["Old  Town", "Old Town"] and days(tab) == ["Doesn't fit", "Every Mon"]
@@ -65,7 +54,7 @@ test "a board that has both spellings opens as it was, and a shop joins when it'
 }
 
 test "the form offers the neighborhood that's typed with a double space, and saves it with one" {
-  tab = open_mondays([weekly(1, "Anna", "Old Town", 0)])
+  tab = open_mondays([weekly(1, "Anna", 0, neighborhood: "Old Town")])
   tab.click(card(1, ".shop-name"))
   tab.type("Neighborhood", "Old  T")
   expect tab.texts(css("[role=listbox] [role=option]")) == ["Old Town"]
@@ -75,7 +64,10 @@ test "the form offers the neighborhood that's typed with a double space, and sav
 }
 
 test "a shop doesn't leave its neighbors behind on a board that only has the double space" {
-  tab = open_mondays([weekly(1, "Anna", "Old  Town", 0), weekly(2, "Bo", "Old  Town", none)])
+  tab = open_mondays([
+    weekly(1, "Anna", 0, neighborhood: "Old  Town"),
+    weekly(2, "Bo", none, neighborhood: "Old  Town"),
+  ])
   tab.click(card(1, ".shop-name"))
   tab.type("Name", "Anne")
   tab.click("Save")
@@ -84,9 +76,9 @@ test "a shop doesn't leave its neighbors behind on a board that only has the dou
 
 test "a shop waits to join if its day has no time for a second drive, and an import joins them all" {
   tab = open_mondays([
-    weekly(1, "Anna", "Old  Town", 0),
-    weekly(2, "Bo", "Old  Town", 0),
-    weekly(3, "Cy", "Old Town", none),
+    weekly(1, "Anna", 0, neighborhood: "Old  Town"),
+    weekly(2, "Bo", 0, neighborhood: "Old  Town"),
+    weekly(3, "Cy", none, neighborhood: "Old Town"),
   ])
   tab.click(card(1, ".shop-name"))
   tab.type("Name", "Anne")
@@ -102,7 +94,10 @@ test "a shop waits to join if its day has no time for a second drive, and an imp
 }
 
 test "of a shop that's on the board in both spellings, the single-spaced one is updated" {
-  shops = [weekly(1, "Anna", "Old Town", 0), weekly(2, "Anna", "Old  Town", none)]
+  shops = [
+    weekly(1, "Anna", 0, neighborhood: "Old Town"),
+    weekly(2, "Anna", none, neighborhood: "Old  Town"),
+  ]
   tab = open_mondays(each(shops[..], shops.reversed()[..]))
   paste_shops(tab, "Name,Area,Sales,Shelf\nAnna,Old  Town,42,40")
   tab.click("Import")

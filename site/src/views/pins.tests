@@ -1,27 +1,15 @@
-// The ticket's cases for pins. A day holds two shops, unless a test says otherwise.
+// Pinning shops by the form, by a drag and by a file, and what a pin then holds against. A day
+// holds two shops, unless a test says otherwise.
 import json
 import test_tabs { BrowserTab, css, open_blank_tab, open_tab, role, wait }
-import ../rules/cycle { Day }
-import ../rules/shop { Name, Shop, single_spaced }
+import ../rules/shop { Shop, single_spaced }
 import ../rules/territory { SavedTerritory }
 import ./fixture {
-  an_hour_on, card, choose_backup, download_backup, drag_to, open_with, paste_shops, to_tell,
+  an_hour_on, card, choose_backup, download_backup, drag_to, figures, lost, open_with, paste_shops,
+  to_tell, weekly,
 }
 
 with test_tabs
-
-fn weekly(id: Int, name: Name, first_day: Day?) -> Shop {
-  Shop {
-    id,
-    name,
-    neighborhood: "Harbor",
-    weekly_sales: 10,
-    shelf: 40,
-    call_minutes: 20,
-    frequency: :weekly,
-    first_day,
-  }
-}
 
 fn the_three() -> List<Shop> {
   [weekly(1, "Anna", 0), weekly(2, "Bo", 0), weekly(3, "Cy", 1)]
@@ -60,8 +48,6 @@ fn run_sheet(tab: BrowserTab, day: Int) -> List<Text> {
   tab.click(css("[data-day='{day}']"))
   tab.texts(css(".day .run-sheet > p, .day .shop-name"))
 }
-
-fn lost(tab: BrowserTab) -> Text { tab.texts(css(".summary dt + dd"))[0] }
 
 fn expect_anna_on_tuesdays(tab: BrowserTab) {
   expect days(tab) == ["Every Tue*", "Every Mon", "Every Tue"]
@@ -436,7 +422,7 @@ test "two pins on the sample hold through all the trades, a replan and short day
     tab.press_in(css(".shop-card .shop-name", text: name), "enter")
     tab.type("Pinned to", to)
     tab.click("Save")
-    expect tab.texts(css(".summary dt + dd"))[1..3] == ["140 h 55", "7 h 40"]
+    expect figures(tab)[1..3] == ["140 h 55", "7 h 40"]
   }
 
   expect to_tell(tab).map(row => row.contains("Santos Kiosk")) == [true]

@@ -1,10 +1,10 @@
 import test_tabs { BrowserTab, css, open_tab, role }
 import ../rules/territory { SavedTerritory, Territory }
-import ./fixture { an_hour_on, choose_backup, columns, download_backup, four_shops, open_with }
+import ./fixture {
+  an_hour_on, choose_backup, columns, download_backup, four_shops, open_with, verdict,
+}
 
 with test_tabs
-
-fn verdict(tab: BrowserTab) -> Text { tab.texts(css(".verdict p"))[0] }
 
 // The cards in order, the figures, the shops that didn't fit, the run sheets and the settings.
 fn everything(tab: BrowserTab) -> List<Text> {
@@ -43,7 +43,7 @@ test "a backup gives another browser the same board, until it's undone" {
   (ours, plain) = (everything(first), everything(second))
   expect ours != plain
   choose_backup(second, file.body)
-  expect verdict(second) == "Replace 200 shops with 200 from the backup?"
+  expect verdict(second)[0] == "Replace 200 shops with 200 from the backup?"
   second.click("Restore")
   expect everything(second) == ours
   if each("reload", "undo") == "reload" {
@@ -62,7 +62,7 @@ test "an empty board can be restored to, and isn't until the question is answere
   saved = first.stored(:local, "territory")
   tab = open_with(SavedTerritory { settings: an_hour_on([:friday]) })
   choose_backup(tab, file.body)
-  expect verdict(tab) == "Replace 0 shops with 4 from the backup?"
+  expect verdict(tab)[0] == "Replace 0 shops with 4 from the backup?"
   tab.click("Cancel")
   expect tab.is_visible("Which shops are on the route?") and tab.is_disabled("Undo")
 
@@ -94,7 +94,7 @@ test "a file that isn't a sound backup is refused with the reason, and nothing c
   expect not tab.is_disabled("Restore")
   tab.add_file("other", "text/plain", body)
   tab.drop_files(css(".drop-zone"), ["other"])
-  expect verdict(tab) == reason and tab.is_disabled("Restore")
+  expect verdict(tab)[0] == reason and tab.is_disabled("Restore")
   tab.click("Cancel")
   expect tab.stored(:local, "territory") == saved and tab.is_disabled("Undo")
 }

@@ -1,5 +1,5 @@
 import test_tabs { BrowserTab, css, role }
-import ./fixture { card, four_shops, open_with }
+import ./fixture { card, figures, four_shops, open_with }
 
 with test_tabs
 
@@ -36,7 +36,7 @@ test "prices, drives, times and dates reach the figures and the calendar" {
   tab.type("Minutes a drive", "5")
   tab.type("A date in week 1", "2027-02-17")
   tab.click("Save")
-  expect tab.texts(css(".summary dt + dd"))[..2] == ["€166.05", "2 h 55"]
+  expect figures(tab)[..2] == ["€166.05", "2 h 55"]
   tab.click(role(:tab, "Calendar"))
   expect tab.texts(css(".day h2, .day p")) == ["Monday, week 3 Mar 1", "2 visits, 7:30 to 8:15"]
 }

@@ -1,5 +1,5 @@
 import test_tabs { css, open_tab }
-import ./fixture { card, columns, four_shops, open_with, paste_shops }
+import ./fixture { card, columns, figures, four_shops, open_with, paste_shops }
 
 with test_tabs
 
@@ -14,9 +14,9 @@ test "a suggestion says what it saves, and applying it saves just that" {
 
   tab.click("Apply: Alba, Bruno")
   expect columns(tab) == ["Dara", "Alba", "Bruno", "Cleo"]
-  expect tab.texts(css(".summary dt + dd"))[..2] == ["$205", "4 h 10"]
+  expect figures(tab)[..2] == ["$205", "4 h 10"]
   tab.click("Apply: Cleo")
-  expect tab.texts(css(".summary dt + dd"))[..2] == ["$160", "5 h"]
+  expect figures(tab)[..2] == ["$160", "5 h"]
   expect tab.count(css(".nothing")) == 1
 }
 

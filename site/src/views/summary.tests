@@ -1,5 +1,5 @@
 import test_tabs { css, open_tab, role }
-import ./fixture { card, four_shops, open_with }
+import ./fixture { card, four_shops, left_out, open_with }
 
 with test_tabs
 
@@ -54,7 +54,7 @@ test "a replan moves other shops to fit one in, and so does trying to" {
   territory.shops[0].closed = [:tuesday]
   territory.shops[1].first_day = 1
   tab = open_with(territory)
-  expect tab.texts(css("section.left-out .shop-name")) == ["Cleo"]
+  expect left_out(tab) == ["Cleo"]
   (button, report) = each(
     ("Replan", "Changed the days of 2 shops."),
     ("Try to fit them in", "Booked 1 shop and moved 1 other."),

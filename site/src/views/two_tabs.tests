@@ -5,7 +5,7 @@ import time
 import ../rules/shop { Shop }
 import ../rules/territory { SavedTerritory, Settings }
 import ../rules/work_week { WorkWeek }
-import ./fixture { card, choose_backup, download_backup, four_shops, open_with, paste_shops }
+import ./fixture { card, choose_backup, download_backup, four_shops, lost, open_with, paste_shops }
 
 with test_tabs
 
@@ -31,7 +31,7 @@ test "saving a price keeps the hours that another tab set meanwhile" {
   other.click("Save")
   tab.type("Price of a unit", "10")
   tab.click("Save")
-  expect other.texts(css(".summary .loss")) == ["$810"] and other.is_visible("of 8 h available")
+  expect lost(other) == "$810" and other.is_visible("of 8 h available")
 }
 
 fn saved_in(tab: BrowserTab) -> SavedTerritory {
