@@ -93,6 +93,13 @@ pub fn open_with(territory: SavedTerritory) -> BrowserTab {
   tab
 }
 
+// The board has no shops. Its day runs from 8:00 to 16:00, a drive takes 20 minutes, and a unit
+// sells for $6.
+pub fn open_empty(days: [Weekday]) -> BrowserTab {
+  settings = Settings { work: WorkWeek { days }, week_one: four_shops().settings.week_one }
+  open_with(SavedTerritory { settings })
+}
+
 // The summary's four figures: the loss, the time on the route, the longest day, and the shops on
 // the calendar.
 pub fn figures(tab: BrowserTab) -> List<Text> { tab.texts(css(".summary dt + dd")) }
@@ -123,6 +130,14 @@ pub fn paste_shops(tab: BrowserTab, text: Str) {
   tab.click("More")
   tab.click("Import shops…")
   tab.paste("Paste cells from a spreadsheet, or drop a CSV file", text)
+}
+
+pub const usual_headings =
+  "Name,Neighborhood,Units sold a week,Shelf space,Minutes a visit,Closed on,Visits"
+
+pub fn import_rows(tab: BrowserTab, rows: [Text], headings: Str = usual_headings) {
+  paste_shops(tab, "{headings}\n{rows.join("\n")}")
+  tab.click("Import")
 }
 
 pub fn download_backup(tab: BrowserTab) -> TestFile {

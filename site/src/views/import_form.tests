@@ -1,7 +1,9 @@
 import test_tabs { BrowserTab, css, open_tab }
 import ../rules/work_week { WorkWeek }
-import ../rules/territory { SavedTerritory, Settings }
-import ./fixture { card, columns, four_shops, open_with, paste_shops, verdict }
+import ./fixture {
+  card, columns, figures, four_shops, import_rows, open_empty, open_with, paste_shops,
+  usual_headings, verdict,
+}
 
 with test_tabs
 
@@ -58,16 +60,13 @@ test "a download can be imported in another browser, where it replaces the sampl
 }
 
 fn paste_on_empty_board(text: Str) -> BrowserTab {
-  tab = open_with(SavedTerritory {
-    settings: Settings { week_one: four_shops().settings.week_one },
-  })
-
+  tab = open_empty(WorkWeek {}.days)
   paste_shops(tab, text)
   tab
 }
 
-fn closed_days(tab: BrowserTab) -> List<Text> {
-  tab.click(card(1, ".shop-name"))
+fn closed_days(tab: BrowserTab, id: Int = 1) -> List<Text> {
+  tab.click(card(id, ".shop-name"))
   days = ["Monday", "Tuesday", "Wednesday", "Thursday", "Friday", "Saturday", "Sunday"]
   days.filter(day => tab.is_checked(day)).map(day => Text(day))
 }
@@ -80,6 +79,33 @@ test "closed days are read under the heading “Closed days”" {
   tab.click("Import")
   expect tab.texts(card(1, ".when")) == ["Every Tue"] and tab.is_visible("4 visits in all")
   expect closed_days(tab) == ["Monday"]
+}
+
+test "a file may have semicolons, other headings, commas in its numbers and any capitals" {
+  tab = open_empty([:monday, :tuesday])
+  import_rows(
+    tab,
+    ["Anna;Harbor;1,000;1,400;Mon/Wed;Fortnightly", "Bo;harbor;7;28;tues;MONTHLY"],
+    headings: "Shop;Area;Sales;Shelf;Closed;Frequency",
+  )
+  expect tab.texts(card(1, "p > *")) == ["Harbor", "Tue, wk 1 & 3"]
+  expect tab.texts(card(2, "p > *")) == ["Harbor", "Mon, wk 1"]
+  expect figures(tab)[..2] == ["$7,200", "1 h 45"]
+  expect closed_days(tab) == ["Monday", "Wednesday"]
+  tab.click("Cancel")
+  expect closed_days(tab, id: 2) == ["Tuesday"]
+}
+
+test "the first five bad rows are named, and the rest are counted" {
+  minutes = ["0", "481", "1.5", "-1", "x", "0", "0"]
+  rows = List.filled_by(7, at => "S0{at + 1},Town,10,10,{minutes[at]},,weekly")
+  tab = open_empty([:monday, :tuesday])
+  paste_shops(tab, "{usual_headings}\n{rows.join("\n")}")
+  named = List.filled_by(
+    5,
+    at => "Row {at + 2}: A visit must take a whole number of minutes from 1 to 480.",
+  )
+  expect verdict(tab) == named + ["…and 2 more."] and tab.is_disabled("Import")
 }
 
 test "columns that will be skipped are named, and don't stop the import" {
@@ -175,8 +201,7 @@ test "cells that are properly quoted are imported, and so is their download" {
 const every_heading = "Name,Neighborhood,Units sold a week,Shelf space,Minutes a visit,Closed on,Visits,Never suggest,Pinned to"
 
 fn open_with_dee() -> BrowserTab {
-  work = WorkWeek { days: [:monday, :tuesday] }
-  tab = open_with(SavedTerritory { settings: Settings { ..four_shops().settings, work } })
+  tab = open_empty([:monday, :tuesday])
   paste_shops(tab, "{every_heading}\nDee,Hill,10,10,45,Tue,Weekly,yes,Every Mon")
   tab.click("Import")
   tab

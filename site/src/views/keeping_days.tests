@@ -3,7 +3,8 @@ import test_tabs { BrowserTab, css, open_blank_tab, open_tab, role }
 import ../rules/shop { Shop }
 import ../rules/territory { SavedTerritory }
 import ./fixture {
-  an_hour_on, card, columns, figures, left_out, lost, open_with, paste_shops, to_tell, weekly,
+  an_hour_on, card, columns, figures, import_rows, left_out, lost, open_empty, open_with,
+  paste_shops, to_tell, weekly,
 }
 
 with test_tabs
@@ -166,6 +167,21 @@ test "trying to fit a shop in doesn't drop one that saves less, though a replan 
   tab.click(role(:tab, "Calendar"))
   tab.click("Replan")
   expect left_out(tab) == ["Anna"] and lost(tab) == "$40"
+}
+
+test "a shop that a file changes is booked before a new one that saves more, until a replan" {
+  tab = open_empty([:monday])
+  import_rows(tab, ["Ace,Town,100,100,200,,weekly", "Bo,Town,1,1,300,,weekly"])
+  expect left_out(tab) == ["Bo"]
+  import_rows(tab, ["Bo,Town,1,1,250,,weekly", "Cy,Town,1000,1000,250,,weekly"])
+  expect left_out(tab) == ["Cy"] and lost(tab) == "$24,000"
+
+  saved = tab.stored(:local, "territory")
+  tab.click("Try to fit them in")
+  expect tab.is_visible(booked_nobody) and tab.stored(:local, "territory") == saved
+  tab.click(role(:tab, "Calendar"))
+  tab.click("Replan")
+  expect left_out(tab) == ["Bo"] and lost(tab) == "$24"
 }
 
 test "trying to fit a shop in gives another a new day, and says so" {

@@ -1,6 +1,6 @@
 // Setting a lunch, and what the page then shows.
 import test_tabs { BrowserTab, css, open_blank_tab, open_tab, role }
-import ./fixture { choose_backup, download_backup, figures, to_tell }
+import ./fixture { choose_backup, download_backup, figures, left_out, lost, to_tell }
 
 with test_tabs
 
@@ -193,4 +193,14 @@ test "the sample has time for lunch on every day, with nobody to tell" {
     hours = tab.texts(css("{sheet} p"))[0]
     expect hours.ends_with("to 15:25") or hours.ends_with("to 15:30")
   }
+}
+
+test "a long lunch moves few of the sample's shops, and a replan moves more to lose less" {
+  set_time_limit(120s)
+  tab = open_tab("/")
+  tab.click(role(:tab, "Calendar"))
+  set_lunch(tab, "75", "12:30")
+  expect left_out(tab).size == 10 and lost(tab) == "$9,660" and tab.is_visible("15 shops to tell")
+  tab.click("Replan")
+  expect left_out(tab).size == 14 and lost(tab) == "$9,372" and tab.is_visible("56 shops to tell")
 }

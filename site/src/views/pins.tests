@@ -5,8 +5,8 @@ import test_tabs { BrowserTab, css, open_blank_tab, open_tab, role, wait }
 import ../rules/shop { Shop, single_spaced }
 import ../rules/territory { SavedTerritory }
 import ./fixture {
-  an_hour_on, card, choose_backup, download_backup, drag_to, figures, lost, open_with, paste_shops,
-  to_tell, weekly,
+  an_hour_on, card, choose_backup, download_backup, drag_to, figures, import_rows, lost, open_empty,
+  open_with, paste_shops, to_tell, usual_headings, weekly,
 }
 
 with test_tabs
@@ -375,6 +375,21 @@ test "an import that changes columns says which shops it has unpinned" {
   tab.click("Import")
   expect tab.is_visible("2 shops were unpinned, since their columns changed: Bo, Cy.")
   expect tab.texts(css(".shop-card:has(.pin) .shop-name")) == ["Anna"]
+}
+
+test "an import that unpins more than ten shops names ten of them" {
+  names = List.filled_by(11, at => "S{(at + 1).zero_pad(2)}")
+  tab = open_empty([:monday, :tuesday])
+  import_rows(
+    tab,
+    names.map(name => "{name},Town,10,10,15,,weekly,,Every Mon"),
+    headings: "{usual_headings},Never suggest,Pinned to",
+  )
+  import_rows(tab, names.map(name => "{name},Town,10,10,15,,monthly"))
+  expect tab.is_visible(
+    "11 shops were unpinned, since their columns changed: S01, S02, S03, S04, S05, S06, S07, S08, S09, S10, …"
+  )
+  expect lost(tab) == "$1,980"
 }
 
 // Each ranked shop's days, by its name, which is unique in the sample.

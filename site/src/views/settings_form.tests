@@ -1,5 +1,5 @@
 import test_tabs { BrowserTab, css, role }
-import ./fixture { card, figures, four_shops, open_with }
+import ./fixture { card, figures, four_shops, open_empty, open_with }
 
 with test_tabs
 
@@ -60,4 +60,21 @@ test "settings that make no sense aren't saved" {
   expect tab.is_visible("Choose at least one working day.")
   tab.click("Cancel")
   expect tab.is_disabled("Undo")
+}
+
+test "a field that's left blank is asked for, and nothing is saved" {
+  (field, reason) = each(
+    ("Day starts", "Say when the day starts."),
+    ("Day ends", "Say when the day ends."),
+    ("Minutes a drive", "Say how long a drive takes."),
+    ("Price of a unit", "Say what a unit sells for."),
+    ("A date in week 1", "Choose a date in week 1."),
+  )
+  tab = open_empty([:monday, :tuesday])
+  saved = tab.stored(:local, "territory")
+  tab.click("Hours and prices")
+  tab.type(field, "")
+  tab.click("Save")
+  expect tab.texts(css("dialog [role=alert]")) == [reason]
+  expect tab.stored(:local, "territory") == saved
 }

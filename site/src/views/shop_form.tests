@@ -1,5 +1,5 @@
 import test_tabs { BrowserTab, css, role }
-import ./fixture { card, columns, four_shops, open_with }
+import ./fixture { card, columns, four_shops, open_empty, open_with }
 
 with test_tabs
 
@@ -21,6 +21,21 @@ test "the form compares the columns, and a new shop is planned around its closed
   tab.click("Save")
   expect columns(tab) == ["Dara", "Edda Bruno", "Alba", "Cleo"]
   expect tab.texts(card(5, "p > *")) == ["Harbor", "Every Tue"]
+}
+
+test "the form's advice covers a shop with no sales typed, one that sells nothing and a tiny shelf" {
+  tab = open_empty([:monday, :tuesday])
+  tab.click("Add shop")
+  tab.type("Units the shelf holds", "10")
+  expect tab.is_visible("Enter its sales and shelf space to see what each choice would lose.")
+  tab.type("Units sold a week", "0")
+  expect tab.is_visible("It sells nothing, so its shelf never empties.")
+  tab.type("Units sold a week", "100")
+  expect tab.is_visible(
+    "A full shelf lasts less than a day, so even weekly visits lose sales. It needs more shelf space."
+  )
+  expect tab.texts(css(".frequency .outcome"))
+    == ["$2,400 lost", "$2,160 lost", "$2,280 lost", "$2,340 lost"]
 }
 
 test "mistakes are explained, and nothing is saved until they're mended" {

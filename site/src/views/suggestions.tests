@@ -1,4 +1,4 @@
-import test_tabs { css, open_tab }
+import test_tabs { css, open_tab, role }
 import ./fixture { card, columns, figures, four_shops, open_with, paste_shops }
 
 with test_tabs
@@ -74,4 +74,17 @@ test "the sample's trades are still offered after eight big shops that don't fit
   tab.click("Import")
   tab.click("See all trades")
   expect tab.texts(css(".all-trades h2"))[0].starts_with("Saves $4,")
+}
+
+test "the sample's suggestions, and what all its trades come to" {
+  set_time_limit(120s)
+  tab = open_tab("/")
+  expect tab.texts(css(".suggestion strong"))
+    == [144, 132, 108, 108, 108, 84].map(saved => "Saves ${saved}")
+  tab.click("See all trades")
+  expect tab.is_visible("Saves $4,464 every four weeks, and frees 20 min")
+  tab.click("Apply them all")
+  expect figures(tab)[..2] == ["$2,784", "139 h 15"]
+  tab.click(role(:tab, "Calendar"))
+  expect tab.is_visible("84 shops to tell")
 }
