@@ -7,7 +7,8 @@ import extra/undo { History }
 import widgets/toasts
 import ./rules/card { cards_of }
 import ./rules/pins { names_of, unpinned_by_column }
-import ./rules/territory { SavedTerritory, Settings, Territory }
+import ./rules/settings { Settings }
+import ./rules/territory { SavedTerritory, Territory }
 
 const unpinned_names_shown = 10
 

@@ -1,6 +1,6 @@
 import time
 import ./helpers { ShopSketch, WeekSketch, shop_in, shops_from, work_from }
-import ./territory { Settings }
+import ./settings { Settings }
 
 fn opened(board: SavedTerritory) -> Territory {
   Territory.open(board) else panic("it isn't damaged")

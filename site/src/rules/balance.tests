@@ -5,8 +5,9 @@ import time
 import ./calendar { Calendar }
 import ./cycle { Weekday }
 import ./helpers { day_lengths, drives, shop_in, spread }
+import ./settings { Settings }
 import ./shop { Shop }
-import ./territory { SavedTerritory, Settings, Territory }
+import ./territory { SavedTerritory, Territory }
 import ./trades
 import ./work_week { WorkWeek }
 

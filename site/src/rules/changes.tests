@@ -5,10 +5,11 @@ import time
 import ./calendar { Calendar }
 import ./cycle { Day, Frequency }
 import ./helpers { ShopSketch, shops_from, visit_days }
+import ./settings { Settings }
 import ./shop { Name, Shop, Units, single_spaced }
 import ./slot { Slot }
 import ./spreadsheet
-import ./territory { SavedTerritory, Settings, Territory }
+import ./territory { SavedTerritory, Territory }
 import ./trades
 import ./work_week { WorkWeek }
 

@@ -1,9 +1,10 @@
 import time
 import ./calendar { Calendar }
 import ./cycle { Day, Frequency, Weekday }
+import ./settings { Settings }
 import ./shop { CallMinutes, Shop }
 import ./spreadsheet
-import ./territory { SavedTerritory, Settings, Territory }
+import ./territory { SavedTerritory, Territory }
 import ./work_week { DayMinutes, WorkWeek }
 
 // A shop that sells 10 units a week from a shelf of 10, so it needs weekly visits.
@@ -92,10 +93,10 @@ pub fn work_from(sketch: WeekSketch) -> WorkWeek {
 
 pub const mondays_and_tuesdays = WorkWeek { days: [:monday, :tuesday] }
 
+pub fn date(text: Str) -> time.Date { time.Date.parse(text) else panic("that's a date") }
+
 // The day starts at 8:00, lunch is by 12:30, and a unit costs $6.
-fn usual_settings(work: WorkWeek) -> Settings {
-  Settings { work, week_one: time.Date.parse("2027-03-01") else panic("that's a date") }
-}
+fn usual_settings(work: WorkWeek) -> Settings { Settings { work, week_one: date("2027-03-01") } }
 
 pub fn empty_board(work: WorkWeek) -> Territory {
   Territory.open(SavedTerritory { settings: usual_settings(work) }) else panic("it isn't damaged")

@@ -1,7 +1,8 @@
 import time
 import ./cycle { Frequency, Weekday }
 import ./helpers { shop_in }
-import ./territory { SavedTerritory, Settings, Territory }
+import ./settings { Settings }
+import ./territory { SavedTerritory, Territory }
 import ./trades
 
 // A day holds a drive and two calls of 20 minutes.

@@ -3,8 +3,9 @@ import ./calendar { Calendar, time_taken }
 import ./cycle { Day, weekday_of }
 import ./itinerary { calls_are_in_order, calls_in, drive_to, legs_of, with_lunch }
 import ./plan { a_plan_is_one_in_any_order }
+import ./settings { Settings, usual_lunch_by }
 import ./shop { Shop }
-import ./territory { Settings, Territory, usual_lunch_by }
+import ./territory { Territory }
 import ./work_week { WorkWeek }
 
 spec fn stops_on(calendar: Calendar, at: Int, day: Int) -> Int {

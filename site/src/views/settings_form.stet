@@ -2,7 +2,7 @@
 import time { TimeOfDay }
 import widgets/dialog
 import ../rules/merge { merged, merged_days }
-import ../rules/territory { ClockMinute, Price, Settings, usual_lunch_by }
+import ../rules/settings { ClockMinute, Price, Settings, usual_lunch_by }
 import ../rules/work_week { DayMinutes, DriveMinutes, LunchMinutes, WorkWeek }
 import ../state
 import ./parts { DayPicker }

@@ -1,7 +1,7 @@
 // How times and money are written on the page, and how a search finds a shop.
 import text_search
+import ../rules/settings { Settings }
 import ../rules/shop { Shop }
-import ../rules/territory { Settings }
 
 pub fn duration(minutes: Int) -> Text {
   (hours, rest) = (minutes / 60, minutes % 60)
