@@ -1,5 +1,5 @@
 import test_tabs { BrowserTab, css, open_blank_tab, open_tab, role }
-import ./rules/territory { SavedTerritory }
+import ./rules/saved_territory { SavedTerritory }
 import ./rules/work_week { WorkWeek }
 import ./views/fixture {
   choose_backup, columns, download_backup, figures, four_shops, open_with, paste_shops,

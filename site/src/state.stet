@@ -7,8 +7,9 @@ import extra/undo { History }
 import widgets/toasts
 import ./rules/card { cards_of }
 import ./rules/pins { names_of, unpinned_by_column }
+import ./rules/saved_territory { SavedTerritory }
 import ./rules/settings { Settings }
-import ./rules/territory { SavedTerritory, Territory }
+import ./rules/territory { Territory }
 
 const unpinned_names_shown = 10
 

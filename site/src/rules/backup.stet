@@ -3,8 +3,9 @@
 import crc
 import json { Json }
 import ./cycle { Day, weekday_of }
+import ./saved_territory { SavedTerritory }
 import ./shop { Shop }
-import ./territory { SavedTerritory, Territory }
+import ./territory { Territory }
 import ./work_week { WorkWeek }
 
 const title = "Shop Rounds backup"

@@ -5,9 +5,10 @@ import time
 import ./calendar { Calendar }
 import ./cycle { Weekday }
 import ./helpers { day_lengths, drives, shop_in, spread }
+import ./saved_territory { SavedTerritory }
 import ./settings { Settings }
 import ./shop { Shop }
-import ./territory { SavedTerritory, Territory }
+import ./territory { Territory }
 import ./trades
 import ./work_week { WorkWeek }
 

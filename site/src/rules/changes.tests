@@ -5,11 +5,12 @@ import time
 import ./calendar { Calendar }
 import ./cycle { Day, Frequency }
 import ./helpers { ShopSketch, shops_from, visit_days }
+import ./saved_territory { SavedTerritory }
 import ./settings { Settings }
 import ./shop { Name, Shop, Units, single_spaced }
 import ./slot { Slot }
 import ./spreadsheet
-import ./territory { SavedTerritory, Territory }
+import ./territory { Territory }
 import ./trades
 import ./work_week { WorkWeek }
 

@@ -1,10 +1,11 @@
 import time
 import ./calendar { Calendar }
 import ./cycle { Day, Frequency, Weekday }
+import ./saved_territory { SavedTerritory }
 import ./settings { Settings }
 import ./shop { CallMinutes, Shop }
 import ./spreadsheet
-import ./territory { SavedTerritory, Territory }
+import ./territory { Territory }
 import ./work_week { DayMinutes, WorkWeek }
 
 // A shop that sells 10 units a week from a shelf of 10, so it needs weekly visits.

@@ -7,9 +7,10 @@ import ./helpers {
   ShopSketch, WeekSketch, day_lengths, dollars_lost, empty_board, import_rows, mondays_and_tuesdays,
   sample_board, set_work, shop_in, shops_from, work_from,
 }
+import ./saved_territory { SavedTerritory }
 import ./settings { Settings }
 import ./shop { CallMinutes, Shop }
-import ./territory { SavedTerritory, Territory }
+import ./territory { Territory }
 import ./work_week { LunchMinutes, WorkWeek }
 
 const three_days = WorkWeek { days: [:monday, :tuesday, :wednesday], day_minutes: 120 }

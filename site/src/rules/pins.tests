@@ -1,8 +1,9 @@
 import time
 import ./cycle { Frequency, Weekday }
 import ./helpers { shop_in }
+import ./saved_territory { SavedTerritory }
 import ./settings { Settings }
-import ./territory { SavedTerritory, Territory }
+import ./territory { Territory }
 import ./trades
 
 // A day holds a drive and two calls of 20 minutes.

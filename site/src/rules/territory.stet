@@ -1,6 +1,5 @@
 // All that's saved, and each change that the supervisor can make to it. A change that affects the
 // calendar also brings the plan up to date.
-import json { Json }
 import unicode
 import ./calendar { Calendar }
 import ./cycle { Day, Frequency }
@@ -9,8 +8,8 @@ import ./plan {
   asking_no_more_still_fits, fits, is_due_on, is_plan, ranked_in,
 }
 import ./pins {
-  check_hours, check_pinned_days, misplaced, on_their_pins, overlong_day, pins_are_allowed,
-  pins_fit, pins_hold, pins_that_hold_fit_alone,
+  check_hours, check_pinned_days, on_their_pins, pins_are_allowed, pins_fit, pins_hold,
+  pins_that_hold_fit_alone,
 }
 import ./planning {
   all_ask_the_same, asks_the_same, books_somebody, corrected, corrects, have_allowed_days,
@@ -18,6 +17,7 @@ import ./planning {
   has_same_days, is_spelled_one_way, only_corrects, refitted, repaired, replanned,
 }
 import ./sample
+import ./saved_territory { SavedTerritory, have_own_ids, is_sound }
 import ./settings { Settings }
 import ./shop { Name, Shop, is_single_spaced, place_key }
 import ./slot { slot_with }
@@ -106,58 +106,6 @@ spec fn fits_as_things_are(shop: Shop, territory: Territory) -> Bool {
     and work.can_start(shop, first)
     and territory.shops.any(was => was.id == shop.id)
     and fits(with_pinned(shop, territory.shops), work)
-}
-
-spec fn have_own_ids(shops: [Shop], next_id: Int) -> Bool {
-  shops.all_distinct(shop => shop.id) and every shop in shops { shop.id < next_id }
-}
-
-// A territory as it's written in the browser's storage. Its days may be missing, or impossible.
-pub data SavedTerritory {
-  shops: List<Shop> = [],
-  settings: Settings,
-  next_id: Int = 1,
-  is_sample: Bool = false,
-  // An older page's board has none, and its shops count as told. A none isn't written, so such a
-  // backup keeps its checksum.
-  told: List<Told>? = none,
-}
-
-pub SavedTerritory is Json
-
-spec fn is_sound(saved: SavedTerritory) -> Bool {
-  (shops, work) = (saved.shops, saved.settings.work)
-  have_own_ids(shops, saved.next_id)
-    and (if saved.told is some(told) {
-      every it in told { it.id < saved.next_id }
-    })
-    and if shops.any(shop => shop.is_pinned()) {
-      pins_hold(shops) and pins_are_allowed(shops, work) and fits(shops, work)
-    }
-}
-
-// Returns none for text that's damaged.
-pub fn SavedTerritory.read(text: Str) -> SavedTerritory? {
-  claim if result is some(saved) { is_sound(saved) }
-
-  saved = try json.try_decode<SavedTerritory>(text)
-  if saved.is_damaged() { none } else { saved }
-}
-
-fn SavedTerritory.is_damaged(self) -> Bool {
-  claim result == not is_sound(self)
-
-  Set.of(@shops.map(shop => shop.id)).size != @shops.size
-    or @shops.any(shop => shop.id >= @next_id)
-    or @told is some(told) and told.any(it => it.id >= @next_id)
-    or @shops.any(shop => shop.is_pinned()) and @needs_mending()
-}
-
-// Mending a board's days could break a promise, so that's only done if it has no pins.
-fn SavedTerritory.needs_mending(self) -> Bool {
-  not @shops.all(shop => shop.has_its_pin())
-    or misplaced(@shops, @settings.work) is not none
-    or overlong_day(@shops, @settings.work) is not none
 }
 
 pub fn Territory.saved(self) -> SavedTerritory {

@@ -1,3 +1,4 @@
+import json
 import sim
 import tasks
 import ./helpers { date, mondays_only, shop_in }

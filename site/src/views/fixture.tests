@@ -3,9 +3,9 @@ import json
 import test_tabs { BrowserTab, TestFile, css, open_blank_tab, role }
 import time
 import ../rules/cycle { Day, Weekday }
+import ../rules/saved_territory { SavedTerritory }
 import ../rules/settings { Settings }
 import ../rules/shop { Name, Shop }
-import ../rules/territory { SavedTerritory }
 import ../rules/work_week { WorkWeek }
 
 // Four shops, whose figures are easy to work out by hand. A unit sells for $5, a drive takes 20

@@ -1,7 +1,7 @@
 // A shop that's on the calendar stays there, on boards that have more shops than hours.
 import test_tabs { BrowserTab, css, open_blank_tab, open_tab, role }
+import ../rules/saved_territory { SavedTerritory }
 import ../rules/shop { Shop }
-import ../rules/territory { SavedTerritory }
 import ./fixture {
   an_hour_on, card, columns, figures, import_rows, left_out, lost, open_empty, open_with,
   paste_shops, to_tell, weekly,

@@ -1,7 +1,7 @@
 // However many spaces are typed in a neighborhood, it's one place.
 import test_tabs { BrowserTab, css, role }
+import ../rules/saved_territory { SavedTerritory }
 import ../rules/shop { Shop }
-import ../rules/territory { SavedTerritory }
 import ./fixture { an_hour_on, card, open_with, paste_shops, weekly }
 
 with test_tabs

@@ -2,8 +2,8 @@
 // holds two shops, unless a test says otherwise.
 import json
 import test_tabs { BrowserTab, css, open_blank_tab, open_tab, role, wait }
+import ../rules/saved_territory { SavedTerritory }
 import ../rules/shop { Shop, single_spaced }
-import ../rules/territory { SavedTerritory }
 import ./fixture {
   an_hour_on, card, choose_backup, download_backup, drag_to, figures, import_rows, lost, open_empty,
   open_with, paste_shops, to_tell, usual_headings, weekly,

@@ -1,5 +1,6 @@
 import test_tabs { BrowserTab, css, open_tab, role }
-import ../rules/territory { SavedTerritory, Territory }
+import ../rules/saved_territory { SavedTerritory }
+import ../rules/territory { Territory }
 import ./fixture {
   an_hour_on, choose_backup, columns, download_backup, four_shops, open_with, verdict,
 }

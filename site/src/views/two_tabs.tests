@@ -2,9 +2,9 @@
 import json
 import test_tabs { BrowserTab, css, open_tab, role }
 import time
+import ../rules/saved_territory { SavedTerritory }
 import ../rules/settings { Settings }
 import ../rules/shop { Shop }
-import ../rules/territory { SavedTerritory }
 import ../rules/work_week { WorkWeek }
 import ./fixture { card, choose_backup, download_backup, four_shops, lost, open_with, paste_shops }
 

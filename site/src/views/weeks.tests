@@ -1,5 +1,5 @@
 import test_tabs { BrowserTab, css, role, wait }
-import ../rules/territory { SavedTerritory }
+import ../rules/saved_territory { SavedTerritory }
 import ./fixture { four_shops, open_with }
 
 with test_tabs
