@@ -7,8 +7,9 @@ import ./cycle { Day, Frequency }
 import ./helpers { ShopSketch, shops_from, visit_days }
 import ./saved_territory { SavedTerritory }
 import ./settings { Settings }
-import ./shop { Name, Shop, Units, single_spaced }
+import ./shop { Name, Shop, Units }
 import ./slot { Slot }
+import ./spelling { single_spaced }
 import ./spreadsheet
 import ./territory { Territory }
 import ./trades

@@ -2,8 +2,9 @@
 import unicode
 import ./cycle { Frequency, Weekday }
 import ./merge { merged, merged_days }
-import ./shop { CallMinutes, Name, Shop, Units, single_spaced }
+import ./shop { CallMinutes, Name, Shop, Units }
 import ./slot { Slot, pin_of }
+import ./spelling { single_spaced }
 
 const max_name_length = 80
 

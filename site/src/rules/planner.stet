@@ -3,8 +3,9 @@
 import random { Rng }
 import ./calendar { Calendar }
 import ./planning { corrects }
-import ./shop { Shop, place_key }
+import ./shop { Shop }
 import ./slot { Slot, slot_of }
+import ./spelling { place_key }
 import ./work_week { WorkWeek }
 import ./workload { Workload, overrun_cost, slots_for }
 

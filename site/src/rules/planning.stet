@@ -7,7 +7,8 @@ import ./pins {
   pins_fit, pins_hold,
 }
 import ./planner
-import ./shop { Shop, place_key }
+import ./shop { Shop }
+import ./spelling { is_spelled_one_way, place_key }
 import ./work_week { WorkWeek }
 
 // They're the same shops in the same order.
@@ -29,16 +30,6 @@ pub spec fn drops_nobody(now: [Shop], was: [Shop], work: WorkWeek) -> Bool {
 pub spec fn books_somebody(now: [Shop], was: [Shop]) -> Bool {
   now.size == was.size
     and any at, shop in was { shop.first_day is none and now[at].first_day is not none }
-}
-
-// No neighborhood is spelled in two ways, which the calendar would take for two places.
-pub spec fn is_spelled_one_way(shops: [Shop]) -> Bool {
-  every shop in shops {
-    every other in shops {
-      place_key(shop.neighborhood) != place_key(other.neighborhood)
-        or shop.neighborhood == other.neighborhood
-    }
-  }
 }
 
 // Every shop that had a day has the same one. Nobody else has gained one, unless there were two

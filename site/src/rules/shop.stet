@@ -1,6 +1,5 @@
 // A shop, and the sales that it loses when its shelf runs empty between visits.
 import json { Json }
-import unicode
 import ./cycle { Day, Frequency, Weekday }
 
 pub type Name = Text where it.size > 0
@@ -32,24 +31,6 @@ pub fn Shop.is_pinned(self) -> Bool { @pinned_to is not none }
 pub fn Shop.has_its_pin(self) -> Bool { @pinned_to is none or @first_day == @pinned_to }
 
 pub fn Shop.keeps_its_column(self) -> Bool { @is_locked or @is_pinned() }
-
-// Any run of spaces becomes one, and those at either end go. A tab or a no-break space counts too.
-pub fn single_spaced(text: Str) -> Text {
-  // An import asks this of every pair of shops, and most names have nothing to change.
-  if text.bytes.all(byte => byte is ' '..='~') and not text.contains("  ") { return text.trim() }
-  unicode.words(text).join(" ")
-}
-
-// Only a board that an older page saved has a neighborhood that isn't.
-pub fn is_single_spaced(neighborhood: Str) -> Bool { single_spaced(neighborhood) == neighborhood }
-
-// Two spellings are of one neighborhood if they have the same key. A blank one has none.
-pub fn place_key(neighborhood: Str) -> Name? {
-  Name.of(unicode.name_key(single_spaced(neighborhood)))
-}
-
-expect place_key(" Old Town ") == "old town" and place_key("Old  Town") == "old town"
-expect place_key(" Old \t\u{a0}TOWN") == "old town" and place_key("OldTown") == "oldtown"
 
 // The units that customers ask for in one cycle.
 pub fn Shop.demand(self) -> Int { @weekly_sales * cycle.weeks }

@@ -4,9 +4,9 @@ import ./cycle { Frequency, Weekday }
 import ./ditto { has_lone_mark, hides_ditto }
 import ./entry { Entry, Field, minutes_read_back }
 import ./pins { PinRefusal }
-import ./shop { Shop, single_spaced }
+import ./shop { Shop }
 import ./slot { Slot, pin_of, slots_in }
-import ./territory { Identity, by_identity, identity_of }
+import ./spelling { Identity, by_identity, identity_of, single_spaced }
 
 // The planner is built for one salesperson's shops, and a much longer file would stall the page.
 const max_rows = 2000

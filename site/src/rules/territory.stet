@@ -1,6 +1,5 @@
 // All that's saved, and each change that the supervisor can make to it. A change that affects the
 // calendar also brings the plan up to date.
-import unicode
 import ./calendar { Calendar }
 import ./cycle { Day, Frequency }
 import ./plan {
@@ -12,15 +11,16 @@ import ./pins {
   pins_that_hold_fit_alone,
 }
 import ./planning {
-  all_ask_the_same, asks_the_same, books_somebody, corrected, corrects, have_allowed_days,
-  moves_nobody, repinned, with_room_for_pins, differ_only_in_days, drops_nobody, fitted_in,
-  has_same_days, is_spelled_one_way, only_corrects, refitted, repaired, replanned,
+  all_ask_the_same, asks_the_same, books_somebody, corrected, corrects, differ_only_in_days,
+  drops_nobody, fitted_in, has_same_days, have_allowed_days, moves_nobody, only_corrects, refitted,
+  repaired, repinned, replanned, with_room_for_pins,
 }
 import ./sample
 import ./saved_territory { SavedTerritory, have_own_ids, is_sound }
 import ./settings { Settings }
-import ./shop { Name, Shop, is_single_spaced, place_key }
+import ./shop { Name, Shop }
 import ./slot { slot_with }
+import ./spelling { by_identity, identity_of, is_spelled_one_way, place_key, spelling_of }
 import ./suggestion { Suggestion }
 import ./told { Notice, Told, as_told, is_misinformed, notices_for }
 import ./work_week { WorkWeek }
@@ -201,19 +201,6 @@ pub fn Territory.neighborhoods(self) -> List<Name> {
 // The shop that has this name in this neighborhood, whatever their capitals and its spacing.
 pub fn Territory.namesake(self, shop: Shop) -> Shop? {
   by_identity(@shops).get(identity_of(shop.name, shop.neighborhood))
-}
-
-pub data Identity { name: Text, place: Name? }
-
-pub fn identity_of(name: Str, neighborhood: Str) -> Identity {
-  Identity { name: unicode.name_key(name), place: place_key(neighborhood) }
-}
-
-// An older board may have a shop twice, in two spacings of its neighborhood. The single-spaced one
-// is put in last, so it's the one that's found.
-pub fn by_identity(shops: [Shop]) -> Map<Identity, Shop> {
-  ordered = shops.sorted_by(shop => (is_single_spaced(shop.neighborhood), shop.id))
-  Map.of(ordered, shop => (identity_of(shop.name, shop.neighborhood), shop))
 }
 
 // Replaces the shop that has this id. If there's none, it's added at the top of its column.
@@ -453,62 +440,6 @@ fn replace_shop(edit shops: List<Shop>, shop: Shop) -> Bool {
 
 fn as_new(shop: Shop, id: Int, others: [Shop]) -> Shop {
   Shop { ..shop, id, neighborhood: spelling_of(shop, others), first_day: none }
-}
-
-// "old town" joins "Old Town", or the two would be planned as different places.
-fn spelling_of(shop: Shop, others: [Shop]) -> Name {
-  claim place_key(result) == place_key(shop.neighborhood)
-  claim result == shop.neighborhood
-    or any other in others { other.id != shop.id and other.neighborhood == result }
-  claim if is_spelled_one_way(others) {
-    every other in others {
-      other.id == shop.id
-        or place_key(other.neighborhood) != place_key(result)
-        or other.neighborhood == result
-    }
-  }
-
-  key = place_key(shop.neighborhood)
-  var oddly_spaced = List<Shop>(), was_single_spaced = false
-  for at, other in others {
-    invariant every done in others[..at] {
-      done.id == shop.id
-        or place_key(done.neighborhood) != key
-        or not is_single_spaced(done.neighborhood) and oddly_spaced.has(done)
-    }
-
-    // This step and the two after the loop keep the proof quick.
-    invariant every odd in oddly_spaced {
-      others.has(odd) and odd.id != shop.id and place_key(odd.neighborhood) == key
-    }
-
-    invariant if was_single_spaced {
-      any own in others {
-        place_key(own.neighborhood) == key and is_single_spaced(own.neighborhood)
-      }
-    }
-
-    if place_key(other.neighborhood) != key { continue }
-    if is_single_spaced(other.neighborhood) {
-      if other.id != shop.id { return other.neighborhood }
-      was_single_spaced = true
-    } else if other.id != shop.id {
-      oddly_spaced.push(other)
-    }
-  }
-
-  prove every other in others {
-    other.id == shop.id or place_key(other.neighborhood) != key or oddly_spaced.has(other)
-  }
-
-  prove if was_single_spaced and is_spelled_one_way(others) {
-    every other in others { other.id == shop.id or place_key(other.neighborhood) != key }
-  }
-
-  // An older board's odd spacing only stands while there's no single-spaced spelling to join.
-  if was_single_spaced { return shop.neighborhood }
-  oddly_spaced.min_by(other => (other.neighborhood.size, other.id))?.neighborhood
-    else shop.neighborhood
 }
 
 pub fn Territory.remove_shop(edit self, id: Int) {

@@ -3,7 +3,8 @@
 import json
 import test_tabs { BrowserTab, css, open_blank_tab, open_tab, role, wait }
 import ../rules/saved_territory { SavedTerritory }
-import ../rules/shop { Shop, single_spaced }
+import ../rules/shop { Shop }
+import ../rules/spelling { single_spaced }
 import ./fixture {
   an_hour_on, card, choose_backup, download_backup, drag_to, figures, import_rows, lost, open_empty,
   open_with, paste_shops, to_tell, usual_headings, weekly,

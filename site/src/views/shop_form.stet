@@ -6,8 +6,9 @@ import widgets/dialog
 import widgets/toasts
 import ../rules/cycle { Frequency, weekday_of }
 import ../rules/entry { Entry, Field }
-import ../rules/shop { Shop, single_spaced }
+import ../rules/shop { Shop }
 import ../rules/slot { Slot, slots_in }
+import ../rules/spelling { single_spaced }
 import ../state
 import ./parts { DayPicker, Place, ShelfChart }
 import ./words
