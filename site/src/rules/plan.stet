@@ -36,6 +36,13 @@ pub spec fn fits(shops: [Shop], work: WorkWeek) -> Bool {
   every day: Day { time_for(due_on(shops, day), work) <= work.route_minutes() }
 }
 
+// No shop's day is a closed day, a day off, or one that its column or its pin rules out.
+pub spec fn have_allowed_days(shops: [Shop], work: WorkWeek) -> Bool {
+  every shop in shops {
+    if shop.first_day is some(first) { work.can_start(shop, first) }
+  }
+}
+
 pub spec fn could_join(shop: Shop, first: Day, shops: [Shop], work: WorkWeek) -> Bool {
   work.can_start(shop, first) and every day: Day {
     if is_due(shop.frequency, first, day) {

@@ -1,7 +1,11 @@
 // Runs the planner on a board's shops. Nothing is taken from it but days, and those are checked.
 import ./calendar { Calendar }
-import ./cycle { Day, Weekday }
-import ./plan { a_plan_is_one_by_any_names, are_alike, fits, is_plan }
+import ./comparisons {
+  all_ask_the_same, asks_the_same, books_somebody, differ_only_in_days, drops_nobody, has_same_days,
+  moves_nobody,
+}
+import ./cycle { Day }
+import ./plan { a_plan_is_one_by_any_names, are_alike, fits, have_allowed_days, is_plan }
 import ./pins {
   check_pinned_days, check_room, on_their_pins, overlong_day, pins_alone, pins_are_allowed,
   pins_fit, pins_hold,
@@ -10,54 +14,6 @@ import ./planner
 import ./shop { Shop }
 import ./spelling { is_spelled_one_way, place_key }
 import ./work_week { WorkWeek }
-
-// They're the same shops in the same order.
-pub spec fn differ_only_in_days(now: [Shop], was: [Shop]) -> Bool {
-  now.size == was.size
-    and every at, shop in was { now[at] == Shop { ..shop, first_day: now[at].first_day } }
-}
-
-// Every shop that had a day on which it may start still has a day.
-pub spec fn drops_nobody(now: [Shop], was: [Shop], work: WorkWeek) -> Bool {
-  now.size == was.size and every at, shop in was {
-    if shop.first_day is some(first) and work.can_start(shop, first) {
-      now[at].first_day is not none
-    }
-  }
-}
-
-// Some shop that had no day has one.
-pub spec fn books_somebody(now: [Shop], was: [Shop]) -> Bool {
-  now.size == was.size
-    and any at, shop in was { shop.first_day is none and now[at].first_day is not none }
-}
-
-// Every shop that had a day has the same one. Nobody else has gained one, unless there were two
-// spellings of a neighborhood, since joining those can save a drive.
-pub spec fn has_same_days(now: [Shop], was: [Shop]) -> Bool {
-  now.size == was.size and every at, shop in was {
-    now[at].id == shop.id
-      and (now[at].first_day == shop.first_day
-        or shop.first_day is none and not is_spelled_one_way(was))
-  }
-}
-
-// It's the same shop in the same column, and any pin is to the days that it had. Unless it's
-// unranked, it has the same neighborhood, minutes and closed days.
-pub spec fn asks_the_same(now: Shop, was: Shop) -> Bool {
-  now.id == was.id
-    and now.frequency == was.frequency
-    and (now.pinned_to is none or now.pinned_to == was.first_day)
-    and if was.frequency != :unranked {
-      place_key(now.neighborhood) == place_key(was.neighborhood)
-        and now.call_minutes == was.call_minutes
-        and every day: Weekday { now.closed.has(day) == was.closed.has(day) }
-    }
-}
-
-pub spec fn all_ask_the_same(now: [Shop], was: [Shop]) -> Bool {
-  now.size == was.size and every at, shop in was { asks_the_same(now[at], shop) }
-}
 
 // Whether a change has left alone all that the shops' days depend on.
 pub fn only_corrects(now: [Shop], was: [Shop]) -> Bool {
@@ -120,9 +76,7 @@ pub fn corrected(shops: [Shop], work: WorkWeek, before: [Shop]) -> List<Shop> {
 
 fn keeps_every_day(now: [Shop], was: [Shop]) -> Bool {
   require now.size == was.size
-  claim result == every at, shop in was {
-    shop.first_day is none or now[at].first_day == shop.first_day
-  }
+  claim result == moves_nobody(now, was)
 
   for at, shop in was {
     if shop.first_day is not none and now[at].first_day != shop.first_day { return false }
@@ -165,19 +119,6 @@ pub fn repaired(shops: [Shop], work: WorkWeek, before: [Shop] = []) -> List<Shop
 
   found = plan_by(shops, work, (entered, week) => planner.repair(entered, week, before: before))
   checked_repair(found, shops).planned_shops()
-}
-
-// Every shop that had a day has the same one.
-pub spec fn moves_nobody(now: [Shop], was: [Shop]) -> Bool {
-  now.size == was.size and every at, shop in was {
-    shop.first_day is none or now[at].first_day == shop.first_day
-  }
-}
-
-pub spec fn have_allowed_days(shops: [Shop], work: WorkWeek) -> Bool {
-  every shop in shops {
-    if shop.first_day is some(first) { work.can_start(shop, first) }
-  }
 }
 
 // The plan after a change that's only to pinned shops. It fails if they can't have their days.

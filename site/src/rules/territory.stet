@@ -1,6 +1,11 @@
 // All that's saved, and each change that the supervisor can make to it. A change that affects the
 // calendar also brings the plan up to date.
 import ./calendar { Calendar }
+import ./comparisons {
+  all_ask_the_same, ask_nothing_new, asks_the_same, books_somebody, differ_only_in_days,
+  drops_nobody, has_same_days, is_correction, is_entered, is_kept, is_new_and_unranked,
+  moves_nobody, only_asks_for_pins, only_pin, with_pinned,
+}
 import ./cycle { Day, Frequency }
 import ./plan {
   a_plan_is_one_in_any_order, a_plan_is_one_with_any_unranked_shops, all_ask_no_more,
@@ -11,16 +16,15 @@ import ./pins {
   pins_that_hold_fit_alone,
 }
 import ./planning {
-  all_ask_the_same, asks_the_same, books_somebody, corrected, corrects, differ_only_in_days,
-  drops_nobody, fitted_in, has_same_days, have_allowed_days, moves_nobody, only_corrects, refitted,
-  repaired, repinned, replanned, with_room_for_pins,
+  corrected, corrects, fitted_in, only_corrects, refitted, repaired, repinned, replanned,
+  with_room_for_pins,
 }
 import ./sample
 import ./saved_territory { SavedTerritory, have_own_ids, is_sound }
 import ./settings { Settings }
 import ./shop { Name, Shop }
 import ./slot { slot_with }
-import ./spelling { by_identity, identity_of, is_spelled_one_way, place_key, spelling_of }
+import ./spelling { by_identity, identity_of, is_spelled_one_way, spelling_of }
 import ./suggestion { Suggestion }
 import ./told { Notice, Told, as_told, is_misinformed, notices_for }
 import ./work_week { WorkWeek }
@@ -69,35 +73,6 @@ pub type Territory {
       was.first_day is none or any now in @shops { now.id == was.id and now.first_day is not none }
     }
   }
-
-// The shop is still there, with nothing changed but its day. If it had a day, it has one.
-spec fn is_kept(was: Shop, shops: [Shop]) -> Bool {
-  any now in shops {
-    now == Shop { ..was, first_day: now.first_day }
-      and (was.first_day is none or now.first_day is not none)
-  }
-}
-
-// The shop is there as it was entered, though its id, its day and its neighborhood's spelling are
-// for the board to give.
-spec fn is_entered(shop: Shop, now: Shop) -> Bool {
-  now == Shop { ..shop, id: now.id, neighborhood: now.neighborhood, first_day: now.first_day }
-    and place_key(now.neighborhood) == place_key(shop.neighborhood)
-}
-
-// It's for one of these shops, and asks nothing new of the calendar.
-spec fn is_correction(shop: Shop, shops: [Shop]) -> Bool {
-  any was in shops { asks_the_same(shop, was) }
-}
-
-spec fn is_new_and_unranked(shop: Shop, shops: [Shop]) -> Bool {
-  shop.frequency == :unranked and not shop.is_pinned() and every was in shops { was.id != shop.id }
-}
-
-// The shop on its pinned days, and every other where it is.
-spec fn with_pinned(shop: Shop, shops: [Shop]) -> List<Shop> {
-  shops.map(was => if was.id == shop.id { Shop { ..shop, first_day: shop.pinned_to } } else { was })
-}
 
 // It's one of the board's shops, and nobody has to move for it to have its pinned days.
 spec fn fits_as_things_are(shop: Shop, territory: Territory) -> Bool {
@@ -271,16 +246,6 @@ spec fn are_rows_for(rows: [Shop], territory: Territory) -> Bool {
   }
 }
 
-spec fn ask_nothing_new(rows: [Shop], shops: [Shop]) -> Bool {
-  every row in rows { is_correction(row, shops) or is_new_and_unranked(row, shops) }
-}
-
-spec fn only_pin(rows: [Shop], shops: [Shop]) -> Bool {
-  every row in rows {
-    row.is_pinned() or is_correction(row, shops) or is_new_and_unranked(row, shops)
-  }
-}
-
 // Does the same for a file's shops, but adds new ones at the bottom. Its pins are judged together.
 pub fn Territory.save_shops(edit self, rows: [Shop]) {
   claim if fails {
@@ -382,17 +347,6 @@ fn Territory.planned_with_pins(self, shops: [Shop]) -> List<Shop> {
 
   proof pins_that_hold_fit_alone(placed, work)
   if @has_no_plan() { replanned(placed, work) } else { repaired(placed, work, before: @shops) }
-}
-
-spec fn only_asks_for_pins(shops: [Shop], before: [Shop]) -> Bool {
-  every at, shop in shops {
-    shop.is_pinned()
-      or if at < before.size {
-        asks_the_same(shop, before[at])
-      } else {
-        shop.frequency == :unranked
-      }
-  }
 }
 
 // Each unpinned shop with the day that it had, or none if any of them asks for something new.
