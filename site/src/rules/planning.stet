@@ -2,13 +2,16 @@
 import ./calendar { Calendar }
 import ./comparisons {
   all_ask_the_same, asks_the_same, books_somebody, differ_only_in_days, drops_nobody, has_same_days,
-  moves_nobody,
+  moves_nobody, only_asks_for_pins,
 }
 import ./cycle { Day }
-import ./plan { a_plan_is_one_by_any_names, are_alike, fits, have_allowed_days, is_plan }
+import ./plan {
+  a_plan_is_one_by_any_names, all_ask_no_more, are_alike, asking_no_more_still_fits, fits,
+  have_allowed_days, is_plan,
+}
 import ./pins {
   check_pinned_days, check_room, on_their_pins, overlong_day, pins_alone, pins_are_allowed,
-  pins_fit, pins_hold,
+  pins_fit, pins_hold, pins_that_hold_fit_alone,
 }
 import ./planner
 import ./shop { Shop }
@@ -143,6 +146,66 @@ pub fn repinned(shops: [Shop], work: WorkWeek) -> List<Shop> {
   }
 
   filled(proposal, work, planner.fill)
+}
+
+// For a file that has pins, which are judged together, before its new shops. `shops` has those that
+// were there `before`, as the file has changed them, and then its new ones.
+pub fn planned_with_pins(shops: [Shop], work: WorkWeek, before: [Shop]) -> List<Shop> {
+  proved require is_plan(before, work)
+    and shops.size >= before.size
+    and shops.all_distinct(shop => shop.id)
+    and all_ask_no_more(shops, before)
+  claim if succeeds {
+    is_plan(result, work)
+      and differ_only_in_days(result, shops)
+      and pins_hold(result)
+      and every at, was in before {
+        if was.first_day is not none and (shops[at] == was or only_asks_for_pins(shops, before)) {
+          result[at].first_day is not none
+        }
+      }
+  }
+
+  if with_days_kept(shops, before) is some(kept) { return repinned(kept, work) }
+  check_pinned_days(shops, work)
+  proof asking_no_more_still_fits(shops, before, work)
+  var placed: List<Shop> = shops
+  if not shops.all(shop => shop.has_its_pin()) {
+    placed = with_room_for_pins(shops, work, before: before)
+  }
+
+  proof pins_that_hold_fit_alone(placed, work)
+  planned_in_bulk(placed, work, before: before)
+}
+
+// Each unpinned shop with the day that it had, or none if any of them asks for something new.
+fn with_days_kept(shops: [Shop], before: [Shop]) -> List<Shop>? {
+  claim (result is not none) == only_asks_for_pins(shops, before)
+  claim if result is some(kept) {
+    differ_only_in_days(kept, shops) and every at, was in before[..min(before.size, shops.size)] {
+      shops[at].is_pinned() or kept[at].first_day == was.first_day
+    }
+  }
+
+  var kept: List<Shop> = copy shops
+  for at, shop in shops {
+    if shop.is_pinned() { continue }
+    if before.get(at) is some(was) {
+      if not corrects(shop, was) { return none }
+      kept[at].first_day = was.first_day
+    } else if shop.frequency != :unranked {
+      return none
+    }
+  }
+
+  kept
+}
+
+// For a change that may bring many shops on to the calendar. If nobody had a day `before`, a full
+// search can't upset anyone.
+pub fn planned_in_bulk(shops: [Shop], work: WorkWeek, before: [Shop]) -> List<Shop> {
+  if before.all(shop => shop.first_day is none) { return replanned(shops, work) }
+  repaired(shops, work, before: before)
 }
 
 // Books the shops that have no day wherever there's room, and moves nobody.

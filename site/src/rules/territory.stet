@@ -2,9 +2,9 @@
 // calendar also brings the plan up to date.
 import ./calendar { Calendar }
 import ./comparisons {
-  all_ask_the_same, ask_nothing_new, asks_the_same, books_somebody, differ_only_in_days,
-  drops_nobody, has_same_days, is_correction, is_entered, is_kept, is_new_and_unranked,
-  moves_nobody, only_asks_for_pins, only_pin, with_pinned,
+  all_ask_the_same, ask_nothing_new, books_somebody, differ_only_in_days, drops_nobody,
+  has_same_days, is_correction, is_entered, is_kept, is_new_and_unranked, moves_nobody,
+  only_asks_for_pins, only_pin, with_pinned,
 }
 import ./cycle { Day, Frequency }
 import ./plan {
@@ -12,12 +12,11 @@ import ./plan {
   asking_no_more_still_fits, fits, is_due_on, is_plan, ranked_in,
 }
 import ./pins {
-  check_hours, check_pinned_days, on_their_pins, pins_are_allowed, pins_fit, pins_hold,
-  pins_that_hold_fit_alone,
+  check_hours, on_their_pins, pins_are_allowed, pins_fit, pins_hold, pins_that_hold_fit_alone,
 }
 import ./planning {
-  corrected, corrects, fitted_in, only_corrects, refitted, repaired, repinned, replanned,
-  with_room_for_pins,
+  corrected, fitted_in, only_corrects, planned_in_bulk, planned_with_pins, refitted, repaired,
+  repinned, replanned,
 }
 import ./sample
 import ./saved_territory { SavedTerritory, have_own_ids, is_sound }
@@ -311,66 +310,14 @@ pub fn Territory.save_shops(edit self, rows: [Shop]) {
     (@shops, @next_id) = (corrected(known, @settings.work, before: @shops), next_id)
     @relist_to(@shops + added)
   } else if rows.any(row => row.is_pinned()) {
-    (@shops, @next_id) = (@planned_with_pins(shops), next_id)
+    (@shops, @next_id) = (planned_with_pins(shops, @settings.work, before: @shops), next_id)
   } else {
     @next_id = next_id
-    if @has_no_plan() { @replan_to(shops) } else { @repair_to(shops) }
+    @plan_in_bulk(shops)
   }
 }
 
 fn asks_for_no_visits(shop: Shop) -> Bool { shop.frequency == :unranked and not shop.is_pinned() }
-
-// `shops` has the board's shops as a file has changed them, and then its new ones.
-fn Territory.planned_with_pins(self, shops: [Shop]) -> List<Shop> {
-  proved require shops.size >= @shops.size
-    and shops.all_distinct(shop => shop.id)
-    and all_ask_no_more(shops, @shops)
-  claim if succeeds {
-    is_plan(result, @settings.work)
-      and differ_only_in_days(result, shops)
-      and pins_hold(result)
-      and every at, was in @shops {
-        if was.first_day is not none and (shops[at] == was or only_asks_for_pins(shops, @shops)) {
-          result[at].first_day is not none
-        }
-      }
-  }
-
-  work = @settings.work
-  if with_days_kept(shops, @shops) is some(kept) { return repinned(kept, work) }
-  check_pinned_days(shops, work)
-  proof asking_no_more_still_fits(shops, @shops, work)
-  var placed: List<Shop> = shops
-  if not shops.all(shop => shop.has_its_pin()) {
-    placed = with_room_for_pins(shops, work, before: @shops)
-  }
-
-  proof pins_that_hold_fit_alone(placed, work)
-  if @has_no_plan() { replanned(placed, work) } else { repaired(placed, work, before: @shops) }
-}
-
-// Each unpinned shop with the day that it had, or none if any of them asks for something new.
-fn with_days_kept(shops: [Shop], before: [Shop]) -> List<Shop>? {
-  claim (result is not none) == only_asks_for_pins(shops, before)
-  claim if result is some(kept) {
-    differ_only_in_days(kept, shops) and every at, was in before[..min(before.size, shops.size)] {
-      shops[at].is_pinned() or kept[at].first_day == was.first_day
-    }
-  }
-
-  var kept: List<Shop> = copy shops
-  for at, shop in shops {
-    if shop.is_pinned() { continue }
-    if before.get(at) is some(was) {
-      if not corrects(shop, was) { return none }
-      kept[at].first_day = was.first_day
-    } else if shop.frequency != :unranked {
-      return none
-    }
-  }
-
-  kept
-}
 
 pub fn Territory.clear(edit self) { (@shops, @is_sample) = ([], false) }
 
@@ -448,7 +395,7 @@ pub fn Territory.rank_the_rest(edit self) {
     }
   }
 
-  if @has_no_plan() { @replan_to(shops) } else { @repair_to(shops) }
+  @plan_in_bulk(shops)
 }
 
 pub fn Territory.sort_by_loss(edit self) {
@@ -520,9 +467,6 @@ pub fn Territory.apply(edit self, found: Suggestion) {
   proof @calendar().totals_follow_the_plan(found.after)
 }
 
-// Nobody has a day to keep, so a full search can't upset anyone.
-fn Territory.has_no_plan(self) -> Bool { @shops.all(shop => shop.first_day is none) }
-
 // A change is made to a copy of the shops, which `corrected` or one of these four then takes.
 fn Territory.reorder_to(edit self, take shops: List<Shop>) {
   proved require is_permutation(shops, @shops)
@@ -556,10 +500,16 @@ fn Territory.repair_to(edit self, shops: [Shop]) {
   @shops = repaired(shops, @settings.work, before: @shops)
 }
 
-fn Territory.replan_to(edit self, shops: [Shop]) {
-  proved require have_own_ids(shops, @next_id) and pins_fit(shops, @settings.work)
+fn Territory.plan_in_bulk(edit self, shops: [Shop]) {
+  proved require have_own_ids(shops, @next_id) and all_ask_no_more(shops, @shops)
+  proved require pins_hold(shops) and pins_are_allowed(shops, @settings.work)
   claim identical(self, Territory { ..old self, shops: @shops })
   claim differ_only_in_days(@shops, shops)
+  claim every was in old @shops {
+    if shops.has(was) { is_kept(was, @shops) }
+  }
 
-  @shops = replanned(shops, @settings.work)
+  proof asking_no_more_still_fits(shops, @shops, @settings.work)
+  proof pins_that_hold_fit_alone(shops, @settings.work)
+  @shops = planned_in_bulk(shops, @settings.work, before: @shops)
 }
