@@ -1,5 +1,5 @@
-// All that's saved, and each change that the supervisor can make to it. A change that affects the
-// calendar also brings the plan up to date.
+// The board, and each change that the supervisor can make to it. A change that affects the calendar
+// also brings the plan up to date, by the way in planning.stet that suits it.
 import ./calendar { Calendar }
 import ./comparisons {
   all_ask_the_same, ask_nothing_new, books_somebody, differ_only_in_days, drops_nobody,
@@ -199,16 +199,23 @@ pub fn Territory.save_shop(edit self, shop: Shop) {
   if is_new { shops.insert(0, as_new(shop, @next_id, shops)) }
   next_id = @next_id + Int(is_new)
   if only_corrects(shops, @shops) {
+    // It asks nothing new of the calendar, so nobody's days may change.
     @shops = corrected(shops, @settings.work, before: @shops)
   } else if shop.is_pinned() {
     prove if fits_as_things_are(shop, self) and is_spelled_one_way(with_pinned(shop, @shops)) {
       on_their_pins(shops) == with_pinned(shop, @shops)
     }
 
+    // A pin is a promise, so the shop gets just those days, or the whole change is refused.
     (@shops, @next_id) = (repinned(shops, @settings.work), next_id)
-  } else {
+  } else if is_new and shop.frequency == :unranked {
+    // It gets no visits, so there's nothing to plan.
     @next_id = next_id
-    if is_new and shop.frequency == :unranked { @relist_to(shops) } else { @repair_to(shops) }
+    @relist_to(shops)
+  } else {
+    // It may need a new day, or have freed an old one, and the others should keep theirs.
+    @next_id = next_id
+    @repair_to(shops)
   }
 }
 
@@ -307,11 +314,14 @@ pub fn Territory.save_shops(edit self, rows: [Shop]) {
 
   (known, added) = (shops[..@shops.size], shops[@shops.size..])
   if only_corrects(known, @shops) and added.all(asks_for_no_visits) {
+    // No row asks anything new of the calendar, so nobody's days may change.
     (@shops, @next_id) = (corrected(known, @settings.work, before: @shops), next_id)
     @relist_to(@shops + added)
   } else if rows.any(row => row.is_pinned()) {
+    // The pins get their days before any other row does, or the whole file is refused.
     (@shops, @next_id) = (planned_with_pins(shops, @settings.work, before: @shops), next_id)
   } else {
+    // Any number of shops may need days, and those that have them should keep them.
     @next_id = next_id
     @plan_in_bulk(shops)
   }
@@ -409,7 +419,6 @@ pub fn Territory.set_settings(edit self, settings: Settings) {
   claim succeeds == pins_fit(old @shops, settings.work)
   claim if fails { identical(self, old self) } else { @settings == settings }
   claim differ_only_in_days(@shops, old @shops)
-  claim if settings.work == old @settings.work { @shops == old @shops }
 
   // A route that still works isn't reshuffled for lunch.
   spec work = settings.work
@@ -420,7 +429,8 @@ pub fn Territory.set_settings(edit self, settings: Settings) {
     succeeds and moves_nobody(@shops, old @shops)
   }
 
-  // Nor if the hours grow or shrink with it.
+  // No day changes if the time for the route is as it was. That covers the same hours, and hours
+  // that grow or shrink with lunch.
   claim if (work.days, work.route_minutes(), work.drive_minutes)
       == (was.days, was.route_minutes(), was.drive_minutes) {
     succeeds and @shops == old @shops
@@ -467,7 +477,9 @@ pub fn Territory.apply(edit self, found: Suggestion) {
   proof @calendar().totals_follow_the_plan(found.after)
 }
 
-// A change is made to a copy of the shops, which `corrected` or one of these four then takes.
+// Several of the changes above end in one of these helpers, which takes their copy of the shops.
+
+// Only the cards' order is new.
 fn Territory.reorder_to(edit self, take shops: List<Shop>) {
   proved require is_permutation(shops, @shops)
   claim identical(self, Territory { ..old self, shops: old shops })
@@ -487,6 +499,7 @@ fn Territory.relist_to(edit self, take shops: List<Shop>) {
   @shops = shops
 }
 
+// One shop has come, gone or changed.
 fn Territory.repair_to(edit self, shops: [Shop]) {
   proved require have_own_ids(shops, @next_id) and all_ask_no_more(shops, @shops)
   proved require pins_hold(shops) and pins_are_allowed(shops, @settings.work)
@@ -500,6 +513,7 @@ fn Territory.repair_to(edit self, shops: [Shop]) {
   @shops = repaired(shops, @settings.work, before: @shops)
 }
 
+// Any number of shops have come or changed.
 fn Territory.plan_in_bulk(edit self, shops: [Shop]) {
   proved require have_own_ids(shops, @next_id) and all_ask_no_more(shops, @shops)
   proved require pins_hold(shops) and pins_are_allowed(shops, @settings.work)
