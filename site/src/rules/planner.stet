@@ -2,7 +2,7 @@
 // the days and keep neighbors together. It's a search, so it may not find the very best plan.
 import random { Rng }
 import ./calendar { Calendar }
-import ./planning { corrects }
+import ./correction { corrects }
 import ./shop { Shop }
 import ./slot { Slot, slot_of }
 import ./spelling { place_key }

@@ -1,9 +1,23 @@
-// Runs the planner on a board's shops. Nothing is taken from it but days, and those are checked.
+// Plans a board's shops after a change. Each kind of change has its own way, and those that disturb
+// the other shops least come first:
+//
+//   after_correction      A new name, sales, shelf or "Never suggest". Nobody's days change.
+//   after_pinning         Only pinned shops have changed. Others move just to make room.
+//   after_fitting_in      "Try to fit them in". Others move just to make room.
+//   after_change          Any other change to one shop. A few others may move, and none is dropped.
+//   after_many_changes    A file with no pins, or "Rank them for me". It's planned in the same way,
+//                         or afresh if nobody had a day.
+//   after_file_with_pins  Its pins get their days, and then it's like any other file.
+//   after_new_lunch       Shops move off the days that would run over, and some may be dropped.
+//   afresh                Replan, or new hours. Any shop that isn't pinned may move or be dropped.
+//
+// Each runs the planner, but takes nothing from it except days, and checks those.
 import ./calendar { Calendar }
 import ./comparisons {
-  all_ask_the_same, asks_the_same, books_somebody, differ_only_in_days, drops_nobody, has_same_days,
-  moves_nobody, only_asks_for_pins,
+  all_ask_the_same, books_somebody, differ_only_in_days, drops_nobody, has_same_days, moves_nobody,
+  only_asks_for_pins,
 }
+import ./correction { corrects }
 import ./cycle { Day }
 import ./plan {
   a_plan_is_one_by_any_names, all_ask_no_more, are_alike, asking_no_more_still_fits, fits,
@@ -15,35 +29,11 @@ import ./pins {
 }
 import ./planner
 import ./shop { Shop }
-import ./spelling { is_spelled_one_way, place_key }
+import ./spelling { is_spelled_one_way }
 import ./work_week { WorkWeek }
 
-// Whether a change has left alone all that the shops' days depend on.
-pub fn only_corrects(now: [Shop], was: [Shop]) -> Bool {
-  claim result == all_ask_the_same(now, was)
-
-  if now.size != was.size { return false }
-  for at, shop in was {
-    if not corrects(now[at], shop) { return false }
-  }
-
-  true
-}
-
-pub fn corrects(now: Shop, was: Shop) -> Bool {
-  claim result == asks_the_same(now, was)
-
-  if now.id != was.id or now.frequency != was.frequency { return false }
-  if now.is_pinned() and now.pinned_to != was.first_day { return false }
-  if was.frequency == :unranked { return true }
-  now.call_minutes == was.call_minutes
-    and now.closed.all(day => was.closed.has(day))
-    and was.closed.all(day => now.closed.has(day))
-    and place_key(now.neighborhood) == place_key(was.neighborhood)
-}
-
 // Gives each shop the day that it had `before`. A repair would take the chance to move others.
-pub fn corrected(shops: [Shop], work: WorkWeek, before: [Shop]) -> List<Shop> {
+pub fn after_correction(shops: [Shop], work: WorkWeek, before: [Shop]) -> List<Shop> {
   proved require is_plan(before, work) and pins_hold(before) and all_ask_the_same(shops, before)
   proved require if is_spelled_one_way(before) { is_spelled_one_way(shops) }
   claim is_plan(result, work) and has_same_days(result, before)
@@ -77,55 +67,8 @@ pub fn corrected(shops: [Shop], work: WorkWeek, before: [Shop]) -> List<Shop> {
   as_spelled
 }
 
-fn keeps_every_day(now: [Shop], was: [Shop]) -> Bool {
-  require now.size == was.size
-  claim result == moves_nobody(now, was)
-
-  for at, shop in was {
-    if shop.first_day is not none and now[at].first_day != shop.first_day { return false }
-  }
-
-  true
-}
-
-pub fn replanned(shops: [Shop], work: WorkWeek) -> List<Shop> {
-  claim is_plan(result, work) and differ_only_in_days(result, shops)
-  claim if pins_fit(shops, work) { pins_hold(result) }
-
-  checked_for_pins(plan_by(shops, work, planner.replan).planned_shops(), shops, work)
-}
-
-// The plan after a new lunch has left each day more or less time.
-pub fn refitted(shops: [Shop], work: WorkWeek) -> List<Shop> {
-  proved require pins_hold(shops) and have_allowed_days(shops, work) and pins_fit(shops, work)
-  claim is_plan(result, work) and differ_only_in_days(result, shops) and pins_hold(result)
-  claim if fits(shops, work) { moves_nobody(result, shops) }
-
-  if overlong_day(shops, work) is none { return filled(shops, work, planner.refit) }
-  checked_for_pins(plan_by(shops, work, planner.refit).planned_shops(), shops, work)
-}
-
-// If the planner has dropped a pinned shop, its plan is turned down.
-fn checked_for_pins(found: [Shop], shops: [Shop], work: WorkWeek) -> List<Shop> {
-  proved require is_plan(found, work) and differ_only_in_days(found, shops)
-  claim is_plan(result, work) and differ_only_in_days(result, shops)
-  claim if pins_fit(shops, work) { pins_hold(result) }
-
-  if found.all(shop => shop.has_its_pin()) { return found }
-  Calendar(pins_alone(shops), work).planned_shops()
-}
-
-// `before` has the shops before the change.
-pub fn repaired(shops: [Shop], work: WorkWeek, before: [Shop] = []) -> List<Shop> {
-  claim is_plan(result, work) and differ_only_in_days(result, shops)
-  claim if fits(shops, work) { drops_nobody(result, shops, work) }
-
-  found = plan_by(shops, work, (entered, week) => planner.repair(entered, week, before: before))
-  checked_repair(found, shops).planned_shops()
-}
-
-// The plan after a change that's only to pinned shops. It fails if they can't have their days.
-pub fn repinned(shops: [Shop], work: WorkWeek) -> List<Shop> {
+// It fails if the pinned shops can't have their days.
+pub fn after_pinning(shops: [Shop], work: WorkWeek) -> List<Shop> {
   spec wanted = on_their_pins(shops)
   claim if succeeds {
     is_plan(result, work)
@@ -145,12 +88,41 @@ pub fn repinned(shops: [Shop], work: WorkWeek) -> List<Shop> {
     proposal = with_room_for_pins(shops, work, before: shops)
   }
 
-  filled(proposal, work, planner.fill)
+  moving_nobody(proposal, work, planner.fill)
 }
 
-// For a file that has pins, which are judged together, before its new shops. `shops` has those that
-// were there `before`, as the file has changed them, and then its new ones.
-pub fn planned_with_pins(shops: [Shop], work: WorkWeek, before: [Shop]) -> List<Shop> {
+// The shops stay as they are, unless there's a way to book more of them.
+pub fn after_fitting_in(shops: [Shop], work: WorkWeek) -> List<Shop> {
+  proved require is_plan(shops, work)
+  claim is_plan(result, work) and differ_only_in_days(result, shops)
+  claim drops_nobody(result, shops, work) and (result == shops or books_somebody(result, shops))
+
+  found = checked_repair(plan_by(shops, work, planner.fit_in_the_rest), shops).planned_shops()
+  for at, shop in shops {
+    if shop.first_day is none and found[at].first_day is not none { return found }
+  }
+
+  shops
+}
+
+// `before` has the shops before the change.
+pub fn after_change(shops: [Shop], work: WorkWeek, before: [Shop] = []) -> List<Shop> {
+  claim is_plan(result, work) and differ_only_in_days(result, shops)
+  claim if fits(shops, work) { drops_nobody(result, shops, work) }
+
+  found = plan_by(shops, work, (entered, week) => planner.repair(entered, week, before: before))
+  checked_repair(found, shops).planned_shops()
+}
+
+// If nobody had a day `before`, a full search can't upset anyone.
+pub fn after_many_changes(shops: [Shop], work: WorkWeek, before: [Shop]) -> List<Shop> {
+  if before.all(shop => shop.first_day is none) { return afresh(shops, work) }
+  after_change(shops, work, before: before)
+}
+
+// It fails if the pinned shops can't all have their days. `shops` has those that were there
+// `before`, as the file has changed them, and then its new ones.
+pub fn after_file_with_pins(shops: [Shop], work: WorkWeek, before: [Shop]) -> List<Shop> {
   proved require is_plan(before, work)
     and shops.size >= before.size
     and shops.all_distinct(shop => shop.id)
@@ -166,7 +138,7 @@ pub fn planned_with_pins(shops: [Shop], work: WorkWeek, before: [Shop]) -> List<
       }
   }
 
-  if with_days_kept(shops, before) is some(kept) { return repinned(kept, work) }
+  if with_days_kept(shops, before) is some(kept) { return after_pinning(kept, work) }
   check_pinned_days(shops, work)
   proof asking_no_more_still_fits(shops, before, work)
   var placed: List<Shop> = shops
@@ -175,8 +147,27 @@ pub fn planned_with_pins(shops: [Shop], work: WorkWeek, before: [Shop]) -> List<
   }
 
   proof pins_that_hold_fit_alone(placed, work)
-  planned_in_bulk(placed, work, before: before)
+  after_many_changes(placed, work, before: before)
 }
+
+// `work` leaves each day more or less time than the shops were planned for.
+pub fn after_new_lunch(shops: [Shop], work: WorkWeek) -> List<Shop> {
+  proved require pins_hold(shops) and have_allowed_days(shops, work) and pins_fit(shops, work)
+  claim is_plan(result, work) and differ_only_in_days(result, shops) and pins_hold(result)
+  claim if fits(shops, work) { moves_nobody(result, shops) }
+
+  if overlong_day(shops, work) is none { return moving_nobody(shops, work, planner.refit) }
+  checked_for_pins(plan_by(shops, work, planner.refit).planned_shops(), shops, work)
+}
+
+pub fn afresh(shops: [Shop], work: WorkWeek) -> List<Shop> {
+  claim is_plan(result, work) and differ_only_in_days(result, shops)
+  claim if pins_fit(shops, work) { pins_hold(result) }
+
+  checked_for_pins(plan_by(shops, work, planner.replan).planned_shops(), shops, work)
+}
+
+// The rest are the steps that those take.
 
 // Each unpinned shop with the day that it had, or none if any of them asks for something new.
 fn with_days_kept(shops: [Shop], before: [Shop]) -> List<Shop>? {
@@ -201,30 +192,9 @@ fn with_days_kept(shops: [Shop], before: [Shop]) -> List<Shop>? {
   kept
 }
 
-// For a change that may bring many shops on to the calendar. If nobody had a day `before`, a full
-// search can't upset anyone.
-pub fn planned_in_bulk(shops: [Shop], work: WorkWeek, before: [Shop]) -> List<Shop> {
-  if before.all(shop => shop.first_day is none) { return replanned(shops, work) }
-  repaired(shops, work, before: before)
-}
-
-// Books the shops that have no day wherever there's room, and moves nobody.
-fn filled(shops: [Shop], work: WorkWeek, plan: fn([Shop], WorkWeek) -> Calendar) -> List<Shop> {
-  proved require fits(shops, work)
-  claim is_plan(result, work) and differ_only_in_days(result, shops)
-  claim every at, shop in shops {
-    if shop.first_day is some(first) and work.can_start(shop, first) {
-      result[at].first_day == first
-    }
-  }
-
-  found = plan_by(shops, work, plan).planned_shops()
-  if keeps_every_day(found, shops) { found } else { Calendar(shops, work).planned_shops() }
-}
-
 // Gives the pinned shops their days, and others new ones to make room, or else fails. Those that
 // had no day `before` the change are left for later.
-pub fn with_room_for_pins(shops: [Shop], work: WorkWeek, before: [Shop]) -> List<Shop> {
+fn with_room_for_pins(shops: [Shop], work: WorkWeek, before: [Shop]) -> List<Shop> {
   proved require pins_are_allowed(shops, work)
   claim if succeeds {
     fits(result, work)
@@ -258,18 +228,43 @@ fn allowed(shop: Shop, day: Day?, work: WorkWeek) -> Day? {
   if work.can_start(shop, try day) { day } else { none }
 }
 
-// The shops stay as they are, unless there's a way to book more of them.
-pub fn fitted_in(shops: [Shop], work: WorkWeek) -> List<Shop> {
-  proved require is_plan(shops, work)
+// Takes the plan if it only books shops that had no day. If it moves anyone, it's turned down.
+fn moving_nobody(
+  shops: [Shop],
+  work: WorkWeek,
+  plan: fn([Shop], WorkWeek) -> Calendar,
+) -> List<Shop> {
+  proved require fits(shops, work)
   claim is_plan(result, work) and differ_only_in_days(result, shops)
-  claim drops_nobody(result, shops, work) and (result == shops or books_somebody(result, shops))
-
-  found = checked_repair(plan_by(shops, work, planner.fit_in_the_rest), shops).planned_shops()
-  for at, shop in shops {
-    if shop.first_day is none and found[at].first_day is not none { return found }
+  claim every at, shop in shops {
+    if shop.first_day is some(first) and work.can_start(shop, first) {
+      result[at].first_day == first
+    }
   }
 
-  shops
+  found = plan_by(shops, work, plan).planned_shops()
+  if keeps_every_day(found, shops) { found } else { Calendar(shops, work).planned_shops() }
+}
+
+fn keeps_every_day(now: [Shop], was: [Shop]) -> Bool {
+  require now.size == was.size
+  claim result == moves_nobody(now, was)
+
+  for at, shop in was {
+    if shop.first_day is not none and now[at].first_day != shop.first_day { return false }
+  }
+
+  true
+}
+
+// If the planner has dropped a pinned shop, its plan is turned down.
+fn checked_for_pins(found: [Shop], shops: [Shop], work: WorkWeek) -> List<Shop> {
+  proved require is_plan(found, work) and differ_only_in_days(found, shops)
+  claim is_plan(result, work) and differ_only_in_days(result, shops)
+  claim if pins_fit(shops, work) { pins_hold(result) }
+
+  if found.all(shop => shop.has_its_pin()) { return found }
+  Calendar(pins_alone(shops), work).planned_shops()
 }
 
 // If the planner has dropped a shop, its plan is turned down, and everyone keeps their day.
@@ -291,12 +286,6 @@ fn checked_repair(take found: Calendar, shops: [Shop]) -> Calendar {
   found
 }
 
-// The planner breaks ties by the order of its shops, so it gets them in the order that they were
-// entered, which sorting and dragging don't change.
-fn as_entered(shops: [Shop]) -> List<Int> {
-  List.filled_by(shops.size, at => at).sorted_by(at => shops[at].id)
-}
-
 fn plan_by(shops: [Shop], work: WorkWeek, plan: fn([Shop], WorkWeek) -> Calendar) -> Calendar {
   claim result.work == work and differ_only_in_days(result.shops, shops)
   claim is_plan(result.as_plan(), work)
@@ -307,4 +296,10 @@ fn plan_by(shops: [Shop], work: WorkWeek, plan: fn([Shop], WorkWeek) -> Calendar
   for rank, at in order { proposal[at].first_day = found.first_days[rank] }
 
   Calendar(proposal, work)
+}
+
+// The planner breaks ties by the order of its shops, so it gets them in the order that they were
+// entered, which sorting and dragging don't change.
+fn as_entered(shops: [Shop]) -> List<Int> {
+  List.filled_by(shops.size, at => at).sorted_by(at => shops[at].id)
 }

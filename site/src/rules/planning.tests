@@ -20,7 +20,7 @@ test "a shop that now closes on its day is no reason to turn a repair down" {
     Shop { ..shop_in("Harbor", 2, :weekly), closed: [:tuesday] },
   ]
   work = WorkWeek { days: [:monday, :tuesday], day_minutes: 35 }
-  expect repaired(shops, work).map(shop => shop.first_day) == [none, some(1), some(0)]
+  expect after_change(shops, work).map(shop => shop.first_day) == [none, some(1), some(0)]
 }
 
 test "each card gets the day that the planner chose for its shop, wherever the card is" (
@@ -32,6 +32,6 @@ test "each card gets the day that the planner chose for its shop, wherever the c
   shops = Calendar(shops_from(sketches), work).planned_shops()
   var cards = copy shops, rng = random.new(seed)
   rng.shuffle(edit cards)
-  expect repaired(cards, work).sorted_by(shop => shop.id) == planner.repair(shops, work).shops
-  expect replanned(cards, work).sorted_by(shop => shop.id) == planner.replan(shops, work).shops
+  expect after_change(cards, work).sorted_by(shop => shop.id) == planner.repair(shops, work).shops
+  expect afresh(cards, work).sorted_by(shop => shop.id) == planner.replan(shops, work).shops
 }

@@ -6,6 +6,7 @@ import ./comparisons {
   has_same_days, is_correction, is_entered, is_kept, is_new_and_unranked, moves_nobody,
   only_asks_for_pins, only_pin, with_pinned,
 }
+import ./correction { only_corrects }
 import ./cycle { Day, Frequency }
 import ./plan {
   a_plan_is_one_in_any_order, a_plan_is_one_with_any_unranked_shops, all_ask_no_more,
@@ -14,10 +15,7 @@ import ./plan {
 import ./pins {
   check_hours, on_their_pins, pins_are_allowed, pins_fit, pins_hold, pins_that_hold_fit_alone,
 }
-import ./planning {
-  corrected, fitted_in, only_corrects, planned_in_bulk, planned_with_pins, refitted, repaired,
-  repinned, replanned,
-}
+import ./planning
 import ./sample
 import ./saved_territory { SavedTerritory, have_own_ids, is_sound }
 import ./settings { Settings }
@@ -122,7 +120,7 @@ pub proof fn a_territory_opens_as_it_was_saved(territory: Territory) {
 pub fn Territory.sample(take settings: Settings) -> Territory {
   claim result.has_nobody_to_tell()
 
-  shops = replanned(sample.shops(), settings.work)
+  shops = planning.afresh(sample.shops(), settings.work)
   Territory { shops, settings, next_id: shops.size + 1, is_sample: true, told: as_told(shops) }
 }
 
@@ -200,14 +198,14 @@ pub fn Territory.save_shop(edit self, shop: Shop) {
   next_id = @next_id + Int(is_new)
   if only_corrects(shops, @shops) {
     // It asks nothing new of the calendar, so nobody's days may change.
-    @shops = corrected(shops, @settings.work, before: @shops)
+    @shops = planning.after_correction(shops, @settings.work, before: @shops)
   } else if shop.is_pinned() {
     prove if fits_as_things_are(shop, self) and is_spelled_one_way(with_pinned(shop, @shops)) {
       on_their_pins(shops) == with_pinned(shop, @shops)
     }
 
     // A pin is a promise, so the shop gets just those days, or the whole change is refused.
-    (@shops, @next_id) = (repinned(shops, @settings.work), next_id)
+    (@shops, @next_id) = (planning.after_pinning(shops, @settings.work), next_id)
   } else if is_new and shop.frequency == :unranked {
     // It gets no visits, so there's nothing to plan.
     @next_id = next_id
@@ -240,7 +238,7 @@ pub fn Territory.pin_shop(edit self, id: Int, day: Day) {
   at = @shops.find_where(shop => shop.id == id) else return
   var shops = copy @shops
   (shops[at].pinned_to, shops[at].first_day) = (slot_with(day, shops[at].frequency).first, none)
-  @shops = repinned(shops, @settings.work)
+  @shops = planning.after_pinning(shops, @settings.work)
 }
 
 // No two rows are for the same shop, and none has an id that's still to be given out.
@@ -315,11 +313,12 @@ pub fn Territory.save_shops(edit self, rows: [Shop]) {
   (known, added) = (shops[..@shops.size], shops[@shops.size..])
   if only_corrects(known, @shops) and added.all(asks_for_no_visits) {
     // No row asks anything new of the calendar, so nobody's days may change.
-    (@shops, @next_id) = (corrected(known, @settings.work, before: @shops), next_id)
+    (@shops, @next_id) = (planning.after_correction(known, @settings.work, before: @shops), next_id)
     @relist_to(@shops + added)
   } else if rows.any(row => row.is_pinned()) {
     // The pins get their days before any other row does, or the whole file is refused.
-    (@shops, @next_id) = (planned_with_pins(shops, @settings.work, before: @shops), next_id)
+    (@shops, @next_id) =
+      (planning.after_file_with_pins(shops, @settings.work, before: @shops), next_id)
   } else {
     // Any number of shops may need days, and those that have them should keep them.
     @next_id = next_id
@@ -439,9 +438,9 @@ pub fn Territory.set_settings(edit self, settings: Settings) {
   proof pins_that_hold_fit_alone(@shops, settings.work)
   check_hours(@shops, settings.work)
   if not settings.work.differs_only_by_lunch(@settings.work) {
-    @shops = replanned(@shops, settings.work)
+    @shops = planning.afresh(@shops, settings.work)
   } else if settings.work.route_minutes() != @settings.work.route_minutes() {
-    @shops = refitted(@shops, settings.work)
+    @shops = planning.after_new_lunch(@shops, settings.work)
   }
 
   @settings = settings
@@ -451,7 +450,7 @@ pub fn Territory.replan(edit self) {
   claim differ_only_in_days(@shops, old @shops)
 
   proof pins_that_hold_fit_alone(@shops, @settings.work)
-  @shops = replanned(@shops, @settings.work)
+  @shops = planning.afresh(@shops, @settings.work)
 }
 
 // Books shops that didn't fit, if giving others new days makes room for them.
@@ -462,7 +461,7 @@ pub fn Territory.fit_in_the_rest(edit self) {
   // Nobody is moved for nothing.
   claim @shops == old @shops or books_somebody(@shops, old @shops)
 
-  @shops = fitted_in(@shops, @settings.work)
+  @shops = planning.after_fitting_in(@shops, @settings.work)
 }
 
 pub fn Territory.apply(edit self, found: Suggestion) {
@@ -510,7 +509,7 @@ fn Territory.repair_to(edit self, shops: [Shop]) {
   }
 
   proof asking_no_more_still_fits(shops, @shops, @settings.work)
-  @shops = repaired(shops, @settings.work, before: @shops)
+  @shops = planning.after_change(shops, @settings.work, before: @shops)
 }
 
 // Any number of shops have come or changed.
@@ -525,5 +524,5 @@ fn Territory.plan_in_bulk(edit self, shops: [Shop]) {
 
   proof asking_no_more_still_fits(shops, @shops, @settings.work)
   proof pins_that_hold_fit_alone(shops, @settings.work)
-  @shops = planned_in_bulk(shops, @settings.work, before: @shops)
+  @shops = planning.after_many_changes(shops, @settings.work, before: @shops)
 }
