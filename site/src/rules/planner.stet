@@ -13,8 +13,9 @@ import ./workload { Workload, overrun_cost, slots_for }
 // relieving a day that runs this many minutes past the average.
 const minutes_worth_a_move = 30
 
-// These keep a search to a fraction of a second, however many shops there are. Neither limits the
-// search for a shop that has just been changed.
+// These keep a search to a fraction of a second, however many shops there are. A placement is one
+// shop's search for its cheapest slot. Neither limits the search for a shop that has just been
+// changed.
 const max_placements = 80_000
 const max_shops_to_make_room_for = 8
 
@@ -41,36 +42,36 @@ type Planner {
 // that it has cost their days come first, then any others that it has changed, and then the rest.
 pub fn repair(shops: [Shop], work: WorkWeek, before: [Shop] = []) -> Calendar {
   var planner = Planner(shops, work)
-  lost_days = planner.take_back(shops, before)
+  lost_days = planner.give_days_back(shops, before)
   without_days = planner.waiting()
-  changed = planner.changed_while_waiting(shops, before)
-  planner.fit_in_all(lost_days)
-  planner.fit_in_all(changed)
-  planner.fit_in(planner.waiting())
+  changed_while_waiting = planner.changed_while_waiting(shops, before)
+  planner.book_making_room_for_all(lost_days)
+  planner.book_making_room_for_all(changed_while_waiting)
+  planner.book_making_room_for_some(planner.waiting(), max_shops_to_make_room_for)
 
   // Nobody has been told these days yet, so they may be moved freely.
   planner.search(without_days.filter(at => planner.load.slots[at] is not none))
   planner.even_out(copy planner.by_merit, overrun_cost(minutes_worth_a_move))
 
   // All that moving may have opened up room for a changed shop.
-  rest = without_days.filter(at => not lost_days.has(at) and not changed.has(at))
-  planner.book_in_turn([lost_days, changed, rest])
+  rest = without_days.filter(at => not lost_days.has(at) and not changed_while_waiting.has(at))
+  planner.book_in_place_of_later_groups([lost_days, changed_while_waiting, rest])
   Calendar(planner.load.proposal(shops), work)
 }
 
 // Finds days for the shops that have none, where there's room without moving anyone.
-pub fn fill(shops: [Shop], work: WorkWeek) -> Calendar {
+pub fn use_free_time(shops: [Shop], work: WorkWeek) -> Calendar {
   var planner = Planner(shops, work)
-  planner.fill()
+  planner.book_in_free_time(planner.waiting())
   Calendar(planner.load.proposal(shops), work)
 }
 
 // Finds days for the shops that have none, and moves others only to make room for them.
-pub fn fit_in_the_rest(shops: [Shop], work: WorkWeek) -> Calendar {
+pub fn make_room_for_left_out(shops: [Shop], work: WorkWeek) -> Calendar {
   var planner = Planner(shops, work)
   usual = copy planner.load.slots
-  planner.fit_in(planner.waiting(), tries: max_placements / max(1, shops.size))
-  planner.fill()
+  planner.book_making_room_for_some(planner.waiting(), planner.affordable_tries())
+  planner.book_in_free_time(planner.waiting())
   planner.send_back(usual)
   Calendar(planner.load.proposal(shops), work)
 }
@@ -81,11 +82,11 @@ pub fn make_room_for_pins(shops: [Shop], work: WorkWeek, before: [Shop]) -> List
   var planner = Planner(shops, work)
 
   // A shop that lost its day by being changed gets one first, so that no pin takes its place.
-  changed = planner.take_back(shops, before)
-  planner.fit_in_all(changed)
+  lost_days = planner.give_days_back(shops, before)
+  planner.book_making_room_for_all(lost_days)
 
   // Nobody has been told those new days yet, so they're the first to give way.
-  planner.by_merit.sort_by(at => not changed.has(at))
+  planner.by_merit.sort_by(at => not lost_days.has(at))
   usual = copy planner.load.slots
   for at, shop in shops {
     if shop.is_pinned() { planner.load.set(at, planner.options[at].first()) }
@@ -98,7 +99,7 @@ pub fn make_room_for_pins(shops: [Shop], work: WorkWeek, before: [Shop]) -> List
 
 // Moves shops off any days that run over, and others only to make room. None is left out that would
 // fit in place of one that saves less. Any time that's left goes to the shops that had no day.
-pub fn refit(shops: [Shop], work: WorkWeek) -> Calendar {
+pub fn make_room_for_lunch(shops: [Shop], work: WorkWeek) -> Calendar {
   var planner = Planner(shops, work)
   usual = shops.map(slot_of)
   for at, slot in usual { planner.load.set(at, slot) }
@@ -112,13 +113,13 @@ pub fn refit(shops: [Shop], work: WorkWeek) -> Calendar {
   had_days = planner.by_merit.filter(at => usual[at] is not none)
   loop {
     taken_off = had_days.filter(at => planner.load.slots[at] is none)
-    planner.fit_in(taken_off, tries: max_placements / max(1, shops.size))
+    planner.book_making_room_for_some(taken_off, planner.affordable_tries())
     planner.send_back(usual)
-    if not planner.book_the_best(had_days) { break }
+    if not planner.book_in_place_of_lesser(had_days) { break }
   }
 
   had_none = planner.by_merit.filter(at => usual[at] is none)
-  while planner.book_the_best(had_none) {}
+  while planner.book_in_place_of_lesser(had_none) {}
 
   Calendar(planner.load.proposal(shops), work)
 }
@@ -126,10 +127,10 @@ pub fn refit(shops: [Shop], work: WorkWeek) -> Calendar {
 // Searches for a better plan than the shops have, however many of them that moves.
 pub fn replan(shops: [Shop], work: WorkWeek) -> Calendar {
   var planner = Planner(shops, work)
-  planner.fill()
+  planner.book_in_free_time(planner.waiting())
   (as_it_was, score) = (planner.load.proposal(shops), planner.score())
   planner.search(copy planner.by_merit)
-  planner.fill()
+  planner.book_in_free_time(planner.waiting())
 
   // The search wanders among plans that tie, and one of those isn't worth moving anyone for.
   Calendar(if planner.score() < score { planner.load.proposal(shops) } else { as_it_was }, work)
@@ -173,15 +174,11 @@ fn Planner.place(edit self, at: Size) {
   if @cheapest(at) is some(offer) { @load.set(at, offer.slot) }
 }
 
-fn Planner.fill(edit self) {
-  for at in @waiting() { @place(at) }
-}
-
-// A shop that lost its day by being changed comes before those that had none. It gets that same
-// day if it's in the same column and place, and still fits. Returns the rest of them.
-fn Planner.take_back(edit self, shops: [Shop], before: [Shop]) -> List<Size> {
+// A shop that has been changed gets the day that it had `before`, if it's in the same column and
+// place, and still fits. Returns those that had a day and don't get it back.
+fn Planner.give_days_back(edit self, shops: [Shop], before: [Shop]) -> List<Size> {
   booked = Map.of(before.filter(was => was.first_day is not none), was => (was.id, was))
-  var rest = List<Size>()
+  var lost_days = List<Size>()
   for at in @waiting() {
     was = booked.get(shops[at].id) else continue
     usual = @options[at].first_where(
@@ -191,11 +188,11 @@ fn Planner.take_back(edit self, shops: [Shop], before: [Shop]) -> List<Size> {
     if usual is some(slot) and not has_moved and @load.added_cost(at, slot) is not none {
       @load.set(at, slot)
     } else {
-      rest.push(at)
+      lost_days.push(at)
     }
   }
 
-  rest
+  lost_days
 }
 
 // The shops that had no day, and that the change has given something new to ask for.
@@ -204,19 +201,27 @@ fn Planner.changed_while_waiting(self, shops: [Shop], before: [Shop]) -> List<Si
   @waiting().filter(at => unbooked.get(shops[at].id) is some(was) and not corrects(shops[at], was))
 }
 
-// Places these shops, and makes room for the first `tries` of those that don't fit.
-fn Planner.fit_in(edit self, shops: [Size], tries: Size = max_shops_to_make_room_for) {
-  for at in shops { @place(at) }
+// There are five ways to book a list of shops. The first moves nobody, the next two may move other
+// shops, and the last two may leave out one of the list for another.
 
+// Books each shop that has no slot, if there's room for it as things are.
+fn Planner.book_in_free_time(edit self, shops: [Size]) {
+  for at in shops {
+    if @load.slots[at] is none { @place(at) }
+  }
+}
+
+// Only seeks room for the first `tries` of the shops that don't fit, once each.
+fn Planner.book_making_room_for_some(edit self, shops: [Size], tries: Size) {
+  @book_in_free_time(shops)
   waiting = shops.filter(at => @load.slots[at] is none)
   for at in waiting[..min(waiting.size, tries)] { @make_room(at) }
 }
 
-// Places these shops, and seeks room for every one that doesn't fit. Making room for one can help
-// another, so they take turns until each has failed since the last success.
-fn Planner.fit_in_all(edit self, shops: [Size]) {
-  for at in shops { @place(at) }
-
+// Seeks room for every shop that doesn't fit. Making room for one can help another, so they take
+// turns until each has failed since the last success.
+fn Planner.book_making_room_for_all(edit self, shops: [Size]) {
+  @book_in_free_time(shops)
   var waiting = shops.filter(at => @load.slots[at] is none), failures = 0
   while failures < waiting.size {
     at = waiting.remove(0)
@@ -232,7 +237,7 @@ fn Planner.fit_in_all(edit self, shops: [Size]) {
 
 // Books each group wherever there's room, though a later group has taken it. Otherwise a shop that
 // has a slot keeps it.
-fn Planner.book_in_turn(edit self, groups: [List<Size>]) {
+fn Planner.book_in_place_of_later_groups(edit self, groups: [List<Size>]) {
   usual = copy @load.slots
   for group in groups {
     for at in group { @load.set(at, none) }
@@ -243,19 +248,14 @@ fn Planner.book_in_turn(edit self, groups: [List<Size>]) {
       if usual[at] is some(slot) and @load.added_cost(at, slot) is not none { @load.set(at, slot) }
     }
 
-    for at in group {
-      if @load.slots[at] is none { @place(at) }
-    }
+    @book_in_free_time(group)
   }
 }
 
-// Places these shops, and lets each that doesn't fit replace the least of them that it can. Returns
-// true if any did, which always saves more in all, and may have left room for another.
-fn Planner.book_the_best(edit self, shops: [Size]) -> Bool {
-  for at in shops {
-    if @load.slots[at] is none { @place(at) }
-  }
-
+// Lets each of these shops that doesn't fit replace the least of them that it can. Returns true if
+// any did, which always saves more in all, and may have left room for another.
+fn Planner.book_in_place_of_lesser(edit self, shops: [Size]) -> Bool {
+  @book_in_free_time(shops)
   by_worth = shops.sorted_by(at => @worths[at])
   var has_replaced_any = false
   for at in reverse by_worth {
@@ -317,13 +317,17 @@ fn Planner.make_room(edit self, at: Size) {
   @load.set(at, usual)
 }
 
+// How many shops a search has time to make room for. Doing that for one may take a placement for
+// every shop on the board.
+fn Planner.affordable_tries(self) -> Size { max_placements / max(1, @options.size) }
+
 // It drops nobody, so a day may still run over.
 fn Planner.work_off_overtime(edit self) {
   @relieve_overlong_days()
 
   // A shop that has nowhere to go may still change places with a shorter one.
   stuck = @by_merit.filter(at => @load.is_on_overlong_day(at))
-  for at in stuck[..min(stuck.size, max_placements / max(1, @options.size))] {
+  for at in stuck[..min(stuck.size, @affordable_tries())] {
     if @load.overtime() > 0 { @make_room(at) }
   }
 }

@@ -51,7 +51,7 @@ test "a shop that was moved on the way to making room goes back if its day still
     Shop { ..shop_in("Harbor", 1, :weekly, minutes: 30), first_day: 0 },
     Shop { ..shop_in("Harbor", 2, :weekly, minutes: 30), closed: [:tuesday] },
   ]
-  calendar = fit_in_the_rest(shops, WorkWeek { days: [:monday, :tuesday], day_minutes: 60 })
+  calendar = make_room_for_left_out(shops, WorkWeek { days: [:monday, :tuesday], day_minutes: 60 })
   expect calendar.first_days == [some(0), some(1), some(0)]
 }
 

@@ -53,7 +53,7 @@ pub fn after_correction(shops: [Shop], work: WorkWeek, before: [Shop]) -> List<S
 
   // A shop has joined another spelling of its neighborhood. If that saves a drive, the time goes to
   // those that were left out.
-  planned = plan_by(kept, work, planner.fill).planned_shops()
+  planned = plan_by(kept, work, planner.use_free_time).planned_shops()
   if keeps_every_day(planned, before) { return planned }
 
   // It would leave a neighbor behind, on a day that has no time for two drives. So it has to wait.
@@ -88,7 +88,7 @@ pub fn after_pinning(shops: [Shop], work: WorkWeek) -> List<Shop> {
     proposal = with_room_for_pins(shops, work, before: shops)
   }
 
-  moving_nobody(proposal, work, planner.fill)
+  moving_nobody(proposal, work, planner.use_free_time)
 }
 
 // The shops stay as they are, unless there's a way to book more of them.
@@ -97,7 +97,7 @@ pub fn after_fitting_in(shops: [Shop], work: WorkWeek) -> List<Shop> {
   claim is_plan(result, work) and differ_only_in_days(result, shops)
   claim drops_nobody(result, shops, work) and (result == shops or books_somebody(result, shops))
 
-  found = checked_repair(plan_by(shops, work, planner.fit_in_the_rest), shops).planned_shops()
+  found = checked_repair(plan_by(shops, work, planner.make_room_for_left_out), shops).planned_shops()
   for at, shop in shops {
     if shop.first_day is none and found[at].first_day is not none { return found }
   }
@@ -156,8 +156,8 @@ pub fn after_new_lunch(shops: [Shop], work: WorkWeek) -> List<Shop> {
   claim is_plan(result, work) and differ_only_in_days(result, shops) and pins_hold(result)
   claim if fits(shops, work) { moves_nobody(result, shops) }
 
-  if overlong_day(shops, work) is none { return moving_nobody(shops, work, planner.refit) }
-  checked_for_pins(plan_by(shops, work, planner.refit).planned_shops(), shops, work)
+  if overlong_day(shops, work) is none { return moving_nobody(shops, work, planner.make_room_for_lunch) }
+  checked_for_pins(plan_by(shops, work, planner.make_room_for_lunch).planned_shops(), shops, work)
 }
 
 pub fn afresh(shops: [Shop], work: WorkWeek) -> List<Shop> {
