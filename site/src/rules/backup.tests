@@ -1,10 +1,5 @@
-import time
-import ./helpers { ShopSketch, WeekSketch, shop_in, shops_from, work_from }
+import ./helpers { ShopSketch, WeekSketch, date, opened, shop_in, shops_from, with_work, work_from }
 import ./settings { Settings }
-
-fn opened(board: SavedTerritory) -> Territory {
-  Territory.open(board) else panic("it isn't damaged")
-}
 
 // A day holds one shop. The second card's has the Mondays, and the first card's has one Tuesday.
 fn two_shops() -> SavedTerritory {
@@ -18,7 +13,7 @@ fn two_shops() -> SavedTerritory {
       start_minute: 9 * 60,
       unit_price: 2.5,
       currency: "€",
-      week_one: time.Date.parse("2027-03-03") else panic("that's a date"),
+      week_one: date("2027-03-03"),
     },
     next_id: 7,
   }
@@ -34,7 +29,7 @@ test "any board comes back as it was" (
   week: WeekSketch,
   is_sample: Bool,
 ) {
-  settings = Settings { ..two_shops().settings, work: work_from(week), lunch_by: 9 * 60 + 1 }
+  settings = with_work(two_shops().settings, work_from(week))
   shops = shops_from(sketches)
   territory = opened(SavedTerritory { shops, settings, next_id: shops.size, is_sample })
   expect read(write(territory)) == territory

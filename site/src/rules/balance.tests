@@ -1,12 +1,9 @@
 // Holds the planner to even days and little driving, on full-size boards that aren't the sample.
 // It's a search, so the seeds are fixed, and the limits are a little above what it reaches on them.
 import random { Rng }
-import time
 import ./calendar { Calendar }
 import ./cycle { Weekday }
-import ./helpers { day_lengths, drives, shop_in, spread }
-import ./saved_territory { SavedTerritory }
-import ./settings { Settings }
+import ./helpers { day_lengths, drives, empty_board, shop_in, spread }
 import ./shop { Shop }
 import ./territory { Territory }
 import ./trades
@@ -47,9 +44,7 @@ fn week_for(shops: [Shop], day_count: Int, percent: Int) -> WorkWeek {
 }
 
 fn imported(shops: [Shop], work: WorkWeek) -> Territory {
-  week_one = time.Date.parse("2027-03-01") else panic("that's a date")
-  var territory = Territory.open(SavedTerritory { settings: Settings { work, week_one } })
-    else panic("it isn't damaged")
+  var territory = empty_board(work)
   territory.save_shops(shops)
   territory
 }

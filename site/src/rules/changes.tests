@@ -1,12 +1,11 @@
 // Makes any changes to any saved board, and checks what each one does to the calendar.
-import json
 import random
-import time
 import ./calendar { Calendar }
 import ./cycle { Day, Frequency }
-import ./helpers { ShopSketch, shops_from, visit_days }
+import ./helpers {
+  ShopSketch, empty_board, is_booked, opened, saved_board, set_work, shops_from, visit_days,
+}
 import ./saved_territory { SavedTerritory }
-import ./settings { Settings }
 import ./shop { Name, Shop, Units }
 import ./slot { Slot }
 import ./spelling { single_spaced }
@@ -57,19 +56,12 @@ fn Hours.work(self) -> WorkWeek {
 }
 
 // Its shops' days may be missing, or impossible.
-fn saved_board(sketches: [ShopSketch], hours: Hours) -> SavedTerritory {
-  shops = shops_from(sketches).map(shop => Shop { ..shop, id: shop.id + 1 })
-  week_one = time.Date.parse("2027-03-01") else panic("that's a date")
-  SavedTerritory {
-    shops,
-    settings: Settings { work: hours.work(), week_one, lunch_by: 8 * 60 + 1 },
-    next_id: shops.size + 1,
-  }
+fn saved_from(sketches: [ShopSketch], hours: Hours) -> SavedTerritory {
+  saved_board(shops_from(sketches).map(shop => Shop { ..shop, id: shop.id + 1 }), hours.work())
 }
 
-fn opened(saved: SavedTerritory) -> Territory {
-  read_back = SavedTerritory.read(json.encode(saved)) else panic("it was just written")
-  Territory.open(read_back) else panic("it isn't damaged")
+fn board_from(sketches: [ShopSketch], hours: Hours) -> Territory {
+  opened(saved_from(sketches, hours))
 }
 
 // The id, column and first day of each shop on the calendar.
@@ -155,12 +147,11 @@ fn try_step(edit territory: Territory, step: Step) -> List<Int> {
       return shops.map(shop => shop.id)
     }
     :set_hours(hours) => {
-      territory.set_settings(Settings { ..territory.settings, work: hours.work() })
+      set_work(edit territory, hours.work())
       return shops.map(shop => shop.id)
     }
     :set_lunch(pick) => {
-      work = WorkWeek { ..territory.settings.work, lunch: Int(pick) % 20 }
-      territory.set_settings(Settings { ..territory.settings, work })
+      set_work(edit territory, WorkWeek { ..territory.settings.work, lunch: Int(pick) % 20 })
       return shops.map(shop => shop.id)
     }
   }
@@ -173,7 +164,7 @@ fn picked<T: Copy>(items: [T], pick: Pick) -> T { items[Int(pick) % items.size] 
 fn shuffled(territory: Territory, seed: u8) -> Territory {
   var other = territory.saved(), rng = random.new(seed)
   rng.shuffle(edit other.shops)
-  Territory.open(other) else panic("it isn't damaged")
+  opened(other)
 }
 
 test "a saved board opens with the days that it showed, whatever order its cards then take" (
@@ -181,7 +172,7 @@ test "a saved board opens with the days that it showed, whatever order its cards
   hours: Hours,
   seed: u8,
 ) {
-  saved = saved_board(sketches, hours)
+  saved = saved_from(sketches, hours)
   shown = booked_in(Calendar(saved.shops, saved.settings.work))
   expect bookings(opened(saved)) == shown
   expect bookings(shuffled(opened(saved), seed)) == shown
@@ -193,7 +184,7 @@ test "no change drops another shop, or leaves a calendar that the cards' order c
   steps: List<Step>,
   seed: u8,
 ) {
-  var territory = opened(saved_board(sketches, hours))
+  var territory = board_from(sketches, hours)
   for step in steps {
     before = bookings(territory)
     touched = take_step(edit territory, step)
@@ -210,7 +201,7 @@ test "a change gives the same calendar whatever order the cards were in" (
   steps: List<Step>,
   seed: u8,
 ) {
-  var territory = opened(saved_board(sketches, hours))
+  var territory = board_from(sketches, hours)
   for step in steps {
     var other = shuffled(territory, seed)
     _ = take_step(edit territory, step)
@@ -239,7 +230,7 @@ test "a pinned shop is visited on just its pinned days, whatever else changes" (
   hours: Hours,
   steps: List<Step>,
 ) {
-  var saved = opened(saved_board(sketches, hours)).saved()
+  var saved = board_from(sketches, hours).saved()
   for edit shop in saved.shops {
     if shop.id % 2 == 1 { shop.pinned_to = shop.first_day }
   }
@@ -271,7 +262,7 @@ test "a pin that fits is taken and moves nobody, and any other moves only those 
   pick: Pick,
   day: Pick,
 ) {
-  var territory = opened(saved_board(sketches, hours))
+  var territory = board_from(sketches, hours)
   ranked = territory.shops.filter(shop => shop.frequency != :unranked)
   if ranked.is_empty() { return }
   shop = with_pin(picked(ranked, pick), day)
@@ -314,7 +305,7 @@ test "the shops to tell are those whose visits aren't as they were when last mar
   hours: Hours,
   steps: List<Step>,
 ) {
-  var territory = opened(saved_board(sketches, hours)), told = days_by_id(territory)
+  var territory = board_from(sketches, hours), told = days_by_id(territory)
   for step in steps {
     if territory.shops.is_empty() { return }
     _ = take_step(edit territory, step)
@@ -331,8 +322,6 @@ test "the shops to tell are those whose visits aren't as they were when last mar
   }
 }
 
-fn is_booked(shop: Shop) -> Bool { shop.first_day is not none }
-
 // Those that were left out have no say in whether there's room for the one that's changed.
 test "a shop that's changed stays on the calendar if the others that are on it leave room" (
   sketches: List<ShopSketch>,
@@ -340,7 +329,7 @@ test "a shop that's changed stays on the calendar if the others that are on it l
   pick: Pick,
   sketch: ShopSketch,
 ) {
-  var territory = opened(saved_board(sketches, hours))
+  var territory = board_from(sketches, hours)
   booked = territory.shops.filter(is_booked)
   if booked.is_empty() { return }
   was = picked(booked, pick)
@@ -364,7 +353,7 @@ test "a file of longer visits drops nobody, if every shop still fits on its own 
   sketches: List<ShopSketch>,
   hours: Hours,
 ) {
-  var territory = opened(saved_board(sketches, hours))
+  var territory = board_from(sketches, hours)
   rows = territory.shops.filter(is_booked)
     .map(shop => Shop { ..shop, call_minutes: shop.call_minutes + 1 })
   territory.save_shops(rows)
@@ -377,7 +366,7 @@ test "fitting shops in drops nobody, and moves no shop that could have kept its 
   sketches: List<ShopSketch>,
   hours: Hours,
 ) {
-  var territory = opened(saved_board(sketches, hours))
+  var territory = board_from(sketches, hours)
   before = copy territory.shops
   territory.fit_in_the_rest()
   after = territory.shops
@@ -420,7 +409,7 @@ test "new names, sales, shelves and locks are saved, and change nobody's days" (
   hours: Hours,
   corrections: List<Correction>,
 ) {
-  var territory = opened(saved_board(sketches, hours))
+  var territory = board_from(sketches, hours)
   if territory.shops.is_empty() { return }
   before = bookings(territory)
   rows = corrections.map(correction => corrected(territory.shops, correction))
@@ -443,7 +432,7 @@ test "a shop that's unranked throughout changes nobody's days" (
   added: ShopSketch,
   changed: ShopSketch,
 ) {
-  var territory = opened(saved_board(sketches, hours))
+  var territory = board_from(sketches, hours)
   (before, id, by_file) = (bookings(territory), territory.next_id, each(false, true))
   for (sketch, row_id) in [(added, 0), (changed, id)] {
     row = Shop { ..shops_from([sketch])[0], id: row_id, frequency: :unranked, first_day: none }
@@ -491,7 +480,7 @@ test "files give the same board however their neighborhoods are spaced" (
   gaps: List<(Gap, List<Gap>)>,
 ) {
   shops = shops_from(sketches)
-  var plain = opened(saved_board([], hours)), odd = copy plain
+  var plain = empty_board(hours.work()), odd = copy plain
   for rows in [shops[..shops.size / 2], shops[..]] {
     import_file(edit plain, spaced(rows, []))
     import_file(edit odd, spaced(rows, gaps))
@@ -506,7 +495,7 @@ test "on a board that has several spacings, a correction changes no booked shop'
   corrections: List<Correction>,
   seed: u8,
 ) {
-  saved = saved_board(sketches, hours)
+  saved = saved_from(sketches, hours)
   var territory = opened(SavedTerritory { ..saved, shops: spaced(saved.shops, gaps) })
   if territory.shops.is_empty() { return }
   for correction in corrections {

@@ -1,3 +1,5 @@
+// The shops and boards that the rules' tests are built from, and the readings that they share.
+import json
 import time
 import ./calendar { Calendar }
 import ./cycle { Day, Frequency, Weekday }
@@ -96,17 +98,36 @@ pub const mondays_and_tuesdays = WorkWeek { days: [:monday, :tuesday] }
 
 pub fn date(text: Str) -> time.Date { time.Date.parse(text) else panic("that's a date") }
 
-// The day starts at 8:00, lunch is by 12:30, and a unit costs $6.
-fn usual_settings(work: WorkWeek) -> Settings { Settings { work, week_one: date("2027-03-01") } }
-
-pub fn empty_board(work: WorkWeek) -> Territory {
-  Territory.open(SavedTerritory { settings: usual_settings(work) }) else panic("it isn't damaged")
+// Settings need a lunch that began at "Lunch by" to be over when the day ends. A minute after the
+// start suits any day, however short, and no shop's days depend on that time.
+pub fn with_work(settings: Settings, work: WorkWeek) -> Settings {
+  Settings { ..settings, work, lunch_by: settings.start_minute + 1 }
 }
 
-pub fn sample_board() -> Territory { Territory.sample(usual_settings(WorkWeek {})) }
+// The day starts at 8:00, and a unit costs $6.
+fn settings_for(work: WorkWeek) -> Settings {
+  with_work(Settings { week_one: date("2027-03-01") }, work)
+}
+
+// No shop's id may be more than the number of shops.
+pub fn saved_board(shops: [Shop], work: WorkWeek) -> SavedTerritory {
+  SavedTerritory { shops, settings: settings_for(work), next_id: shops.size + 1 }
+}
+
+// It goes by way of its text, as it does from the browser's storage.
+pub fn opened(saved: SavedTerritory) -> Territory {
+  read_back = SavedTerritory.read(json.encode(saved)) else panic("it was just written")
+  Territory.open(read_back) else panic("it isn't damaged")
+}
+
+pub fn board(shops: [Shop], work: WorkWeek) -> Territory { opened(saved_board(shops, work)) }
+
+pub fn empty_board(work: WorkWeek) -> Territory { board([], work) }
+
+pub fn sample_board() -> Territory { Territory.sample(settings_for(WorkWeek {})) }
 
 pub fn set_work(edit territory: Territory, work: WorkWeek) {
-  territory.set_settings(usual_settings(work))
+  territory.set_settings(with_work(territory.settings, work))
 }
 
 pub fn import_rows(edit territory: Territory, rows: [Text]) {
@@ -119,6 +140,13 @@ pub fn import_rows(edit territory: Territory, rows: [Text]) {
 // Rows for shops that only differ in their numbers, such as A1 to A9.
 pub fn numbered(name: Str, count: Size, cells: Str) -> List<Text> {
   List.filled_by(count, at => "{name}{at + 1},{cells}")
+}
+
+pub fn is_booked(shop: Shop) -> Bool { shop.first_day is not none }
+
+// They're in the order of the shops' ids.
+pub fn first_days(territory: Territory) -> List<Day?> {
+  territory.shops.sorted_by(shop => shop.id).map(shop => shop.first_day)
 }
 
 pub fn left_out_names(territory: Territory) -> List<Text> {

@@ -3,7 +3,7 @@ import random { Rng }
 import ./calendar { Calendar }
 import ./cycle { Weekday }
 import ./helpers {
-  dollars_lost, empty_board, import_rows, left_out_names, mondays_and_tuesdays, numbered,
+  dollars_lost, empty_board, import_rows, is_booked, left_out_names, mondays_and_tuesdays, numbered,
   sample_board, set_work, shop_in,
 }
 import ./shop { Shop }
@@ -57,8 +57,6 @@ test "the largest file can have all its shops change places" {
   import_rows(edit territory, numbered("A", 1000, "Town,9,9,1,Mon,monthly") + others)
   expect left_out_names(territory) == ["Tiny"]
 }
-
-fn is_booked(shop: Shop) -> Bool { shop.first_day is not none }
 
 fn only_open_on(day: Int) -> List<Weekday> { Weekday.all.filter(other => Int(other) != day) }
 

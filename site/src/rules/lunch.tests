@@ -1,56 +1,41 @@
 // What a new lunch does to the shops' days.
 import random
-import time
 import ./calendar { Calendar }
 import ./cycle { Day }
 import ./helpers {
-  ShopSketch, WeekSketch, day_lengths, dollars_lost, empty_board, import_rows, mondays_and_tuesdays,
-  sample_board, set_work, shop_in, shops_from, work_from,
+  ShopSketch, WeekSketch, board, day_lengths, dollars_lost, empty_board, first_days, import_rows,
+  is_booked, mondays_and_tuesdays, sample_board, set_work, shop_in, shops_from, work_from,
 }
-import ./saved_territory { SavedTerritory }
-import ./settings { Settings }
 import ./shop { CallMinutes, Shop }
 import ./territory { Territory }
 import ./work_week { LunchMinutes, WorkWeek }
 
 const three_days = WorkWeek { days: [:monday, :tuesday, :wednesday], day_minutes: 120 }
 
-fn settings_for(work: WorkWeek) -> Settings {
-  week_one = time.Date.parse("2027-03-01") else panic("that's a date")
-  Settings { work, week_one, lunch_by: 8 * 60 + 1 }
-}
-
-fn board(shops: [Shop], work: WorkWeek = three_days) -> Territory {
-  Territory.open(SavedTerritory { shops, settings: settings_for(work), next_id: shops.size + 1 })
-    else panic("it isn't damaged")
-}
-
 fn booked(id: Int, minutes: CallMinutes, first: Day) -> Shop {
   Shop { ..shop_in("Harbor", id, :weekly, minutes: minutes), first_day: first }
 }
 
 fn set_lunch(edit territory: Territory, lunch: LunchMinutes) {
-  territory.set_settings(settings_for(WorkWeek { ..territory.settings.work, lunch }))
+  set_work(edit territory, WorkWeek { ..territory.settings.work, lunch })
 }
 
-fn first_days(territory: Territory) -> List<Day?> { territory.shops.map(shop => shop.first_day) }
-
 test "a lopsided route that has just time for lunch isn't reshuffled" {
-  var territory = board([booked(1, 35, 0), booked(2, 35, 0)])
+  var territory = board([booked(1, 35, 0), booked(2, 35, 0)], three_days)
   set_lunch(edit territory, 30)
   expect first_days(territory) == [some(0), some(0)]
 }
 
 test "hours that grow by just the lunch move nobody, and any others are a replan" {
   (day_minutes, days) = each((150, 1), (151, 2))
-  var territory = board([booked(1, 50, 0), booked(2, 50, 0)])
-  territory.set_settings(settings_for(WorkWeek { ..three_days, day_minutes, lunch: 30 }))
+  var territory = board([booked(1, 50, 0), booked(2, 50, 0)], three_days)
+  set_work(edit territory, WorkWeek { ..three_days, day_minutes, lunch: 30 })
   expect Set.of(first_days(territory)).size == days
 }
 
 test "a day that would run over gives up one shop, and the others keep theirs" {
   anna = Shop { ..booked(1, 35, 0), pinned_to: 0 }
-  var territory = board([anna, booked(2, 36, 0), booked(3, 20, 1), booked(4, 20, 1)])
+  var territory = board([anna, booked(2, 36, 0), booked(3, 20, 1), booked(4, 20, 1)], three_days)
   set_lunch(edit territory, 30)
   expect first_days(territory) == [some(0), some(2), some(1), some(1)]
 }
@@ -61,14 +46,14 @@ test "a shop on another day moves if that's the way to keep everyone on the cale
     Shop { ..booked(2, 40, 0), closed: [:tuesday, :wednesday] },
     booked(3, 40, 1),
   ]
-  var territory = board(shops)
+  var territory = board(shops, three_days)
   set_lunch(edit territory, 30)
   expect first_days(territory) == [some(1), some(0), some(2)]
 }
 
 test "with no room, the shop that saves the least is left out, until lunch is taken off" {
   shops = [Shop { ..booked(1, 40, 0), weekly_sales: 1 }, booked(2, 40, 0)]
-  var territory = board(shops, work: WorkWeek { ..three_days, days: [:monday] })
+  var territory = board(shops, WorkWeek { ..three_days, days: [:monday] })
   set_lunch(edit territory, 30)
   expect territory.calendar().left_out().map(shop => shop.id) == [1]
   set_lunch(edit territory, 0)
@@ -80,7 +65,7 @@ test "a lunch takes no shop from a day that could still hold it, and moves none 
   week: WeekSketch,
   lunch: u8,
 ) {
-  var territory = board(shops_from(sketches), work: work_from(week))
+  var territory = board(shops_from(sketches), work_from(week))
   before = copy territory
   day_minutes = before.settings.work.day_minutes
   minutes = Int(lunch) % min(day_minutes, 121)
@@ -91,7 +76,7 @@ test "a lunch takes no shop from a day that could still hold it, and moves none 
   for at, was in before.shops {
     first = was.first_day else continue
     if territory.shops[at] == was { continue }
-    others = territory.shops.filter(shop => shop.id != was.id and shop.first_day is not none)
+    others = territory.shops.filter(shop => shop.id != was.id and is_booked(shop))
     expect not still_works and not Calendar(others, territory.settings.work).has_room(was, first)
   }
 }
@@ -131,8 +116,7 @@ fn saving_of(shop: Shop) -> Int {
 
 fn fits_in_place_of(shop: Shop, other: Shop, territory: Territory) -> Bool {
   work = territory.settings.work
-  rest =
-    Calendar(territory.shops.filter(it => it.first_day is not none and it.id != other.id), work)
+  rest = Calendar(territory.shops.filter(it => is_booked(it) and it.id != other.id), work)
   work.cycle_days().any(day => rest.has_room(shop, day))
 }
 
@@ -148,14 +132,14 @@ test "no shop that a lunch leaves out would fit in place of an unpinned one that
       shelf: rng.below(80),
       closed: if rng.chance(0.4) { [three_days.days[rng.below(3)]] } else { [] },
     }),
-    work: WorkWeek { ..three_days, day_minutes: 210 },
+    WorkWeek { ..three_days, day_minutes: 210 },
   )
   for shop in copy territory.shops {
     if rng.chance(0.1) { territory.pin_shop(shop.id, shop.first_day else continue) }
   }
 
   for _ in 0..3 {
-    had_days = territory.shops.filter(shop => shop.first_day is not none).map(shop => shop.id)
+    had_days = territory.shops.filter(is_booked).map(shop => shop.id)
     set_lunch(edit territory, rng.below(121)) catch _ { continue }
 
     // One that was left out already has no claim on the day of a shop that was booked.

@@ -1,8 +1,6 @@
-import time
 import ./cycle { Frequency, Weekday }
-import ./helpers { shop_in }
+import ./helpers { board, first_days, saved_board, set_work, shop_in }
 import ./saved_territory { SavedTerritory }
-import ./settings { Settings }
 import ./territory { Territory }
 import ./trades
 
@@ -15,26 +13,16 @@ fn booked(id: Int, name: Name, first: Day, frequency: Frequency = :weekly) -> Sh
 
 fn pinned(shop: Shop) -> Shop { Shop { ..shop, pinned_to: shop.first_day } }
 
-fn saved(shops: [Shop], work: WorkWeek = hour) -> SavedTerritory {
-  week_one = time.Date.parse("2027-03-01") else panic("that's a date")
-  SavedTerritory { shops, settings: Settings { work, week_one }, next_id: shops.size + 1 }
-}
-
-fn board(shops: [Shop], work: WorkWeek = hour) -> Territory {
-  Territory.open(saved(shops, work: work)) else panic("it isn't damaged")
-}
-
-fn first_days(territory: Territory) -> List<Day?> {
-  territory.shops.sorted_by(shop => shop.id).map(shop => shop.first_day)
-}
-
 test "hours that the pinned shops alone don't fit are refused, naming a day and its pinned shops" {
-  before = board([
-    pinned(booked(1, "Bo", 0)),
-    pinned(booked(2, "Anna", 7, frequency: :fortnightly)),
-    booked(3, "Cy", 0, frequency: :monthly),
-    pinned(booked(4, "Dee", 1)),
-  ])
+  before = board(
+    [
+      pinned(booked(1, "Bo", 0)),
+      pinned(booked(2, "Anna", 7, frequency: :fortnightly)),
+      booked(3, "Cy", 0, frequency: :monthly),
+      pinned(booked(4, "Dee", 1)),
+    ],
+    hour,
+  )
   runs_over = "Monday, week 2 would run over with just its pinned shops: Anna, Bo."
   (work, reason) = each(
     (WorkWeek { ..hour, day_minutes: 59 }, runs_over),
@@ -46,11 +34,7 @@ test "hours that the pinned shops alone don't fit are refused, naming a day and 
     ),
   )
   var territory = copy before
-  territory.set_settings(Settings {
-    ..before.settings,
-    work,
-    lunch_by: 8 * 60 + 30,
-  }) catch refusal {
+  set_work(edit territory, work) catch refusal {
     expect refusal.reason == reason and territory == before
     return
   }
@@ -60,19 +44,15 @@ test "hours that the pinned shops alone don't fit are refused, naming a day and 
 
 test "shorter days are replanned around a pin, though its card is last and it saves the least" {
   anna = Shop { ..pinned(booked(3, "Anna", 0)), weekly_sales: 0 }
-  var territory = board([booked(1, "Bo", 0), booked(2, "Cy", 1), anna])
-  territory.set_settings(Settings {
-    ..territory.settings,
-    work: WorkWeek { ..hour, day_minutes: 40 },
-  })
-
+  var territory = board([booked(1, "Bo", 0), booked(2, "Cy", 1), anna], hour)
+  set_work(edit territory, WorkWeek { ..hour, day_minutes: 40 })
   expect first_days(territory) == [none, some(1), some(0)]
 }
 
 test "a pinned shop isn't moved or demoted to make room for one that didn't fit" {
   anna = Shop { ..booked(1, "Anna", 0), call_minutes: 40 }
   bo = Shop { ..anna, id: 2, frequency: :monthly, shelf: 99, closed: [:tuesday], first_day: none }
-  var free = board([anna, bo]), held = board([pinned(anna), bo])
+  var free = board([anna, bo], hour), held = board([pinned(anna), bo], hour)
   expect not trades.suggest(free.calendar()).is_empty()
   expect trades.suggest(held.calendar()).is_empty() and trades.trade_all(held.calendar()) is none
 
@@ -83,7 +63,7 @@ test "a pinned shop isn't moved or demoted to make room for one that didn't fit"
 }
 
 test "a new column unpins a shop, and a new place in its column doesn't" {
-  var territory = board([pinned(booked(1, "Anna", 1)), booked(2, "Bo", 0)])
+  var territory = board([pinned(booked(1, "Anna", 1)), booked(2, "Bo", 0)], hour)
   territory.move_shop(1, :weekly, before: none)
   expect territory.shops[1].pinned_to == 1
   territory.move_shop(1, each(Frequency.monthly, Frequency.unranked), before: none)
@@ -98,7 +78,7 @@ test "a saved board whose pins can't be kept is damaged" {
     [Shop { ..anna, frequency: :unranked }],
     [booked(1, "Bo", 0), booked(2, "Cy", 0), anna],
   )
-  expect Territory.open(SavedTerritory { ..saved(shops), next_id: 4 }) is none
+  expect Territory.open(SavedTerritory { ..saved_board(shops, hour), next_id: 4 }) is none
 }
 
 fn refusal_of(territory: Territory, change: fn(edit Territory) fails PinRefusal) -> Text {
@@ -113,7 +93,7 @@ fn refusal_of(territory: Territory, change: fn(edit Territory) fails PinRefusal)
 
 test "a pin that fits moves no booked shop, and its old days go to one that was left out" {
   cy = Shop { ..booked(3, "Cy", 0), closed: [:tuesday], first_day: none }
-  var territory = board([booked(1, "Anna", 0), booked(2, "Bo", 0), cy])
+  var territory = board([booked(1, "Anna", 0), booked(2, "Bo", 0), cy], hour)
   territory.pin_shop(1, 15)
   expect first_days(territory) == [some(1), some(0), some(0)]
   expect territory.shops.map(shop => shop.pinned_to) == [some(1), none, none]
@@ -122,7 +102,7 @@ test "a pin that fits moves no booked shop, and its old days go to one that was 
 test "a shop that didn't fit can be pinned, and so can a new one" {
   anna = Shop { ..booked(1, "Anna", 0), call_minutes: 40 }
   bo = Shop { ..anna, id: 2, name: "Bo", closed: [:tuesday], first_day: none }
-  var territory = board(each([anna, bo][..], [anna][..]))
+  var territory = board(each([anna, bo][..], [anna][..]), hour)
   territory.save_shop(Shop { ..bo, pinned_to: 0 })
   expect first_days(territory) == [some(1), some(0)] and territory.next_id == 3
 }
@@ -130,7 +110,7 @@ test "a shop that didn't fit can be pinned, and so can a new one" {
 test "a shop changes places with a shorter one to make room" {
   short = Shop { ..booked(3, "Cy", 1), call_minutes: 10 }
   anna = pinned(booked(1, "Anna", 0))
-  var territory = board([anna, booked(2, "Bo", 0), short, pinned(booked(4, "Dee", 1))])
+  var territory = board([anna, booked(2, "Bo", 0), short, pinned(booked(4, "Dee", 1))], hour)
   territory.save_shop(Shop { ..anna, call_minutes: 30 })
   expect first_days(territory) == [some(0), some(1), some(0), some(1)]
 }
@@ -139,7 +119,7 @@ test "a pin is refused with its reason" {
   anna = Shop { ..booked(1, "Anna", 0, frequency: :monthly), closed: [:friday] }
   territory = board(
     [anna, booked(2, "Bo", 1), Shop { ..booked(3, "Cy", 1), closed: [:monday] }],
-    work: WorkWeek { ..hour, days: [:monday, :tuesday, :friday] },
+    WorkWeek { ..hour, days: [:monday, :tuesday, :friday] },
   )
   expect refusal_of(territory, it => it.pin_shop(1, 11))
     == "Anna can't be pinned to “Fri, wk 2”. It's closed on Fridays."
@@ -157,11 +137,11 @@ test "a pin is refused with its reason" {
 test "a file's pin doesn't take the day of a shop that the file has lengthened" {
   (anna, bo) = (booked(1, "Anna", 0), Shop { ..booked(2, "Bo", 1), closed: [:monday] })
   rows = [Shop { ..anna, pinned_to: 1 }, Shop { ..bo, call_minutes: 21 }]
-  expect refusal_of(board([anna, bo]), it => it.save_shops(rows))
+  expect refusal_of(board([anna, bo], hour), it => it.save_shops(rows))
     == "Anna can't be pinned to “Every Tue”. Tuesday, week 1 would run over, and no way was found to make room."
 
   // No day could hold him now, and that isn't the pin's doing.
-  var territory = board([anna, bo])
+  var territory = board([anna, bo], hour)
   territory.save_shops([rows[0], Shop { ..bo, call_minutes: 41 }])
   expect first_days(territory) == [some(1), none]
 }
@@ -169,7 +149,8 @@ test "a file's pin doesn't take the day of a shop that the file has lengthened" 
 test "a file's pins come before its new shops, though those save more" {
   new = Shop { ..booked(0, "New", 0), call_minutes: 40, closed: [:tuesday] }
   var territory = board(
-    each([booked(1, "Anna", 1)][..], [Shop { ..booked(1, "Anna", 1), frequency: :unranked }][..])
+    each([booked(1, "Anna", 1)][..], [Shop { ..booked(1, "Anna", 1), frequency: :unranked }][..]),
+    hour,
   )
   territory.save_shops([new, Shop { ..new, name: "Last", weekly_sales: 0, pinned_to: 0 }])
   expect first_days(territory)[1..] == [none, some(0)]
@@ -179,7 +160,7 @@ test "a shop that a file has given a new column makes way for its pin, before an
   work = WorkWeek { ..hour, days: [:monday, :tuesday, :wednesday] }
   (anna, bo) = (booked(1, "Anna", 0), booked(2, "Bo", 1))
   (cy, eve) = (booked(3, "Cy", 0), booked(4, "Eve", 2, frequency: :monthly))
-  var territory = board([anna, bo, cy, eve, booked(5, "Fay", 2)], work: work)
+  var territory = board([anna, bo, cy, eve, booked(5, "Fay", 2)], work)
   territory.save_shops([
     Shop { ..anna, pinned_to: 1 },
     Shop { ..eve, frequency: :weekly, weekly_sales: 1, closed: [:monday] },

@@ -97,7 +97,8 @@ pub fn after_fitting_in(shops: [Shop], work: WorkWeek) -> List<Shop> {
   claim is_plan(result, work) and differ_only_in_days(result, shops)
   claim drops_nobody(result, shops, work) and (result == shops or books_somebody(result, shops))
 
-  found = checked_repair(plan_by(shops, work, planner.make_room_for_left_out), shops).planned_shops()
+  found =
+    checked_repair(plan_by(shops, work, planner.make_room_for_left_out), shops).planned_shops()
   for at, shop in shops {
     if shop.first_day is none and found[at].first_day is not none { return found }
   }
@@ -156,7 +157,10 @@ pub fn after_new_lunch(shops: [Shop], work: WorkWeek) -> List<Shop> {
   claim is_plan(result, work) and differ_only_in_days(result, shops) and pins_hold(result)
   claim if fits(shops, work) { moves_nobody(result, shops) }
 
-  if overlong_day(shops, work) is none { return moving_nobody(shops, work, planner.make_room_for_lunch) }
+  if overlong_day(shops, work) is none {
+    return moving_nobody(shops, work, planner.make_room_for_lunch)
+  }
+
   checked_for_pins(plan_by(shops, work, planner.make_room_for_lunch).planned_shops(), shops, work)
 }
 

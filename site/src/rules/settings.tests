@@ -1,4 +1,4 @@
-import ./helpers { WeekSketch, date, work_from }
+import ./helpers { WeekSketch, date, with_work, work_from }
 
 test "the cycle repeats before and after week 1" {
   settings = Settings { week_one: date("2027-03-03") }
@@ -15,7 +15,7 @@ fn after(start: time.Date, days: Int) -> time.Date {
 test "the calendar's dates are of one cycle, which has the next working day or follows that one" (
   week: WeekSketch,
 ) {
-  settings = Settings { work: work_from(week), week_one: date("2027-03-03"), lunch_by: 8 * 60 + 1 }
+  settings = with_work(Settings { week_one: date("2027-03-03") }, work_from(week))
   for days_later in -28..28 {
     today = after(settings.week_one, days_later)
     dates =

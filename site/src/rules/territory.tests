@@ -1,13 +1,12 @@
 import json
 import sim
 import tasks
-import ./helpers { date, mondays_only, shop_in }
+import ./helpers { board, empty_board, mondays_only, set_work, shop_in }
 import ./trades
 
 // Their ids are 1, 2 and so on, and the last one is at the top.
 fn with_shops(shops: [Shop]) -> Territory {
-  empty = SavedTerritory { settings: Settings { week_one: date("2027-03-03") } }
-  var territory = Territory.open(empty) else panic("it isn't damaged")
+  var territory = empty_board(WorkWeek {})
   for shop in shops { territory.save_shop(Shop { ..shop, id: 0 }) }
 
   territory
@@ -46,18 +45,13 @@ test "a move puts a shop above another, or at the bottom" {
 
 test "a shop whose call grows too long is the one that's left out" {
   var territory = with_shops([shop_in("Harbor", 1, :weekly), shop_in("Harbor", 2, :weekly)])
-  territory.set_settings(Settings {
-    ..territory.settings,
-    work: WorkWeek { days: [:monday], day_minutes: 50 },
-  })
-
+  set_work(edit territory, WorkWeek { days: [:monday], day_minutes: 50 })
   territory.save_shop(shop_in("Harbor", 2, :weekly, minutes: 16))
   expect territory.calendar().left_out().map(shop => shop.id) == [2]
 }
 
 test "a shop that still fits after a change doesn't lose its time to one that was left out" {
-  var territory = with_shops([])
-  territory.set_settings(Settings { ..territory.settings, work: mondays_only(60) })
+  var territory = empty_board(mondays_only(60))
   territory.save_shop(Shop { ..shop_in("Harbor", 0, :weekly), weekly_sales: 1 })
   territory.save_shop(shop_in("Hill", 0, :weekly))
   booked = copy territory.shops[1]
@@ -116,28 +110,19 @@ test "the board isn't a sample once its last shop is gone" {
 
 test "a new working day takes a share of the work, and a new price moves nobody" {
   var territory = three_shops()
-  territory.set_settings(Settings {
-    ..territory.settings,
-    work: WorkWeek { days: [:monday], day_minutes: 70 },
-  })
-
+  set_work(edit territory, WorkWeek { days: [:monday], day_minutes: 70 })
   days = territory.calendar().first_days
   territory.set_settings(Settings { ..territory.settings, unit_price: 9 })
   expect territory.calendar().first_days == days
 
-  territory.set_settings(Settings {
-    ..territory.settings,
-    work: WorkWeek { days: [:monday, :friday], day_minutes: 70 },
-  })
-
+  set_work(edit territory, WorkWeek { days: [:monday, :friday], day_minutes: 70 })
   expect territory.calendar().rounds.all(round => round.stops.size <= 1)
 }
 
 test "a card's place doesn't decide which of two equal shops gets a day that's freed" (
   is_dragged: Bool,
 ) {
-  var territory = with_shops([])
-  territory.set_settings(Settings { ..territory.settings, work: mondays_only(35) })
+  var territory = empty_board(mondays_only(35))
   for _ in 1..=3 { territory.save_shops([shop_in("Harbor", 0, :weekly)]) }
 
   if is_dragged { territory.move_shop(3, :weekly, before: 2) }
@@ -154,9 +139,7 @@ test "a card's place doesn't decide who gets the time that joining two spellings
     shop_in("Old Town", 3, :weekly),
     shop_in("Old Town", 4, :weekly),
   ]
-  settings = Settings { work: mondays_only(70), week_one: date("2027-03-03") }
-  var territory =
-    Territory.open(SavedTerritory { shops, settings, next_id: 5 }) else panic("it isn't damaged")
+  var territory = board(shops, mondays_only(70))
   if is_dragged { territory.move_shop(4, :weekly, before: 3) }
   territory.save_shop(shop_in("Old Town", 1, :weekly))
   expect territory.calendar().left_out().map(shop => shop.id) == [4]
