@@ -1,33 +1,87 @@
-// Finds the quotation marks that people write for "the same as above". A CSV reader takes one for
-// the start of a quoted cell, which swallows all that comes before the next mark, even whole rows.
+// Stops a file at the quotation marks that people write for "the same as above". A CSV reader takes
+// one for the start of a quoted cell, which swallows all that comes before the next mark, even whole
+// rows. So the mark shows as an error, or else as a quoted cell that begins with a separator.
 import csv { Separator }
 import unicode
 
 // A shop's row has at least four cells.
 const separators_in_a_row = 3
 
-// Whether a row that has been read may have had a ditto mark in it. A row `is_full` if it has a
-// cell for each heading, and `is_download` says that the headings are those that the page writes.
-pub fn hides_ditto(row: [Text], separator: Separator, is_full: Bool, is_download: Bool) -> Bool {
-  row.any(cell => {
-    // A spreadsheet may have curled the mark, and then the reader leaves it alone.
-    if unicode.trim(cell) is "“" | "”" | "„" | "\u{3003}" { return true }
+// `row` is the number of the first row that has one. No row after it can be trusted.
+pub data DittoMark { row: Int }
 
-    // These are the cells that it would be, if its own marks were ditto marks.
-    parts = split_plainly(cell, separator)
-    if parts.size == 1 or not parts[0].is_blank() { return false }
-    if not is_full { return true }
+// How a row's cells line up with the headings.
+type RowShape =
+  | uneven         // It has fewer cells or more, or it's the headings themselves.
+  | full           // It has a cell for each.
+  | as_downloaded  // It has a cell for each, and they're the headings that the page writes.
 
-    // On one line, those cells would run past the headings. Even so, only the page itself is likely
-    // to mean a cell such as ",".
-    closes_alone = parts[parts.size - 1].is_blank()
-    if not cell.has('\n') and not cell.has('\r') { return closes_alone and not is_download }
-    closes_alone or cell.bytes.count(byte => byte == separator) >= separators_in_a_row
-  })
+// Reads a file's rows, of which the first has its headings.
+pub type Rows {
+  reader: csv.Reader,
+  text: Str,
+  separator: Separator,
+  download_headings: [Text],
+  headings: List<Text> = [],
+}
+
+pub fn Rows.new(text: Str, separator: Separator, download_headings: [Text]) -> Rows {
+  Rows { reader: csv.reader(text, separator), text, separator, download_headings }
+}
+
+pub fn Rows.cells(self) -> [Text] { @reader.row }
+
+// The number that a spreadsheet shows beside the row.
+pub fn Rows.number(self) -> Int { @reader.row_number }
+
+// Moves to the next row, if there's another. It fails at a ditto mark, or if the text isn't CSV.
+pub fn Rows.next(edit self) -> Bool {
+  has_row = @reader.next() catch error {
+    if has_lone_mark(@text.lines()[@reader.line - 1..error.line], @separator) {
+      fail DittoMark { row: @number() }
+    }
+
+    fail error
+  }
+
+  if not has_row { return false }
+  shape = @shape()
+  if @cells().any(cell => is_curly_mark(cell) or may_hide_marks(cell, @separator, shape)) {
+    fail DittoMark { row: @number() }
+  }
+
+  if @headings.is_empty() { @headings = @reader.row }
+  true
+}
+
+fn Rows.shape(self) -> RowShape {
+  if @reader.row.size != @headings.size { return :uneven }
+  if @headings == @download_headings { :as_downloaded } else { :full }
+}
+
+// A spreadsheet may have curled the mark, and then the reader leaves it alone.
+fn is_curly_mark(cell: Str) -> Bool { unicode.trim(cell) is "“" | "”" | "„" | "\u{3003}" }
+
+// Whether the quotes around a cell may really have been ditto marks. That takes a cell that begins
+// with a separator or a line break, and one of the three signs that README.md lists.
+fn may_hide_marks(cell: Str, separator: Separator, shape: RowShape) -> Bool {
+  parts = split_plainly(cell, separator)
+  begins_with_a_break = parts.size > 1 and parts[0].is_blank()
+  if not begins_with_a_break { return false }
+
+  // Only the page itself is likely to mean a cell such as ",".
+  has_several_lines = cell.has('\n') or cell.has('\r')
+  is_the_pages_own = shape == :as_downloaded and not has_several_lines
+
+  has_uneven_row = shape == :uneven
+  ends_with_a_break = parts[parts.size - 1].is_blank() and not is_the_pages_own
+  could_hold_a_row =
+    has_several_lines and cell.bytes.count(byte => byte == separator) >= separators_in_a_row
+  has_uneven_row or ends_with_a_break or could_hold_a_row
 }
 
 // Whether these lines, which couldn't be read, have a mark with nothing else in its cell.
-pub fn has_lone_mark(lines: [Str], separator: Separator) -> Bool {
+fn has_lone_mark(lines: [Str], separator: Separator) -> Bool {
   lines.any(line => split_plainly(line, separator).any(part => unicode.trim(part) == "\""))
 }
 

@@ -1,7 +1,7 @@
 // Reads and writes the shops as CSV.
 import csv
 import ./cycle { Frequency, Weekday }
-import ./ditto { has_lone_mark, hides_ditto }
+import ./ditto { DittoMark, Rows }
 import ./entry { Entry, Field, minutes_read_back }
 import ./pins { PinRefusal }
 import ./shop { Shop }
@@ -74,53 +74,50 @@ data Problem { message: Text }
 // A row for one of the `known` shops keeps whatever it has no cell for.
 pub fn read(text: Str, known: [Shop]) -> Reading {
   read_rows(text, known) catch e {
-    match e {
-      Problem(problem) => return Reading { problems: [problem.message] }
-      csv.ParseError(error) => return Reading {
-        problems: ["Line {error.line}: {error.kind.message()}."],
-      }
+    message = match e {
+      Problem(problem) => problem.message
+      DittoMark(mark) =>
+        "Row {mark.row}: A quotation mark stands alone in a cell. Write the cell out in full."
+      csv.ParseError(error) => "Line {error.line}: {error.kind.message()}."
     }
+
+    Reading { problems: [message] }
   }
 }
 
 fn read_rows(text: Str, known: [Shop]) -> Reading {
   separator = csv.guess_separator(text)
   repaired = csv.repair(text, separator)
-  var rows = csv.reader(repaired, separator), reading = Reading {}, seen = Set<Identity>()
-  headings: List<Text> = if next_row(edit rows, repaired, separator, []) {
-    copy rows.row
-  } else {
-    []
-  }
-
+  var rows = Rows(repaired, separator, all_headings), reading = Reading {}, seen = Set<Identity>()
+  headings: List<Text> = if rows.next() { rows.cells() } else { [] }
   columns = if headings.is_empty() { [] } else { read_headings(headings) }
   var filled = Set<Size>()
   known_shops = by_identity(known)
-  while next_row(edit rows, repaired, separator, headings) {
-    if rows.row.all(cell => cell.is_blank()) { continue }
+  while rows.next() {
+    if rows.cells().all(cell => cell.is_blank()) { continue }
     if reading.shops.size + reading.problems.size == max_rows {
       fail Problem { message: "There are more than {max_rows.with_commas()} rows." }
     }
 
-    for at, cell in rows.row {
+    for at, cell in rows.cells() {
       if not cell.is_blank() { filled.add(at) }
     }
 
-    shop = read_shop(rows.row, columns, known_shops) catch problem {
-      reading.problems.push("Row {rows.row_number}: {problem.message}")
+    shop = read_shop(rows.cells(), columns, known_shops) catch problem {
+      reading.problems.push("Row {rows.number()}: {problem.message}")
       continue
     }
 
     identity = identity_of(shop.name, shop.neighborhood)
     if seen.has(identity) {
-      reading.problems.push("Row {rows.row_number}: {shop.name} is listed twice.")
+      reading.problems.push("Row {rows.number()}: {shop.name} is listed twice.")
     }
 
-    if columns[rows.row.size..].any(column => column is not none) {
-      reading.short_rows.push(rows.row_number)
+    if columns[rows.cells().size..].any(column => column is not none) {
+      reading.short_rows.push(rows.number())
     }
 
-    if shop.is_pinned() { reading.pinned_rows[identity] = rows.row_number }
+    if shop.is_pinned() { reading.pinned_rows[identity] = rows.number() }
     seen.add(identity)
     reading.shops.push(shop)
   }
@@ -130,30 +127,6 @@ fn read_rows(text: Str, known: [Shop]) -> Reading {
   }
 
   Reading { ..reading, skipped: name_skipped(headings, columns, filled) }
-}
-
-// Reads a row of `text`, if there's another. After a ditto mark, no row can be trusted.
-fn next_row(edit rows: csv.Reader, text: Str, separator: csv.Separator, headings: [Text]) -> Bool {
-  has_row = rows.next() catch error {
-    if has_lone_mark(text.lines()[rows.line - 1..error.line], separator) {
-      fail ditto_in(rows.row_number)
-    }
-
-    fail error
-  }
-
-  (is_full, is_download) = (rows.row.size == headings.size, headings == all_headings)
-  if has_row and hides_ditto(rows.row, separator, is_full, is_download) {
-    fail ditto_in(rows.row_number)
-  }
-
-  has_row
-}
-
-fn ditto_in(row: Int) -> Problem {
-  Problem {
-    message: "Row {row}: A quotation mark stands alone in a cell. Write the cell out in full.",
-  }
 }
 
 // `filled` has the positions of the columns that have anything under the first row.
