@@ -71,6 +71,9 @@ pub fn Reading.explain(self, refusal: PinRefusal) -> Text {
 
 data Problem { message: Text }
 
+const no_shops = Problem { message: "There are no shops under the headings." }
+const too_many_rows = Problem { message: "There are more than {max_rows.with_commas()} rows." }
+
 // A row for one of the `known` shops keeps whatever it has no cell for.
 pub fn read(text: Str, known: [Shop]) -> Reading {
   read_rows(text, known) catch e {
@@ -88,69 +91,63 @@ pub fn read(text: Str, known: [Shop]) -> Reading {
 fn read_rows(text: Str, known: [Shop]) -> Reading {
   separator = csv.guess_separator(text)
   repaired = csv.repair(text, separator)
-  var rows = Rows(repaired, separator, all_headings), reading = Reading {}, seen = Set<Identity>()
-  headings: List<Text> = if rows.next() { rows.cells() } else { [] }
-  columns = if headings.is_empty() { [] } else { read_headings(headings) }
-  var filled = Set<Size>()
-  known_shops = by_identity(known)
+  var rows = Rows(repaired, separator, all_headings)
+  if not rows.next() { fail no_shops }
+  var sheet = Sheet { headings: Headings.read(rows.cells()), known: by_identity(known) }
   while rows.next() {
-    if rows.cells().all(cell => cell.is_blank()) { continue }
-    if reading.shops.size + reading.problems.size == max_rows {
-      fail Problem { message: "There are more than {max_rows.with_commas()} rows." }
-    }
-
-    for at, cell in rows.cells() {
-      if not cell.is_blank() { filled.add(at) }
-    }
-
-    shop = read_shop(rows.cells(), columns, known_shops) catch problem {
-      reading.problems.push("Row {rows.number()}: {problem.message}")
-      continue
-    }
-
-    identity = identity_of(shop.name, shop.neighborhood)
-    if seen.has(identity) {
-      reading.problems.push("Row {rows.number()}: {shop.name} is listed twice.")
-    }
-
-    if columns[rows.cells().size..].any(column => column is not none) {
-      reading.short_rows.push(rows.number())
-    }
-
-    if shop.is_pinned() { reading.pinned_rows[identity] = rows.number() }
-    seen.add(identity)
-    reading.shops.push(shop)
+    if not rows.cells().all(cell => cell.is_blank()) { sheet.add_row(rows.number(), rows.cells()) }
   }
 
-  if reading == Reading {} {
-    fail Problem { message: "There are no shops under the headings." }
-  }
-
-  Reading { ..reading, skipped: name_skipped(headings, columns, filled) }
+  if sheet.count() == 0 { fail no_shops }
+  Reading { ..sheet.reading, skipped: sheet.headings.skipped() }
 }
 
-// `filled` has the positions of the columns that have anything under the first row.
-fn name_skipped(headings: [Text], columns: [Column?], filled: Set<Size>) -> List<Text> {
-  var names = List<Text>()
-  for at, heading in headings {
-    if columns[at] is not none { continue }
-    if not heading.is_blank() {
-      names.push("“{heading.trim()}”")
-    } else if filled.has(at) {
-      names.push("column {at + 1} (no heading)")
-    }
-  }
-
-  names
+// A file, as far as it has been read.
+type Sheet {
+  headings: Headings,
+  known: Map<Identity, Shop>,
+  seen: Set<Identity> = Set(),
+  reading: Reading = Reading {},
 }
 
-// A column with any other heading is none, and is skipped.
-fn read_headings(headings: [Text]) -> List<Column?> {
-  columns = headings.map(
-    heading => Column.all.first_where(
-      column => column.names.split(',').list().has(heading.trim().lower_ascii())
-    )
-  )
+// Each row has given a shop or a problem, and one that's listed twice has given both.
+fn Sheet.count(self) -> Int { @reading.shops.size + @reading.problems.size }
+
+// A bad row is only reported, so that the rows after it are checked too.
+fn Sheet.add_row(edit self, number: Int, cells: [Text]) {
+  if @count() == max_rows { fail too_many_rows }
+  @headings.note_filled(cells)
+  shop = read_shop(cells, @headings.columns, @known) catch problem {
+    return @report(number, problem.message)
+  }
+
+  if @headings.is_cut_short(cells) { @reading.short_rows.push(number) }
+  @add_shop(number, shop)
+}
+
+fn Sheet.add_shop(edit self, number: Int, take shop: Shop) {
+  identity = identity_of(shop.name, shop.neighborhood)
+  if @seen.has(identity) { @report(number, "{shop.name} is listed twice.") }
+  if shop.is_pinned() { @reading.pinned_rows[identity] = number }
+  @seen.add(identity)
+  @reading.shops.push(shop)
+}
+
+fn Sheet.report(edit self, number: Int, message: Str) {
+  @reading.problems.push("Row {number}: {message}")
+}
+
+// A file's first row.
+type Headings {
+  texts: List<Text>,
+  // A column whose heading isn't known is none, and is skipped.
+  columns: List<Column?>,
+  // The positions of the columns that have had anything under them.
+  filled: Set<Size> = Set(),
+}
+
+fn Headings.read(texts: [Text]) -> Headings {
+  columns = texts.map(column_for)
   for column in Column.all {
     count = columns.count(found => found == column)
     if count > 1 {
@@ -162,7 +159,38 @@ fn read_headings(headings: [Text]) -> List<Column?> {
     }
   }
 
-  columns
+  Headings { texts, columns }
+}
+
+fn column_for(heading: Str) -> Column? {
+  name = heading.trim().lower_ascii()
+  Column.all.first_where(column => column.names.split(',').list().has(name))
+}
+
+fn Headings.note_filled(edit self, cells: [Text]) {
+  for at, cell in cells {
+    if not cell.is_blank() { @filled.add(at) }
+  }
+}
+
+// Whether a row ends before a column that's read.
+fn Headings.is_cut_short(self, cells: [Text]) -> Bool {
+  @columns[cells.size..].any(column => column is not none)
+}
+
+// A column that has no heading is named by its number, unless it's all blank.
+fn Headings.skipped(self) -> List<Text> {
+  var names = List<Text>()
+  for at, heading in @texts {
+    if @columns[at] is not none { continue }
+    if not heading.is_blank() {
+      names.push("“{heading.trim()}”")
+    } else if @filled.has(at) {
+      names.push("column {at + 1} (no heading)")
+    }
+  }
+
+  names
 }
 
 // The shop still has all that it had under the other headings, except that new visits unpin it.
