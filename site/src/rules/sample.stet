@@ -2,7 +2,7 @@
 // to rank them, which leaves the page something to suggest.
 import random { Rng }
 import ./cycle { Frequency, Weekday }
-import ./shop { Shop }
+import ./shop { Shop, new_id }
 
 const neighborhoods: List<(Text, Int)> = [
   ("Old Town", 24), ("Harbor", 20), ("Market Square", 22), ("Riverside", 18), ("Hillcrest", 14),
@@ -48,7 +48,7 @@ fn invent(edit rng: Rng, name: Str, neighborhood: Str, closing_day: Weekday) -> 
   weekly_sales = 4 + rng.below(14) + rng.below(8) * rng.below(8)
   days_of_stock = rng.between(7, 16) + rng.below(5) * rng.below(8)
   Shop {
-    id: 0,
+    id: new_id,
     name,
     neighborhood,
     weekly_sales,

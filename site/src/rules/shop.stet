@@ -6,6 +6,9 @@ pub type Name = Text where it.size > 0
 pub type Units = Int where 0 <= it <= 100_000
 pub type CallMinutes = Int where 1 <= it <= 480
 
+// A shop has this id until the board gives it one of its own.
+pub const new_id = 0
+
 pub data Shop {
   key id: Int,
   name: Name,

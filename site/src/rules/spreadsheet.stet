@@ -4,7 +4,7 @@ import ./cycle { Frequency, Weekday }
 import ./ditto { DittoMark, Rows }
 import ./entry { Entry, Field, minutes_read_back }
 import ./pins { PinRefusal }
-import ./shop { Shop }
+import ./shop { Shop, new_id }
 import ./slot { Slot, pin_of, slots_in }
 import ./spelling { Identity, by_identity, identity_of, single_spaced }
 
@@ -50,8 +50,8 @@ fn cell_of(shop: Shop, column: Column) -> Text {
   }
 }
 
-// A shop that's known already has its id, and a new one has 0. `skipped` names the columns that
-// weren't read, in the file's order.
+// A shop that's known already has its id, and a new one has `new_id`. `skipped` names the columns
+// that weren't read, in the file's order.
 pub data Reading {
   shops: List<Shop> = [],
   problems: List<Text> = [],
@@ -204,7 +204,7 @@ spec fn only_changes(given: [Column?], now: Shop, was: Shop) -> Bool {
 
 fn read_shop(row: [Text], columns: [Column?], known: Map<Identity, Shop>) -> Shop {
   // A row erases nothing that it has no cell for.
-  claim if succeeds and result.id != 0 {
+  claim if succeeds and result.id != new_id {
     row.size <= columns.size and any _, was in known {
       was.id == result.id and only_changes(columns[..row.size], result, was)
     }
@@ -246,7 +246,7 @@ fn read_shop(row: [Text], columns: [Column?], known: Map<Identity, Shop>) -> Sho
   }
 
   proof if was is some(shop) { minutes_read_back(shop.call_minutes) }
-  entry.to_shop(was?.id else 0)
+  entry.to_shop(was?.id else new_id)
     else fail Problem { message: Field.all.filter_map(field => entry.problem(field)).join(" ") }
 }
 

@@ -3,6 +3,7 @@ import icons { Icon }
 import uploads
 import widgets/dialog
 import widgets/toasts
+import ../rules/shop { new_id }
 import ../rules/spreadsheet { Reading }
 import ../state
 
@@ -111,7 +112,7 @@ fn rows_end(rows: [Int]) -> Text {
 
 view Verdict(reading: Reading, refusal: Text?) {
   problems: List<Text> = if refusal is some(reason) { [reason] } else { reading.problems }
-  added = reading.shops.count(shop => shop.id == 0)
+  added = reading.shops.count(shop => shop.id == new_id)
 
   if not reading.skipped.is_empty() {
     subject = if reading.skipped.size == 1 { "This column" } else { "These columns" }

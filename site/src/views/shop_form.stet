@@ -6,15 +6,12 @@ import widgets/dialog
 import widgets/toasts
 import ../rules/cycle { Frequency, weekday_of }
 import ../rules/entry { Entry, Field }
-import ../rules/shop { Shop }
+import ../rules/shop { Shop, new_id }
 import ../rules/slot { Slot, slots_in }
 import ../rules/spelling { single_spaced }
 import ../state
 import ./parts { DayPicker, Place, ShelfChart }
 import ./words
-
-// No saved shop has this id.
-const new_id = 0
 
 var opened: (Int, Entry)? = none
 
