@@ -1,13 +1,8 @@
 // The least that it could cost to free some time by demotions. That's far quicker to look up than a
 // trade is to search for, so thousands of hopeless promotions can be ruled out at every change.
 import ./cycle
-import ./slot { Slot }
+import ./demotions { Demotion, max_demotions_in_a_trade }
 import ./workload { Workload }
-
-// `loss` is in units, and `minutes` is the time in calls that's freed.
-pub data Demotion { at: Size, slot: Slot, loss: Int, minutes: Int }
-
-pub const max_demotions_in_a_trade = 3
 
 // No demotions free this many minutes for a smaller loss.
 data Price { minutes: Int, loss: Int }

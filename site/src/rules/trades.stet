@@ -1,9 +1,10 @@
 // Searches for promotions, and for demotions that would free the time for them.
 import ./calendar { Calendar }
 import ./cycle { Frequency }
+import ./demotions { Demotion, demotions_in, max_demotions_in_a_trade }
 import ./slot { Slot }
 import ./suggestion { Suggestion }
-import ./time_prices { Demotion, TimePrices, max_demotions_in_a_trade }
+import ./time_prices { TimePrices }
 import ./workload { Workload, slots_for }
 
 const max_suggestions = 6
@@ -27,10 +28,10 @@ pub fn suggest(calendar: Calendar) -> List<Suggestion> {
 
   budget = calendar.minutes()
   var load = Workload.of(calendar)
-  var found = List<Suggestion>(), moved = List<Size>(), donors = demotions(calendar)
+  var found = List<Suggestion>(), moved = List<Size>(), donors = demotions_in(calendar)
   prices = TimePrices(load, donors)
   var passed_over = 0
-  for promotion in promotions(calendar) {
+  for promotion in promotions_in(calendar) {
     // If spare time has filled the list, its last place goes to a trade. One is passed over if a
     // shop that was left out would take the time that it frees.
     is_full = found.size == max_suggestions
@@ -104,10 +105,10 @@ fn evened_out(all: Suggestion, before: Calendar) -> Suggestion {
 
 // The draft after one trade, after two, and so on.
 fn successive_trades(calendar: Calendar) -> List<Workload> {
-  var load = Workload.of(calendar), moved = List<Size>(), donors = demotions(calendar)
+  var load = Workload.of(calendar), moved = List<Size>(), donors = demotions_in(calendar)
   budget = calendar.minutes()
   var drafts = List<Workload>(), prices = TimePrices(load, donors)
-  for promotion in promotions(calendar) {
+  for promotion in promotions_in(calendar) {
     if drafts.size == max_trades_to_combine { break }
     if moved.has(promotion.at) { continue }
     hopeful = promotion.within(prices, edit load, budget)
@@ -130,7 +131,7 @@ fn checked(calendar: Calendar, load: Workload) -> Suggestion? {
 
 // Those that save the most for each minute come first. For a shop that was left out, any column
 // that it fits in counts as a promotion.
-fn promotions(calendar: Calendar) -> List<Promotion> {
+fn promotions_in(calendar: Calendar) -> List<Promotion> {
   var found = List<Promotion>()
   for at, shop in calendar.shops {
     if shop.frequency == :unranked { continue }
@@ -152,24 +153,6 @@ fn promotions(calendar: Calendar) -> List<Promotion> {
   found.retain(it => not it.slots.is_empty())
   found.sort_by(it => (-it.gain * 1000 / it.minutes, -it.gain))
   found
-}
-
-// Those that lose the least for each minute come first. A demoted shop keeps some of its own days.
-fn demotions(calendar: Calendar) -> List<Demotion> {
-  var found = List<Demotion>()
-  for at, shop in calendar.shops {
-    first = calendar.first_days[at] else continue
-    for to in cycle.ranked {
-      if shop.keeps_its_column() or to.visits >= shop.frequency.visits { continue }
-      loss = shop.lost_units(to) - shop.lost_units(shop.frequency)
-      minutes = (shop.frequency.visits - to.visits) * shop.call_minutes
-      for day in first..to.gap() by shop.frequency.gap() {
-        found.push(Demotion { at, slot: Slot { frequency: to, first: day }, loss, minutes })
-      }
-    }
-  }
-
-  found.sorted_by(it => (it.loss * 1000 / it.minutes, -it.minutes))
 }
 
 // The promotion, with only the slots that demotions might pay for. It leaves the draft as it was.

@@ -232,9 +232,9 @@ test "the prices of time rule out no trade that a search would find" (seed: u64)
   work = WorkWeek { days: [:monday, :tuesday], day_minutes: rng.between(30, 200) }
   calendar = Calendar(shops, work)
   var load = Workload.of(calendar)
-  (donors, budget) = (demotions(calendar), calendar.minutes())
+  (donors, budget) = (demotions_in(calendar), calendar.minutes())
   prices = TimePrices(load, donors)
-  for promotion in promotions(calendar) {
+  for promotion in promotions_in(calendar) {
     hopeful = promotion.within(prices, edit load, budget)
     quick = best_trade(edit load, hopeful, donors, budget)
     expect quick == best_trade(edit load, promotion, donors, budget)
