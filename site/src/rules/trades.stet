@@ -19,56 +19,83 @@ const evening_passes = 3
 // `gain` is in units, and `minutes` is the time in calls that's added.
 data Promotion { at: Size, slots: List<Slot>, gain: Int, minutes: Int }
 
-// The new slots for a promotion and any demotions. `cost` is the draft's, with those made.
+// The new slots for a promotion, for demotions, or for both. `cost` is the draft's, with those
+// made.
 data Trade { changes: List<(Size, Slot)>, loss: Int = 0, cost: Int = 0 }
+
+// A search for trades, in which no shop changes its column twice.
+type Search {
+  load: Workload,
+  // The minutes that the route takes now, which a trade mustn't add to.
+  budget: Int,
+  // Those that are still to be tried, with the best last.
+  promotions: List<Promotion>,
+  // The demotions of the shops that haven't been moved.
+  donors: List<Demotion>,
+  moved: List<Size> = [],
+  prices: TimePrices,
+}
 
 // The best few suggestions. Each stands by itself, and no two change the same shop's column.
 pub fn suggest(calendar: Calendar) -> List<Suggestion> {
   claim every it in result { it.is_true_of(calendar) }
 
-  budget = calendar.minutes()
-  var load = Workload.of(calendar)
-  var found = List<Suggestion>(), moved = List<Size>(), donors = demotions_in(calendar)
-  prices = TimePrices(load, donors)
-  var passed_over = 0
-  for promotion in promotions_in(calendar) {
-    // If spare time has filled the list, its last place goes to a trade. One is passed over if a
-    // shop that was left out would take the time that it frees.
-    is_full = found.size == max_suggestions
-    if is_full and found.any(it => it.kind == :trade) { break }
-    if passed_over == max_trades_to_pass_over { break }
-    if moved.has(promotion.at) { continue }
-    hopeful = promotion.within(prices, edit load, budget)
-    var best = best_trade(edit load, hopeful, donors, budget)
-    if best is none and not is_full and load.could_move(promotion.at, promotion.slots) {
-      best = best_trade(edit load, promotion, [], calendar.work.capacity())
-    }
-
-    trade = best else continue
-    var draft = copy load
-    trade.make(edit draft)
-    suggestion = checked(calendar, draft) else continue
-    if is_full and suggestion.kind != :trade {
-      passed_over += 1
-      continue
-    }
-
-    found.truncate(max_suggestions - 1)
-    found.push(suggestion)
-    moved.extend(trade.changes.map(it => it.0))
-    donors.retain(donor => not moved.has(donor.at))
-  }
-
-  for donor in donors {
-    if found.size == max_suggestions { break }
-    if donor.loss > 0 or moved.has(donor.at) { continue }
-    var lighter = copy load
-    lighter.set(donor.at, donor.slot)
-    found.push(checked(calendar, lighter) else continue)
-    moved.push(donor.at)
+  var search = Search(calendar)
+  var found = search.suggest_promotions(calendar)
+  if found.size < max_suggestions {
+    found.append(search.suggest_demotions(calendar, max_suggestions - found.size))
+  } else if found.all(it => it.kind != :trade) {
+    // Spare time has filled the list, so its last place goes to a trade, if there's one.
+    if search.suggest_a_trade(calendar) is some(trade) { found[max_suggestions - 1] = trade }
   }
 
   found.sorted_by(it => (Int(it.kind), -it.saved_units))
+}
+
+// Each is paid for by demotions if it can be, and otherwise out of spare time.
+fn Search.suggest_promotions(edit self, calendar: Calendar) -> List<Suggestion> {
+  claim every it in result { it.is_true_of(calendar) }
+
+  var found = List<Suggestion>()
+  while found.size < max_suggestions and @next_promotion() is some(promotion) {
+    trade = @trade_for(promotion) else (@spare_time_for(promotion, calendar) else continue)
+    found.push(@checked_alone(trade, calendar) else continue)
+    @set_aside(trade)
+  }
+
+  found
+}
+
+// Up to `count` of those that lose nothing.
+fn Search.suggest_demotions(edit self, calendar: Calendar, count: Int) -> List<Suggestion> {
+  claim every it in result { it.is_true_of(calendar) }
+
+  var found = List<Suggestion>()
+  for donor in @donors.filter(it => it.loss == 0) {
+    if found.size == count { break }
+    if @moved.has(donor.at) { continue }
+    demotion = Trade { changes: [(donor.at, donor.slot)] }
+    found.push(@checked_alone(demotion, calendar) else continue)
+    @set_aside(demotion)
+  }
+
+  found
+}
+
+// The next that takes no more time. One is passed over if a shop that was left out would take the
+// time that it frees.
+fn Search.suggest_a_trade(edit self, calendar: Calendar) -> Suggestion? {
+  claim if result is some(found) { found.is_true_of(calendar) }
+
+  var passed_over = 0
+  while passed_over < max_trades_to_pass_over and @next_promotion() is some(promotion) {
+    trade = @trade_for(promotion) else continue
+    suggestion = @checked_alone(trade, calendar) else continue
+    if suggestion.kind == :trade { return suggestion }
+    passed_over += 1
+  }
+
+  none
 }
 
 // As many trades as it can find, made together. Time that one leaves over goes to the next.
@@ -105,22 +132,62 @@ fn evened_out(all: Suggestion, before: Calendar) -> Suggestion {
 
 // The draft after one trade, after two, and so on.
 fn successive_trades(calendar: Calendar) -> List<Workload> {
-  var load = Workload.of(calendar), moved = List<Size>(), donors = demotions_in(calendar)
-  budget = calendar.minutes()
-  var drafts = List<Workload>(), prices = TimePrices(load, donors)
-  for promotion in promotions_in(calendar) {
-    if drafts.size == max_trades_to_combine { break }
-    if moved.has(promotion.at) { continue }
-    hopeful = promotion.within(prices, edit load, budget)
-    trade = best_trade(edit load, hopeful, donors, budget) else continue
-    moved.extend(trade.changes.map(it => it.0))
-    donors.retain(donor => not moved.has(donor.at))
-    trade.make(edit load)
-    drafts.push(load)
-    prices = TimePrices(load, donors)
+  var search = Search(calendar), drafts = List<Workload>()
+  while drafts.size < max_trades_to_combine and search.next_promotion() is some(promotion) {
+    trade = search.trade_for(promotion) else continue
+    search.go_on_from(trade)
+    drafts.push(search.load)
   }
 
   drafts
+}
+
+fn Search.new(calendar: Calendar) -> Search {
+  (load, donors) = (Workload.of(calendar), demotions_in(calendar))
+  prices = TimePrices(load, donors)
+  var promotions = promotions_in(calendar)
+  promotions.reverse()
+  Search { load, budget: calendar.minutes(), promotions, donors, prices }
+}
+
+// The best that's still to be tried, of a shop that hasn't been moved.
+fn Search.next_promotion(edit self) -> Promotion? {
+  loop {
+    promotion = try @promotions.pop()
+    if not @moved.has(promotion.at) { return promotion }
+  }
+}
+
+// The cheapest way for demotions to pay for a promotion.
+fn Search.trade_for(edit self, promotion: Promotion) -> Trade? {
+  hopeful = promotion.within(@prices, edit @load, @budget)
+  best_trade(edit @load, hopeful, @donors, @budget)
+}
+
+// The cheapest way to make a promotion with no demotions, in working hours that are free.
+fn Search.spare_time_for(edit self, promotion: Promotion, calendar: Calendar) -> Trade? {
+  if not @load.could_move(promotion.at, promotion.slots) { return none }
+  best_trade(edit @load, promotion, [], calendar.work.capacity())
+}
+
+// No later trade changes these shops' columns.
+fn Search.set_aside(edit self, trade: Trade) {
+  @moved.extend(trade.changes.map(it => it.0))
+  @donors.retain(donor => not trade.moves(donor.at))
+}
+
+// Makes a trade in the draft, so that later ones are made on top of it.
+fn Search.go_on_from(edit self, trade: Trade) {
+  @set_aside(trade)
+  trade.make(edit @load)
+  @prices = TimePrices(@load, @donors)
+}
+
+// What a trade would do by itself. The draft stays as it is.
+fn Search.checked_alone(self, trade: Trade, calendar: Calendar) -> Suggestion? {
+  var draft = copy @load
+  trade.make(edit draft)
+  checked(calendar, draft)
 }
 
 fn checked(calendar: Calendar, load: Workload) -> Suggestion? {
