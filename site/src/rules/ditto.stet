@@ -65,20 +65,30 @@ fn is_curly_mark(cell: Str) -> Bool { unicode.trim(cell) is "“" | "”" | "„
 // Whether the quotes around a cell may really have been ditto marks. That takes a cell that begins
 // with a separator or a line break, and one of the three signs that README.md lists.
 fn may_hide_marks(cell: Str, separator: Separator, shape: RowShape) -> Bool {
-  parts = split_plainly(cell, separator)
-  begins_with_a_break = parts.size > 1 and parts[0].is_blank()
-  if not begins_with_a_break { return false }
+  if not begins_with_a_break(cell, separator) { return false }
 
   // Only the page itself is likely to mean a cell such as ",".
   has_several_lines = cell.has('\n') or cell.has('\r')
   is_the_pages_own = shape == :as_downloaded and not has_several_lines
 
   has_uneven_row = shape == :uneven
-  ends_with_a_break = parts[parts.size - 1].is_blank() and not is_the_pages_own
+  closes_alone = ends_with_a_break(cell, separator) and not is_the_pages_own
   could_hold_a_row =
     has_several_lines and cell.bytes.count(byte => byte == separator) >= separators_in_a_row
-  has_uneven_row or ends_with_a_break or could_hold_a_row
+  has_uneven_row or closes_alone or could_hold_a_row
 }
+
+// Spaces don't count, here or at the end.
+fn begins_with_a_break(cell: Str, separator: Separator) -> Bool {
+  cell.bytes.find_where(byte => is_break(byte, separator)) is some(at) and cell[..at].is_blank()
+}
+
+fn ends_with_a_break(cell: Str, separator: Separator) -> Bool {
+  cell.bytes.find_last_where(byte => is_break(byte, separator)) is some(at)
+    and cell[at + 1..].is_blank()
+}
+
+fn is_break(byte: u8, separator: Separator) -> Bool { byte == separator or byte is '\n' | '\r' }
 
 // Whether these lines, which couldn't be read, have a mark with nothing else in its cell.
 fn has_lone_mark(lines: [Str], separator: Separator) -> Bool {
