@@ -1,6 +1,6 @@
 // Stops a file at the quotation marks that people write for "the same as above". A CSV reader takes
-// one for the start of a quoted cell, which swallows all that comes before the next mark, even whole
-// rows. So the mark shows as an error, or else as a quoted cell that begins with a separator.
+// one for the start of a quoted cell, which swallows all that comes before the next mark, even
+// whole rows. So the mark shows as an error, or else as a quoted cell that begins with a separator.
 import csv { Separator }
 import unicode
 

@@ -7,6 +7,9 @@ pub type Money = Decimal(2)
 pub type Price = Money where 0.01 <= it <= 1_000_000, "must be from 0.01 to 1,000,000"
 pub type ClockMinute = Int where 0 <= it < 24 * 60
 
+// A time of day, such as "8:05".
+pub fn clock(minute: Int) -> Text { "{minute / 60 % 24}:{(minute % 60).zero_pad(2)}" }
+
 pub const usual_lunch_by: ClockMinute = 12 * 60 + 30
 
 pub data Settings {
@@ -21,6 +24,10 @@ pub data Settings {
 }
   where work.lunch_minutes() == 0
     or 0 < (lunch_by else usual_lunch_by) - start_minute <= work.route_minutes()
+
+pub fn stored_lunch_by(minute: ClockMinute) -> ClockMinute? {
+  if minute == usual_lunch_by { none } else { minute }
+}
 
 pub fn Settings.latest_lunch(self) -> ClockMinute { @lunch_by else usual_lunch_by }
 

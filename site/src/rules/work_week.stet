@@ -19,6 +19,10 @@ pub data WorkWeek {
 
 pub WorkWeek is Json
 
+pub fn stored_lunch(minutes: LunchMinutes) -> LunchMinutes? {
+  if minutes == 0 { none } else { minutes }
+}
+
 pub fn WorkWeek.lunch_minutes(self) -> LunchMinutes { @lunch else 0 }
 
 // The time that a day has for visits and drives. A day that's too short to have a lunch is within

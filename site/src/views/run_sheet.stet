@@ -3,6 +3,7 @@ import icons { Icon }
 import locale
 import ../rules/cycle { Cycle, Day, day_title }
 import ../rules/itinerary { finish_of, legs_of }
+import ../rules/settings { clock }
 import ../state
 import ./parts { PinMark, tint_of }
 import ./shop_form { ShopLink }
@@ -21,7 +22,7 @@ pub view RunSheet(day: Day, shown: Cycle, search: Str = "", on.press: (Int, Even
     <h2>{day_title(day)} " " <small>{date_text(day, shown)}</small></h2>
     <p class="muted">
       if finish_of(legs) is some(finish) {
-        "{round.stops.size.with_noun("visit", "visits")}, {words.clock(start)} to {words.clock(start + finish)}"
+        "{round.stops.size.with_noun("visit", "visits")}, {clock(start)} to {clock(start + finish)}"
       } else {
         "There are no visits on this day."
       }
@@ -42,7 +43,7 @@ pub view RunSheet(day: Day, shown: Cycle, search: Str = "", on.press: (Int, Even
               class.found={words.is_found(call.shop, search)}
               on.pointerdown={on.press((call.shop.id, event.handle))}
             >
-              <time>{words.clock(start + call.arrives)}</time> " "
+              <time>{clock(start + call.arrives)}</time> " "
               <ShopLink shop={call.shop}/> " "
               <small>
                 <PinMark is_pinned={call.shop.is_pinned()}/> " " {call.shop.frequency.label}
@@ -57,7 +58,7 @@ pub view RunSheet(day: Day, shown: Cycle, search: Str = "", on.press: (Int, Even
 
 view Lunch(begins: Int) {
   <li class="lunch">
-    <time>{words.clock(state.settings.start_minute + begins)}</time> " "
+    <time>{clock(state.settings.start_minute + begins)}</time> " "
     <span><Icon name={icons.utensils}/>"Lunch"</span> " "
     <small>{words.duration(state.settings.work.lunch_minutes())}</small>
   </li>

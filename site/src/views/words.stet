@@ -1,4 +1,4 @@
-// How times and money are written on the page, and how a search finds a shop.
+// How lengths of time and money are written on the page, and how a search finds a shop.
 import text_search
 import ../rules/settings { Settings }
 import ../rules/shop { Shop }
@@ -8,8 +8,6 @@ pub fn duration(minutes: Int) -> Text {
   if hours == 0 { return "{rest} min" }
   if rest == 0 { "{hours.with_commas()} h" } else { "{hours.with_commas()} h {rest.zero_pad(2)}" }
 }
-
-pub fn clock(minute: Int) -> Text { "{minute / 60 % 24}:{(minute % 60).zero_pad(2)}" }
 
 // A blank search finds nothing.
 pub fn is_found(shop: Shop, search: Str) -> Bool {
