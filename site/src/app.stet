@@ -8,11 +8,12 @@ import widgets/tooltips { Tooltips }
 import ./state
 import ./views/board { Board }
 import ./views/import_form { ImportDialog }
+import ./views/more_menu { MoreMenu }
 import ./views/restore_form { RestoreDialog }
 import ./views/settings_form { SettingsDialog }
 import ./views/shop_form { ShopDialog }
 import ./views/shop_table { ShopTable }
-import ./views/start { MoreMenu, Notice, Welcome }
+import ./views/start { Notice, Welcome }
 import ./views/suggestions { Suggestions }
 import ./views/summary { LeftOut, Summary }
 import ./views/weeks { Weeks }

@@ -1,17 +1,12 @@
-// The ways to begin, and to take the shops in and out of the page.
-import browser
+// The ways to begin: with the sample, with an import or with an empty board.
 import icons { Icon }
 import widgets/dialog
-import widgets/menus { Menu, MenuItem }
-import ../rules/backup
-import ../rules/spreadsheet
 import ../rules/territory { Territory }
 import ../state
 import ./import_form { import_shops }
-import ./restore_form { restore_backup }
 import ./shop_form { add_shop }
 
-action clear_board() {
+pub action clear_board() {
   skip if running
 
   count = state.territory.shops.size.with_noun("shop", "shops")
@@ -27,28 +22,6 @@ action clear_board() {
 }
 
 fn show_sample() { state.change(it => it = Territory.sample(it.settings)) }
-
-// The byte-order mark tells Excel that the file is UTF-8.
-fn download_shops() {
-  Files.download(File(["\u{feff}", spreadsheet.write(state.territory.shops)], "shops.csv"))
-}
-
-fn download_backup() {
-  Files.download(File([backup.write(state.territory)], "shop-rounds-backup-{state.today}.json"))
-}
-
-pub view MoreMenu() {
-  is_empty = state.territory.shops.is_empty()
-
-  <Menu class="ghost icon" aria-label="More">
-    view label() { <Icon name={icons.ellipsis}/> }
-    <MenuItem on.click={import_shops()}>"Import shops…"</MenuItem>
-    <MenuItem disabled={is_empty} on.click={download_shops()}>"Download shops as CSV"</MenuItem>
-    <MenuItem disabled={is_empty} on.click={download_backup()}>"Download a backup"</MenuItem>
-    <MenuItem on.click={restore_backup()}>"Restore a backup…"</MenuItem>
-    <MenuItem disabled={is_empty} on.click={clear_board()}>"Remove all shops…"</MenuItem>
-  </Menu>
-}
 
 pub view Notice() {
   if state.is_unreadable {

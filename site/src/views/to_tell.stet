@@ -1,5 +1,4 @@
 // The count of the shops whose days have changed, and the dialog that lists them.
-import browser
 import fields
 import icons { Icon }
 import extra/data_table { column }
@@ -7,6 +6,7 @@ import widgets/dialog
 import widgets/toasts
 import ../rules/told { Notice, as_csv, days_text }
 import ../state
+import ./download { download_csv }
 import ./parts { Place }
 
 pub data Row { id: Int, neighborhood: Text, name: Text, old_days: Text, new_days: Text }
@@ -49,10 +49,7 @@ view ToTellDialog(notices: [Notice], on.close) {
   ]
   live table = data_table.table(@rows, row => "{row.id}", @columns, is_paged: false)
 
-  // The byte-order mark tells Excel that the file is UTF-8.
-  fn download() {
-    Files.download(File(["\u{feff}", as_csv(notices)], "shops-to-tell.csv"))
-  }
+  fn download() { download_csv("shops-to-tell.csv", as_csv(notices)) }
 
   fn mark_all() {
     if not state.change(it => it.mark_all_as_told()) { return }
