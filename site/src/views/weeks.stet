@@ -5,8 +5,8 @@ import ../rules/itinerary { Leg, legs_of }
 import ../state
 import ./parts { Place, SearchField, tint_of }
 import ./pin_drag { HeldShop, pin_drag }
+import ./replanning { replan }
 import ./run_sheet { RunSheet, date_text }
-import ./summary
 import ./to_tell { ToTell }
 import ./words
 
@@ -43,7 +43,7 @@ pub view Weeks() {
         <button
           class="ghost"
           data-tip="Search for a better plan. Many shops may change their day."
-          on.click={summary.replan()}
+          on.click={replan()}
         >
           <Icon name={icons.shuffle}/>"Replan"
         </button>
