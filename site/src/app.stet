@@ -13,7 +13,7 @@ import ./views/restore_form { RestoreDialog }
 import ./views/settings_form { SettingsDialog }
 import ./views/shop_form { ShopDialog }
 import ./views/shop_table { ShopTable }
-import ./views/start { Notice, Welcome }
+import ./views/start { Banner, Welcome }
 import ./views/suggestions { Suggestions }
 import ./views/summary { LeftOut, Summary }
 import ./views/weeks { Weeks }
@@ -64,7 +64,7 @@ view Page() {
         </button>
       </div>
     </header>
-    <Notice/>
+    <Banner/>
     <main>
       if state.territory.shops.is_empty() { <Welcome/> } else { <Screens screen={@screen}/> }
     </main>

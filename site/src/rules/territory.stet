@@ -23,7 +23,7 @@ import ./shop { Name, Shop }
 import ./slot { slot_with }
 import ./spelling { by_identity, identity_of, is_spelled_one_way, spelling_of }
 import ./suggestion { Suggestion }
-import ./told { Notice, Told, as_told, is_misinformed, notices_for }
+import ./told { ShopToTell, Told, as_told, is_misinformed, to_tell_among }
 import ./work_week { WorkWeek }
 
 // The shops are in the order that the board shows them.
@@ -141,13 +141,13 @@ pub fn Territory.calendar(self) -> Calendar {
   Calendar(@shops, @settings.work)
 }
 
-pub fn Territory.shops_to_tell(self) -> List<Notice> {
+pub fn Territory.shops_to_tell(self) -> List<ShopToTell> {
   claim is_permutation(
     result.map(it => it.shop),
     @shops.filter(shop => is_misinformed(shop, @told)),
   )
 
-  notices_for(@shops, @told)
+  to_tell_among(@shops, @told)
 }
 
 spec fn Territory.has_nobody_to_tell(self) -> Bool {

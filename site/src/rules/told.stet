@@ -12,7 +12,8 @@ pub data Told { id: Int, slot: Slot } where slot.is_possible()
 
 pub Told is Json
 
-pub data Notice { shop: Shop, was: Slot?, now: Slot? }
+// `was` has the days that it was last told, and `now` those that it has.
+pub data ShopToTell { shop: Shop, was: Slot?, now: Slot? }
 
 pub fn last_told(told: [Told], id: Int) -> Slot? { told.first_where(it => it.id == id)?.slot }
 
@@ -46,11 +47,11 @@ pub spec fn is_misinformed(shop: Shop, told: [Told]) -> Bool {
 }
 
 // They go by neighborhood, and then by name.
-pub fn notices_for(shops: [Shop], told: [Told]) -> List<Notice> {
+pub fn to_tell_among(shops: [Shop], told: [Told]) -> List<ShopToTell> {
   proved require have_possible_days(shops)
   claim is_permutation(
     result,
-    shops.filter(shop => is_misinformed(shop, told)).map(shop => notice_for(shop, told)),
+    shops.filter(shop => is_misinformed(shop, told)).map(shop => with_its_days(shop, told)),
   )
 
   proof filter_same(
@@ -60,7 +61,7 @@ pub fn notices_for(shops: [Shop], told: [Told]) -> List<Notice> {
   )
   shops
     .filter(shop => last_told(told, shop.id) != slot_of(shop))
-    .map(shop => notice_for(shop, told))
+    .map(shop => with_its_days(shop, told))
     .sorted_by(
       it => (
         sort_key(it.shop.neighborhood),
@@ -71,16 +72,16 @@ pub fn notices_for(shops: [Shop], told: [Told]) -> List<Notice> {
     )
 }
 
-fn notice_for(shop: Shop, told: [Told]) -> Notice {
-  Notice { shop, was: last_told(told, shop.id), now: slot_of(shop) }
+fn with_its_days(shop: Shop, told: [Told]) -> ShopToTell {
+  ShopToTell { shop, was: last_told(told, shop.id), now: slot_of(shop) }
 }
 
 pub fn days_text(slot: Slot?) -> Text { slot?.label() else "No visits" }
 
-pub fn as_csv(notices: [Notice]) -> Text {
+pub fn as_csv(shops: [ShopToTell]) -> Text {
   var out = csv.Writer.for_people(',')
   out.write_row(["Neighborhood", "Name", "Old days", "New days"])
-  for it in notices {
+  for it in shops {
     out.write_row([it.shop.neighborhood, it.shop.name, days_text(it.was), days_text(it.now)])
   }
 

@@ -11,7 +11,7 @@ test "the list and its file go by neighborhood and then name, whatever their cap
   ]
   mondays = Slot { frequency: :weekly, first: 0 }
   told = [2, 3, 4, 5, 7].map(id => Told { id, slot: mondays })
-  expect as_csv(notices_for(shops, told)).replace(`"`, "").lines() == [
+  expect as_csv(to_tell_among(shops, told)).replace(`"`, "").lines() == [
     "Neighborhood,Name,Old days,New days",
     "harbor,'=émile,Every Mon,No visits",
     "harbor,bo,Every Mon,Mon, wk 1",

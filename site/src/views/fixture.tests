@@ -159,7 +159,7 @@ pub fn choose_backup(tab: BrowserTab, body: [u8]) {
 pub fn to_tell(tab: BrowserTab) -> List<Text> {
   tab.click(role(:tab, "Calendar"))
   tab.click(css(".to-tell"))
-  rows = tab.texts(css(".notices tbody tr"))
+  rows = tab.texts(css(".shops-to-tell tbody tr"))
   count = if rows.is_empty() { "Nobody" } else { rows.size.with_noun("shop", "shops") }
   tab.click("Close")
   expect tab.texts(css(".to-tell")) == ["{count} to tell"]

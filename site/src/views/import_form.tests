@@ -56,7 +56,7 @@ test "a download can be imported in another browser, where it replaces the sampl
   second.drop_files(css(".drop-zone"), ["shops.csv"])
   second.click("Import")
   expect columns(second) == ["Dara", "Bruno", "Alba", "Cleo"]
-  expect second.count(css(".notice")) == 0
+  expect second.count(css(".banner")) == 0
 }
 
 fn paste_on_empty_board(text: Str) -> BrowserTab {

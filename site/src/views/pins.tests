@@ -423,7 +423,7 @@ fn expect_pins_and_list(tab: BrowserTab, plain: Map<Text, Text>) {
   expect rows.map(row => Text(row.cut(',').1 else "")).sorted() == expected.sorted()
 
   // The list only draws the rows that are in view.
-  shown = tab.texts(css(".notices tbody tr:has(.place)")).map(row => row.replace(",", " "))
+  shown = tab.texts(css(".shops-to-tell tbody tr:has(.place)")).map(row => row.replace(",", " "))
   expect shown.size > 5
     and shown.map(single_spaced)
       == rows[..shown.size].map(row => single_spaced(row.replace(",", " ")))

@@ -9,7 +9,7 @@ with test_tabs
 
 // The cards in order, the figures, the shops that didn't fit, the run sheets and the settings.
 fn everything(tab: BrowserTab) -> List<Text> {
-  var shown = tab.texts(css(".notice, .summary dd, section.left-out li, .shop-card"))
+  var shown = tab.texts(css(".banner, .summary dd, section.left-out li, .shop-card"))
   tab.click(role(:tab, "Calendar"))
   tab.set_printing(true)
   sheets = tab.texts(css(".sheets .run-sheet"))

@@ -23,13 +23,14 @@ pub action clear_board() {
 
 fn show_sample() { state.change(it => it = Territory.sample(it.settings)) }
 
-pub view Notice() {
+// It runs across the top of the page while the sample is shown.
+pub view Banner() {
   if state.is_unreadable {
-    <p class="notice" role="alert">
+    <p class="banner" role="alert">
       "What was saved in this browser can't be read, so this is the sample."
     </p>
   } else if state.territory.is_only_a_sample() {
-    <p class="notice">
+    <p class="banner">
       <span>
         "These shops are a sample. Drag one to another column, and the calendar and the losses follow."
       </span>

@@ -4,7 +4,7 @@ import icons { Icon }
 import extra/data_table { column }
 import widgets/dialog
 import widgets/toasts
-import ../rules/told { Notice, as_csv, days_text }
+import ../rules/told { ShopToTell, as_csv, days_text }
 import ../state
 import ./download { download_csv }
 import ./parts { Place }
@@ -13,13 +13,13 @@ pub data Row { id: Int, neighborhood: Text, name: Text, old_days: Text, new_days
 
 pub Row is fields.Fields
 
-fn row_of(notice: Notice) -> Row {
+fn row_of(listed: ShopToTell) -> Row {
   Row {
-    id: notice.shop.id,
-    neighborhood: notice.shop.neighborhood,
-    name: notice.shop.name,
-    old_days: days_text(notice.was),
-    new_days: days_text(notice.now),
+    id: listed.shop.id,
+    neighborhood: listed.shop.neighborhood,
+    name: listed.shop.name,
+    old_days: days_text(listed.was),
+    new_days: days_text(listed.now),
   }
 }
 
@@ -29,18 +29,18 @@ fn title_for(count: Int) -> Text {
 
 pub view ToTell() {
   var is_open = false
-  live notices = state.territory.shops_to_tell()
+  live shops = state.territory.shops_to_tell()
 
-  <button class="to-tell" class.ghost={@notices.is_empty()} on.click={@is_open = true}>
-    <Icon name={icons.megaphone}/>{title_for(@notices.size)}
+  <button class="to-tell" class.ghost={@shops.is_empty()} on.click={@is_open = true}>
+    <Icon name={icons.megaphone}/>{title_for(@shops.size)}
   </button>
   if @is_open {
-    <ToTellDialog notices={@notices} on.close={@is_open = false}/>
+    <ToTellDialog shops={@shops} on.close={@is_open = false}/>
   }
 }
 
-view ToTellDialog(notices: [Notice], on.close) {
-  live rows = notices.map(row_of)
+view ToTellDialog(shops: [ShopToTell], on.close) {
+  live rows = shops.map(row_of)
   live columns = [
     column("neighborhood", "Neighborhood", sortable: false),
     column("name", "Shop", sortable: false),
@@ -49,7 +49,7 @@ view ToTellDialog(notices: [Notice], on.close) {
   ]
   live table = data_table.table(@rows, row => "{row.id}", @columns, is_paged: false)
 
-  fn download() { download_csv("shops-to-tell.csv", as_csv(notices)) }
+  fn download() { download_csv("shops-to-tell.csv", as_csv(shops)) }
 
   fn mark_all() {
     if not state.change(it => it.mark_all_as_told()) { return }
@@ -57,9 +57,9 @@ view ToTellDialog(notices: [Notice], on.close) {
     on.close()
   }
 
-  <dialog.Dialog class="notices" aria-label="Shops to tell" on.close={on.close()}>
-    <h2>{title_for(notices.size)}</h2>
-    if notices.is_empty() {
+  <dialog.Dialog class="shops-to-tell" aria-label="Shops to tell" on.close={on.close()}>
+    <h2>{title_for(shops.size)}</h2>
+    if shops.is_empty() {
       <p class="muted">"Every shop is on the days that it was last told."</p>
     } else {
       <data_table.Table table={@table} label="Shops to tell" style.max-height="60dvh">
@@ -73,10 +73,10 @@ view ToTellDialog(notices: [Notice], on.close) {
     }
     <footer>
       <button type="button" class="ghost" on.click={on.close()}>"Close"</button>
-      <button type="button" disabled={notices.is_empty()} on.click={download()}>
+      <button type="button" disabled={shops.is_empty()} on.click={download()}>
         <Icon name={icons.download}/>"Download as CSV"
       </button>
-      <button type="button" class="primary" disabled={notices.is_empty()} on.click={mark_all()}>
+      <button type="button" class="primary" disabled={shops.is_empty()} on.click={mark_all()}>
         "Mark all as told"
       </button>
     </footer>

@@ -5,7 +5,7 @@ import ./fixture {
 
 with test_tabs
 
-const three_notices: List<Text> = [
+const three_to_tell: List<Text> = [
   "Harbor Bruno Every Mon No visits",
   "Hill Abe No visits Every Tue",
   "Hill Cleo Tue, wk 2 Every Tue",
@@ -27,14 +27,14 @@ fn open_list(tab: BrowserTab) {
 
 test "shops are listed with their old and new days, after a reload and in a backup" {
   tab = open_with_changes()
-  expect to_tell(tab) == three_notices
+  expect to_tell(tab) == three_to_tell
   tab.reload()
-  expect to_tell(tab) == three_notices
+  expect to_tell(tab) == three_to_tell
 
   other = open_tab("/", browser: "laptop")
   choose_backup(other, download_backup(tab).body)
   other.click("Restore")
-  expect to_tell(other) == three_notices
+  expect to_tell(other) == three_to_tell
 }
 
 test "the list can be downloaded" {
@@ -67,7 +67,7 @@ test "marking them all as told empties the list, and Undo brings it back" {
   tab.click("Mark all as told")
   expect to_tell(tab).is_empty()
   tab.click("Undo")
-  expect to_tell(tab) == three_notices
+  expect to_tell(tab) == three_to_tell
 }
 
 test "the sample starts with nobody to tell" { expect to_tell(open_tab("/")).is_empty() }
