@@ -24,7 +24,6 @@ import ./slot { slot_with }
 import ./spelling { by_identity, identity_of, is_spelled_one_way, spelling_of }
 import ./suggestion { Suggestion }
 import ./told { ShopToTell, Told, as_told, is_misinformed, to_tell_among }
-import ./work_week { WorkWeek }
 
 // The shops are in the order that the board shows them.
 pub type Territory {
@@ -316,7 +315,7 @@ pub fn Territory.save_shops(edit self, rows: [Shop]) {
     (@shops, @next_id) = (planning.after_correction(known, @settings.work, before: @shops), next_id)
     @relist_to(@shops + added)
   } else if rows.any(row => row.is_pinned()) {
-    // The pins get their days before any other row does, or the whole file is refused.
+    // The pins are judged together, before any new shop, and if one is refused, so is the file.
     (@shops, @next_id) =
       (planning.after_file_with_pins(shops, @settings.work, before: @shops), next_id)
   } else {
@@ -428,8 +427,8 @@ pub fn Territory.set_settings(edit self, settings: Settings) {
     succeeds and moves_nobody(@shops, old @shops)
   }
 
-  // No day changes if the time for the route is as it was. That covers the same hours, and hours
-  // that grow or shrink with lunch.
+  // No shop changes if the route has the same days, drives and time. That covers hours that are as
+  // they were, and hours that grow or shrink with lunch.
   claim if (work.days, work.route_minutes(), work.drive_minutes)
       == (was.days, was.route_minutes(), was.drive_minutes) {
     succeeds and @shops == old @shops

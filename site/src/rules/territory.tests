@@ -3,6 +3,7 @@ import sim
 import tasks
 import ./helpers { board, empty_board, mondays_only, set_work, shop_in }
 import ./trades
+import ./work_week { WorkWeek }
 
 // Their ids are 1, 2 and so on, and the last one is at the top.
 fn with_shops(shops: [Shop]) -> Territory {

@@ -1,6 +1,6 @@
 // Searches for promotions, and for demotions that would free the time for them.
 import ./calendar { Calendar }
-import ./cycle { Frequency }
+import ./cycle
 import ./demotions { Demotion, demotions_in, max_demotions_in_a_trade }
 import ./slot { Slot }
 import ./suggestion { Suggestion }
