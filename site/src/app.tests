@@ -2,7 +2,8 @@ import test_tabs { BrowserTab, css, open_blank_tab, open_tab, role }
 import ./rules/saved_territory { SavedTerritory }
 import ./rules/work_week { WorkWeek }
 import ./views/fixture {
-  choose_backup, columns, download_backup, figures, four_shops, open_with, paste_shops,
+  choose_backup, columns, download_backup, drag_to, figures, four_shops, lost, open_with,
+  paste_shops,
 }
 import ./views/words
 
@@ -22,6 +23,41 @@ test "a first visit shows the sample, which can be cleared and brought back" {
   expect tab.is_visible("Which shops are on the route?")
   tab.click("Try the sample")
   expect tab.count(css(".shop-card")) == 200
+}
+
+test "README.md's example runs as it's shown" {
+  set_time_limit(120s)
+  rows = """
+    Name,Neighborhood,Units sold a week,Shelf space,Closed on
+    Corner Deli,Old Town,30,20,Mon
+    Blue Kiosk,Old Town,10,20,
+    Quay Mart,Harbor,5,20,
+    Net Loft,Harbor,20,25,
+    """
+  tab = open_tab("/")
+  tab.click("Import your own")
+  tab.paste(css("textarea"), rows)
+  tab.click("Import")
+  expect lost(tab) == "$1,560" and tab.is_visible("of $1,560 in four weeks")
+
+  tab.click("Rank them for me")
+  expect figures(tab)[..2] == ["$240", "5 h 25"]
+  expect columns(tab) == ["", "Corner Deli Net Loft", "Blue Kiosk", "Quay Mart"]
+  expect tab.texts(css(".shop-card .when"))
+    == ["Every Tue", "Every Mon", "Tue, wk 1 & 3", "Mon, wk 1"]
+  expect tab.texts(css(".shop-card .loss")) == ["−$240"]
+
+  drag_to(tab, 204, "fortnightly")
+  expect lost(tab) == "$420" and tab.texts(css(".suggestion strong")) == ["Saves $180"]
+  tab.click("Apply: Net Loft")
+  expect lost(tab) == "$240"
+
+  tab.click(role(:tab, "Calendar"))
+  tab.set_printing(true)
+  expect tab.count(css(".sheets .run-sheet")) == 20
+  monday = ".sheets .run-sheet:first-of-type"
+  expect tab.texts(css("{monday} p, {monday} li"))
+    == ["2 visits, 8:00 to 8:50", "8:20 Net Loft Weekly", "8:35 Quay Mart Monthly"]
 }
 
 test "saved text that's damaged is reported, and isn't overwritten by opening the page" {
